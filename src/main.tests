@@ -1,0 +1,75 @@
+// These tests run the real main on a simulated network, disk and clock.
+import server/scenarios { checkpoint, power_loss, send_sigterm, start, write_bytes }
+
+with scenarios
+
+fn with_server(scenario: fn()) {
+  scenarios.run(main, settings: ["--listen", "127.0.0.1:8090"], scenario)
+}
+
+// Sends lines on the named connection, which stays open, and returns what comes back.
+fn send(connection: Str, lines: Str) -> Text {
+  write_bytes(connection, "{lines}\n", 10s).bytes().utf8_lossy().trim_end()
+}
+
+fn connect(connection: Str) { expect send(connection, "").starts_with("OK Port Delay") }
+
+// Connects and starts a sheet, and returns its key.
+fn start_sheet(connection: Str) -> Text {
+  connect(connection)
+  send(connection, "NEW MV Serendib").words().get(1) else panic("NEW gives a key")
+}
+
+fn reopen(connection: Str, key: Str) {
+  connect(connection)
+  expect send(connection, "OPEN {key}").starts_with("OK Opened the sheet for MV Serendib.")
+}
+
+test "a sheet is found by its key after a power failure, until it's deleted" {
+  with_server(() => {
+    key = start_sheet("before")
+    power_loss()
+    start([])
+    reopen("after", key)
+    expect send("after", "delete {key}") == "OK Deleted."
+    expect send("after", "OPEN {key}") == "ERR key No sheet has that key."
+  })
+}
+
+test "a wrong key or a stranger's nonsense closes the connection, and later lines aren't run" {
+  with_server(() => {
+    _ = start_sheet("agent")
+    connect("stranger")
+    reply = write_bytes("stranger", "{each("OPEN 00", "DELETE 00", "EHLO")}\nNEW x\n", 1s)
+    expect reply.bytes().utf8_lossy().lines().map(line => line.starts_with("ERR")) == [true]
+    expect reply.is_closed()
+  })
+}
+
+test "an agent who mistypes can carry on" {
+  with_server(() => {
+    _ = start_sheet("agent")
+    expect send("agent", "HALP") == "ERR unknown That isn't a command. HELP lists them."
+    expect send("agent", "OPEN") == "ERR syntax Write: OPEN key"
+    expect send("agent", "help\r").ends_with("ends the dialogue\nOK")
+    expect write_bytes("agent", "QUIT\n", 1s).is_closed()
+  })
+}
+
+test "a name can't carry a terminal's escape codes" {
+  with_server(() => {
+    connect("agent")
+    expect send("agent", "NEW \u{1b}[2J").starts_with("ERR syntax A name or a remark")
+  })
+}
+
+test "a shutdown doesn't wait for an idle client" {
+  with_server(() => {
+    _ = start_sheet("agent")
+    since = checkpoint()
+    send_sigterm()
+    expect since.exit_codes() == [0]
+    elapsed_ms = checkpoint().at - since.at
+    expect elapsed_ms < 1000
+  })
+}

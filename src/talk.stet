@@ -1,0 +1,101 @@
+// Holds the dialogue on one connection. A change is confirmed only once it's on disk.
+import codec
+import error
+import net
+import server/listener
+import server/rate
+import server/rules
+import ./port_call { Label, PortCall }
+import ./protocol { Request, Verb }
+import ./refusal { Refusal, refusal }
+import ./state { CallId, database }
+
+const max_line_size = 1_024
+
+// This keeps one address from using up everyone's room.
+const new_sheets = rate.Rate { name: "new sheets", n: 200, per: 24h }
+
+pub const options: listener.Options = listener.Options {
+  idle_timeout: 30m,  // A person may be typing from a paper diary.
+  shutdown_timeout: 4s,
+}
+
+type Session { source: u64, open_call: CallId? = none }
+
+pub fn handle_connection(edit connection: listener.Connection) {
+  var session = Session { source: connection.source() }
+  connection.send("OK Port Delay Time Sheet. Begin with NEW vessel, OPEN key or HELP.\n")
+  loop {
+    connection.mark_idle()  // A shutdown doesn't wait for a connection that is between requests.
+    line = connection.read_line(max_line_size)
+    if line.trim().is_empty() { continue }
+
+    {
+      request = protocol.parse(line)
+      connection.send(session.respond(request))
+      if request is :quit { return }
+    } catch e {
+      match e {
+        Refusal(refused) => {
+          connection.send("ERR {refused.code.name} {refused.advice}\n")
+          if session.is_ended_by(refused) { return }
+        }
+        error.Error(failure) => return connection.send(report_failure(failure))
+        listener.EndReason(reason) => fail reason
+      }
+    }
+  }
+}
+
+// A stranger may be guessing keys or speaking another protocol, but an agent at work may mistype.
+fn Session.is_ended_by(self, refused: Refusal) -> Bool {
+  refused.code is :key or (refused.code is :unknown and @open_call is none)
+}
+
+fn report_failure(failure: error.Error) -> Text {
+  Log.line("can't save a change: {failure}")
+  if failure.had_no_effect() { return "ERR down That wasn't saved. Try again later.\n" }
+  "ERR down That may or may not have been saved. Look before you send it again.\n"
+}
+
+fn Session.respond(edit self, request: Request) -> Text {
+  match request {
+    :new(vessel) => @start_call(vessel)
+    :open(key) => {
+      id = state.id_for_key(key)
+      call = database.state().call(id)
+      @open_call = id
+      "OK Opened the sheet for {call.vessel}.\n"
+    }
+    :delete(key) => {
+      id = state.id_for_key(key)
+      database.change(rules.no_caller(), (saved, _) => saved.delete(id))
+      if @open_call == id { @open_call = none }
+      "OK Deleted.\n"
+    }
+    :help => Verb.all.map(verb => "  {verb.usage()}\n      {verb.purpose}\n").join("") + "OK\n"
+    :quit => "OK Goodbye.\n"
+  }
+}
+
+fn Session.start_call(edit self, vessel: Label) -> Text {
+  // If this is refused, lines that were sent after it mustn't change the previous ship's sheet.
+  @open_call = none
+  if not rate.spend(new_sheets, "{@source}", 1) {
+    fail refusal(:full, "This address has started too many sheets today.")
+  }
+
+  key = codec.hex(Random.bytes(16))
+  id = state.id_for_key(key)
+  database.change(rules.no_caller(), (saved, _) => saved.add(id, PortCall { vessel }))
+  @open_call = id
+  "OK {key} is the key to this sheet. Keep it.\n"
+}
+
+pub fn send_goodbye(socket: net.Conn, reason: listener.EndReason) {
+  match reason {
+    :full => _ = Net.write(socket, "ERR down The server is busy. Try again later.\n")
+    :too_long => _ = Net.write(socket, "ERR syntax That line is too long.\n")
+    :draining | :idle | :stopped(_) | :closed | :aborted => {}
+  }
+}
