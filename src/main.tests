@@ -51,7 +51,7 @@ test "an agent who mistypes can carry on" {
     _ = start_sheet("agent")
     expect send("agent", "HALP") == "ERR unknown That isn't a command. HELP lists them."
     expect send("agent", "OPEN") == "ERR syntax Write: OPEN key"
-    expect send("agent", "help\r").ends_with("ends the dialogue\nOK")
+    expect send("agent", "help\r").ends_with("begins with OK or ERR.")
     expect write_bytes("agent", "QUIT\n", 1s).is_closed()
   })
 }
@@ -71,5 +71,33 @@ test "a shutdown doesn't wait for an idle client" {
     expect since.exit_codes() == [0]
     elapsed_ms = checkpoint().at - since.at
     expect elapsed_ms < 1000
+  })
+}
+
+test "terms are selected for a sheet, and then amended" {
+  with_server(() => {
+    connect("stranger")
+    expect send("stranger", "TERMS") == "ERR order Begin with NEW vessel or OPEN key."
+
+    _ = start_sheet("agent")
+    expect send("agent", "TERM rain counts").starts_with("ERR order Select the terms first")
+    expect send("agent", "TERMS weather 4 72h 12000").contains("\n  rain excused\n")
+    expect send("agent", "TERM Rain excused 50%") == "OK Amended."
+    expect send("agent", "TERMS") == """
+        hatches 4
+        allowance 3d
+        demurrage 12000.00
+        despatch half
+        currency USD
+        notice 6h
+        early-work counts
+        rain excused 50%
+        holiday counts
+        holiday-work counts
+        breakdown excused
+        strike counts
+        excuses end
+      OK The terms for MV Serendib.
+      """
   })
 }

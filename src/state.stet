@@ -3,7 +3,7 @@ import codec
 import sha256
 import server/saved_state
 import server/store
-import ./port_call { PortCall }
+import ./port_call { Command, PortCall }
 import ./refusal { refusal }
 
 const max_calls = 100_000
@@ -32,6 +32,14 @@ pub fn State.add(edit self, id: CallId, take call: PortCall) {
   }
 
   @calls.insert(id, call)
+}
+
+// Returns the port call as the command left it.
+pub fn State.apply(edit self, id: CallId, command: Command) -> PortCall {
+  var call = @call(id)
+  call.apply(command)
+  @calls.put(id, call)
+  call
 }
 
 pub fn State.delete(edit self, id: CallId) {

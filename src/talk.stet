@@ -6,8 +6,9 @@ import server/listener
 import server/rate
 import server/rules
 import ./port_call { Label, PortCall }
-import ./protocol { Request, Verb }
+import ./protocol { Request }
 import ./refusal { Refusal, refusal }
+import ./replies { ok }
 import ./state { CallId, database }
 
 const max_line_size = 1_024
@@ -65,17 +66,27 @@ fn Session.respond(edit self, request: Request) -> Text {
       id = state.id_for_key(key)
       call = database.state().call(id)
       @open_call = id
-      "OK Opened the sheet for {call.vessel}.\n"
+      ok("Opened the sheet for {call.vessel}.")
     }
+    :change(command) => {
+      id = @call_id()
+      _ = database.change(rules.no_caller(), (saved, _) => saved.apply(id, command))
+      replies.to_command(command)
+    }
+    :show(query) => replies.to_query(database.state().call(@call_id()), query)
     :delete(key) => {
       id = state.id_for_key(key)
       database.change(rules.no_caller(), (saved, _) => saved.delete(id))
       if @open_call == id { @open_call = none }
-      "OK Deleted.\n"
+      ok("Deleted.")
     }
-    :help => Verb.all.map(verb => "  {verb.usage()}\n      {verb.purpose}\n").join("") + "OK\n"
-    :quit => "OK Goodbye.\n"
+    :help => ok("Each reply ends with a line that begins with OK or ERR.", protocol.help())
+    :quit => ok("Goodbye.")
   }
+}
+
+fn Session.call_id(self) -> CallId {
+  @open_call else fail refusal(:order, "Begin with NEW vessel or OPEN key.")
 }
 
 fn Session.start_call(edit self, vessel: Label) -> Text {
@@ -89,7 +100,7 @@ fn Session.start_call(edit self, vessel: Label) -> Text {
   id = state.id_for_key(key)
   database.change(rules.no_caller(), (saved, _) => saved.add(id, PortCall { vessel }))
   @open_call = id
-  "OK {key} is the key to this sheet. Keep it.\n"
+  ok("{key} is the key to this sheet. Keep it, and select the TERMS.")
 }
 
 pub fn send_goodbye(socket: net.Conn, reason: listener.EndReason) {

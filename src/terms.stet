@@ -1,0 +1,123 @@
+// The contract's terms: how long loading may take, what excuses a delay, and what time costs.
+import ./clock { Length, length_text }
+
+pub const max_hatches = 16
+
+pub type Hatch = Int where 1 <= it <= max_hatches
+pub type Percent = Int where 0 <= it <= 100
+pub type Allowance = Length where it > 0
+pub type Money = Decimal(2)
+pub type DailyRate = Money where 0 <= it <= 1_000_000_000
+pub type Currency = Text where it.size == 3 and it.bytes.all(c => c is 'A'..='Z')
+
+// Why loading stopped. No term excuses `other`, such as a wait for cargo.
+pub type Cause = rain | holiday | breakdown | strike | other
+
+// The standard sets of terms, with the percentage of each stoppage that they excuse.
+pub table Form | rain: Percent | holiday: Percent | breakdown: Percent | strike: Percent {
+  running      | 0             | 0                | 100                | 0
+  weather      | 100           | 0                | 100                | 0
+  working      | 100           | 100              | 100                | 100
+}
+
+pub data Terms {
+  hatches: Hatch,
+  allowance: Allowance,
+  demurrage: DailyRate,         // The late charge.
+  despatch: DailyRate? = none,  // The early bonus, or none for the customary half of demurrage.
+  currency: Currency = "USD",
+  notice: Length = 360,  // How long after a hatch is ready its time begins to count.
+  early_work_counts: Bool = true,
+  holiday_work_counts: Bool = true,
+  excuses_end: Bool = true,  // Whether they end once the allowance runs out.
+  rain: Percent,
+  holiday: Percent,
+  breakdown: Percent,
+  strike: Percent,
+}
+
+pub fn Form.terms(self, hatches: Hatch, allowance: Allowance, demurrage: DailyRate) -> Terms {
+  Terms {
+    hatches,
+    allowance,
+    demurrage,
+    rain: @rain,
+    holiday: @holiday,
+    breakdown: @breakdown,
+    strike: @strike,
+  }
+}
+
+pub fn Terms.excused_percent(self, cause: Cause) -> Percent {
+  match cause {
+    :rain => @rain
+    :holiday => @holiday
+    :breakdown => @breakdown
+    :strike => @strike
+    :other => 0
+  }
+}
+
+pub fn Terms.despatch_rate(self) -> DailyRate { @despatch else @demurrage.div(2, :down) }
+
+// A new value for one term.
+pub type Amendment =
+  | hatches(Hatch)
+  | allowance(Allowance)
+  | demurrage(DailyRate)
+  | despatch(DailyRate?)
+  | currency(Currency)
+  | notice(Length)
+  | early_work_counts(Bool)
+  | holiday_work_counts(Bool)
+  | excuses_end(Bool)
+  | rain(Percent)
+  | holiday(Percent)
+  | breakdown(Percent)
+  | strike(Percent)
+
+pub fn Terms.amended(self, amendment: Amendment) -> Terms {
+  match amendment {
+    :hatches(hatches) => Terms { ..self, hatches }
+    :allowance(allowance) => Terms { ..self, allowance }
+    :demurrage(demurrage) => Terms { ..self, demurrage }
+    :despatch(despatch) => Terms { ..self, despatch }
+    :currency(currency) => Terms { ..self, currency }
+    :notice(notice) => Terms { ..self, notice }
+    :early_work_counts(early_work_counts) => Terms { ..self, early_work_counts }
+    :holiday_work_counts(holiday_work_counts) => Terms { ..self, holiday_work_counts }
+    :excuses_end(excuses_end) => Terms { ..self, excuses_end }
+    :rain(rain) => Terms { ..self, rain }
+    :holiday(holiday) => Terms { ..self, holiday }
+    :breakdown(breakdown) => Terms { ..self, breakdown }
+    :strike(strike) => Terms { ..self, strike }
+  }
+}
+
+// Each term as it's written after TERM.
+pub fn Terms.lines(self) -> List<Text> {
+  despatch = if @despatch is some(rate) { rate.text() } else { "half" }
+  [
+    "hatches {@hatches}",
+    "allowance {length_text(@allowance)}",
+    "demurrage {@demurrage.text()}",
+    "despatch {despatch}",
+    "currency {@currency}",
+    "notice {length_text(@notice)}",
+    "early-work {if @early_work_counts { "counts" } else { "excused" }}",
+    "rain {excused_text(@rain)}",
+    "holiday {excused_text(@holiday)}",
+    "holiday-work {if @holiday_work_counts { "counts" } else { "excused" }}",
+    "breakdown {excused_text(@breakdown)}",
+    "strike {excused_text(@strike)}",
+    "excuses {if @excuses_end { "end" } else { "continue" }}",
+  ]
+}
+
+fn excused_text(percent: Percent) -> Text {
+  match percent {
+    0 => "counts"
+    100 => "excused"
+    else => "excused {percent}%"
+  }
+}

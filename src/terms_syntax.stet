@@ -1,0 +1,66 @@
+// Parses the arguments of TERMS and TERM.
+import ./clock { Length }
+import ./refusal { refusal }
+import ./terms { Allowance, Amendment, Currency, DailyRate, Form, Hatch, Money, Percent, Terms }
+
+pub fn parse_terms(form: Str, hatches: Str, allowance: Str, demurrage: Str) -> Terms {
+  chosen = Form.from_name(form) else fail refusal(:syntax, "A form is running, weather or working.")
+  chosen.terms(parse_hatch_count(hatches), parse_allowance(allowance), parse_rate(demurrage))
+}
+
+pub fn parse_amendment(words: [Str]) -> Amendment {
+  match words {
+    ["hatches", count] => :hatches(parse_hatch_count(count))
+    ["allowance", length] => :allowance(parse_allowance(length))
+    ["demurrage", rate] => :demurrage(parse_rate(rate))
+    ["despatch", "half"] => :despatch(none)
+    ["despatch", rate] => :despatch(parse_rate(rate))
+    ["currency", code] => :currency(parse_currency(code))
+    ["notice", length] => :notice(parse_length(length))
+    ["early-work", "counts" | "excused"] => :early_work_counts(words[1] == "counts")
+    ["holiday-work", "counts" | "excused"] => :holiday_work_counts(words[1] == "counts")
+    ["excuses", "end" | "continue"] => :excuses_end(words[1] == "end")
+    ["rain", ..] => :rain(parse_excused(words[1..]))
+    ["holiday", ..] => :holiday(parse_excused(words[1..]))
+    ["breakdown", ..] => :breakdown(parse_excused(words[1..]))
+    ["strike", ..] => :strike(parse_excused(words[1..]))
+    else => fail refusal(:syntax, "That isn't a term and its value. HELP lists them.")
+  }
+}
+
+fn parse_hatch_count(word: Str) -> Hatch {
+  if word.parse_digits(10) is some(number) and Hatch.of(number) is some(count) { return count }
+  fail refusal(:syntax, "A ship has from 1 to {terms.max_hatches} hatches.")
+}
+
+fn parse_length(word: Str) -> Length {
+  clock.parse_length(word) else fail refusal(:syntax, "Write a length as 72h, or 1d6h30m.")
+}
+
+fn parse_allowance(word: Str) -> Allowance {
+  Allowance.of(parse_length(word)) else fail refusal(:syntax, "The allowance can't be nothing.")
+}
+
+fn parse_rate(word: Str) -> DailyRate {
+  if Money.read(word) is some(amount) and DailyRate.of(amount) is some(rate) { return rate }
+  fail refusal(:syntax, "Write a day's rate as 12000 or 12000.50, up to 1000000000.")
+}
+
+fn parse_currency(word: Str) -> Currency {
+  Currency.of(word.upper_ascii()) else fail refusal(:syntax, "A currency is three letters.")
+}
+
+fn parse_excused(words: [Str]) -> Percent {
+  percent = match words {
+    ["counts"] => some(Percent(0))
+    ["excused"] => some(Percent(100))
+    ["excused", share] => read_percent(share)
+    else => none
+  }
+
+  percent else fail refusal(:syntax, "A stoppage's term is counts, excused, or as in excused 50%.")
+}
+
+fn read_percent(word: Str) -> Percent? {
+  Percent.of(try (try word.strip_suffix("%")).parse_digits(10))
+}

@@ -1,0 +1,29 @@
+import ./refusal { Refusal }
+
+test "the terms as shown can be typed back in, whatever they were before" (shown: Terms) {
+  var typed = parse_terms(each("running", "working"), "1", "1m", "1")
+  for line in shown.lines() { typed = typed.amended(parse_amendment(line.words().list())) }
+  expect typed == shown
+}
+
+test "a term that's malformed or out of range is refused" {
+  line = each(
+    "hatches 0",
+    "hatches 17",
+    "allowance 0h",
+    "allowance 72",
+    "demurrage -1",
+    "demurrage 1.005",
+    "demurrage 12,000",
+    "despatch 1000000000.01",
+    "currency rupees",
+    "rain",
+    "rain 50%",
+    "rain excused 101%",
+    "other excused",
+    "excuses maybe",
+  )
+  expect parse_amendment(line.words().list()) fails Refusal { code: :syntax, .. }
+}
+
+expect parse_terms("weather", "4", "3d", "12000.50").despatch_rate() == 6000.25
