@@ -1,5 +1,6 @@
 // These tests run the real main on a simulated network, disk and clock.
-import server/scenarios { checkpoint, power_loss, send_sigterm, start, write_bytes }
+import tasks
+import server/scenarios { checkpoint, power_loss, send_sigterm, set_disk_fault, start, write_bytes }
 
 with scenarios
 
@@ -99,5 +100,73 @@ test "terms are selected for a sheet, and then amended" {
         excuses end
       OK The terms for MV Serendib.
       """
+  })
+}
+
+// Starts a sheet for a ship with two hatches, and returns its key.
+fn start_diary(connection: Str) -> Text {
+  key = start_sheet(connection)
+  expect send(connection, "TERMS working 2 24h 24000").contains("OK Terms selected.")
+  key
+}
+
+test "the diary comes after the terms, and names only the ship's own hatches" {
+  with_server(() => {
+    _ = start_sheet("hasty")
+    expect send("hasty", "ARRIVED 2027-01-04 06:00").starts_with("ERR order Select the terms")
+
+    _ = start_diary("agent")
+    expect send("agent", "READY 3 2027-01-04 08:00")
+      == "ERR hatch The ship's last hatch is number 2."
+    expect send("agent", "READY 2 2027-01-04 08:00").ends_with("OK E1 READY 2 2027-01-04 08:00")
+    expect send("agent", each("TERM hatches 1", "TERMS working 1 24h 1"))
+      == "ERR hatch E1 names a hatch that the ship would no longer have."
+  })
+}
+
+test "a removed entry's number isn't used again" {
+  with_server(() => {
+    _ = start_diary("agent")
+    _ = send("agent", "ARRIVED 2027-01-04 06:00")
+    expect send("agent", "REMOVE E1") == "OK Removed E1."
+    expect send("agent", "REMOVE E1") == "ERR entry This diary has no E1."
+    _ = send("agent", "ARRIVED 2027-01-04 07:00")
+    expect send("agent", "DIARY") == "  E2 ARRIVED 2027-01-04 07:00\nOK 1 entry."
+  })
+}
+
+test "clerks who write in one diary at once each get their own entry" {
+  with_server(() => {
+    key = start_diary("agent")
+    for i in 0..3 { reopen("clerk-{i}", key) }
+    replies = simulate(only: [], () => {
+      tasks.map_index(3, i => send("clerk-{i}", "WORK 1 2027-01-04 0{i}:00 09:00"))
+    })
+
+    expect replies.map(reply => "{reply.first_bytes(5)}").sorted() == ["OK E1", "OK E2", "OK E3"]
+    listing = send("agent", "DIARY")
+    expect replies.all(reply => listing.contains(reply.trim_prefix("OK")))
+  })
+}
+
+test "an entry that can't be saved is reported, and isn't in the diary" {
+  with_server(() => {
+    key = start_diary("agent")
+    set_disk_fault(:full)
+    expect send("agent", "ARRIVED 2027-01-04 06:00").starts_with("ERR down")
+    reopen("reader", key)
+    expect send("reader", "DIARY") == "OK 0 entries."
+  })
+}
+
+test "whatever fails, a confirmed entry is kept" {
+  with_server(() => {
+    key = start_diary("agent")
+    reply = simulate(() => send("agent", "ARRIVED 2027-01-04 06:00"))
+
+    reopen("reader", key)
+    listing = send("reader", "DIARY")
+    was_saved = listing == "  E1 ARRIVED 2027-01-04 06:00\nOK 1 entry."
+    expect was_saved or (listing == "OK 0 entries." and not reply.contains("OK"))
   })
 }

@@ -1,21 +1,34 @@
 // Parses a line into a request.
-import ./port_call { Command, Label, max_label_size }
+import ./diary { Event }
+import ./diary_syntax { parse_cause, parse_entry_id, parse_hatches, parse_moment, parse_spell }
+import ./label { Label, parse_label }
+import ./port_call { Command }
 import ./refusal { Refusal, refusal }
 import ./terms_syntax { parse_amendment, parse_terms }
 
-pub table Verb | arguments: Str                       | purpose: Str {
-  new          | "vessel"                             | "starts a sheet, and gives its key"
-  open         | "key"                                | "returns to a sheet"
-  terms        | "[form hatches allowance demurrage]" | "selects or shows the terms"
-  term         | "name value"                         | "amends one of the terms below"
-  delete       | "key"                                | "deletes a sheet for good"
-  help         | ""                                   | "lists the commands"
-  quit         | ""                                   | "ends the dialogue"
+pub table Verb | arguments: Str                        | purpose: Str {
+  new          | "vessel"                              | "starts a sheet, and gives its key"
+  open         | "key"                                 | "returns to a sheet"
+  terms        | "[form hatches allowance demurrage]"  | "selects or shows the terms"
+  term         | "name value"                          | "amends one of the terms below"
+  arrived      | "date time"                           | "begins the stay"
+  ready        | "hatches date time"                   | "gives notice of readiness"
+  work         | "hatches date time [date] time"       | "records loading"
+  stop         | "cause hatches date time [date] time" | "records a stoppage"
+  completed    | "date time"                           | "ends the stay"
+  remove       | "entry"                               | "takes an entry out"
+  diary        | ""                                    | "shows the entries"
+  delete       | "key"                                 | "deletes a sheet for good"
+  help         | ""                                    | "lists the commands"
+  quit         | ""                                    | "ends the dialogue"
 }
 
 pub fn Verb.usage(self) -> Text { "{@name.upper_ascii()} {@arguments}".trim_end() }
 
 const help_notes = """
+  An entry: STOP rain 1,2 2027-01-04 08:00 09:30 # any remark
+  Hatches: all, 2 or 1,3,4
+  Causes: rain, holiday, breakdown, strike, other
   Forms: running, weather, working
   Terms:
     hatches 4, allowance 72h, notice 6h, currency USD
@@ -29,7 +42,7 @@ pub fn help() -> List<Text> {
   Verb.all.map(verb => "{verb.usage()}: {verb.purpose}") + help_notes.lines().map(line => "{line}")
 }
 
-pub type Query = terms
+pub type Query = terms | diary
 
 pub type Request =
   | new(vessel: Label)
@@ -47,7 +60,8 @@ pub fn parse(line: [u8]) -> Request {
     else fail refusal(:unknown, "That isn't a command. HELP lists them.")
 
   // Only names and remarks keep their capitals.
-  lowered = text.lower_ascii()
+  (command, remark) = text.cut('#')
+  lowered = command.lower_ascii()
   arguments = lowered.words().list()[1..]
   match (verb, arguments) {
     (:new, [_, ..]) => :new(parse_label(words[1..]))
@@ -56,6 +70,15 @@ pub fn parse(line: [u8]) -> Request {
       :change(:select(parse_terms(form, hatches, allowance, demurrage)))
     (:term, _) => :change(:amend(parse_amendment(arguments)))
     (:open, [key]) => :open(key)
+    (:arrived, [date, time]) => enter(:arrived(parse_moment(date, time)), remark)
+    (:ready, [hatches, date, time]) =>
+      enter(:ready(parse_hatches(hatches), parse_moment(date, time)), remark)
+    (:work, _) => enter(:work(parse_spell(arguments)), remark)
+    (:stop, [cause, ..]) =>
+      enter(:stoppage(parse_cause(cause), parse_spell(arguments[1..])), remark)
+    (:completed, [date, time]) => enter(:completed(parse_moment(date, time)), remark)
+    (:remove, [entry]) => :change(:remove(parse_entry_id(entry)))
+    (:diary, []) => :show(:diary)
     (:delete, [key]) => :delete(key)
     (:help, []) => :help
     (:quit, []) => :quit
@@ -65,7 +88,6 @@ pub fn parse(line: [u8]) -> Request {
 
 fn misused(verb: Verb) -> Refusal { refusal(:syntax, "Write: {verb.usage()}") }
 
-fn parse_label(words: [Str]) -> Label {
-  Label.of(words.join(" "))
-    else fail refusal(:syntax, "A name or a remark is up to {max_label_size} bytes of plain text.")
+fn enter(event: Event, remark: Str?) -> Request {
+  :change(:enter(event, parse_label((remark else "").words().list())))
 }

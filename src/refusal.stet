@@ -5,6 +5,8 @@ pub type Code =
   | syntax   // An argument is missing, malformed or out of range.
   | order    // Another step has to come first.
   | key      // No sheet has that key.
+  | hatch    // The ship has no such hatch.
+  | entry    // The diary has no such entry.
   | full     // A quota has been reached.
 
 pub data Refusal { code: Code, advice: Text }

@@ -5,7 +5,8 @@ import net
 import server/listener
 import server/rate
 import server/rules
-import ./port_call { Label, PortCall }
+import ./label { Label }
+import ./port_call { PortCall }
 import ./protocol { Request }
 import ./refusal { Refusal, refusal }
 import ./replies { ok }
@@ -70,8 +71,8 @@ fn Session.respond(edit self, request: Request) -> Text {
     }
     :change(command) => {
       id = @call_id()
-      _ = database.change(rules.no_caller(), (saved, _) => saved.apply(id, command))
-      replies.to_command(command)
+      call = database.change(rules.no_caller(), (saved, _) => saved.apply(id, command))
+      replies.to_command(call, command)
     }
     :show(query) => replies.to_query(database.state().call(@call_id()), query)
     :delete(key) => {
