@@ -12,6 +12,13 @@ pub fn Hatches.has(self, hatch: Int) -> Bool {
   }
 }
 
+pub fn Hatches.meets(self, others: Hatches) -> Bool {
+  match self {
+    :all => true
+    :listed(numbers) => numbers.any(number => others.has(number))
+  }
+}
+
 pub fn Hatches.text(self) -> Text {
   match self {
     :all => "all"
@@ -21,6 +28,10 @@ pub fn Hatches.text(self) -> Text {
 
 // Some hatches, from the start of the minute `from` up to the start of the minute `to`.
 pub data Spell { hatches: Hatches, from: Minute, to: Minute } where from < to
+
+pub fn Spell.meets(self, other: Spell) -> Bool {
+  @from < other.to and other.from < @to and @hatches.meets(other.hatches)
+}
 
 pub fn Spell.text(self) -> Text { "{@hatches.text()} {time_text(@from)} {time_text(@to)}" }
 
@@ -37,6 +48,11 @@ pub fn Event.hatches(self) -> Hatches {
     :ready(hatches, _) => hatches
     :work(spell) | :stoppage(_, spell) => spell.hatches
   }
+}
+
+// Where and when this event says that there was no work. A holiday doesn't, as it may be worked.
+pub fn Event.halt(self) -> Spell? {
+  if self is :stoppage(cause, spell) and cause is not :holiday { spell } else { none }
 }
 
 // Entries are numbered from 1, and a number is never used again.
@@ -57,8 +73,60 @@ pub fn Entry.text(self) -> Text {
   if @remark.is_empty() { "E{@id} {event}" } else { "E{@id} {event} # {@remark}" }
 }
 
-pub data Diary { entries: List<Entry> = [] }
+pub type Verdict = worked | stopped
+
+// Which stands where a stoppage overlaps these entries of work.
+pub data Answer { stoppage: EntryId, work: List<EntryId>, verdict: Verdict }
+
+pub fn Answer.text(self) -> Text { "ANSWER E{@stoppage} {@verdict.name}" }
+
+pub data Diary { entries: List<Entry> = [], answers: List<Answer> = [] }
 
 pub fn Diary.has(self, id: EntryId) -> Bool { @entries.any(entry => entry.id == id) }
 
-pub fn Diary.remove(edit self, id: EntryId) { @entries.retain(entry => entry.id != id) }
+pub fn Diary.remove(edit self, id: EntryId) {
+  @entries.retain(entry => entry.id != id)
+  @answers.retain(answer => answer.stoppage != id)
+}
+
+pub fn Diary.arrival(self) -> Minute? {
+  for entry in @entries {
+    if entry.event is :arrived(at) { return at }
+  }
+
+  none
+}
+
+pub fn Diary.readiness(self, hatch: Int) -> (EntryId, Minute)? {
+  for entry in @entries {
+    if entry.event is :ready(hatches, at) and hatches.has(hatch) { return (entry.id, at) }
+  }
+
+  none
+}
+
+pub fn Diary.completion(self) -> Minute? {
+  for entry in @entries {
+    if entry.event is :completed(at) { return at }
+  }
+
+  none
+}
+
+pub fn Diary.answer_for(self, stoppage: EntryId) -> read Answer? {
+  @answers.first_where(answer => answer.stoppage == stoppage)
+}
+
+// Returns none unless that entry is a stoppage that overlaps some work.
+pub fn Diary.new_answer(self, stoppage: EntryId, verdict: Verdict) -> Answer? {
+  halt = try (try @entries.first_where(entry => entry.id == stoppage)).event.halt()
+  work = @entries.filter(entry => entry.event is :work(spell) and spell.meets(halt))
+  if work.is_empty() { return none }
+  Answer { stoppage, work: work.map(entry => entry.id), verdict }
+}
+
+// This replaces any earlier answer about the same stoppage.
+pub fn Diary.record(edit self, take answer: Answer) {
+  @answers.retain(earlier => earlier.stoppage != answer.stoppage)
+  @answers.push(answer)
+}

@@ -170,3 +170,22 @@ test "whatever fails, a confirmed entry is kept" {
     expect was_saved or (listing == "OK 0 entries." and not reply.contains("OK"))
   })
 }
+
+test "the server asks about a contradiction as soon as it's entered" {
+  with_server(() => {
+    _ = start_diary("agent")
+    _ = send("agent", "WORK all 2027-01-04 08:00 12:00")
+    expect send("agent", "STOP rain 1 2027-01-04 09:00 10:00")
+      .starts_with("  ASK Did the work in E1")
+    expect send("agent", "QUESTIONS").ends_with("OK 4 questions.")
+    expect send("agent", "ANSWER E2 worked") == "OK The work stands where it overlaps E2."
+    expect send("agent", "ANSWER E2 stopped") == "OK E2 stands where it overlaps work."
+    expect send("agent", "DIARY").ends_with("10:00\n  ANSWER E2 stopped\nOK 2 entries.")
+    expect send("agent", "QUESTIONS") == """
+        ASK When did the ship arrive? Enter ARRIVED date time.
+        ASK When was the ship ready to load at hatch 1,2? Enter READY 1,2 date time.
+        ASK When was loading completed? Enter COMPLETED date time.
+      OK 3 questions.
+      """
+  })
+}

@@ -1,5 +1,5 @@
 // All that is saved about one ship's call at the port.
-import ./diary { Diary, Entry, EntryId, Event }
+import ./diary { Diary, Entry, EntryId, Event, Verdict }
 import ./label { Label }
 import ./refusal { refusal }
 import ./terms { Amendment, Terms }
@@ -18,6 +18,7 @@ pub type Command =
   | amend(Amendment)
   | enter(event: Event, remark: Label)
   | remove(EntryId)
+  | answer(stoppage: EntryId, verdict: Verdict)
 
 pub fn PortCall.agreed_terms(self) -> Terms {
   @terms else fail refusal(:order, "Select the terms first, as in TERMS working 4 72h 12000.")
@@ -29,6 +30,7 @@ pub fn PortCall.apply(edit self, command: Command) {
     :amend(amendment) => @set_terms(@agreed_terms().amended(amendment))
     :enter(event, remark) => @enter(event, remark)
     :remove(id) => @remove(id)
+    :answer(stoppage, verdict) => @answer(stoppage, verdict)
   }
 }
 
@@ -57,6 +59,12 @@ fn PortCall.enter(edit self, event: Event, remark: Label) {
 fn PortCall.remove(edit self, id: EntryId) {
   if not @ours.has(id) { fail refusal(:entry, "This diary has no E{id}.") }
   @ours.remove(id)
+}
+
+fn PortCall.answer(edit self, stoppage: EntryId, verdict: Verdict) {
+  answer = @ours.new_answer(stoppage, verdict)
+    else fail refusal(:entry, "E{stoppage} isn't a stoppage that contradicts any work.")
+  @ours.record(answer)
 }
 
 fn is_aboard(event: Event, agreed: Terms) -> Bool {

@@ -18,6 +18,8 @@ pub table Verb | arguments: Str                        | purpose: Str {
   completed    | "date time"                           | "ends the stay"
   remove       | "entry"                               | "takes an entry out"
   diary        | ""                                    | "shows the entries"
+  questions    | ""                                    | "asks about contradictions and gaps"
+  answer       | "entry worked|stopped"                | "says whether work went on during a stoppage"
   delete       | "key"                                 | "deletes a sheet for good"
   help         | ""                                    | "lists the commands"
   quit         | ""                                    | "ends the dialogue"
@@ -42,7 +44,7 @@ pub fn help() -> List<Text> {
   Verb.all.map(verb => "{verb.usage()}: {verb.purpose}") + help_notes.lines().map(line => "{line}")
 }
 
-pub type Query = terms | diary
+pub type Query = terms | diary | questions
 
 pub type Request =
   | new(vessel: Label)
@@ -79,6 +81,9 @@ pub fn parse(line: [u8]) -> Request {
     (:completed, [date, time]) => enter(:completed(parse_moment(date, time)), remark)
     (:remove, [entry]) => :change(:remove(parse_entry_id(entry)))
     (:diary, []) => :show(:diary)
+    (:questions, []) => :show(:questions)
+    (:answer, [entry, "worked"]) => :change(:answer(parse_entry_id(entry), :worked))
+    (:answer, [entry, "stopped"]) => :change(:answer(parse_entry_id(entry), :stopped))
     (:delete, [key]) => :delete(key)
     (:help, []) => :help
     (:quit, []) => :quit

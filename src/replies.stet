@@ -2,6 +2,7 @@
 import ./diary { Entry }
 import ./port_call { Command, PortCall }
 import ./protocol { Query }
+import ./questions { Question, contradictions, open_questions }
 
 pub fn ok(summary: Str, lines: [Text] = []) -> Text {
   lines.map(line => "  {line}\n").join("") + "OK {summary}\n"
@@ -13,8 +14,13 @@ pub fn to_command(call: PortCall, command: Command) -> Text {
     :select(chosen) =>
       ok("Terms selected. Amend one with TERM, or begin the diary with ARRIVED.", chosen.lines())
     :amend(_) => ok("Amended.")
-    :enter(event, remark) => ok(Entry { id: call.last_entry, event, remark }.text())
+    :enter(event, remark) => {
+      entry = Entry { id: call.last_entry, event, remark }
+      ok(entry.text(), ask(contradictions(call.ours).filter(it => it.involves(entry.id))))
+    }
     :remove(id) => ok("Removed E{id}.")
+    :answer(stoppage, :worked) => ok("The work stands where it overlaps E{stoppage}.")
+    :answer(stoppage, :stopped) => ok("E{stoppage} stands where it overlaps work.")
   }
 }
 
@@ -22,8 +28,15 @@ pub fn to_query(call: PortCall, query: Query) -> Text {
   match query {
     :terms => ok("The terms for {call.vessel}.", call.agreed_terms().lines())
     :diary => {
-      entries = call.ours.entries
-      ok("{entries.size.with_noun("entry", "entries")}.", entries.map(entry => entry.text()))
+      diary = call.ours
+      count = diary.entries.size.with_noun("entry", "entries")
+      ok("{count}.", diary.entries.map(it => it.text()) + diary.answers.map(it => it.text()))
+    }
+    :questions => {
+      open = open_questions(call.ours, call.agreed_terms().hatches)
+      ok("{open.size.with_noun("question", "questions")}.", ask(open))
     }
   }
 }
+
+fn ask(open: [Question]) -> List<Text> { open.map(question => "ASK {question.text()}") }

@@ -1,0 +1,94 @@
+// Finds what a diary leaves out, and where it contradicts itself.
+import ./clock { Minute }
+import ./diary { Diary, Entry, EntryId, Event, Spell }
+import ./terms { Hatch }
+
+pub type Question =
+  | no_arrival
+  | no_readiness(List<Hatch>)
+  | no_completion
+  // These can't both be true, so one has to be removed.
+  | clash(Entry, Entry)
+  // A hatch was both stopped and worked, first at `from`. The agent has to say which stands.
+  | overlap(stoppage: Entry, work: List<EntryId>, from: Minute)
+
+pub fn open_questions(diary: Diary, hatches: Hatch) -> List<Question> {
+  contradictions(diary) + omissions(diary, hatches)
+}
+
+fn omissions(diary: Diary, hatches: Hatch) -> List<Question> {
+  var found = List<Question>(), unready = List<Hatch>()
+  for hatch in 1..=hatches {
+    if diary.readiness(hatch) is none { unready.push(hatch) }
+  }
+
+  if diary.arrival() is none { found.push(:no_arrival) }
+  if not unready.is_empty() { found.push(:no_readiness(unready)) }
+  if diary.completion() is none { found.push(:no_completion) }
+  found
+}
+
+// There's at most one for each entry, so that one mistyped arrival isn't asked about many times.
+pub fn contradictions(diary: Diary) -> List<Question> {
+  diary.entries.filter_map(entry => clash_with(diary, entry) else overlap_with(diary, entry))
+}
+
+fn clash_with(diary: Diary, entry: Entry) -> Question? {
+  :clash(entry, try diary.entries.first_where(other => rules_out(entry.event, other.event)))
+}
+
+// Each pair that can't both be true is listed in just one of its two orders. Work before readiness
+// isn't one, since loading often begins before notice is given.
+fn rules_out(event: Event, other: Event) -> Bool {
+  match (event, other) {
+    (:arrived(at), :arrived(again)) | (:completed(at), :completed(again)) => at < again
+    (:ready(hatches, at), :ready(others, again)) => at < again and hatches.meets(others)
+    (:arrived(at), :ready(_, ready)) => ready < at
+    (:arrived(at), :work(spell)) => spell.from < at
+    (:arrived(at), :completed(end)) => end <= at
+    (:completed(at), :ready(_, ready)) => at < ready
+    (:completed(at), :work(spell)) => at < spell.to
+    else => false
+  }
+}
+
+// An answer only settles the work that it was given for, so more work raises the question again.
+fn overlap_with(diary: Diary, stoppage: Entry) -> Question? {
+  halt = try stoppage.event.halt()
+  settled = diary.answer_for(stoppage.id)?.work else []
+  var work = List<EntryId>(), earliest = halt.to
+  for entry in diary.entries {
+    if entry.event is :work(spell) and spell.meets(halt) and not settled.has(entry.id) {
+      work.push(entry.id)
+      earliest = min(earliest, max(spell.from, halt.from))
+    }
+  }
+
+  if work.is_empty() { none } else { :overlap(stoppage, work, earliest) }
+}
+
+pub fn Question.involves(self, id: EntryId) -> Bool {
+  match self {
+    :no_arrival | :no_readiness(_) | :no_completion => false
+    :clash(first, second) => id == first.id or id == second.id
+    :overlap(stoppage, work, _) => id == stoppage.id or work.has(id)
+  }
+}
+
+pub fn Question.text(self) -> Text {
+  match self {
+    :no_arrival => "When did the ship arrive? Enter ARRIVED date time."
+    :no_readiness(numbers) => {
+      hatches = diary.Hatches.listed(numbers).text()
+      "When was the ship ready to load at hatch {hatches}? Enter READY {hatches} date time."
+    }
+    :no_completion => "When was loading completed? Enter COMPLETED date time."
+    :clash(first, second) =>
+      "Which is wrong, ({first.text()}) or ({second.text()})? REMOVE E{first.id} or E{second.id}."
+    :overlap(stoppage, work, _) => {
+      entries = work.map(id => "E{id}").join(", ")
+      choices = "ANSWER E{stoppage.id} worked or stopped."
+      "Did the work in {entries} go on during ({stoppage.text()})? {choices}"
+    }
+  }
+}
