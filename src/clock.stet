@@ -9,11 +9,6 @@ pub type Minute = Int where -719_528 * minutes_per_day <= it < 2_932_897 * minut
 // A length of time that a contract gives, in minutes. It may be as long as the calendar.
 pub type Length = Int where 0 <= it <= 3_652_425 * minutes_per_day
 
-// From the start of the minute `from`, up to the start of the minute `to`.
-pub data Span { from: Int, to: Int }
-
-pub fn Span.has(self, minute: Int) -> Bool { @from <= minute < @to }
-
 // Reads a time such as 08:30 on a date. 24:00 is the end of that day.
 pub fn parse_time(date: time.Date, word: Str) -> Minute? {
   if word.size != 5 or word[2] != ':' { return none }

@@ -29,6 +29,10 @@ pub fn Hatches.text(self) -> Text {
 // Some hatches, from the start of the minute `from` up to the start of the minute `to`.
 pub data Spell { hatches: Hatches, from: Minute, to: Minute } where from < to
 
+pub fn Spell.covers(self, hatch: Int, minute: Int) -> Bool {
+  @from <= minute < @to and @hatches.has(hatch)
+}
+
 pub fn Spell.meets(self, other: Spell) -> Bool {
   @from < other.to and other.from < @to and @hatches.meets(other.hatches)
 }

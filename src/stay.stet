@@ -1,0 +1,126 @@
+// A diary read under the terms: what may be excused, and what is deducted at any one minute.
+import ./clock { Minute }
+import ./diary { Diary, Entry, EntryId, Spell }
+import ./terms { Allowance, Cause, Hatch, Percent, Terms }
+
+// The term under which time is deducted.
+pub type Term = readiness | notice | stoppage(Cause)
+
+pub fn Term.text(self) -> Text {
+  match self {
+    :readiness => "readiness"
+    :notice => "notice"
+    :stoppage(cause) => cause.name
+  }
+}
+
+pub data Deduction { entry: EntryId, term: Term, percent: Percent } where percent > 0
+
+pub data Excuse { deduction: Deduction, spell: Spell, lapses_in_work: Bool }
+
+pub data Stay {
+  from: Minute,
+  to: Minute,
+  hatches: Hatch,
+  allowance: Allowance,
+  excuses_end: Bool,
+  excuses: List<Excuse>,
+  work: List<Spell>,
+  halts: List<Spell>,  // Stoppages that the agent has upheld against the work that they overlap.
+} where from < to
+
+// Returns none unless the diary has an arrival, and a completion after it.
+pub fn stay_of(agreed: Terms, diary: Diary) -> Stay? {
+  from = try diary.arrival()
+  to = try diary.completion()
+  if to <= from { return none }
+
+  var excuses = List<Excuse>()
+  for entry in diary.entries { excuses.append(excuses_in(entry, agreed, from, to)) }
+
+  Stay {
+    from,
+    to,
+    hatches: agreed.hatches,
+    allowance: agreed.allowance,
+    excuses_end: agreed.excuses_end,
+    excuses,
+    work: diary.entries.filter_map(entry => if entry.event is :work(spell) { spell } else { none }),
+    halts: diary.entries.filter_map(entry => upheld_halt(diary, entry)),
+  }
+}
+
+fn upheld_halt(diary: Diary, entry: Entry) -> Spell? {
+  if diary.answer_for(entry.id)?.verdict == :stopped { entry.event.halt() } else { none }
+}
+
+fn excuses_in(entry: Entry, agreed: Terms, arrival: Minute, completion: Minute) -> List<Excuse> {
+  var excuses = List<Excuse>()
+  match entry.event {
+    :ready(hatches, ready) => {
+      notice_end = min(ready + agreed.notice, completion)
+      if arrival < ready {
+        excuses.push(Excuse {
+          deduction: Deduction { entry: entry.id, term: :readiness, percent: 100 },
+          spell: Spell { hatches, from: arrival, to: ready },
+          lapses_in_work: agreed.early_work_counts,
+        })
+      }
+
+      if ready < notice_end {
+        excuses.push(Excuse {
+          deduction: Deduction { entry: entry.id, term: :notice, percent: 100 },
+          spell: Spell { hatches, from: ready, to: notice_end },
+          lapses_in_work: agreed.early_work_counts,
+        })
+      }
+    }
+    :stoppage(cause, spell) => {
+      percent = agreed.excused_percent(cause)
+      if percent > 0 {
+        excuses.push(Excuse {
+          deduction: Deduction { entry: entry.id, term: :stoppage(cause), percent },
+          spell,
+          lapses_in_work: cause is not :holiday or agreed.holiday_work_counts,
+        })
+      }
+    }
+    :arrived(_) | :work(_) | :completed(_) => {}
+  }
+
+  excuses
+}
+
+fn Stay.is_worked(self, hatch: Int, minute: Int) -> Bool {
+  @work.any(spell => spell.covers(hatch, minute))
+    and not @halts.any(spell => spell.covers(hatch, minute))
+}
+
+// Of the excuses that overlap at a hatch, only the largest is deducted. Of equals, it's the one
+// that was entered first.
+pub fn Stay.deduction_at(self, hatch: Int, minute: Int) -> Deduction? {
+  is_worked = @is_worked(hatch, minute)
+  var best: Deduction? = none
+  for excuse in @excuses {
+    if not excuse.spell.covers(hatch, minute) or (excuse.lapses_in_work and is_worked) { continue }
+    if excuse.deduction.percent > percent_of(best) { best = excuse.deduction }
+  }
+
+  best
+}
+
+pub fn percent_of(deduction: Deduction?) -> Percent { deduction?.percent else 0 }
+
+// The first minute after this one at which anything begins or ends, or else the end of the stay.
+pub fn Stay.next_edge(self, minute: Minute) -> Minute {
+  var edge = @to
+  for excuse in @excuses { edge = nearer_edge(excuse.spell, minute, edge) }
+  for spell in @work { edge = nearer_edge(spell, minute, edge) }
+  for spell in @halts { edge = nearer_edge(spell, minute, edge) }
+  edge
+}
+
+fn nearer_edge(spell: Spell, minute: Minute, edge: Minute) -> Minute {
+  if minute < spell.from { return min(spell.from, edge) }
+  if minute < spell.to { min(spell.to, edge) } else { edge }
+}
