@@ -29,6 +29,11 @@ pub data Stay {
   halts: List<Spell>,  // Stoppages that the agent has upheld against the work that they overlap.
 } where from < to
 
+// Time is counted exactly, in shares. A share is one percent of one hatch's minute.
+pub fn Stay.shares_per_minute(self) -> Int { 100 * @hatches }
+
+pub fn Stay.allowed_shares(self) -> Int { @allowance * @shares_per_minute() }
+
 // Returns none unless the diary has an arrival, and a completion after it.
 pub fn stay_of(agreed: Terms, diary: Diary) -> Stay? {
   from = try diary.arrival()

@@ -1,0 +1,128 @@
+import ./calls { call_with }
+import ./clock { time_text }
+import ./diary { Event, Hatches, Spell, Verdict }
+import ./port_call { PortCall }
+import ./stay { stay_of }
+import ./terms { Cause, Terms }
+
+fn stretches_of(call: PortCall) -> List<Stretch> {
+  divide(stay_of(call.agreed_terms(), call.ours) else panic("the diary is whole"))
+}
+
+// When each stretch ends, and its kind. The ship is there for two days, and time counts at once.
+fn outline(lines: Str) -> Text {
+  whole = "TERM notice 0h\nARRIVED 4th 00:00\nREADY all 4th 00:00\nCOMPLETED 6th 00:00\n{lines}"
+  ends = stretches_of(call_with(whole))
+    .map(stretch => "{stretch.kind().name} to {time_text(stretch.to)[9..]}")
+  ends.join(", ")
+}
+
+expect outline("WORK 1 4th 08:00 12:00") == "counted to 5 00:00, counted to 6 00:00"
+
+expect outline("STOP breakdown 1 4th 08:00 12:00\nSTOP rain all 4th 10:00 11:00")
+  == "counted to 4 08:00, partly to 4 10:00, excused to 4 11:00, partly to 4 12:00, "
+    + "counted to 5 02:30, counted to 6 00:00"
+
+test "rain that begins just as the allowance runs out is excused only if excuses continue" {
+  rain = "STOP rain all 5th 00:00 06:00"
+  expect outline(rain) == "counted to 5 00:00, counted to 6 00:00"
+  expect outline("{rain}\nTERM excuses continue")
+    == "counted to 5 00:00, excused to 5 06:00, counted to 6 00:00"
+}
+
+test "rain that begins a minute sooner is excused to its end" {
+  expect outline("STOP rain all 4th 23:59 5th 06:00")
+    == "counted to 4 23:59, excused to 5 06:00, counted to 5 06:01, counted to 6 00:00"
+}
+
+test "the allowance can run out partway through a minute of a partly counted stretch" {
+  expect outline("TERM breakdown excused 50%\nSTOP breakdown 1 4th 23:59 5th 06:00")
+    == "counted to 4 23:59, partly to 5 00:01, counted to 6 00:00"
+}
+
+// ## A plain model, which looks at every minute of a stay of one hour
+
+type Small = Int where 0 <= it <= 30
+
+data Note { cause: Cause?, hatches: [Bool; 3], start: Small, length: Small, verdict: Verdict }
+
+fn Note.from(self) -> Int { 2 * @start }
+fn Note.to(self) -> Int { min(@from() + @length + 1, 61) }
+
+fn Note.holds(self, index: Int, minute: Int) -> Bool {
+  (@hatches[index] or not @hatches.has(true)) and @from() <= minute < @to()
+}
+
+fn Note.event(self) -> Event {
+  var numbers = List<terms.Hatch>()
+  for index, is_named in @hatches {
+    if is_named { numbers.push(index + 1) }
+  }
+
+  hatches: Hatches = if numbers.is_empty() { :all } else { :listed(numbers) }
+  spell = Spell { hatches, from: @from(), to: @to() }
+  if @cause is some(cause) { :stoppage(cause, spell) } else { :work(spell) }
+}
+
+// The percentage of a hatch's minute that counts, while excuses last.
+fn model_percent(agreed: Terms, ready: Int, notes: [Note], index: Int, minute: Int) -> Int {
+  here = notes.filter(note => note.holds(index, minute))
+  is_worked = here.any(note => note.cause is none)
+    and here.all(note => note.cause is none or note.cause == :holiday or note.verdict is :worked)
+  if minute < ready + agreed.notice and not (is_worked and agreed.early_work_counts) { return 0 }
+
+  var counts = 100
+  for note in here {
+    excused = match note.cause else continue {
+      :rain if not is_worked => agreed.rain
+      :breakdown if not is_worked => agreed.breakdown
+      :strike if not is_worked => agreed.strike
+      :holiday if not (is_worked and agreed.holiday_work_counts) => agreed.holiday
+      else => 0
+    }
+
+    counts = min(counts, 100 - excused)
+  }
+
+  counts
+}
+
+test "each minute counts as it does in the model" (
+  drawn: Terms,
+  allowance: Small,
+  notice: Small,
+  ready: [Small; 3],
+  notes: List<Note>,
+) {
+  agreed = Terms { ..drawn, hatches: 3, allowance: allowance + 1, notice: notice / 2 }
+  var call = PortCall { vessel: "", terms: agreed }
+  call.apply(:enter(:arrived(0), ""))
+  call.apply(:enter(:completed(61), ""))
+  for index, at in ready { call.apply(:enter(:ready(:listed([index + 1]), at), "")) }
+  for note in notes { call.apply(:enter(note.event(), "")) }
+  for index, note in notes {
+    if call.ours.new_answer(index + 6, note.verdict) is not none {
+      call.apply(:answer(index + 6, note.verdict))
+    }
+  }
+
+  stretches = stretches_of(call)
+  var used = 0
+  for minute in 0..61 {
+    [stretch] = stretches.filter(it => it.from <= minute < it.to) else panic("not exactly one")
+    is_late = used >= 300 * agreed.allowance
+    expect stretch.is_late == is_late
+    for index in 0..3 {
+      percent = if is_late and agreed.excuses_end {
+        100
+      } else {
+        model_percent(agreed, ready[index], notes, index, minute)
+      }
+
+      expect 100 - percent_of(stretch.deductions[index]) == percent
+      used += percent
+    }
+  }
+
+  expect stretches.sum(stretch => stretch.counted()) == used
+}
