@@ -189,3 +189,58 @@ test "the server asks about a contradiction as soon as it's entered" {
       """
   })
 }
+
+// This is the example in README.md. Its figures were worked out by hand.
+const serendib = """
+  TERM breakdown excused 50%
+  ARRIVED 2027-01-04 06:00
+  READY all 2027-01-04 08:00
+  WORK all 2027-01-04 14:00 24:00
+  STOP holiday all 2027-01-05 00:00 12:00 # port closed
+  STOP rain all 2027-01-05 10:00 14:00
+  STOP breakdown 2 2027-01-05 13:00 18:00 # crane 2
+  WORK 1 2027-01-05 13:30 18:00
+  WORK all 2027-01-05 18:00 2027-01-06 09:00
+  STOP rain all 2027-01-06 09:00 11:00
+  WORK all 2027-01-06 11:00 15:00
+  COMPLETED 2027-01-06 15:00
+  """
+
+test "a diary becomes a time sheet once its contradiction is settled" {
+  with_server(() => {
+    _ = start_diary("agent")
+    expect not send("agent", serendib).contains("ERR")
+    refused = send("agent", "SHEET")
+    expect refused.starts_with("  ASK Did the work in E7 go on during (E5 STOP rain")
+    expect refused.ends_with("\nERR unsettled Settle these questions first.")
+
+    _ = send("agent", "ANSWER E5 worked")
+    expect send("agent", "SHEET") == """
+        2027-01-04 06:00 to 2027-01-04 08:00 excused 0m of 2h, total 0m
+          less 2h: E2 under term readiness, 100% at hatch 1,2
+        2027-01-04 08:00 to 2027-01-04 14:00 excused 0m of 6h, total 0m
+          less 6h: E2 under term notice, 100% at hatch 1,2
+        2027-01-04 14:00 to 2027-01-05 00:00 counted 10h of 10h, total 10h
+        2027-01-05 00:00 to 2027-01-05 12:00 excused 0m of 12h, total 10h
+          less 12h: E4 under term holiday, 100% at hatch 1,2
+        2027-01-05 12:00 to 2027-01-05 13:30 excused 0m of 1h30m, total 10h
+          less 1h30m: E5 under term rain, 100% at hatch 1,2
+        2027-01-05 13:30 to 2027-01-05 14:00 partly 15m of 30m, total 10h15m
+          less 15m: E5 under term rain, 100% at hatch 2
+        2027-01-05 14:00 to 2027-01-05 18:00 partly 3h of 4h, total 13h15m
+          less 1h: E6 under term breakdown, 50% at hatch 2
+        2027-01-05 18:00 to 2027-01-06 04:45 counted 10h45m of 10h45m, total 1d
+        The allowance has run out.
+        2027-01-06 04:45 to 2027-01-06 15:00 counted 10h15m of 10h15m, total 1d10h15m
+        Nothing is deducted for E9.
+        Counted 1d10h15m of 1d allowed: 10h15m late at USD 24,000.00 a day.
+      OK Late charge USD 10,250.00, which the charterer pays.
+      """
+
+    _ = send("agent", "TERM allowance 36h")
+    expect send("agent", "SHEET").ends_with("""
+        Counted 1d8h15m of 1d12h allowed: 3h45m saved at USD 12,000.00 a day.
+      OK Early bonus USD 1,875.00, which the owner pays.
+      """)
+  })
+}

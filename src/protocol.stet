@@ -20,6 +20,7 @@ pub table Verb | arguments: Str                        | purpose: Str {
   diary        | ""                                    | "shows the entries"
   questions    | ""                                    | "asks about contradictions and gaps"
   answer       | "entry worked|stopped"                | "says whether work went on during a stoppage"
+  sheet        | ""                                    | "counts the time, and says who pays"
   delete       | "key"                                 | "deletes a sheet for good"
   help         | ""                                    | "lists the commands"
   quit         | ""                                    | "ends the dialogue"
@@ -44,7 +45,7 @@ pub fn help() -> List<Text> {
   Verb.all.map(verb => "{verb.usage()}: {verb.purpose}") + help_notes.lines().map(line => "{line}")
 }
 
-pub type Query = terms | diary | questions
+pub type Query = terms | diary | questions | sheet
 
 pub type Request =
   | new(vessel: Label)
@@ -84,6 +85,7 @@ pub fn parse(line: [u8]) -> Request {
     (:questions, []) => :show(:questions)
     (:answer, [entry, "worked"]) => :change(:answer(parse_entry_id(entry), :worked))
     (:answer, [entry, "stopped"]) => :change(:answer(parse_entry_id(entry), :stopped))
+    (:sheet, []) => :show(:sheet)
     (:delete, [key]) => :delete(key)
     (:help, []) => :help
     (:quit, []) => :quit

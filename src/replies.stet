@@ -1,12 +1,14 @@
-// Words the replies. Each is any number of indented lines, and then one that begins with OK.
+// Words the replies. Each is any number of indented lines, and then one that begins with OK or ERR.
 import ./diary { Entry }
 import ./port_call { Command, PortCall }
 import ./protocol { Query }
 import ./questions { Question, contradictions, open_questions }
+import ./sheet { Unsettled, settle }
+import ./sheet_text { balance_text, sheet_lines }
 
-pub fn ok(summary: Str, lines: [Text] = []) -> Text {
-  lines.map(line => "  {line}\n").join("") + "OK {summary}\n"
-}
+pub fn ok(summary: Str, lines: [Text] = []) -> Text { indented(lines) + "OK {summary}\n" }
+
+fn indented(lines: [Text]) -> Text { lines.map(line => "  {line}\n").join("") }
 
 // `call` is as the command left it.
 pub fn to_command(call: PortCall, command: Command) -> Text {
@@ -36,7 +38,16 @@ pub fn to_query(call: PortCall, query: Query) -> Text {
       open = open_questions(call.ours, call.agreed_terms().hatches)
       ok("{open.size.with_noun("question", "questions")}.", ask(open))
     }
+    :sheet => {
+      agreed = call.agreed_terms()
+      sheet = settle(agreed, call.ours) catch e { return unsettled(e) }
+      ok(balance_text(agreed, sheet.balance), sheet_lines(agreed, call.ours, sheet))
+    }
   }
 }
 
 fn ask(open: [Question]) -> List<Text> { open.map(question => "ASK {question.text()}") }
+
+fn unsettled(failure: Unsettled) -> Text {
+  indented(ask(failure.questions)) + "ERR unsettled Settle these questions first.\n"
+}

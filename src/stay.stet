@@ -1,7 +1,7 @@
 // A diary read under the terms: what may be excused, and what is deducted at any one minute.
 import ./clock { Minute }
 import ./diary { Diary, Entry, EntryId, Spell }
-import ./terms { Allowance, Cause, Hatch, Percent, Terms }
+import ./terms { Cause, Hatch, Percent, Terms }
 
 // The term under which time is deducted.
 pub type Term = readiness | notice | stoppage(Cause)
@@ -22,17 +22,12 @@ pub data Stay {
   from: Minute,
   to: Minute,
   hatches: Hatch,
-  allowance: Allowance,
+  allowed_shares: Int,
   excuses_end: Bool,
   excuses: List<Excuse>,
   work: List<Spell>,
   halts: List<Spell>,  // Stoppages that the agent has upheld against the work that they overlap.
 } where from < to
-
-// Time is counted exactly, in shares. A share is one percent of one hatch's minute.
-pub fn Stay.shares_per_minute(self) -> Int { 100 * @hatches }
-
-pub fn Stay.allowed_shares(self) -> Int { @allowance * @shares_per_minute() }
 
 // Returns none unless the diary has an arrival, and a completion after it.
 pub fn stay_of(agreed: Terms, diary: Diary) -> Stay? {
@@ -47,7 +42,7 @@ pub fn stay_of(agreed: Terms, diary: Diary) -> Stay? {
     from,
     to,
     hatches: agreed.hatches,
-    allowance: agreed.allowance,
+    allowed_shares: agreed.allowed_shares(),
     excuses_end: agreed.excuses_end,
     excuses,
     work: diary.entries.filter_map(entry => if entry.event is :work(spell) { spell } else { none }),

@@ -39,7 +39,7 @@ pub fn divide(stay: Stay) -> List<Stretch> {
 
 // `used` is the shares that were counted before `from`.
 fn stretch_from(stay: Stay, from: Minute, used: Int) -> Stretch {
-  left = stay.allowed_shares() - used
+  left = stay.allowed_shares - used
   is_late = left <= 0
   if is_late and stay.excuses_end {
     deductions: List<Deduction?> = List.filled(stay.hatches, none)

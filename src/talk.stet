@@ -1,5 +1,6 @@
 // Holds the dialogue on one connection. A change is confirmed only once it's on disk.
 import codec
+import cores
 import error
 import net
 import server/listener
@@ -74,7 +75,12 @@ fn Session.respond(edit self, request: Request) -> Text {
       call = database.change(rules.no_caller(), (saved, _) => saved.apply(id, command))
       replies.to_command(call, command)
     }
-    :show(query) => replies.to_query(database.state().call(@call_id()), query)
+    :show(query) => {
+      call = database.state().call(@call_id())
+
+      // A long diary takes a moment to count, and other agents needn't wait for it.
+      cores.compute(() => replies.to_query(call, query)) else fail listener.EndReason.full
+    }
     :delete(key) => {
       id = state.id_for_key(key)
       database.change(rules.no_caller(), (saved, _) => saved.delete(id))

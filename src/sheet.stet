@@ -1,0 +1,41 @@
+// The finished time sheet for one version of events.
+import ./clock { Minute }
+import ./diary { Diary }
+import ./price
+import ./questions { Question, open_questions }
+import ./stay { stay_of }
+import ./stretches { Stretch, divide }
+import ./terms { Money, Terms }
+
+pub type Sheet {
+  pub readonly stretches: List<Stretch>,
+  pub readonly counted: Int,    // In shares.
+  pub readonly balance: Money,  // What the charterer owes the owner.
+}
+
+pub data Unsettled { questions: List<Question> }
+
+pub fn settle(agreed: Terms, diary: Diary) -> Sheet fails Unsettled {
+  open = open_questions(diary, agreed.hatches)
+  stay = stay_of(agreed, diary) else fail Unsettled { questions: open }
+  stretches = divide(stay)
+
+  excuses_end_at = if agreed.excuses_end { late_from(stretches) } else { none }
+  if not open.all(question => is_moot(question, excuses_end_at)) {
+    fail Unsettled { questions: open }
+  }
+
+  counted = stretches.sum(stretch => stretch.counted())
+  Sheet { stretches, counted, balance: price.balance(agreed, counted) }
+}
+
+// When the allowance ran out, if that was before loading was completed.
+pub fn late_from(stretches: [Stretch]) -> Minute? {
+  stretches.first_where(stretch => stretch.is_late)?.from
+}
+
+// Once excuses have ended, rain changes nothing. So it doesn't hold up the sheet either, even if it
+// contradicts the work.
+fn is_moot(question: Question, excuses_end_at: Minute?) -> Bool {
+  question is :overlap(_, _, from) and excuses_end_at is some(end) and end <= from
+}

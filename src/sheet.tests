@@ -1,0 +1,48 @@
+import ./calls { call_with }
+
+// The ship's time counts from the start of the 4th, and the lines given are entries E3 onwards.
+fn sheet_for(lines: Str) -> Sheet {
+  call = call_with("TERM notice 0h\nARRIVED 4th 00:00\nREADY all 4th 00:00\n{lines}")
+  settle(call.agreed_terms(), call.ours)
+}
+
+expect sheet_for("COMPLETED 5th 03:00").balance == 3000
+expect sheet_for("COMPLETED 5th 00:00").balance == 0
+expect sheet_for("COMPLETED 4th 21:00").balance == -1500
+expect sheet_for("COMPLETED 4th 21:00\nTERM despatch 0").balance == 0
+expect sheet_for("COMPLETED 5th 03:00\nSTOP breakdown 2 4th 01:00 03:00").balance == 2000
+
+test "half a cent is rounded up, for a charge or a bonus" {
+  expect sheet_for("TERM demurrage 0.01\nCOMPLETED 5th 12:00").balance == 0.01
+  expect sheet_for("TERM demurrage 0.01\nCOMPLETED 5th 11:59").balance == 0
+  expect sheet_for("TERM despatch 0.01\nCOMPLETED 4th 12:00").balance == -0.01
+}
+
+test "the highest rate can be charged for the whole calendar" {
+  call = call_with("""
+    TERMS running 16 1m 1000000000
+    TERM notice 0h
+    ARRIVED 0000-01-01 00:00
+    READY all 0000-01-01 00:00
+    COMPLETED 9999-12-31 00:01
+    """)
+  expect settle(call.agreed_terms(), call.ours).balance == 3_652_424_000_000_000
+}
+
+test "there's no sheet while something is missing or contradicted" {
+  lines = each(
+    "",
+    "COMPLETED 4th 00:00",
+    "COMPLETED 6th 00:00\nTERM hatches 3\nREMOVE E2\nREADY 1,2 4th 00:00",
+    "COMPLETED 6th 00:00\nWORK 1 6th 00:00 01:00",
+    "COMPLETED 6th 00:00\nWORK 1 4th 00:00 6th 00:00\nSTOP rain 1 4th 23:59 5th 01:00",
+  )
+  expect sheet_for(lines) fails Unsettled { questions: [_] }
+}
+
+test "rain after the excuses have ended changes nothing, and needs no answer" {
+  dry = "COMPLETED 6th 00:00\nWORK all 4th 00:00 6th 00:00"
+  wet = "{dry}\nSTOP rain all 5th 00:00 06:00"
+  expect sheet_for(wet + each("", "\nANSWER E5 stopped", "\nANSWER E5 worked")) == sheet_for(dry)
+  expect sheet_for("{wet}\nTERM excuses continue") fails Unsettled { .. }
+}
