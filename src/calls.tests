@@ -1,14 +1,14 @@
 // Helpers that build a port call from the lines that an agent would type.
-import ./port_call { PortCall }
+import ./port_call { PortCall, Side }
 import ./protocol
 
 // In these lines, "4th" is short for 2027-01-04, and so on up to "9th".
-pub fn type_in(edit call: PortCall, lines: Str) {
+pub fn type_in(edit call: PortCall, lines: Str, side: Side = :ours) {
   var expanded = "{lines}"
   for day in 4..=9 { expanded = expanded.replace("{day}th", "2027-01-0{day}") }
   for line in expanded.lines() {
     :change(command) = protocol.parse(line) else panic("that isn't a change")
-    call.apply(command)
+    call.apply(side, command)
   }
 }
 

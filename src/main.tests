@@ -212,7 +212,7 @@ test "a diary becomes a time sheet once its contradiction is settled" {
     expect not send("agent", serendib).contains("ERR")
     refused = send("agent", "SHEET")
     expect refused.starts_with("  ASK Did the work in E7 go on during (E5 STOP rain")
-    expect refused.ends_with("\nERR unsettled Settle these questions first.")
+    expect refused.ends_with("\nERR unsettled Settle these in our version first.")
 
     _ = send("agent", "ANSWER E5 worked")
     expect send("agent", "SHEET") == """
@@ -242,5 +242,23 @@ test "a diary becomes a time sheet once its contradiction is settled" {
         Counted 1d8h15m of 1d12h allowed: 3h45m saved at USD 12,000.00 a day.
       OK Early bonus USD 1,875.00, which the owner pays.
       """)
+  })
+}
+
+test "dispute mode prices their version, while another clerk carries on with ours" {
+  with_server(() => {
+    key = start_diary("agent")
+    _ = send("agent", "{serendib}\nANSWER E5 worked")
+    reopen("clerk", key)
+    ours = send("clerk", "SHEET")
+
+    expect send("agent", "DISPUTE").starts_with("OK You're in their version.")
+    expect send("agent", "REMOVE E4") == "OK In their version: Removed E4."
+    expect send("agent", "SHEET")
+      .ends_with("OK In their version: Late charge USD 20,250.00, which the charterer pays.")
+    expect send("clerk", "SHEET") == ours
+
+    _ = send("agent", each("OURS", "OPEN {key}"))
+    expect send("agent", "SHEET") == ours
   })
 }

@@ -1,70 +1,108 @@
 // All that is saved about one ship's call at the port.
 import ./diary { Diary, Entry, EntryId, Event, Verdict }
+import ./dispute { Dispute }
 import ./label { Label }
 import ./refusal { refusal }
 import ./terms { Amendment, Terms }
 
-const max_entries = 500
+const max_entries = 500  // For each side.
 
 pub data PortCall {
   vessel: Label,
   terms: Terms? = none,
   ours: Diary = Diary {},
+  dispute: Dispute = Dispute {},
   last_entry: EntryId = 0,
 }
+
+// Whose version of events.
+pub type Side = ours | theirs
 
 pub type Command =
   | select(Terms)
   | amend(Amendment)
   | enter(event: Event, remark: Label)
   | remove(EntryId)
+  | restore(EntryId)
   | answer(stoppage: EntryId, verdict: Verdict)
 
 pub fn PortCall.agreed_terms(self) -> Terms {
   @terms else fail refusal(:order, "Select the terms first, as in TERMS working 4 72h 12000.")
 }
 
-pub fn PortCall.apply(edit self, command: Command) {
-  match command {
-    :select(chosen) => @set_terms(chosen)
-    :amend(amendment) => @set_terms(@agreed_terms().amended(amendment))
-    :enter(event, remark) => @enter(event, remark)
-    :remove(id) => @remove(id)
-    :answer(stoppage, verdict) => @answer(stoppage, verdict)
+pub fn PortCall.version(self, side: Side) -> Diary {
+  match side {
+    :ours => @ours
+    :theirs => @dispute.applied_to(@ours)
   }
 }
 
-fn PortCall.set_terms(edit self, chosen: Terms) {
-  if @ours.entries.first_where(entry => not is_aboard(entry.event, chosen)) is some(entry) {
+pub fn PortCall.apply(edit self, side: Side, command: Command) {
+  match command {
+    :select(chosen) => @set_terms(side, chosen)
+    :amend(amendment) => @set_terms(side, @agreed_terms().amended(amendment))
+    :enter(event, remark) => @enter(side, event, remark)
+    :remove(id) => @remove(side, id)
+    :restore(id) => @restore(side, id)
+    :answer(stoppage, verdict) => @answer(side, stoppage, verdict)
+  }
+}
+
+fn PortCall.set_terms(edit self, side: Side, chosen: Terms) {
+  if side is :theirs {
+    fail refusal(:order, "Both sides share the terms. Go back with OURS first.")
+  }
+
+  entries = @ours.entries + @dispute.added.entries
+  if entries.first_where(entry => not is_aboard(entry.event, chosen)) is some(entry) {
     fail refusal(:hatch, "E{entry.id} names a hatch that the ship would no longer have.")
   }
 
   @terms = chosen
 }
 
-fn PortCall.enter(edit self, event: Event, remark: Label) {
+fn PortCall.enter(edit self, side: Side, event: Event, remark: Label) {
   agreed = @agreed_terms()
   if not is_aboard(event, agreed) {
     fail refusal(:hatch, "The ship's last hatch is number {agreed.hatches}.")
   }
 
-  if @ours.entries.size >= max_entries {
-    fail refusal(:full, "A diary has room for {max_entries} entries.")
+  edit written = if side is :ours { @ours } else { @dispute.added }
+  if written.entries.size >= max_entries {
+    fail refusal(:full, "Each side has room for {max_entries} entries.")
   }
 
   @last_entry += 1
-  @ours.entries.push(Entry { id: @last_entry, event, remark })
+  written.entries.push(Entry { id: @last_entry, event, remark })
 }
 
-fn PortCall.remove(edit self, id: EntryId) {
-  if not @ours.has(id) { fail refusal(:entry, "This diary has no E{id}.") }
-  @ours.remove(id)
+fn PortCall.remove(edit self, side: Side, id: EntryId) {
+  if not @version(side).has(id) { fail refusal(:entry, "This diary has no E{id}.") }
+  match side {
+    :ours => {
+      @ours.remove(id)
+      @dispute.forget(id)
+    }
+    :theirs => @dispute.remove(id)
+  }
 }
 
-fn PortCall.answer(edit self, stoppage: EntryId, verdict: Verdict) {
-  answer = @ours.new_answer(stoppage, verdict)
+fn PortCall.restore(edit self, side: Side, id: EntryId) {
+  if side is :ours {
+    fail refusal(:order, "RESTORE is for their version, after DISPUTE.")
+  }
+
+  at = @dispute.denied.find(id) else fail refusal(:entry, "They haven't left out an E{id} of ours.")
+  _ = @dispute.denied.remove(at)
+}
+
+fn PortCall.answer(edit self, side: Side, stoppage: EntryId, verdict: Verdict) {
+  answer = @version(side).new_answer(stoppage, verdict)
     else fail refusal(:entry, "E{stoppage} isn't a stoppage that contradicts any work.")
-  @ours.record(answer)
+  match side {
+    :ours => @ours.record(answer)
+    :theirs => @dispute.added.record(answer)
+  }
 }
 
 fn is_aboard(event: Event, agreed: Terms) -> Bool {

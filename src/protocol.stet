@@ -2,7 +2,7 @@
 import ./diary { Event }
 import ./diary_syntax { parse_cause, parse_entry_id, parse_hatches, parse_moment, parse_spell }
 import ./label { Label, parse_label }
-import ./port_call { Command }
+import ./port_call { Command, Side }
 import ./refusal { Refusal, refusal }
 import ./terms_syntax { parse_amendment, parse_terms }
 
@@ -21,6 +21,9 @@ pub table Verb | arguments: Str                        | purpose: Str {
   questions    | ""                                    | "asks about contradictions and gaps"
   answer       | "entry worked|stopped"                | "says whether work went on during a stoppage"
   sheet        | ""                                    | "counts the time, and says who pays"
+  dispute      | ""                                    | "turns to the other party's version"
+  restore      | "entry"                               | "puts an entry of ours back in their version"
+  ours         | ""                                    | "turns back to our version"
   delete       | "key"                                 | "deletes a sheet for good"
   help         | ""                                    | "lists the commands"
   quit         | ""                                    | "ends the dialogue"
@@ -52,6 +55,7 @@ pub type Request =
   | open(key: Text)
   | change(Command)
   | show(Query)
+  | turn_to(Side)
   | delete(key: Text)
   | help
   | quit
@@ -86,6 +90,9 @@ pub fn parse(line: [u8]) -> Request {
     (:answer, [entry, "worked"]) => :change(:answer(parse_entry_id(entry), :worked))
     (:answer, [entry, "stopped"]) => :change(:answer(parse_entry_id(entry), :stopped))
     (:sheet, []) => :show(:sheet)
+    (:dispute, []) => :turn_to(:theirs)
+    (:restore, [entry]) => :change(:restore(parse_entry_id(entry)))
+    (:ours, []) => :turn_to(:ours)
     (:delete, [key]) => :delete(key)
     (:help, []) => :help
     (:quit, []) => :quit

@@ -1,6 +1,6 @@
 // Words the replies. Each is any number of indented lines, and then one that begins with OK or ERR.
 import ./diary { Entry }
-import ./port_call { Command, PortCall }
+import ./port_call { Command, PortCall, Side }
 import ./protocol { Query }
 import ./questions { Question, contradictions, open_questions }
 import ./sheet { Unsettled, settle }
@@ -10,44 +10,52 @@ pub fn ok(summary: Str, lines: [Text] = []) -> Text { indented(lines) + "OK {sum
 
 fn indented(lines: [Text]) -> Text { lines.map(line => "  {line}\n").join("") }
 
+// A reply about their version says so, since it's easy to forget which one is open.
+fn ok_in(side: Side, summary: Str, lines: [Text] = []) -> Text {
+  if side is :theirs { ok("In their version: {summary}", lines) } else { ok(summary, lines) }
+}
+
 // `call` is as the command left it.
-pub fn to_command(call: PortCall, command: Command) -> Text {
+pub fn to_command(call: PortCall, side: Side, command: Command) -> Text {
   match command {
     :select(chosen) =>
       ok("Terms selected. Amend one with TERM, or begin the diary with ARRIVED.", chosen.lines())
     :amend(_) => ok("Amended.")
     :enter(event, remark) => {
       entry = Entry { id: call.last_entry, event, remark }
-      ok(entry.text(), ask(contradictions(call.ours).filter(it => it.involves(entry.id))))
+      raised = contradictions(call.version(side)).filter(it => it.involves(entry.id))
+      ok_in(side, entry.text(), ask(raised))
     }
-    :remove(id) => ok("Removed E{id}.")
-    :answer(stoppage, :worked) => ok("The work stands where it overlaps E{stoppage}.")
-    :answer(stoppage, :stopped) => ok("E{stoppage} stands where it overlaps work.")
+    :remove(id) => ok_in(side, "Removed E{id}.")
+    :restore(id) => ok_in(side, "Restored E{id}.")
+    :answer(stoppage, :worked) => ok_in(side, "The work stands where it overlaps E{stoppage}.")
+    :answer(stoppage, :stopped) => ok_in(side, "E{stoppage} stands where it overlaps work.")
   }
 }
 
-pub fn to_query(call: PortCall, query: Query) -> Text {
+pub fn to_query(call: PortCall, side: Side, query: Query) -> Text {
+  agreed = call.agreed_terms()
+  diary = call.version(side)
   match query {
-    :terms => ok("The terms for {call.vessel}.", call.agreed_terms().lines())
+    :terms => ok("The terms for {call.vessel}.", agreed.lines())
     :diary => {
-      diary = call.ours
-      count = diary.entries.size.with_noun("entry", "entries")
-      ok("{count}.", diary.entries.map(it => it.text()) + diary.answers.map(it => it.text()))
+      lines = diary.entries.map(it => it.text()) + diary.answers.map(it => it.text())
+      ok_in(side, "{diary.entries.size.with_noun("entry", "entries")}.", lines)
     }
     :questions => {
-      open = open_questions(call.ours, call.agreed_terms().hatches)
-      ok("{open.size.with_noun("question", "questions")}.", ask(open))
+      open = open_questions(diary, agreed.hatches)
+      ok_in(side, "{open.size.with_noun("question", "questions")}.", ask(open))
     }
     :sheet => {
-      agreed = call.agreed_terms()
-      sheet = settle(agreed, call.ours) catch e { return unsettled(e) }
-      ok(balance_text(agreed, sheet.balance), sheet_lines(agreed, call.ours, sheet))
+      sheet = settle(agreed, diary) catch e { return unsettled(side, e) }
+      ok_in(side, balance_text(agreed, sheet.balance), sheet_lines(agreed, diary, sheet))
     }
   }
 }
 
 fn ask(open: [Question]) -> List<Text> { open.map(question => "ASK {question.text()}") }
 
-fn unsettled(failure: Unsettled) -> Text {
-  indented(ask(failure.questions)) + "ERR unsettled Settle these questions first.\n"
+fn unsettled(side: Side, failure: Unsettled) -> Text {
+  whose = if side is :ours { "our" } else { "their" }
+  indented(ask(failure.questions)) + "ERR unsettled Settle these in {whose} version first.\n"
 }

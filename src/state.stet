@@ -3,7 +3,7 @@ import codec
 import sha256
 import server/saved_state
 import server/store
-import ./port_call { Command, PortCall }
+import ./port_call { Command, PortCall, Side }
 import ./refusal { refusal }
 
 const max_calls = 100_000
@@ -35,9 +35,9 @@ pub fn State.add(edit self, id: CallId, take call: PortCall) {
 }
 
 // Returns the port call as the command left it.
-pub fn State.apply(edit self, id: CallId, command: Command) -> PortCall {
+pub fn State.apply(edit self, id: CallId, side: Side, command: Command) -> PortCall {
   var call = @call(id)
-  call.apply(command)
+  call.apply(side, command)
   @calls.put(id, call)
   call
 }

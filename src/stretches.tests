@@ -96,13 +96,16 @@ test "each minute counts as it does in the model" (
 ) {
   agreed = Terms { ..drawn, hatches: 3, allowance: allowance + 1, notice: notice / 2 }
   var call = PortCall { vessel: "", terms: agreed }
-  call.apply(:enter(:arrived(0), ""))
-  call.apply(:enter(:completed(61), ""))
-  for index, at in ready { call.apply(:enter(:ready(:listed([index + 1]), at), "")) }
-  for note in notes { call.apply(:enter(note.event(), "")) }
+  call.apply(:ours, :enter(:arrived(0), ""))
+  call.apply(:ours, :enter(:completed(61), ""))
+  for index, at in ready {
+    call.apply(:ours, :enter(:ready(:listed([index + 1]), at), ""))
+  }
+
+  for note in notes { call.apply(:ours, :enter(note.event(), "")) }
   for index, note in notes {
     if call.ours.new_answer(index + 6, note.verdict) is not none {
-      call.apply(:answer(index + 6, note.verdict))
+      call.apply(:ours, :answer(index + 6, note.verdict))
     }
   }
 

@@ -7,7 +7,7 @@ import server/listener
 import server/rate
 import server/rules
 import ./label { Label }
-import ./port_call { PortCall }
+import ./port_call { PortCall, Side }
 import ./protocol { Request }
 import ./refusal { Refusal, refusal }
 import ./replies { ok }
@@ -23,7 +23,7 @@ pub const options: listener.Options = listener.Options {
   shutdown_timeout: 4s,
 }
 
-type Session { source: u64, open_call: CallId? = none }
+type Session { source: u64, open_call: CallId? = none, side: Side = :ours }
 
 pub fn handle_connection(edit connection: listener.Connection) {
   var session = Session { source: connection.source() }
@@ -67,19 +67,27 @@ fn Session.respond(edit self, request: Request) -> Text {
     :open(key) => {
       id = state.id_for_key(key)
       call = database.state().call(id)
-      @open_call = id
-      ok("Opened the sheet for {call.vessel}.")
+      @begin(id)
+      ok("Opened the sheet for {call.vessel}. You're in our version.")
     }
     :change(command) => {
       id = @call_id()
-      call = database.change(rules.no_caller(), (saved, _) => saved.apply(id, command))
-      replies.to_command(call, command)
+      call = database.change(rules.no_caller(), (saved, _) => saved.apply(id, @side, command))
+      replies.to_command(call, @side, command)
     }
     :show(query) => {
       call = database.state().call(@call_id())
 
       // A long diary takes a moment to count, and other agents needn't wait for it.
-      cores.compute(() => replies.to_query(call, query)) else fail listener.EndReason.full
+      cores.compute(() => replies.to_query(call, @side, query)) else fail listener.EndReason.full
+    }
+    :turn_to(side) => {
+      _ = database.state().call(@call_id()).agreed_terms()
+      @side = side
+      match side {
+        :ours => ok("You're in our version.")
+        :theirs => ok("You're in their version. Enter and REMOVE what they say differently.")
+      }
     }
     :delete(key) => {
       id = state.id_for_key(key)
@@ -90,6 +98,11 @@ fn Session.respond(edit self, request: Request) -> Text {
     :help => ok("Each reply ends with a line that begins with OK or ERR.", protocol.help())
     :quit => ok("Goodbye.")
   }
+}
+
+fn Session.begin(edit self, id: CallId) {
+  @open_call = id
+  @side = :ours
 }
 
 fn Session.call_id(self) -> CallId {
@@ -106,7 +119,7 @@ fn Session.start_call(edit self, vessel: Label) -> Text {
   key = codec.hex(Random.bytes(16))
   id = state.id_for_key(key)
   database.change(rules.no_caller(), (saved, _) => saved.add(id, PortCall { vessel }))
-  @open_call = id
+  @begin(id)
   ok("{key} is the key to this sheet. Keep it, and select the TERMS.")
 }
 
