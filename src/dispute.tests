@@ -41,7 +41,7 @@ test "their answer replaces ours in their version alone" {
 test "our answer doesn't settle work that only they have entered" {
   var call = disputed("WORK 2 4th 12:00 13:00")
   type_in(edit call, "ANSWER E2 stopped")
-  expect contradictions(call.version(:theirs)) is [:overlap(_, [3], _)]
+  expect contradictions(call.version(:theirs)) is [:overlap(_, [1, 3], _)]
 }
 
 test "they can't change the terms, and we can't remove their entries or their hatches" {

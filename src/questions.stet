@@ -9,7 +9,7 @@ pub type Question =
   | no_completion
   // These can't both be true, so one has to be removed.
   | clash(Entry, Entry)
-  // A hatch was both stopped and worked, first at `from`. The agent has to say which stands.
+  // A hatch was both stopped and worked, and from `from` the agent hasn't said which stands.
   | overlap(stoppage: Entry, work: List<EntryId>, from: Minute)
 
 pub fn open_questions(diary: Diary, hatches: Hatch) -> List<Question> {
@@ -53,18 +53,19 @@ fn rules_out(event: Event, other: Event) -> Bool {
 }
 
 // An answer only settles the work that it was given for, so more work raises the question again.
+// It then names the settled work too, since the new answer will replace the old.
 fn overlap_with(diary: Diary, stoppage: Entry) -> Question? {
   halt = try stoppage.event.halt()
   settled = diary.answer_for(stoppage.id)?.work else []
   var work = List<EntryId>(), earliest = halt.to
   for entry in diary.entries {
-    if entry.event is :work(spell) and spell.meets(halt) and not settled.has(entry.id) {
+    if entry.event is :work(spell) and spell.meets(halt) {
       work.push(entry.id)
-      earliest = min(earliest, max(spell.from, halt.from))
+      if not settled.has(entry.id) { earliest = min(earliest, max(spell.from, halt.from)) }
     }
   }
 
-  if work.is_empty() { none } else { :overlap(stoppage, work, earliest) }
+  if earliest == halt.to { none } else { :overlap(stoppage, work, earliest) }
 }
 
 pub fn Question.involves(self, id: EntryId) -> Bool {

@@ -50,7 +50,7 @@ test "work during a stoppage is asked about until it's answered" {
 
 test "an answer doesn't settle work that's entered later" {
   diary = call_with("{rain_in_work}\nANSWER E2 stopped\nWORK 2 4th 14:00 16:00").ours
-  expect contradictions(diary) is [:overlap(_, [3], _)]
+  expect contradictions(diary) is [:overlap(_, [1, 3], _)]
 }
 
 test "only a stoppage that overlaps work can be answered" {
