@@ -262,3 +262,30 @@ test "dispute mode prices their version, while another clerk carries on with our
     expect send("agent", "SHEET") == ours
   })
 }
+
+test "the comparison shows what they dispute, and its knock-on effects" {
+  with_server(() => {
+    _ = start_diary("agent")
+    _ = send("agent", "{serendib}\nANSWER E5 worked")
+    expect send("agent", "COMPARE").ends_with("\nOK Both versions come to the same.")
+
+    _ = send("agent", "DISPUTE\nSTOP rain all 2027-01-05 19:00 2027-01-06 01:00")
+    expect send("agent", "COMPARE").ends_with("ERR unsettled Settle these in their version first.")
+
+    _ = send("agent", "ANSWER E12 stopped")
+    expect send("agent", "COMPARE") == """
+        They add E12 STOP rain all 2027-01-05 19:00 2027-01-06 01:00
+        They say ANSWER E12 stopped
+        2027-01-05 19:00 to 2027-01-06 01:00 we count 6h, they count 0m
+          theirs: E12 under term rain, 100% at hatch 1,2
+        2027-01-06 09:00 to 2027-01-06 11:00 we count 2h, they count 0m
+          ours: the allowance has run out
+          theirs: E9 under term rain, 100% at hatch 1,2
+        Ours: Counted 1d10h15m of 1d allowed: 10h15m late at USD 24,000.00 a day.
+          Late charge USD 10,250.00, which the charterer pays.
+        Theirs: Counted 1d2h15m of 1d allowed: 2h15m late at USD 24,000.00 a day.
+          Late charge USD 2,250.00, which the charterer pays.
+      OK Their version is USD 8,000.00 better for the charterer.
+      """
+  })
+}

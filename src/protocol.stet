@@ -23,6 +23,7 @@ pub table Verb | arguments: Str                        | purpose: Str {
   sheet        | ""                                    | "counts the time, and says who pays"
   dispute      | ""                                    | "turns to the other party's version"
   restore      | "entry"                               | "puts an entry of ours back in their version"
+  compare      | ""                                    | "prices both versions, and shows where they differ"
   ours         | ""                                    | "turns back to our version"
   delete       | "key"                                 | "deletes a sheet for good"
   help         | ""                                    | "lists the commands"
@@ -48,7 +49,7 @@ pub fn help() -> List<Text> {
   Verb.all.map(verb => "{verb.usage()}: {verb.purpose}") + help_notes.lines().map(line => "{line}")
 }
 
-pub type Query = terms | diary | questions | sheet
+pub type Query = terms | diary | questions | sheet | comparison
 
 pub type Request =
   | new(vessel: Label)
@@ -92,6 +93,7 @@ pub fn parse(line: [u8]) -> Request {
     (:sheet, []) => :show(:sheet)
     (:dispute, []) => :turn_to(:theirs)
     (:restore, [entry]) => :change(:restore(parse_entry_id(entry)))
+    (:compare, []) => :show(:comparison)
     (:ours, []) => :turn_to(:ours)
     (:delete, [key]) => :delete(key)
     (:help, []) => :help

@@ -1,4 +1,5 @@
 // Words the replies. Each is any number of indented lines, and then one that begins with OK or ERR.
+import ./comparison { comparison_lines, dispute_lines, gap_text }
 import ./diary { Entry }
 import ./port_call { Command, PortCall, Side }
 import ./protocol { Query }
@@ -49,6 +50,12 @@ pub fn to_query(call: PortCall, side: Side, query: Query) -> Text {
     :sheet => {
       sheet = settle(agreed, diary) catch e { return unsettled(side, e) }
       ok_in(side, balance_text(agreed, sheet.balance), sheet_lines(agreed, diary, sheet))
+    }
+    :comparison => {
+      ours = settle(agreed, call.ours) catch e { return unsettled(:ours, e) }
+      theirs = settle(agreed, call.version(:theirs)) catch e { return unsettled(:theirs, e) }
+      lines = dispute_lines(call.ours, call.dispute) + comparison_lines(agreed, ours, theirs)
+      ok(gap_text(agreed, ours.balance, theirs.balance), lines)
     }
   }
 }

@@ -1,0 +1,35 @@
+import ./calls { call_with, type_in }
+import ./sheet { settle }
+
+type Hour = Int where 0 <= it <= 23
+
+data Story { arrival: Hour, completion: Hour, breakdowns: List<(Hour, Hour)> }
+
+fn sheet_of(story: Story) -> Sheet {
+  var call = call_with("""
+    ARRIVED 4th {story.arrival.zero_pad(2)}:00
+    READY all 4th 23:00
+    COMPLETED 6th {story.completion.zero_pad(2)}:00
+    """)
+  for (from, to) in story.breakdowns {
+    type_in(edit call, "STOP breakdown 1 5th {from.zero_pad(2)}:00 6th {to.zero_pad(2)}:00")
+  }
+
+  settle(call.agreed_terms(), call.ours)
+}
+
+test "the differences add up to the whole gap in counted time" (our_story: Story, other: Story) {
+  ours = sheet_of(our_story)
+  theirs = sheet_of(other)
+  found = differences(ours.stretches, theirs.stretches)
+  expect found.sum(piece => piece.counted(piece.theirs) - piece.counted(piece.ours))
+    == theirs.counted - ours.counted
+  expect differences(ours.stretches, ours.stretches) == []
+}
+
+test "the gap between a charge and a bonus is their sum" {
+  agreed = call_with("").agreed_terms()
+  expect gap_text(agreed, 1000, -250) == "Their version is USD 1,250.00 better for the charterer."
+  expect gap_text(agreed, -250, 1000) == "Their version is USD 1,250.00 better for the owner."
+  expect gap_text(agreed, 5, 5) == "Both versions come to the same."
+}
