@@ -1,0 +1,121 @@
+#!/usr/bin/env python3
+"""Tries the built server: the largest diaries, many agents at once, a kill and a clean stop.
+
+The test runner sets PROGRAM and PORT, and starts this in an empty folder.
+"""
+import os
+import socket
+import subprocess
+import time
+from concurrent.futures import ThreadPoolExecutor
+from datetime import datetime, timedelta
+
+PORT = int(os.environ["PORT"])
+
+
+def start_server():
+    command = [os.environ["PROGRAM"], "--listen", f"127.0.0.1:{PORT}", "--data", "data"]
+    server = subprocess.Popen(command, stdout=subprocess.PIPE)
+    assert server.stdout.readline().startswith(b"listening")
+    return server
+
+
+class Agent:
+    def __init__(self):
+        self.socket = socket.create_connection(("127.0.0.1", PORT), timeout=60)
+        self.lines = self.socket.makefile(encoding="utf-8")
+        self.lines.readline()
+
+    def ask(self, request, expected="OK"):
+        """Returns the reply's last line."""
+        self.socket.sendall(request.encode() + b"\n")
+        line = next(line for line in self.lines if not line.startswith(" "))
+        assert line.startswith(expected), f"{request[:80]} gave {line}"
+        return line.rstrip()
+
+    def start_sheet(self, end):
+        """The allowance is an hour, and each minute late costs 1."""
+        key = self.ask("NEW MV Serendib").split()[1]
+        for line in ["TERMS working 16 1h 1440", "TERM notice 0h", "TERM excuses continue"]:
+            self.ask(line)
+        for line in [f"ARRIVED {at(0)}", f"READY all {at(0)}", f"COMPLETED {at(end)}"]:
+            self.ask(line)
+        return key
+
+    def timed(self, request, expected="OK"):
+        began = time.monotonic()
+        line = self.ask(request, expected)
+        print(f"{request}: {time.monotonic() - began:.2f} s")
+        return line
+
+
+def at(minute):
+    return (datetime(2027, 1, 4) + timedelta(minutes=minute)).strftime("%Y-%m-%d %H:%M")
+
+
+def longest_sheet():
+    """Both sides fill their room, and every stretch has another deduction at each hatch."""
+    agent = Agent()
+    key = agent.start_sheet(end=20_000)
+    for i in range(997):
+        if i == 497:
+            agent.ask(f"STOP rain 1 {at(0)} {at(1)}", "ERR full")
+            agent.ask("DISPUTE")
+        agent.ask(f"STOP rain {i % 16 + 1} {at(10 * i)} {at(10 * i + 144)} # {'x' * 120}")
+    agent.ask(f"STOP rain 1 {at(0)} {at(1)}", "ERR full")
+
+    # Each entry excuses a sixteenth of 144 minutes, which is 9.
+    agent.timed("SHEET", f"OK In their version: Late charge USD {19_940 - 997 * 9:,}.00")
+    agent.timed("COMPARE", "OK Their version is USD 4,500.00 better for the charterer.")
+    return key
+
+
+def most_contradictions():
+    """Every stoppage overlaps every spell of work."""
+    agent = Agent()
+    agent.start_sheet(end=20_000)
+    hatches = ",".join(str(hatch) for hatch in range(1, 17))
+    for i in range(997):
+        if i == 497:
+            agent.ask("DISPUTE")
+        agent.ask(f"{'WORK' if i % 2 else 'STOP rain'} {hatches} {at(i)} {at(10_000 + i)}")
+    agent.timed("QUESTIONS", "OK In their version: 499 questions.")
+    for side, count in [("OURS", 497), ("DISPUTE", 997)]:
+        agent.ask(side)
+        for i in range(0, count, 2):
+            agent.ask(f"ANSWER E{i + 4} stopped")
+    agent.timed("DIARY", "OK In their version: 1,000 entries.")
+    agent.timed("SHEET", "OK In their version: Late charge USD 8,944.00")
+    agent.timed("COMPARE", "OK Their version is USD 500.00 better for the charterer.")
+
+
+def small_sheet(minutes_late):
+    agent = Agent()
+    agent.start_sheet(end=60 + minutes_late)
+    agent.ask("SHEET", f"OK Late charge USD {minutes_late}.00")
+
+
+server = start_server()
+try:
+    key = longest_sheet()
+    most_contradictions()
+    with ThreadPoolExecutor(50) as pool:
+        list(pool.map(small_sheet, range(1, 101)))
+    Agent().ask("NEW " + "x" * 2_000, "ERR syntax That line is too long.")
+
+    server.kill()
+    server.wait()
+    server = start_server()
+    agent = Agent()
+    agent.ask(f"OPEN {key}")
+    agent.ask("COMPARE", "OK Their version is USD 4,500.00 better for the charterer.")
+
+    for _ in range(200):
+        agent.ask("NEW MV Serendib")
+    agent.ask("NEW MV Serendib", "ERR full")
+    agent.ask("DIARY", "ERR order")
+
+    server.terminate()
+    assert server.wait(timeout=10) == 0
+finally:
+    server.kill()
