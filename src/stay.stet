@@ -1,5 +1,6 @@
 // A diary read under the terms: what may be excused, and what is deducted at any one minute.
 import ./clock { Minute }
+import ./counting_rules { is_being_worked, is_due, is_quiet }
 import ./diary { Diary, Entry, EntryId, Spell }
 import ./terms { Cause, Hatch, Percent, Terms }
 
@@ -92,6 +93,8 @@ fn excuses_in(entry: Entry, agreed: Terms, arrival: Minute, completion: Minute) 
 }
 
 fn Stay.is_worked(self, hatch: Int, minute: Int) -> Bool {
+  claim result == is_being_worked(self, hatch, minute)
+
   @work.any(spell => spell.covers(hatch, minute))
     and not @halts.any(spell => spell.covers(hatch, minute))
 }
@@ -99,6 +102,8 @@ fn Stay.is_worked(self, hatch: Int, minute: Int) -> Bool {
 // Of the excuses that overlap at a hatch, only the largest is deducted. Of equals, it's the one
 // that was entered first.
 pub fn Stay.deduction_at(self, hatch: Int, minute: Int) -> Deduction? {
+  claim is_due(self, result, hatch, minute)
+
   is_worked = @is_worked(hatch, minute)
   var best: Deduction? = none
   for excuse in @excuses {
@@ -113,6 +118,9 @@ pub fn percent_of(deduction: Deduction?) -> Percent { deduction?.percent else 0 
 
 // The first minute after this one at which anything begins or ends, or else the end of the stay.
 pub fn Stay.next_edge(self, minute: Minute) -> Minute {
+  require minute < @to
+  claim minute < result <= @to and is_quiet(self, minute, result)
+
   var edge = @to
   for excuse in @excuses { edge = nearer_edge(excuse.spell, minute, edge) }
   for spell in @work { edge = nearer_edge(spell, minute, edge) }

@@ -1,5 +1,9 @@
 // Divides a stay into stretches, in each of which time counts at one pace.
 import ./clock { Minute }
+import ./counting_rules {
+  are_due, counted_before, due_while_quiet, is_late_at, is_true, late_stays_late, left_by,
+  steady_pace,
+}
 import ./stay { Deduction, Stay, percent_of }
 
 pub data Stretch {
@@ -22,12 +26,34 @@ pub fn Stretch.pace(self) -> Int { pace_of(@deductions) }
 pub fn Stretch.counted(self) -> Int { (@to - @from) * @pace() }
 
 fn pace_of(deductions: [Deduction?]) -> Int {
+  claim result == left_by(deductions) and result >= 0
+
   deductions.sum(deduction => 100 - percent_of(deduction))
 }
 
 pub fn divide(stay: Stay) -> List<Stretch> {
+  // Every minute of the stay is in exactly one stretch, and no other minute is in any.
+  claim every minute: Int {
+    result.count(it => it.from <= minute < it.to)
+      == if stay.from <= minute < stay.to { 1 } else { 0 }
+  }
+
+  claim every stretch in result { is_true(stay, stretch) }
+  claim result.sum(stretch => (stretch.to - stretch.from) * left_by(stretch.deductions))
+    == counted_before(stay, stay.to)
+
   var stretches = List<Stretch>(), from = stay.from, used = 0
   while from < stay.to {
+    invariant stay.from <= from <= stay.to and used == counted_before(stay, from)
+    invariant every minute: Int {
+      stretches.count(it => it.from <= minute < it.to)
+        == if stay.from <= minute < from { 1 } else { 0 }
+    }
+
+    invariant every stretch in stretches { is_true(stay, stretch) }
+    invariant stretches.sum(stretch => (stretch.to - stretch.from) * left_by(stretch.deductions))
+      == used
+
     stretch = stretch_from(stay, from, used)
     used += stretch.counted()
     from = stretch.to
@@ -39,10 +65,24 @@ pub fn divide(stay: Stay) -> List<Stretch> {
 
 // `used` is the shares that were counted before `from`.
 fn stretch_from(stay: Stay, from: Minute, used: Int) -> Stretch {
+  proved require stay.from <= from < stay.to and used == counted_before(stay, from)
+  claim result.from == from and result.to <= stay.to and is_true(stay, result)
+  claim counted_before(stay, result.to) == used + (result.to - from) * left_by(result.deductions)
+
   left = stay.allowed_shares - used
   is_late = left <= 0
+  prove if is_late {
+    every minute in from..=stay.to { is_late_at(stay, minute) }
+  } by {
+    prove every minute in from..=stay.to { is_late_at(stay, minute) } by {
+      late_stays_late(stay, from, minute)
+    }
+  }
+
   if is_late and stay.excuses_end {
     deductions: List<Deduction?> = List.filled(stay.hatches, none)
+    proof late_stays_late(stay, from, stay.to)
+    prove left_by(deductions) == 100 * stay.hatches
     return Stretch { from, to: stay.to, is_late, deductions }
   }
 
@@ -52,17 +92,43 @@ fn stretch_from(stay: Stay, from: Minute, used: Int) -> Stretch {
   // The minute in which the allowance runs out is the last of its stretch.
   pace = pace_of(deductions)
   if not is_late and (to - from) * pace > left { to = from + left.ceil_div(pace) }
+  prove from < to <= stay.to
+  prove is_late or (to - 1 - from) * pace < left
+  proof steady_pace(stay, deductions, from, to)
+  prove if not is_late {
+    every minute in from..to { not is_late_at(stay, minute) }
+  } by {
+    prove every minute in from..to { not is_late_at(stay, minute) } by {
+      prove (minute - from) * pace < left
+      steady_pace(stay, deductions, from, minute)
+    }
+  }
+
   Stretch { from, to, is_late, deductions }
 }
 
 fn deductions_at(stay: Stay, minute: Minute) -> List<Deduction?> {
+  claim are_due(stay, result, minute)
+
   List.filled_by(stay.hatches, index => stay.deduction_at(index + 1, minute))
 }
 
 // The first minute after `from` with other deductions than these, or else the end of the stay.
 fn steady_until(stay: Stay, from: Minute, deductions: [Deduction?]) -> Minute {
+  proved require from < stay.to and are_due(stay, deductions, from)
+  claim from < result <= stay.to
+  claim every minute in from..result { are_due(stay, deductions, minute) }
+
   var to = stay.next_edge(from)
-  while to < stay.to and deductions_at(stay, to) == deductions { to = stay.next_edge(to) }
+  proof due_while_quiet(stay, deductions, from, to)
+  while to < stay.to and deductions_at(stay, to) == deductions {
+    invariant from < to <= stay.to
+    invariant every minute in from..to { are_due(stay, deductions, minute) }
+
+    edge = stay.next_edge(to)
+    proof due_while_quiet(stay, deductions, to, edge)
+    to = edge
+  }
 
   to
 }

@@ -1,0 +1,154 @@
+// What counting a stay means, one minute at a time. Only claims use this.
+import ./diary { Spell }
+import ./stay { Deduction, Excuse, Stay }
+import ./stretches { Stretch }
+
+pub spec fn is_within(spell: Spell, hatch: Int, minute: Int) -> Bool {
+  spell.from <= minute < spell.to and match spell.hatches {
+    :all => true
+    :listed(numbers) => any number in numbers { number == hatch }
+  }
+}
+
+pub spec fn is_being_worked(stay: Stay, hatch: Int, minute: Int) -> Bool {
+  (any spell in stay.work { is_within(spell, hatch, minute) })
+    and (every spell in stay.halts { not is_within(spell, hatch, minute) })
+}
+
+pub spec fn is_in_force(stay: Stay, excuse: Excuse, hatch: Int, minute: Int) -> Bool {
+  is_within(excuse.spell, hatch, minute)
+    and not (excuse.lapses_in_work and is_being_worked(stay, hatch, minute))
+}
+
+// A deduction is that of one excuse that's in force, and no larger one is. There's none only if no
+// excuse is in force.
+pub spec fn is_due(stay: Stay, deduction: Deduction?, hatch: Int, minute: Int) -> Bool {
+  match deduction {
+    none => every excuse in stay.excuses { not is_in_force(stay, excuse, hatch, minute) }
+    some(made) => is_backed(stay, made, hatch, minute) and every excuse in stay.excuses {
+      if is_in_force(stay, excuse, hatch, minute) { excuse.deduction.percent <= made.percent }
+    }
+  }
+}
+
+pub spec fn is_backed(stay: Stay, made: Deduction, hatch: Int, minute: Int) -> Bool {
+  any excuse in stay.excuses {
+    excuse.deduction == made and is_in_force(stay, excuse, hatch, minute)
+  }
+}
+
+pub spec fn has_no_edge(spell: Spell, from: Int, to: Int) -> Bool {
+  not from < spell.from < to and not from < spell.to < to
+}
+
+// Nothing begins or ends between these minutes.
+pub spec fn is_quiet(stay: Stay, from: Int, to: Int) -> Bool {
+  (every excuse in stay.excuses { has_no_edge(excuse.spell, from, to) })
+    and (every spell in stay.work { has_no_edge(spell, from, to) })
+    and (every spell in stay.halts { has_no_edge(spell, from, to) })
+}
+
+pub spec fn are_due(stay: Stay, deductions: [Deduction?], minute: Int) -> Bool {
+  deductions.size == stay.hatches
+    and every index in 0..deductions.size { is_due(stay, deductions[index], index + 1, minute) }
+}
+
+pub proof fn due_while_quiet(stay: Stay, deductions: [Deduction?], from: Int, to: Int) {
+  require is_quiet(stay, from, to), are_due(stay, deductions, from)
+  claim every minute in from..to { are_due(stay, deductions, minute) }
+}
+
+// The largest percentage that any of these excuses takes off a hatch's minute.
+pub spec fn largest(stay: Stay, excuses: [Excuse], hatch: Int, minute: Int) -> Int {
+  claim 0 <= result <= 100
+  claim every excuse in excuses {
+    if is_in_force(stay, excuse, hatch, minute) { excuse.deduction.percent <= result }
+  }
+
+  claim result == 0 or any excuse in excuses {
+    is_in_force(stay, excuse, hatch, minute) and excuse.deduction.percent == result
+  }
+
+  last = excuses.last() else return 0
+  others = largest(stay, excuses[..excuses.size - 1], hatch, minute)
+  if is_in_force(stay, last, hatch, minute) { max(others, last.deduction.percent) } else { others }
+}
+
+// The shares of a minute that count at hatches 1 to `hatch`, while excuses last.
+pub spec fn unexcused(stay: Stay, hatch: Int, minute: Int) -> Int {
+  claim 0 <= result <= 100 * max(hatch, 0)
+
+  if hatch <= 0 { return 0 }
+  unexcused(stay, hatch - 1, minute) + 100 - largest(stay, stay.excuses, hatch, minute)
+}
+
+// The shares that count from the arrival up to this minute.
+pub spec fn counted_before(stay: Stay, minute: Int) -> Int {
+  claim result >= 0
+  decreases max(minute - stay.from, 0)
+
+  if minute <= stay.from { return 0 }
+  earlier = counted_before(stay, minute - 1)
+  if stay.excuses_end and earlier >= stay.allowed_shares { return earlier + 100 * stay.hatches }
+  earlier + unexcused(stay, stay.hatches, minute - 1)
+}
+
+pub spec fn is_late_at(stay: Stay, minute: Int) -> Bool {
+  counted_before(stay, minute) >= stay.allowed_shares
+}
+
+// What a stretch says is true of each of its minutes.
+pub spec fn is_true(stay: Stay, stretch: Stretch) -> Bool {
+  stretch.deductions.size == stay.hatches
+    and (every minute in stretch.from..stretch.to { stretch.is_late == is_late_at(stay, minute) })
+    and if stretch.is_late and stay.excuses_end {
+      every deduction in stretch.deductions { deduction is none }
+    } else {
+      every minute in stretch.from..stretch.to { are_due(stay, stretch.deductions, minute) }
+    }
+}
+
+pub spec fn left_by(deductions: [Deduction?]) -> Int {
+  deductions.sum(deduction => 100 - (deduction?.percent else 0))
+}
+
+pub proof fn due_leaves_unexcused(stay: Stay, deductions: [Deduction?], minute: Int, hatch: Int) {
+  require are_due(stay, deductions, minute), 0 <= hatch <= deductions.size
+  claim left_by(deductions[..hatch]) == unexcused(stay, hatch, minute)
+
+  if hatch > 0 {
+    due_leaves_unexcused(stay, deductions, minute, hatch - 1)
+    prove is_due(stay, deductions[hatch - 1], hatch, minute)
+    prove (deductions[hatch - 1]?.percent else 0) == largest(stay, stay.excuses, hatch, minute)
+  }
+}
+
+// Once the allowance has run out, it stays so, and if excuses end then every minute counts in full.
+pub proof fn late_stays_late(stay: Stay, from: Int, to: Int) {
+  require stay.from <= from <= to, is_late_at(stay, from)
+  claim is_late_at(stay, to)
+  claim if stay.excuses_end {
+    counted_before(stay, to) == counted_before(stay, from) + (to - from) * (100 * stay.hatches)
+  }
+
+  decreases to - from
+
+  if from < to { late_stays_late(stay, from, to - 1) }
+}
+
+// While the same deductions are due, time counts at one pace, until excuses end.
+pub proof fn steady_pace(stay: Stay, deductions: [Deduction?], from: Int, to: Int) {
+  require stay.from <= from <= to
+  require every minute in from..to { are_due(stay, deductions, minute) }
+  require not stay.excuses_end
+    or counted_before(stay, from) + (to - 1 - from) * left_by(deductions) < stay.allowed_shares
+    or to == from
+  claim counted_before(stay, to) == counted_before(stay, from) + (to - from) * left_by(deductions)
+  decreases to - from
+
+  if from < to {
+    due_leaves_unexcused(stay, deductions, to - 1, deductions.size)
+    prove left_by(deductions) == unexcused(stay, stay.hatches, to - 1)
+    steady_pace(stay, deductions, from, to - 1)
+  }
+}
