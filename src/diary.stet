@@ -94,6 +94,14 @@ pub fn Diary.remove(edit self, id: EntryId) {
 }
 
 pub fn Diary.arrival(self) -> Minute? {
+  claim if result is some(found) {
+    any entry in @entries { entry.event == :arrived(found) }
+  }
+
+  claim if result is none {
+    every entry in @entries { entry.event is not :arrived(_) }
+  }
+
   for entry in @entries {
     if entry.event is :arrived(at) { return at }
   }
@@ -110,6 +118,14 @@ pub fn Diary.readiness(self, hatch: Int) -> (EntryId, Minute)? {
 }
 
 pub fn Diary.completion(self) -> Minute? {
+  claim if result is some(found) {
+    any entry in @entries { entry.event == :completed(found) }
+  }
+
+  claim if result is none {
+    every entry in @entries { entry.event is not :completed(_) }
+  }
+
   for entry in @entries {
     if entry.event is :completed(at) { return at }
   }

@@ -38,6 +38,9 @@ pub fn PortCall.version(self, side: Side) -> Diary {
 }
 
 pub fn PortCall.apply(edit self, side: Side, command: Command) {
+  // Entering the other party's version never changes ours, or the terms.
+  claim if side is :theirs { @ours == old @ours and @terms == old @terms }
+
   match command {
     :select(chosen) => @set_terms(side, chosen)
     :amend(amendment) => @set_terms(side, @agreed_terms().amended(amendment))

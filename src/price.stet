@@ -5,6 +5,16 @@ import ./terms { DailyRate, Money, Terms }
 // What the charterer owes the owner for that many counted shares. It's positive for a late charge,
 // and negative for an early bonus. It's rounded just once, to the nearest cent.
 pub fn balance(agreed: Terms, counted: Int) -> Money {
+  spec late = counted - agreed.allowance * 100 * agreed.hatches
+  spec day = 144_000 * agreed.hatches
+  spec bonus_rate = agreed.despatch?.units else (agreed.demurrage.units / 2)
+  claim if late >= 0 { is_nearest(result.units, agreed.demurrage.units * late, day) }
+  claim if late < 0 { is_nearest(-result.units, bonus_rate * -late, day) }
+
+  // A ship that's in time never costs the charterer anything, and a late one never earns a bonus.
+  claim if late <= 0 { result <= 0 }
+  claim if late >= 0 { result >= 0 }
+
   over = counted - agreed.allowed_shares()
   shares_per_day = minutes_per_day * agreed.shares_per_minute()
   if over >= 0 { return worth(agreed.demurrage, over, shares_per_day) }
@@ -15,4 +25,9 @@ fn worth(rate: DailyRate, shares: Int, shares_per_day: Int) -> Money {
   cents = rate.units.mul_div(shares, shares_per_day, :half_up)
     else panic("the highest rate for the whole calendar fits in an Int")
   Money.units(cents)
+}
+
+// `cents` is the whole number that's nearest to the fraction, and the higher one in a tie.
+spec fn is_nearest(cents: Int, numerator: Int, denominator: Int) -> Bool {
+  -denominator < 2 * (cents * denominator - numerator) <= denominator
 }

@@ -1,5 +1,6 @@
 // The finished time sheet for one version of events.
 import ./clock { Minute }
+import ./counting_rules { counted_before }
 import ./diary { Diary }
 import ./price
 import ./questions { Question, open_questions }
@@ -16,6 +17,13 @@ pub type Sheet {
 pub data Unsettled { questions: List<Question> }
 
 pub fn settle(agreed: Terms, diary: Diary) -> Sheet fails Unsettled {
+  claim if succeeds {
+    stay_of(agreed, diary) is some(read_stay)
+      and result.stretches == divide(read_stay)
+      and result.counted == counted_before(read_stay, read_stay.to)
+      and result.balance == price.balance(agreed, result.counted)
+  }
+
   open = open_questions(diary, agreed.hatches)
   stay = stay_of(agreed, diary) else fail Unsettled { questions: open }
   stretches = divide(stay)

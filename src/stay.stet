@@ -2,6 +2,7 @@
 import ./clock { Minute }
 import ./counting_rules { is_being_worked, is_due, is_quiet }
 import ./diary { Diary, Entry, EntryId, Spell }
+import ./reading_rules { gives, is_read_from }
 import ./terms { Cause, Hatch, Percent, Terms }
 
 // The term under which time is deducted.
@@ -32,12 +33,23 @@ pub data Stay {
 
 // Returns none unless the diary has an arrival, and a completion after it.
 pub fn stay_of(agreed: Terms, diary: Diary) -> Stay? {
+  claim if result is some(stay) { is_read_from(stay, agreed, diary) }
+  claim (result is not none)
+    == (diary.arrival() is some(first) and diary.completion() is some(last) and first < last)
+
   from = try diary.arrival()
   to = try diary.completion()
   if to <= from { return none }
 
   var excuses = List<Excuse>()
-  for entry in diary.entries { excuses.append(excuses_in(entry, agreed, from, to)) }
+  for index, entry in diary.entries {
+    invariant every excuse: Excuse {
+      excuses.has(excuse)
+        == any done in diary.entries[..index] { gives(agreed, done, from, to, excuse) }
+    }
+
+    excuses.append(excuses_in(entry, agreed, from, to))
+  }
 
   Stay {
     from,
@@ -56,6 +68,10 @@ fn upheld_halt(diary: Diary, entry: Entry) -> Spell? {
 }
 
 fn excuses_in(entry: Entry, agreed: Terms, arrival: Minute, completion: Minute) -> List<Excuse> {
+  claim every excuse: Excuse {
+    result.has(excuse) == gives(agreed, entry, arrival, completion, excuse)
+  }
+
   var excuses = List<Excuse>()
   match entry.event {
     :ready(hatches, ready) => {

@@ -1,0 +1,73 @@
+// What a diary's entries allow under the terms. Only claims use this.
+import ./diary { Diary, Entry, Spell }
+import ./stay { Excuse, Stay }
+import ./terms { Cause, Terms }
+
+pub spec fn term_for(agreed: Terms, cause: Cause) -> Int {
+  match cause {
+    :rain => agreed.rain
+    :holiday => agreed.holiday
+    :breakdown => agreed.breakdown
+    :strike => agreed.strike
+    :other => 0
+  }
+}
+
+// The excuse names this entry, and is just what the term that it names allows for it.
+pub spec fn gives(
+  agreed: Terms,
+  entry: Entry,
+  arrival: Int,
+  completion: Int,
+  excuse: Excuse,
+) -> Bool {
+  made = excuse.deduction
+  made.entry == entry.id and match (made.term, entry.event) {
+    (:stoppage(term), :stoppage(cause, spell)) => term == cause
+      and made.percent == term_for(agreed, cause)
+      and excuse.spell == spell
+      and excuse.lapses_in_work == (cause != :holiday or agreed.holiday_work_counts)
+    (:readiness, :ready(hatches, at)) => is_wait(agreed, excuse, hatches, arrival, at)
+    (:notice, :ready(hatches, at)) =>
+      is_wait(agreed, excuse, hatches, at, min(at + agreed.notice, completion))
+    else => false
+  }
+}
+
+spec fn is_wait(agreed: Terms, excuse: Excuse, hatches: diary.Hatches, from: Int, to: Int) -> Bool {
+  excuse.deduction.percent == 100
+    and excuse.spell.hatches == hatches
+    and excuse.spell.from == from
+    and excuse.spell.to == to
+    and excuse.lapses_in_work == agreed.early_work_counts
+}
+
+pub spec fn is_work(entry: Entry, spell: Spell) -> Bool {
+  entry.event is :work(worked) and worked == spell
+}
+
+pub spec fn is_upheld(diary: Diary, entry: Entry, spell: Spell) -> Bool {
+  entry.event is :stoppage(cause, stopped)
+    and cause != :holiday
+    and stopped == spell
+    and diary.answer_for(entry.id)?.verdict == :stopped
+}
+
+// The stay has all that the diary gives it, and nothing else.
+pub spec fn is_read_from(stay: Stay, agreed: Terms, diary: Diary) -> Bool {
+  diary.arrival() == stay.from
+    and diary.completion() == stay.to
+    and stay.hatches == agreed.hatches
+    and stay.allowed_shares == agreed.allowance * 100 * agreed.hatches
+    and stay.excuses_end == agreed.excuses_end
+    and (every excuse: Excuse {
+      stay.excuses.has(excuse)
+        == any entry in diary.entries { gives(agreed, entry, stay.from, stay.to, excuse) }
+    })
+    and (every spell: Spell {
+      stay.work.has(spell) == any entry in diary.entries { is_work(entry, spell) }
+    })
+    and (every spell: Spell {
+      stay.halts.has(spell) == any entry in diary.entries { is_upheld(diary, entry, spell) }
+    })
+}
