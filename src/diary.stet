@@ -54,6 +54,14 @@ pub fn Event.hatches(self) -> Hatches {
   }
 }
 
+fn Event.arrival(self) -> Minute? {
+  if self is :arrived(at) { at } else { none }
+}
+
+fn Event.completion(self) -> Minute? {
+  if self is :completed(at) { at } else { none }
+}
+
 // Where and when this event says that there was no work. A holiday doesn't, as it may be worked.
 pub fn Event.halt(self) -> Spell? {
   if self is :stoppage(cause, spell) and cause is not :holiday { spell } else { none }
@@ -102,11 +110,7 @@ pub fn Diary.arrival(self) -> Minute? {
     every entry in @entries { entry.event is not :arrived(_) }
   }
 
-  for entry in @entries {
-    if entry.event is :arrived(at) { return at }
-  }
-
-  none
+  @entries.filter_map(entry => entry.event.arrival()).first()
 }
 
 pub fn Diary.readiness(self, hatch: Int) -> (EntryId, Minute)? {
@@ -126,11 +130,7 @@ pub fn Diary.completion(self) -> Minute? {
     every entry in @entries { entry.event is not :completed(_) }
   }
 
-  for entry in @entries {
-    if entry.event is :completed(at) { return at }
-  }
-
-  none
+  @entries.filter_map(entry => entry.event.completion()).first()
 }
 
 pub fn Diary.answer_for(self, stoppage: EntryId) -> read Answer? {

@@ -1,0 +1,134 @@
+// What one more stoppage in the diary can and can't do to the counted time.
+import ./counting_rules {
+  counted_before, is_being_worked, is_in_force, is_late_at, largest, late_stays_late, unexcused,
+}
+import ./diary { Diary, Entry, Spell }
+import ./reading_rules { gives, is_read_from, is_upheld, is_work }
+import ./stay { Excuse, Stay }
+import ./terms { Terms }
+
+// A diary with one more stoppage, which may have either answer or none, and both their stays.
+pub spec data Addition {
+  agreed: Terms,
+  dry: Diary,
+  wet: Diary,
+  added: Entry,
+  dry_stay: Stay,
+  wet_stay: Stay,
+}
+
+pub spec fn is_addition(it: Addition) -> Bool {
+  it.added.event is :stoppage(_, _)
+    and it.wet.entries == it.dry.entries + [it.added]
+    and (every entry in it.dry.entries {
+      it.wet.answer_for(entry.id)?.verdict == it.dry.answer_for(entry.id)?.verdict
+    })
+    and is_read_from(it.dry_stay, it.agreed, it.dry)
+    and is_read_from(it.wet_stay, it.agreed, it.wet)
+}
+
+// When excuses end with the allowance, a stoppage that begins after it has run out changes nothing.
+pub proof fn later_rain_changes_nothing(it: Addition, rain: Spell) {
+  require is_addition(it), it.added.event is :stoppage(_, spell) and spell == rain
+  require it.agreed.excuses_end, is_late_at(it.dry_stay, rain.from)
+  claim every minute: Int {
+    counted_before(it.wet_stay, minute) == counted_before(it.dry_stay, minute)
+  }
+
+  spec dry = it.dry_stay
+  spec wet = it.wet_stay
+  keeps_the_stay(it)
+  prove dry.from < rain.from
+  prove every minute: Int {
+    if minute <= rain.from { counted_before(wet, minute) == counted_before(dry, minute) }
+  } by {
+    if minute <= rain.from {
+      counts_no_more(dry, wet, minute)
+      counts_no_more(wet, dry, minute)
+    }
+  }
+
+  prove every minute: Int { counted_before(wet, minute) == counted_before(dry, minute) } by {
+    if minute > rain.from {
+      late_stays_late(dry, rain.from, minute)
+      late_stays_late(wet, rain.from, minute)
+    }
+  }
+}
+
+// Recording a stoppage never adds to the time that's counted against the charterer.
+pub proof fn a_stoppage_never_adds_time(it: Addition) {
+  require is_addition(it)
+  claim counted_before(it.wet_stay, it.wet_stay.to) <= counted_before(it.dry_stay, it.dry_stay.to)
+
+  keeps_the_stay(it)
+  counts_no_more(it.dry_stay, it.wet_stay, it.dry_stay.to)
+}
+
+spec fn are_alike(one: Stay, other: Stay) -> Bool {
+  one.from == other.from
+    and one.to == other.to
+    and one.hatches == other.hatches
+    and one.allowed_shares == other.allowed_shares
+    and one.excuses_end == other.excuses_end
+}
+
+// Each excuse of `one` that's in force before `end` is in force in `other` too.
+spec fn keeps_excuses(one: Stay, other: Stay, end: Int) -> Bool {
+  every excuse in one.excuses {
+    every hatch: Int {
+      every minute: Int {
+        if minute < end and is_in_force(one, excuse, hatch, minute) {
+          other.excuses.has(excuse) and is_in_force(other, excuse, hatch, minute)
+        }
+      }
+    }
+  }
+}
+
+proof fn keeps_the_stay(it: Addition) {
+  require is_addition(it)
+  claim are_alike(it.dry_stay, it.wet_stay)
+  claim keeps_excuses(it.dry_stay, it.wet_stay, it.dry_stay.to)
+  claim if it.added.event is :stoppage(_, rain) {
+    keeps_excuses(it.dry_stay, it.wet_stay, rain.from)
+      and keeps_excuses(it.wet_stay, it.dry_stay, rain.from)
+  }
+
+  spec dry = it.dry_stay
+  spec wet = it.wet_stay
+  prove are_alike(dry, wet)
+  prove every excuse in dry.excuses { wet.excuses.has(excuse) }
+  prove every spell in dry.work { wet.work.has(spell) }
+  prove every spell in wet.work { dry.work.has(spell) }
+  prove every spell in dry.halts { wet.halts.has(spell) }
+  prove every spell in wet.halts {
+    dry.halts.has(spell) or it.added.event is :stoppage(_, rain) and spell == rain
+  }
+
+  prove every excuse in wet.excuses {
+    dry.excuses.has(excuse) or it.added.event is :stoppage(_, rain) and excuse.spell == rain
+  }
+}
+
+proof fn excuses_no_less(one: Stay, other: Stay, hatch: Int, minute: Int, end: Int) {
+  require keeps_excuses(one, other, end), minute < end
+  claim unexcused(other, hatch, minute) <= unexcused(one, hatch, minute)
+  decreases max(hatch, 0)
+
+  if hatch > 0 {
+    excuses_no_less(one, other, hatch - 1, minute, end)
+    prove largest(one, one.excuses, hatch, minute) <= largest(other, other.excuses, hatch, minute)
+  }
+}
+
+proof fn counts_no_more(one: Stay, other: Stay, end: Int) {
+  require are_alike(one, other), keeps_excuses(one, other, end)
+  claim counted_before(other, end) <= counted_before(one, end)
+  decreases max(end - one.from, 0)
+
+  if end > one.from {
+    counts_no_more(one, other, end - 1)
+    excuses_no_less(one, other, one.hatches, end - 1, end)
+  }
+}
