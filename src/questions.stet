@@ -1,6 +1,7 @@
 // Finds what a diary leaves out, and where it contradicts itself.
 import ./clock { Minute }
 import ./diary { Diary, Entry, EntryId, Event, Spell }
+import ./reading_rules { is_in_doubt, is_settled }
 import ./terms { Hatch }
 
 pub type Question =
@@ -13,7 +14,17 @@ pub type Question =
   | overlap(stoppage: Entry, work: List<EntryId>, from: Minute)
 
 pub fn open_questions(diary: Diary, hatches: Hatch) -> List<Question> {
+  claim every entry in diary.entries { is_raised(diary, entry, result) }
+
   contradictions(diary) + omissions(diary, hatches)
+}
+
+// Any doubt about this entry is covered by one of the questions.
+pub spec fn is_raised(diary: Diary, entry: Entry, open: [Question]) -> Bool {
+  is_settled(diary, entry, none) or any question in open {
+    question is :clash(_, _)
+      or (question is :overlap(_, _, from) and is_settled(diary, entry, from))
+  }
 }
 
 fn omissions(diary: Diary, hatches: Hatch) -> List<Question> {
@@ -30,6 +41,8 @@ fn omissions(diary: Diary, hatches: Hatch) -> List<Question> {
 
 // There's at most one for each entry, so that one mistyped arrival isn't asked about many times.
 pub fn contradictions(diary: Diary) -> List<Question> {
+  claim every entry in diary.entries { is_raised(diary, entry, result) }
+
   diary.entries.filter_map(entry => clash_with(diary, entry) else overlap_with(diary, entry))
 }
 
@@ -55,10 +68,22 @@ fn rules_out(event: Event, other: Event) -> Bool {
 // An answer only settles the work that it was given for, so more work raises the question again.
 // It then names the settled work too, since the new answer will replace the old.
 fn overlap_with(diary: Diary, stoppage: Entry) -> Question? {
+  claim is_settled(diary, stoppage, if result is some(:overlap(_, _, from)) { from } else { none })
+  claim result is none | some(:overlap(_, _, _))
+
   halt = try stoppage.event.halt()
   settled = diary.answer_for(stoppage.id)?.work else []
   var work = List<EntryId>(), earliest = halt.to
-  for entry in diary.entries {
+  for index, entry in diary.entries {
+    invariant earliest <= halt.to
+    invariant every done in diary.entries[..index] {
+      every hatch: Int {
+        every minute: Int {
+          if is_in_doubt(diary, stoppage, done, hatch, minute) { earliest <= minute }
+        }
+      }
+    }
+
     if entry.event is :work(spell) and spell.meets(halt) {
       work.push(entry.id)
       if not settled.has(entry.id) { earliest = min(earliest, max(spell.from, halt.from)) }

@@ -1,4 +1,6 @@
 // What a diary's entries allow under the terms. Only claims use this.
+import ./clock { Minute }
+import ./counting_rules { is_within }
 import ./diary { Diary, Entry, Spell }
 import ./stay { Excuse, Stay }
 import ./terms { Cause, Terms }
@@ -70,4 +72,33 @@ pub spec fn is_read_from(stay: Stay, agreed: Terms, diary: Diary) -> Bool {
     and (every spell: Spell {
       stay.halts.has(spell) == any entry in diary.entries { is_upheld(diary, entry, spell) }
     })
+}
+
+// The diary says that a hatch was both stopped and worked in this minute, and has no answer.
+pub spec fn is_in_doubt(
+  diary: Diary,
+  stoppage: Entry,
+  work: Entry,
+  hatch: Int,
+  minute: Int,
+) -> Bool {
+  stoppage.event is :stoppage(cause, stopped)
+    and cause != :holiday
+    and work.event is :work(worked)
+    and is_within(stopped, hatch, minute)
+    and is_within(worked, hatch, minute)
+    and not (diary.answer_for(stoppage.id) is some(answer) and answer.work.has(work.id))
+}
+
+// No work is in doubt because of this stoppage before the minute `end`, or if that's none, ever.
+pub spec fn is_settled(diary: Diary, stoppage: Entry, end: Minute?) -> Bool {
+  every work in diary.entries {
+    every hatch: Int {
+      every minute: Int {
+        if is_in_doubt(diary, stoppage, work, hatch, minute) {
+          end is some(first) and first <= minute
+        }
+      }
+    }
+  }
 }

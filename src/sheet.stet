@@ -4,6 +4,7 @@ import ./counting_rules { counted_before }
 import ./diary { Diary }
 import ./price
 import ./questions { Question, open_questions }
+import ./reading_rules { is_settled }
 import ./stay { stay_of }
 import ./stretches { Stretch, divide }
 import ./terms { Money, Terms }
@@ -24,6 +25,13 @@ pub fn settle(agreed: Terms, diary: Diary) -> Sheet fails Unsettled {
       and result.balance == price.balance(agreed, result.counted)
   }
 
+  // There's no figure while a minute that could affect it is in doubt.
+  claim if succeeds {
+    every entry in diary.entries {
+      is_settled(diary, entry, if agreed.excuses_end { late_from(result.stretches) } else { none })
+    }
+  }
+
   open = open_questions(diary, agreed.hatches)
   stay = stay_of(agreed, diary) else fail Unsettled { questions: open }
   stretches = divide(stay)
@@ -39,6 +47,10 @@ pub fn settle(agreed: Terms, diary: Diary) -> Sheet fails Unsettled {
 
 // When the allowance ran out, if that was before loading was completed.
 pub fn late_from(stretches: [Stretch]) -> Minute? {
+  claim if result is some(from) {
+    any stretch in stretches { stretch.is_late and stretch.from == from }
+  }
+
   stretches.first_where(stretch => stretch.is_late)?.from
 }
 
