@@ -53,11 +53,6 @@ pub spec fn are_due(stay: Stay, deductions: [Deduction?], minute: Int) -> Bool {
     and every index in 0..deductions.size { is_due(stay, deductions[index], index + 1, minute) }
 }
 
-pub proof fn due_while_quiet(stay: Stay, deductions: [Deduction?], from: Int, to: Int) {
-  require is_quiet(stay, from, to), are_due(stay, deductions, from)
-  claim every minute in from..to { are_due(stay, deductions, minute) }
-}
-
 // The largest percentage that any of these excuses takes off a hatch's minute.
 pub spec fn largest(stay: Stay, excuses: [Excuse], hatch: Int, minute: Int) -> Int {
   claim 0 <= result <= 100
@@ -116,11 +111,7 @@ pub proof fn due_leaves_unexcused(stay: Stay, deductions: [Deduction?], minute: 
   require are_due(stay, deductions, minute), 0 <= hatch <= deductions.size
   claim left_by(deductions[..hatch]) == unexcused(stay, hatch, minute)
 
-  if hatch > 0 {
-    due_leaves_unexcused(stay, deductions, minute, hatch - 1)
-    prove is_due(stay, deductions[hatch - 1], hatch, minute)
-    prove (deductions[hatch - 1]?.percent else 0) == largest(stay, stay.excuses, hatch, minute)
-  }
+  if hatch > 0 { due_leaves_unexcused(stay, deductions, minute, hatch - 1) }
 }
 
 // Once the allowance has run out, it stays so, and if excuses end then every minute counts in full.
@@ -148,7 +139,6 @@ pub proof fn steady_pace(stay: Stay, deductions: [Deduction?], from: Int, to: In
 
   if from < to {
     due_leaves_unexcused(stay, deductions, to - 1, deductions.size)
-    prove left_by(deductions) == unexcused(stay, stay.hatches, to - 1)
     steady_pace(stay, deductions, from, to - 1)
   }
 }

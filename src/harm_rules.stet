@@ -1,9 +1,9 @@
 // What one more stoppage in the diary can and can't do to the counted time.
 import ./counting_rules {
-  counted_before, is_being_worked, is_in_force, is_late_at, largest, late_stays_late, unexcused,
+  counted_before, is_in_force, is_late_at, largest, late_stays_late, unexcused,
 }
 import ./diary { Diary, Entry, Spell }
-import ./reading_rules { gives, is_read_from, is_upheld, is_work }
+import ./reading_rules { is_read_from }
 import ./stay { Excuse, Stay }
 import ./terms { Terms }
 
@@ -38,11 +38,11 @@ pub proof fn later_rain_changes_nothing(it: Addition, rain: Spell) {
   spec dry = it.dry_stay
   spec wet = it.wet_stay
   keeps_the_stay(it)
-  prove dry.from < rain.from
   prove every minute: Int {
     if minute <= rain.from { counted_before(wet, minute) == counted_before(dry, minute) }
   } by {
     if minute <= rain.from {
+      // Until the rain, each has all of the other's excuses, so neither counts more.
       counts_no_more(dry, wet, minute)
       counts_no_more(wet, dry, minute)
     }
@@ -116,10 +116,7 @@ proof fn excuses_no_less(one: Stay, other: Stay, hatch: Int, minute: Int, end: I
   claim unexcused(other, hatch, minute) <= unexcused(one, hatch, minute)
   decreases max(hatch, 0)
 
-  if hatch > 0 {
-    excuses_no_less(one, other, hatch - 1, minute, end)
-    prove largest(one, one.excuses, hatch, minute) <= largest(other, other.excuses, hatch, minute)
-  }
+  if hatch > 0 { excuses_no_less(one, other, hatch - 1, minute, end) }
 }
 
 proof fn counts_no_more(one: Stay, other: Stay, end: Int) {

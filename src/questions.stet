@@ -1,7 +1,7 @@
 // Finds what a diary leaves out, and where it contradicts itself.
 import ./clock { Minute }
 import ./diary { Diary, Entry, EntryId, Event, Spell }
-import ./reading_rules { is_in_doubt, is_settled }
+import ./reading_rules { is_settled }
 import ./terms { Hatch }
 
 pub type Question =
@@ -74,16 +74,7 @@ fn overlap_with(diary: Diary, stoppage: Entry) -> Question? {
   halt = try stoppage.event.halt()
   settled = diary.answer_for(stoppage.id)?.work else []
   var work = List<EntryId>(), earliest = halt.to
-  for index, entry in diary.entries {
-    invariant earliest <= halt.to
-    invariant every done in diary.entries[..index] {
-      every hatch: Int {
-        every minute: Int {
-          if is_in_doubt(diary, stoppage, done, hatch, minute) { earliest <= minute }
-        }
-      }
-    }
-
+  for entry in diary.entries {
     if entry.event is :work(spell) and spell.meets(halt) {
       work.push(entry.id)
       if not settled.has(entry.id) { earliest = min(earliest, max(spell.from, halt.from)) }

@@ -1,8 +1,7 @@
 // Divides a stay into stretches, in each of which time counts at one pace.
 import ./clock { Minute }
 import ./counting_rules {
-  are_due, counted_before, due_while_quiet, is_late_at, is_true, late_stays_late, left_by,
-  steady_pace,
+  are_due, counted_before, is_late_at, is_true, late_stays_late, left_by, steady_pace,
 }
 import ./stay { Deduction, Stay, percent_of }
 
@@ -44,15 +43,8 @@ pub fn divide(stay: Stay) -> List<Stretch> {
 
   var stretches = List<Stretch>(), from = stay.from, used = 0
   while from < stay.to {
-    invariant stay.from <= from <= stay.to and used == counted_before(stay, from)
-    invariant every minute: Int {
-      stretches.count(it => it.from <= minute < it.to)
-        == if stay.from <= minute < from { 1 } else { 0 }
-    }
-
-    invariant every stretch in stretches { is_true(stay, stretch) }
-    invariant stretches.sum(stretch => (stretch.to - stretch.from) * left_by(stretch.deductions))
-      == used
+    // Counting a stretch at a time keeps pace with counting each minute.
+    invariant used == counted_before(stay, from)
 
     stretch = stretch_from(stay, from, used)
     used += stretch.counted()
@@ -71,18 +63,10 @@ fn stretch_from(stay: Stay, from: Minute, used: Int) -> Stretch {
 
   left = stay.allowed_shares - used
   is_late = left <= 0
-  prove if is_late {
-    every minute in from..=stay.to { is_late_at(stay, minute) }
-  } by {
-    prove every minute in from..=stay.to { is_late_at(stay, minute) } by {
-      late_stays_late(stay, from, minute)
-    }
-  }
 
   if is_late and stay.excuses_end {
     deductions: List<Deduction?> = List.filled(stay.hatches, none)
     proof late_stays_late(stay, from, stay.to)
-    prove left_by(deductions) == 100 * stay.hatches
     return Stretch { from, to: stay.to, is_late, deductions }
   }
 
@@ -92,16 +76,9 @@ fn stretch_from(stay: Stay, from: Minute, used: Int) -> Stretch {
   // The minute in which the allowance runs out is the last of its stretch.
   pace = pace_of(deductions)
   if not is_late and (to - from) * pace > left { to = from + left.ceil_div(pace) }
-  prove from < to <= stay.to
-  prove is_late or (to - 1 - from) * pace < left
   proof steady_pace(stay, deductions, from, to)
-  prove if not is_late {
-    every minute in from..to { not is_late_at(stay, minute) }
-  } by {
-    prove every minute in from..to { not is_late_at(stay, minute) } by {
-      prove (minute - from) * pace < left
-      steady_pace(stay, deductions, from, minute)
-    }
+  prove every minute in from..to { is_late or not is_late_at(stay, minute) } by {
+    steady_pace(stay, deductions, from, minute)
   }
 
   Stretch { from, to, is_late, deductions }
@@ -120,14 +97,10 @@ fn steady_until(stay: Stay, from: Minute, deductions: [Deduction?]) -> Minute {
   claim every minute in from..result { are_due(stay, deductions, minute) }
 
   var to = stay.next_edge(from)
-  proof due_while_quiet(stay, deductions, from, to)
   while to < stay.to and deductions_at(stay, to) == deductions {
-    invariant from < to <= stay.to
     invariant every minute in from..to { are_due(stay, deductions, minute) }
 
-    edge = stay.next_edge(to)
-    proof due_while_quiet(stay, deductions, to, edge)
-    to = edge
+    to = stay.next_edge(to)
   }
 
   to
