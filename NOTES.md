@@ -25,3 +25,27 @@ SPEC.md is a short brief. These are the choices that move money, for the owner t
 7. What the server has confirmed is never lost, and only someone with a sheet's key can reach it.
 
 ## Other rules
+- Times are on the port's own clock, in whole minutes, with no clock changes. 24:00 ends a day.
+- An entry includes its first minute and not its last, so entries that only touch don't overlap.
+- The stay runs from ARRIVED to COMPLETED. Any part of a stoppage outside it is ignored.
+- Notice runs by the clock, even through rain or a holiday.
+- Work before readiness, or on a holiday, isn't a contradiction. It counts only at the hatches worked.
+- Of equal excuses, the sheet names the one that was entered first.
+- The minute in which the allowance runs out keeps its excuses. They end with the next minute.
+- Half a cent is rounded up, once, on the total. `despatch half` is rounded down to a cent a day.
+- The sheet shows time to a hundredth of a minute, but prices it unrounded.
+- An answer covers all the work that overlaps that stoppage, and only where they overlap. To answer
+  differently for two parts, enter the stoppage in two parts. More work raises the question again.
+- Where a stoppage is upheld, there was no work, so a holiday isn't used and other stoppages stand.
+- An overlap that begins after excuses have ended is asked about, but doesn't hold up the sheet.
+- Entries that can't both be true, such as two arrivals or work after completion, are settled by
+  removing one. Repeating an arrival, readiness or completion with the same time is harmless.
+- Their version follows our later entries, removals and answers, except where they've differed.
+- Entry numbers are shared by both versions, and never used again.
+- A connection begins in our version, and NEW and OPEN return to it.
+- A wrong key closes the connection. So does an unknown command before a sheet is open, a line over
+  1,024 bytes, a failed save, or 30 minutes of silence.
+- A ship has up to 16 hatches, each side up to 500 entries, and a name or remark up to 120 bytes. A
+  day's rate is at most 1,000,000,000.
+- The server holds up to 100,000 sheets, and one address may start 200 in a day (counted afresh
+  after a restart). Sheets stay until they're deleted, and a lost key can't be recovered.
