@@ -289,3 +289,24 @@ test "the comparison shows what they dispute, and its knock-on effects" {
       """
   })
 }
+
+test "lines pasted after a refused NEW or OPEN don't change the previous ship's sheet" {
+  with_server(() => {
+    key = start_diary("agent")
+    before = send("agent", "TERMS\nDIARY")
+    refused = each(
+      concat(["NEW"]),
+      concat(["new {"x".repeat(121)}"]),
+      concat(["NEW MV Caf"]) + [0xe9],  // This is Latin-1, and not UTF-8.
+      concat(["NEW#2"]),
+      concat([" OPEN"]),
+      concat(["OPEN 00 11"]),
+    )
+    pasted = concat([refused, "\nTERMS running 4 1h 1\nARRIVED 2027-01-04 06:00\n"])
+    reply = write_bytes("agent", pasted, 10s).bytes().utf8_lossy()
+
+    reopen("reader", key)
+    expect send("reader", "TERMS\nDIARY") == before
+    expect reply.starts_with("ERR") and not reply.contains("OK")
+  })
+}

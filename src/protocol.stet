@@ -102,6 +102,13 @@ pub fn parse(line: [u8]) -> Request {
   }
 }
 
+// Whether the line is meant as a NEW or an OPEN, even if the rest of it can't be parsed.
+pub fn asks_for_another_sheet(line: [u8]) -> Bool {
+  (command, _) = line.cut('#')
+  verb = command.words().first() else return false
+  verb.equals_no_case_ascii("new") or verb.equals_no_case_ascii("open")
+}
+
 fn misused(verb: Verb) -> Refusal { refusal(:syntax, "Write: {verb.usage()}") }
 
 fn enter(event: Event, remark: Str?) -> Request {

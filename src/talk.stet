@@ -33,6 +33,9 @@ pub fn handle_connection(edit connection: listener.Connection) {
     line = connection.read_line(max_line_size)
     if line.trim().is_empty() { continue }
 
+    // If this is refused, lines that were sent after it mustn't change the previous ship's sheet.
+    if protocol.asks_for_another_sheet(line) { session.open_call = none }
+
     {
       request = protocol.parse(line)
       connection.send(session.respond(request))
@@ -110,8 +113,6 @@ fn Session.call_id(self) -> CallId {
 }
 
 fn Session.start_call(edit self, vessel: Label) -> Text {
-  // If this is refused, lines that were sent after it mustn't change the previous ship's sheet.
-  @open_call = none
   if not rate.spend(new_sheets, "{@source}", 1) {
     fail refusal(:full, "This address has started too many sheets today.")
   }
