@@ -20,13 +20,16 @@ pub spec fn is_in_force(stay: Stay, excuse: Excuse, hatch: Int, minute: Int) -> 
     and not (excuse.lapses_in_work and is_being_worked(stay, hatch, minute))
 }
 
-// A deduction is that of one excuse that's in force, and no larger one is. There's none only if no
-// excuse is in force.
+// A deduction is that of one excuse that's in force, and no larger one is, nor an equal one that
+// was entered before it. There's none only if no excuse is in force.
 pub spec fn is_due(stay: Stay, deduction: Deduction?, hatch: Int, minute: Int) -> Bool {
   match deduction {
     none => every excuse in stay.excuses { not is_in_force(stay, excuse, hatch, minute) }
     some(made) => is_backed(stay, made, hatch, minute) and every excuse in stay.excuses {
-      if is_in_force(stay, excuse, hatch, minute) { excuse.deduction.percent <= made.percent }
+      if is_in_force(stay, excuse, hatch, minute) {
+        excuse.deduction.percent <= made.percent
+          and if excuse.deduction.percent == made.percent { made.entry <= excuse.deduction.entry }
+      }
     }
   }
 }

@@ -124,10 +124,15 @@ pub fn Stay.deduction_at(self, hatch: Int, minute: Int) -> Deduction? {
   var best: Deduction? = none
   for excuse in @excuses {
     if not excuse.spell.covers(hatch, minute) or (excuse.lapses_in_work and is_worked) { continue }
-    if excuse.deduction.percent > percent_of(best) { best = excuse.deduction }
+    if excuse.deduction.outranks(best) { best = excuse.deduction }
   }
 
   best
+}
+
+fn Deduction.outranks(self, other: Deduction?) -> Bool {
+  rival = other else return true
+  @percent > rival.percent or (@percent == rival.percent and @entry < rival.entry)
 }
 
 pub fn percent_of(deduction: Deduction?) -> Percent { deduction?.percent else 0 }

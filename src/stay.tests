@@ -39,6 +39,14 @@ test "of overlapping excuses, only the largest is deducted" {
     == "50% E4 rain"
 }
 
+test "of equal excuses, the one entered first is named, whichever began first" {
+  (sooner, later) = ("STOP rain all 4th 11:00 14:00", "STOP strike 1 4th 12:00 13:00")
+  expect deducted("12:00", "{sooner}\n{later}") == "100% E4 rain"
+  expect deducted("12:00", "{later}\n{sooner}") == "100% E4 strike"
+  expect deducted("12:00", "{sooner}\nTERM notice 12h") == "100% E2 notice"
+  expect deducted("12:00", "{sooner}\nREMOVE E2\nREADY all 4th 10:00") == "100% E4 rain"
+}
+
 test "a stoppage excuses nothing at another hatch, or without a term" {
   expect deducted("12:00", "STOP {each("breakdown 2", "other 1")} 4th 12:00 14:00") == "nothing"
 }
