@@ -1,13 +1,17 @@
 // What counting a stay means, one minute at a time. Only claims use this.
-import ./diary { Spell }
+import ./diary { Hatches, Spell }
 import ./stay { Deduction, Excuse, Stay }
 import ./stretches { Stretch }
 
-pub spec fn is_within(spell: Spell, hatch: Int, minute: Int) -> Bool {
-  spell.from <= minute < spell.to and match spell.hatches {
+pub spec fn names(hatches: Hatches, hatch: Int) -> Bool {
+  match hatches {
     :all => true
     :listed(numbers) => any number in numbers { number == hatch }
   }
+}
+
+pub spec fn is_within(spell: Spell, hatch: Int, minute: Int) -> Bool {
+  spell.from <= minute < spell.to and names(spell.hatches, hatch)
 }
 
 pub spec fn is_being_worked(stay: Stay, hatch: Int, minute: Int) -> Bool {

@@ -1,6 +1,8 @@
 // One version of what happened in port.
 import ./clock { Minute, time_text }
+import ./counting_rules { names }
 import ./label { Label }
+import ./soundness_rules { has_readiness }
 import ./terms { Cause, Hatch }
 
 pub type Hatches = all | listed(List<Hatch>)
@@ -13,8 +15,18 @@ pub fn Hatches.has(self, hatch: Int) -> Bool {
 }
 
 pub fn Hatches.meets(self, others: Hatches) -> Bool {
+  claim result == any hatch: Int { names(self, hatch) and names(others, hatch) }
+
+  spec shared = match (self, others) {
+    (:listed(numbers), _) => numbers.first_where(number => names(others, number)) else 1
+    (:all, :listed([first, ..])) => first
+    else => 1
+  }
+
+  prove names(self, shared) and names(others, shared)
+    or every hatch: Int { not (names(self, hatch) and names(others, hatch)) }
   match self {
-    :all => true
+    :all => others is not :listed([])
     :listed(numbers) => numbers.any(number => others.has(number))
   }
 }
@@ -114,6 +126,8 @@ pub fn Diary.arrival(self) -> Minute? {
 }
 
 pub fn Diary.readiness(self, hatch: Int) -> (EntryId, Minute)? {
+  claim (result is not none) == has_readiness(self, hatch)
+
   for entry in @entries {
     if entry.event is :ready(hatches, at) and hatches.has(hatch) { return (entry.id, at) }
   }

@@ -190,6 +190,26 @@ test "the server asks about a contradiction as soon as it's entered" {
   })
 }
 
+test "there's no figure while entries clash or a hatch has no readiness" {
+  with_server(() => {
+    _ = start_diary("agent")
+    _ = send("agent", "ARRIVED 2027-01-04 06:00\nREADY 1 2027-01-04 08:00")
+    _ = send("agent", "COMPLETED 2027-01-05 14:00")
+    clash = "  ASK Which is wrong, (E1 ARRIVED 2027-01-04 06:00) or (E4 ARRIVED 2027-01-04 07:00)? "
+      + "REMOVE E1 or E4.\n"
+    gap = "  ASK When was the ship ready to load at hatch 2? Enter READY 2 date time.\n"
+    refused = "ERR unsettled Settle these in our version first."
+    expect send("agent", "ARRIVED 2027-01-04 07:00") == "{clash}OK E4 ARRIVED 2027-01-04 07:00"
+
+    request = each("SHEET", "COMPARE")
+    expect send("agent", request) == "{clash}{gap}{refused}"
+    _ = send("agent", "REMOVE E4")
+    expect send("agent", request) == "{gap}{refused}"
+    _ = send("agent", "READY 2 2027-01-04 08:00")
+    expect send("agent", "SHEET").ends_with("\n  Counted 1d of 1d allowed.\nOK Nobody pays.")
+  })
+}
+
 // This is the example in README.md. Its figures were worked out by hand.
 const serendib = """
   TERM breakdown excused 50%

@@ -2,6 +2,7 @@
 import ./clock { Minute }
 import ./diary { Diary, Entry, EntryId, Event, Spell }
 import ./reading_rules { is_settled }
+import ./soundness_rules { has_readiness, is_coherent }
 import ./terms { Hatch }
 
 pub type Question =
@@ -16,6 +17,9 @@ pub type Question =
 pub fn open_questions(diary: Diary, hatches: Hatch) -> List<Question> {
   claim every entry in diary.entries { is_raised(diary, entry, result) }
 
+  // It asks about a gap or a clash just if the diary has one.
+  claim is_coherent(diary, hatches) == every question in result { question is :overlap(_, _, _) }
+
   contradictions(diary) + omissions(diary, hatches)
 }
 
@@ -28,8 +32,16 @@ pub spec fn is_raised(diary: Diary, entry: Entry, open: [Question]) -> Bool {
 }
 
 fn omissions(diary: Diary, hatches: Hatch) -> List<Question> {
+  claim every question in result { question is not :overlap(_, _, _) }
+  claim result.is_empty()
+    == (diary.arrival() is not none
+      and diary.completion() is not none
+      and every hatch in 1..=hatches { has_readiness(diary, hatch) })
+
   var found = List<Question>(), unready = List<Hatch>()
-  for hatch in 1..=hatches {
+  for hatch in 1..hatches + 1 {
+    invariant unready.is_empty() == every done in 1..hatch { has_readiness(diary, done) }
+
     if diary.readiness(hatch) is none { unready.push(hatch) }
   }
 
@@ -42,6 +54,9 @@ fn omissions(diary: Diary, hatches: Hatch) -> List<Question> {
 // There's at most one for each entry, so that one mistyped arrival isn't asked about many times.
 pub fn contradictions(diary: Diary) -> List<Question> {
   claim every entry in diary.entries { is_raised(diary, entry, result) }
+  claim (every question in result { question is :overlap(_, _, _) }) == every one in diary.entries {
+    every other in diary.entries { not rules_out(one.event, other.event) }
+  }
 
   diary.entries.filter_map(entry => clash_with(diary, entry) else overlap_with(diary, entry))
 }

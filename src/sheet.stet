@@ -5,6 +5,7 @@ import ./diary { Diary }
 import ./price
 import ./questions { Question, open_questions }
 import ./reading_rules { is_settled }
+import ./soundness_rules { is_coherent }
 import ./stay { stay_of }
 import ./stretches { Stretch, divide }
 import ./terms { Money, Terms }
@@ -24,6 +25,10 @@ pub fn settle(agreed: Terms, diary: Diary) -> Sheet fails Unsettled {
       and result.counted == counted_before(read_stay, read_stay.to)
       and result.balance == price.balance(agreed, result.counted)
   }
+
+  // There's no figure while entries clash, or the arrival, a readiness or the completion is
+  // missing.
+  claim if succeeds { is_coherent(diary, agreed.hatches) }
 
   // There's no figure while a minute that could affect it is in doubt.
   claim if succeeds {
