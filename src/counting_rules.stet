@@ -110,6 +110,12 @@ pub spec fn is_true(stay: Stay, stretch: Stretch) -> Bool {
     }
 }
 
+pub spec fn are_in_order(stretches: [Stretch]) -> Bool {
+  every later in 0..stretches.size {
+    every earlier in 0..later { stretches[earlier].to <= stretches[later].from }
+  }
+}
+
 pub spec fn left_by(deductions: [Deduction?]) -> Int {
   deductions.sum(deduction => 100 - (deduction?.percent else 0))
 }

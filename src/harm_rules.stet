@@ -1,10 +1,12 @@
-// What one more stoppage in the diary can and can't do to the counted time.
+// What one more stoppage in the diary can and can't do to the sheet.
 import ./counting_rules {
   counted_before, is_in_force, is_late_at, largest, late_stays_late, unexcused,
 }
 import ./diary { Diary, Entry, Spell }
 import ./reading_rules { is_read_from }
-import ./stay { Excuse, Stay }
+import ./sheet { settle }
+import ./soundness_rules { has_doubt_at, is_coherent, is_sound }
+import ./stay { Excuse, Stay, stay_of }
 import ./terms { Terms }
 
 // A diary with one more stoppage, which may have either answer or none, and both their stays.
@@ -53,6 +55,60 @@ pub proof fn later_rain_changes_nothing(it: Addition, rain: Spell) {
       late_stays_late(dry, rain.from, minute)
       late_stays_late(wet, rain.from, minute)
     }
+  }
+}
+
+// Nor does it take the sheet away or change who pays what, even if it contradicts the work.
+pub proof fn later_rain_keeps_the_sheet(it: Addition, rain: Spell) {
+  require is_addition(it), it.added.event is :stoppage(_, spell) and spell == rain
+  require every entry in it.dry.entries {
+    it.wet.answer_for(entry.id) == it.dry.answer_for(entry.id)
+  }
+
+  require it.agreed.excuses_end, is_late_at(it.dry_stay, rain.from)
+  require stay_of(it.agreed, it.dry) == it.dry_stay, stay_of(it.agreed, it.wet) == it.wet_stay
+
+  // `settle` claims to refuse no sound diary.
+  claim if settle(it.agreed, it.dry) returns _ { is_sound(it.wet, it.wet_stay) }
+  claim if settle(it.agreed, it.dry) returns dry and settle(it.agreed, it.wet) returns wet {
+    wet.counted == dry.counted and wet.balance == dry.balance
+  }
+
+  later_rain_changes_nothing(it, rain)
+  keeps_the_stay(it)
+  if is_sound(it.dry, it.dry_stay) { later_rain_is_sound(it, rain) }
+  settles_alike(it)
+}
+
+proof fn settles_alike(it: Addition) {
+  require stay_of(it.agreed, it.dry) == it.dry_stay, stay_of(it.agreed, it.wet) == it.wet_stay
+  require if is_sound(it.dry, it.dry_stay) { is_sound(it.wet, it.wet_stay) }
+  require counted_before(it.wet_stay, it.wet_stay.to) == counted_before(it.dry_stay, it.dry_stay.to)
+  claim if settle(it.agreed, it.dry) returns dry and settle(it.agreed, it.wet) returns wet {
+    wet.counted == dry.counted and wet.balance == dry.balance
+  }
+}
+
+proof fn later_rain_is_sound(it: Addition, rain: Spell) {
+  require is_addition(it), it.added.event is :stoppage(_, spell) and spell == rain
+  require every entry in it.dry.entries {
+    it.wet.answer_for(entry.id) == it.dry.answer_for(entry.id)
+  }
+
+  require it.agreed.excuses_end, is_late_at(it.dry_stay, rain.from), is_sound(it.dry, it.dry_stay)
+  claim is_sound(it.wet, it.wet_stay)
+
+  later_rain_changes_nothing(it, rain)
+  keeps_the_stay(it)
+  prove is_coherent(it.wet, it.agreed.hatches)
+  prove every minute: Int {
+    if has_doubt_at(it.wet, minute) { has_doubt_at(it.dry, minute) or rain.from <= minute }
+  }
+
+  prove every minute: Int {
+    if rain.from <= minute { is_late_at(it.dry_stay, minute) }
+  } by {
+    late_stays_late(it.dry_stay, rain.from, minute)
   }
 }
 

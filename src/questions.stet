@@ -1,8 +1,8 @@
 // Finds what a diary leaves out, and where it contradicts itself.
 import ./clock { Minute }
 import ./diary { Diary, Entry, EntryId, Event, Spell }
-import ./reading_rules { is_settled }
-import ./soundness_rules { has_readiness, is_coherent }
+import ./reading_rules { is_in_doubt, is_settled }
+import ./soundness_rules { has_doubt_at, has_readiness, is_coherent }
 import ./terms { Hatch }
 
 pub type Question =
@@ -19,6 +19,11 @@ pub fn open_questions(diary: Diary, hatches: Hatch) -> List<Question> {
 
   // It asks about a gap or a clash just if the diary has one.
   claim is_coherent(diary, hatches) == every question in result { question is :overlap(_, _, _) }
+
+  // It asks about an overlap only if there's one that has no answer.
+  claim every question in result {
+    if question is :overlap(_, _, from) { has_doubt_at(diary, from) }
+  }
 
   contradictions(diary) + omissions(diary, hatches)
 }
@@ -58,6 +63,10 @@ pub fn contradictions(diary: Diary) -> List<Question> {
     every other in diary.entries { not rules_out(one.event, other.event) }
   }
 
+  claim every question in result {
+    if question is :overlap(_, _, from) { has_doubt_at(diary, from) }
+  }
+
   diary.entries.filter_map(entry => clash_with(diary, entry) else overlap_with(diary, entry))
 }
 
@@ -85,11 +94,20 @@ fn rules_out(event: Event, other: Event) -> Bool {
 fn overlap_with(diary: Diary, stoppage: Entry) -> Question? {
   claim is_settled(diary, stoppage, if result is some(:overlap(_, _, from)) { from } else { none })
   claim result is none | some(:overlap(_, _, _))
+  claim if result is some(:overlap(_, _, from)) {
+    any doubted in diary.entries {
+      any hatch: Int { is_in_doubt(diary, stoppage, doubted, hatch, from) }
+    }
+  }
 
   halt = try stoppage.event.halt()
   settled = diary.answer_for(stoppage.id)?.work else []
   var work = List<EntryId>(), earliest = halt.to
   for entry in diary.entries {
+    invariant earliest == halt.to or any doubted in diary.entries {
+      any hatch: Int { is_in_doubt(diary, stoppage, doubted, hatch, earliest) }
+    }
+
     if entry.event is :work(spell) and spell.meets(halt) {
       work.push(entry.id)
       if not settled.has(entry.id) { earliest = min(earliest, max(spell.from, halt.from)) }

@@ -1,12 +1,12 @@
 // The finished time sheet for one version of events.
 import ./clock { Minute }
-import ./counting_rules { counted_before }
+import ./counting_rules { are_in_order, counted_before, is_late_at, is_true, late_stays_late }
 import ./diary { Diary }
 import ./price
 import ./questions { Question, open_questions }
 import ./reading_rules { is_settled }
-import ./soundness_rules { is_coherent }
-import ./stay { stay_of }
+import ./soundness_rules { has_doubt_at, is_coherent, is_sound }
+import ./stay { Stay, stay_of }
 import ./stretches { Stretch, divide }
 import ./terms { Money, Terms }
 
@@ -19,6 +19,12 @@ pub type Sheet {
 pub data Unsettled { questions: List<Question> }
 
 pub fn settle(agreed: Terms, diary: Diary) -> Sheet fails Unsettled {
+  // Every sound diary gets a sheet, and no other does.
+  claim succeeds == (stay_of(agreed, diary) is some(read_stay) and is_sound(diary, read_stay))
+
+  // A refusal always gives the agent something to settle.
+  claim if fails Unsettled { questions: asked } { not asked.is_empty() }
+
   claim if succeeds {
     stay_of(agreed, diary) is some(read_stay)
       and result.stretches == divide(read_stay)
@@ -40,6 +46,17 @@ pub fn settle(agreed: Terms, diary: Diary) -> Sheet fails Unsettled {
   open = open_questions(diary, agreed.hatches)
   stay = stay_of(agreed, diary) else fail Unsettled { questions: open }
   stretches = divide(stay)
+  prove every minute in stay.from..stay.to {
+    is_late_at(stay, minute) == (late_from(stretches) is some(end) and end <= minute)
+  } by {
+    late_from_is_exact(stay, stretches, minute)
+  }
+
+  prove if is_coherent(diary, agreed.hatches) {
+    every minute: Int {
+      if has_doubt_at(diary, minute) { stay.from <= minute < stay.to }
+    }
+  }
 
   excuses_end_at = if agreed.excuses_end { late_from(stretches) } else { none }
   if not open.all(question => is_moot(question, excuses_end_at)) {
@@ -57,6 +74,17 @@ pub fn late_from(stretches: [Stretch]) -> Minute? {
   }
 
   stretches.first_where(stretch => stretch.is_late)?.from
+}
+
+proof fn late_from_is_exact(stay: Stay, stretches: List<Stretch>, minute: Int) {
+  require are_in_order(stretches), every stretch in stretches { is_true(stay, stretch) }
+  require stretches.count(it => it.from <= minute < it.to) == 1, stay.allowed_shares > 0
+  claim is_late_at(stay, minute)
+    == (stretches.first_where(stretch => stretch.is_late) is some(first) and first.from <= minute)
+
+  if stretches.first_where(stretch => stretch.is_late) is some(first) and first.from <= minute {
+    late_stays_late(stay, first.from, minute)
+  }
 }
 
 // Once excuses have ended, rain changes nothing. So it doesn't hold up the sheet either, even if it

@@ -1,6 +1,24 @@
 // Which diaries deserve a sheet. Only claims use this.
-import ./counting_rules { names }
+import ./counting_rules { is_late_at, names }
 import ./diary { Diary, Event }
+import ./reading_rules { is_in_doubt }
+import ./stay { Stay }
+
+// It's coherent, and any minute that's still in doubt comes after excuses have ended.
+pub spec fn is_sound(diary: Diary, stay: Stay) -> Bool {
+  opaque
+  is_coherent(diary, stay.hatches) and every minute: Int {
+    if has_doubt_at(diary, minute) { stay.excuses_end and is_late_at(stay, minute) }
+  }
+}
+
+pub spec fn has_doubt_at(diary: Diary, minute: Int) -> Bool {
+  any stoppage in diary.entries {
+    any work in diary.entries {
+      any hatch: Int { is_in_doubt(diary, stoppage, work, hatch, minute) }
+    }
+  }
+}
 
 // The diary tells one story: the ship arrived once and completed once, each hatch became ready
 // once, and all that the ship did lies between the arrival and the completion.

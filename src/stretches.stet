@@ -1,7 +1,7 @@
 // Divides a stay into stretches, in each of which time counts at one pace.
 import ./clock { Minute }
 import ./counting_rules {
-  are_due, counted_before, is_late_at, is_true, late_stays_late, left_by, steady_pace,
+  are_due, are_in_order, counted_before, is_late_at, is_true, late_stays_late, left_by, steady_pace,
 }
 import ./stay { Deduction, Stay, percent_of }
 
@@ -37,6 +37,7 @@ pub fn divide(stay: Stay) -> List<Stretch> {
       == if stay.from <= minute < stay.to { 1 } else { 0 }
   }
 
+  claim are_in_order(result)
   claim every stretch in result { is_true(stay, stretch) }
   claim result.sum(stretch => (stretch.to - stretch.from) * left_by(stretch.deductions))
     == counted_before(stay, stay.to)
@@ -45,6 +46,8 @@ pub fn divide(stay: Stay) -> List<Stretch> {
   while from < stay.to {
     // Counting a stretch at a time keeps pace with counting each minute.
     invariant used == counted_before(stay, from)
+    invariant are_in_order(stretches)
+    invariant every done in stretches { done.to <= from }
 
     stretch = stretch_from(stay, from, used)
     used += stretch.counted()
