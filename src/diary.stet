@@ -2,6 +2,7 @@
 import ./clock { Minute, time_text }
 import ./counting_rules { names }
 import ./label { Label }
+import ./reading_rules { conflict, conflict_at }
 import ./soundness_rules { has_readiness }
 import ./terms { Cause, Hatch }
 
@@ -84,6 +85,19 @@ pub type EntryId = Int
 
 pub data Entry { id: EntryId, event: Event, remark: Label = "" }
 
+// Whether this is a stoppage that overlaps that work.
+fn Entry.halts(self, work: Entry) -> Bool {
+  claim result == conflict(self, work)
+
+  halt = @event.halt() else return false
+  :work(spell) = work.event else return false
+  prove if spell.meets(halt) {
+    any hatch: Int { conflict_at(self, work, hatch, max(spell.from, halt.from)) }
+  }
+
+  spell.meets(halt)
+}
+
 // The entry's number, and then the entry as it would be typed.
 pub fn Entry.text(self) -> Text {
   event = match @event {
@@ -108,7 +122,16 @@ pub data Diary { entries: List<Entry> = [], answers: List<Answer> = [] }
 
 pub fn Diary.has(self, id: EntryId) -> Bool { @entries.any(entry => entry.id == id) }
 
+pub fn Diary.entry(self, id: EntryId) -> read Entry? {
+  @entries.first_where(entry => entry.id == id)
+}
+
 pub fn Diary.remove(edit self, id: EntryId) {
+  claim @entries == (old @entries).filter(entry => entry.id != id)
+  claim every other: EntryId {
+    @answer_for(other) == if other == id { none } else { (old self).answer_for(other) }
+  }
+
   @entries.retain(entry => entry.id != id)
   @answers.retain(answer => answer.stoppage != id)
 }
@@ -153,14 +176,30 @@ pub fn Diary.answer_for(self, stoppage: EntryId) -> read Answer? {
 
 // Returns none unless that entry is a stoppage that overlaps some work.
 pub fn Diary.new_answer(self, stoppage: EntryId, verdict: Verdict) -> Answer? {
-  halt = try (try @entries.first_where(entry => entry.id == stoppage)).event.halt()
-  work = @entries.filter(entry => entry.event is :work(spell) and spell.meets(halt))
+  claim (result is not none)
+    == (@entry(stoppage) is some(asked) and any other in @entries { conflict(asked, other) })
+
+  // It covers all the work that now overlaps the stoppage, and no other entry.
+  claim if result is some(answer) and @entry(stoppage) is some(asked) {
+    answer.stoppage == stoppage and answer.verdict == verdict and every id: EntryId {
+      answer.work.has(id) == any other in @entries { other.id == id and conflict(asked, other) }
+    }
+  }
+
+  stopped = try @entry(stoppage)
+  work = @entries.filter(entry => stopped.halts(entry))
   if work.is_empty() { return none }
   Answer { stoppage, work: work.map(entry => entry.id), verdict }
 }
 
 // This replaces any earlier answer about the same stoppage.
 pub fn Diary.record(edit self, take answer: Answer) {
+  claim @entries == old @entries
+  claim @answer_for(answer.stoppage) == answer
+  claim every other: EntryId {
+    if other != answer.stoppage { @answer_for(other) == (old self).answer_for(other) }
+  }
+
   @answers.retain(earlier => earlier.stoppage != answer.stoppage)
   @answers.push(answer)
 }

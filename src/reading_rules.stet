@@ -74,7 +74,22 @@ pub spec fn is_read_from(stay: Stay, agreed: Terms, diary: Diary) -> Bool {
     })
 }
 
-// The diary says that a hatch was both stopped and worked in this minute, and has no answer.
+// These entries say that a hatch was both stopped and worked in this minute.
+pub spec fn conflict_at(stoppage: Entry, work: Entry, hatch: Int, minute: Int) -> Bool {
+  stoppage.event is :stoppage(cause, stopped)
+    and cause != :holiday
+    and work.event is :work(worked)
+    and is_within(stopped, hatch, minute)
+    and is_within(worked, hatch, minute)
+}
+
+pub spec fn conflict(stoppage: Entry, work: Entry) -> Bool {
+  any hatch: Int {
+    any minute: Int { conflict_at(stoppage, work, hatch, minute) }
+  }
+}
+
+// They conflict, and the diary has no answer that covers that work.
 pub spec fn is_in_doubt(
   diary: Diary,
   stoppage: Entry,
@@ -82,11 +97,7 @@ pub spec fn is_in_doubt(
   hatch: Int,
   minute: Int,
 ) -> Bool {
-  stoppage.event is :stoppage(cause, stopped)
-    and cause != :holiday
-    and work.event is :work(worked)
-    and is_within(stopped, hatch, minute)
-    and is_within(worked, hatch, minute)
+  conflict_at(stoppage, work, hatch, minute)
     and not (diary.answer_for(stoppage.id) is some(answer) and answer.work.has(work.id))
 }
 

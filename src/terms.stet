@@ -82,6 +82,23 @@ pub type Amendment =
   | strike(Percent)
 
 pub fn Terms.amended(self, amendment: Amendment) -> Terms {
+  // A term changes just if it's the one that's named.
+  claim result.hatches == if amendment is :hatches(given) { given } else { @hatches }
+  claim result.allowance == if amendment is :allowance(given) { given } else { @allowance }
+  claim result.demurrage == if amendment is :demurrage(given) { given } else { @demurrage }
+  claim result.despatch == if amendment is :despatch(given) { given } else { @despatch }
+  claim result.currency == if amendment is :currency(given) { given } else { @currency }
+  claim result.notice == if amendment is :notice(given) { given } else { @notice }
+  claim result.early_work_counts
+    == if amendment is :early_work_counts(given) { given } else { @early_work_counts }
+  claim result.holiday_work_counts
+    == if amendment is :holiday_work_counts(given) { given } else { @holiday_work_counts }
+  claim result.excuses_end == if amendment is :excuses_end(given) { given } else { @excuses_end }
+  claim result.rain == if amendment is :rain(given) { given } else { @rain }
+  claim result.holiday == if amendment is :holiday(given) { given } else { @holiday }
+  claim result.breakdown == if amendment is :breakdown(given) { given } else { @breakdown }
+  claim result.strike == if amendment is :strike(given) { given } else { @strike }
+
   match amendment {
     :hatches(hatches) => Terms { ..self, hatches }
     :allowance(allowance) => Terms { ..self, allowance }

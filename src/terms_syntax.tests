@@ -6,6 +6,14 @@ test "the terms as shown can be typed back in, whatever they were before" (shown
   expect typed == shown
 }
 
+test "typing one term's line changes no other line" (before: Terms, wanted: Terms) {
+  for index, line in wanted.lines() {
+    var expected = before.lines()
+    expected[index] = line
+    expect before.amended(parse_amendment(line.words().list())).lines() == expected
+  }
+}
+
 test "a term that's malformed or out of range is refused" {
   line = each(
     "hatches 0",
