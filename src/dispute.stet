@@ -1,6 +1,7 @@
 // The other party's version of events. It's kept as its differences from ours, so a correction to
 // an entry that both accept is made once.
-import ./diary { Diary, EntryId }
+import ./diary { Diary, Entry, EntryId }
+import ./version_rules { answers_each_once, is_their_entry, their_answer }
 
 pub data Dispute {
   denied: List<EntryId> = [],  // Entries of ours that they don't accept.
@@ -8,11 +9,45 @@ pub data Dispute {
 }
 
 pub fn Dispute.applied_to(self, ours: Diary) -> Diary {
+  claim every entry: Entry {
+    result.entries.has(entry) == is_their_entry(self, ours, entry)
+  }
+
+  claim every i in 1..result.entries.size { result.entries[i - 1].id <= result.entries[i].id }
+  claim if answers_each_once(@added) {
+    every id: EntryId { result.answer_for(id) == their_answer(self, ours, id) }
+  }
+
   var theirs = ours
-  for id in @denied { theirs.remove(id) }
+  for done, id in @denied {
+    invariant every entry: Entry {
+      theirs.entries.has(entry) == (ours.entries.has(entry) and not @denied[..done].has(entry.id))
+    }
+
+    invariant every other: EntryId {
+      theirs.answer_for(other)
+        == if @denied[..done].has(other) { none } else { ours.answer_for(other) }
+    }
+
+    theirs.remove(id)
+  }
+
   theirs.entries.extend(@added.entries)
   theirs.entries.sort_by(entry => entry.id)
-  for answer in @added.answers { theirs.record(answer) }
+  spec merged = theirs
+  for done, answer in @added.answers {
+    invariant theirs.entries == merged.entries
+    invariant if answers_each_once(@added) {
+      every given in @added.answers[..done] { theirs.answer_for(given.stoppage) == given }
+    }
+
+    invariant every id: EntryId {
+      theirs.answer_for(id) == merged.answer_for(id)
+        or any given in @added.answers[..done] { given.stoppage == id }
+    }
+
+    theirs.record(answer)
+  }
 
   theirs
 }

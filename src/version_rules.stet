@@ -1,0 +1,22 @@
+// What the other party's version holds. Only claims use this.
+import ./diary { Answer, Diary, Entry, EntryId }
+import ./dispute { Dispute }
+
+// It's one that they added, or one of ours that they haven't left out.
+pub spec fn is_their_entry(dispute: Dispute, ours: Diary, entry: Entry) -> Bool {
+  dispute.added.entries.has(entry) or (ours.entries.has(entry) and not dispute.denied.has(entry.id))
+}
+
+// Their own answer about a stoppage, or else ours if they accept the stoppage.
+pub spec fn their_answer(dispute: Dispute, ours: Diary, stoppage: EntryId) -> Answer? {
+  if dispute.added.answer_for(stoppage) is some(own) { return own }
+  if dispute.denied.has(stoppage) { none } else { ours.answer_for(stoppage) }
+}
+
+pub spec fn answers_each_once(diary: Diary) -> Bool {
+  every one in diary.answers {
+    every other in diary.answers {
+      if one.stoppage == other.stoppage { one == other }
+    }
+  }
+}
