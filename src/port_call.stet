@@ -1,7 +1,11 @@
 // All that is saved about one ship's call at the port.
-import ./diary { Diary, Entry, EntryId, Event, Verdict }
+import ./command_rules {
+  answer_in, covers_overlap, fits_ship, has_entry, is_asked_about, is_obeyed, is_well_kept,
+}
+import ./diary { Answer, Diary, Entry, EntryId, Event, Verdict }
 import ./dispute { Dispute }
 import ./label { Label }
+import ./reading_rules { conflict }
 import ./refusal { refusal }
 import ./terms { Amendment, Terms }
 
@@ -31,6 +35,11 @@ pub fn PortCall.agreed_terms(self) -> Terms {
 }
 
 pub fn PortCall.version(self, side: Side) -> Diary {
+  claim every entry: Entry { result.entries.has(entry) == has_entry(self, side, entry) }
+  claim if is_well_kept(self) {
+    every id: EntryId { result.answer_for(id) == answer_in(self, side, id) }
+  }
+
   match side {
     :ours => @ours
     :theirs => @dispute.applied_to(@ours)
@@ -40,6 +49,9 @@ pub fn PortCall.version(self, side: Side) -> Diary {
 pub fn PortCall.apply(edit self, side: Side, command: Command) {
   // Entering the other party's version never changes ours, or the terms.
   claim if side is :theirs { @ours == old @ours and @terms == old @terms }
+
+  claim if fails { self == old self }
+  claim is_obeyed(old self, self, side, command, succeeds)
 
   match command {
     :select(chosen) => @set_terms(side, chosen)
@@ -65,6 +77,8 @@ fn PortCall.set_terms(edit self, side: Side, chosen: Terms) {
 }
 
 fn PortCall.enter(edit self, side: Side, event: Event, remark: Label) {
+  claim is_obeyed(old self, self, side, :enter(event, remark), succeeds)
+
   agreed = @agreed_terms()
   if not is_aboard(event, agreed) {
     fail refusal(:hatch, "The ship's last hatch is number {agreed.hatches}.")
@@ -80,6 +94,8 @@ fn PortCall.enter(edit self, side: Side, event: Event, remark: Label) {
 }
 
 fn PortCall.remove(edit self, side: Side, id: EntryId) {
+  claim is_obeyed(old self, self, side, :remove(id), succeeds)
+
   if not @version(side).has(id) { fail refusal(:entry, "This diary has no E{id}.") }
   match side {
     :ours => {
@@ -91,6 +107,8 @@ fn PortCall.remove(edit self, side: Side, id: EntryId) {
 }
 
 fn PortCall.restore(edit self, side: Side, id: EntryId) {
+  claim is_obeyed(old self, self, side, :restore(id), succeeds)
+
   if side is :ours {
     fail refusal(:order, "RESTORE is for their version, after DISPUTE.")
   }
@@ -100,7 +118,9 @@ fn PortCall.restore(edit self, side: Side, id: EntryId) {
 }
 
 fn PortCall.answer(edit self, side: Side, stoppage: EntryId, verdict: Verdict) {
-  answer = @version(side).new_answer(stoppage, verdict)
+  claim is_obeyed(old self, self, side, :answer(stoppage, verdict), succeeds)
+
+  answer = @new_answer(side, stoppage, verdict)
     else fail refusal(:entry, "E{stoppage} isn't a stoppage that contradicts any work.")
   match side {
     :ours => @ours.record(answer)
@@ -108,7 +128,31 @@ fn PortCall.answer(edit self, side: Side, stoppage: EntryId, verdict: Verdict) {
   }
 }
 
+fn PortCall.new_answer(self, side: Side, stoppage: EntryId, verdict: Verdict) -> Answer? {
+  claim if is_well_kept(self) {
+    (result is not none) == any work: Entry { is_asked_about(self, side, stoppage, work) }
+  }
+
+  claim if is_well_kept(self) and result is some(answer) {
+    answer.stoppage == stoppage and answer.verdict == verdict and covers_overlap(self, side, answer)
+  }
+
+  diary = @version(side)
+
+  // No other entry has the stoppage's number.
+  prove if is_well_kept(self) and diary.entry(stoppage) is some(asked) {
+    every work: Entry {
+      is_asked_about(self, side, stoppage, work)
+        == (diary.entries.has(work) and conflict(asked, work))
+    }
+  }
+
+  diary.new_answer(stoppage, verdict)
+}
+
 fn is_aboard(event: Event, agreed: Terms) -> Bool {
+  claim result == fits_ship(event, agreed)
+
   match event.hatches() {
     :all => true
     :listed(numbers) => numbers.all(number => number <= agreed.hatches)
