@@ -109,6 +109,7 @@ pub spec fn is_carried_out(
   after.vessel == before.vessel
     and after.terms == terms_after(before, command)
     and after.last_entry == before.last_entry + (if command is :enter(_, _) { 1 } else { 0 })
+    and (side is :ours or after.ours == before.ours)
     and changes_entries(before, after, side, command)
     and changes_entries(before, after, :theirs, command)
     and keeps_other_answers(before, after, side, command)

@@ -7,8 +7,14 @@ import system
 import tasks
 import server/listener
 import server/saved_state
-import ./state { database }
+import ./state { State, database }
 import ./talk
+
+// There's no other way to a sheet than by `respond`, whose claims say which one it reaches.
+claim never uses State.call except [talk.Session.respond]
+claim never uses State.add except [talk.Session.respond]
+claim never uses State.apply except [talk.Session.respond]
+claim never uses State.delete except [talk.Session.respond]
 
 data Options is cli.Cli {
   listen: net.Address,  // where agents connect

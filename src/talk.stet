@@ -11,7 +11,7 @@ import ./port_call { PortCall, Side }
 import ./protocol { Request }
 import ./refusal { Refusal, refusal }
 import ./replies { ok }
-import ./state { CallId, database }
+import ./state { CallId, State, database }
 
 const max_line_size = 1_024
 
@@ -65,6 +65,38 @@ fn report_failure(failure: error.Error) -> Text {
 }
 
 fn Session.respond(edit self, request: Request) -> Text {
+  // A request reaches only the sheet whose key it gives, or the one that's already open.
+  claim before State.call(_, read_id) {
+    if request is :open(key) | :delete(key) {
+      read_id == state.id_for_key(key)
+    } else {
+      old @open_call == read_id
+    }
+  }
+
+  claim before State.delete(_, deleted) {
+    request is :delete(key) and deleted == state.id_for_key(key)
+  }
+
+  claim before State.add(_, _, _) { request is :new(_) }
+  claim before State.apply(_, changed, side, applied) {
+    old @open_call == changed and side == old @side and request == :change(applied)
+  }
+
+  // A sheet is opened only by its key, or by starting it.
+  claim @open_call == old @open_call or @open_call is none or match request {
+    :open(key) => @open_call == state.id_for_key(key)
+    :new(_) => any State.add(_, added, _) returned _ { @open_call == added }
+    else => false
+  }
+
+  // The connection changes version only when it's asked to.
+  claim @side == match request {
+    :turn_to(side) if succeeds => side
+    :new(_) | :open(_) if succeeds => :ours
+    else => old @side
+  }
+
   match request {
     :new(vessel) => @start_call(vessel)
     :open(key) => {
