@@ -330,3 +330,97 @@ test "lines pasted after a refused NEW or OPEN don't change the previous ship's 
     expect reply.starts_with("ERR") and not reply.contains("OK")
   })
 }
+
+// All that an agent is sent while trying every command on a new sheet. `meanwhile` runs before
+// each.
+fn transcript(connection: Str, meanwhile: fn()) -> Text {
+  key = start_sheet(connection)
+  requests = """
+    DIARY
+    TERMS working 2 24h 24000
+    {serendib}
+    QUESTIONS
+    SHEET
+    ANSWER E5 worked
+    REMOVE E12
+    DISPUTE
+    REMOVE E4
+    COMPARE
+    RESTORE E4
+    OURS
+    RESTORE E4
+    OPEN {key}
+    TERMS
+    DIARY
+    SHEET
+    HELP
+    DELETE {key}
+    OPEN {key}
+    """
+  var received = ""
+  for request in requests.lines() {
+    meanwhile()
+    received.add("{send(connection, request)}\n")
+  }
+
+  received
+}
+
+test "no reply depends on another sheet, even while it's being changed" {
+  with_server(() => {
+    alone = transcript("alone", () => {})
+    _ = start_diary("rival")
+    beside_rival = transcript("agent", () => {
+      expect not send("rival", "OURS\nARRIVED 2027-01-04 05:00\nDISPUTE").contains("ERR")
+    })
+
+    expect beside_rival == alone
+    expect alone.contains("OK Late charge USD 10,250.00") and alone.contains("Restored E4.")
+  })
+}
+
+test "requests on one sheet leave another as it was" {
+  with_server(() => {
+    key = start_diary("rival")
+    _ = send("rival", "{serendib}\nANSWER E5 stopped\nDISPUTE\nREMOVE E6")
+    everything = "OURS\nTERMS\nDIARY\nSHEET\nDISPUTE\nDIARY\nCOMPARE"
+    before = send("rival", everything)
+    expect not before.contains("ERR")
+
+    _ = transcript("agent", () => {})
+    expect send("rival", everything) == before
+
+    power_loss()
+    start([])
+    reopen("later", key)
+    expect send("later", everything) == before
+  })
+}
+
+test "nothing but the whole key opens or deletes a sheet" {
+  with_server(() => {
+    key = start_diary("agent")
+    expect key.size == 32 and start_sheet("another") != key
+
+    guess = each(
+      "{key[..31]}",
+      "{key[1..]}",
+      "{key}0",
+      "{key[..31]}{if key.ends_with("0") { 1 } else { 0 }}",
+      "{state.id_for_key(key)}",
+    )
+    connect("stranger")
+    expect send("stranger", "{each("OPEN", "DELETE")} {guess}") == "ERR key No sheet has that key."
+    reopen("clerk", key)
+  })
+}
+
+test "a clerk who still has a deleted sheet open can't read it or bring it back" {
+  with_server(() => {
+    key = start_diary("agent")
+    reopen("clerk", key)
+    expect send("agent", "DELETE {key}") == "OK Deleted."
+    expect send("clerk", each("DIARY", "TERMS working 1 1h 1")) == "ERR key No sheet has that key."
+    expect send("agent", "OPEN {key}") == "ERR key No sheet has that key."
+  })
+}

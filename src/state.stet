@@ -5,7 +5,9 @@ import server/saved_state
 import server/store
 import ./command_rules { is_obeyed, is_well_kept }
 import ./port_call { Command, PortCall, Side }
-import ./refusal { refusal }
+import ./refusal { Refusal, refusal }
+
+part privacy
 
 const max_calls = 100_000
 
