@@ -2,8 +2,9 @@
 import ./clock { Minute, time_text }
 import ./dispute { Dispute }
 import ./diary { Diary }
+import ./rows { grouped }
 import ./sheet { Sheet }
-import ./sheet_text { balance_text, deduction_text, grouped, money_text, shares_text, time_summary }
+import ./sheet_text { balance_text, deduction_text, money_text, shares_text, time_summary }
 import ./stretches { Stretch }
 import ./terms { Money, Terms }
 
@@ -68,11 +69,15 @@ fn outcome_lines(agreed: Terms, whose: Str, sheet: Sheet) -> List<Text> {
 
 fn reasons(place: Stretch?) -> List<Text> {
   stretch = place else return ["outside the stay"]
-  deductions = grouped(stretch).map(((deduction, hatches)) => deduction_text(deduction, hatches))
+  deductions = grouped(stretch).map(less => deduction_text(less))
   if stretch.is_late { deductions + ["the allowance has run out"] } else { deductions }
 }
 
 pub fn gap_text(agreed: Terms, ours: Money, theirs: Money) -> Text {
+  // A balance is what the charterer owes.
+  claim if theirs < ours { result.ends_with(" better for the charterer.") }
+  claim if theirs > ours { result.ends_with(" better for the owner.") }
+
   if ours == theirs { return "Both versions come to the same." }
   gainer = if theirs < ours { "charterer" } else { "owner" }
   "Their version is {money_text(agreed, (theirs - ours).abs())} better for the {gainer}."

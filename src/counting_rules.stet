@@ -120,6 +120,10 @@ pub spec fn left_by(deductions: [Deduction?]) -> Int {
   deductions.sum(deduction => 100 - (deduction?.percent else 0))
 }
 
+pub spec fn counted_in(stretches: [Stretch]) -> Int {
+  stretches.sum(stretch => (stretch.to - stretch.from) * left_by(stretch.deductions))
+}
+
 pub proof fn due_leaves_unexcused(stay: Stay, deductions: [Deduction?], minute: Int, hatch: Int) {
   require are_due(stay, deductions, minute), 0 <= hatch <= deductions.size
   claim left_by(deductions[..hatch]) == unexcused(stay, hatch, minute)

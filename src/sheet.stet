@@ -68,7 +68,7 @@ pub fn settle(agreed: Terms, diary: Diary) -> Sheet fails Unsettled {
 }
 
 // When the allowance ran out, if that was before loading was completed.
-pub fn late_from(stretches: [Stretch]) -> Minute? {
+fn late_from(stretches: [Stretch]) -> Minute? {
   claim if result is some(from) {
     any stretch in stretches { stretch.is_late and stretch.from == from }
   }

@@ -1,49 +1,36 @@
 // Lays out a time sheet for the agent to read.
 import ./clock { fine_length_text, length_text, time_text }
 import ./diary { Diary, EntryId }
-import ./sheet { Sheet, late_from }
-import ./stay { Deduction }
-import ./stretches { Stretch }
+import ./rows { Less, Row, grouped, rows_of }
+import ./sheet { Sheet }
 import ./terms { Money, Terms }
 
 pub fn sheet_lines(agreed: Terms, diary: Diary, sheet: Sheet) -> List<Text> {
-  var lines = List<Text>(), total = 0
-  runs_out = late_from(sheet.stretches)
-  for stretch in sheet.stretches {
-    if runs_out == stretch.from { lines.push("The allowance has run out.") }
-    total += stretch.counted()
-    span = "{time_text(stretch.from)} to {time_text(stretch.to)}"
-    counted = "{shares_text(agreed, stretch.counted())} of {length_text(stretch.to - stretch.from)}"
-    lines.push("{span} {stretch.kind().name} {counted}, total {shares_text(agreed, total)}")
-    for (deduction, hatches) in grouped(stretch) {
-      shares = (stretch.to - stretch.from) * deduction.percent * hatches.size
-      lines.push("  less {shares_text(agreed, shares)}: {deduction_text(deduction, hatches)}")
-    }
-  }
-
+  var lines = rows_of(sheet.stretches).flat_map(row => row_lines(agreed, row))
   unused = undeducted(diary, sheet).map(id => "E{id}")
   if not unused.is_empty() { lines.push("Nothing is deducted for {unused.join(", ")}.") }
   lines.push(time_summary(agreed, sheet))
   lines
 }
 
-// A stretch's different deductions, each with the hatches that it's made at.
-pub fn grouped(stretch: Stretch) -> List<(Deduction, List<Int>)> {
-  var groups = List<(Deduction, List<Int>)>()
-  for index, place in stretch.deductions {
-    deduction = place else continue
-    if groups.find_where(group => group.0 == deduction) is some(at) {
-      groups[at].1.push(index + 1)
-    } else {
-      groups.push((deduction, [index + 1]))
-    }
+fn row_lines(agreed: Terms, row: Row) -> List<Text> {
+  var lines = List<Text>()
+  if row.is_first_late { lines.push("The allowance has run out.") }
+
+  stretch = row.stretch
+  span = "{time_text(stretch.from)} to {time_text(stretch.to)}"
+  counted = "{shares_text(agreed, stretch.counted())} of {length_text(stretch.to - stretch.from)}"
+  lines.push("{span} {stretch.kind().name} {counted}, total {shares_text(agreed, row.total)}")
+  for less in grouped(stretch) {
+    lines.push("  less {shares_text(agreed, less.shares)}: {deduction_text(less)}")
   }
 
-  groups
+  lines
 }
 
-pub fn deduction_text(deduction: Deduction, hatches: [Int]) -> Text {
-  numbers = hatches.map(hatch => "{hatch}").join(",")
+pub fn deduction_text(less: Less) -> Text {
+  deduction = less.deduction
+  numbers = less.hatches.map(hatch => "{hatch}").join(",")
   "E{deduction.entry} under term {deduction.term.text()}, {deduction.percent}% at hatch {numbers}"
 }
 
@@ -73,6 +60,10 @@ pub fn time_summary(agreed: Terms, sheet: Sheet) -> Text {
 }
 
 pub fn balance_text(agreed: Terms, balance: Money) -> Text {
+  claim if balance > 0 { result.ends_with(", which the charterer pays.") }
+  claim if balance < 0 { result.ends_with(", which the owner pays.") }
+  claim if balance == 0 { result == "Nobody pays." }
+
   amount = money_text(agreed, balance.abs())
   if balance > 0 { return "Late charge {amount}, which the charterer pays." }
   if balance < 0 { "Early bonus {amount}, which the owner pays." } else { "Nobody pays." }

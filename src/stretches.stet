@@ -1,7 +1,8 @@
 // Divides a stay into stretches, in each of which time counts at one pace.
 import ./clock { Minute }
 import ./counting_rules {
-  are_due, are_in_order, counted_before, is_late_at, is_true, late_stays_late, left_by, steady_pace,
+  are_due, are_in_order, counted_before, counted_in, is_late_at, is_true, late_stays_late, left_by,
+  steady_pace,
 }
 import ./stay { Deduction, Stay, percent_of }
 
@@ -15,6 +16,9 @@ pub data Stretch {
 pub type Kind = counted | partly | excused
 
 pub fn Stretch.kind(self) -> Kind {
+  claim (result is :counted) == (left_by(@deductions) == 100 * @deductions.size)
+  claim if not @deductions.is_empty() { (result is :excused) == (left_by(@deductions) == 0) }
+
   if @deductions.all(deduction => deduction is none) { return :counted }
   if @pace() == 0 { :excused } else { :partly }
 }
@@ -39,14 +43,21 @@ pub fn divide(stay: Stay) -> List<Stretch> {
 
   claim are_in_order(result)
   claim every stretch in result { is_true(stay, stretch) }
-  claim result.sum(stretch => (stretch.to - stretch.from) * left_by(stretch.deductions))
-    == counted_before(stay, stay.to)
+  claim counted_in(result) == counted_before(stay, stay.to)
+  claim every index, stretch in result {
+    counted_in(result[..index + 1]) == counted_before(stay, stretch.to)
+  }
 
   var stretches = List<Stretch>(), from = stay.from, used = 0
   while from < stay.to {
     // Counting a stretch at a time keeps pace with counting each minute.
     invariant used == counted_before(stay, from)
     invariant are_in_order(stretches)
+    invariant counted_in(stretches) == used
+    invariant every index, done in stretches {
+      counted_in(stretches[..index + 1]) == counted_before(stay, done.to)
+    }
+
     invariant every done in stretches { done.to <= from }
 
     stretch = stretch_from(stay, from, used)

@@ -1,0 +1,99 @@
+// Works out the figures on each line of a time sheet. sheet_text.stet puts them into words.
+import ./counting_rules { counted_before, counted_in, left_by }
+import ./stay { Deduction, Stay }
+import ./stretches { Stretch, divide }
+
+// What one deduction takes off a stretch, at all the hatches where it's made.
+pub data Less { deduction: Deduction, hatches: List<Int>, shares: Int }
+
+pub data Row {
+  stretch: Stretch,
+  is_first_late: Bool,
+  total: Int,  // The shares that are counted up to its end.
+}
+
+pub fn rows_of(stretches: [Stretch]) -> List<Row> {
+  claim result.size == stretches.size
+  claim every index, row in result { is_row_for(stretches, index, row) }
+
+  var rows = List<Row>(), total = 0, was_late = false
+  for index, stretch in stretches {
+    invariant rows.size == index and total == counted_in(stretches[..index])
+    invariant was_late == any earlier in stretches[..index] { earlier.is_late }
+    invariant every at, row in rows { is_row_for(stretches, at, row) }
+
+    total += stretch.counted()
+    rows.push(Row { stretch, is_first_late: stretch.is_late and not was_late, total })
+    was_late = was_late or stretch.is_late
+  }
+
+  rows
+}
+
+spec fn is_row_for(stretches: [Stretch], index: Int, row: Row) -> Bool {
+  stretches.get(index) == row.stretch
+    and row.total == counted_in(stretches[..index + 1])
+    and row.is_first_late
+      == (row.stretch.is_late and every earlier in stretches[..index] { not earlier.is_late })
+}
+
+// Each running total is what counting minute by minute from the arrival comes to.
+pub proof fn totals_are_true(stay: Stay) {
+  claim if divide(stay) returns stretches and rows_of(stretches) returns rows {
+    every row in rows { row.total == counted_before(stay, row.stretch.to) }
+  }
+}
+
+// A stretch's different deductions.
+pub fn grouped(stretch: Stretch) -> List<Less> {
+  claim are_groups_of(stretch.deductions, stretch.to - stretch.from, result)
+
+  // What's counted and what's taken off add up to the whole stretch, so nothing is taken off twice.
+  claim (stretch.to - stretch.from) * left_by(stretch.deductions) + result.sum(less => less.shares)
+    == (stretch.to - stretch.from) * 100 * stretch.deductions.size
+
+  minutes = stretch.to - stretch.from
+  var groups = List<Less>()
+  for index, place in stretch.deductions {
+    invariant are_groups_of(stretch.deductions[..index], minutes, groups)
+    invariant minutes * left_by(stretch.deductions[..index]) + groups.sum(less => less.shares)
+      == minutes * 100 * index
+
+    deduction = place else continue
+    shares = minutes * deduction.percent
+    if groups.find_where(less => less.deduction == deduction) is some(at) {
+      groups[at].hatches.push(index + 1)
+      groups[at].shares += shares
+    } else {
+      groups.push(Less { deduction, hatches: [index + 1], shares })
+    }
+  }
+
+  groups
+}
+
+// Each deduction that's made is listed once, and no other is.
+spec fn are_groups_of(deductions: [Deduction?], minutes: Int, groups: [Less]) -> Bool {
+  (every place in deductions {
+    place is none or any less in groups { place == less.deduction }
+  })
+    and (every later in 0..groups.size {
+      every earlier in 0..later { groups[earlier].deduction != groups[later].deduction }
+    })
+    and every less in groups { is_group_of(deductions, minutes, less) }
+}
+
+// It names just the hatches where its deduction is made, once each, and takes off their time.
+spec fn is_group_of(deductions: [Deduction?], minutes: Int, less: Less) -> Bool {
+  (every hatch in less.hatches {
+    1 <= hatch <= deductions.size and deductions[hatch - 1] == less.deduction
+  })
+    and (every index, place in deductions {
+      if place == less.deduction {
+        any hatch in less.hatches { hatch == index + 1 }
+      }
+    })
+    and less.hatches.size > 0
+    and less.hatches.size == deductions.count_of(less.deduction)
+    and less.shares == minutes * less.deduction.percent * less.hatches.size
+}
