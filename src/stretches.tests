@@ -1,9 +1,9 @@
 import ./calls { call_with }
 import ./clock { time_text }
-import ./diary { Event, Hatches, Spell, Verdict }
+import ./notes { Note, Small }
 import ./port_call { PortCall }
 import ./stay { stay_of }
-import ./terms { Cause, Terms }
+import ./terms { Terms }
 
 fn stretches_of(call: PortCall) -> List<Stretch> {
   divide(stay_of(call.agreed_terms(), call.ours) else panic("the diary is whole"))
@@ -41,28 +41,6 @@ test "the allowance can run out partway through a minute of a partly counted str
 }
 
 // ## A plain model, which looks at every minute of a stay of one hour
-
-type Small = Int where 0 <= it <= 30
-
-data Note { cause: Cause?, hatches: [Bool; 3], start: Small, length: Small, verdict: Verdict }
-
-fn Note.from(self) -> Int { 2 * @start }
-fn Note.to(self) -> Int { min(@from() + @length + 1, 61) }
-
-fn Note.holds(self, index: Int, minute: Int) -> Bool {
-  (@hatches[index] or not @hatches.has(true)) and @from() <= minute < @to()
-}
-
-fn Note.event(self) -> Event {
-  var numbers = List<terms.Hatch>()
-  for index, is_named in @hatches {
-    if is_named { numbers.push(index + 1) }
-  }
-
-  hatches: Hatches = if numbers.is_empty() { :all } else { :listed(numbers) }
-  spell = Spell { hatches, from: @from(), to: @to() }
-  if @cause is some(cause) { :stoppage(cause, spell) } else { :work(spell) }
-}
 
 // The percentage of a hatch's minute that counts, while excuses last.
 fn model_percent(agreed: Terms, ready: Int, notes: [Note], index: Int, minute: Int) -> Int {

@@ -1,0 +1,26 @@
+// Generated work and stoppages, for a ship with three hatches that stays from minute 0 to
+// minute 61.
+import ./diary { Event, Hatches, Spell, Verdict }
+import ./terms { Cause }
+
+pub type Small = Int where 0 <= it <= 30
+
+pub data Note { cause: Cause?, hatches: [Bool; 3], start: Small, length: Small, verdict: Verdict }
+
+pub fn Note.from(self) -> Int { 2 * @start }
+pub fn Note.to(self) -> Int { min(@from() + @length + 1, 61) }
+
+pub fn Note.holds(self, index: Int, minute: Int) -> Bool {
+  (@hatches[index] or not @hatches.has(true)) and @from() <= minute < @to()
+}
+
+pub fn Note.event(self) -> Event {
+  var numbers = List<terms.Hatch>()
+  for index, is_named in @hatches {
+    if is_named { numbers.push(index + 1) }
+  }
+
+  hatches: Hatches = if numbers.is_empty() { :all } else { :listed(numbers) }
+  spell = Spell { hatches, from: @from(), to: @to() }
+  if @cause is some(cause) { :stoppage(cause, spell) } else { :work(spell) }
+}

@@ -1,0 +1,271 @@
+// Checks the whole text of SHEET and COMPARE against a plain model, which counts minute by minute
+// and does its own arithmetic and wording.
+import ./calls { call_with, type_in }
+import ./diary { Verdict }
+import ./notes { Note, Small }
+import ./terms { Terms }
+
+// ## Two generated versions of a stay
+
+type Holder = both | only_us | only_them
+
+data Item { note: Note, holder: Holder, their_verdict: Verdict }
+
+// E1 is the arrival, E2 the completion, E3 to E5 each hatch's readiness, and the items follow.
+data Story { drawn: Terms, allowance: Small, notice: Small, ready: [Small; 3], items: List<Item> }
+
+fn Story.agreed(self) -> Terms {
+  Terms { ..@drawn, hatches: 3, allowance: 2 * @allowance + 1, notice: @notice / 2 }
+}
+
+// The notes in one side's version, each with its entry's number.
+fn Story.notes_of(self, side: Side) -> List<(Int, Note)> {
+  var found = List<(Int, Note)>()
+  for index, item in @items {
+    match (side, item.holder) {
+      (:ours, :both | :only_us) => found.push((index + 6, item.note))
+      (:theirs, :both | :only_them) =>
+        found.push((index + 6, Note { ..item.note, verdict: item.their_verdict }))
+      else => {}
+    }
+  }
+
+  found
+}
+
+fn Story.entered(self) -> PortCall {
+  var call = PortCall { vessel: "", terms: @agreed() }
+  call.apply(:ours, :enter(:arrived(0), ""))
+  call.apply(:ours, :enter(:completed(61), ""))
+  for index, at in @ready {
+    call.apply(:ours, :enter(:ready(:listed([index + 1]), at), ""))
+  }
+
+  for index, item in @items {
+    call.apply(
+      if item.holder is :only_them { :theirs } else { :ours },
+      :enter(item.note.event(), ""),
+    )
+    if item.holder is :only_us { call.apply(:theirs, :remove(index + 6)) }
+  }
+
+  for side in Side.all {
+    for (id, note) in @notes_of(side) {
+      if call.version(side).new_answer(id, note.verdict) is not none {
+        call.apply(side, :answer(id, note.verdict))
+      }
+    }
+  }
+
+  call
+}
+
+// ## The model
+
+data Reason { entry: Int, term: Text, percent: Int }
+
+// One minute, with the reason for each hatch's deduction.
+data Tick { is_late: Bool, reasons: List<Reason?> }
+
+fn Tick.shares(self) -> Int { @reasons.sum(reason => 100 - (reason?.percent else 0)) }
+
+fn Story.reason(self, side: Side, index: Int, minute: Int) -> Reason? {
+  agreed = @agreed()
+  here = @notes_of(side).filter(((_, note)) => note.holds(index, minute))
+  is_worked = here.any(((_, note)) => note.cause is none)
+    and here.all(((_, note)) => note.cause is none | some(:holiday) or note.verdict is :worked)
+  if minute < @ready[index] + agreed.notice and not (is_worked and agreed.early_work_counts) {
+    term = if minute < @ready[index] { "readiness" } else { "notice" }
+    return Reason { entry: index + 3, term, percent: 100 }
+  }
+
+  var best: Reason? = none
+  for (entry, note) in here {
+    (term, percent) = match note.cause else continue {
+      :rain if not is_worked => ("rain", agreed.rain)
+      :breakdown if not is_worked => ("breakdown", agreed.breakdown)
+      :strike if not is_worked => ("strike", agreed.strike)
+      :holiday if not (is_worked and agreed.holiday_work_counts) => ("holiday", agreed.holiday)
+      else => continue
+    }
+
+    if percent > (best?.percent else 0) { best = Reason { entry, term, percent } }
+  }
+
+  best
+}
+
+fn Story.ticks(self, side: Side) -> List<Tick> {
+  var ticks = List<Tick>()
+  for minute in 0..61 {
+    is_late = total_of(ticks) >= 300 * @agreed().allowance
+    has_ended = is_late and @drawn.excuses_end
+    reasons: List<Reason?> =
+      List.filled_by(3, index => if has_ended { none } else { @reason(side, index, minute) })
+    ticks.push(Tick { is_late, reasons })
+  }
+
+  ticks
+}
+
+fn total_of(ticks: [Tick]) -> Int { ticks.sum(tick => tick.shares()) }
+
+// The runs of minutes in which neither list changes.
+fn runs_of(ticks: [Tick], others: [Tick]) -> List<(Int, Int)> {
+  var runs = List<(Int, Int)>(), from = 0
+  for to in 1..=61 {
+    if to < 61 and ticks[to] == ticks[from] and others[to] == others[from] { continue }
+    runs.push((from, to))
+    from = to
+  }
+
+  runs
+}
+
+fn clock_words(minute: Int) -> Text { "1970-01-01 0{minute / 60}:{(minute % 60).zero_pad(2)}" }
+
+fn time_words(shares: Int) -> Text {
+  hundredths = (shares + 1) / 3
+  minutes = "{hundredths / 100 % 60}.{(hundredths % 100).zero_pad(2)}".without_trailing_zeros()
+  if hundredths < 6_000 { "{minutes}m" } else if minutes == "0" { "1h" } else { "1h{minutes}m" }
+}
+
+fn money_words(agreed: Terms, cents: Int) -> Text {
+  "{agreed.currency} {(cents / 100).with_commas()}.{(cents % 100).zero_pad(2)}"
+}
+
+// Each reason in words, with the shares that it takes off the minute.
+fn Tick.explained(self) -> List<(Text, Int)> {
+  var found = List<(Text, Int)>()
+  for place in @reasons {
+    reason = place else continue
+    hatches = [1, 2, 3].filter(hatch => @reasons[hatch - 1] == reason).map(hatch => "{hatch}")
+    words =
+      "E{reason.entry} under term {reason.term}, {reason.percent}% at hatch {hatches.join(",")}"
+    found.push_unique((words, reason.percent * hatches.size))
+  }
+
+  found
+}
+
+data Ending { summary: Text, payment: Text, cents_owed: Int }
+
+fn ending_of(agreed: Terms, ticks: [Tick]) -> Ending {
+  allowed = 300 * agreed.allowance
+  over = total_of(ticks) - allowed
+  rate = if over > 0 {
+    agreed.demurrage.units
+  } else {
+    agreed.despatch?.units else (agreed.demurrage.units / 2)
+  }
+
+  cents = (rate * over.abs() + 150 * 1_440) / (300 * 1_440)
+
+  var summary = "Counted {time_words(total_of(ticks))} of {time_words(allowed)} allowed"
+  if over != 0 {
+    way = if over > 0 { "late" } else { "saved" }
+    summary.add(": {time_words(over.abs())} {way} at {money_words(agreed, rate)} a day")
+  }
+
+  cents_owed = cents * over.sign()
+  payment = match cents_owed.sign() {
+    1 => "Late charge {money_words(agreed, cents)}, which the charterer pays."
+    -1 => "Early bonus {money_words(agreed, cents)}, which the owner pays."
+    else => "Nobody pays."
+  }
+
+  Ending { summary: "{summary}.", payment, cents_owed }
+}
+
+fn Story.sheet(self, side: Side) -> List<Text> {
+  ticks = @ticks(side)
+  var lines = List<Text>()
+  for (from, to) in runs_of(ticks, ticks) {
+    tick = ticks[from]
+    if ticks.find_where(it => it.is_late) == from { lines.push("  The allowance has run out.") }
+    kind = match tick.shares() {
+      0 => "excused"
+      300 => "counted"
+      else => "partly"
+    }
+
+    counted = "{time_words(total_of(ticks[from..to]))} of {time_words(300 * (to - from))}"
+    total = time_words(total_of(ticks[..to]))
+    lines.push("  {clock_words(from)} to {clock_words(to)} {kind} {counted}, total {total}")
+    for (words, shares) in tick.explained() {
+      lines.push("    less {time_words(shares * (to - from))}: {words}")
+    }
+  }
+
+  unused = @notes_of(side)
+    .filter(((_, note)) => note.cause is not none)
+    .filter(((id, _)) => ticks.all(tick => tick.reasons.all(reason => reason?.entry != id)))
+    .map(((id, _)) => "E{id}")
+  if not unused.is_empty() { lines.push("  Nothing is deducted for {unused.join(", ")}.") }
+
+  ending = ending_of(@agreed(), ticks)
+  whose = if side is :theirs { "In their version: " } else { "" }
+  lines + ["  {ending.summary}", "OK {whose}{ending.payment}"]
+}
+
+fn Story.compared(self) -> List<Text> {
+  (ours, theirs) = (@ticks(:ours), @ticks(:theirs))
+  var lines = List<Text>()
+  for (from, to) in runs_of(ours, theirs) {
+    (we, they) = (total_of(ours[from..to]), total_of(theirs[from..to]))
+    if we == they { continue }
+    counts = "we count {time_words(we)}, they count {time_words(they)}"
+    lines.push("  {clock_words(from)} to {clock_words(to)} {counts}")
+    for (whose, tick) in [("ours", ours[from]), ("theirs", theirs[from])] {
+      for (words, _) in tick.explained() { lines.push("    {whose}: {words}") }
+      if tick.is_late { lines.push("    {whose}: the allowance has run out") }
+    }
+  }
+
+  (our_end, their_end) = (ending_of(@agreed(), ours), ending_of(@agreed(), theirs))
+  gap = their_end.cents_owed - our_end.cents_owed
+  gain = "{money_words(@agreed(), gap.abs())} better for the {if gap > 0 { "owner" } else { "charterer" }}"
+  lines + [
+    "  Ours: {our_end.summary}",
+    "    {our_end.payment}",
+    "  Theirs: {their_end.summary}",
+    "    {their_end.payment}",
+    if gap == 0 { "OK Both versions come to the same." } else { "OK Their version is {gain}." },
+  ]
+}
+
+// ## The tests
+
+test "each side's sheet reads as the model's does" (story: Story) {
+  call = story.entered()
+  for side in Side.all {
+    expect to_query(call, side, :sheet) == "{story.sheet(side).join("\n")}\n"
+  }
+}
+
+test "the comparison reads as the model's does, from either side" (story: Story, side: Side) {
+  reply = to_query(story.entered(), side, :comparison)
+  expect reply.lines().filter(line => not line.starts_with("  They ")).join("\n")
+    == story.compared().join("\n")
+  for index, item in story.items {
+    expect reply.contains("They leave out E{index + 6} ") == (item.holder is :only_us)
+    expect reply.contains("They add E{index + 6} ") == (item.holder is :only_them)
+  }
+}
+
+test "the comparison shows time that's in only one side's stay" {
+  var call =
+    call_with("TERM notice 0h\nARRIVED 4th 00:00\nREADY all 4th 00:00\nCOMPLETED 5th 00:00")
+  type_in(edit call, "REMOVE E3\nCOMPLETED 4th 22:00", :theirs)
+  expect to_query(call, :ours, :comparison).trim_end() == """
+      They leave out E3 COMPLETED 2027-01-05 00:00
+      They add E4 COMPLETED 2027-01-04 22:00
+      2027-01-04 22:00 to 2027-01-05 00:00 we count 2h, they count 0m
+        theirs: outside the stay
+      Ours: Counted 1d of 1d allowed.
+        Nobody pays.
+      Theirs: Counted 22h of 1d allowed: 2h saved at USD 12,000.00 a day.
+        Early bonus USD 1,000.00, which the owner pays.
+    OK Their version is USD 1,000.00 better for the charterer.
+    """
+}
