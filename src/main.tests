@@ -171,6 +171,34 @@ test "whatever fails, a confirmed entry is kept" {
   })
 }
 
+test "each kind of confirmed change survives a power failure straight after it" {
+  with_server(() => {
+    key = start_diary("agent")
+    _ = send("agent", "{serendib}\nDISPUTE\nREMOVE E4\nOURS")
+    everything = "OPEN {key}\nTERMS\nDIARY\nDISPUTE\nDIARY\nOURS"
+    before = send("agent", everything)
+    change = each(
+      "TERMS running 3 1h 1",
+      "TERM notice 1h",
+      "REMOVE E6",
+      "ANSWER E5 worked",
+      "DISPUTE\nARRIVED 2027-01-04 07:00",
+      "DISPUTE\nREMOVE E6",
+      "DISPUTE\nRESTORE E4",
+      "DISPUTE\nANSWER E5 stopped",
+      "DELETE {key}",
+    )
+    expect not send("agent", change).contains("ERR")
+    after = send("agent", everything)
+    expect after != before
+
+    power_loss()
+    start([])
+    connect("reader")
+    expect send("reader", everything) == after
+  })
+}
+
 test "the server asks about a contradiction as soon as it's entered" {
   with_server(() => {
     _ = start_diary("agent")

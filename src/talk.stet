@@ -6,6 +6,7 @@ import net
 import server/listener
 import server/rate
 import server/rules
+import server/saved_state
 import ./label { Label }
 import ./port_call { PortCall, Side }
 import ./protocol { Request }
@@ -81,6 +82,11 @@ fn Session.respond(edit self, request: Request) -> Text {
   claim before State.add(_, _, _) { request is :new(_) }
   claim before State.apply(_, changed, side, applied) {
     old @open_call == changed and side == old @side and request == :change(applied)
+  }
+
+  // A change is confirmed only after the store has said that it's saved.
+  claim if succeeds and request is :new(_) | :change(_) | :delete(_) {
+    saved_state.Database.change returned _
   }
 
   // A sheet is opened only by its key, or by starting it.
