@@ -18,6 +18,7 @@ pub fn Hatches.has(self, hatch: Int) -> Bool {
 pub fn Hatches.meets(self, others: Hatches) -> Bool {
   claim result == any hatch: Int { names(self, hatch) and names(others, hatch) }
 
+  // If they have any hatch in common, they have this one.
   spec shared = match (self, others) {
     (:listed(numbers), _) => numbers.first_where(number => names(others, number)) else 1
     (:all, :listed([first, ..])) => first

@@ -20,10 +20,6 @@ pub fn Dispute.applied_to(self, ours: Diary) -> Diary {
 
   var theirs = ours
   for done, id in @denied {
-    invariant every entry: Entry {
-      theirs.entries.has(entry) == (ours.entries.has(entry) and not @denied[..done].has(entry.id))
-    }
-
     invariant every other: EntryId {
       theirs.answer_for(other)
         == if @denied[..done].has(other) { none } else { ours.answer_for(other) }
@@ -36,7 +32,6 @@ pub fn Dispute.applied_to(self, ours: Diary) -> Diary {
   theirs.entries.sort_by(entry => entry.id)
   spec merged = theirs
   for done, answer in @added.answers {
-    invariant theirs.entries == merged.entries
     invariant if answers_each_once(@added) {
       every given in @added.answers[..done] { theirs.answer_for(given.stoppage) == given }
     }

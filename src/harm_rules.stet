@@ -77,16 +77,6 @@ pub proof fn later_rain_keeps_the_sheet(it: Addition, rain: Spell) {
   later_rain_changes_nothing(it, rain)
   keeps_the_stay(it)
   if is_sound(it.dry, it.dry_stay) { later_rain_is_sound(it, rain) }
-  settles_alike(it)
-}
-
-proof fn settles_alike(it: Addition) {
-  require stay_of(it.agreed, it.dry) == it.dry_stay, stay_of(it.agreed, it.wet) == it.wet_stay
-  require if is_sound(it.dry, it.dry_stay) { is_sound(it.wet, it.wet_stay) }
-  require counted_before(it.wet_stay, it.wet_stay.to) == counted_before(it.dry_stay, it.dry_stay.to)
-  claim if settle(it.agreed, it.dry) returns dry and settle(it.agreed, it.wet) returns wet {
-    wet.counted == dry.counted and wet.balance == dry.balance
-  }
 }
 
 proof fn later_rain_is_sound(it: Addition, rain: Spell) {

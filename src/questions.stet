@@ -104,6 +104,7 @@ fn overlap_with(diary: Diary, stoppage: Entry) -> Question? {
   settled = diary.answer_for(stoppage.id)?.work else []
   var work = List<EntryId>(), earliest = halt.to
   for entry in diary.entries {
+    // `earliest` only ever moves to a minute that really is in doubt.
     invariant earliest == halt.to or any doubted in diary.entries {
       any hatch: Int { is_in_doubt(diary, stoppage, doubted, hatch, earliest) }
     }

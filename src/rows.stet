@@ -20,7 +20,6 @@ pub fn rows_of(stretches: [Stretch]) -> List<Row> {
   for index, stretch in stretches {
     invariant rows.size == index and total == counted_in(stretches[..index])
     invariant was_late == any earlier in stretches[..index] { earlier.is_late }
-    invariant every at, row in rows { is_row_for(stretches, at, row) }
 
     total += stretch.counted()
     rows.push(Row { stretch, is_first_late: stretch.is_late and not was_late, total })

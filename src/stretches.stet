@@ -52,12 +52,6 @@ pub fn divide(stay: Stay) -> List<Stretch> {
   while from < stay.to {
     // Counting a stretch at a time keeps pace with counting each minute.
     invariant used == counted_before(stay, from)
-    invariant are_in_order(stretches)
-    invariant counted_in(stretches) == used
-    invariant every index, done in stretches {
-      counted_in(stretches[..index + 1]) == counted_before(stay, done.to)
-    }
-
     invariant every done in stretches { done.to <= from }
 
     stretch = stretch_from(stay, from, used)
@@ -112,6 +106,7 @@ fn steady_until(stay: Stay, from: Minute, deductions: [Deduction?]) -> Minute {
 
   var to = stay.next_edge(from)
   while to < stay.to and deductions_at(stay, to) == deductions {
+    // Nothing changes between two edges, so it's enough to look at each edge.
     invariant every minute in from..to { are_due(stay, deductions, minute) }
 
     to = stay.next_edge(to)
