@@ -111,22 +111,58 @@ Time before a hatch is ready is always excused, under the term `readiness`, unle
 that counts. NOTES.md has the finer rules and the limits.
 
 ## What's proved
-These hold for any diary and terms that get a sheet.
-- Every minute of the stay is in exactly one stretch, and the counted time is the same as counting
-  minute by minute.
-- At each hatch and minute, only the largest excuse in force is deducted. None is missed, and none
-  is deducted after excuses have ended.
+The proofs begin with a parsed request and end with a reply's figures. They cover calls that return,
+so they don't rule out a panic, and they take the store's word that it keeps what it's given.
+
+**The count,** for any diary and terms that get a sheet:
+- Every minute of the stay is in exactly one stretch, the stretches are in order, and the counted
+  time is the same as counting minute by minute.
+- At each hatch and minute, only the largest excuse in force is deducted, and of equal ones, the one
+  entered first. None is missed, and none is deducted after excuses have ended.
 - Each deduction names an entry that's in the diary, and is just what the term it names allows.
 - When excuses end with the allowance, a stoppage that begins after it has run out doesn't change
-  the counted time. No added stoppage ever increases it.
+  the counted time or the money, or take the sheet away, even if it contradicts the work. No added
+  stoppage ever increases the counted time.
 - The charge or bonus is the rate times the time over or under the allowance, to the nearest cent.
-- There's no figure while work and a stoppage overlap without an answer, unless that's after
-  excuses have ended.
-- A command applied to the other party's version never changes our diary or the terms.
+
+**Which diaries get a sheet.** One does if all of these are true, and not otherwise:
+- It has an arrival, a later completion, and a readiness for every hatch, with one time for each.
+- All readiness and work lie between the arrival and the completion.
+- Wherever work overlaps a stoppage other than a holiday, there's an answer, or excuses have ended.
+
+**The figures on the sheet's lines,** before they're rounded and worded:
+- A stretch has one "less" for each of its deductions, with just the hatches where it's made and the
+  time that it takes off. Those and the counted time add up to the whole stretch.
+- Each running total is the time counted since the arrival. A stretch is `counted` just if all of it
+  counts, and `excused` just if none does. The allowance is marked as run out at the first late one.
+- The closing words have the charterer pay a charge and the owner a bonus, and say that a lower
+  balance is better for the charterer.
+
+**The commands that change a sheet:**
+- Each is accepted just when src/command_rules.stet allows it. It then does what it says, and leaves
+  the other entries, answers and terms alone. One that's refused changes nothing.
+- `TERM` changes just the term that it names. An entry's number is higher than any before it.
+- An answer covers just the work that overlapped its stoppage, in that version, when it was given.
+- Their version has our entries, without those they leave out and with those they add. It has their
+  answer about a stoppage, or else ours. A command applied to it never changes ours, or the terms.
+
+**Sheets and keys:**
+- A request reaches only the sheet whose key it gives, or the one that's open, and it opens one only
+  by its key or by starting it. A change goes to the version that the connection last turned to.
+- A change to one sheet leaves all the others as they were, and is confirmed only after the store
+  has said that it's saved.
+- What a request gets from the store, even a refusal, doesn't depend on any other sheet, except that
+  `NEW` tells whether the server is full. This says nothing of how long a reply takes.
 
 ## What's only tested
-Parsing, the wording and layout of replies, recording answers, finding gaps and entries that clash,
-that a sound diary does get a sheet, building and comparing the other party's version, which version
-a connection is in, keys, and that confirmed entries survive crashes and a failing disk. The count
-is also tested against a plain model, and test/run.py runs the largest diaries through the built
-server.
+- Parsing, and the loop that reads a connection's lines and leaves the sheet at a `NEW` or `OPEN`.
+- Choosing the version to show, the rounding, wording and layout of replies, the list of stoppages
+  with no deduction, and finding where the versions differ. The text of `SHEET` and `COMPARE` is
+  checked against a plain model on generated diaries.
+- Which entries and hatches a question names.
+- That each sheet gets its own key and nothing else opens it, and that the replies as they're sent
+  don't depend on another sheet.
+- That confirmed changes survive a power failure, and confirmed entries a failing disk too.
+- Size and load: test/run.py runs the largest diaries through the built server.
+
+The ranges of times, rates, hatches and names are checked at run time, as each is read.
