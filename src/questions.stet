@@ -1,8 +1,10 @@
 // Finds what a diary leaves out, and where it contradicts itself.
 import ./clock { Minute }
 import ./diary { Diary, Entry, EntryId, Event, Spell }
-import ./reading_rules { is_in_doubt, is_settled }
-import ./soundness_rules { has_doubt_at, has_readiness, is_coherent }
+import ./reading_rules { conflict_at, is_in_doubt, is_settled }
+import ./soundness_rules {
+  are_at_odds, has_doubt_at, has_readiness, is_coherent, is_warranted, lists_overlapping_work,
+}
 import ./terms { Hatch }
 
 pub type Question =
@@ -25,6 +27,8 @@ pub fn open_questions(diary: Diary, hatches: Hatch) -> List<Question> {
     if question is :overlap(_, _, from) { has_doubt_at(diary, from) }
   }
 
+  claim every question in result { is_warranted(diary, question) }
+
   contradictions(diary) + omissions(diary, hatches)
 }
 
@@ -37,7 +41,10 @@ pub spec fn is_raised(diary: Diary, entry: Entry, open: [Question]) -> Bool {
 }
 
 fn omissions(diary: Diary, hatches: Hatch) -> List<Question> {
-  claim every question in result { question is not :overlap(_, _, _) }
+  claim every question in result {
+    question is not :overlap(_, _, _) and is_warranted(diary, question)
+  }
+
   claim result.is_empty()
     == (diary.arrival() is not none
       and diary.completion() is not none
@@ -46,6 +53,7 @@ fn omissions(diary: Diary, hatches: Hatch) -> List<Question> {
   var found = List<Question>(), unready = List<Hatch>()
   for hatch in 1..hatches + 1 {
     invariant unready.is_empty() == every done in 1..hatch { has_readiness(diary, done) }
+    invariant every named in unready { not has_readiness(diary, named) }
 
     if diary.readiness(hatch) is none { unready.push(hatch) }
   }
@@ -67,6 +75,8 @@ pub fn contradictions(diary: Diary) -> List<Question> {
     if question is :overlap(_, _, from) { has_doubt_at(diary, from) }
   }
 
+  claim every question in result { is_warranted(diary, question) }
+
   diary.entries.filter_map(entry => clash_with(diary, entry) else overlap_with(diary, entry))
 }
 
@@ -77,6 +87,8 @@ fn clash_with(diary: Diary, entry: Entry) -> Question? {
 // Each pair that can't both be true is listed in just one of its two orders. Work before readiness
 // isn't one, since loading often begins before notice is given.
 fn rules_out(event: Event, other: Event) -> Bool {
+  claim if result { are_at_odds(event, other) }
+
   match (event, other) {
     (:arrived(at), :arrived(again)) | (:completed(at), :completed(again)) => at < again
     (:ready(hatches, at), :ready(others, again)) => at < again and hatches.meets(others)
@@ -100,16 +112,26 @@ fn overlap_with(diary: Diary, stoppage: Entry) -> Question? {
     }
   }
 
+  claim if result is some(:overlap(named, listed, _)) {
+    named == stoppage and lists_overlapping_work(listed, stoppage, diary.entries)
+  }
+
   halt = try stoppage.event.halt()
   settled = diary.answer_for(stoppage.id)?.work else []
   var work = List<EntryId>(), earliest = halt.to
-  for entry in diary.entries {
+  for index, entry in diary.entries {
+    invariant lists_overlapping_work(work, stoppage, diary.entries[..index])
+
     // `earliest` only ever moves to a minute that really is in doubt.
     invariant earliest == halt.to or any doubted in diary.entries {
       any hatch: Int { is_in_doubt(diary, stoppage, doubted, hatch, earliest) }
     }
 
     if entry.event is :work(spell) and spell.meets(halt) {
+      prove any hatch: Int {
+        conflict_at(stoppage, entry, hatch, max(spell.from, halt.from))
+      }
+
       work.push(entry.id)
       if not settled.has(entry.id) { earliest = min(earliest, max(spell.from, halt.from)) }
     }

@@ -5,7 +5,7 @@ import ./diary { Diary }
 import ./price
 import ./questions { Question, open_questions }
 import ./reading_rules { is_settled }
-import ./soundness_rules { has_doubt_at, is_coherent, is_sound }
+import ./soundness_rules { has_doubt_at, is_coherent, is_sound, is_warranted }
 import ./stay { Stay, stay_of }
 import ./stretches { Stretch, divide }
 import ./terms { Money, Terms }
@@ -22,8 +22,10 @@ pub fn settle(agreed: Terms, diary: Diary) -> Sheet fails Unsettled {
   // Every sound diary gets a sheet, and no other does.
   claim succeeds == (stay_of(agreed, diary) is some(read_stay) and is_sound(diary, read_stay))
 
-  // A refusal always gives the agent something to settle.
-  claim if fails Unsettled { questions: asked } { not asked.is_empty() }
+  // A refusal always gives the agent something to settle, and nothing that's not amiss.
+  claim if fails Unsettled { questions: asked } {
+    not asked.is_empty() and every question in asked { is_warranted(diary, question) }
+  }
 
   claim if succeeds {
     stay_of(agreed, diary) is some(read_stay)

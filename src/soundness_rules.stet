@@ -1,7 +1,8 @@
-// Which diaries deserve a sheet. Only claims use this.
+// Which diaries deserve a sheet, and what may be asked about the others. Only claims use this.
 import ./counting_rules { is_late_at, names }
-import ./diary { Diary, Event }
-import ./reading_rules { is_in_doubt }
+import ./diary { Diary, Entry, EntryId, Event }
+import ./questions { Question }
+import ./reading_rules { conflict, is_in_doubt }
 import ./stay { Stay }
 
 // It's coherent, and any minute that's still in doubt comes after excuses have ended.
@@ -52,4 +53,33 @@ spec fn differ_on_readiness(one: Event, other: Event) -> Bool {
     and other is :ready(those, again)
     and at != again
     and any hatch: Int { names(these, hatch) and names(those, hatch) }
+}
+
+// What the question names really is missing from the diary, or in it and contradicted.
+pub spec fn is_warranted(diary: Diary, question: Question) -> Bool {
+  match question {
+    :no_arrival => diary.arrival() is none
+    :no_readiness(hatches) => every hatch in hatches { not has_readiness(diary, hatch) }
+    :no_completion => diary.completion() is none
+    :clash(one, other) =>
+      diary.entries.has(one) and diary.entries.has(other) and are_at_odds(one.event, other.event)
+    :overlap(stoppage, work, _) =>
+      diary.entries.has(stoppage) and lists_overlapping_work(work, stoppage, diary.entries)
+  }
+}
+
+// No coherent diary has both, so the agent is never told to remove an entry without need.
+pub spec fn are_at_odds(one: Event, other: Event) -> Bool {
+  differ_on_readiness(one, other) or every from: Int {
+    every to: Int {
+      not (from < to and fits_stay(one, from, to) and fits_stay(other, from, to))
+    }
+  }
+}
+
+// These are the entries that an answer about the stoppage would cover.
+pub spec fn lists_overlapping_work(work: [EntryId], stoppage: Entry, entries: [Entry]) -> Bool {
+  every id: EntryId {
+    work.has(id) == any entry in entries { entry.id == id and conflict(stoppage, entry) }
+  }
 }
