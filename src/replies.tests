@@ -269,3 +269,54 @@ test "the comparison shows time that's in only one side's stay" {
     OK Their version is USD 1,000.00 better for the charterer.
     """
 }
+
+// ## The questions and the diary
+
+test "an entry's reply asks just the questions that it's part of" {
+  // E1 and E2 clash, and E3 overlaps E4.
+  var call = call_with("""
+    READY 1 4th 06:00
+    READY 1 4th 07:00
+    WORK 1 4th 08:00 12:00
+    STOP rain all 4th 11:00 15:00
+    COMPLETED 5th 00:00
+    """)
+  (line, asked) = each(
+    ("WORK 2 4th 14:00 16:00", "Did the work in E3, E6 go on during (E4 "),
+    ("STOP strike 1 4th 09:00 10:00", "Did the work in E3 go on during (E6 "),
+    ("COMPLETED 4th 23:00", "Which is wrong, (E6 COMPLETED 2027-01-04 23:00) or (E5 "),
+    ("COMPLETED 5th 01:00", "Which is wrong, (E5 COMPLETED 2027-01-05 00:00) or (E6 "),
+  )
+  side = each(Side.all)
+  type_in(edit call, line, side)
+  entry = call.version(side).entry(6) else panic("it was just entered")
+  reply = to_command(call, side, :enter(entry.event, ""))
+  expect reply.lines() is [question, last]
+    and question.starts_with("  ASK {asked}")
+    and last.ends_with(entry.text())
+}
+
+test "DIARY and QUESTIONS are about the version that's open" {
+  var call = call_with("ARRIVED 4th 06:00\nREADY all 4th 06:00\nCOMPLETED 5th 00:00")
+  type_in(edit call, "REMOVE E1\nREADY 2 4th 07:00 # their letter", :theirs)
+  expect to_query(call, :ours, :questions) == "OK 0 questions.\n"
+  expect to_query(call, :ours, :diary).trim_end() == """
+      E1 ARRIVED 2027-01-04 06:00
+      E2 READY all 2027-01-04 06:00
+      E3 COMPLETED 2027-01-05 00:00
+    OK 3 entries.
+    """
+
+  expect to_query(call, :theirs, :diary).trim_end() == """
+      E2 READY all 2027-01-04 06:00
+      E3 COMPLETED 2027-01-05 00:00
+      E4 READY 2 2027-01-04 07:00 # their letter
+    OK In their version: 3 entries.
+    """
+  expect to_query(call, :theirs, :questions).lines() == [
+    "  ASK Which is wrong, (E2 READY all 2027-01-04 06:00) or "
+      + "(E4 READY 2 2027-01-04 07:00 # their letter)? REMOVE E2 or E4.",
+    "  ASK When did the ship arrive? Enter ARRIVED date time.",
+    "OK In their version: 2 questions.",
+  ]
+}
