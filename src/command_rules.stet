@@ -1,5 +1,5 @@
 // What each command does to a port call, and when it's allowed. Only claims use this.
-import ./diary { Answer, Entry, EntryId, Event }
+import ./diary { Answer, Entry, EntryId, Event, Hatches }
 import ./port_call { Command, PortCall, Side }
 import ./reading_rules { conflict }
 import ./terms { Terms }
@@ -58,8 +58,16 @@ spec fn has_named_hatches(call: PortCall, agreed: Terms) -> Bool {
 }
 
 pub spec fn fits_ship(event: Event, agreed: Terms) -> Bool {
-  if event.hatches() is :listed(numbers) {
-    every number in numbers { number <= agreed.hatches }
+  match event {
+    :arrived(_) | :completed(_) => true
+    :ready(hatches, _) => are_among(hatches, agreed.hatches)
+    :work(spell) | :stoppage(_, spell) => are_among(spell.hatches, agreed.hatches)
+  }
+}
+
+spec fn are_among(hatches: Hatches, last: Int) -> Bool {
+  if hatches is :listed(numbers) {
+    every number in numbers { number <= last }
   }
 }
 

@@ -116,8 +116,12 @@ test "the diary comes after the terms, and names only the ship's own hatches" {
     expect send("hasty", "ARRIVED 2027-01-04 06:00").starts_with("ERR order Select the terms")
 
     _ = start_diary("agent")
-    expect send("agent", "READY 3 2027-01-04 08:00")
-      == "ERR hatch The ship's last hatch is number 2."
+    beyond = each(
+      "READY 3 2027-01-04 08:00",
+      "WORK 1,3 2027-01-04 08:00 09:00",
+      "STOP rain 3 2027-01-04 08:00 09:00",
+    )
+    expect send("agent", beyond) == "ERR hatch The ship's last hatch is number 2."
     expect send("agent", "READY 2 2027-01-04 08:00").ends_with("OK E1 READY 2 2027-01-04 08:00")
     expect send("agent", each("TERM hatches 1", "TERMS working 1 24h 1"))
       == "ERR hatch E1 names a hatch that the ship would no longer have."
