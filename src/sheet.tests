@@ -46,3 +46,19 @@ test "rain after the excuses have ended changes nothing, and needs no answer" {
   expect sheet_for(wet + each("", "\nANSWER E5 stopped", "\nANSWER E5 worked")) == sheet_for(dry)
   expect sheet_for("{wet}\nTERM excuses continue") fails Unsettled { .. }
 }
+
+test "each form excuses just the stoppages that README.md says it does" {
+  (form, excused) = each(
+    ("running", "breakdown"),
+    ("weather", "breakdown rain"),
+    ("working", "breakdown rain holiday strike"),
+  )
+  cause = each(terms.Cause.all).name
+  sheet = sheet_for("""
+    TERMS {form} 2 24h 24000
+    TERM notice 0h
+    COMPLETED 5th 03:00
+    STOP {cause} all 4th 01:00 03:00
+    """)
+  expect sheet.balance == if excused.contains(cause) { 1000 } else { 3000 }
+}
