@@ -1,6 +1,9 @@
 // These tests run the real main on a simulated network, disk and clock.
 import tasks
-import server/scenarios { checkpoint, power_loss, send_sigterm, set_disk_fault, start, write_bytes }
+import server/scenarios {
+  DiskFault, checkpoint, count_writes_containing, kill, power_loss, send_sigterm, set_disk_fault,
+  start, wait, write_bytes,
+}
 
 with scenarios
 
@@ -454,5 +457,68 @@ test "a clerk who still has a deleted sheet open can't read it or bring it back"
     expect send("agent", "DELETE {key}") == "OK Deleted."
     expect send("clerk", each("DIARY", "TERMS working 1 1h 1")) == "ERR key No sheet has that key."
     expect send("agent", "OPEN {key}") == "ERR key No sheet has that key."
+  })
+}
+
+test "a key is never written to the disk or the log" {
+  with_server(() => {
+    since = checkpoint()
+    key = start_diary("agent")
+    reopen("clerk", key)
+    set_disk_fault(:full)
+    expect send("clerk", "DELETE {key}").starts_with("ERR down")
+
+    expect count_writes_containing("MV Serendib") > 0 and count_writes_containing(key) == 0
+    expect since.was_logged("can't save a change") and not since.was_logged(key)
+  })
+}
+
+test "deleting a sheet leaves another one open" {
+  with_server(() => {
+    key = start_diary("agent")
+    expect send("agent", "DELETE {start_sheet("rival")}") == "OK Deleted."
+    expect send("agent", "DIARY") == "OK 0 entries."
+    expect send("agent", "DELETE {key}") == "OK Deleted."
+    expect send("agent", "DIARY") == "ERR order Begin with NEW vessel or OPEN key."
+  })
+}
+
+test "a failed save closes the connection, and says that it wasn't saved only if that's so" {
+  with_server(() => {
+    key = start_diary("agent")
+    (fault, advice) = each(
+      (DiskFault.full, "That wasn't saved. Try again later."),
+      (DiskFault.error, "That may or may not have been saved. Look before you send it again."),
+    )
+    set_disk_fault(fault)
+    reply = write_bytes("agent", "ARRIVED 2027-01-04 06:00\nDIARY\n", 10s)
+    expect reply.bytes().utf8_lossy() == "ERR down {advice}\n"
+    expect reply.is_closed()
+
+    kill()
+    set_disk_fault(:ok)
+    start([])
+    reopen("reader", key)
+    if fault is :full { expect send("reader", "DIARY") == "OK 0 entries." }
+  })
+}
+
+test "a line may have 1,024 bytes, and a longer one closes the connection" {
+  with_server(() => {
+    _ = start_diary("agent")
+    expect send("agent", "DIARY".pad_end(1_024)) == "OK 0 entries."
+    reply = write_bytes("agent", "{"DIARY".pad_end(1_025)}\nDIARY\n", 10s)
+    expect reply.bytes().utf8_lossy() == "ERR syntax That line is too long.\n"
+    expect reply.is_closed()
+  })
+}
+
+test "an agent may be silent for up to 30 minutes" {
+  with_server(() => {
+    _ = start_diary("agent")
+    wait(29m, jumps: 10)
+    expect send("agent", "DIARY") == "OK 0 entries."
+    wait(31m, jumps: 10)
+    expect write_bytes("agent", "", 1s).is_closed()
   })
 }
