@@ -58,6 +58,7 @@ pub fn State.call(self, id: CallId) -> PortCall {
 pub fn State.add(edit self, id: CallId, take call: PortCall) {
   claim keeps_others(old self, self, id)
   claim if succeeds { (old self).saved(id) is none and @saved(id) == call }
+  claim succeeds == ((old @calls).size() < 100_000)
 
   if @calls.size() >= max_calls {
     fail refusal(:full, "The server has no room for another sheet.")

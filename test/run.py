@@ -21,8 +21,8 @@ def start_server():
 
 
 class Agent:
-    def __init__(self):
-        self.socket = socket.create_connection(("127.0.0.1", PORT), timeout=60)
+    def __init__(self, address="127.0.0.1"):
+        self.socket = socket.create_connection(("127.0.0.1", PORT), 60, (address, 0))
         self.lines = self.socket.makefile(encoding="utf-8")
         self.lines.readline()
 
@@ -114,6 +114,8 @@ try:
         agent.ask("NEW MV Serendib")
     agent.ask("NEW MV Serendib", "ERR full")
     agent.ask("DIARY", "ERR order")
+    Agent().ask("NEW MV Serendib", "ERR full")
+    Agent("127.0.0.2").ask("NEW MV Serendib")
 
     server.terminate()
     assert server.wait(timeout=10) == 0
