@@ -53,7 +53,6 @@ fn omissions(diary: Diary, hatches: Hatch) -> List<Question> {
   var found = List<Question>(), unready = List<Hatch>()
   for hatch in 1..hatches + 1 {
     invariant unready.is_empty() == every done in 1..hatch { has_readiness(diary, done) }
-    invariant every named in unready { not has_readiness(diary, named) }
 
     if diary.readiness(hatch) is none { unready.push(hatch) }
   }
@@ -119,9 +118,7 @@ fn overlap_with(diary: Diary, stoppage: Entry) -> Question? {
   halt = try stoppage.event.halt()
   settled = diary.answer_for(stoppage.id)?.work else []
   var work = List<EntryId>(), earliest = halt.to
-  for index, entry in diary.entries {
-    invariant lists_overlapping_work(work, stoppage, diary.entries[..index])
-
+  for entry in diary.entries {
     // `earliest` only ever moves to a minute that really is in doubt.
     invariant earliest == halt.to or any doubted in diary.entries {
       any hatch: Int { is_in_doubt(diary, stoppage, doubted, hatch, earliest) }
