@@ -2,7 +2,7 @@
 import ./counting_rules { is_late_at, names }
 import ./diary { Diary, Entry, EntryId, Event }
 import ./questions { Question }
-import ./reading_rules { conflict, is_in_doubt }
+import ./reading_rules { conflict, is_in_doubt, is_settled }
 import ./stay { Stay }
 
 // It's coherent, and any minute that's still in doubt comes after excuses have ended.
@@ -63,8 +63,9 @@ pub spec fn is_warranted(diary: Diary, question: Question) -> Bool {
     :no_completion => diary.completion() is none
     :clash(one, other) =>
       diary.entries.has(one) and diary.entries.has(other) and are_at_odds(one.event, other.event)
-    :overlap(stoppage, work, _) =>
-      diary.entries.has(stoppage) and lists_overlapping_work(work, stoppage, diary.entries)
+    :overlap(stoppage, work, _) => diary.entries.has(stoppage)
+      and lists_overlapping_work(work, stoppage, diary.entries)
+      and not is_settled(diary, stoppage, none)
   }
 }
 
