@@ -120,15 +120,19 @@ so they don't rule out a panic, and they take the store's word that it keeps wha
 - At each hatch and minute, only the largest excuse in force is deducted, and of equal ones, the one
   entered first. None is missed, and none is deducted after excuses have ended.
 - Each deduction names an entry that's in the diary, and is just what the term it names allows.
-- When excuses end with the allowance, a stoppage that begins after it has run out doesn't change
-  the counted time or the money, or take the sheet away, even if it contradicts the work. No added
-  stoppage ever increases the counted time.
+- When excuses end with the allowance, entering a stoppage that begins after it has run out doesn't
+  change the counted time or the money, or take the sheet away, even if it contradicts the work. No
+  added stoppage ever increases the counted time.
 - The charge or bonus is the rate times the time over or under the allowance, to the nearest cent.
 
 **Which diaries get a sheet.** One does if all of these are true, and not otherwise:
 - It has an arrival, a later completion, and a readiness for every hatch, with one time for each.
 - All readiness and work lie between the arrival and the completion.
 - Wherever work overlaps a stoppage other than a holiday, there's an answer, or excuses have ended.
+
+**The questions.** A diary that gets no sheet gets at least one. What a question says is missing
+really is, and two entries that it says clash are in the diary and can't both be true. A question
+about a stoppage lists just the work that overlaps it, and is asked only while some has no answer.
 
 **The figures on the sheet's lines,** before they're rounded and worded:
 - A stretch has one "less" for each of its deductions, with just the hatches where it's made and the
@@ -148,21 +152,25 @@ so they don't rule out a panic, and they take the store's word that it keeps wha
 
 **Sheets and keys:**
 - A request reaches only the sheet whose key it gives, or the one that's open, and it opens one only
-  by its key or by starting it. A change goes to the version that the connection last turned to.
+  by its key or by starting it. A change goes to the version that the connection last turned to,
+  which is ours after `NEW` or `OPEN`.
+- The store takes a new sheet just if it has fewer than 100,000.
 - A change to one sheet leaves all the others as they were, and is confirmed only after the store
   has said that it's saved.
 - What a request gets from the store, even a refusal, doesn't depend on any other sheet, except that
   `NEW` tells whether the server is full. This says nothing of how long a reply takes.
 
 ## What's only tested
-- Parsing, and the loop that reads a connection's lines and leaves the sheet at a `NEW` or `OPEN`.
+- Parsing, what each form excuses, and the loop that reads a connection's lines, leaves the sheet at
+  a `NEW` or `OPEN`, and closes the connection.
 - Choosing the version to show, the rounding, wording and layout of replies, the list of stoppages
   with no deduction, and finding where the versions differ. The text of `SHEET` and `COMPARE` is
   checked against a plain model on generated diaries.
-- Which entries and hatches a question names.
-- That each sheet gets its own key and nothing else opens it, and that the replies as they're sent
-  don't depend on another sheet.
+- That a question lists every hatch with no readiness, and which questions an entry's reply asks.
+- That each sheet gets its own key, nothing else opens it, and it's never saved or logged.
+- That the replies as they're sent don't depend on another sheet.
 - That confirmed changes survive a power failure, and confirmed entries a failing disk too.
-- Size and load: test/run.py runs the largest diaries through the built server.
+- Size and load: test/run.py runs the largest diaries through the built server, and uses up an
+  address's 200 new sheets. No test fills the server.
 
 The ranges of times, rates, hatches and names are checked at run time, as each is read.
