@@ -345,6 +345,14 @@ test "the comparison shows what they dispute, and its knock-on effects" {
   })
 }
 
+// The terms and both diaries, as someone who opens the sheet is shown them.
+fn both_versions(key: Str) -> Text {
+  reopen("auditor", key)
+  shown = send("auditor", "TERMS\nDIARY\nDISPUTE\nDIARY")
+  scenarios.close("auditor")
+  shown
+}
+
 test "lines pasted after a refused NEW or OPEN don't change the previous ship's sheet" {
   with_server(() => {
     key = start_diary("agent")
@@ -363,6 +371,28 @@ test "lines pasted after a refused NEW or OPEN don't change the previous ship's 
     reopen("reader", key)
     expect send("reader", "TERMS\nDIARY") == before
     expect reply.starts_with("ERR") and not reply.contains("OK")
+  })
+}
+
+test "lines pasted after a misspelled NEW or OPEN don't change the previous ship's sheet" {
+  with_server(() => {
+    key = start_diary("agent")
+    _ = send("agent", serendib)
+    before = both_versions(key)
+    misspelled = each("NWE MV Lanka", "OPNE 00", "\u{feff}NEW MV Lanka", "NEW\u{a0}MV Lanka")
+    _ = send("agent", "{misspelled}\nTERMS running 4 1h 1\nREMOVE E1\nDISPUTE\nREMOVE E2")
+    expect both_versions(key) == before
+  })
+}
+
+test "lines pasted after a refused DISPUTE or OURS don't go into the wrong version" {
+  with_server(() => {
+    key = start_diary("agent")
+    _ = send("agent", serendib)
+    before = both_versions(key)
+    refused = each("DISPTUE", "DISPUTE charterer", "DISPUTE\nOUR", "DISPUTE\nOURS again")
+    _ = send("agent", "{refused}\nREMOVE E4\nSTOP rain all 2027-01-05 19:00 23:00")
+    expect both_versions(key) == before
   })
 }
 
