@@ -396,6 +396,57 @@ test "lines pasted after a refused DISPUTE or OURS don't go into the wrong versi
   })
 }
 
+type Place = Int where 0 <= it <= 9
+
+// A slip of the finger, or a stray byte, near the start of a line.
+type Slip = drop(Place) | swap(Place) | insert(Place, u8) | add_word
+
+fn Slip.made_in(self, line: Str) -> List<u8> {
+  var bytes = copy line.bytes
+  match self {
+    :drop(at) => _ = bytes.remove(at % bytes.size)
+    :swap(at) => bytes.swap(at % bytes.size, (at + 1) % bytes.size)
+    :insert(at, byte) => bytes.insert(at % (bytes.size + 1), byte)
+    :add_word => bytes.extend(" now")
+  }
+
+  bytes
+}
+
+// Each of these would be accepted on the sheet in `serendib`, in one version or both.
+const pastable: List<Text> = [
+  "TERMS running 4 1h 1",
+  "TERM notice 1h",
+  "ARRIVED 2027-01-04 07:00",
+  "REMOVE E4",
+  "RESTORE E4",
+  "ANSWER E5 worked",
+  "DIARY",
+  "QUESTIONS",
+  "DISPUTE",
+  "OURS",
+]
+
+test "once a move to another sheet or version is refused, no pasted line reaches a sheet" (
+  slip: Slip,
+  is_disputing: Bool,
+  places: [Place; 4],
+) {
+  with_server(() => {
+    key = start_diary("agent")
+    _ = send("agent", "{serendib}\n{if is_disputing { "DISPUTE" } else { "OURS" }}")
+    before = both_versions(key)
+
+    line = slip.made_in(each("NEW MV Lanka", "OPEN {key}", "DISPUTE", "OURS"))
+    reply = write_bytes("agent", concat([line, "\n"]), 10s)
+    is_refused = reply.bytes().utf8_lossy().lines().all(it => it.starts_with("ERR"))
+    if reply.is_closed() or not is_refused { return }
+
+    for place in places { expect send("agent", pastable[place]).starts_with("ERR") }
+    expect both_versions(key) == before
+  })
+}
+
 // All that an agent is sent while trying every command on a new sheet. `meanwhile` runs before
 // each.
 fn transcript(connection: Str, meanwhile: fn()) -> Text {
