@@ -43,8 +43,8 @@ SPEC.md is a short brief. These are the choices that move money, for the owner t
 - Their version follows our later entries, removals and answers, except where they've differed.
 - Entry numbers are shared by both versions, and never used again.
 - A connection begins in our version, and NEW and OPEN return to it.
-- NEW and OPEN leave the open sheet even when they're refused, so that lines pasted after them can't
-  change the previous ship's sheet.
+- A pause belongs to one connection. A refused entry doesn't cause one, so the lines after it are
+  still entered, each with a number one lower than it would have had.
 - A wrong key closes the connection. So does an unknown command before a sheet is open, a line over
   1,024 bytes, a failed save, or 30 minutes of silence.
 - A ship has up to 16 hatches, each side up to 500 entries, and a name or remark up to 120 bytes. A

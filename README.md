@@ -93,7 +93,12 @@ changes nothing that's saved, but after `ERR down` or no reply, look before you 
 | `DISPUTE`, `OURS` | Turn the diary's commands and `SHEET` to the other party's version, and back |
 | `RESTORE entry` | Puts back an entry of ours that was removed from their version |
 | `COMPARE` | Prices both versions, and shows where they differ |
+| `RESUME` | Carries on after a pause |
 | `HELP`, `QUIT` | |
+
+An unknown command pauses the open sheet, and so does a refused `NEW`, `OPEN`, `DISPUTE` or `OURS`,
+since the lines pasted after it may be meant for another sheet or version. Requests about that sheet
+are then refused until you enter `RESUME`, or `OPEN` it again.
 
 The form `running` excuses breakdowns, `weather` rain too, and `working` holidays and strikes too.
 
@@ -154,6 +159,7 @@ about a stoppage lists just the work that overlaps it, and is asked only while s
 - A request reaches only the sheet whose key it gives, or the one that's open, and it opens one only
   by its key or by starting it. A change goes to the version that the connection last turned to,
   which is ours after `NEW` or `OPEN`.
+- A connection reaches a sheet that it has paused only by `RESUME`, or by giving its key.
 - The store takes a new sheet just if it has fewer than 100,000.
 - A change to one sheet leaves all the others as they were, and is confirmed only after the store
   has said that it's saved.
@@ -161,8 +167,8 @@ about a stoppage lists just the work that overlaps it, and is asked only while s
   `NEW` tells whether the server is full. This says nothing of how long a reply takes.
 
 ## What's only tested
-- Parsing, what each form excuses, and the loop that reads a connection's lines, leaves the sheet at
-  a `NEW` or `OPEN`, and closes the connection.
+- Parsing, what each form excuses, and the loop that reads a connection's lines, pauses the sheet
+  after a refusal, and closes the connection.
 - Choosing the version to show, the rounding, wording and layout of replies, the list of stoppages
   with no deduction, and finding where the versions differ. The text of `SHEET` and `COMPARE` is
   checked against a plain model on generated diaries.

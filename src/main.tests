@@ -50,11 +50,13 @@ test "a wrong key or a stranger's nonsense closes the connection, and later line
   })
 }
 
+const resume = "Enter RESUME to carry on where you were."
+
 test "an agent who mistypes can carry on" {
   with_server(() => {
     _ = start_sheet("agent")
-    expect send("agent", "HALP") == "ERR unknown That isn't a command. HELP lists them."
-    expect send("agent", "OPEN") == "ERR syntax Write: OPEN key"
+    expect send("agent", "HALP") == "ERR unknown That isn't a command. HELP lists them. {resume}"
+    expect send("agent", "OPEN") == "ERR syntax Write: OPEN key {resume}"
     expect send("agent", "help\r").ends_with("begins with OK or ERR.")
     expect write_bytes("agent", "QUIT\n", 1s).is_closed()
   })
@@ -396,10 +398,54 @@ test "lines pasted after a refused DISPUTE or OURS don't go into the wrong versi
   })
 }
 
-type Place = Int where 0 <= it <= 9
+test "RESUME returns to the sheet and the version that were paused" {
+  with_server(() => {
+    _ = start_diary("agent")
+    (move, whose) = each(("OURS", "our"), ("DISPUTE", "their"))
+    _ = send("agent", "{move}\nARRIVED 2027-01-04 06:00")
+    before = send("agent", "DIARY")
+
+    _ = send("agent", each("WROK", "NEW", "OPEN", "DISPUTE it", "OURS too"))
+    expect send("agent", each("SHEET", "COMPARE", "TERMS"))
+      == "ERR order This may be meant for another sheet or version. {resume}"
+    expect send("agent", "RESUME") == "OK You're in {whose} version of the sheet for MV Serendib."
+    expect send("agent", "DIARY") == before
+  })
+}
+
+test "a pause also ends with NEW, OPEN or the sheet's deletion" {
+  with_server(() => {
+    key = start_diary("agent")
+    (request, then) = each(
+      ("NEW MV Lanka", "ERR order Select the terms first, as in TERMS working 4 72h 12000."),
+      ("OPEN {key}", "OK 0 entries."),
+      ("DELETE {key}", "ERR order Begin with NEW vessel or OPEN key."),
+    )
+    _ = send("agent", "DISPUTE\nNWE\n{request}")
+    expect send("agent", "DIARY") == then
+  })
+}
+
+test "a refused entry doesn't pause the sheet" {
+  with_server(() => {
+    _ = start_diary("agent")
+    line = each(concat(["ARRIVED soon"]), concat(["REMOVE E1"]), concat(["ARRIVED # "]) + [0xe9])
+    expect write_bytes("agent", concat([line, "\n"]), 10s).bytes().starts_with("ERR")
+    expect send("agent", "DIARY") == "OK 0 entries."
+  })
+}
+
+test "a DISPUTE that comes before the terms pauses the sheet too" {
+  with_server(() => {
+    _ = start_sheet("agent")
+    expect not send("agent", "DISPUTE\nTERMS working 2 24h 24000\n{serendib}").contains("OK")
+  })
+}
+
+type Digit = Int where 0 <= it <= 9
 
 // A slip of the finger, or a stray byte, near the start of a line.
-type Slip = drop(Place) | swap(Place) | insert(Place, u8) | add_word
+type Slip = drop(Digit) | swap(Digit) | insert(Digit, u8) | add_word
 
 fn Slip.made_in(self, line: Str) -> List<u8> {
   var bytes = copy line.bytes
@@ -430,7 +476,7 @@ const pastable: List<Text> = [
 test "once a move to another sheet or version is refused, no pasted line reaches a sheet" (
   slip: Slip,
   is_disputing: Bool,
-  places: [Place; 4],
+  picks: [Digit; 4],
 ) {
   with_server(() => {
     key = start_diary("agent")
@@ -442,7 +488,7 @@ test "once a move to another sheet or version is refused, no pasted line reaches
     is_refused = reply.bytes().utf8_lossy().lines().all(it => it.starts_with("ERR"))
     if reply.is_closed() or not is_refused { return }
 
-    for place in places { expect send("agent", pastable[place]).starts_with("ERR") }
+    for pick in picks { expect send("agent", pastable[pick]).starts_with("ERR") }
     expect both_versions(key) == before
   })
 }
@@ -465,6 +511,9 @@ fn transcript(connection: Str, meanwhile: fn()) -> Text {
     RESTORE E4
     OURS
     RESTORE E4
+    NWE
+    DIARY
+    RESUME
     OPEN {key}
     TERMS
     DIARY

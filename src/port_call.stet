@@ -22,6 +22,10 @@ pub data PortCall {
 // Whose version of events.
 pub type Side = ours | theirs
 
+pub fn Side.possessive(self) -> Str {
+  if self is :ours { "our" } else { "their" }
+}
+
 pub type Command =
   | select(Terms)
   | amend(Amendment)

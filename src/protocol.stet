@@ -25,6 +25,7 @@ pub table Verb | arguments: Str                        | purpose: Str {
   restore      | "entry"                               | "puts an entry of ours back in their version"
   compare      | ""                                    | "prices both versions, and shows where they differ"
   ours         | ""                                    | "turns back to our version"
+  resume       | ""                                    | "carries on after a slip has paused the sheet"
   delete       | "key"                                 | "deletes a sheet for good"
   help         | ""                                    | "lists the commands"
   quit         | ""                                    | "ends the dialogue"
@@ -57,22 +58,21 @@ pub type Request =
   | change(Command)
   | show(Query)
   | turn_to(Side)
+  | resume
   | delete(key: Text)
   | help
   | quit
 
 pub fn parse(line: [u8]) -> Request {
   text = line.utf8() else fail refusal(:unknown, "That isn't UTF-8 text.")
-  words = text.words().list()
-  verb = Verb.from_name((words.first() else "").lower_ascii())
-    else fail refusal(:unknown, "That isn't a command. HELP lists them.")
+  verb = read_verb(line) else fail refusal(:unknown, "That isn't a command. HELP lists them.")
 
   // Only names and remarks keep their capitals.
   (command, remark) = text.cut('#')
   lowered = command.lower_ascii()
   arguments = lowered.words().list()[1..]
   match (verb, arguments) {
-    (:new, [_, ..]) => :new(parse_label(words[1..]))
+    (:new, [_, ..]) => :new(parse_label(text.words().list()[1..]))
     (:terms, []) => :show(:terms)
     (:terms, [form, hatches, allowance, demurrage]) =>
       :change(:select(parse_terms(form, hatches, allowance, demurrage)))
@@ -95,6 +95,7 @@ pub fn parse(line: [u8]) -> Request {
     (:restore, [entry]) => :change(:restore(parse_entry_id(entry)))
     (:compare, []) => :show(:comparison)
     (:ours, []) => :turn_to(:ours)
+    (:resume, []) => :resume
     (:delete, [key]) => :delete(key)
     (:help, []) => :help
     (:quit, []) => :quit
@@ -102,11 +103,15 @@ pub fn parse(line: [u8]) -> Request {
   }
 }
 
-// Whether the line is meant as a NEW or an OPEN, even if the rest of it can't be parsed.
-pub fn asks_for_another_sheet(line: [u8]) -> Bool {
-  (command, _) = line.cut('#')
-  verb = command.words().first() else return false
-  verb.equals_no_case_ascii("new") or verb.equals_no_case_ascii("open")
+fn read_verb(line: [u8]) -> Verb? {
+  word = try line.words().first()
+  Verb.all.first_where(verb => word.equals_no_case_ascii(verb.name))
+}
+
+// Whether the line may be meant as a move to another sheet or version, even if it can't be parsed.
+// One that isn't a command at all may be such a move, misspelled.
+pub fn may_be_a_move(line: [u8]) -> Bool {
+  read_verb(line) is none | some(:new | :open | :dispute | :ours)
 }
 
 fn misused(verb: Verb) -> Refusal { refusal(:syntax, "Write: {verb.usage()}") }

@@ -63,6 +63,6 @@ pub fn to_query(call: PortCall, side: Side, query: Query) -> Text {
 fn ask(open: [Question]) -> List<Text> { open.map(question => "ASK {question.text()}") }
 
 fn unsettled(side: Side, failure: Unsettled) -> Text {
-  whose = if side is :ours { "our" } else { "their" }
-  indented(ask(failure.questions)) + "ERR unsettled Settle these in {whose} version first.\n"
+  indented(ask(failure.questions))
+    + "ERR unsettled Settle these in {side.possessive()} version first.\n"
 }

@@ -24,7 +24,18 @@ pub const options: listener.Options = listener.Options {
   shutdown_timeout: 4s,
 }
 
-type Session { source: u64, open_call: CallId? = none, side: Side = :ours }
+// The sheet that a connection is in. While it's paused, the agent may believe that they're in
+// another sheet or version, so it takes no requests until they say to RESUME.
+type Place = nowhere | open(CallId) | paused(CallId)
+
+fn Place.call_id(self) -> CallId? {
+  match self {
+    :nowhere => none
+    :open(id) | :paused(id) => id
+  }
+}
+
+type Session { source: u64, place: Place = :nowhere, side: Side = :ours }
 
 pub fn handle_connection(edit connection: listener.Connection) {
   var session = Session { source: connection.source() }
@@ -34,9 +45,6 @@ pub fn handle_connection(edit connection: listener.Connection) {
     line = connection.read_line(max_line_size)
     if line.trim().is_empty() { continue }
 
-    // If this is refused, lines that were sent after it mustn't change the previous ship's sheet.
-    if protocol.asks_for_another_sheet(line) { session.open_call = none }
-
     {
       request = protocol.parse(line)
       connection.send(session.respond(request))
@@ -44,7 +52,9 @@ pub fn handle_connection(edit connection: listener.Connection) {
     } catch e {
       match e {
         Refusal(refused) => {
-          connection.send("ERR {refused.code.name} {refused.advice}\n")
+          // The lines that were pasted after a move are meant for where it would have led.
+          if protocol.may_be_a_move(line) { session.pause() }
+          connection.send(session.report_refusal(refused))
           if session.is_ended_by(refused) { return }
         }
         error.Error(failure) => return connection.send(report_failure(failure))
@@ -54,9 +64,22 @@ pub fn handle_connection(edit connection: listener.Connection) {
   }
 }
 
+fn Session.pause(edit self) {
+  if @place is :open(id) { @place = :paused(id) }
+}
+
+fn Session.report_refusal(self, refused: Refusal) -> Text {
+  reply = "ERR {refused.code.name} {refused.advice}"
+  if @place is :paused(_) and not @is_ended_by(refused) {
+    return "{reply} Enter RESUME to carry on where you were.\n"
+  }
+
+  "{reply}\n"
+}
+
 // A stranger may be guessing keys or speaking another protocol, but an agent at work may mistype.
 fn Session.is_ended_by(self, refused: Refusal) -> Bool {
-  refused.code is :key or (refused.code is :unknown and @open_call is none)
+  refused.code is :key or (refused.code is :unknown and @place is :nowhere)
 }
 
 fn report_failure(failure: error.Error) -> Text {
@@ -66,12 +89,13 @@ fn report_failure(failure: error.Error) -> Text {
 }
 
 fn Session.respond(edit self, request: Request) -> Text {
-  // A request reaches only the sheet whose key it gives, or the one that's already open.
+  // A request reaches only the sheet whose key it gives, or the one that's already open. Only
+  // RESUME reaches one that's paused.
   claim before State.call(_, read_id) {
-    if request is :open(key) | :delete(key) {
-      read_id == state.id_for_key(key)
-    } else {
-      old @open_call == read_id
+    match request {
+      :open(key) | :delete(key) => read_id == state.id_for_key(key)
+      :resume => (old @place).call_id() == read_id
+      else => old @place == :open(read_id)
     }
   }
 
@@ -81,7 +105,7 @@ fn Session.respond(edit self, request: Request) -> Text {
 
   claim before State.add(_, _, _) { request is :new(_) }
   claim before State.apply(_, changed, side, applied) {
-    old @open_call == changed and side == old @side and request == :change(applied)
+    old @place == :open(changed) and side == old @side and request == :change(applied)
   }
 
   // A change is confirmed only after the store has said that it's saved.
@@ -89,10 +113,11 @@ fn Session.respond(edit self, request: Request) -> Text {
     saved_state.Database.change returned _
   }
 
-  // A sheet is opened only by its key, or by starting it.
-  claim @open_call == old @open_call or @open_call is none or match request {
-    :open(key) => @open_call == state.id_for_key(key)
-    :new(_) => any State.add(_, added, _) returned _ { @open_call == added }
+  // A sheet is opened only by its key, or by starting it, and only RESUME ends a pause.
+  claim @place == old @place or @place is :nowhere or match request {
+    :open(key) => @place == :open(state.id_for_key(key))
+    :new(_) => any State.add(_, added, _) returned _ { @place == :open(added) }
+    :resume => old @place is :paused(paused) and @place == :open(paused)
     else => false
   }
 
@@ -112,28 +137,34 @@ fn Session.respond(edit self, request: Request) -> Text {
       ok("Opened the sheet for {call.vessel}. You're in our version.")
     }
     :change(command) => {
-      id = @call_id()
+      id = @open_id()
       call = database.change(rules.no_caller(), (saved, _) => saved.apply(id, @side, command))
       replies.to_command(call, @side, command)
     }
     :show(query) => {
-      call = database.state().call(@call_id())
+      call = database.state().call(@open_id())
 
       // A long diary takes a moment to count, and other agents needn't wait for it.
       cores.compute(() => replies.to_query(call, @side, query)) else fail listener.EndReason.full
     }
     :turn_to(side) => {
-      _ = database.state().call(@call_id()).agreed_terms()
+      _ = database.state().call(@open_id()).agreed_terms()
       @side = side
       match side {
         :ours => ok("You're in our version.")
         :theirs => ok("You're in their version. Enter and REMOVE what they say differently.")
       }
     }
+    :resume => {
+      id = @place.call_id() else fail no_sheet()
+      call = database.state().call(id)
+      @place = :open(id)
+      ok("You're in {@side.possessive()} version of the sheet for {call.vessel}.")
+    }
     :delete(key) => {
       id = state.id_for_key(key)
       database.change(rules.no_caller(), (saved, _) => saved.delete(id))
-      if @open_call == id { @open_call = none }
+      if @place.call_id() == id { @place = :nowhere }
       ok("Deleted.")
     }
     :help => ok("Each reply ends with a line that begins with OK or ERR.", protocol.help())
@@ -142,13 +173,19 @@ fn Session.respond(edit self, request: Request) -> Text {
 }
 
 fn Session.begin(edit self, id: CallId) {
-  @open_call = id
+  @place = :open(id)
   @side = :ours
 }
 
-fn Session.call_id(self) -> CallId {
-  @open_call else fail refusal(:order, "Begin with NEW vessel or OPEN key.")
+fn Session.open_id(self) -> CallId {
+  match @place {
+    :open(id) => id
+    :paused(_) => fail refusal(:order, "This may be meant for another sheet or version.")
+    :nowhere => fail no_sheet()
+  }
 }
+
+fn no_sheet() -> Refusal { refusal(:order, "Begin with NEW vessel or OPEN key.") }
 
 fn Session.start_call(edit self, vessel: Label) -> Text {
   if not rate.spend(new_sheets, "{@source}", 1) {
