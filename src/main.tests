@@ -633,6 +633,22 @@ test "a failed save closes the connection, and says that it wasn't saved only if
   })
 }
 
+test "sheets that couldn't be saved don't use up an address's quota" {
+  with_server(() => {
+    set_disk_fault(:full)
+    for _ in 0..200 {
+      connect("retrying")
+      expect send("retrying", "NEW MV Serendib") == "ERR down That wasn't saved. Try again later."
+      scenarios.close("retrying")
+    }
+
+    set_disk_fault(:ok)
+    wait(1m, jumps: 10)
+    connect("agent")
+    expect send("agent", "NEW MV Serendib").starts_with("OK")
+  })
+}
+
 test "a line may have 1,024 bytes, and a longer one closes the connection" {
   with_server(() => {
     _ = start_diary("agent")

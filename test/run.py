@@ -1,5 +1,5 @@
 #!/usr/bin/env python3
-"""Tries the built server: the largest diaries, many agents at once, a kill and a clean stop.
+"""Tries the built server: the largest diaries, many agents, a kill, a full server and a clean stop.
 
 The test runner sets PROGRAM and PORT, and starts this in an empty folder.
 """
@@ -11,6 +11,7 @@ from concurrent.futures import ThreadPoolExecutor
 from datetime import datetime, timedelta
 
 PORT = int(os.environ["PORT"])
+NO_ROOM = "ERR full The server has no room"
 
 
 def start_server():
@@ -95,6 +96,27 @@ def small_sheet(minutes_late):
     agent.ask("SHEET", f"OK Late charge USD {minutes_late}.00")
 
 
+def start_sheets(office):
+    """Returns the keys of as many sheets as one address is given."""
+    agent = Agent(f"127.0.{1 + office // 250}.{1 + office % 250}")
+    replies = [agent.ask("NEW MV Serendib", ("OK", NO_ROOM)) for _ in range(200)]
+    return [reply.split()[1] for reply in replies if reply.startswith("OK")]
+
+
+def full_server(sheets_so_far):
+    """Many offices race for the last places, and one that was turned away gets the next."""
+    with ThreadPoolExecutor(50) as pool:
+        keys = [key for given in pool.map(start_sheets, range(501)) for key in given]
+    assert len(set(keys)) == len(keys) == 100_000 - sheets_so_far
+
+    agent = Agent("127.0.0.3")
+    for _ in range(200):
+        agent.ask("NEW MV Serendib", NO_ROOM)
+    agent.ask(f"DELETE {keys[0]}")
+    agent.ask("NEW MV Serendib")
+    agent.ask("NEW MV Serendib", NO_ROOM)
+
+
 server = start_server()
 try:
     key = longest_sheet()
@@ -116,6 +138,7 @@ try:
     agent.ask("DIARY", "ERR order")
     Agent().ask("NEW MV Serendib", "ERR full")
     Agent("127.0.0.2").ask("NEW MV Serendib")
+    full_server(sheets_so_far=2 + 100 + 200 + 1)
 
     server.terminate()
     assert server.wait(timeout=10) == 0
