@@ -49,5 +49,6 @@ SPEC.md is a short brief. These are the choices that move money, for the owner t
   1,024 bytes, a failed save, or 30 minutes of silence.
 - A ship has up to 16 hatches, each side up to 500 entries, and a name or remark up to 120 bytes. A
   day's rate is at most 1,000,000,000.
-- The server holds up to 100,000 sheets, and one address may start 200 in a day (counted afresh
-  after a restart). Sheets stay until they're deleted, and a lost key can't be recovered.
+- The server holds up to 100,000 sheets, and one address may start 200 at once, and then 200 more
+  spread over each day (counted afresh after a restart). A NEW that's refused doesn't count.
+- Sheets stay until they're deleted, and a lost key can't be recovered.

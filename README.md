@@ -176,7 +176,7 @@ about a stoppage lists just the work that overlaps it, and is asked only while s
 - That each sheet gets its own key, nothing else opens it, and it's never saved or logged.
 - That the replies as they're sent don't depend on another sheet.
 - That confirmed changes survive a power failure, and confirmed entries a failing disk too.
-- Size and load: test/run.py runs the largest diaries through the built server, and uses up an
-  address's 200 new sheets. No test fills the server.
+- Size and load: test/run.py runs the largest diaries through the built server, uses up an
+  address's 200 new sheets, and fills the server with 100,000 empty ones.
 
 The ranges of times, rates, hatches and names are checked at run time, as each is read.

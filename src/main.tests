@@ -649,6 +649,21 @@ test "sheets that couldn't be saved don't use up an address's quota" {
   })
 }
 
+fn count_started(connection: Str, tries: Int) -> Int {
+  connect(connection)
+  send(connection, "NEW MV Serendib\n".repeat(tries)).count("OK ")
+}
+
+test "an address's clerks share 200 new sheets at once, and 200 more over a day" {
+  with_server(() => {
+    started = tasks.map_index(3, i => count_started("clerk-{i}", 70))
+    expect started.sum() == 200
+
+    wait(1h, jumps: 10)
+    expect count_started("later", 10) == 200 / 24
+  })
+}
+
 test "a line may have 1,024 bytes, and a longer one closes the connection" {
   with_server(() => {
     _ = start_diary("agent")

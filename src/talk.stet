@@ -16,8 +16,8 @@ import ./state { CallId, State, database }
 
 const max_line_size = 1_024
 
-// This keeps one address from using up everyone's room.
-const new_sheets = rate.Rate { name: "new sheets", n: 200, per: 24h }
+// This slows an address that would use up everyone's room. Without a burst, there are no refunds.
+const new_sheets = rate.Rate { name: "new sheets", n: 200, per: 24h, burst: 200 }
 
 pub const options: listener.Options = listener.Options {
   idle_timeout: 30m,  // A person may be typing from a paper diary.
@@ -188,13 +188,16 @@ fn Session.open_id(self) -> CallId {
 fn no_sheet() -> Refusal { refusal(:order, "Begin with NEW vessel or OPEN key.") }
 
 fn Session.start_call(edit self, vessel: Label) -> Text {
-  if not rate.spend(new_sheets, "{@source}", 1) {
-    fail refusal(:full, "This address has started too many sheets today.")
-  }
-
   key = codec.hex(Random.bytes(16))
   id = state.id_for_key(key)
-  database.change(rules.no_caller(), (saved, _) => saved.add(id, PortCall { vessel }))
+  receipt = rate.try_charge(new_sheets, "{@source}", 1)
+    else fail refusal(:full, "This address has started too many sheets today.")
+  database.change(rules.no_caller(), (saved, _) => saved.add(id, PortCall { vessel })) catch e {
+    rate.refund(new_sheets, take receipt)
+    fail e
+  }
+
+  rate.commit(take receipt)
   @begin(id)
   ok("{key} is the key to this sheet. Keep it, and select the TERMS.")
 }
