@@ -156,13 +156,13 @@ about a stoppage lists just the work that overlaps it, and is asked only while s
   answer about a stoppage, or else ours. A command applied to it never changes ours, or the terms.
 
 **Sheets and keys:**
-- A request reaches only the sheet whose key it gives, or the one that's open, and it opens one only
-  by its key or by starting it. A change goes to the version that the connection last turned to,
-  which is ours after `NEW` or `OPEN`.
+- A request reaches only the sheet whose key it gives, or the one that's open. That's the one that
+  the connection last started, or opened by its key. A change goes to the version that it last turned
+  to, which is ours after `NEW` or `OPEN`.
 - A connection reaches a sheet that it has paused only by `RESUME`, or by giving its key.
 - The store takes a new sheet just if it has fewer than 100,000.
-- A change to one sheet leaves all the others as they were, and is confirmed only after the store
-  has said that it's saved.
+- A change to one sheet leaves all the others as they were, and is confirmed only after it has been
+  made and the store has said that it's saved.
 - What a request gets from the store, even a refusal, doesn't depend on any other sheet, except that
   `NEW` tells whether the server is full. This says nothing of how long a reply takes.
 

@@ -108,17 +108,21 @@ fn Session.respond(edit self, request: Request) -> Text {
     old @place == :open(changed) and side == old @side and request == :change(applied)
   }
 
-  // A change is confirmed only after the store has said that it's saved.
+  // A change is confirmed only after it has been made, and the store has said that it's saved.
+  claim if succeeds and request is :change(_) { State.apply returned _ }
+  claim if succeeds and request is :delete(_) { State.delete returned _ }
   claim if succeeds and request is :new(_) | :change(_) | :delete(_) {
     saved_state.Database.change returned _
   }
 
-  // A sheet is opened only by its key, or by starting it, and only RESUME ends a pause.
-  claim @place == old @place or @place is :nowhere or match request {
-    :open(key) => @place == :open(state.id_for_key(key))
-    :new(_) => any State.add(_, added, _) returned _ { @place == :open(added) }
-    :resume => old @place is :paused(paused) and @place == :open(paused)
-    else => false
+  // The connection moves to the sheet that it's told it's in, and otherwise stays where it was.
+  claim match request {
+    :open(key) if succeeds => @place == :open(state.id_for_key(key))
+    :new(_) if succeeds => any State.add(_, added, _) returned _ { @place == :open(added) }
+    :resume if succeeds => @place is :open(resumed) and (old @place).call_id() == resumed
+    :delete(key) if succeeds and (old @place).call_id() == state.id_for_key(key) =>
+      @place is :nowhere
+    else => @place == old @place
   }
 
   // The connection changes version only when it's asked to.
