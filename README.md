@@ -138,6 +138,7 @@ so they don't rule out a panic, and they take the store's word that it keeps wha
 **The questions.** A diary that gets no sheet gets at least one. What a question says is missing
 really is, and two entries that it says clash are in the diary and can't both be true. A question
 about a stoppage lists just the work that overlaps it, and is asked only while some has no answer.
+The one about readiness lists just the hatches that have none.
 
 **The figures on the sheet's lines,** before they're rounded and worded:
 - A stretch has one "less" for each of its deductions, with just the hatches where it's made and the
@@ -172,7 +173,7 @@ about a stoppage lists just the work that overlaps it, and is asked only while s
 - Choosing the version to show, the rounding, wording and layout of replies, the list of stoppages
   with no deduction, and finding where the versions differ. The text of `SHEET` and `COMPARE` is
   checked against a plain model on generated diaries.
-- That a question lists every hatch with no readiness, and which questions an entry's reply asks.
+- Which questions an entry's reply asks.
 - That each sheet gets its own key, nothing else opens it, and it's never saved or logged.
 - That the replies as they're sent don't depend on another sheet.
 - That confirmed changes survive a power failure, and confirmed entries a failing disk too.

@@ -3,7 +3,8 @@ import ./clock { Minute }
 import ./diary { Diary, Entry, EntryId, Event, Spell }
 import ./reading_rules { conflict_at, is_in_doubt, is_settled }
 import ./soundness_rules {
-  are_at_odds, has_doubt_at, has_readiness, is_coherent, is_warranted, lists_overlapping_work,
+  are_at_odds, asks_for_readiness, has_doubt_at, has_readiness, is_coherent, is_warranted,
+  lists_overlapping_work, lists_unready,
 }
 import ./terms { Hatch }
 
@@ -28,6 +29,7 @@ pub fn open_questions(diary: Diary, hatches: Hatch) -> List<Question> {
   }
 
   claim every question in result { is_warranted(diary, question) }
+  claim asks_for_readiness(diary, hatches, result)
 
   contradictions(diary) + omissions(diary, hatches)
 }
@@ -50,9 +52,12 @@ fn omissions(diary: Diary, hatches: Hatch) -> List<Question> {
       and diary.completion() is not none
       and every hatch in 1..=hatches { has_readiness(diary, hatch) })
 
+  claim asks_for_readiness(diary, hatches, result)
+
   var found = List<Question>(), unready = List<Hatch>()
   for hatch in 1..hatches + 1 {
     invariant unready.is_empty() == every done in 1..hatch { has_readiness(diary, done) }
+    invariant lists_unready(unready, diary, hatch - 1)
 
     if diary.readiness(hatch) is none { unready.push(hatch) }
   }

@@ -4,6 +4,7 @@ import ./diary { Diary, Entry, EntryId, Event }
 import ./questions { Question }
 import ./reading_rules { conflict, is_in_doubt, is_settled }
 import ./stay { Stay }
+import ./terms { Hatch }
 
 // It's coherent, and any minute that's still in doubt comes after excuses have ended.
 pub spec fn is_sound(diary: Diary, stay: Stay) -> Bool {
@@ -66,6 +67,19 @@ pub spec fn is_warranted(diary: Diary, question: Question) -> Bool {
     :overlap(stoppage, work, _) => diary.entries.has(stoppage)
       and lists_overlapping_work(work, stoppage, diary.entries)
       and not is_settled(diary, stoppage, none)
+  }
+}
+
+// If any hatch has no readiness, a question lists just those that have none.
+pub spec fn asks_for_readiness(diary: Diary, hatches: Int, open: [Question]) -> Bool {
+  (every hatch in 1..=hatches { has_readiness(diary, hatch) }) or any question in open {
+    question is :no_readiness(listed) and lists_unready(listed, diary, hatches)
+  }
+}
+
+pub spec fn lists_unready(listed: [Hatch], diary: Diary, hatches: Int) -> Bool {
+  every hatch: Hatch {
+    listed.has(hatch) == (hatch <= hatches and not has_readiness(diary, hatch))
   }
 }
 
