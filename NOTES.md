@@ -1,7 +1,7 @@
 # Notes
 
 ## Open questions about the spec
-SPEC.md is a short brief. These are the choices that move money, for the owner to confirm.
+SPEC.md is a short brief. These choices are for the owner to confirm. All but one move money.
 
 - **What does a stoppage at one hatch excuse?** That hatch's equal share of the ship's time, even if
   the hatch had finished loading. Some contracts weigh hatches by their cargo.
@@ -14,6 +14,18 @@ SPEC.md is a short brief. These are the choices that move money, for the owner t
 - **Are Sundays and Poya days excused by themselves?** No. Each deduction has to name a diary entry,
   so the agent enters them as holidays.
 - **Can the other party dispute the terms?** No, only the events.
+- **Does rain that was worked through excuse another stoppage within it?** Yes. Say that the agent
+  answers `worked` about a day's drizzle, and `stopped` about a two-hour wait for cargo (`other`)
+  during it. Those two hours are deducted as rain, so the charterer gains by their own delay. The
+  alternative is that a stoppage excuses nothing where the answer about it was `worked`.
+- **Should a rate of `24.000` be refused?** It's read as 24.00, as someone who uses three decimal
+  places would mean it. Someone who means 24,000 gets a thousandth of the charge, and has to notice
+  the rate on the sheet. The alternative is to refuse more than two places, as `24,000` is refused.
+- **Will strangers be able to reach the server?** It's built as if they won't. Anyone may start
+  sheets, they never expire, and all are kept in memory. A sheet that's contrived to be large takes
+  about 2 MB, so one address can take 400 MB a day. Once memory or the 100,000 places are full,
+  everyone is refused, and only a key can delete a sheet. The alternatives are a password for NEW,
+  an expiry, or keeping the sheets on disk.
 
 ## Rules that must always hold
 1. Every minute of the stay is classified exactly once.
@@ -37,6 +49,9 @@ SPEC.md is a short brief. These are the choices that move money, for the owner t
 - An answer covers all the work that overlaps that stoppage, and only where they overlap. To answer
   differently for two parts, enter the stoppage in two parts. More work raises the question again.
 - Where a stoppage is upheld, there was no work, so a holiday isn't used and other stoppages stand.
+- An arrival, readiness or completion is asked about with one clashing entry at a time. So a second
+  entry that clashes with it may be confirmed with no question. SHEET and QUESTIONS ask about it
+  once the first is settled.
 - An overlap that begins after excuses have ended is asked about, but doesn't hold up the sheet.
 - Entries that can't both be true, such as two arrivals or work after completion, are settled by
   removing one. Repeating an arrival, readiness or completion with the same time is harmless.
@@ -51,4 +66,5 @@ SPEC.md is a short brief. These are the choices that move money, for the owner t
   day's rate is at most 1,000,000,000.
 - The server holds up to 100,000 sheets, and one address may start 200 at once, and then 200 more
   spread over each day (counted afresh after a restart). A NEW that's refused doesn't count.
-- Sheets stay until they're deleted, and a lost key can't be recovered.
+- Sheets stay until they're deleted, and a lost key can't be recovered. A deleted sheet can't be
+  opened, but its text may stay in the data folder for up to a day.

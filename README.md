@@ -10,7 +10,8 @@ early bonus (despatch). Dispute mode prices the other party's version of events.
 
 Connect with any line client, such as `nc 127.0.0.1 7400`. Sheets are saved in the data folder, and
 anyone who has a sheet's key can read, change or delete it. The connection isn't encrypted, so use a
-tunnel across a network that you don't trust.
+tunnel across a network that you don't trust. Sheets are also kept in memory, and anyone who can
+connect can fill it.
 
 ## An example
 Type or paste this. The ship has two hatches and 24 hours to load, and a day late costs 24,000.
@@ -86,7 +87,7 @@ changes nothing that's saved, but after `ERR down` or no reply, look before you 
 | `ARRIVED date time`, `COMPLETED date time` | Begin and end the stay |
 | `READY hatches date time` | Gives notice of readiness. Hatches are `all`, `2` or `1,3,4` |
 | `WORK hatches date time [date] time` | Records loading |
-| `STOP cause hatches date time [date] time` | Records `rain`, `holiday`, `breakdown`, `strike` or `other`, which always counts |
+| `STOP cause hatches date time [date] time` | Records `rain`, `holiday`, `breakdown`, `strike` or `other`, which no term excuses |
 | `DIARY`, `REMOVE entry` | Show the entries, and take one out. An entry may end with `# a remark` |
 | `QUESTIONS`, `ANSWER entry worked\|stopped` | List the gaps and contradictions, and say whether work went on during a stoppage |
 | `SHEET` | Counts the time and says who pays, or else asks what's unsettled |
@@ -138,7 +139,7 @@ so they don't rule out a panic, and they take the store's word that it keeps wha
 **The questions.** A diary that gets no sheet gets at least one. What a question says is missing
 really is, and two entries that it says clash are in the diary and can't both be true. A question
 about a stoppage lists just the work that overlaps it, and is asked only while some has no answer.
-The one about readiness lists just the hatches that have none.
+The list that's made for `QUESTIONS` names every hatch that has no readiness.
 
 **The figures on the sheet's lines,** before they're rounded and worded:
 - A stretch has one "less" for each of its deductions, with just the hatches where it's made and the
@@ -158,8 +159,8 @@ The one about readiness lists just the hatches that have none.
 
 **Sheets and keys:**
 - A request reaches only the sheet whose key it gives, or the one that's open. That's the one that
-  the connection last started, or opened by its key. A change goes to the version that it last turned
-  to, which is ours after `NEW` or `OPEN`.
+  the connection last started, or opened by its key. A change goes to the version that it last
+  turned to, which is ours after `NEW` or `OPEN`.
 - A connection reaches a sheet that it has paused only by `RESUME`, or by giving its key.
 - The store takes a new sheet just if it has fewer than 100,000.
 - A change to one sheet leaves all the others as they were, and is confirmed only after it has been
