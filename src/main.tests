@@ -683,3 +683,82 @@ test "an agent may be silent for up to 30 minutes" {
     expect write_bytes("agent", "", 1s).is_closed()
   })
 }
+
+// ## Rain that was worked through
+
+// E4 is a day's drizzle, and E5 is a wait for cargo within it.
+const drizzle = """
+  TERMS weather 1 6h 24000
+  TERM notice 0m
+  ARRIVED 2027-01-04 08:00
+  READY all 2027-01-04 08:00
+  WORK all 2027-01-04 08:00 18:00
+  STOP rain all 2027-01-04 08:00 18:00
+  STOP other all 2027-01-04 10:00 12:00
+  COMPLETED 2027-01-04 18:00
+  ANSWER E4 worked
+  ANSWER E5 stopped
+  """
+
+// Starts a sheet with these lines, and expects its deductions and its late charge.
+fn expect_sheet(lines: Str, deductions: [Str], charge: Str) {
+  _ = start_sheet("agent")
+  expect not send("agent", lines).contains("ERR")
+  sheet = send("agent", "SHEET")
+  expect sheet.lines().filter_map(line => line.strip_prefix("    less ")) == deductions
+  expect sheet.ends_with("\nOK Late charge USD {charge}, which the charterer pays.")
+}
+
+test "rain that was worked through doesn't excuse a wait for cargo within it" {
+  with_server(() => {
+    expect_sheet(drizzle, [], "4,000.00")
+    expect send("agent", "SHEET").contains("Nothing is deducted for E4, E5.\n  Counted 10h of 6h")
+  })
+}
+
+test "a stoppage within rain that was worked through is deducted under its own term" {
+  (cause, deduction, charge) = each(
+    ("breakdown", "1h: E5 under term breakdown, 50% at hatch 1", "3,000.00"),
+    ("rain", "2h: E5 under term rain, 100% at hatch 1", "2,000.00"),
+  )
+  lines = "{drizzle.replace("other", cause)}\nTERM breakdown excused 50%"
+  with_server(() => expect_sheet(lines, [deduction], charge))
+}
+
+test "rain that was worked through still excuses a hatch that has no work" {
+  lines = drizzle
+    .replace("weather 1", "weather 2")
+    .replace("WORK all", "WORK 1")
+    .replace("rain all 2027-01-04 08:00 18:00", "rain all 2027-01-04 08:00 12:00")
+  with_server(() => expect_sheet(lines, ["2h: E4 under term rain, 100% at hatch 2"], "2,000.00"))
+}
+
+test "rain that was worked through still excuses a gap in the work" {
+  lines = drizzle
+    .replace("WORK all 2027-01-04 08:00 18:00", "WORK all 2027-01-04 08:00 10:00")
+    .replace("COMPLETED", "WORK all 2027-01-04 12:00 18:00\nCOMPLETED")
+    .replace("\nANSWER E5 stopped", "")
+  with_server(() => expect_sheet(lines, ["2h: E4 under term rain, 100% at hatch 1"], "2,000.00"))
+}
+
+test "a holiday that was worked is still excused where a stoppage is upheld" {
+  lines = drizzle
+    .replace("weather", "working")
+    .replace("STOP rain", "STOP holiday")
+    .replace("\nANSWER E4 worked", "")
+  with_server(() => expect_sheet(lines, ["2h: E4 under term holiday, 100% at hatch 1"], "2,000.00"))
+}
+
+test "each version goes by its own answer about the rain" {
+  with_server(() => {
+    _ = start_sheet("agent")
+    _ = send("agent", "{drizzle}\nDISPUTE\nANSWER E4 stopped")
+    expect send("agent", "COMPARE").ends_with("""
+        Ours: Counted 10h of 6h allowed: 4h late at USD 24,000.00 a day.
+          Late charge USD 4,000.00, which the charterer pays.
+        Theirs: Counted 0m of 6h allowed: 6h saved at USD 12,000.00 a day.
+          Early bonus USD 3,000.00, which the owner pays.
+      OK Their version is USD 7,000.00 better for the charterer.
+      """)
+  })
+}

@@ -62,3 +62,10 @@ test "work that was ruled out doesn't use up a holiday" {
   lines = "STOP holiday all 4th 00:00 24:00\nWORK 1 4th 11:00 13:00\nSTOP other 1 4th 12:00 13:00"
   expect deducted("12:00", "{lines}\nANSWER E6 stopped") == "100% E4 holiday"
 }
+
+test "work that was ruled out isn't early work, even in rain that was worked through" {
+  lines = "STOP rain all 4th 02:00 10:00\nWORK 1 4th 03:00 05:00\nSTOP other 1 4th 03:00 05:00"
+  answered = "{lines}\nANSWER E4 worked\nANSWER E6 stopped"
+  expect deducted("03:00", answered) == "100% E2 readiness"
+  expect deducted("04:00", answered) == "100% E2 notice"
+}
