@@ -1,13 +1,37 @@
-// What one more stoppage in the diary can and can't do to the sheet.
+// What a stoppage in the diary can and can't do to the sheet.
 import ./counting_rules {
-  counted_before, is_in_force, is_late_at, largest, late_stays_late, unexcused,
+  counted_before, is_in_force, is_late_at, is_within, largest, late_stays_late, unexcused,
 }
 import ./diary { Diary, Entry, Spell }
 import ./reading_rules { is_read_from }
 import ./sheet { settle }
 import ./soundness_rules { has_doubt_at, is_coherent, is_sound }
-import ./stay { Excuse, Stay, stay_of }
+import ./stay { Deduction, Excuse, Stay, stay_of }
 import ./terms { Terms }
+
+// A stoppage that was worked through is never deducted where it overlaps work, whatever else is in
+// the diary.
+pub proof fn worked_through_is_never_deducted(agreed: Terms, diary: Diary) {
+  claim if settle(agreed, diary) returns sheet {
+    every stretch in sheet.stretches {
+      every index, place in stretch.deductions {
+        every minute in stretch.from..stretch.to {
+          not (place is some(made) and was_worked_through(diary, made, index + 1, minute))
+        }
+      }
+    }
+  }
+}
+
+// A holiday is left out because it's never asked about, and so has no answer.
+spec fn was_worked_through(diary: Diary, made: Deduction, hatch: Int, minute: Int) -> Bool {
+  made.term is :stoppage(cause)
+    and cause != :holiday
+    and diary.answer_for(made.entry)?.verdict == :worked
+    and any entry in diary.entries {
+      entry.event is :work(spell) and is_within(spell, hatch, minute)
+    }
+}
 
 // A diary with one more stoppage, which may have either answer or none, and both their stays.
 pub spec data Addition {

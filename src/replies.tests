@@ -72,7 +72,8 @@ fn Tick.shares(self) -> Int { @reasons.sum(reason => 100 - (reason?.percent else
 fn Story.reason(self, side: Side, index: Int, minute: Int) -> Reason? {
   agreed = @agreed()
   here = @notes_of(side).filter(((_, note)) => note.holds(index, minute))
-  is_worked = here.any(((_, note)) => note.cause is none)
+  has_work = here.any(((_, note)) => note.cause is none)
+  is_worked = has_work
     and here.all(((_, note)) => note.cause is none | some(:holiday) or note.verdict is :worked)
   if minute < @ready[index] + agreed.notice and not (is_worked and agreed.early_work_counts) {
     term = if minute < @ready[index] { "readiness" } else { "notice" }
@@ -81,10 +82,11 @@ fn Story.reason(self, side: Side, index: Int, minute: Int) -> Reason? {
 
   var best: Reason? = none
   for (entry, note) in here {
+    is_worked_through = has_work and note.verdict is :worked
     (term, percent) = match note.cause else continue {
-      :rain if not is_worked => ("rain", agreed.rain)
-      :breakdown if not is_worked => ("breakdown", agreed.breakdown)
-      :strike if not is_worked => ("strike", agreed.strike)
+      :rain if not is_worked_through => ("rain", agreed.rain)
+      :breakdown if not is_worked_through => ("breakdown", agreed.breakdown)
+      :strike if not is_worked_through => ("strike", agreed.strike)
       :holiday if not (is_worked and agreed.holiday_work_counts) => ("holiday", agreed.holiday)
       else => continue
     }

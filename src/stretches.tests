@@ -45,16 +45,18 @@ test "the allowance can run out partway through a minute of a partly counted str
 // The percentage of a hatch's minute that counts, while excuses last.
 fn model_percent(agreed: Terms, ready: Int, notes: [Note], index: Int, minute: Int) -> Int {
   here = notes.filter(note => note.holds(index, minute))
-  is_worked = here.any(note => note.cause is none)
+  has_work = here.any(note => note.cause is none)
+  is_worked = has_work
     and here.all(note => note.cause is none or note.cause == :holiday or note.verdict is :worked)
   if minute < ready + agreed.notice and not (is_worked and agreed.early_work_counts) { return 0 }
 
   var counts = 100
   for note in here {
+    is_worked_through = has_work and note.verdict is :worked
     excused = match note.cause else continue {
-      :rain if not is_worked => agreed.rain
-      :breakdown if not is_worked => agreed.breakdown
-      :strike if not is_worked => agreed.strike
+      :rain if not is_worked_through => agreed.rain
+      :breakdown if not is_worked_through => agreed.breakdown
+      :strike if not is_worked_through => agreed.strike
       :holiday if not (is_worked and agreed.holiday_work_counts) => agreed.holiday
       else => 0
     }
