@@ -14,10 +14,6 @@ SPEC.md is a short brief. These choices are for the owner to confirm. All but on
 - **Are Sundays and Poya days excused by themselves?** No. Each deduction has to name a diary entry,
   so the agent enters them as holidays.
 - **Can the other party dispute the terms?** No, only the events.
-- **Does rain that was worked through excuse another stoppage within it?** Yes. Say that the agent
-  answers `worked` about a day's drizzle, and `stopped` about a two-hour wait for cargo (`other`)
-  during it. Those two hours are deducted as rain, so the charterer gains by their own delay. The
-  alternative is that a stoppage excuses nothing where the answer about it was `worked`.
 - **Should a rate of `24.000` be refused?** It's read as 24.00, as someone who uses three decimal
   places would mean it. Someone who means 24,000 gets a thousandth of the charge, and has to notice
   the rate on the sheet. The alternative is to refuse more than two places, as `24,000` is refused.
@@ -35,6 +31,9 @@ SPEC.md is a short brief. These choices are for the owner to confirm. All but on
 5. Nobody is given a figure that rests on a contradiction that the agent hasn't settled.
 6. Entering the other party's version never changes ours.
 7. What the server has confirmed is never lost, and only someone with a sheet's key can reach it.
+8. A stoppage whose answer is `worked` is never deducted where it overlaps a WORK entry, whatever
+   else is in the diary.
+9. Entering a stoppage never increases the counted time.
 
 ## Other rules
 - Times are on the port's own clock, in whole minutes, with no clock changes. 24:00 ends a day.
@@ -48,7 +47,8 @@ SPEC.md is a short brief. These choices are for the owner to confirm. All but on
 - The sheet shows time to a hundredth of a minute, but prices it unrounded.
 - An answer covers all the work that overlaps that stoppage, and only where they overlap. To answer
   differently for two parts, enter the stoppage in two parts. More work raises the question again.
-- Where a stoppage is upheld, there was no work, so a holiday isn't used and other stoppages stand.
+- Where a stoppage is upheld, a holiday isn't used and there was no early work. So a holiday, the
+  notice and the wait for readiness are still excused there.
 - An arrival, readiness or completion is asked about with one clashing entry at a time. So a second
   entry that clashes with it may be confirmed with no question. SHEET and QUESTIONS ask about it
   once the first is settled.

@@ -114,7 +114,17 @@ The form `running` excuses breakdowns, `weather` rain too, and `working` holiday
 | `excuses` | Whether they `end` or `continue` once the allowance runs out | `end` |
 
 Time before a hatch is ready is always excused, under the term `readiness`, unless it's early work
-that counts. NOTES.md has the finer rules and the limits.
+that counts.
+
+A stoppage that you answer `worked` excuses nothing at a hatch and minute that has a `WORK` entry.
+Another stoppage that you answer `stopped` there is deducted under its own term, if it has one.
+
+Where there's no `WORK` entry, a stoppage still excuses, whatever the answer, since the diary can't
+tell how hard it rained in a gap in the work. So if you worked through a drizzle, but left a gap for
+a wait for cargo, that gap is deducted as rain. To have it count, enter the work across the wait and
+answer `stopped` about the wait, or enter the rain in parts that leave the wait out.
+
+NOTES.md has the finer rules and the limits.
 
 ## What's proved
 The proofs begin with a parsed request and end with a reply's figures. They cover calls that return,
@@ -126,6 +136,8 @@ so they don't rule out a panic, and they take the store's word that it keeps wha
 - At each hatch and minute, only the largest excuse in force is deducted, and of equal ones, the one
   entered first. None is missed, and none is deducted after excuses have ended.
 - Each deduction names an entry that's in the diary, and is just what the term it names allows.
+- A stoppage that was answered `worked` is never deducted at a hatch and minute that has a `WORK`
+  entry, whatever else is in the diary.
 - When excuses end with the allowance, entering a stoppage that begins after it has run out doesn't
   change the counted time or the money, or take the sheet away, even if it contradicts the work. No
   added stoppage ever increases the counted time.

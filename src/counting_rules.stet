@@ -14,14 +14,19 @@ pub spec fn is_within(spell: Spell, hatch: Int, minute: Int) -> Bool {
   spell.from <= minute < spell.to and names(spell.hatches, hatch)
 }
 
-pub spec fn is_being_worked(stay: Stay, hatch: Int, minute: Int) -> Bool {
-  (any spell in stay.work { is_within(spell, hatch, minute) })
+spec fn has_work_at(stay: Stay, hatch: Int, minute: Int) -> Bool {
+  any spell in stay.work { is_within(spell, hatch, minute) }
+}
+
+spec fn is_being_worked(stay: Stay, hatch: Int, minute: Int) -> Bool {
+  has_work_at(stay, hatch, minute)
     and (every spell in stay.halts { not is_within(spell, hatch, minute) })
 }
 
 pub spec fn is_in_force(stay: Stay, excuse: Excuse, hatch: Int, minute: Int) -> Bool {
   is_within(excuse.spell, hatch, minute)
-    and not (excuse.lapses_in_work and is_being_worked(stay, hatch, minute))
+    and not (excuse.lapses is :in_real_work and is_being_worked(stay, hatch, minute))
+    and not (excuse.lapses is :in_any_work and has_work_at(stay, hatch, minute))
 }
 
 // A deduction is that of one excuse that's in force, and no larger one is, nor an equal one that

@@ -21,6 +21,21 @@ pub proof fn worked_through_is_never_deducted(agreed: Terms, diary: Diary) {
       }
     }
   }
+
+  if stay_of(agreed, diary) is some(stay) { worked_through_is_never_due(stay, agreed, diary) }
+}
+
+proof fn worked_through_is_never_due(stay: Stay, agreed: Terms, diary: Diary) {
+  require is_read_from(stay, agreed, diary)
+  claim every excuse in stay.excuses {
+    every hatch: Int {
+      every minute: Int {
+        if is_in_force(stay, excuse, hatch, minute) {
+          not was_worked_through(diary, excuse.deduction, hatch, minute)
+        }
+      }
+    }
+  }
 }
 
 // A holiday is left out because it's never asked about, and so has no answer.

@@ -18,6 +18,7 @@ pub spec fn term_for(agreed: Terms, cause: Cause) -> Int {
 // The excuse names this entry, and is just what the term that it names allows for it.
 pub spec fn gives(
   agreed: Terms,
+  diary: Diary,
   entry: Entry,
   arrival: Int,
   completion: Int,
@@ -28,7 +29,11 @@ pub spec fn gives(
     (:stoppage(term), :stoppage(cause, spell)) => term == cause
       and made.percent == term_for(agreed, cause)
       and excuse.spell == spell
-      and excuse.lapses_in_work == (cause != :holiday or agreed.holiday_work_counts)
+      and match cause {
+        :holiday => lapses_by_term(excuse, agreed.holiday_work_counts)
+        else => excuse.lapses
+          == if is_upheld(diary, entry, spell) { :in_no_work } else { :in_any_work }
+      }
     (:readiness, :ready(hatches, at)) => is_wait(agreed, excuse, hatches, arrival, at)
     (:notice, :ready(hatches, at)) =>
       is_wait(agreed, excuse, hatches, at, min(at + agreed.notice, completion))
@@ -41,7 +46,11 @@ spec fn is_wait(agreed: Terms, excuse: Excuse, hatches: diary.Hatches, from: Int
     and excuse.spell.hatches == hatches
     and excuse.spell.from == from
     and excuse.spell.to == to
-    and excuse.lapses_in_work == agreed.early_work_counts
+    and lapses_by_term(excuse, agreed.early_work_counts)
+}
+
+spec fn lapses_by_term(excuse: Excuse, work_counts: Bool) -> Bool {
+  if work_counts { excuse.lapses is :in_real_work } else { excuse.lapses is :in_no_work }
 }
 
 pub spec fn is_work(entry: Entry, spell: Spell) -> Bool {
@@ -64,7 +73,7 @@ pub spec fn is_read_from(stay: Stay, agreed: Terms, diary: Diary) -> Bool {
     and stay.excuses_end == agreed.excuses_end
     and (every excuse: Excuse {
       stay.excuses.has(excuse)
-        == any entry in diary.entries { gives(agreed, entry, stay.from, stay.to, excuse) }
+        == any entry in diary.entries { gives(agreed, diary, entry, stay.from, stay.to, excuse) }
     })
     and (every spell: Spell {
       stay.work.has(spell) == any entry in diary.entries { is_work(entry, spell) }

@@ -1,6 +1,6 @@
 // A diary read under the terms: what may be excused, and what is deducted at any one minute.
 import ./clock { Minute }
-import ./counting_rules { is_being_worked, is_due, is_quiet }
+import ./counting_rules { is_due, is_quiet }
 import ./diary { Diary, Entry, EntryId, Spell }
 import ./reading_rules { gives, is_read_from }
 import ./terms { Cause, Hatch, Percent, Terms }
@@ -18,7 +18,13 @@ pub fn Term.text(self) -> Text {
 
 pub data Deduction { entry: EntryId, term: Term, percent: Percent } where percent > 0
 
-pub data Excuse { deduction: Deduction, spell: Spell, lapses_in_work: Bool }
+// Where an entry of work takes an excuse away.
+pub type Lapse =
+  | in_no_work
+  | in_real_work  // Work is real unless a stoppage has been upheld against it.
+  | in_any_work
+
+pub data Excuse { deduction: Deduction, spell: Spell, lapses: Lapse }
 
 pub data Stay {
   from: Minute,
@@ -45,10 +51,10 @@ pub fn stay_of(agreed: Terms, diary: Diary) -> Stay? {
   for index, entry in diary.entries {
     invariant every excuse: Excuse {
       excuses.has(excuse)
-        == any done in diary.entries[..index] { gives(agreed, done, from, to, excuse) }
+        == any done in diary.entries[..index] { gives(agreed, diary, done, from, to, excuse) }
     }
 
-    excuses.append(excuses_in(entry, agreed, from, to))
+    excuses.append(excuses_in(entry, agreed, diary, from, to))
   }
 
   Stay {
@@ -67,9 +73,15 @@ fn upheld_halt(diary: Diary, entry: Entry) -> Spell? {
   if diary.answer_for(entry.id)?.verdict == :stopped { entry.event.halt() } else { none }
 }
 
-fn excuses_in(entry: Entry, agreed: Terms, arrival: Minute, completion: Minute) -> List<Excuse> {
+fn excuses_in(
+  entry: Entry,
+  agreed: Terms,
+  diary: Diary,
+  arrival: Minute,
+  completion: Minute,
+) -> List<Excuse> {
   claim every excuse: Excuse {
-    result.has(excuse) == gives(agreed, entry, arrival, completion, excuse)
+    result.has(excuse) == gives(agreed, diary, entry, arrival, completion, excuse)
   }
 
   var excuses = List<Excuse>()
@@ -80,7 +92,7 @@ fn excuses_in(entry: Entry, agreed: Terms, arrival: Minute, completion: Minute) 
         excuses.push(Excuse {
           deduction: Deduction { entry: entry.id, term: :readiness, percent: 100 },
           spell: Spell { hatches, from: arrival, to: ready },
-          lapses_in_work: agreed.early_work_counts,
+          lapses: lapse_by_term(agreed.early_work_counts),
         })
       }
 
@@ -88,17 +100,23 @@ fn excuses_in(entry: Entry, agreed: Terms, arrival: Minute, completion: Minute) 
         excuses.push(Excuse {
           deduction: Deduction { entry: entry.id, term: :notice, percent: 100 },
           spell: Spell { hatches, from: ready, to: notice_end },
-          lapses_in_work: agreed.early_work_counts,
+          lapses: lapse_by_term(agreed.early_work_counts),
         })
       }
     }
     :stoppage(cause, spell) => {
       percent = agreed.excused_percent(cause)
+      lapses: Lapse = match cause {
+        :holiday => lapse_by_term(agreed.holiday_work_counts)
+        // Any other stoppage contradicts the work, and only the answer about it can uphold it.
+        else => if upheld_halt(diary, entry) is none { :in_any_work } else { :in_no_work }
+      }
+
       if percent > 0 {
         excuses.push(Excuse {
           deduction: Deduction { entry: entry.id, term: :stoppage(cause), percent },
           spell,
-          lapses_in_work: cause is not :holiday or agreed.holiday_work_counts,
+          lapses,
         })
       }
     }
@@ -108,11 +126,8 @@ fn excuses_in(entry: Entry, agreed: Terms, arrival: Minute, completion: Minute) 
   excuses
 }
 
-fn Stay.is_worked(self, hatch: Int, minute: Int) -> Bool {
-  claim result == is_being_worked(self, hatch, minute)
-
-  @work.any(spell => spell.covers(hatch, minute))
-    and not @halts.any(spell => spell.covers(hatch, minute))
+fn lapse_by_term(work_counts: Bool) -> Lapse {
+  if work_counts { :in_real_work } else { :in_no_work }
 }
 
 // Of the excuses that overlap at a hatch, only the largest is deducted. Of equals, it's the one
@@ -120,11 +135,18 @@ fn Stay.is_worked(self, hatch: Int, minute: Int) -> Bool {
 pub fn Stay.deduction_at(self, hatch: Int, minute: Int) -> Deduction? {
   claim is_due(self, result, hatch, minute)
 
-  is_worked = @is_worked(hatch, minute)
+  has_work = @work.any(spell => spell.covers(hatch, minute))
+  is_worked = has_work and not @halts.any(spell => spell.covers(hatch, minute))
   var best: Deduction? = none
   for excuse in @excuses {
-    if not excuse.spell.covers(hatch, minute) or (excuse.lapses_in_work and is_worked) { continue }
-    if excuse.deduction.outranks(best) { best = excuse.deduction }
+    if not excuse.spell.covers(hatch, minute) { continue }
+    has_lapsed = match excuse.lapses {
+      :in_no_work => false
+      :in_real_work => is_worked
+      :in_any_work => has_work
+    }
+
+    if not has_lapsed and excuse.deduction.outranks(best) { best = excuse.deduction }
   }
 
   best

@@ -89,6 +89,12 @@ def most_contradictions():
     agent.timed("SHEET", "OK In their version: Late charge USD 8,944.00")
     agent.timed("COMPARE", "OK Their version is USD 500.00 better for the charterer.")
 
+    # The first stoppage then excuses 10,000 minutes, and the last just the one after all the work.
+    for i in range(2, 997, 2):
+        agent.ask(f"ANSWER E{i + 4} worked")
+    agent.timed("SHEET", "OK In their version: Late charge USD 9,939.00")
+    agent.timed("COMPARE", "OK Their version is USD 495.00 better for the owner.")
+
 
 def small_sheet(minutes_late):
     agent = Agent()
