@@ -762,3 +762,39 @@ test "each version goes by its own answer about the rain" {
       """)
   })
 }
+
+// ## Rates
+
+test "a rate that could be misread is refused, and changes nothing" {
+  with_server(() => {
+    _ = start_sheet("agent")
+    _ = send("agent", drizzle)
+    before = send("agent", "TERMS")
+    request = each("TERM demurrage", "TERM despatch", "TERMS weather 1 6h")
+    for rate in ["24.000", "12.500", "24,000", "1e3", "-0", "+5", ".5", "5."] {
+      expect send("agent", "{request} {rate}")
+        == "ERR syntax Write a day's rate as 12000 or 12000.50, up to 1000000000."
+    }
+
+    expect send("agent", "TERMS") == before
+    expect send("agent", "SHEET").ends_with("Late charge USD 4,000.00, which the charterer pays.")
+  })
+}
+
+test "a rate with up to two places is taken as it's written" {
+  with_server(() => {
+    _ = start_diary("agent")
+    for (typed, shown) in [
+      ("0", "0.00"),
+      ("24000", "24000.00"),
+      ("24000.5", "24000.50"),
+      ("24000.05", "24000.05"),
+      ("24000.50", "24000.50"),
+      ("0000000000000000000000024", "24.00"),
+      ("1000000000.00", "1000000000.00"),
+    ] {
+      expect send("agent", "TERM demurrage {typed}") == "OK Amended."
+      expect send("agent", "TERMS").contains("\n  demurrage {shown}\n")
+    }
+  })
+}
