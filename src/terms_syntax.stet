@@ -1,14 +1,27 @@
 // Parses the arguments of TERMS and TERM.
 import ./clock { Length }
+import ./rate_rules { rate_in }
 import ./refusal { refusal }
 import ./terms { Allowance, Amendment, Currency, DailyRate, Form, Hatch, Money, Percent, Terms }
 
 pub fn parse_terms(form: Str, hatches: Str, allowance: Str, demurrage: Str) -> Terms {
+  claim if succeeds {
+    rate_in(demurrage) == result.demurrage.units and result.despatch is none
+  }
+
   chosen = Form.from_name(form) else fail refusal(:syntax, "A form is running, weather or working.")
   chosen.terms(parse_hatch_count(hatches), parse_allowance(allowance), parse_rate(demurrage))
 }
 
 pub fn parse_amendment(words: [Str]) -> Amendment {
+  claim if succeeds and result is :demurrage(rate) {
+    words is ["demurrage", word] and rate_in(word) == rate.units
+  }
+
+  claim if succeeds and result is :despatch(some(rate)) {
+    words is ["despatch", word] and rate_in(word) == rate.units
+  }
+
   match words {
     ["hatches", count] => :hatches(parse_hatch_count(count))
     ["allowance", length] => :allowance(parse_allowance(length))
@@ -42,6 +55,8 @@ fn parse_allowance(word: Str) -> Allowance {
 }
 
 fn parse_rate(word: Str) -> DailyRate {
+  claim if rate_in(word) is some(cents) { succeeds and result.units == cents } else { fails }
+
   if Money.read(word) is some(amount) and DailyRate.of(amount) is some(rate) { return rate }
   fail refusal(:syntax, "Write a day's rate as 12000 or 12000.50, up to 1000000000.")
 }
