@@ -14,9 +14,6 @@ SPEC.md is a short brief. These choices are for the owner to confirm. All but on
 - **Are Sundays and Poya days excused by themselves?** No. Each deduction has to name a diary entry,
   so the agent enters them as holidays.
 - **Can the other party dispute the terms?** No, only the events.
-- **Should a rate of `24.000` be refused?** It's read as 24.00, as someone who uses three decimal
-  places would mean it. Someone who means 24,000 gets a thousandth of the charge, and has to notice
-  the rate on the sheet. The alternative is to refuse more than two places, as `24,000` is refused.
 - **Will strangers be able to reach the server?** It's built as if they won't. Anyone may start
   sheets, they never expire, and all are kept in memory. A sheet that's contrived to be large takes
   about 2 MB, so one address can take 400 MB a day. Once memory or the 100,000 places are full,
@@ -34,6 +31,8 @@ SPEC.md is a short brief. These choices are for the owner to confirm. All but on
 8. A stoppage whose answer is `worked` is never deducted where it overlaps a WORK entry, whatever
    else is in the diary.
 9. Entering a stoppage never increases the counted time.
+10. A rate is either refused, or is one or more digits, then perhaps a point and one or two digits,
+    and is taken at just that amount.
 
 ## Other rules
 - Times are on the port's own clock, in whole minutes, with no clock changes. 24:00 ends a day.

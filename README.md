@@ -113,6 +113,9 @@ The form `running` excuses breakdowns, `weather` rain too, and `working` holiday
 | `early-work`, `holiday-work` | Whether work before the notice has run, or on a holiday, `counts` or is `excused` | `counts` |
 | `excuses` | Whether they `end` or `continue` once the allowance runs out | `end` |
 
+A day's rate is digits, and then perhaps a point and one or two digits, as in `24000` or `24000.50`.
+Anything else is refused, including `24,000` and `24.000`.
+
 Time before a hatch is ready is always excused, under the term `readiness`, unless it's early work
 that counts.
 
@@ -127,8 +130,13 @@ answer `stopped` about the wait, or enter the rain in parts that leave the wait 
 NOTES.md has the finer rules and the limits.
 
 ## What's proved
-The proofs begin with a parsed request and end with a reply's figures. They cover calls that return,
-so they don't rule out a panic, and they take the store's word that it keeps what it's given.
+Except for rates, the proofs begin with a parsed request. They end with a reply's figures. They
+cover calls that return, so they don't rule out a panic, and they take the store's word that it
+keeps what it's given.
+
+**Rates.** A word is read as a day's rate just if it has the form above and is at most
+1,000,000,000. `TERMS`, `TERM demurrage` and `TERM despatch` take it at just the amount that's
+written. Splitting a line into its words is only tested.
 
 **The count,** for any diary and terms that get a sheet:
 - Every minute of the stay is in exactly one stretch, the stretches are in order, and the counted
@@ -181,8 +189,8 @@ The list that's made for `QUESTIONS` names every hatch that has no readiness.
   `NEW` tells whether the server is full. This says nothing of how long a reply takes.
 
 ## What's only tested
-- Parsing, what each form excuses, and the loop that reads a connection's lines, pauses the sheet
-  after a refusal, and closes the connection.
+- The rest of parsing, what each form excuses, and the loop that reads a connection's lines, pauses
+  the sheet after a refusal, and closes the connection.
 - Choosing the version to show, the rounding, wording and layout of replies, the list of stoppages
   with no deduction, and finding where the versions differ. The text of `SHEET` and `COMPARE` is
   checked against a plain model on generated diaries.

@@ -14,12 +14,18 @@ pub fn parse_terms(form: Str, hatches: Str, allowance: Str, demurrage: Str) -> T
 }
 
 pub fn parse_amendment(words: [Str]) -> Amendment {
-  claim if succeeds and result is :demurrage(rate) {
-    words is ["demurrage", word] and rate_in(word) == rate.units
+  claim if succeeds and words is ["demurrage", word] {
+    result is :demurrage(rate) and rate_in(word) == rate.units
   }
 
-  claim if succeeds and result is :despatch(some(rate)) {
-    words is ["despatch", word] and rate_in(word) == rate.units
+  claim if succeeds and words is ["despatch", word] and word != "half" {
+    result is :despatch(some(rate)) and rate_in(word) == rate.units
+  }
+
+  // No other words set a rate.
+  claim if succeeds and result is :demurrage(_) { words is ["demurrage", _] }
+  claim if succeeds and result is :despatch(some(_)) {
+    words is ["despatch", word] and word != "half"
   }
 
   match words {
@@ -57,8 +63,22 @@ fn parse_allowance(word: Str) -> Allowance {
 fn parse_rate(word: Str) -> DailyRate {
   claim if rate_in(word) is some(cents) { succeeds and result.units == cents } else { fails }
 
-  if Money.read(word) is some(amount) and DailyRate.of(amount) is some(rate) { return rate }
-  fail refusal(:syntax, "Write a day's rate as 12000 or 12000.50, up to 1000000000.")
+  read_rate(word)
+    else fail refusal(:syntax, "Write a day's rate as 12000 or 12000.50, up to 1000000000.")
+}
+
+// Money.read accepts too much. It takes 24.000 as 24, where a contract may mean 24,000.
+fn read_rate(word: Str) -> DailyRate? {
+  (whole, fraction) = word.cut('.')
+  cents = match fraction {
+    none => 0
+    some(digits) if digits.size == 1 => 10 * try digits.parse_digits(10)
+    some(digits) if digits.size == 2 => try digits.parse_digits(10)
+    else => return none
+  }
+
+  whole_cents = try (try whole.parse_digits(10)).checked_mul(100)
+  DailyRate.of(Money.units(try whole_cents.checked_add(cents)))
 }
 
 fn parse_currency(word: Str) -> Currency {

@@ -23,6 +23,11 @@ test "a term that's malformed or out of range is refused" {
     "demurrage -1",
     "demurrage 1.005",
     "demurrage 12,000",
+    "demurrage 1.2.3",
+    "demurrage 1.-5",
+    "demurrage 92233720368547758.08",
+    "demurrage 9223372036854775807",
+    "demurrage 9223372036854775808",
     "despatch 1000000000.01",
     "currency rupees",
     "rain",
