@@ -1,25 +1,5 @@
 # Notes
 
-## Open questions about the spec
-SPEC.md is a short brief. These choices are for the owner to confirm. All but one move money.
-
-- **What does a stoppage at one hatch excuse?** That hatch's equal share of the ship's time, even if
-  the hatch had finished loading. Some contracts weigh hatches by their cargo.
-- **Which of two overlapping excuses is deducted?** The one that excuses more. They never add up,
-  so two half excuses at one hatch excuse half.
-- **When excuses end with the allowance, which ones end?** All of them, even the wait for a hatch
-  that isn't ready yet, and even a breakdown of the ship's own gear.
-- **What is the early bonus paid on?** The allowance that wasn't used ("working time saved"), and
-  not the calendar time that the ship gained.
-- **Are Sundays and Poya days excused by themselves?** No. Each deduction has to name a diary entry,
-  so the agent enters them as holidays.
-- **Can the other party dispute the terms?** No, only the events.
-- **Will strangers be able to reach the server?** It's built as if they won't. Anyone may start
-  sheets, they never expire, and all are kept in memory. A sheet that's contrived to be large takes
-  about 2 MB, so one address can take 400 MB a day. Once memory or the 100,000 places are full,
-  everyone is refused, and only a key can delete a sheet. The alternatives are a password for NEW,
-  an expiry, or keeping the sheets on disk.
-
 ## Rules that must always hold
 1. Every minute of the stay is classified exactly once.
 2. Overlapping excuses are never deducted twice.
@@ -40,8 +20,15 @@ SPEC.md is a short brief. These choices are for the owner to confirm. All but on
 - The stay runs from ARRIVED to COMPLETED. Any part of a stoppage outside it is ignored.
 - Notice runs by the clock, even through rain or a holiday.
 - Work before readiness, or on a holiday, isn't a contradiction. It counts only at the hatches worked.
-- Of equal excuses, the sheet names the one that was entered first.
+- Sundays and Poya days aren't excused by themselves. The agent enters them as holidays.
+- A stoppage at one hatch excuses that hatch's equal share of the ship's time, even if the hatch had
+  finished loading.
+- Of overlapping excuses, only the largest is deducted, so two half excuses at one hatch excuse
+  half. Of equal ones, the sheet names the one that was entered first.
+- When excuses end with the allowance, all of them end, even the wait for a hatch that isn't ready
+  yet, and even a breakdown of the ship's own gear.
 - The minute in which the allowance runs out keeps its excuses. They end with the next minute.
+- The early bonus is paid on the allowance that wasn't used, and not on the calendar time gained.
 - Half a cent is rounded up, once, on the total. `despatch half` is rounded down to a cent a day.
 - The sheet shows time to a hundredth of a minute, but prices it unrounded.
 - An answer covers all the work that overlaps that stoppage, and only where they overlap. To answer
@@ -54,6 +41,7 @@ SPEC.md is a short brief. These choices are for the owner to confirm. All but on
 - An overlap that begins after excuses have ended is asked about, but doesn't hold up the sheet.
 - Entries that can't both be true, such as two arrivals or work after completion, are settled by
   removing one. Repeating an arrival, readiness or completion with the same time is harmless.
+- The other party disputes events, and not terms.
 - Their version follows our later entries, removals and answers, except where they've differed.
 - Entry numbers are shared by both versions, and never used again.
 - A connection begins in our version, and NEW and OPEN return to it.
@@ -63,6 +51,8 @@ SPEC.md is a short brief. These choices are for the owner to confirm. All but on
   1,024 bytes, a failed save, or 30 minutes of silence.
 - A ship has up to 16 hatches, each side up to 500 entries, and a name or remark up to 120 bytes. A
   day's rate is at most 1,000,000,000.
+- The server is for an office's own network, which strangers can't reach. So anyone may start a
+  sheet, with no password, and sheets never expire.
 - The server holds up to 100,000 sheets, and one address may start 200 at once, and then 200 more
   spread over each day (counted afresh after a restart). A NEW that's refused doesn't count.
 - Sheets stay until they're deleted, and a lost key can't be recovered. A deleted sheet can't be

@@ -9,9 +9,11 @@ early bonus (despatch). Dispute mode prices the other party's version of events.
     tmp/main --listen 127.0.0.1:7400 --data data
 
 Connect with any line client, such as `nc 127.0.0.1 7400`. Sheets are saved in the data folder, and
-anyone who has a sheet's key can read, change or delete it. The connection isn't encrypted, so use a
-tunnel across a network that you don't trust. Sheets are also kept in memory, and anyone who can
-connect can fill it.
+anyone who has a sheet's key can read, change or delete it.
+
+**The server must not face the internet.** It's for an office's own network, which strangers can't
+reach. It has no password, and the connection isn't encrypted. Sheets never expire and are all kept
+in memory, so anyone who can connect can fill it.
 
 ## An example
 Type or paste this. The ship has two hatches and 24 hours to load, and a day late costs 24,000.
