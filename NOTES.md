@@ -1,5 +1,9 @@
 # Notes
 
+## Open questions
+- Should a hatch that takes no cargo be allowed under a loading rate? The ticket has every hatch
+  need a LOADED, of more than 0t. So for now the agent has to leave such a hatch out of `hatches`.
+
 ## Rules that must always hold
 1. Every minute of the stay is classified exactly once.
 2. Overlapping excuses are never deducted twice.
@@ -11,8 +15,11 @@
 8. A stoppage whose answer is `worked` is never deducted where it overlaps a WORK entry, whatever
    else is in the diary.
 9. Entering a stoppage never increases the counted time.
-10. A rate is either refused, or is one or more digits, then perhaps a point and one or two digits,
-    and is taken at just that amount.
+10. A day's rate is either refused, or is one or more digits, then perhaps a point and one or two
+    digits, and is taken at just that amount.
+11. A stoppage that lies wholly at closed hatches never changes the counted time or the money.
+12. However many hatches are open, a minute's counted and deducted parts add up to exactly one minute.
+13. A version's allowance comes from its own cargo alone, with each hatch counted once.
 
 ## Other rules
 - Times are on the port's own clock, in whole minutes, with no clock changes. 24:00 ends a day.
@@ -21,8 +28,16 @@
 - Notice runs by the clock, even through rain or a holiday.
 - Work before readiness, or on a holiday, isn't a contradiction. It counts only at the hatches worked.
 - Sundays and Poya days aren't excused by themselves. The agent enters them as holidays.
-- A stoppage at one hatch excuses that hatch's equal share of the ship's time, even if the hatch had
-  finished loading.
+- A hatch is open from the arrival until its LOADED, and those that finish last stay open until
+  COMPLETED. Each minute is shared equally among the open hatches, and nothing is deducted at others.
+- A hatch with no LOADED finishes at COMPLETED. So while there is one, every hatch that has a LOADED
+  closes at that time, even the latest of them.
+- A hatch's closing begins a new stretch on the sheet only if something is being deducted.
+- A loading rate allows the whole cargo, or per workable hatch the largest hatch's, divided by the
+  rate and rounded up to a minute. There's no figure until every hatch has a LOADED.
+- The question about missing cargo comes after that about readiness, and before that about completion.
+- A LOADED clashes with a later arrival, an earlier completion, work at its hatch that ends after it,
+  and a LOADED for its hatch with another time or tonnage. That holds for the last hatch too.
 - Of overlapping excuses, only the largest is deducted, so two half excuses at one hatch excuse
   half. Of equal ones, the sheet names the one that was entered first.
 - When excuses end with the allowance, all of them end, even the wait for a hatch that isn't ready
@@ -35,12 +50,12 @@
   differently for two parts, enter the stoppage in two parts. More work raises the question again.
 - Where a stoppage is upheld, a holiday isn't used and there was no early work. So a holiday, the
   notice and the wait for readiness are still excused there.
-- An arrival, readiness or completion is asked about with one clashing entry at a time. So a second
-  entry that clashes with it may be confirmed with no question. SHEET and QUESTIONS ask about it
-  once the first is settled.
+- An arrival, readiness, LOADED or completion is asked about with one clashing entry at a time. So a
+  second entry that clashes with it may be confirmed with no question. SHEET and QUESTIONS ask about
+  it once the first is settled.
 - An overlap that begins after excuses have ended is asked about, but doesn't hold up the sheet.
 - Entries that can't both be true, such as two arrivals or work after completion, are settled by
-  removing one. Repeating an arrival, readiness or completion with the same time is harmless.
+  removing one. Repeating an arrival, readiness, LOADED or completion exactly is harmless.
 - The other party disputes events, and not terms.
 - Their version follows our later entries, removals and answers, except where they've differed.
 - Entry numbers are shared by both versions, and never used again.
