@@ -62,6 +62,7 @@ pub spec fn fits_ship(event: Event, agreed: Terms) -> Bool {
     :arrived(_) | :completed(_) => true
     :ready(hatches, _) => are_among(hatches, agreed.hatches)
     :work(spell) | :stoppage(_, spell) => are_among(spell.hatches, agreed.hatches)
+    :loaded(load) => load.hatch <= agreed.hatches
   }
 }
 

@@ -1,4 +1,5 @@
 // One version of what happened in port.
+import ./cargo { Cargo, tonnes_text }
 import ./clock { Minute, time_text }
 import ./counting_rules { names }
 import ./label { Label }
@@ -53,18 +54,23 @@ pub fn Spell.meets(self, other: Spell) -> Bool {
 
 pub fn Spell.text(self) -> Text { "{@hatches.text()} {time_text(@from)} {time_text(@to)}" }
 
+// A hatch finished at that time, holding that cargo.
+pub data Load { hatch: Hatch, cargo: Cargo, at: Minute }
+
 pub type Event =
   | arrived(Minute)
   | ready(Hatches, Minute)
   | work(Spell)
   | stoppage(Cause, Spell)
   | completed(Minute)
+  | loaded(Load)
 
 pub fn Event.hatches(self) -> Hatches {
   match self {
     :arrived(_) | :completed(_) => :all
     :ready(hatches, _) => hatches
     :work(spell) | :stoppage(_, spell) => spell.hatches
+    :loaded(load) => :listed([load.hatch])
   }
 }
 
@@ -106,6 +112,7 @@ pub fn Entry.text(self) -> Text {
     :ready(hatches, at) => "READY {hatches.text()} {time_text(at)}"
     :work(spell) => "WORK {spell.text()}"
     :stoppage(cause, spell) => "STOP {cause.name} {spell.text()}"
+    :loaded(load) => "LOADED {load.hatch} {tonnes_text(load.cargo)} {time_text(load.at)}"
     :completed(at) => "COMPLETED {time_text(at)}"
   }
 

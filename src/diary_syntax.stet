@@ -1,7 +1,8 @@
 // Parses the parts of a diary entry.
 import time
+import ./cargo { parse_cargo }
 import ./clock { Minute }
-import ./diary { EntryId, Hatches, Spell }
+import ./diary { EntryId, Hatches, Load, Spell }
 import ./refusal { Refusal, refusal }
 import ./terms { Cause, Hatch }
 
@@ -51,4 +52,13 @@ pub fn parse_spell(words: [Str]) -> Spell {
   }
 
   Spell { hatches: parse_hatches(words[0]), from, to }
+}
+
+pub fn parse_load(hatch: Str, tonnes: Str, date: Str, time_of_day: Str) -> Load {
+  Load {
+    hatch: read_hatch(hatch) else fail refusal(:syntax, "Name one hatch, by its number."),
+    cargo: parse_cargo(tonnes)
+      else fail refusal(:syntax, "Write tonnes as 1500t or 1500.125t, above 0 and up to 100000t."),
+    at: parse_moment(date, time_of_day),
+  }
 }

@@ -26,6 +26,12 @@ test "they can leave out an entry, restore it, and withdraw one of their own" {
   expect disputed(each("REMOVE E1\nREMOVE E1", "RESTORE E1")) fails Refusal { code: :entry, .. }
 }
 
+test "a hatch that either side has loaded can't be taken off the ship" {
+  var call = call_with("")
+  type_in(edit call, "LOADED 2 10t 4th 06:00", each(port_call.Side.all))
+  expect type_in(edit call, "TERM hatches 1") fails Refusal { code: :hatch, .. }
+}
+
 test "an entry that we remove is no longer in dispute" {
   var call = disputed(each("REMOVE E2", "ANSWER E2 stopped"))
   type_in(edit call, "REMOVE E2")

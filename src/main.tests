@@ -798,3 +798,68 @@ test "a rate with up to two places is taken as it's written" {
     }
   })
 }
+
+// ## Cargo, and hatches that finish
+
+// The entries are E1 to E10.
+const kelani = """
+  TERMS working 4 2d 24000
+  TERM notice 0m
+  ARRIVED 2027-01-04 06:00
+  READY all 2027-01-04 06:00
+  LOADED 1 1500t 2027-01-04 18:00
+  LOADED 2 2500t 2027-01-05 06:00
+  LOADED 3 3000t 2027-01-05 06:00
+  LOADED 4 5000t 2027-01-06 14:00
+  STOP breakdown 1 2027-01-04 16:00 20:00
+  STOP breakdown 2 2027-01-04 20:00 21:40
+  STOP breakdown 4 2027-01-05 10:00 14:00
+  COMPLETED 2027-01-06 16:00
+  """
+
+// Sends the agent's lines, and expects each to be taken with no question.
+fn enter(lines: Str) {
+  reply = send("agent", lines)
+  expect not reply.contains("ERR") and not reply.contains("ASK")
+}
+
+// Starts a sheet with that diary, and returns its key.
+fn start_kelani() -> Text {
+  key = start_sheet("agent")
+  enter(kelani)
+  key
+}
+
+test "a hatch's cargo is saved, and can be disputed and restored" {
+  with_server(() => {
+    key = start_kelani()
+    enter("DISPUTE\nREMOVE E5\nREMOVE E6\nRESTORE E5\nLOADED 4 7.500t 2027-01-06 14:00 # Survey")
+    power_loss()
+    start([])
+    reopen("reader", key)
+    expect send("reader", "DIARY").contains("\n  E6 LOADED 4 5000t 2027-01-06 14:00\n")
+    theirs = send("reader", "DISPUTE\nDIARY")
+    expect theirs.contains("\n  E5 LOADED 3 3000t 2027-01-05 06:00\n  E7 ")
+    expect theirs.contains("\n  E11 LOADED 4 7.5t 2027-01-06 14:00 # Survey\n")
+  })
+}
+
+test "LOADED takes plainly written tonnes, at one hatch that the ship has" {
+  with_server(() => {
+    _ = start_kelani()
+    before = send("agent", "DIARY")
+    for tonnes in ["1500", "0t", "1,500t", ".5t", "1.2345t", "100000.001t"] {
+      expect send("agent", "LOADED 1 {tonnes} 2027-01-05 06:00")
+        == "ERR syntax Write tonnes as 1500t or 1500.125t, above 0 and up to 100000t."
+    }
+
+    for hatch in ["all", "1,2"] {
+      expect send("agent", "LOADED {hatch} 10t 2027-01-05 06:00")
+        == "ERR syntax Name one hatch, by its number."
+    }
+
+    expect send("agent", "LOADED 5 10t 2027-01-05 06:00")
+      == "ERR hatch The ship's last hatch is number 4."
+    expect send("agent", "DIARY") == before
+  })
+}

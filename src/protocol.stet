@@ -1,6 +1,8 @@
 // Parses a line into a request.
 import ./diary { Event }
-import ./diary_syntax { parse_cause, parse_entry_id, parse_hatches, parse_moment, parse_spell }
+import ./diary_syntax {
+  parse_cause, parse_entry_id, parse_hatches, parse_load, parse_moment, parse_spell,
+}
 import ./label { Label, parse_label }
 import ./port_call { Command, Side }
 import ./refusal { Refusal, refusal }
@@ -15,6 +17,7 @@ pub table Verb | arguments: Str                        | purpose: Str {
   ready        | "hatches date time"                   | "gives notice of readiness"
   work         | "hatches date time [date] time"       | "records loading"
   stop         | "cause hatches date time [date] time" | "records a stoppage"
+  loaded       | "hatch tonnes date time"              | "says when a hatch finished, and its cargo"
   completed    | "date time"                           | "ends the stay"
   remove       | "entry"                               | "takes an entry out"
   diary        | ""                                    | "shows the entries"
@@ -36,6 +39,7 @@ pub fn Verb.usage(self) -> Text { "{@name.upper_ascii()} {@arguments}".trim_end(
 const help_notes = """
   An entry: STOP rain 1,2 2027-01-04 08:00 09:30 # any remark
   Hatches: all, 2 or 1,3,4
+  Tonnes: 1500t or 1500.125t, with no commas (7.500t is seven and a half)
   Causes: rain, holiday, breakdown, strike, other
   Forms: running, weather, working
   Terms:
@@ -84,6 +88,8 @@ pub fn parse(line: [u8]) -> Request {
     (:work, _) => enter(:work(parse_spell(arguments)), remark)
     (:stop, [cause, ..]) =>
       enter(:stoppage(parse_cause(cause), parse_spell(arguments[1..])), remark)
+    (:loaded, [hatch, tonnes, date, time]) =>
+      enter(:loaded(parse_load(hatch, tonnes, date, time)), remark)
     (:completed, [date, time]) => enter(:completed(parse_moment(date, time)), remark)
     (:remove, [entry]) => :change(:remove(parse_entry_id(entry)))
     (:diary, []) => :show(:diary)

@@ -40,7 +40,7 @@ pub spec fn fits_stay(event: Event, from: Int, to: Int) -> Bool {
     :arrived(at) => at == from
     :ready(_, at) => from <= at <= to
     :work(spell) => from <= spell.from and spell.to <= to
-    :stoppage(_, _) => true
+    :stoppage(_, _) | :loaded(_) => true
     :completed(at) => at == to
   }
 }

@@ -120,7 +120,7 @@ fn excuses_in(
         })
       }
     }
-    :arrived(_) | :work(_) | :completed(_) => {}
+    :arrived(_) | :work(_) | :loaded(_) | :completed(_) => {}
   }
 
   excuses
