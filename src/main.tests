@@ -863,3 +863,28 @@ test "LOADED takes plainly written tonnes, at one hatch that the ship has" {
     expect send("agent", "DIARY") == before
   })
 }
+
+test "a repeated LOADED is harmless, and there's no figure while one clashes" {
+  with_server(() => {
+    _ = start_kelani()
+    sheet = send("agent", "SHEET")
+    expect send("agent", "LOADED 1 1500.000t 2027-01-04 18:00")
+      == "OK E11 LOADED 1 1500t 2027-01-04 18:00"
+    expect send("agent", "SHEET") == sheet
+
+    refused = "ERR unsettled Settle these in our version first."
+    heavier = "E12 LOADED 2 2600t 2027-01-05 06:00"
+    clash =
+      "  ASK Which is wrong, (E4 LOADED 2 2500t 2027-01-05 06:00) or ({heavier})? REMOVE E4 or E12."
+    expect send("agent", "LOADED 2 2600t 2027-01-05 06:00") == "{clash}\nOK {heavier}"
+    expect send("agent", "SHEET") == "{clash}\n{refused}"
+
+    enter("REMOVE E12")
+    expect send("agent", "WORK all 2027-01-04 18:00 19:00")
+      .starts_with("  ASK Which is wrong, (E3 LOADED 1 1500t 2027-01-04 18:00) or (E13 WORK all ")
+    expect send("agent", "SHEET").ends_with(refused)
+
+    enter("REMOVE E13\nWORK 3 2027-01-05 00:00 06:00")
+    expect send("agent", "SHEET") == sheet
+  })
+}

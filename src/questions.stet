@@ -99,8 +99,13 @@ fn rules_out(event: Event, other: Event) -> Bool {
     (:arrived(at), :ready(_, ready)) => ready < at
     (:arrived(at), :work(spell)) => spell.from < at
     (:arrived(at), :completed(end)) => end <= at
+    (:arrived(at), :loaded(load)) => load.at < at
     (:completed(at), :ready(_, ready)) => at < ready
     (:completed(at), :work(spell)) => at < spell.to
+    (:completed(at), :loaded(load)) => at < load.at
+    (:loaded(load), :work(spell)) => load.at < spell.to and spell.hatches.has(load.hatch)
+    (:loaded(load), :loaded(again)) => load.hatch == again.hatch
+      and (load.at < again.at or (load.at == again.at and load.cargo < again.cargo))
     else => false
   }
 }

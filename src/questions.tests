@@ -18,6 +18,13 @@ test "entries that can't both be true are asked about once, in either order" {
     ("ARRIVED 4th 06:00", "COMPLETED 4th 06:00"),
     ("COMPLETED 4th 06:00", "READY 1 4th 06:01"),
     ("COMPLETED 4th 06:00", "WORK 1 4th 05:00 06:01"),
+    ("LOADED 1 10t 4th 06:00", "ARRIVED 4th 06:01"),
+    ("LOADED 1 10t 4th 06:00", "COMPLETED 4th 05:59"),
+    ("LOADED 1 10t 4th 06:00", "WORK 1 4th 05:00 06:01"),
+    ("LOADED 1 10t 4th 06:00", "WORK all 4th 07:00 08:00"),
+    ("LOADED 1 10t 4th 06:00", "LOADED 1 10t 4th 06:01"),
+    ("LOADED 1 10t 4th 06:00", "LOADED 1 10.001t 4th 06:00"),
+    ("LOADED 1 10t 4th 06:00", "LOADED 1 9t 4th 06:01"),
   )
   diary = call_with(each("{first}\n{second}", "{second}\n{first}")).ours
   expect contradictions(diary) is [:clash(_, _)]
@@ -34,6 +41,11 @@ test "entries that can both be true aren't asked about" {
     "WORK 1 4th 06:00 07:00\nSTOP breakdown 2 4th 06:00 07:00",
     "WORK 1 4th 06:00 07:00\nSTOP holiday all 4th 00:00 24:00",
     "STOP rain all 4th 06:00 07:00\nSTOP breakdown 2 4th 06:00 07:00",
+    "LOADED 1 10t 4th 06:00\nLOADED 1 10.0t 4th 06:00 # again",
+    "LOADED 1 10t 4th 06:00\nLOADED 2 20t 4th 07:00",
+    "ARRIVED 4th 06:00\nLOADED 1 10t 4th 06:00\nLOADED 2 10t 4th 07:00\nCOMPLETED 4th 07:00",
+    "LOADED 1 10t 4th 06:00\nWORK 1 4th 05:00 06:00\nWORK 2 4th 05:00 07:00",
+    "LOADED 1 10t 4th 06:00\nREADY 1 4th 07:00\nSTOP rain 1 4th 07:00 08:00",
   )
   expect asked(lines) == []
 }

@@ -1,6 +1,6 @@
 // Which diaries deserve a sheet, and what may be asked about the others. Only claims use this.
 import ./counting_rules { is_late_at, names }
-import ./diary { Diary, Entry, EntryId, Event }
+import ./diary { Diary, Entry, EntryId, Event, Load }
 import ./questions { Question }
 import ./reading_rules { conflict, is_in_doubt, is_settled }
 import ./stay { Stay }
@@ -23,7 +23,8 @@ pub spec fn has_doubt_at(diary: Diary, minute: Int) -> Bool {
 }
 
 // The diary tells one story: the ship arrived once and completed once, each hatch became ready
-// once, and all that the ship did lies between the arrival and the completion.
+// once and finished at most once, and all that the ship did lies between the arrival and the
+// completion. No hatch was worked after it finished.
 pub spec fn is_coherent(diary: Diary, hatches: Int) -> Bool {
   diary.arrival() is some(from)
     and diary.completion() is some(to)
@@ -31,7 +32,7 @@ pub spec fn is_coherent(diary: Diary, hatches: Int) -> Bool {
     and (every entry in diary.entries { fits_stay(entry.event, from, to) })
     and (every hatch in 1..=hatches { has_readiness(diary, hatch) })
     and every one in diary.entries {
-      every other in diary.entries { not differ_on_readiness(one.event, other.event) }
+      every other in diary.entries { not differ_on_a_hatch(one.event, other.event) }
     }
 }
 
@@ -40,13 +41,26 @@ pub spec fn fits_stay(event: Event, from: Int, to: Int) -> Bool {
     :arrived(at) => at == from
     :ready(_, at) => from <= at <= to
     :work(spell) => from <= spell.from and spell.to <= to
-    :stoppage(_, _) | :loaded(_) => true
+    :stoppage(_, _) => true
+    :loaded(load) => from <= load.at <= to
     :completed(at) => at == to
   }
 }
 
 pub spec fn has_readiness(diary: Diary, hatch: Int) -> Bool {
   any entry in diary.entries { entry.event is :ready(hatches, _) and names(hatches, hatch) }
+}
+
+spec fn differ_on_a_hatch(one: Event, other: Event) -> Bool {
+  differ_on_readiness(one, other) or (one is :loaded(load) and belies(other, load))
+}
+
+spec fn belies(event: Event, load: Load) -> Bool {
+  match event {
+    :loaded(again) => again.hatch == load.hatch and again != load
+    :work(spell) => names(spell.hatches, load.hatch) and spell.to > load.at
+    else => false
+  }
 }
 
 spec fn differ_on_readiness(one: Event, other: Event) -> Bool {
@@ -85,7 +99,7 @@ pub spec fn lists_unready(listed: [Hatch], diary: Diary, hatches: Int) -> Bool {
 
 // No coherent diary has both, so the agent is never told to remove an entry without need.
 pub spec fn are_at_odds(one: Event, other: Event) -> Bool {
-  differ_on_readiness(one, other) or every from: Int {
+  differ_on_a_hatch(one, other) or every from: Int {
     every to: Int {
       not (from < to and fits_stay(one, from, to) and fits_stay(other, from, to))
     }
