@@ -53,8 +53,8 @@ pub fn dispute_lines(ours: Diary, dispute: Dispute) -> List<Text> {
 pub fn comparison_lines(agreed: Terms, ours: Sheet, theirs: Sheet) -> List<Text> {
   var lines = List<Text>()
   for piece in differences(ours.stretches, theirs.stretches) {
-    we = shares_text(agreed, piece.counted(piece.ours))
-    they = shares_text(agreed, piece.counted(piece.theirs))
+    we = shares_text(piece.counted(piece.ours))
+    they = shares_text(piece.counted(piece.theirs))
     lines.push("{time_text(piece.from)} to {time_text(piece.to)} we count {we}, they count {they}")
     for reason in reasons(piece.ours) { lines.push("  ours: {reason}") }
     for reason in reasons(piece.theirs) { lines.push("  theirs: {reason}") }
@@ -69,7 +69,7 @@ fn outcome_lines(agreed: Terms, whose: Str, sheet: Sheet) -> List<Text> {
 
 fn reasons(place: Stretch?) -> List<Text> {
   stretch = place else return ["outside the stay"]
-  deductions = grouped(stretch).map(less => deduction_text(less))
+  deductions = grouped(stretch).map(less => deduction_text(stretch, less))
   if stretch.is_late { deductions + ["the allowance has run out"] } else { deductions }
 }
 

@@ -1,5 +1,7 @@
 // What counting a stay means, one minute at a time. Only claims use this.
+import ./clock { Minute }
 import ./diary { Hatches, Spell }
+import ./shares { shares_per_minute }
 import ./stay { Deduction, Excuse, Stay }
 import ./stretches { Stretch }
 
@@ -14,6 +16,29 @@ pub spec fn is_within(spell: Spell, hatch: Int, minute: Int) -> Bool {
   spell.from <= minute < spell.to and names(spell.hatches, hatch)
 }
 
+spec fn is_yet_to_close(closing: Minute?, minute: Int) -> Bool {
+  if closing is some(at) { minute < at }
+}
+
+pub spec fn is_open(stay: Stay, hatch: Int, minute: Int) -> Bool {
+  1 <= hatch <= stay.hatches and is_yet_to_close(stay.closings[hatch - 1], minute)
+}
+
+// How many of hatches 1 to `hatch` are open.
+pub spec fn open_among(stay: Stay, hatch: Int, minute: Int) -> Int {
+  require 0 <= hatch <= stay.hatches
+
+  stay.closings[..hatch].count(closing => is_yet_to_close(closing, minute))
+}
+
+// The shares in one percent of a hatch's part of a minute, which that many hatches share equally.
+pub spec fn one_percent(open: Int) -> Int {
+  claim result >= 0
+  claim if 1 <= open <= 16 { result > 0 and 100 * open * result == shares_per_minute }
+
+  if open >= 1 { shares_per_minute / 100 / open } else { 0 }
+}
+
 spec fn has_work_at(stay: Stay, hatch: Int, minute: Int) -> Bool {
   any spell in stay.work { is_within(spell, hatch, minute) }
 }
@@ -25,6 +50,7 @@ spec fn is_being_worked(stay: Stay, hatch: Int, minute: Int) -> Bool {
 
 pub spec fn is_in_force(stay: Stay, excuse: Excuse, hatch: Int, minute: Int) -> Bool {
   is_within(excuse.spell, hatch, minute)
+    and is_open(stay, hatch, minute)
     and not (excuse.lapses is :in_real_work and is_being_worked(stay, hatch, minute))
     and not (excuse.lapses is :in_any_work and has_work_at(stay, hatch, minute))
 }
@@ -58,11 +84,18 @@ pub spec fn is_quiet(stay: Stay, from: Int, to: Int) -> Bool {
   (every excuse in stay.excuses { has_no_edge(excuse.spell, from, to) })
     and (every spell in stay.work { has_no_edge(spell, from, to) })
     and (every spell in stay.halts { has_no_edge(spell, from, to) })
+    and (every closing in stay.closings { not (closing is some(at) and from < at < to) })
 }
 
-pub spec fn are_due(stay: Stay, deductions: [Deduction?], minute: Int) -> Bool {
+// `open` is the number of open hatches, which matters only if something is deducted.
+pub spec fn are_due(stay: Stay, deductions: [Deduction?], open: Int, minute: Int) -> Bool {
   deductions.size == stay.hatches
+    and (open == open_among(stay, stay.hatches, minute) or are_none(deductions))
     and every index in 0..deductions.size { is_due(stay, deductions[index], index + 1, minute) }
+}
+
+pub spec fn are_none(deductions: [Deduction?]) -> Bool {
+  every deduction in deductions { deduction is none }
 }
 
 // The largest percentage that any of these excuses takes off a hatch's minute.
@@ -81,12 +114,22 @@ pub spec fn largest(stay: Stay, excuses: [Excuse], hatch: Int, minute: Int) -> I
   if is_in_force(stay, last, hatch, minute) { max(others, last.deduction.percent) } else { others }
 }
 
-// The shares of a minute that count at hatches 1 to `hatch`, while excuses last.
+// The percentages that count at the open ones of hatches 1 to `hatch`, added up.
 pub spec fn unexcused(stay: Stay, hatch: Int, minute: Int) -> Int {
-  claim 0 <= result <= 100 * max(hatch, 0)
+  require 0 <= hatch <= stay.hatches
+  claim 0 <= result <= 100 * open_among(stay, hatch, minute)
 
   if hatch <= 0 { return 0 }
-  unexcused(stay, hatch - 1, minute) + 100 - largest(stay, stay.excuses, hatch, minute)
+  others = unexcused(stay, hatch - 1, minute)
+  if not is_open(stay, hatch, minute) { return others }
+  others + 100 - largest(stay, stay.excuses, hatch, minute)
+}
+
+// The shares of a minute that count, while excuses last.
+pub spec fn counted_at(stay: Stay, minute: Int) -> Int {
+  claim 0 <= result <= shares_per_minute
+
+  unexcused(stay, stay.hatches, minute) * one_percent(open_among(stay, stay.hatches, minute))
 }
 
 // The shares that count from the arrival up to this minute.
@@ -96,8 +139,8 @@ pub spec fn counted_before(stay: Stay, minute: Int) -> Int {
 
   if minute <= stay.from { return 0 }
   earlier = counted_before(stay, minute - 1)
-  if stay.excuses_end and earlier >= stay.allowed_shares { return earlier + 100 * stay.hatches }
-  earlier + unexcused(stay, stay.hatches, minute - 1)
+  if stay.excuses_end and earlier >= stay.allowed_shares { return earlier + shares_per_minute }
+  earlier + counted_at(stay, minute - 1)
 }
 
 pub spec fn is_late_at(stay: Stay, minute: Int) -> Bool {
@@ -109,9 +152,11 @@ pub spec fn is_true(stay: Stay, stretch: Stretch) -> Bool {
   stretch.deductions.size == stay.hatches
     and (every minute in stretch.from..stretch.to { stretch.is_late == is_late_at(stay, minute) })
     and if stretch.is_late and stay.excuses_end {
-      every deduction in stretch.deductions { deduction is none }
+      are_none(stretch.deductions)
     } else {
-      every minute in stretch.from..stretch.to { are_due(stay, stretch.deductions, minute) }
+      every minute in stretch.from..stretch.to {
+        are_due(stay, stretch.deductions, stretch.open, minute)
+      }
     }
 }
 
@@ -121,19 +166,41 @@ pub spec fn are_in_order(stretches: [Stretch]) -> Bool {
   }
 }
 
-pub spec fn left_by(deductions: [Deduction?]) -> Int {
-  deductions.sum(deduction => 100 - (deduction?.percent else 0))
+pub spec fn percent_in(deductions: [Deduction?]) -> Int {
+  deductions.sum(deduction => deduction?.percent else 0)
+}
+
+// The shares of a minute that are left after these deductions.
+pub spec fn left_by(deductions: [Deduction?], open: Int) -> Int {
+  shares_per_minute - percent_in(deductions) * one_percent(open)
 }
 
 pub spec fn counted_in(stretches: [Stretch]) -> Int {
-  stretches.sum(stretch => (stretch.to - stretch.from) * left_by(stretch.deductions))
+  stretches.sum(stretch => (stretch.to - stretch.from) * left_by(stretch.deductions, stretch.open))
 }
 
-pub proof fn due_leaves_unexcused(stay: Stay, deductions: [Deduction?], minute: Int, hatch: Int) {
-  require are_due(stay, deductions, minute), 0 <= hatch <= deductions.size
-  claim left_by(deductions[..hatch]) == unexcused(stay, hatch, minute)
+proof fn due_leaves_unexcused(
+  stay: Stay,
+  deductions: [Deduction?],
+  open: Int,
+  minute: Int,
+  hatch: Int,
+) {
+  require are_due(stay, deductions, open, minute), 0 <= hatch <= deductions.size
+  claim percent_in(deductions[..hatch]) + unexcused(stay, hatch, minute)
+    == 100 * open_among(stay, hatch, minute)
 
-  if hatch > 0 { due_leaves_unexcused(stay, deductions, minute, hatch - 1) }
+  if hatch > 0 {
+    due_leaves_unexcused(stay, deductions, open, minute, hatch - 1)
+  }
+}
+
+// However many hatches are open, what counts at them and what's deducted add up to one minute.
+pub proof fn a_minute_adds_up(stay: Stay, deductions: [Deduction?], open: Int, minute: Int) {
+  require are_due(stay, deductions, open, minute)
+  claim counted_at(stay, minute) + percent_in(deductions) * one_percent(open) == shares_per_minute
+
+  due_leaves_unexcused(stay, deductions, open, minute, deductions.size)
 }
 
 // Once the allowance has run out, it stays so, and if excuses end then every minute counts in full.
@@ -141,7 +208,7 @@ pub proof fn late_stays_late(stay: Stay, from: Int, to: Int) {
   require stay.from <= from <= to, is_late_at(stay, from)
   claim is_late_at(stay, to)
   claim if stay.excuses_end {
-    counted_before(stay, to) == counted_before(stay, from) + (to - from) * (100 * stay.hatches)
+    counted_before(stay, to) == counted_before(stay, from) + (to - from) * shares_per_minute
   }
 
   decreases to - from
@@ -150,17 +217,19 @@ pub proof fn late_stays_late(stay: Stay, from: Int, to: Int) {
 }
 
 // While the same deductions are due, time counts at one pace, until excuses end.
-pub proof fn steady_pace(stay: Stay, deductions: [Deduction?], from: Int, to: Int) {
+pub proof fn steady_pace(stay: Stay, deductions: [Deduction?], open: Int, from: Int, to: Int) {
   require stay.from <= from <= to
-  require every minute in from..to { are_due(stay, deductions, minute) }
+  require every minute in from..to { are_due(stay, deductions, open, minute) }
   require not stay.excuses_end
-    or counted_before(stay, from) + (to - 1 - from) * left_by(deductions) < stay.allowed_shares
+    or counted_before(stay, from) + (to - 1 - from) * left_by(deductions, open)
+      < stay.allowed_shares
     or to == from
-  claim counted_before(stay, to) == counted_before(stay, from) + (to - from) * left_by(deductions)
+  claim counted_before(stay, to)
+    == counted_before(stay, from) + (to - from) * left_by(deductions, open)
   decreases to - from
 
   if from < to {
-    due_leaves_unexcused(stay, deductions, to - 1, deductions.size)
-    steady_pace(stay, deductions, from, to - 1)
+    a_minute_adds_up(stay, deductions, open, to - 1)
+    steady_pace(stay, deductions, open, from, to - 1)
   }
 }

@@ -78,6 +78,10 @@ fn Event.arrival(self) -> Minute? {
   if self is :arrived(at) { at } else { none }
 }
 
+fn Event.load_of(self, hatch: Int) -> Load? {
+  if self is :loaded(load) and load.hatch == hatch { load } else { none }
+}
+
 fn Event.completion(self) -> Minute? {
   if self is :completed(at) { at } else { none }
 }
@@ -164,6 +168,18 @@ pub fn Diary.readiness(self, hatch: Int) -> (EntryId, Minute)? {
   }
 
   none
+}
+
+pub fn Diary.load(self, hatch: Int) -> Load? {
+  claim if result is some(found) {
+    found.hatch == hatch and any entry in @entries { entry.event == :loaded(found) }
+  }
+
+  claim if result is none {
+    every entry in @entries { not (entry.event is :loaded(load) and load.hatch == hatch) }
+  }
+
+  @entries.filter_map(entry => entry.event.load_of(hatch)).first()
 }
 
 pub fn Diary.completion(self) -> Minute? {

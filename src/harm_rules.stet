@@ -154,6 +154,7 @@ spec fn are_alike(one: Stay, other: Stay) -> Bool {
   one.from == other.from
     and one.to == other.to
     and one.hatches == other.hatches
+    and one.closings == other.closings
     and one.allowed_shares == other.allowed_shares
     and one.excuses_end == other.excuses_end
 }
@@ -197,7 +198,8 @@ proof fn keeps_the_stay(it: Addition) {
 }
 
 proof fn excuses_no_less(one: Stay, other: Stay, hatch: Int, minute: Int, end: Int) {
-  require keeps_excuses(one, other, end), minute < end
+  require are_alike(one, other), keeps_excuses(one, other, end), minute < end
+  require 0 <= hatch <= one.hatches
   claim unexcused(other, hatch, minute) <= unexcused(one, hatch, minute)
   decreases max(hatch, 0)
 

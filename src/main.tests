@@ -705,7 +705,7 @@ fn expect_sheet(lines: Str, deductions: [Str], charge: Str) {
   _ = start_sheet("agent")
   expect not send("agent", lines).contains("ERR")
   sheet = send("agent", "SHEET")
-  expect sheet.lines().filter_map(line => line.strip_prefix("    less ")) == deductions
+  expect deductions_in(sheet) == deductions
   expect sheet.ends_with("\nOK Late charge USD {charge}, which the charterer pays.")
 }
 
@@ -886,5 +886,80 @@ test "a repeated LOADED is harmless, and there's no figure while one clashes" {
 
     enter("REMOVE E13\nWORK 3 2027-01-05 00:00 06:00")
     expect send("agent", "SHEET") == sheet
+  })
+}
+
+fn deductions_in(sheet: Str) -> List<Str> {
+  sheet.lines().filter_map(line => line.strip_prefix("    less "))
+}
+
+const kelani_deductions: List<Text> = [
+  "30m: E7 under term breakdown, 100% at hatch 1",
+  "33.33m: E8 under term breakdown, 100% at hatch 2, with 3 of 4 hatches open",
+  "4h: E9 under term breakdown, 100% at hatch 4, with 1 of 4 hatches open",
+]
+
+test "each minute is shared among the hatches that are still open" {
+  with_server(() => {
+    key = start_kelani()
+    sheet = send("agent", "SHEET")
+    expect sheet == """
+        2027-01-04 06:00 to 2027-01-04 16:00 counted 10h of 10h, total 10h
+        2027-01-04 16:00 to 2027-01-04 18:00 partly 1h30m of 2h, total 11h30m
+          less {kelani_deductions[0]}
+        2027-01-04 18:00 to 2027-01-04 20:00 counted 2h of 2h, total 13h30m
+        2027-01-04 20:00 to 2027-01-04 21:40 partly 1h6.67m of 1h40m, total 14h36.67m
+          less {kelani_deductions[1]}
+        2027-01-04 21:40 to 2027-01-05 10:00 counted 12h20m of 12h20m, total 1d2h56.67m
+        2027-01-05 10:00 to 2027-01-05 14:00 excused 0m of 4h, total 1d2h56.67m
+          less {kelani_deductions[2]}
+        2027-01-05 14:00 to 2027-01-06 11:04 counted 21h4m of 21h4m, total 2d0.67m
+        The allowance has run out.
+        2027-01-06 11:04 to 2027-01-06 16:00 counted 4h56m of 4h56m, total 2d4h56.67m
+        Counted 2d4h56.67m of 2d allowed: 4h56.67m late at USD 24,000.00 a day.
+      OK Late charge USD 4,944.44, which the charterer pays.
+      """
+
+    kill()
+    start([])
+    reopen("later", key)
+    expect send("later", "SHEET") == sheet
+  })
+}
+
+test "a stoppage is deducted only at the hatches that are open" {
+  with_server(() => {
+    _ = start_kelani()
+    enter("STOP strike 1,2,3 2027-01-05 06:00 24:00")
+    closed = send("agent", "SHEET")
+    expect closed.contains("\n  Nothing is deducted for E11.\n")
+    expect closed.ends_with("\nOK Late charge USD 4,944.44, which the charterer pays.")
+
+    enter("STOP rain all 2027-01-05 00:00 08:00")
+    wet = send("agent", "SHEET")
+    expect deductions_in(wet)[2..4] == [
+      "6h: E12 under term rain, 100% at hatch 2,3,4, with 3 of 4 hatches open",
+      "2h: E12 under term rain, 100% at hatch 4, with 1 of 4 hatches open",
+    ]
+    expect wet.ends_with("\nOK Early bonus USD 1,527.78, which the owner pays.")
+  })
+}
+
+test "the comparison shows a dispute about when a hatch finished" {
+  with_server(() => {
+    _ = start_kelani()
+    enter("DISPUTE\nREMOVE E5\nLOADED 3 3000t 2027-01-05 12:00")
+    expect send("agent", "COMPARE") == """
+        They leave out E5 LOADED 3 3000t 2027-01-05 06:00
+        They add E11 LOADED 3 3000t 2027-01-05 12:00
+        2027-01-05 10:00 to 2027-01-05 12:00 we count 0m, they count 1h
+          ours: E9 under term breakdown, 100% at hatch 4, with 1 of 4 hatches open
+          theirs: E9 under term breakdown, 100% at hatch 4, with 2 of 4 hatches open
+        Ours: Counted 2d4h56.67m of 2d allowed: 4h56.67m late at USD 24,000.00 a day.
+          Late charge USD 4,944.44, which the charterer pays.
+        Theirs: Counted 2d5h56.67m of 2d allowed: 5h56.67m late at USD 24,000.00 a day.
+          Late charge USD 5,944.44, which the charterer pays.
+      OK Their version is USD 1,000.00 better for the owner.
+      """
   })
 }

@@ -1,12 +1,13 @@
 // Turns counted time into money.
 import ./clock { minutes_per_day }
+import ./shares { shares_per_minute }
 import ./terms { DailyRate, Money, Terms }
 
 // What the charterer owes the owner for that many counted shares. It's positive for a late charge,
 // and negative for an early bonus. It's rounded just once, to the nearest cent.
 pub fn balance(agreed: Terms, counted: Int) -> Money {
-  spec late = counted - agreed.allowance * 100 * agreed.hatches
-  spec day = 144_000 * agreed.hatches
+  spec late = counted - agreed.allowance * shares_per_minute
+  spec day = 1_440 * shares_per_minute
   spec bonus_rate = agreed.despatch?.units else (agreed.demurrage.units / 2)
   claim if late >= 0 { is_nearest(result.units, agreed.demurrage.units * late, day) }
   claim if late < 0 { is_nearest(-result.units, bonus_rate * -late, day) }
@@ -15,14 +16,13 @@ pub fn balance(agreed: Terms, counted: Int) -> Money {
   claim if late <= 0 { result <= 0 }
   claim if late >= 0 { result >= 0 }
 
-  over = counted - agreed.allowed_shares()
-  shares_per_day = minutes_per_day * agreed.shares_per_minute()
-  if over >= 0 { return worth(agreed.demurrage, over, shares_per_day) }
-  -worth(agreed.despatch_rate(), -over, shares_per_day)
+  over = counted - agreed.allowance * shares_per_minute
+  if over >= 0 { return worth(agreed.demurrage, over) }
+  -worth(agreed.despatch_rate(), -over)
 }
 
-fn worth(rate: DailyRate, shares: Int, shares_per_day: Int) -> Money {
-  cents = rate.units.mul_div(shares, shares_per_day, :half_up)
+fn worth(rate: DailyRate, shares: Int) -> Money {
+  cents = rate.units.mul_div(shares, minutes_per_day * shares_per_minute, :half_up)
     else panic("the highest rate for the whole calendar fits in an Int")
   Money.units(cents)
 }

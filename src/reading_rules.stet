@@ -2,6 +2,7 @@
 import ./clock { Minute }
 import ./counting_rules { is_within }
 import ./diary { Diary, Entry, Spell }
+import ./shares { shares_per_minute }
 import ./stay { Excuse, Stay }
 import ./terms { Cause, Terms }
 
@@ -64,12 +65,30 @@ pub spec fn is_upheld(diary: Diary, entry: Entry, spell: Spell) -> Bool {
     and diary.answer_for(entry.id)?.verdict == :stopped
 }
 
+spec fn finish_of(diary: Diary, hatch: Int, completion: Minute) -> Minute {
+  diary.load(hatch)?.at else completion
+}
+
+// A hatch closes when it finishes, unless no other finishes later.
+pub spec fn are_closings(closings: [Minute?], diary: Diary, completion: Minute) -> Bool {
+  every index, closing in closings {
+    closing == closing_of(diary, closings.size, index + 1, completion)
+  }
+}
+
+pub spec fn closing_of(diary: Diary, hatches: Int, hatch: Int, completion: Minute) -> Minute? {
+  finish = finish_of(diary, hatch, completion)
+  is_last = every other in 0..hatches { finish_of(diary, other + 1, completion) <= finish }
+  if is_last { none } else { finish }
+}
+
 // The stay has all that the diary gives it, and nothing else.
 pub spec fn is_read_from(stay: Stay, agreed: Terms, diary: Diary) -> Bool {
   diary.arrival() == stay.from
     and diary.completion() == stay.to
     and stay.hatches == agreed.hatches
-    and stay.allowed_shares == agreed.allowance * 100 * agreed.hatches
+    and are_closings(stay.closings, diary, stay.to)
+    and stay.allowed_shares == agreed.allowance * shares_per_minute
     and stay.excuses_end == agreed.excuses_end
     and (every excuse: Excuse {
       stay.excuses.has(excuse)

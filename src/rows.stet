@@ -1,5 +1,6 @@
 // Works out the figures on each line of a time sheet. sheet_text.stet puts them into words.
-import ./counting_rules { counted_before, counted_in, left_by }
+import ./counting_rules { counted_before, counted_in, left_by, one_percent, percent_in }
+import ./shares { shares_per_minute, shares_per_percent }
 import ./stay { Deduction, Stay }
 import ./stretches { Stretch, divide }
 
@@ -45,21 +46,22 @@ pub proof fn totals_are_true(stay: Stay) {
 
 // A stretch's different deductions.
 pub fn grouped(stretch: Stretch) -> List<Less> {
-  claim are_groups_of(stretch.deductions, stretch.to - stretch.from, result)
+  spec length = stretch.to - stretch.from
+  claim are_groups_of(stretch.deductions, length * one_percent(stretch.open), result)
 
   // What's counted and what's taken off add up to the whole stretch, so nothing is taken off twice.
-  claim (stretch.to - stretch.from) * left_by(stretch.deductions) + result.sum(less => less.shares)
-    == (stretch.to - stretch.from) * 100 * stretch.deductions.size
+  claim length * left_by(stretch.deductions, stretch.open) + result.sum(less => less.shares)
+    == length * shares_per_minute
 
-  minutes = stretch.to - stretch.from
+  per_percent = (stretch.to - stretch.from) * shares_per_percent(stretch.open)
   var groups = List<Less>()
   for index, place in stretch.deductions {
-    invariant are_groups_of(stretch.deductions[..index], minutes, groups)
-    invariant minutes * left_by(stretch.deductions[..index]) + groups.sum(less => less.shares)
-      == minutes * 100 * index
+    invariant are_groups_of(stretch.deductions[..index], per_percent, groups)
+    invariant groups.sum(less => less.shares)
+      == per_percent * percent_in(stretch.deductions[..index])
 
     deduction = place else continue
-    shares = minutes * deduction.percent
+    shares = per_percent * deduction.percent
     if groups.find_where(less => less.deduction == deduction) is some(at) {
       groups[at].hatches.push(index + 1)
       groups[at].shares += shares
@@ -72,18 +74,18 @@ pub fn grouped(stretch: Stretch) -> List<Less> {
 }
 
 // Each deduction that's made is listed once, and no other is.
-spec fn are_groups_of(deductions: [Deduction?], minutes: Int, groups: [Less]) -> Bool {
+spec fn are_groups_of(deductions: [Deduction?], per_percent: Int, groups: [Less]) -> Bool {
   (every place in deductions {
     place is none or any less in groups { place == less.deduction }
   })
     and (every later in 0..groups.size {
       every earlier in 0..later { groups[earlier].deduction != groups[later].deduction }
     })
-    and every less in groups { is_group_of(deductions, minutes, less) }
+    and every less in groups { is_group_of(deductions, per_percent, less) }
 }
 
 // It names just the hatches where its deduction is made, once each, and takes off their time.
-spec fn is_group_of(deductions: [Deduction?], minutes: Int, less: Less) -> Bool {
+spec fn is_group_of(deductions: [Deduction?], per_percent: Int, less: Less) -> Bool {
   (every hatch in less.hatches {
     1 <= hatch <= deductions.size and deductions[hatch - 1] == less.deduction
   })
@@ -94,5 +96,5 @@ spec fn is_group_of(deductions: [Deduction?], minutes: Int, less: Less) -> Bool 
     })
     and less.hatches.size > 0
     and less.hatches.size == deductions.count_of(less.deduction)
-    and less.shares == minutes * less.deduction.percent * less.hatches.size
+    and less.shares == per_percent * less.deduction.percent * less.hatches.size
 }

@@ -2,36 +2,45 @@
 import ./clock { fine_length_text, length_text, time_text }
 import ./diary { Diary, EntryId }
 import ./rows { Less, Row, grouped, rows_of }
+import ./shares { shares_per_minute }
 import ./sheet { Sheet }
+import ./stretches { Stretch }
 import ./terms { Money, Terms }
 
 pub fn sheet_lines(agreed: Terms, diary: Diary, sheet: Sheet) -> List<Text> {
-  var lines = rows_of(sheet.stretches).flat_map(row => row_lines(agreed, row))
+  var lines = rows_of(sheet.stretches).flat_map(row => row_lines(row))
   unused = undeducted(diary, sheet).map(id => "E{id}")
   if not unused.is_empty() { lines.push("Nothing is deducted for {unused.join(", ")}.") }
   lines.push(time_summary(agreed, sheet))
   lines
 }
 
-fn row_lines(agreed: Terms, row: Row) -> List<Text> {
+fn row_lines(row: Row) -> List<Text> {
   var lines = List<Text>()
   if row.is_first_late { lines.push("The allowance has run out.") }
 
   stretch = row.stretch
   span = "{time_text(stretch.from)} to {time_text(stretch.to)}"
-  counted = "{shares_text(agreed, stretch.counted())} of {length_text(stretch.to - stretch.from)}"
-  lines.push("{span} {stretch.kind().name} {counted}, total {shares_text(agreed, row.total)}")
+  counted = "{shares_text(stretch.counted())} of {length_text(stretch.to - stretch.from)}"
+  lines.push("{span} {stretch.kind().name} {counted}, total {shares_text(row.total)}")
   for less in grouped(stretch) {
-    lines.push("  less {shares_text(agreed, less.shares)}: {deduction_text(less)}")
+    lines.push("  less {shares_text(less.shares)}: {deduction_text(stretch, less)}")
   }
 
   lines
 }
 
-pub fn deduction_text(less: Less) -> Text {
+pub fn deduction_text(stretch: Stretch, less: Less) -> Text {
   deduction = less.deduction
   numbers = less.hatches.map(hatch => "{hatch}").join(",")
-  "E{deduction.entry} under term {deduction.term.text()}, {deduction.percent}% at hatch {numbers}"
+  reason = "E{deduction.entry} under term {deduction.term.text()}"
+  text = "{reason}, {deduction.percent}% at hatch {numbers}"
+  hatches = stretch.deductions.size
+  if stretch.open < hatches {
+    "{text}, with {stretch.open} of {hatches} hatches open"
+  } else {
+    text
+  }
 }
 
 // Listing these shows up a stoppage whose date was mistyped.
@@ -47,11 +56,10 @@ fn undeducted(diary: Diary, sheet: Sheet) -> List<EntryId> {
 }
 
 pub fn time_summary(agreed: Terms, sheet: Sheet) -> Text {
-  over = sheet.counted - agreed.allowed_shares()
-  against =
-    "Counted {shares_text(agreed, sheet.counted)} of {length_text(agreed.allowance)} allowed"
+  over = sheet.counted - agreed.allowance * shares_per_minute
+  against = "Counted {shares_text(sheet.counted)} of {length_text(agreed.allowance)} allowed"
   if over == 0 { return "{against}." }
-  gap = shares_text(agreed, over.abs())
+  gap = shares_text(over.abs())
   if over > 0 {
     return "{against}: {gap} late at {money_text(agreed, agreed.demurrage)} a day."
   }
@@ -74,6 +82,7 @@ pub fn money_text(agreed: Terms, amount: Money) -> Text {
 }
 
 // This rounds to a hundredth of a minute, but only for show.
-pub fn shares_text(agreed: Terms, shares: Int) -> Text {
-  fine_length_text((2 * shares + agreed.hatches) / (2 * agreed.hatches))
+pub fn shares_text(shares: Int) -> Text {
+  hundredth = shares_per_minute / 100
+  fine_length_text((shares + hundredth / 2) / hundredth)
 }

@@ -1,8 +1,9 @@
 // A diary read under the terms: what may be excused, and what is deducted at any one minute.
 import ./clock { Minute }
-import ./counting_rules { is_due, is_quiet }
+import ./counting_rules { is_due, is_quiet, open_among }
 import ./diary { Diary, Entry, EntryId, Spell }
-import ./reading_rules { gives, is_read_from }
+import ./reading_rules { are_closings, gives, is_read_from }
+import ./shares { shares_per_minute }
 import ./terms { Cause, Hatch, Percent, Terms }
 
 // The term under which time is deducted.
@@ -30,12 +31,13 @@ pub data Stay {
   from: Minute,
   to: Minute,
   hatches: Hatch,
+  closings: List<Minute?>,  // When each hatch closes, or none if it's open to the end.
   allowed_shares: Int,
   excuses_end: Bool,
   excuses: List<Excuse>,
   work: List<Spell>,
   halts: List<Spell>,  // Stoppages that the agent has upheld against the work that they overlap.
-} where from < to
+} where from < to and closings.size == hatches and closings.has(none)
 
 // Returns none unless the diary has an arrival, and a completion after it.
 pub fn stay_of(agreed: Terms, diary: Diary) -> Stay? {
@@ -61,12 +63,25 @@ pub fn stay_of(agreed: Terms, diary: Diary) -> Stay? {
     from,
     to,
     hatches: agreed.hatches,
-    allowed_shares: agreed.allowed_shares(),
+    closings: closings_of(diary, agreed.hatches, to),
+    allowed_shares: agreed.allowance * shares_per_minute,
     excuses_end: agreed.excuses_end,
     excuses,
     work: diary.entries.filter_map(entry => if entry.event is :work(spell) { spell } else { none }),
     halts: diary.entries.filter_map(entry => upheld_halt(diary, entry)),
   }
+}
+
+fn closings_of(diary: Diary, hatches: Hatch, completion: Minute) -> List<Minute?> {
+  claim result.size == hatches and are_closings(result, diary, completion)
+
+  // One hatch is always open.
+  claim result.has(none)
+
+  finishes: List<Minute> =
+    List.filled_by(hatches, index => diary.load(index + 1)?.at else completion)
+  last = finishes.max() else panic("a ship has a hatch")
+  finishes.map(finish => if finish < last { some(finish) } else { none })
 }
 
 fn upheld_halt(diary: Diary, entry: Entry) -> Spell? {
@@ -130,11 +145,22 @@ fn lapse_by_term(work_counts: Bool) -> Lapse {
   if work_counts { :in_real_work } else { :in_no_work }
 }
 
+// How many hatches share this minute.
+pub fn Stay.open_at(self, minute: Int) -> Hatch {
+  claim result == open_among(self, @hatches, minute)
+
+  @closings.count(closing => not has_passed(closing, minute))
+}
+
+fn has_passed(closing: Minute?, minute: Int) -> Bool { closing is some(at) and at <= minute }
+
 // Of the excuses that overlap at a hatch, only the largest is deducted. Of equals, it's the one
 // that was entered first.
 pub fn Stay.deduction_at(self, hatch: Int, minute: Int) -> Deduction? {
+  require 1 <= hatch <= @hatches
   claim is_due(self, result, hatch, minute)
 
+  if has_passed(@closings[hatch - 1], minute) { return none }
   has_work = @work.any(spell => spell.covers(hatch, minute))
   is_worked = has_work and not @halts.any(spell => spell.covers(hatch, minute))
   var best: Deduction? = none
@@ -168,6 +194,10 @@ pub fn Stay.next_edge(self, minute: Minute) -> Minute {
   for excuse in @excuses { edge = nearer_edge(excuse.spell, minute, edge) }
   for spell in @work { edge = nearer_edge(spell, minute, edge) }
   for spell in @halts { edge = nearer_edge(spell, minute, edge) }
+  for closing in @closings {
+    if closing is some(at) and minute < at { edge = min(at, edge) }
+  }
+
   edge
 }
 

@@ -69,3 +69,15 @@ test "work that was ruled out isn't early work, even in rain that was worked thr
   expect deducted("03:00", answered) == "100% E2 readiness"
   expect deducted("04:00", answered) == "100% E2 notice"
 }
+
+test "nothing is deducted at a closed hatch, under any term" {
+  loaded = "LOADED 1 10t 4th 03:00\nSTOP holiday all 4th 00:00 24:00\nSTOP rain 1 4th 02:00 24:00"
+  expect deducted("02:59", loaded) == "100% E2 readiness"
+  expect deducted(each("03:00", "04:00", "12:00"), loaded) == "nothing"
+}
+
+test "the hatches that finish last stay open, and one with no LOADED is the last" {
+  lines = "STOP rain all 4th 12:00 24:00\nLOADED 1 10t 4th 12:00"
+  expect deducted("23:59", "{lines}\nLOADED 2 10t 4th {each("11:59", "12:00")}") == "100% E4 rain"
+  expect deducted("12:00", lines + each("", "\nLOADED 2 10t 4th 12:01")) == "nothing"
+}

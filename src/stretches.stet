@@ -2,36 +2,39 @@
 import ./clock { Minute }
 import ./counting_rules {
   are_due, are_in_order, counted_before, counted_in, is_late_at, is_true, late_stays_late, left_by,
-  steady_pace,
+  open_among, steady_pace,
 }
+import ./shares { shares_per_minute, shares_per_percent }
 import ./stay { Deduction, Stay, percent_of }
+import ./terms { Hatch }
 
 pub data Stretch {
   from: Minute,
   to: Minute,
-  is_late: Bool,                 // Whether the allowance had run out when it began.
+  is_late: Bool,  // Whether the allowance had run out when it began.
   deductions: List<Deduction?>,  // There's one place for each hatch, so two can't add up.
+  open: Hatch,  // How many hatches are open at first, and throughout if anything is deducted.
 } where from < to
 
 pub type Kind = counted | partly | excused
 
 pub fn Stretch.kind(self) -> Kind {
-  claim (result is :counted) == (left_by(@deductions) == 100 * @deductions.size)
-  claim if not @deductions.is_empty() { (result is :excused) == (left_by(@deductions) == 0) }
+  claim (result is :counted) == (left_by(@deductions, @open) == shares_per_minute)
+  claim (result is :excused) == (left_by(@deductions, @open) == 0)
 
   if @deductions.all(deduction => deduction is none) { return :counted }
   if @pace() == 0 { :excused } else { :partly }
 }
 
 // The shares that count in each of its minutes.
-pub fn Stretch.pace(self) -> Int { pace_of(@deductions) }
+pub fn Stretch.pace(self) -> Int { pace_of(@deductions, @open) }
 
 pub fn Stretch.counted(self) -> Int { (@to - @from) * @pace() }
 
-fn pace_of(deductions: [Deduction?]) -> Int {
-  claim result == left_by(deductions) and result >= 0
+fn pace_of(deductions: [Deduction?], open: Hatch) -> Int {
+  claim result == left_by(deductions, open)
 
-  deductions.sum(deduction => 100 - percent_of(deduction))
+  shares_per_minute - deductions.sum(deduction => percent_of(deduction)) * shares_per_percent(open)
 }
 
 pub fn divide(stay: Stay) -> List<Stretch> {
@@ -67,47 +70,53 @@ pub fn divide(stay: Stay) -> List<Stretch> {
 fn stretch_from(stay: Stay, from: Minute, used: Int) -> Stretch {
   proved require stay.from <= from < stay.to and used == counted_before(stay, from)
   claim result.from == from and result.to <= stay.to and is_true(stay, result)
-  claim counted_before(stay, result.to) == used + (result.to - from) * left_by(result.deductions)
+  claim counted_before(stay, result.to)
+    == used + (result.to - from) * left_by(result.deductions, result.open)
 
   left = stay.allowed_shares - used
   is_late = left <= 0
+  open = stay.open_at(from)
 
   if is_late and stay.excuses_end {
     deductions: List<Deduction?> = List.filled(stay.hatches, none)
     proof late_stays_late(stay, from, stay.to)
-    return Stretch { from, to: stay.to, is_late, deductions }
+    return Stretch { from, to: stay.to, is_late, deductions, open }
   }
 
   deductions = deductions_at(stay, from)
-  var to = steady_until(stay, from, deductions)
+  var to = steady_until(stay, from, deductions, open)
 
   // The minute in which the allowance runs out is the last of its stretch.
-  pace = pace_of(deductions)
+  pace = pace_of(deductions, open)
   if not is_late and (to - from) * pace > left { to = from + left.ceil_div(pace) }
-  proof steady_pace(stay, deductions, from, to)
+  proof steady_pace(stay, deductions, open, from, to)
   prove every minute in from..to { is_late or not is_late_at(stay, minute) } by {
-    steady_pace(stay, deductions, from, minute)
+    steady_pace(stay, deductions, open, from, minute)
   }
 
-  Stretch { from, to, is_late, deductions }
+  Stretch { from, to, is_late, deductions, open }
 }
 
 fn deductions_at(stay: Stay, minute: Minute) -> List<Deduction?> {
-  claim are_due(stay, result, minute)
+  claim are_due(stay, result, open_among(stay, stay.hatches, minute), minute)
 
   List.filled_by(stay.hatches, index => stay.deduction_at(index + 1, minute))
 }
 
-// The first minute after `from` with other deductions than these, or else the end of the stay.
-fn steady_until(stay: Stay, from: Minute, deductions: [Deduction?]) -> Minute {
-  proved require from < stay.to and are_due(stay, deductions, from)
+// The first minute after `from` with other deductions than these, or at which fewer hatches share
+// them, or else the end of the stay.
+fn steady_until(stay: Stay, from: Minute, deductions: [Deduction?], open: Hatch) -> Minute {
+  proved require from < stay.to and are_due(stay, deductions, open, from)
   claim from < result <= stay.to
-  claim every minute in from..result { are_due(stay, deductions, minute) }
+  claim every minute in from..result { are_due(stay, deductions, open, minute) }
 
+  is_all_counted = deductions.all(deduction => deduction is none)
   var to = stay.next_edge(from)
-  while to < stay.to and deductions_at(stay, to) == deductions {
+  while to < stay.to
+      and deductions_at(stay, to) == deductions
+      and (is_all_counted or stay.open_at(to) == open) {
     // Nothing changes between two edges, so it's enough to look at each edge.
-    invariant every minute in from..to { are_due(stay, deductions, minute) }
+    invariant every minute in from..to { are_due(stay, deductions, open, minute) }
 
     to = stay.next_edge(to)
   }

@@ -107,5 +107,5 @@ test "each minute counts as it does in the model" (
     }
   }
 
-  expect stretches.sum(stretch => stretch.counted()) == used
+  expect stretches.sum(stretch => stretch.counted()) * 300 == used * shares_per_minute
 }

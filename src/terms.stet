@@ -60,11 +60,6 @@ pub fn Terms.excused_percent(self, cause: Cause) -> Percent {
 
 pub fn Terms.despatch_rate(self) -> DailyRate { @despatch else @demurrage.div(2, :down) }
 
-// Time is counted exactly, in shares. A share is one percent of one hatch's minute.
-pub fn Terms.shares_per_minute(self) -> Int { 100 * @hatches }
-
-pub fn Terms.allowed_shares(self) -> Int { @allowance * @shares_per_minute() }
-
 // A new value for one term.
 pub type Amendment =
   | hatches(Hatch)
