@@ -24,3 +24,9 @@ pub fn Note.event(self) -> Event {
   spell = Spell { hatches, from: @from(), to: @to() }
   if @cause is some(cause) { :stoppage(cause, spell) } else { :work(spell) }
 }
+
+// Whether a hatch is open, given when each finished. One with no LOADED finishes with the stay.
+pub fn is_open(finishes: [Int?], index: Int, minute: Int) -> Bool {
+  finish = finishes[index] else return true
+  minute < finish or finishes.all(other => (other else 61) <= finish)
+}

@@ -1,9 +1,10 @@
 // Checks the whole text of SHEET and COMPARE against a plain model, which counts minute by minute
 // and does its own arithmetic and wording.
 import ./calls { call_with, type_in }
-import ./diary { Verdict }
-import ./notes { Note, Small }
+import ./diary { Load, Verdict }
+import ./notes { Note, Small, is_open }
 import ./terms { Terms }
+import ./cargo
 
 // ## Two generated versions of a stay
 
@@ -11,8 +12,19 @@ type Holder = both | only_us | only_them
 
 data Item { note: Note, holder: Holder, their_verdict: Verdict }
 
+data Hold { finish: Small, cargo: Small }
+
 // E1 is the arrival, E2 the completion, E3 to E5 each hatch's readiness, and the items follow.
-data Story { drawn: Terms, allowance: Small, notice: Small, ready: [Small; 3], items: List<Item> }
+// Each side then has its own LOADED entries.
+data Story {
+  drawn: Terms,
+  allowance: Small,
+  notice: Small,
+  ready: [Small; 3],
+  items: List<Item>,
+  our_holds: [Hold?; 3],
+  their_holds: [Hold?; 3],
+}
 
 fn Story.agreed(self) -> Terms {
   Terms { ..@drawn, hatches: 3, allowance: 2 * @allowance + 1, notice: @notice / 2 }
@@ -31,6 +43,24 @@ fn Story.notes_of(self, side: Side) -> List<(Int, Note)> {
   }
 
   found
+}
+
+fn Story.holds(self, side: Side) -> [Hold?; 3] {
+  if side is :ours { @our_holds } else { @their_holds }
+}
+
+// A hatch's finish is put off until its work has ended, so that they don't clash.
+fn Story.finishes(self, side: Side) -> List<Int?> {
+  var finishes = @holds(side).map(hold => hold.map(it => 2 * it.finish))
+  for (_, note) in @notes_of(side) {
+    for index in 0..3 {
+      if note.cause is none and note.holds(index, note.from()) and finishes[index] is some(at) {
+        finishes[index] = max(at, note.to())
+      }
+    }
+  }
+
+  finishes
 }
 
 fn Story.entered(self) -> PortCall {
@@ -57,19 +87,37 @@ fn Story.entered(self) -> PortCall {
     }
   }
 
+  for side in Side.all {
+    for index, finish in @finishes(side) {
+      hold = @holds(side)[index] else continue
+      at = finish else panic("it has a hold")
+      call.apply(
+        side,
+        :enter(:loaded(Load { hatch: index + 1, cargo: cargo.Tonnes(hold.cargo + 1), at }), ""),
+      )
+      if side is :ours { call.apply(:theirs, :remove(call.last_entry)) }
+    }
+  }
+
   call
 }
 
 // ## The model
 
-data Reason { entry: Int, term: Text, percent: Int }
+data Reason { entry: Int, term: Text, percent: Int, open: Int }
 
 // One minute, with the reason for each hatch's deduction.
 data Tick { is_late: Bool, reasons: List<Reason?> }
 
-fn Tick.shares(self) -> Int { @reasons.sum(reason => 100 - (reason?.percent else 0)) }
+// There are 600 shares to a minute.
+fn Reason.shares(self) -> Int { @percent * 6 / @open }
+
+fn Tick.shares(self) -> Int { 600 - @reasons.sum(reason => reason?.shares() else 0) }
 
 fn Story.reason(self, side: Side, index: Int, minute: Int) -> Reason? {
+  finishes = @finishes(side)
+  if not is_open(finishes, index, minute) { return none }
+  open = [0, 1, 2].count(other => is_open(finishes, other, minute))
   agreed = @agreed()
   here = @notes_of(side).filter(((_, note)) => note.holds(index, minute))
   has_work = here.any(((_, note)) => note.cause is none)
@@ -77,7 +125,7 @@ fn Story.reason(self, side: Side, index: Int, minute: Int) -> Reason? {
     and here.all(((_, note)) => note.cause is none | some(:holiday) or note.verdict is :worked)
   if minute < @ready[index] + agreed.notice and not (is_worked and agreed.early_work_counts) {
     term = if minute < @ready[index] { "readiness" } else { "notice" }
-    return Reason { entry: index + 3, term, percent: 100 }
+    return Reason { entry: index + 3, term, percent: 100, open }
   }
 
   var best: Reason? = none
@@ -91,7 +139,7 @@ fn Story.reason(self, side: Side, index: Int, minute: Int) -> Reason? {
       else => continue
     }
 
-    if percent > (best?.percent else 0) { best = Reason { entry, term, percent } }
+    if percent > (best?.percent else 0) { best = Reason { entry, term, percent, open } }
   }
 
   best
@@ -100,7 +148,7 @@ fn Story.reason(self, side: Side, index: Int, minute: Int) -> Reason? {
 fn Story.ticks(self, side: Side) -> List<Tick> {
   var ticks = List<Tick>()
   for minute in 0..61 {
-    is_late = total_of(ticks) >= 300 * @agreed().allowance
+    is_late = total_of(ticks) >= 600 * @agreed().allowance
     has_ended = is_late and @drawn.excuses_end
     reasons: List<Reason?> =
       List.filled_by(3, index => if has_ended { none } else { @reason(side, index, minute) })
@@ -127,7 +175,7 @@ fn runs_of(ticks: [Tick], others: [Tick]) -> List<(Int, Int)> {
 fn clock_words(minute: Int) -> Text { "1970-01-01 0{minute / 60}:{(minute % 60).zero_pad(2)}" }
 
 fn time_words(shares: Int) -> Text {
-  hundredths = (shares + 1) / 3
+  hundredths = (shares + 3) / 6
   minutes = "{hundredths / 100 % 60}.{(hundredths % 100).zero_pad(2)}".without_trailing_zeros()
   if hundredths < 6_000 { "{minutes}m" } else if minutes == "0" { "1h" } else { "1h{minutes}m" }
 }
@@ -144,7 +192,8 @@ fn Tick.explained(self) -> List<(Text, Int)> {
     hatches = [1, 2, 3].filter(hatch => @reasons[hatch - 1] == reason).map(hatch => "{hatch}")
     words =
       "E{reason.entry} under term {reason.term}, {reason.percent}% at hatch {hatches.join(",")}"
-    found.push_unique((words, reason.percent * hatches.size))
+    ending = if reason.open == 3 { "" } else { ", with {reason.open} of 3 hatches open" }
+    found.push_unique((words + ending, reason.shares() * hatches.size))
   }
 
   found
@@ -153,7 +202,7 @@ fn Tick.explained(self) -> List<(Text, Int)> {
 data Ending { summary: Text, payment: Text, cents_owed: Int }
 
 fn ending_of(agreed: Terms, ticks: [Tick]) -> Ending {
-  allowed = 300 * agreed.allowance
+  allowed = 600 * agreed.allowance
   over = total_of(ticks) - allowed
   rate = if over > 0 {
     agreed.demurrage.units
@@ -161,7 +210,7 @@ fn ending_of(agreed: Terms, ticks: [Tick]) -> Ending {
     agreed.despatch?.units else (agreed.demurrage.units / 2)
   }
 
-  cents = (rate * over.abs() + 150 * 1_440) / (300 * 1_440)
+  cents = (rate * over.abs() + 300 * 1_440) / (600 * 1_440)
 
   var summary = "Counted {time_words(total_of(ticks))} of {time_words(allowed)} allowed"
   if over != 0 {
@@ -187,11 +236,11 @@ fn Story.sheet(self, side: Side) -> List<Text> {
     if ticks.find_where(it => it.is_late) == from { lines.push("  The allowance has run out.") }
     kind = match tick.shares() {
       0 => "excused"
-      300 => "counted"
+      600 => "counted"
       else => "partly"
     }
 
-    counted = "{time_words(total_of(ticks[from..to]))} of {time_words(300 * (to - from))}"
+    counted = "{time_words(total_of(ticks[from..to]))} of {time_words(600 * (to - from))}"
     total = time_words(total_of(ticks[..to]))
     lines.push("  {clock_words(from)} to {clock_words(to)} {kind} {counted}, total {total}")
     for (words, shares) in tick.explained() {

@@ -1,6 +1,7 @@
 import ./calls { call_with }
 import ./clock { time_text }
-import ./notes { Note, Small }
+import ./diary { Load }
+import ./notes { Note, Small, is_open }
 import ./port_call { PortCall }
 import ./stay { stay_of }
 import ./terms { Terms }
@@ -73,6 +74,7 @@ test "each minute counts as it does in the model" (
   notice: Small,
   ready: [Small; 3],
   notes: List<Note>,
+  loaded: [Small?; 3],
 ) {
   agreed = Terms { ..drawn, hatches: 3, allowance: allowance + 1, notice: notice / 2 }
   var call = PortCall { vessel: "", terms: agreed }
@@ -89,13 +91,25 @@ test "each minute counts as it does in the model" (
     }
   }
 
+  finishes = loaded.map(half => half.map(it => 2 * it))
+  for index, finish in finishes {
+    load = Load { hatch: index + 1, cargo: 1, at: finish else continue }
+    call.apply(:ours, :enter(:loaded(load), ""))
+  }
+
   stretches = stretches_of(call)
-  var used = 0
+  var used = 0  // There are 600 to a minute.
   for minute in 0..61 {
     [stretch] = stretches.filter(it => it.from <= minute < it.to) else panic("not exactly one")
-    is_late = used >= 300 * agreed.allowance
+    open = [0, 1, 2].filter(index => is_open(finishes, index, minute))
+    is_late = used >= 600 * agreed.allowance
     expect stretch.is_late == is_late
     for index in 0..3 {
+      if not open.has(index) {
+        expect stretch.deductions[index] is none
+        continue
+      }
+
       percent = if is_late and agreed.excuses_end {
         100
       } else {
@@ -103,9 +117,9 @@ test "each minute counts as it does in the model" (
       }
 
       expect 100 - percent_of(stretch.deductions[index]) == percent
-      used += percent
+      used += percent * 6 / open.size
     }
   }
 
-  expect stretches.sum(stretch => stretch.counted()) * 300 == used * shares_per_minute
+  expect stretches.sum(stretch => stretch.counted()) * 600 == used * shares_per_minute
 }
