@@ -4,7 +4,7 @@ import ./clock { Minute, time_text }
 import ./counting_rules { names }
 import ./label { Label }
 import ./reading_rules { conflict, conflict_at }
-import ./soundness_rules { has_readiness }
+import ./soundness_rules { has_load, has_readiness }
 import ./terms { Cause, Hatch }
 
 pub type Hatches = all | listed(List<Hatch>)
@@ -175,9 +175,7 @@ pub fn Diary.load(self, hatch: Int) -> Load? {
     found.hatch == hatch and any entry in @entries { entry.event == :loaded(found) }
   }
 
-  claim if result is none {
-    every entry in @entries { not (entry.event is :loaded(load) and load.hatch == hatch) }
-  }
+  claim (result is not none) == has_load(self, hatch)
 
   @entries.filter_map(entry => entry.event.load_of(hatch)).first()
 }

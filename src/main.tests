@@ -803,7 +803,7 @@ test "a rate with up to two places is taken as it's written" {
 
 // The entries are E1 to E10.
 const kelani = """
-  TERMS working 4 2d 24000
+  TERMS working 4 6000t 24000
   TERM notice 0m
   ARRIVED 2027-01-04 06:00
   READY all 2027-01-04 06:00
@@ -904,6 +904,7 @@ test "each minute is shared among the hatches that are still open" {
     key = start_kelani()
     sheet = send("agent", "SHEET")
     expect sheet == """
+        Allowance 2d: 12000t at 6000t a day.
         2027-01-04 06:00 to 2027-01-04 16:00 counted 10h of 10h, total 10h
         2027-01-04 16:00 to 2027-01-04 18:00 partly 1h30m of 2h, total 11h30m
           less {kelani_deductions[0]}
@@ -961,5 +962,87 @@ test "the comparison shows a dispute about when a hatch finished" {
           Late charge USD 5,944.44, which the charterer pays.
       OK Their version is USD 1,000.00 better for the owner.
       """
+  })
+}
+
+test "a rate per workable hatch goes by the largest hatch's cargo" {
+  with_server(() => {
+    _ = start_kelani()
+    expect send("agent", "TERMS").contains("\n  allowance 6000t\n")
+    enter("TERM allowance 2000t/workable")
+    expect send("agent", "TERMS").contains("\n  allowance 2000t/workable\n")
+
+    sheet = send("agent", "SHEET")
+    expect sheet.starts_with("  Allowance 2d12h: 5000t in the largest hatch at 2000t a day.\n")
+    expect deductions_in(sheet).join("\n") == kelani_deductions.join("\n")
+    expect sheet.ends_with("\nOK Early bonus USD 3,527.78, which the owner pays.")
+  })
+}
+
+test "each version's own cargo gives its allowance, and decides when its excuses end" {
+  with_server(() => {
+    _ = start_kelani()
+    enter("STOP rain all 2027-01-06 12:00 15:00")
+    ours = send("agent", "SHEET")
+    expect ours.ends_with("\nOK Late charge USD 4,944.44, which the charterer pays.")
+
+    enter("DISPUTE\nREMOVE E6\nLOADED 4 6250.125t 2027-01-06 14:00")
+    theirs = send("agent", "SHEET")
+    expect theirs.starts_with("  Allowance 2d5h1m: 13250.125t at 6000t a day.\n")
+    expect deductions_in(theirs).last()
+      == "3h: E11 under term rain, 100% at hatch 4, with 1 of 4 hatches open"
+    expect send("agent", "COMPARE").ends_with("""
+        Ours: Counted 2d4h56.67m of 2d allowed: 4h56.67m late at USD 24,000.00 a day.
+          Late charge USD 4,944.44, which the charterer pays.
+        Theirs: Counted 2d1h56.67m of 2d5h1m allowed: 3h4.33m saved at USD 12,000.00 a day.
+          Early bonus USD 1,536.11, which the owner pays.
+      OK Their version is USD 6,480.55 better for the charterer.
+      """)
+
+    enter("OURS")
+    expect send("agent", "SHEET") == ours
+  })
+}
+
+test "a loading rate needs every hatch's cargo, and a length doesn't" {
+  with_server(() => {
+    _ = start_kelani()
+    enter("REMOVE E4")
+    question = "  ASK What was loaded at hatch 2? Enter LOADED hatch tonnes date time for each.\n"
+    expect send("agent", "QUESTIONS") == "{question}OK 1 question."
+    expect send("agent", each("SHEET", "COMPARE"))
+      == "{question}ERR unsettled Settle these in our version first."
+
+    enter("TERM allowance 2d")
+    sheet = send("agent", "SHEET")
+    expect not sheet.contains("Allowance")
+    expect deductions_in(sheet).last()
+      == "2h: E9 under term breakdown, 100% at hatch 4, with 2 of 4 hatches open"
+    expect sheet.ends_with("\nOK Late charge USD 6,944.44, which the charterer pays.")
+  })
+}
+
+test "their version can't borrow the cargo that it leaves out" {
+  with_server(() => {
+    _ = start_kelani()
+    enter("DISPUTE\nREMOVE E5\nREMOVE E4")
+    expect send("agent", each("SHEET", "COMPARE")) == """
+        ASK What was loaded at hatch 2,3? Enter LOADED hatch tonnes date time for each.
+      ERR unsettled Settle these in their version first.
+      """
+  })
+}
+
+test "a loading rate that's malformed or out of range is refused, and changes nothing" {
+  with_server(() => {
+    _ = start_kelani()
+    before = send("agent", "TERMS")
+    for rate in ["0t", "6.000t", "1000001t", "2000t/hatch"] {
+      for request in ["TERM allowance {rate}", "TERMS working 4 {rate} 1"] {
+        expect send("agent", request).starts_with("ERR syntax Write a loading rate as 6000t or ")
+      }
+    }
+
+    expect send("agent", "TERMS") == before
   })
 }

@@ -3,10 +3,10 @@ import ./clock { minutes_per_day }
 import ./shares { shares_per_minute }
 import ./terms { DailyRate, Money, Terms }
 
-// What the charterer owes the owner for that many counted shares. It's positive for a late charge,
-// and negative for an early bonus. It's rounded just once, to the nearest cent.
-pub fn balance(agreed: Terms, counted: Int) -> Money {
-  spec late = counted - agreed.allowance * shares_per_minute
+// What the charterer owes the owner for that many shares allowed and counted. It's positive for a
+// late charge, and negative for an early bonus. It's rounded just once, to the nearest cent.
+pub fn balance(agreed: Terms, allowed: Int, counted: Int) -> Money {
+  spec late = counted - allowed
   spec day = 1_440 * shares_per_minute
   spec bonus_rate = agreed.despatch?.units else (agreed.demurrage.units / 2)
   claim if late >= 0 { is_nearest(result.units, agreed.demurrage.units * late, day) }
@@ -16,7 +16,7 @@ pub fn balance(agreed: Terms, counted: Int) -> Money {
   claim if late <= 0 { result <= 0 }
   claim if late >= 0 { result >= 0 }
 
-  over = counted - agreed.allowance * shares_per_minute
+  over = counted - allowed
   if over >= 0 { return worth(agreed.demurrage, over) }
   -worth(agreed.despatch_rate(), -over)
 }

@@ -44,6 +44,7 @@ const help_notes = """
   Forms: running, weather, working
   Terms:
     hatches 4, allowance 72h, notice 6h, currency USD
+    allowance 6000t (a day, for the whole cargo) or 2000t/workable (for the largest hatch's)
     demurrage 12000, despatch 6000|half (each for a day)
     rain|holiday|breakdown|strike counts|excused|excused 50%
     early-work|holiday-work counts|excused

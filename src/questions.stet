@@ -1,27 +1,30 @@
 // Finds what a diary leaves out, and where it contradicts itself.
+import ./allowance_rules { has_allowance }
 import ./clock { Minute }
 import ./diary { Diary, Entry, EntryId, Event, Spell }
 import ./reading_rules { conflict_at, is_in_doubt, is_settled }
 import ./soundness_rules {
-  are_at_odds, asks_for_readiness, has_doubt_at, has_readiness, is_coherent, is_warranted,
-  lists_overlapping_work, lists_unready,
+  are_at_odds, asks_for_cargo, asks_for_readiness, has_doubt_at, has_load, has_readiness,
+  is_coherent, is_warranted, lists_overlapping_work, lists_unloaded, lists_unready,
 }
-import ./terms { Hatch }
+import ./terms { Hatch, Terms }
 
 pub type Question =
   | no_arrival
   | no_readiness(List<Hatch>)
+  | no_cargo(List<Hatch>)
   | no_completion
   // These can't both be true, so one has to be removed.
   | clash(Entry, Entry)
   // A hatch was both stopped and worked, and from `from` the agent hasn't said which stands.
   | overlap(stoppage: Entry, work: List<EntryId>, from: Minute)
 
-pub fn open_questions(diary: Diary, hatches: Hatch) -> List<Question> {
+pub fn open_questions(agreed: Terms, diary: Diary) -> List<Question> {
   claim every entry in diary.entries { is_raised(diary, entry, result) }
 
   // It asks about a gap or a clash just if the diary has one.
-  claim is_coherent(diary, hatches) == every question in result { question is :overlap(_, _, _) }
+  claim (is_coherent(diary, agreed.hatches) and has_allowance(agreed, diary))
+    == every question in result { question is :overlap(_, _, _) }
 
   // It asks about an overlap only if there's one that has no answer.
   claim every question in result {
@@ -29,9 +32,10 @@ pub fn open_questions(diary: Diary, hatches: Hatch) -> List<Question> {
   }
 
   claim every question in result { is_warranted(diary, question) }
-  claim asks_for_readiness(diary, hatches, result)
+  claim asks_for_readiness(diary, agreed.hatches, result)
+  claim asks_for_cargo(agreed, diary, result)
 
-  contradictions(diary) + omissions(diary, hatches)
+  contradictions(diary) + omissions(agreed, diary)
 }
 
 // Any doubt about this entry is covered by one of the questions.
@@ -42,7 +46,7 @@ pub spec fn is_raised(diary: Diary, entry: Entry, open: [Question]) -> Bool {
   }
 }
 
-fn omissions(diary: Diary, hatches: Hatch) -> List<Question> {
+fn omissions(agreed: Terms, diary: Diary) -> List<Question> {
   claim every question in result {
     question is not :overlap(_, _, _) and is_warranted(diary, question)
   }
@@ -50,20 +54,29 @@ fn omissions(diary: Diary, hatches: Hatch) -> List<Question> {
   claim result.is_empty()
     == (diary.arrival() is not none
       and diary.completion() is not none
-      and every hatch in 1..=hatches { has_readiness(diary, hatch) })
+      and has_allowance(agreed, diary)
+      and every hatch in 1..=agreed.hatches { has_readiness(diary, hatch) })
 
-  claim asks_for_readiness(diary, hatches, result)
+  claim asks_for_readiness(diary, agreed.hatches, result)
+  claim asks_for_cargo(agreed, diary, result)
 
-  var found = List<Question>(), unready = List<Hatch>()
-  for hatch in 1..hatches + 1 {
+  var found = List<Question>(), unready = List<Hatch>(), unloaded = List<Hatch>()
+  for hatch in 1..agreed.hatches + 1 {
     invariant unready.is_empty() == every done in 1..hatch { has_readiness(diary, done) }
     invariant lists_unready(unready, diary, hatch - 1)
+    invariant unloaded.is_empty() == every done in 1..hatch { has_load(diary, done) }
+    invariant lists_unloaded(unloaded, diary, hatch - 1)
 
     if diary.readiness(hatch) is none { unready.push(hatch) }
+    if diary.load(hatch) is none { unloaded.push(hatch) }
   }
 
   if diary.arrival() is none { found.push(:no_arrival) }
   if not unready.is_empty() { found.push(:no_readiness(unready)) }
+  if agreed.allowance is not :length(_) and not unloaded.is_empty() {
+    found.push(:no_cargo(unloaded))
+  }
+
   if diary.completion() is none { found.push(:no_completion) }
   found
 }
@@ -149,7 +162,7 @@ fn overlap_with(diary: Diary, stoppage: Entry) -> Question? {
 
 pub fn Question.involves(self, id: EntryId) -> Bool {
   match self {
-    :no_arrival | :no_readiness(_) | :no_completion => false
+    :no_arrival | :no_readiness(_) | :no_cargo(_) | :no_completion => false
     :clash(first, second) => id == first.id or id == second.id
     :overlap(stoppage, work, _) => id == stoppage.id or work.has(id)
   }
@@ -161,6 +174,10 @@ pub fn Question.text(self) -> Text {
     :no_readiness(numbers) => {
       hatches = diary.Hatches.listed(numbers).text()
       "When was the ship ready to load at hatch {hatches}? Enter READY {hatches} date time."
+    }
+    :no_cargo(numbers) => {
+      hatches = diary.Hatches.listed(numbers).text()
+      "What was loaded at hatch {hatches}? Enter LOADED hatch tonnes date time for each."
     }
     :no_completion => "When was loading completed? Enter COMPLETED date time."
     :clash(first, second) =>

@@ -4,8 +4,17 @@ import ./refusal { Refusal }
 fn asked(lines: Str) -> List<Text> { contradictions(call_with(lines).ours).map(it => it.text()) }
 
 test "an unfinished diary is asked for what it lacks" {
-  diary = call_with("READY 1 4th 08:00").ours
-  expect open_questions(diary, 3) == [:no_arrival, :no_readiness([2, 3]), :no_completion]
+  call = call_with("TERM hatches 3\nREADY 1 4th 08:00")
+  expect open_questions(call.agreed_terms(), call.ours)
+    == [:no_arrival, :no_readiness([2, 3]), :no_completion]
+}
+
+test "a loading rate asks once for all the missing cargo, after any readiness" {
+  call = call_with(
+    "TERMS working 3 {each("1t", "1t/workable")} 1\nREADY 1 4th 08:00\nLOADED 2 1t 4th 09:00"
+  )
+  expect open_questions(call.agreed_terms(), call.ours)
+    == [:no_arrival, :no_readiness([2, 3]), :no_cargo([1, 3]), :no_completion]
 }
 
 test "entries that can't both be true are asked about once, in either order" {

@@ -1,4 +1,5 @@
 // What a diary's entries allow under the terms. Only claims use this.
+import ./allowance_rules { allowance_for }
 import ./clock { Minute }
 import ./counting_rules { is_within }
 import ./diary { Diary, Entry, Spell }
@@ -88,7 +89,7 @@ pub spec fn is_read_from(stay: Stay, agreed: Terms, diary: Diary) -> Bool {
     and diary.completion() == stay.to
     and stay.hatches == agreed.hatches
     and are_closings(stay.closings, diary, stay.to)
-    and stay.allowed_shares == agreed.allowance * shares_per_minute
+    and stay.allowed_shares == allowance_for(agreed, diary) * shares_per_minute
     and stay.excuses_end == agreed.excuses_end
     and (every excuse: Excuse {
       stay.excuses.has(excuse)

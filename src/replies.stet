@@ -44,7 +44,7 @@ pub fn to_query(call: PortCall, side: Side, query: Query) -> Text {
       ok_in(side, "{diary.entries.size.with_noun("entry", "entries")}.", lines)
     }
     :questions => {
-      open = open_questions(diary, agreed.hatches)
+      open = open_questions(agreed, diary)
       ok_in(side, "{open.size.with_noun("question", "questions")}.", ask(open))
     }
     :sheet => {

@@ -27,7 +27,7 @@ data Story {
 }
 
 fn Story.agreed(self) -> Terms {
-  Terms { ..@drawn, hatches: 3, allowance: 2 * @allowance + 1, notice: @notice / 2 }
+  Terms { ..@drawn, hatches: 3, allowance: :length(2 * @allowance + 1), notice: @notice / 2 }
 }
 
 // The notes in one side's version, each with its entry's number.
@@ -148,7 +148,7 @@ fn Story.reason(self, side: Side, index: Int, minute: Int) -> Reason? {
 fn Story.ticks(self, side: Side) -> List<Tick> {
   var ticks = List<Tick>()
   for minute in 0..61 {
-    is_late = total_of(ticks) >= 600 * @agreed().allowance
+    is_late = total_of(ticks) >= 600 * (2 * @allowance + 1)
     has_ended = is_late and @drawn.excuses_end
     reasons: List<Reason?> =
       List.filled_by(3, index => if has_ended { none } else { @reason(side, index, minute) })
@@ -201,8 +201,9 @@ fn Tick.explained(self) -> List<(Text, Int)> {
 
 data Ending { summary: Text, payment: Text, cents_owed: Int }
 
-fn ending_of(agreed: Terms, ticks: [Tick]) -> Ending {
-  allowed = 600 * agreed.allowance
+fn Story.ending(self, side: Side) -> Ending {
+  (agreed, ticks) = (@agreed(), @ticks(side))
+  allowed = 600 * (2 * @allowance + 1)
   over = total_of(ticks) - allowed
   rate = if over > 0 {
     agreed.demurrage.units
@@ -254,7 +255,7 @@ fn Story.sheet(self, side: Side) -> List<Text> {
     .map(((id, _)) => "E{id}")
   if not unused.is_empty() { lines.push("  Nothing is deducted for {unused.join(", ")}.") }
 
-  ending = ending_of(@agreed(), ticks)
+  ending = @ending(side)
   whose = if side is :theirs { "In their version: " } else { "" }
   lines + ["  {ending.summary}", "OK {whose}{ending.payment}"]
 }
@@ -273,7 +274,7 @@ fn Story.compared(self) -> List<Text> {
     }
   }
 
-  (our_end, their_end) = (ending_of(@agreed(), ours), ending_of(@agreed(), theirs))
+  (our_end, their_end) = (@ending(:ours), @ending(:theirs))
   gap = their_end.cents_owed - our_end.cents_owed
   gain = "{money_words(@agreed(), gap.abs())} better for the {if gap > 0 { "owner" } else { "charterer" }}"
   lines + [

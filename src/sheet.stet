@@ -12,6 +12,7 @@ import ./terms { Money, Terms }
 
 pub type Sheet {
   pub readonly stretches: List<Stretch>,
+  pub readonly allowed: Int,    // In shares.
   pub readonly counted: Int,    // In shares.
   pub readonly balance: Money,  // What the charterer owes the owner.
 }
@@ -30,8 +31,9 @@ pub fn settle(agreed: Terms, diary: Diary) -> Sheet fails Unsettled {
   claim if succeeds {
     stay_of(agreed, diary) is some(read_stay)
       and result.stretches == divide(read_stay)
+      and result.allowed == read_stay.allowed_shares
       and result.counted == counted_before(read_stay, read_stay.to)
-      and result.balance == price.balance(agreed, result.counted)
+      and result.balance == price.balance(agreed, result.allowed, result.counted)
   }
 
   // There's no figure while entries clash, or the arrival, a readiness or the completion is
@@ -45,7 +47,7 @@ pub fn settle(agreed: Terms, diary: Diary) -> Sheet fails Unsettled {
     }
   }
 
-  open = open_questions(diary, agreed.hatches)
+  open = open_questions(agreed, diary)
   stay = stay_of(agreed, diary) else fail Unsettled { questions: open }
   stretches = divide(stay)
   prove every minute in stay.from..stay.to {
@@ -66,7 +68,8 @@ pub fn settle(agreed: Terms, diary: Diary) -> Sheet fails Unsettled {
   }
 
   counted = stretches.sum(stretch => stretch.counted())
-  Sheet { stretches, counted, balance: price.balance(agreed, counted) }
+  allowed = stay.allowed_shares
+  Sheet { stretches, allowed, counted, balance: price.balance(agreed, allowed, counted) }
 }
 
 // When the allowance ran out, if that was before loading was completed.

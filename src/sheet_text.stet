@@ -1,4 +1,6 @@
 // Lays out a time sheet for the agent to read.
+import ./allowance { tally }
+import ./cargo { tonnes_text }
 import ./clock { fine_length_text, length_text, time_text }
 import ./diary { Diary, EntryId }
 import ./rows { Less, Row, grouped, rows_of }
@@ -8,11 +10,26 @@ import ./stretches { Stretch }
 import ./terms { Money, Terms }
 
 pub fn sheet_lines(agreed: Terms, diary: Diary, sheet: Sheet) -> List<Text> {
-  var lines = rows_of(sheet.stretches).flat_map(row => row_lines(row))
+  var lines = List<Text>()
+  if calculation(agreed, diary) is some(text) {
+    lines.push("Allowance {shares_text(sheet.allowed)}: {text}")
+  }
+
+  lines.append(rows_of(sheet.stretches).flat_map(row => row_lines(row)))
   unused = undeducted(diary, sheet).map(id => "E{id}")
   if not unused.is_empty() { lines.push("Nothing is deducted for {unused.join(", ")}.") }
   lines.push(time_summary(agreed, sheet))
   lines
+}
+
+// How a loading rate gives the allowance.
+fn calculation(agreed: Terms, diary: Diary) -> Text? {
+  cargo = try tally(diary, agreed.hatches)
+  match agreed.allowance {
+    :length(_) => none
+    :whole(rate) => "{tonnes_text(cargo.whole)} at {rate}t a day."
+    :workable(rate) => "{tonnes_text(cargo.largest)} in the largest hatch at {rate}t a day."
+  }
 }
 
 fn row_lines(row: Row) -> List<Text> {
@@ -56,8 +73,8 @@ fn undeducted(diary: Diary, sheet: Sheet) -> List<EntryId> {
 }
 
 pub fn time_summary(agreed: Terms, sheet: Sheet) -> Text {
-  over = sheet.counted - agreed.allowance * shares_per_minute
-  against = "Counted {shares_text(sheet.counted)} of {length_text(agreed.allowance)} allowed"
+  over = sheet.counted - sheet.allowed
+  against = "Counted {shares_text(sheet.counted)} of {shares_text(sheet.allowed)} allowed"
   if over == 0 { return "{against}." }
   gap = shares_text(over.abs())
   if over > 0 {

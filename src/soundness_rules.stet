@@ -1,10 +1,11 @@
 // Which diaries deserve a sheet, and what may be asked about the others. Only claims use this.
+import ./allowance_rules { has_allowance }
 import ./counting_rules { is_late_at, names }
 import ./diary { Diary, Entry, EntryId, Event, Load }
 import ./questions { Question }
 import ./reading_rules { conflict, is_in_doubt, is_settled }
 import ./stay { Stay }
-import ./terms { Hatch }
+import ./terms { Hatch, Terms }
 
 // It's coherent, and any minute that's still in doubt comes after excuses have ended.
 pub spec fn is_sound(diary: Diary, stay: Stay) -> Bool {
@@ -51,6 +52,10 @@ pub spec fn has_readiness(diary: Diary, hatch: Int) -> Bool {
   any entry in diary.entries { entry.event is :ready(hatches, _) and names(hatches, hatch) }
 }
 
+pub spec fn has_load(diary: Diary, hatch: Int) -> Bool {
+  any entry in diary.entries { entry.event is :loaded(load) and load.hatch == hatch }
+}
+
 spec fn differ_on_a_hatch(one: Event, other: Event) -> Bool {
   differ_on_readiness(one, other) or (one is :loaded(load) and belies(other, load))
 }
@@ -75,6 +80,7 @@ pub spec fn is_warranted(diary: Diary, question: Question) -> Bool {
   match question {
     :no_arrival => diary.arrival() is none
     :no_readiness(hatches) => every hatch in hatches { not has_readiness(diary, hatch) }
+    :no_cargo(hatches) => every hatch in hatches { not has_load(diary, hatch) }
     :no_completion => diary.completion() is none
     :clash(one, other) =>
       diary.entries.has(one) and diary.entries.has(other) and are_at_odds(one.event, other.event)
@@ -94,6 +100,24 @@ pub spec fn asks_for_readiness(diary: Diary, hatches: Int, open: [Question]) -> 
 pub spec fn lists_unready(listed: [Hatch], diary: Diary, hatches: Int) -> Bool {
   every hatch: Hatch {
     listed.has(hatch) == (hatch <= hatches and not has_readiness(diary, hatch))
+  }
+}
+
+// If a loading rate lacks any hatch's cargo, a question lists just those that have no LOADED. With
+// a length, cargo is never asked for.
+pub spec fn asks_for_cargo(agreed: Terms, diary: Diary, open: [Question]) -> Bool {
+  if has_allowance(agreed, diary) {
+    every question in open { question is not :no_cargo(_) }
+  } else {
+    any question in open {
+      question is :no_cargo(listed) and lists_unloaded(listed, diary, agreed.hatches)
+    }
+  }
+}
+
+pub spec fn lists_unloaded(listed: [Hatch], diary: Diary, hatches: Int) -> Bool {
+  every hatch: Hatch {
+    listed.has(hatch) == (hatch <= hatches and not has_load(diary, hatch))
   }
 }
 

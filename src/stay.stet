@@ -1,4 +1,6 @@
 // A diary read under the terms: what may be excused, and what is deducted at any one minute.
+import ./allowance { allowed_length }
+import ./allowance_rules { has_allowance }
 import ./clock { Minute }
 import ./counting_rules { is_due, is_quiet, open_among }
 import ./diary { Diary, Entry, EntryId, Spell }
@@ -39,15 +41,20 @@ pub data Stay {
   halts: List<Spell>,  // Stoppages that the agent has upheld against the work that they overlap.
 } where from < to and closings.size == hatches and closings.has(none)
 
-// Returns none unless the diary has an arrival, and a completion after it.
+// Returns none unless the diary has an arrival, a completion after it, and any cargo that the
+// allowance needs.
 pub fn stay_of(agreed: Terms, diary: Diary) -> Stay? {
   claim if result is some(stay) { is_read_from(stay, agreed, diary) }
   claim (result is not none)
-    == (diary.arrival() is some(first) and diary.completion() is some(last) and first < last)
+    == (diary.arrival() is some(first)
+      and diary.completion() is some(last)
+      and first < last
+      and has_allowance(agreed, diary))
 
   from = try diary.arrival()
   to = try diary.completion()
   if to <= from { return none }
+  allowed = try allowed_length(agreed, diary)
 
   var excuses = List<Excuse>()
   for index, entry in diary.entries {
@@ -64,7 +71,7 @@ pub fn stay_of(agreed: Terms, diary: Diary) -> Stay? {
     to,
     hatches: agreed.hatches,
     closings: closings_of(diary, agreed.hatches, to),
-    allowed_shares: agreed.allowance * shares_per_minute,
+    allowed_shares: allowed * shares_per_minute,
     excuses_end: agreed.excuses_end,
     excuses,
     work: diary.entries.filter_map(entry => if entry.event is :work(spell) { spell } else { none }),

@@ -76,7 +76,7 @@ test "each minute counts as it does in the model" (
   notes: List<Note>,
   loaded: [Small?; 3],
 ) {
-  agreed = Terms { ..drawn, hatches: 3, allowance: allowance + 1, notice: notice / 2 }
+  agreed = Terms { ..drawn, hatches: 3, allowance: :length(allowance + 1), notice: notice / 2 }
   var call = PortCall { vessel: "", terms: agreed }
   call.apply(:ours, :enter(:arrived(0), ""))
   call.apply(:ours, :enter(:completed(61), ""))
@@ -102,7 +102,7 @@ test "each minute counts as it does in the model" (
   for minute in 0..61 {
     [stretch] = stretches.filter(it => it.from <= minute < it.to) else panic("not exactly one")
     open = [0, 1, 2].filter(index => is_open(finishes, index, minute))
-    is_late = used >= 600 * agreed.allowance
+    is_late = used >= 600 * (allowance + 1)
     expect stretch.is_late == is_late
     for index in 0..3 {
       if not open.has(index) {

@@ -1,4 +1,5 @@
 // The contract's terms: how long loading may take, what excuses a delay, and what time costs.
+import server/store
 import ./clock { Length, length_text }
 
 pub const max_hatches = 16
@@ -6,9 +7,22 @@ pub const max_hatches = 16
 pub type Hatch = Int where 1 <= it <= max_hatches
 pub type Percent = Int where 0 <= it <= 100
 pub type Allowance = Length where it > 0
+pub type LoadingRate = Int where 1 <= it <= 1_000_000  // In tonnes a day.
 pub type Money = Decimal(2)
 pub type DailyRate = Money where 0 <= it <= 1_000_000_000
 pub type Currency = Text where it.size == 3 and it.bytes.all(c => c is 'A'..='Z')
+
+// How long loading may take. A loading rate applies to the whole cargo, or if it's "per workable
+// hatch", to the largest hatch's.
+pub type AllowanceTerm = length(Allowance) | whole(LoadingRate) | workable(LoadingRate)
+
+fn AllowanceTerm.text(self) -> Text {
+  match self {
+    :length(length) => length_text(length)
+    :whole(rate) => "{rate}t"
+    :workable(rate) => "{rate}t/workable"
+  }
+}
 
 // Why loading stopped. No term excuses `other`, such as a wait for cargo.
 pub type Cause = rain | holiday | breakdown | strike | other
@@ -22,7 +36,7 @@ pub table Form | rain: Percent | holiday: Percent | breakdown: Percent | strike:
 
 pub data Terms {
   hatches: Hatch,
-  allowance: Allowance,
+  allowance: AllowanceTerm,
   demurrage: DailyRate,         // The late charge.
   despatch: DailyRate? = none,  // The early bonus, or none for the customary half of demurrage.
   currency: Currency = "USD",
@@ -36,7 +50,48 @@ pub data Terms {
   strike: Percent,
 }
 
-pub fn Form.terms(self, hatches: Hatch, allowance: Allowance, demurrage: DailyRate) -> Terms {
+pub Terms is store.Row {
+  version = 2
+
+  fn upgrade(take old: TermsV1) -> Terms {
+    Terms {
+      hatches: old.hatches,
+      allowance: :length(old.allowance),
+      demurrage: old.demurrage,
+      despatch: old.despatch,
+      currency: old.currency,
+      notice: old.notice,
+      early_work_counts: old.early_work_counts,
+      holiday_work_counts: old.holiday_work_counts,
+      excuses_end: old.excuses_end,
+      rain: old.rain,
+      holiday: old.holiday,
+      breakdown: old.breakdown,
+      strike: old.strike,
+    }
+  }
+}
+
+// The terms as they were saved when an allowance could only be a length.
+data TermsV1 {
+  hatches: Hatch,
+  allowance: Allowance,
+  demurrage: DailyRate,
+  despatch: DailyRate? = none,
+  currency: Currency = "USD",
+  notice: Length = 360,
+  early_work_counts: Bool = true,
+  holiday_work_counts: Bool = true,
+  excuses_end: Bool = true,
+  rain: Percent,
+  holiday: Percent,
+  breakdown: Percent,
+  strike: Percent,
+}
+
+pub TermsV1 is store.Row
+
+pub fn Form.terms(self, hatches: Hatch, allowance: AllowanceTerm, demurrage: DailyRate) -> Terms {
   Terms {
     hatches,
     allowance,
@@ -63,7 +118,7 @@ pub fn Terms.despatch_rate(self) -> DailyRate { @despatch else @demurrage.div(2,
 // A new value for one term.
 pub type Amendment =
   | hatches(Hatch)
-  | allowance(Allowance)
+  | allowance(AllowanceTerm)
   | demurrage(DailyRate)
   | despatch(DailyRate?)
   | currency(Currency)
@@ -116,7 +171,7 @@ pub fn Terms.lines(self) -> List<Text> {
   despatch = if @despatch is some(rate) { rate.text() } else { "half" }
   [
     "hatches {@hatches}",
-    "allowance {length_text(@allowance)}",
+    "allowance {@allowance.text()}",
     "demurrage {@demurrage.text()}",
     "despatch {despatch}",
     "currency {@currency}",

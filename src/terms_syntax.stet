@@ -1,8 +1,11 @@
 // Parses the arguments of TERMS and TERM.
 import ./clock { Length }
 import ./rate_rules { rate_in }
-import ./refusal { refusal }
-import ./terms { Allowance, Amendment, Currency, DailyRate, Form, Hatch, Money, Percent, Terms }
+import ./refusal { Refusal, refusal }
+import ./terms {
+  Allowance, AllowanceTerm, Amendment, Currency, DailyRate, Form, Hatch, LoadingRate, Money,
+  Percent, Terms,
+}
 
 pub fn parse_terms(form: Str, hatches: Str, allowance: Str, demurrage: Str) -> Terms {
   claim if succeeds {
@@ -30,7 +33,7 @@ pub fn parse_amendment(words: [Str]) -> Amendment {
 
   match words {
     ["hatches", count] => :hatches(parse_hatch_count(count))
-    ["allowance", length] => :allowance(parse_allowance(length))
+    ["allowance", word] => :allowance(parse_allowance(word))
     ["demurrage", rate] => :demurrage(parse_rate(rate))
     ["despatch", "half"] => :despatch(none)
     ["despatch", rate] => :despatch(parse_rate(rate))
@@ -56,8 +59,29 @@ fn parse_length(word: Str) -> Length {
   clock.parse_length(word) else fail refusal(:syntax, "Write a length as 72h, or 1d6h30m.")
 }
 
-fn parse_allowance(word: Str) -> Allowance {
+fn parse_allowance(word: Str) -> AllowanceTerm {
+  match word.cut('t') {
+    (_, none) => :length(parse_allowed_length(word))
+    (tonnes, some("")) => :whole(parse_loading_rate(tonnes))
+    (tonnes, some("/workable")) => :workable(parse_loading_rate(tonnes))
+    else => fail bad_loading_rate()
+  }
+}
+
+fn parse_allowed_length(word: Str) -> Allowance {
   Allowance.of(parse_length(word)) else fail refusal(:syntax, "The allowance can't be nothing.")
+}
+
+fn parse_loading_rate(digits: Str) -> LoadingRate {
+  tonnes = digits.parse_digits(10) else fail bad_loading_rate()
+  LoadingRate.of(tonnes) else fail bad_loading_rate()
+}
+
+fn bad_loading_rate() -> Refusal {
+  refusal(
+    :syntax,
+    "Write a loading rate as 6000t or 2000t/workable, in whole tonnes from 1 to 1000000.",
+  )
 }
 
 fn parse_rate(word: Str) -> DailyRate {

@@ -20,6 +20,12 @@ test "a term that's malformed or out of range is refused" {
     "hatches 17",
     "allowance 0h",
     "allowance 72",
+    "allowance t",
+    "allowance +5t",
+    "allowance 6,000t",
+    "allowance 2000t/",
+    "allowance 2000/workable",
+    "allowance 0t/workable",
     "demurrage -1",
     "demurrage 1.005",
     "demurrage 12,000",
