@@ -1,0 +1,37 @@
+import bytes
+import codec
+import ./calls { call_with, type_in }
+
+// A row that was written by the release before loading rates, from the lines in the test below.
+const old_row = """
+  85143b40c356d22fde09e506826c28abeda103f889d68b19904103c0ac9d04a503de10af2ed85d40c120fd1b2885c901
+  0140c2faa6c0e1581ba085c9010240c1f88983610ab81599271b6089c9011b0887c901c123c1410103456372616e65c2
+  1990c0f38983610ab81599271bf887c9011bcc86c901c123c14201020440c166751b8492c901058dae07992722358a36
+  703cd13dba4dc45b276a2d7af389fb8ad4aa000300000a18781a60ae0a434c4b5214192607181e18281a329f2482c35d
+  62d1826c28abed60a103de10af2ed85d40c166751b7c8bc9010641054b4d5620536572656e646962
+  """
+
+test "a sheet that was saved before loading rates opens with all its terms and entries" {
+  var call = call_with("""
+    TERMS working 3 1d6h30m 24000.50
+    TERM despatch 7000
+    TERM currency LKR
+    TERM notice 2h
+    TERM early-work excused
+    TERM holiday-work excused
+    TERM excuses continue
+    TERM rain excused 10%
+    TERM holiday excused 20%
+    TERM breakdown excused 30%
+    TERM strike excused 40%
+    ARRIVED 4th 06:00
+    READY all 4th 08:00
+    WORK 1 4th 14:00 24:00
+    STOP breakdown 1,2 4th 13:00 18:00 # crane
+    COMPLETED 6th 15:00
+    ANSWER E4 stopped
+    """)
+  type_in(edit call, "REMOVE E5\nCOMPLETED 5th 09:00", :theirs)
+  row = codec.from_hex(old_row.replace("\n", "")) else panic("that's hex")
+  expect bytes.read_row<PortCall>(row) == call
+}
