@@ -3,7 +3,7 @@
 import ./calls { call_with, type_in }
 import ./diary { Load, Verdict }
 import ./notes { Note, Small, is_open }
-import ./terms { Terms }
+import ./terms { AllowanceTerm, Terms }
 import ./cargo
 
 // ## Two generated versions of a stay
@@ -12,12 +12,15 @@ type Holder = both | only_us | only_them
 
 data Item { note: Note, holder: Holder, their_verdict: Verdict }
 
+type Basis = length | whole | workable
+
 data Hold { finish: Small, cargo: Small }
 
 // E1 is the arrival, E2 the completion, E3 to E5 each hatch's readiness, and the items follow.
 // Each side then has its own LOADED entries.
 data Story {
   drawn: Terms,
+  basis: Basis,
   allowance: Small,
   notice: Small,
   ready: [Small; 3],
@@ -27,8 +30,17 @@ data Story {
 }
 
 fn Story.agreed(self) -> Terms {
-  Terms { ..@drawn, hatches: 3, allowance: :length(2 * @allowance + 1), notice: @notice / 2 }
+  allowance: AllowanceTerm = match @basis {
+    :length => :length(2 * @allowance + 1)
+    :whole => :whole(@loading_rate())
+    :workable => :workable(@loading_rate())
+  }
+
+  Terms { ..@drawn, hatches: 3, allowance, notice: @notice / 2 }
 }
+
+// This is about a tonne a minute, so that the allowance often runs out within the stay.
+fn Story.loading_rate(self) -> Int { 720 + 90 * @allowance }
 
 // The notes in one side's version, each with its entry's number.
 fn Story.notes_of(self, side: Side) -> List<(Int, Note)> {
@@ -45,8 +57,11 @@ fn Story.notes_of(self, side: Side) -> List<(Int, Note)> {
   found
 }
 
-fn Story.holds(self, side: Side) -> [Hold?; 3] {
-  if side is :ours { @our_holds } else { @their_holds }
+// A loading rate needs a LOADED for every hatch.
+fn Story.holds(self, side: Side) -> List<Hold?> {
+  drawn = if side is :ours { @our_holds } else { @their_holds }
+  if @basis is :length { return drawn.map(hold => hold) }
+  drawn.map(hold => some(hold else Hold { finish: 30, cargo: 0 }))
 }
 
 // A hatch's finish is put off until its work has ended, so that they don't clash.
@@ -145,10 +160,24 @@ fn Story.reason(self, side: Side, index: Int, minute: Int) -> Reason? {
   best
 }
 
+// The tonnes that a loading rate applies to.
+fn Story.tonnes(self, side: Side) -> Int {
+  each_hatch = @holds(side).filter_map(hold => hold.map(it => it.cargo + 1))
+  if @basis is :whole { each_hatch.sum() } else { each_hatch.max() else 0 }
+}
+
+fn Story.allowed(self, side: Side) -> Int {
+  if @basis is :length { return 600 * (2 * @allowance + 1) }
+  var minutes = 0
+  while minutes * @loading_rate() < 1_440 * @tonnes(side) { minutes += 1 }
+  600 * minutes
+}
+
 fn Story.ticks(self, side: Side) -> List<Tick> {
+  allowed = @allowed(side)
   var ticks = List<Tick>()
   for minute in 0..61 {
-    is_late = total_of(ticks) >= 600 * (2 * @allowance + 1)
+    is_late = total_of(ticks) >= allowed
     has_ended = is_late and @drawn.excuses_end
     reasons: List<Reason?> =
       List.filled_by(3, index => if has_ended { none } else { @reason(side, index, minute) })
@@ -177,7 +206,8 @@ fn clock_words(minute: Int) -> Text { "1970-01-01 0{minute / 60}:{(minute % 60).
 fn time_words(shares: Int) -> Text {
   hundredths = (shares + 3) / 6
   minutes = "{hundredths / 100 % 60}.{(hundredths % 100).zero_pad(2)}".without_trailing_zeros()
-  if hundredths < 6_000 { "{minutes}m" } else if minutes == "0" { "1h" } else { "1h{minutes}m" }
+  hours = hundredths / 6_000
+  if hours == 0 { "{minutes}m" } else if minutes == "0" { "{hours}h" } else { "{hours}h{minutes}m" }
 }
 
 fn money_words(agreed: Terms, cents: Int) -> Text {
@@ -203,7 +233,7 @@ data Ending { summary: Text, payment: Text, cents_owed: Int }
 
 fn Story.ending(self, side: Side) -> Ending {
   (agreed, ticks) = (@agreed(), @ticks(side))
-  allowed = 600 * (2 * @allowance + 1)
+  allowed = @allowed(side)
   over = total_of(ticks) - allowed
   rate = if over > 0 {
     agreed.demurrage.units
@@ -232,6 +262,11 @@ fn Story.ending(self, side: Side) -> Ending {
 fn Story.sheet(self, side: Side) -> List<Text> {
   ticks = @ticks(side)
   var lines = List<Text>()
+  if @basis is not :length {
+    cargo = "{@tonnes(side)}t{if @basis is :workable { " in the largest hatch" } else { "" }}"
+    lines.push("  Allowance {time_words(@allowed(side))}: {cargo} at {@loading_rate()}t a day.")
+  }
+
   for (from, to) in runs_of(ticks, ticks) {
     tick = ticks[from]
     if ticks.find_where(it => it.is_late) == from { lines.push("  The allowance has run out.") }
