@@ -96,6 +96,39 @@ def most_contradictions():
     agent.timed("COMPARE", "OK Their version is USD 495.00 better for the owner.")
 
 
+def most_cargo():
+    """The heaviest ship at the slowest rate, whose hatches finish in turn amid the stoppages."""
+    agent = Agent()
+    agent.start_sheet(end=20_000)
+    agent.ask("TERM allowance 1t")
+    agent.ask("TERM despatch 1440")
+    agent.timed("QUESTIONS", "OK 1 question.")
+    for hatch in range(1, 17):
+        agent.ask(f"LOADED {hatch} 100000t {at(1_000 * hatch)}")
+
+    # Each lasts a minute for each open hatch, so it excuses one minute. They fill both sides' room.
+    for i in range(981):
+        if i == 481:
+            agent.ask("DISPUTE")
+        closed, start = i % 16, i % 16 * 1_000 + i // 16 * 16
+        agent.ask(f"STOP rain 16 {at(start)} {at(start + 16 - closed)}")
+    saved = 1_600_000 * 1_440 - 20_000 + 981
+    agent.timed("SHEET", f"OK In their version: Early bonus USD {saved:,}.00")
+    agent.timed("COMPARE", "OK Their version is USD 500.00 better for the charterer.")
+
+
+def most_clashing_cargo():
+    """Every LOADED but the last clashes with a later one."""
+    agent = Agent()
+    agent.start_sheet(end=20_000)
+    for i in range(997):
+        if i == 497:
+            agent.ask("DISPUTE")
+        agent.ask(f"LOADED 16 100000t {at(i)} # {'x' * 120}")
+    agent.timed("QUESTIONS", "OK In their version: 996 questions.")
+    agent.timed("SHEET", "ERR unsettled")
+
+
 def small_sheet(minutes_late):
     agent = Agent()
     agent.start_sheet(end=60 + minutes_late)
@@ -127,6 +160,8 @@ server = start_server()
 try:
     key = longest_sheet()
     most_contradictions()
+    most_cargo()
+    most_clashing_cargo()
     with ThreadPoolExecutor(50) as pool:
         list(pool.map(small_sheet, range(1, 101)))
     Agent().ask("NEW " + "x" * 2_000, "ERR syntax That line is too long.")
@@ -144,7 +179,7 @@ try:
     agent.ask("DIARY", "ERR order")
     Agent().ask("NEW MV Serendib", "ERR full")
     Agent("127.0.0.2").ask("NEW MV Serendib")
-    full_server(sheets_so_far=2 + 100 + 200 + 1)
+    full_server(sheets_so_far=4 + 100 + 200 + 1)
 
     server.terminate()
     assert server.wait(timeout=10) == 0
