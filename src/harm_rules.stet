@@ -1,9 +1,10 @@
 // What a stoppage in the diary can and can't do to the sheet.
+import ./allowance_rules { equal_cargoes_add_up_alike }
 import ./counting_rules {
   counted_before, is_in_force, is_late_at, is_within, largest, late_stays_late, unexcused,
 }
 import ./diary { Diary, Entry, Spell }
-import ./reading_rules { is_read_from }
+import ./reading_rules { equal_loads_close_alike, is_read_from }
 import ./sheet { settle }
 import ./soundness_rules { has_doubt_at, is_coherent, is_sound }
 import ./stay { Deduction, Excuse, Stay, stay_of }
@@ -172,6 +173,23 @@ spec fn keeps_excuses(one: Stay, other: Stay, end: Int) -> Bool {
   }
 }
 
+proof fn keeps_the_loads(it: Addition) {
+  require is_addition(it)
+  claim are_alike(it.dry_stay, it.wet_stay)
+
+  prove every hatch: Int { it.wet.load(hatch) == it.dry.load(hatch) }
+
+  prove it.wet.arrival() == it.dry.arrival()
+  prove it.wet.completion() == it.dry.completion()
+
+  equal_cargoes_add_up_alike(it.dry, it.wet, it.agreed.hatches)
+  prove every index in 0..it.agreed.hatches {
+    it.wet_stay.closings[index] == it.dry_stay.closings[index]
+  } by {
+    equal_loads_close_alike(it.dry, it.wet, it.agreed.hatches, index + 1, it.dry_stay.to)
+  }
+}
+
 proof fn keeps_the_stay(it: Addition) {
   require is_addition(it)
   claim are_alike(it.dry_stay, it.wet_stay)
@@ -183,7 +201,7 @@ proof fn keeps_the_stay(it: Addition) {
 
   spec dry = it.dry_stay
   spec wet = it.wet_stay
-  prove are_alike(dry, wet)
+  keeps_the_loads(it)
   prove every excuse in dry.excuses { wet.excuses.has(excuse) }
   prove every spell in dry.work { wet.work.has(spell) }
   prove every spell in wet.work { dry.work.has(spell) }
