@@ -1,7 +1,7 @@
 // What a stoppage in the diary can and can't do to the sheet.
 import ./allowance_rules { equal_cargoes_add_up_alike }
 import ./counting_rules {
-  counted_before, is_in_force, is_late_at, is_within, largest, late_stays_late, unexcused,
+  counted_before, is_in_force, is_late_at, is_open, is_within, largest, late_stays_late, unexcused,
 }
 import ./diary { Diary, Entry, Spell }
 import ./reading_rules { equal_loads_close_alike, is_read_from }
@@ -142,6 +142,26 @@ proof fn later_rain_is_sound(it: Addition, rain: Spell) {
   }
 }
 
+// A stoppage that lies wholly at closed hatches changes neither the counted time nor the money.
+pub proof fn closed_hatches_change_nothing(it: Addition, stopped: Spell) {
+  require is_addition(it), it.added.event is :stoppage(_, spell) and spell == stopped
+  require stay_of(it.agreed, it.dry) == it.dry_stay, stay_of(it.agreed, it.wet) == it.wet_stay
+  require every hatch: Int {
+    every minute in it.dry_stay.from..it.dry_stay.to {
+      not (is_within(stopped, hatch, minute) and is_open(it.dry_stay, hatch, minute))
+    }
+  }
+
+  claim if settle(it.agreed, it.dry) returns dry and settle(it.agreed, it.wet) returns wet {
+    wet.counted == dry.counted and wet.balance == dry.balance
+  }
+
+  keeps_the_stay(it)
+  prove keeps_excuses(it.wet_stay, it.dry_stay, it.dry_stay.to)
+  counts_no_more(it.dry_stay, it.wet_stay, it.dry_stay.to)
+  counts_no_more(it.wet_stay, it.dry_stay, it.dry_stay.to)
+}
+
 // Recording a stoppage never adds to the time that's counted against the charterer.
 pub proof fn a_stoppage_never_adds_time(it: Addition) {
   require is_addition(it)
@@ -160,13 +180,26 @@ spec fn are_alike(one: Stay, other: Stay) -> Bool {
     and one.excuses_end == other.excuses_end
 }
 
-// Each excuse of `one` that's in force before `end` is in force in `other` too.
+// Each excuse of `one` that's in force from the arrival up to `end` is in force in `other` too.
 spec fn keeps_excuses(one: Stay, other: Stay, end: Int) -> Bool {
   every excuse in one.excuses {
     every hatch: Int {
       every minute: Int {
-        if minute < end and is_in_force(one, excuse, hatch, minute) {
+        if one.from <= minute < end and is_in_force(one, excuse, hatch, minute) {
           other.excuses.has(excuse) and is_in_force(other, excuse, hatch, minute)
+        }
+      }
+    }
+  }
+}
+
+// Outside that spell, each excuse that's in force in `wet` is in force in `dry` too.
+spec fn differ_only_within(dry: Stay, wet: Stay, spell: Spell) -> Bool {
+  every excuse in wet.excuses {
+    every hatch: Int {
+      every minute: Int {
+        if is_in_force(wet, excuse, hatch, minute) and not is_within(spell, hatch, minute) {
+          dry.excuses.has(excuse) and is_in_force(dry, excuse, hatch, minute)
         }
       }
     }
@@ -199,6 +232,10 @@ proof fn keeps_the_stay(it: Addition) {
       and keeps_excuses(it.wet_stay, it.dry_stay, rain.from)
   }
 
+  claim if it.added.event is :stoppage(_, rain) {
+    differ_only_within(it.dry_stay, it.wet_stay, rain)
+  }
+
   spec dry = it.dry_stay
   spec wet = it.wet_stay
   keeps_the_loads(it)
@@ -216,7 +253,7 @@ proof fn keeps_the_stay(it: Addition) {
 }
 
 proof fn excuses_no_less(one: Stay, other: Stay, hatch: Int, minute: Int, end: Int) {
-  require are_alike(one, other), keeps_excuses(one, other, end), minute < end
+  require are_alike(one, other), keeps_excuses(one, other, end), one.from <= minute < end
   require 0 <= hatch <= one.hatches
   claim unexcused(other, hatch, minute) <= unexcused(one, hatch, minute)
   decreases max(hatch, 0)

@@ -1,5 +1,7 @@
 // Works out the figures on each line of a time sheet. sheet_text.stet puts them into words.
-import ./counting_rules { counted_before, counted_in, left_by, one_percent, percent_in }
+import ./counting_rules {
+  a_minute_adds_up, counted_before, counted_in, is_true, left_by, one_percent, percent_in,
+}
 import ./shares { shares_per_minute, shares_per_percent }
 import ./stay { Deduction, Stay }
 import ./stretches { Stretch, divide }
@@ -42,6 +44,25 @@ pub proof fn totals_are_true(stay: Stay) {
   claim if divide(stay) returns stretches and rows_of(stretches) returns rows {
     every row in rows { row.total == counted_before(stay, row.stretch.to) }
   }
+}
+
+// However many hatches are open, what a minute adds to the count and what the sheet takes off it
+// come to exactly one minute, and neither is negative.
+pub proof fn each_minute_adds_up(stay: Stay, stretch: Stretch, minute: Int) {
+  require is_true(stay, stretch), stay.from <= stretch.from <= minute < stretch.to
+
+  spec counted = counted_before(stay, minute + 1) - counted_before(stay, minute)
+  spec length = stretch.to - stretch.from
+  claim 0 <= counted <= shares_per_minute
+  claim if grouped(stretch) returns groups {
+    length * counted + groups.sum(less => less.shares) == length * shares_per_minute
+  }
+
+  if not (stretch.is_late and stay.excuses_end) {
+    a_minute_adds_up(stay, stretch.deductions, stretch.open, minute)
+  }
+
+  prove counted == left_by(stretch.deductions, stretch.open)
 }
 
 // A stretch's different deductions.
