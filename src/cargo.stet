@@ -1,4 +1,5 @@
 // Weights of cargo, to the kilogram.
+import ./tonnes_rules { cargo_in }
 
 pub type Tonnes = Decimal(3)
 
@@ -7,6 +8,8 @@ pub type Cargo = Tonnes where 0 < it <= 100_000
 
 // Reads digits, then perhaps a point and one to three digits, and then "t".
 pub fn parse_cargo(word: Str) -> Cargo? {
+  claim result?.units == cargo_in(word)
+
   (whole, fraction) = (try word.strip_suffix("t")).cut('.')
   kilograms = match fraction {
     none => 0

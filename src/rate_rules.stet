@@ -20,10 +20,10 @@ spec fn cents_in(word: [u8]) -> Int? {
   none
 }
 
-spec fn has_point_at(word: [u8], at: Int) -> Bool {
+pub spec fn has_point_at(word: [u8], at: Int) -> Bool {
   0 <= at < word.size and word[at] == '.' and are_digits(word[..at]) and are_digits(word[at + 1..])
 }
 
-spec fn are_digits(part: [u8]) -> Bool {
+pub spec fn are_digits(part: [u8]) -> Bool {
   part.size > 0 and every c in part { '0' <= c <= '9' }
 }
