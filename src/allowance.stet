@@ -18,9 +18,6 @@ pub fn tally(diary: Diary, hatches: Hatch) -> Tally? {
 
   var whole: Tonnes = 0, largest: Tonnes = 0
   for hatch in 1..hatches + 1 {
-    invariant whole.units == whole_cargo(diary, hatch - 1)
-    invariant largest.units == largest_cargo(diary, hatch - 1)
-
     load = try diary.load(hatch)
     whole += load.cargo
     largest = max(largest, load.cargo)

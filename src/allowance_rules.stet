@@ -16,7 +16,7 @@ pub spec fn allowance_for(agreed: Terms, diary: Diary) -> Int {
   }
 }
 
-pub spec fn kilograms_in(diary: Diary, hatch: Int) -> Int {
+spec fn kilograms_in(diary: Diary, hatch: Int) -> Int {
   if diary.load(hatch) is some(load) { load.cargo.units } else { 0 }
 }
 

@@ -1,5 +1,5 @@
 // What the LOADED entries can and can't do to the sheet.
-import ./allowance_rules { allowance_for, equal_cargoes_add_up_alike, kilograms_in }
+import ./allowance_rules { equal_cargoes_add_up_alike }
 import ./cargo { Cargo }
 import ./counting_rules { is_open, is_within }
 import ./diary { Diary }
@@ -18,10 +18,6 @@ pub proof fn only_cargo_sets_the_allowance(agreed: Terms, one: Diary, other: Dia
   }
 
   if is_coherent(one, agreed.hatches) and is_coherent(other, agreed.hatches) {
-    prove every hatch in 1..=agreed.hatches {
-      kilograms_in(one, hatch) == kilograms_in(other, hatch)
-    }
-
     equal_cargoes_add_up_alike(one, other, agreed.hatches)
   }
 }

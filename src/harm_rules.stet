@@ -157,7 +157,6 @@ pub proof fn closed_hatches_change_nothing(it: Addition, stopped: Spell) {
   }
 
   keeps_the_stay(it)
-  prove keeps_excuses(it.wet_stay, it.dry_stay, it.dry_stay.to)
   counts_no_more(it.dry_stay, it.wet_stay, it.dry_stay.to)
   counts_no_more(it.wet_stay, it.dry_stay, it.dry_stay.to)
 }
@@ -210,8 +209,8 @@ proof fn keeps_the_loads(it: Addition) {
   require is_addition(it)
   claim are_alike(it.dry_stay, it.wet_stay)
 
+  // The added entry is a stoppage, so each lookup of another kind finds what it did.
   prove every hatch: Int { it.wet.load(hatch) == it.dry.load(hatch) }
-
   prove it.wet.arrival() == it.dry.arrival()
   prove it.wet.completion() == it.dry.completion()
 

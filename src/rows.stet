@@ -61,8 +61,6 @@ pub proof fn each_minute_adds_up(stay: Stay, stretch: Stretch, minute: Int) {
   if not (stretch.is_late and stay.excuses_end) {
     a_minute_adds_up(stay, stretch.deductions, stretch.open, minute)
   }
-
-  prove counted == left_by(stretch.deductions, stretch.open)
 }
 
 // A stretch's different deductions.
