@@ -1046,3 +1046,18 @@ test "a loading rate that's malformed or out of range is refused, and changes no
     expect send("agent", "TERMS") == before
   })
 }
+
+test "HELP covers cargo, open hatches and loading rates" {
+  with_server(() => {
+    connect("agent")
+    help = send("agent", "HELP")
+    for topic in [
+      "LOADED hatch tonnes date time",
+      "7.500t",
+      "Open hatches",
+      "6000t|2000t/workable",
+    ] {
+      expect help.contains(topic)
+    }
+  })
+}

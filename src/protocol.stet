@@ -40,11 +40,13 @@ const help_notes = """
   An entry: STOP rain 1,2 2027-01-04 08:00 09:30 # any remark
   Hatches: all, 2 or 1,3,4
   Tonnes: 1500t or 1500.125t, with no commas (7.500t is seven and a half)
+  Open hatches share each minute. A hatch closes at its LOADED, but the last stays open.
   Causes: rain, holiday, breakdown, strike, other
   Forms: running, weather, working
   Terms:
     hatches 4, allowance 72h, notice 6h, currency USD
-    allowance 6000t (a day, for the whole cargo) or 2000t/workable (for the largest hatch's)
+    allowance 6000t|2000t/workable (a day, for the whole cargo or the largest hatch's)
+      needs a LOADED for every hatch
     demurrage 12000, despatch 6000|half (each for a day)
     rain|holiday|breakdown|strike counts|excused|excused 50%
     early-work|holiday-work counts|excused
