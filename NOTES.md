@@ -18,7 +18,8 @@
 10. A day's rate is either refused, or is one or more digits, then perhaps a point and one or two
     digits, and is taken at just that amount.
 11. A stoppage that lies wholly at closed hatches never changes the counted time or the money.
-12. However many hatches are open, a minute's counted and deducted parts add up to exactly one minute.
+12. However many hatches are open, a minute's counted and deducted parts add up to exactly one
+    minute.
 13. A version's allowance comes from its own cargo alone, with each hatch counted once.
 
 ## Other rules
@@ -28,16 +29,13 @@
 - Notice runs by the clock, even through rain or a holiday.
 - Work before readiness, or on a holiday, isn't a contradiction. It counts only at the hatches worked.
 - Sundays and Poya days aren't excused by themselves. The agent enters them as holidays.
-- A hatch is open from the arrival until its LOADED, and those that finish last stay open until
-  COMPLETED. Each minute is shared equally among the open hatches, and nothing is deducted at others.
 - A hatch with no LOADED finishes at COMPLETED. So while there is one, every hatch that has a LOADED
   closes at that time, even the latest of them.
 - A hatch's closing begins a new stretch on the sheet only if something is being deducted.
-- A loading rate allows the whole cargo, or per workable hatch the largest hatch's, divided by the
-  rate and rounded up to a minute. There's no figure until every hatch has a LOADED.
-- The question about missing cargo comes after that about readiness, and before that about completion.
-- A LOADED clashes with a later arrival, an earlier completion, work at its hatch that ends after it,
-  and a LOADED for its hatch with another time or tonnage. That holds for the last hatch too.
+- Missing cargo is asked about after missing readiness, and before a missing completion.
+- Work after a hatch's LOADED is a clash even at the last hatch, which stays open. A later readiness
+  or stoppage isn't one.
+- An allowance from the cargo holds from the arrival, and decides when excuses end.
 - Of overlapping excuses, only the largest is deducted, so two half excuses at one hatch excuse
   half. Of equal ones, the sheet names the one that was entered first.
 - When excuses end with the allowance, all of them end, even the wait for a hatch that isn't ready

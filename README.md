@@ -90,6 +90,7 @@ changes nothing that's saved, but after `ERR down` or no reply, look before you 
 | `READY hatches date time` | Gives notice of readiness. Hatches are `all`, `2` or `1,3,4` |
 | `WORK hatches date time [date] time` | Records loading |
 | `STOP cause hatches date time [date] time` | Records `rain`, `holiday`, `breakdown`, `strike` or `other`, which no term excuses |
+| `LOADED hatch tonnes date time` | Says that one hatch finished then, holding that cargo |
 | `DIARY`, `REMOVE entry` | Show the entries, and take one out. An entry may end with `# a remark` |
 | `QUESTIONS`, `ANSWER entry worked\|stopped` | List the gaps and contradictions, and say whether work went on during a stoppage |
 | `SHEET` | Counts the time and says who pays, or else asks what's unsettled |
@@ -107,7 +108,7 @@ The form `running` excuses breakdowns, `weather` rain too, and `working` holiday
 
 | Term | Values | At first |
 |-|-|-|
-| `hatches`, `allowance`, `demurrage` | A count, a length such as `72h` or `1d6h30m`, and a day's rate | As selected |
+| `hatches`, `allowance`, `demurrage` | A count, a length such as `72h` or `1d6h30m` or a loading rate, and a day's rate | As selected |
 | `despatch` | A day's rate, or `half` of demurrage | `half` |
 | `currency` | Three letters | `USD` |
 | `notice` | How long after a hatch is ready its time begins to count | `6h` |
@@ -129,22 +130,62 @@ tell how hard it rained in a gap in the work. So if you worked through a drizzle
 a wait for cargo, that gap is deducted as rain. To have it count, enter the work across the wait and
 answer `stopped` about the wait, or enter the rain in parts that leave the wait out.
 
+## Cargo, and hatches that finish
+`LOADED 2 2500t 2027-01-05 06:00` says that hatch 2 finished then, holding 2,500 tonnes. Tonnes are
+digits, perhaps a point and one to three digits, and then `t`, above 0 and up to `100000t`. Commas
+are refused. **A point is always a decimal point, so `7.500t` is seven and a half tonnes.**
+
+A `LOADED` clashes with a later arrival, an earlier completion, work at its hatch that ends after
+it, and a `LOADED` for its hatch with another time or tonnage. An exact repeat counts once.
+
+A hatch is open from the arrival until its `LOADED`, or until `COMPLETED` if it has none. The hatch
+or hatches that finish last stay open until `COMPLETED`. Each minute is shared equally among the
+open hatches, and nothing is deducted at a closed one. So a breakdown at a full hatch takes off
+nothing, and one at the only open hatch takes off all of its time:
+
+```
+    less 4h: E9 under term breakdown, 100% at hatch 4, with 1 of 4 hatches open
+```
+
+In `TERMS` or `TERM allowance`, the allowance may be a loading rate, in whole tonnes a day from 1 to
+1000000. It's rounded up to a whole minute, and `SHEET` begins by showing the calculation.
+
+| Rate | What's divided by it | The sheet begins |
+|-|-|-|
+| `6000t` | The whole cargo | `Allowance 2d: 12000t at 6000t a day.` |
+| `2000t/workable` | The largest hatch's cargo ("per workable hatch") | `Allowance 2d12h: 5000t in the largest hatch at 2000t a day.` |
+
+There's then no figure until every hatch has a `LOADED`. Each version gets its own allowance from
+its own entries, and `COMPARE` prices each against its own.
+
 NOTES.md has the finer rules and the limits.
 
 ## What's proved
-Except for rates, the proofs begin with a parsed request. They end with a reply's figures. They
-cover calls that return, so they don't rule out a panic, and they take the store's word that it
-keeps what it's given.
+Except for a day's rate and a hatch's tonnes, the proofs begin with a parsed request. They end with
+a reply's figures. They cover calls that return, so they don't rule out a panic, and they take the
+store's word that it keeps what it's given.
 
 **Rates.** A word is read as a day's rate just if it has the form above and is at most
 1,000,000,000. `TERMS`, `TERM demurrage` and `TERM despatch` take it at just the amount that's
 written. Splitting a line into its words is only tested.
 
+**Tonnes.** A word is read as a hatch's cargo just if it has the form and range above, and at just
+the amount that's written. Reading the rest of a `LOADED`, and a loading rate, is only tested.
+
+**The allowance** is the length, or the whole or the largest hatch's cargo divided by the loading
+rate and rounded up, with each hatch counted once. Two versions that agree on what each hatch holds
+get the same allowance, whatever else they say.
+
 **The count,** for any diary and terms that get a sheet:
 - Every minute of the stay is in exactly one stretch, the stretches are in order, and the counted
   time is the same as counting minute by minute.
-- At each hatch and minute, only the largest excuse in force is deducted, and of equal ones, the one
-  entered first. None is missed, and none is deducted after excuses have ended.
+- Hatches close just as described above. One is always open, and none is closed while it's worked.
+- The open hatches share each minute equally, and its counted and deducted parts add up to exactly
+  one minute.
+- Nothing is deducted at a closed hatch, and entering a stoppage that lies wholly at closed hatches
+  doesn't change the counted time or the money.
+- At each open hatch and minute, only the largest excuse in force is deducted, and of equal ones,
+  the one entered first. None is missed, and none is deducted after excuses have ended.
 - Each deduction names an entry that's in the diary, and is just what the term it names allows.
 - A stoppage that was answered `worked` is never deducted at a hatch and minute that has a `WORK`
   entry, whatever else is in the diary.
@@ -155,17 +196,21 @@ written. Splitting a line into its words is only tested.
 
 **Which diaries get a sheet.** One does if all of these are true, and not otherwise:
 - It has an arrival, a later completion, and a readiness for every hatch, with one time for each.
-- All readiness and work lie between the arrival and the completion.
+- All readiness, work and `LOADED` entries lie between the arrival and the completion.
+- No hatch has two `LOADED` entries that differ, or work that ends after its `LOADED`.
+- With a loading rate, every hatch has a `LOADED`.
 - Wherever work overlaps a stoppage other than a holiday, there's an answer, or excuses have ended.
 
 **The questions.** A diary that gets no sheet gets at least one. What a question says is missing
 really is, and two entries that it says clash are in the diary and can't both be true. A question
 about a stoppage lists just the work that overlaps it, and is asked only while some has no answer.
-The list that's made for `QUESTIONS` names every hatch that has no readiness.
+The list that's made for `QUESTIONS` names every hatch that has no readiness, and with a loading
+rate, every one that has no `LOADED`.
 
 **The figures on the sheet's lines,** before they're rounded and worded:
 - A stretch has one "less" for each of its deductions, with just the hatches where it's made and the
-  time that it takes off. Those and the counted time add up to the whole stretch.
+  time that it takes off. Those and the counted time add up to the whole stretch. If it has any
+  deduction, its number of open hatches is right for each of its minutes.
 - Each running total is the time counted since the arrival. A stretch is `counted` just if all of it
   counts, and `excused` just if none does. The allowance is marked as run out at the first late one.
 - The closing words have the charterer pay a charge and the owner a bonus, and say that a lower
@@ -196,7 +241,8 @@ The list that's made for `QUESTIONS` names every hatch that has no readiness.
 - Choosing the version to show, the rounding, wording and layout of replies, the list of stoppages
   with no deduction, and finding where the versions differ. The text of `SHEET` and `COMPARE` is
   checked against a plain model on generated diaries.
-- Which questions an entry's reply asks.
+- Which questions an entry's reply asks, and the order of questions.
+- That a sheet saved before loading rates opens with the same terms and entries.
 - That each sheet gets its own key, nothing else opens it, and it's never saved or logged.
 - That the replies as they're sent don't depend on another sheet.
 - That confirmed changes survive a power failure, and confirmed entries a failing disk too.
