@@ -1,13 +1,13 @@
 # Notes
 
 ## Open questions
-- Should a hatch that takes no cargo be allowed under a loading rate? The ticket has every hatch
-  need a LOADED, of more than 0t. So for now the agent has to leave such a hatch out of `hatches`.
+None.
 
 ## Rules that must always hold
 1. Every minute of the stay is classified exactly once.
 2. Overlapping excuses are never deducted twice.
-3. When the terms say that excuses end once the allowance runs out, later rain changes nothing.
+3. When the terms say that excuses end once the allowance runs out, later rain changes nothing. That
+   goes for `end except breakdown` too.
 4. Each deduction names its diary entry and term, and both really allow it.
 5. Nobody is given a figure that rests on a contradiction that the agent hasn't settled.
 6. Entering the other party's version never changes ours.
@@ -21,6 +21,9 @@
 12. However many hatches are open, a minute's counted and deducted parts add up to exactly one
     minute.
 13. A version's allowance comes from its own cargo alone, with each hatch counted once.
+14. `excuses end except breakdown` never counts more time than `end` does, or less than `continue`.
+15. A ship that completes before its allowance runs out gets the same sheet under all three values
+    of `excuses`.
 
 ## Other rules
 - Times are on the port's own clock, in whole minutes, with no clock changes. 24:00 ends a day.
@@ -38,8 +41,10 @@
 - An allowance from the cargo holds from the arrival, and decides when excuses end.
 - Of overlapping excuses, only the largest is deducted, so two half excuses at one hatch excuse
   half. Of equal ones, the sheet names the one that was entered first.
-- When excuses end with the allowance, all of them end, even the wait for a hatch that isn't ready
-  yet, and even a breakdown of the ship's own gear.
+- Under `excuses end`, all of them end, even the wait for a hatch that isn't ready yet. Under
+  `end except breakdown`, all but a breakdown's do.
+- An excuse that has ended doesn't hide a breakdown that it overlaps, even if it's larger or was
+  entered first.
 - The minute in which the allowance runs out keeps its excuses. They end with the next minute.
 - The early bonus is paid on the allowance that wasn't used, and not on the calendar time gained.
 - Half a cent is rounded up, once, on the total. `despatch half` is rounded down to a cent a day.
@@ -52,6 +57,8 @@
   second entry that clashes with it may be confirmed with no question. SHEET and QUESTIONS ask about
   it once the first is settled.
 - An overlap that begins after excuses have ended is asked about, but doesn't hold up the sheet.
+  Under `end except breakdown`, a breakdown's does hold it up, whatever the term `breakdown` allows,
+  as it does under `continue`.
 - Entries that can't both be true, such as two arrivals or work after completion, are settled by
   removing one. Repeating an arrival, readiness, LOADED or completion exactly is harmless.
 - The other party disputes events, and not terms.
