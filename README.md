@@ -158,6 +158,10 @@ In `TERMS` or `TERM allowance`, the allowance may be a loading rate, in whole to
 There's then no figure until every hatch has a `LOADED`. Each version gets its own allowance from
 its own entries, and `COMPARE` prices each against its own.
 
+**Leave a hatch that takes no cargo out of `hatches`,** since `0t` is refused. The loaded hatches are
+then numbered from 1. So a ship that loads only its hatches 2, 3 and 5 has `hatches 3`, and the diary
+calls them 1, 2 and 3.
+
 NOTES.md has the finer rules and the limits.
 
 ## What's proved
