@@ -35,3 +35,35 @@ test "a sheet that was saved before loading rates opens with all its terms and e
   row = codec.from_hex(old_row.replace("\n", "")) else panic("that's hex")
   expect bytes.read_row<PortCall>(row) == call
 }
+
+// Rows that were written by the release before `end except breakdown`, from the lines below.
+const row_with_end = """
+  85143b40c356d22fde09e501826c28abed60a103de10af2ed85d40c1c72583d420ad4265be1aa0bb0d1bc88ac9010201
+  8e0000ae07992722358a36703cd13dba4dc45b276a2d7af389fb8ad4aa02010300010a18781a60ae0a434c4b5214c18e
+  7819d007181e18281a329f2482c35d62d1826c28abed6060404b4d5620536572656e646962
+  """
+
+const row_with_continue = """
+  85143b40c356d22fde09e501826c28abed60a103de10af2ed85d40c1c72583d420ad4265be1aa0bb0d1bc88ac9010201
+  8e0000ae07992722358a36703cd13dba4dc45b276a2d7af389fb8ad4aa02000300010a18781a60ae0a434c4b5214c18e
+  7819d007181e18281a329f2482c35d62d1826c28abed6060404b4d5620536572656e646962
+  """
+
+test "a sheet that was saved when excuses could only end or continue opens with the same terms" {
+  (excuses, hex) = each(("end", row_with_end), ("continue", row_with_continue))
+  call = call_with("""
+    TERMS working 3 2000t/workable 24000.50
+    TERM despatch 7000
+    TERM currency LKR
+    TERM notice 2h
+    TERM early-work excused
+    TERM excuses {excuses}
+    TERM rain excused 10%
+    TERM holiday excused 20%
+    TERM breakdown excused 30%
+    TERM strike excused 40%
+    LOADED 2 900t 5th 06:00
+    """)
+  row = codec.from_hex(hex.replace("\n", "")) else panic("that's hex")
+  expect bytes.read_row<PortCall>(row) == call
+}
