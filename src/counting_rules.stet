@@ -139,7 +139,10 @@ pub spec fn counted_before(stay: Stay, minute: Int) -> Int {
 
   if minute <= stay.from { return 0 }
   earlier = counted_before(stay, minute - 1)
-  if stay.excuses_end and earlier >= stay.allowed_shares { return earlier + shares_per_minute }
+  if stay.excuses_term is :end and earlier >= stay.allowed_shares {
+    return earlier + shares_per_minute
+  }
+
   earlier + counted_at(stay, minute - 1)
 }
 
@@ -151,7 +154,7 @@ pub spec fn is_late_at(stay: Stay, minute: Int) -> Bool {
 pub spec fn is_true(stay: Stay, stretch: Stretch) -> Bool {
   stretch.deductions.size == stay.hatches
     and (every minute in stretch.from..stretch.to { stretch.is_late == is_late_at(stay, minute) })
-    and if stretch.is_late and stay.excuses_end {
+    and if stretch.is_late and stay.excuses_term is :end {
       are_none(stretch.deductions)
     } else {
       every minute in stretch.from..stretch.to {
@@ -207,7 +210,7 @@ pub proof fn a_minute_adds_up(stay: Stay, deductions: [Deduction?], open: Int, m
 pub proof fn late_stays_late(stay: Stay, from: Int, to: Int) {
   require stay.from <= from <= to, is_late_at(stay, from)
   claim is_late_at(stay, to)
-  claim if stay.excuses_end {
+  claim if stay.excuses_term is :end {
     counted_before(stay, to) == counted_before(stay, from) + (to - from) * shares_per_minute
   }
 
@@ -220,7 +223,7 @@ pub proof fn late_stays_late(stay: Stay, from: Int, to: Int) {
 pub proof fn steady_pace(stay: Stay, deductions: [Deduction?], open: Int, from: Int, to: Int) {
   require stay.from <= from <= to
   require every minute in from..to { are_due(stay, deductions, open, minute) }
-  require not stay.excuses_end
+  require stay.excuses_term is not :end
     or counted_before(stay, from) + (to - 1 - from) * left_by(deductions, open)
       < stay.allowed_shares
     or to == from

@@ -72,7 +72,7 @@ pub spec fn is_addition(it: Addition) -> Bool {
 // When excuses end with the allowance, a stoppage that begins after it has run out changes nothing.
 pub proof fn later_rain_changes_nothing(it: Addition, rain: Spell) {
   require is_addition(it), it.added.event is :stoppage(_, spell) and spell == rain
-  require it.agreed.excuses_end, is_late_at(it.dry_stay, rain.from)
+  require it.agreed.excuses is :end, is_late_at(it.dry_stay, rain.from)
   claim every minute: Int {
     counted_before(it.wet_stay, minute) == counted_before(it.dry_stay, minute)
   }
@@ -105,7 +105,7 @@ pub proof fn later_rain_keeps_the_sheet(it: Addition, rain: Spell) {
     it.wet.answer_for(entry.id) == it.dry.answer_for(entry.id)
   }
 
-  require it.agreed.excuses_end, is_late_at(it.dry_stay, rain.from)
+  require it.agreed.excuses is :end, is_late_at(it.dry_stay, rain.from)
   require stay_of(it.agreed, it.dry) == it.dry_stay, stay_of(it.agreed, it.wet) == it.wet_stay
 
   // `settle` claims to refuse no sound diary.
@@ -125,7 +125,9 @@ proof fn later_rain_is_sound(it: Addition, rain: Spell) {
     it.wet.answer_for(entry.id) == it.dry.answer_for(entry.id)
   }
 
-  require it.agreed.excuses_end, is_late_at(it.dry_stay, rain.from), is_sound(it.dry, it.dry_stay)
+  require it.agreed.excuses is :end,
+    is_late_at(it.dry_stay, rain.from),
+    is_sound(it.dry, it.dry_stay)
   claim is_sound(it.wet, it.wet_stay)
 
   later_rain_changes_nothing(it, rain)
@@ -176,7 +178,7 @@ spec fn are_alike(one: Stay, other: Stay) -> Bool {
     and one.hatches == other.hatches
     and one.closings == other.closings
     and one.allowed_shares == other.allowed_shares
-    and one.excuses_end == other.excuses_end
+    and one.excuses_term == other.excuses_term
 }
 
 // Each excuse of `one` that's in force from the arrival up to `end` is in force in `other` too.

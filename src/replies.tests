@@ -178,7 +178,7 @@ fn Story.ticks(self, side: Side) -> List<Tick> {
   var ticks = List<Tick>()
   for minute in 0..61 {
     is_late = total_of(ticks) >= allowed
-    has_ended = is_late and @drawn.excuses_end
+    has_ended = is_late and @drawn.excuses is :end
     reasons: List<Reason?> =
       List.filled_by(3, index => if has_ended { none } else { @reason(side, index, minute) })
     ticks.push(Tick { is_late, reasons })

@@ -58,7 +58,7 @@ pub proof fn each_minute_adds_up(stay: Stay, stretch: Stretch, minute: Int) {
     length * counted + groups.sum(less => less.shares) == length * shares_per_minute
   }
 
-  if not (stretch.is_late and stay.excuses_end) {
+  if not (stretch.is_late and stay.excuses_term is :end) {
     a_minute_adds_up(stay, stretch.deductions, stretch.open, minute)
   }
 }

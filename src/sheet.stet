@@ -43,7 +43,11 @@ pub fn settle(agreed: Terms, diary: Diary) -> Sheet fails Unsettled {
   // There's no figure while a minute that could affect it is in doubt.
   claim if succeeds {
     every entry in diary.entries {
-      is_settled(diary, entry, if agreed.excuses_end { late_from(result.stretches) } else { none })
+      is_settled(
+        diary,
+        entry,
+        if agreed.excuses is :end { late_from(result.stretches) } else { none },
+      )
     }
   }
 
@@ -62,7 +66,7 @@ pub fn settle(agreed: Terms, diary: Diary) -> Sheet fails Unsettled {
     }
   }
 
-  excuses_end_at = if agreed.excuses_end { late_from(stretches) } else { none }
+  excuses_end_at = if agreed.excuses is :end { late_from(stretches) } else { none }
   if not open.all(question => is_moot(question, excuses_end_at)) {
     fail Unsettled { questions: open }
   }

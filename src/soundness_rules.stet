@@ -11,7 +11,7 @@ import ./terms { Hatch, Terms }
 pub spec fn is_sound(diary: Diary, stay: Stay) -> Bool {
   opaque
   is_coherent(diary, stay.hatches) and every minute: Int {
-    if has_doubt_at(diary, minute) { stay.excuses_end and is_late_at(stay, minute) }
+    if has_doubt_at(diary, minute) { stay.excuses_term is :end and is_late_at(stay, minute) }
   }
 }
 

@@ -6,7 +6,7 @@ import ./counting_rules { is_due, is_quiet, open_among }
 import ./diary { Diary, Entry, EntryId, Spell }
 import ./reading_rules { are_closings, gives, is_read_from }
 import ./shares { shares_per_minute }
-import ./terms { Cause, Hatch, Percent, Terms }
+import ./terms { Cause, ExcusesTerm, Hatch, Percent, Terms }
 
 // The term under which time is deducted.
 pub type Term = readiness | notice | stoppage(Cause)
@@ -35,7 +35,7 @@ pub data Stay {
   hatches: Hatch,
   closings: List<Minute?>,  // When each hatch closes, or none if it's open to the end.
   allowed_shares: Int,
-  excuses_end: Bool,
+  excuses_term: ExcusesTerm,
   excuses: List<Excuse>,
   work: List<Spell>,
   halts: List<Spell>,  // Stoppages that the agent has upheld against the work that they overlap.
@@ -72,7 +72,7 @@ pub fn stay_of(agreed: Terms, diary: Diary) -> Stay? {
     hatches: agreed.hatches,
     closings: closings_of(diary, agreed.hatches, to),
     allowed_shares: allowed * shares_per_minute,
-    excuses_end: agreed.excuses_end,
+    excuses_term: agreed.excuses,
     excuses,
     work: diary.entries.filter_map(entry => if entry.event is :work(spell) { spell } else { none }),
     halts: diary.entries.filter_map(entry => upheld_halt(diary, entry)),

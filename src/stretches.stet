@@ -77,7 +77,7 @@ fn stretch_from(stay: Stay, from: Minute, used: Int) -> Stretch {
   is_late = left <= 0
   open = stay.open_at(from)
 
-  if is_late and stay.excuses_end {
+  if is_late and stay.excuses_term is :end {
     deductions: List<Deduction?> = List.filled(stay.hatches, none)
     proof late_stays_late(stay, from, stay.to)
     return Stretch { from, to: stay.to, is_late, deductions, open }

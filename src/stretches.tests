@@ -110,7 +110,7 @@ test "each minute counts as it does in the model" (
         continue
       }
 
-      percent = if is_late and agreed.excuses_end {
+      percent = if is_late and agreed.excuses is :end {
         100
       } else {
         model_percent(agreed, ready[index], notes, index, minute)

@@ -27,6 +27,16 @@ fn AllowanceTerm.text(self) -> Text {
 // Why loading stopped. No term excuses `other`, such as a wait for cargo.
 pub type Cause = rain | holiday | breakdown | strike | other
 
+// What becomes of the excuses once the allowance runs out.
+pub type ExcusesTerm = end | go_on
+
+fn ExcusesTerm.text(self) -> Text {
+  match self {
+    :end => "end"
+    :go_on => "continue"
+  }
+}
+
 // The standard sets of terms, with the percentage of each stoppage that they excuse.
 pub table Form | rain: Percent | holiday: Percent | breakdown: Percent | strike: Percent {
   running      | 0             | 0                | 100                | 0
@@ -43,7 +53,7 @@ pub data Terms {
   notice: Length = 360,  // How long after a hatch is ready its time begins to count.
   early_work_counts: Bool = true,
   holiday_work_counts: Bool = true,
-  excuses_end: Bool = true,  // Whether they end once the allowance runs out.
+  excuses: ExcusesTerm = :end,
   rain: Percent,
   holiday: Percent,
   breakdown: Percent,
@@ -51,10 +61,49 @@ pub data Terms {
 }
 
 pub Terms is store.Row {
+  version = 3
+
+  fn upgrade(take old: TermsV2) -> Terms {
+    Terms {
+      hatches: old.hatches,
+      allowance: old.allowance,
+      demurrage: old.demurrage,
+      despatch: old.despatch,
+      currency: old.currency,
+      notice: old.notice,
+      early_work_counts: old.early_work_counts,
+      holiday_work_counts: old.holiday_work_counts,
+      excuses: if old.excuses_end { :end } else { :go_on },
+      rain: old.rain,
+      holiday: old.holiday,
+      breakdown: old.breakdown,
+      strike: old.strike,
+    }
+  }
+}
+
+// The terms as they were saved when excuses could only all end, or all continue.
+data TermsV2 {
+  hatches: Hatch,
+  allowance: AllowanceTerm,
+  demurrage: DailyRate,
+  despatch: DailyRate? = none,
+  currency: Currency = "USD",
+  notice: Length = 360,
+  early_work_counts: Bool = true,
+  holiday_work_counts: Bool = true,
+  excuses_end: Bool = true,
+  rain: Percent,
+  holiday: Percent,
+  breakdown: Percent,
+  strike: Percent,
+}
+
+pub TermsV2 is store.Row {
   version = 2
 
-  fn upgrade(take old: TermsV1) -> Terms {
-    Terms {
+  fn upgrade(take old: TermsV1) -> TermsV2 {
+    TermsV2 {
       hatches: old.hatches,
       allowance: :length(old.allowance),
       demurrage: old.demurrage,
@@ -125,7 +174,7 @@ pub type Amendment =
   | notice(Length)
   | early_work_counts(Bool)
   | holiday_work_counts(Bool)
-  | excuses_end(Bool)
+  | excuses(ExcusesTerm)
   | rain(Percent)
   | holiday(Percent)
   | breakdown(Percent)
@@ -143,7 +192,7 @@ pub fn Terms.amended(self, amendment: Amendment) -> Terms {
     == if amendment is :early_work_counts(given) { given } else { @early_work_counts }
   claim result.holiday_work_counts
     == if amendment is :holiday_work_counts(given) { given } else { @holiday_work_counts }
-  claim result.excuses_end == if amendment is :excuses_end(given) { given } else { @excuses_end }
+  claim result.excuses == if amendment is :excuses(given) { given } else { @excuses }
   claim result.rain == if amendment is :rain(given) { given } else { @rain }
   claim result.holiday == if amendment is :holiday(given) { given } else { @holiday }
   claim result.breakdown == if amendment is :breakdown(given) { given } else { @breakdown }
@@ -158,7 +207,7 @@ pub fn Terms.amended(self, amendment: Amendment) -> Terms {
     :notice(notice) => Terms { ..self, notice }
     :early_work_counts(early_work_counts) => Terms { ..self, early_work_counts }
     :holiday_work_counts(holiday_work_counts) => Terms { ..self, holiday_work_counts }
-    :excuses_end(excuses_end) => Terms { ..self, excuses_end }
+    :excuses(excuses) => Terms { ..self, excuses }
     :rain(rain) => Terms { ..self, rain }
     :holiday(holiday) => Terms { ..self, holiday }
     :breakdown(breakdown) => Terms { ..self, breakdown }
@@ -182,7 +231,7 @@ pub fn Terms.lines(self) -> List<Text> {
     "holiday-work {if @holiday_work_counts { "counts" } else { "excused" }}",
     "breakdown {excused_text(@breakdown)}",
     "strike {excused_text(@strike)}",
-    "excuses {if @excuses_end { "end" } else { "continue" }}",
+    "excuses {@excuses.text()}",
   ]
 }
 

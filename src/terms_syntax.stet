@@ -41,7 +41,8 @@ pub fn parse_amendment(words: [Str]) -> Amendment {
     ["notice", length] => :notice(parse_length(length))
     ["early-work", "counts" | "excused"] => :early_work_counts(words[1] == "counts")
     ["holiday-work", "counts" | "excused"] => :holiday_work_counts(words[1] == "counts")
-    ["excuses", "end" | "continue"] => :excuses_end(words[1] == "end")
+    ["excuses", "end"] => :excuses(:end)
+    ["excuses", "continue"] => :excuses(:go_on)
     ["rain", ..] => :rain(parse_excused(words[1..]))
     ["holiday", ..] => :holiday(parse_excused(words[1..]))
     ["breakdown", ..] => :breakdown(parse_excused(words[1..]))
