@@ -2,8 +2,9 @@
 import ./clock { Minute }
 import ./diary { Hatches, Spell }
 import ./shares { shares_per_minute }
-import ./stay { Deduction, Excuse, Stay }
+import ./stay { Deduction, Excuse, Stay, Term }
 import ./stretches { Stretch }
+import ./terms { ExcusesTerm }
 
 pub spec fn names(hatches: Hatches, hatch: Int) -> Bool {
   match hatches {
@@ -125,11 +126,29 @@ pub spec fn unexcused(stay: Stay, hatch: Int, minute: Int) -> Int {
   others + 100 - largest(stay, stay.excuses, hatch, minute)
 }
 
-// The shares of a minute that count, while excuses last.
+// The shares of a minute that count, with all of this stay's excuses.
 pub spec fn counted_at(stay: Stay, minute: Int) -> Int {
   claim 0 <= result <= shares_per_minute
 
   unexcused(stay, stay.hatches, minute) * one_percent(open_among(stay, stay.hatches, minute))
+}
+
+// Whether what's excused under this term outlasts the allowance.
+pub spec fn outlasts(term: Term, excuses: ExcusesTerm) -> Bool {
+  excuses is :go_on or (excuses is :end_except_breakdown and term == :stoppage(:breakdown))
+}
+
+// The stay without the excuses that end with the allowance.
+pub spec fn when_late(stay: Stay) -> Stay {
+  Stay {
+    ..stay,
+    excuses: stay.excuses.filter(excuse => outlasts(excuse.deduction.term, stay.excuses_term)),
+  }
+}
+
+// The stay with the excuses that it has before the allowance runs out, or after.
+pub spec fn as_it_stands(stay: Stay, is_late: Bool) -> Stay {
+  if is_late { when_late(stay) } else { stay }
 }
 
 // The shares that count from the arrival up to this minute.
@@ -139,11 +158,7 @@ pub spec fn counted_before(stay: Stay, minute: Int) -> Int {
 
   if minute <= stay.from { return 0 }
   earlier = counted_before(stay, minute - 1)
-  if stay.excuses_term is :end and earlier >= stay.allowed_shares {
-    return earlier + shares_per_minute
-  }
-
-  earlier + counted_at(stay, minute - 1)
+  earlier + counted_at(as_it_stands(stay, earlier >= stay.allowed_shares), minute - 1)
 }
 
 pub spec fn is_late_at(stay: Stay, minute: Int) -> Bool {
@@ -154,12 +169,8 @@ pub spec fn is_late_at(stay: Stay, minute: Int) -> Bool {
 pub spec fn is_true(stay: Stay, stretch: Stretch) -> Bool {
   stretch.deductions.size == stay.hatches
     and (every minute in stretch.from..stretch.to { stretch.is_late == is_late_at(stay, minute) })
-    and if stretch.is_late and stay.excuses_term is :end {
-      are_none(stretch.deductions)
-    } else {
-      every minute in stretch.from..stretch.to {
-        are_due(stay, stretch.deductions, stretch.open, minute)
-      }
+    and every minute in stretch.from..stretch.to {
+      are_due(as_it_stands(stay, stretch.is_late), stretch.deductions, stretch.open, minute)
     }
 }
 

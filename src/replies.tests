@@ -129,7 +129,9 @@ fn Reason.shares(self) -> Int { @percent * 6 / @open }
 
 fn Tick.shares(self) -> Int { 600 - @reasons.sum(reason => reason?.shares() else 0) }
 
-fn Story.reason(self, side: Side, index: Int, minute: Int) -> Reason? {
+fn Story.reason(self, side: Side, index: Int, minute: Int, is_late: Bool) -> Reason? {
+  if is_late and @drawn.excuses is :end { return none }
+  only_breakdowns = is_late and @drawn.excuses is :end_except_breakdown
   finishes = @finishes(side)
   if not is_open(finishes, index, minute) { return none }
   open = [0, 1, 2].count(other => is_open(finishes, other, minute))
@@ -138,13 +140,15 @@ fn Story.reason(self, side: Side, index: Int, minute: Int) -> Reason? {
   has_work = here.any(((_, note)) => note.cause is none)
   is_worked = has_work
     and here.all(((_, note)) => note.cause is none | some(:holiday) or note.verdict is :worked)
-  if minute < @ready[index] + agreed.notice and not (is_worked and agreed.early_work_counts) {
+  is_waiting = minute < @ready[index] + agreed.notice and not only_breakdowns
+  if is_waiting and not (is_worked and agreed.early_work_counts) {
     term = if minute < @ready[index] { "readiness" } else { "notice" }
     return Reason { entry: index + 3, term, percent: 100, open }
   }
 
   var best: Reason? = none
   for (entry, note) in here {
+    if only_breakdowns and note.cause != :breakdown { continue }
     is_worked_through = has_work and note.verdict is :worked
     (term, percent) = match note.cause else continue {
       :rain if not is_worked_through => ("rain", agreed.rain)
@@ -178,9 +182,7 @@ fn Story.ticks(self, side: Side) -> List<Tick> {
   var ticks = List<Tick>()
   for minute in 0..61 {
     is_late = total_of(ticks) >= allowed
-    has_ended = is_late and @drawn.excuses is :end
-    reasons: List<Reason?> =
-      List.filled_by(3, index => if has_ended { none } else { @reason(side, index, minute) })
+    reasons: List<Reason?> = List.filled_by(3, index => @reason(side, index, minute, is_late))
     ticks.push(Tick { is_late, reasons })
   }
 

@@ -6,9 +6,9 @@ import ./price
 import ./questions { Question, open_questions }
 import ./reading_rules { is_settled }
 import ./soundness_rules { has_doubt_at, is_coherent, is_sound, is_warranted }
-import ./stay { Stay, stay_of }
+import ./stay { Stay, Term, stay_of }
 import ./stretches { Stretch, divide }
-import ./terms { Money, Terms }
+import ./terms { ExcusesTerm, Money, Terms }
 
 pub type Sheet {
   pub readonly stretches: List<Stretch>,
@@ -66,8 +66,8 @@ pub fn settle(agreed: Terms, diary: Diary) -> Sheet fails Unsettled {
     }
   }
 
-  excuses_end_at = if agreed.excuses is :end { late_from(stretches) } else { none }
-  if not open.all(question => is_moot(question, excuses_end_at)) {
+  ran_out = late_from(stretches)
+  if not open.all(question => is_moot(question, agreed.excuses, ran_out)) {
     fail Unsettled { questions: open }
   }
 
@@ -96,8 +96,12 @@ proof fn late_from_is_exact(stay: Stay, stretches: List<Stretch>, minute: Int) {
   }
 }
 
-// Once excuses have ended, rain changes nothing. So it doesn't hold up the sheet either, even if it
-// contradicts the work.
-fn is_moot(question: Question, excuses_end_at: Minute?) -> Bool {
-  question is :overlap(_, _, from) and excuses_end_at is some(end) and end <= from
+// Once its excuse has ended, a stoppage changes nothing. So it doesn't hold up the sheet either,
+// even if it contradicts the work.
+fn is_moot(question: Question, excuses: ExcusesTerm, ran_out: Minute?) -> Bool {
+  question is :overlap(stoppage, _, from)
+    and stoppage.event is :stoppage(cause, _)
+    and not Term.stoppage(cause).lasts(excuses)
+    and ran_out is some(end)
+    and end <= from
 }

@@ -47,6 +47,35 @@ test "rain after the excuses have ended changes nothing, and needs no answer" {
   expect sheet_for("{wet}\nTERM excuses continue") fails Unsettled { .. }
 }
 
+const except_breakdown = "TERM excuses end except breakdown\nCOMPLETED 6th 00:00"
+
+test "when only a breakdown outlasts the allowance, no other later stoppage needs an answer" {
+  dry = "{except_breakdown}\nWORK 1 4th 00:00 6th 00:00\nSTOP breakdown 2 5th 02:00 04:00"
+  wet = "{dry}\nSTOP {each("rain", "strike", "other")} all 5th 00:00 06:00"
+  expect sheet_for(wet + each("", "\nANSWER E6 stopped", "\nANSWER E6 worked")) == sheet_for(dry)
+  expect sheet_for(dry).balance == 23_000
+}
+
+test "a breakdown that outlasts the allowance holds up the sheet while it contradicts the work" {
+  lines = "{except_breakdown}\nWORK all 5th 00:00 08:00\nSTOP breakdown all 5th 06:00 09:00"
+  expect sheet_for(lines + each("", "\nTERM breakdown counts")) fails Unsettled { questions: [_] }
+  expect sheet_for("{lines}\nANSWER E5 stopped").balance == 21_000
+  expect sheet_for("{lines}\nANSWER E5 worked").balance == 23_000
+  expect sheet_for("{lines}\nANSWER E5 stopped\nWORK 1 5th 08:00 09:00") fails Unsettled { .. }
+  expect sheet_for("{lines}\nTERM excuses end").balance == 24_000
+}
+
+test "an excuse that has ended doesn't hide a breakdown, even if it's larger or came first" {
+  ended = each(
+    "STOP rain all 5th 00:00 12:00",
+    "STOP holiday all 5th 00:00 12:00",
+    "REMOVE E2\nREADY all 5th 12:00\nWORK all 4th 00:00 24:00",
+  )
+  lines = "{except_breakdown}\n{ended}\nSTOP breakdown all 5th 02:00 06:00"
+  expect sheet_for(lines).balance == 20_000
+  expect sheet_for("{lines}\nTERM breakdown excused 50%").balance == 22_000
+}
+
 test "each form excuses just the stoppages that README.md says it does" {
   (form, excused) = each(
     ("running", "breakdown"),

@@ -2,7 +2,7 @@
 import ./allowance { allowed_length }
 import ./allowance_rules { has_allowance }
 import ./clock { Minute }
-import ./counting_rules { is_due, is_quiet, open_among }
+import ./counting_rules { is_due, is_quiet, open_among, outlasts, when_late }
 import ./diary { Diary, Entry, EntryId, Spell }
 import ./reading_rules { are_closings, gives, is_read_from }
 import ./shares { shares_per_minute }
@@ -16,6 +16,17 @@ pub fn Term.text(self) -> Text {
     :readiness => "readiness"
     :notice => "notice"
     :stoppage(cause) => cause.name
+  }
+}
+
+// Whether this term still excuses once the allowance has run out.
+pub fn Term.lasts(self, excuses: ExcusesTerm) -> Bool {
+  claim result == outlasts(self, excuses)
+
+  match excuses {
+    :end => false
+    :end_except_breakdown => self is :stoppage(:breakdown)
+    :go_on => true
   }
 }
 
@@ -150,6 +161,13 @@ fn excuses_in(
 
 fn lapse_by_term(work_counts: Bool) -> Lapse {
   if work_counts { :in_real_work } else { :in_no_work }
+}
+
+// The stay as it's counted once the allowance has run out, with just the excuses that last.
+pub fn Stay.once_late(self) -> Stay {
+  claim result == when_late(self)
+
+  Stay { ..self, excuses: @excuses.filter(excuse => excuse.deduction.term.lasts(@excuses_term)) }
 }
 
 // How many hatches share this minute.

@@ -2,7 +2,7 @@
 import ./clock { Minute }
 import ./counting_rules {
   are_due, are_in_order, counted_before, counted_in, is_late_at, is_true, late_stays_late, left_by,
-  open_among, steady_pace,
+  open_among, steady_pace, when_late,
 }
 import ./shares { shares_per_minute, shares_per_percent }
 import ./stay { Deduction, Stay, percent_of }
@@ -51,13 +51,14 @@ pub fn divide(stay: Stay) -> List<Stretch> {
     counted_in(result[..index + 1]) == counted_before(stay, stretch.to)
   }
 
+  late_stay = stay.once_late()
   var stretches = List<Stretch>(), from = stay.from, used = 0
   while from < stay.to {
     // Counting a stretch at a time keeps pace with counting each minute.
     invariant used == counted_before(stay, from)
     invariant every done in stretches { done.to <= from }
 
-    stretch = stretch_from(stay, from, used)
+    stretch = stretch_from(stay, late_stay, from, used)
     used += stretch.counted()
     from = stretch.to
     stretches.push(stretch)
@@ -67,8 +68,9 @@ pub fn divide(stay: Stay) -> List<Stretch> {
 }
 
 // `used` is the shares that were counted before `from`.
-fn stretch_from(stay: Stay, from: Minute, used: Int) -> Stretch {
+fn stretch_from(stay: Stay, late_stay: Stay, from: Minute, used: Int) -> Stretch {
   proved require stay.from <= from < stay.to and used == counted_before(stay, from)
+  proved require late_stay == when_late(stay)
   claim result.from == from and result.to <= stay.to and is_true(stay, result)
   claim counted_before(stay, result.to)
     == used + (result.to - from) * left_by(result.deductions, result.open)
@@ -83,8 +85,9 @@ fn stretch_from(stay: Stay, from: Minute, used: Int) -> Stretch {
     return Stretch { from, to: stay.to, is_late, deductions, open }
   }
 
-  deductions = deductions_at(stay, from)
-  var to = steady_until(stay, from, deductions, open)
+  standing = if is_late { late_stay } else { stay }
+  deductions = deductions_at(standing, from)
+  var to = steady_until(standing, from, deductions, open)
 
   // The minute in which the allowance runs out is the last of its stretch.
   pace = pace_of(deductions, open)

@@ -26,7 +26,8 @@ expect outline("STOP breakdown 1 4th 08:00 12:00\nSTOP rain all 4th 10:00 11:00"
 
 test "rain that begins just as the allowance runs out is excused only if excuses continue" {
   rain = "STOP rain all 5th 00:00 06:00"
-  expect outline(rain) == "counted to 5 00:00, counted to 6 00:00"
+  expect outline(rain + each("", "\nTERM excuses end except breakdown"))
+    == "counted to 5 00:00, counted to 6 00:00"
   expect outline("{rain}\nTERM excuses continue")
     == "counted to 5 00:00, excused to 5 06:00, counted to 6 00:00"
 }
@@ -43,7 +44,7 @@ test "the allowance can run out partway through a minute of a partly counted str
 
 // ## A plain model, which looks at every minute of a stay of one hour
 
-// The percentage of a hatch's minute that counts, while excuses last.
+// The percentage of a hatch's minute that counts, while all excuses last.
 fn model_percent(agreed: Terms, ready: Int, notes: [Note], index: Int, minute: Int) -> Int {
   here = notes.filter(note => note.holds(index, minute))
   has_work = here.any(note => note.cause is none)
@@ -66,6 +67,15 @@ fn model_percent(agreed: Terms, ready: Int, notes: [Note], index: Int, minute: I
   }
 
   counts
+}
+
+// The same, once only a breakdown excuses. Work hides one unless it's upheld.
+fn breakdown_percent(agreed: Terms, notes: [Note], index: Int, minute: Int) -> Int {
+  here = notes.filter(note => note.holds(index, minute))
+  has_work = here.any(note => note.cause is none)
+  is_down =
+    here.any(note => note.cause == :breakdown and (note.verdict is :stopped or not has_work))
+  if is_down { 100 - agreed.breakdown } else { 100 }
 }
 
 test "each minute counts as it does in the model" (
@@ -110,10 +120,10 @@ test "each minute counts as it does in the model" (
         continue
       }
 
-      percent = if is_late and agreed.excuses is :end {
-        100
-      } else {
-        model_percent(agreed, ready[index], notes, index, minute)
+      percent = match agreed.excuses {
+        :end if is_late => 100
+        :end_except_breakdown if is_late => breakdown_percent(agreed, notes, index, minute)
+        else => model_percent(agreed, ready[index], notes, index, minute)
       }
 
       expect 100 - percent_of(stretch.deductions[index]) == percent

@@ -28,12 +28,13 @@ fn AllowanceTerm.text(self) -> Text {
 pub type Cause = rain | holiday | breakdown | strike | other
 
 // What becomes of the excuses once the allowance runs out.
-pub type ExcusesTerm = end | go_on
+pub type ExcusesTerm = end | go_on | end_except_breakdown
 
 fn ExcusesTerm.text(self) -> Text {
   match self {
     :end => "end"
     :go_on => "continue"
+    :end_except_breakdown => "end except breakdown"
   }
 }
 

@@ -42,6 +42,7 @@ pub fn parse_amendment(words: [Str]) -> Amendment {
     ["early-work", "counts" | "excused"] => :early_work_counts(words[1] == "counts")
     ["holiday-work", "counts" | "excused"] => :holiday_work_counts(words[1] == "counts")
     ["excuses", "end"] => :excuses(:end)
+    ["excuses", "end", "except", "breakdown"] => :excuses(:end_except_breakdown)
     ["excuses", "continue"] => :excuses(:go_on)
     ["rain", ..] => :rain(parse_excused(words[1..]))
     ["holiday", ..] => :holiday(parse_excused(words[1..]))

@@ -41,6 +41,8 @@ test "a term that's malformed or out of range is refused" {
     "rain excused 101%",
     "other excused",
     "excuses maybe",
+    "excuses except breakdown",
+    "excuses end except breakdown strike",
   )
   expect parse_amendment(line.words().list()) fails Refusal { code: :syntax, .. }
 }
