@@ -1061,3 +1061,160 @@ test "HELP covers cargo, open hatches and loading rates" {
     }
   })
 }
+
+// ## A breakdown after the allowance has run out
+
+// The entries are E1 to E6.
+const mahaweli = """
+  TERMS working 4 1d 24000
+  TERM notice 0m
+  TERM excuses end except breakdown
+  ARRIVED 2027-02-01 06:00
+  READY all 2027-02-01 06:00
+  STOP breakdown 1 2027-02-01 08:00 12:00
+  STOP breakdown 2 2027-02-02 12:00 24:00
+  STOP strike all 2027-02-03 02:00 04:00
+  COMPLETED 2027-02-03 06:00
+  """
+
+const mahaweli_sheet = """
+    2027-02-01 06:00 to 2027-02-01 08:00 counted 2h of 2h, total 2h
+    2027-02-01 08:00 to 2027-02-01 12:00 partly 3h of 4h, total 5h
+      less 1h: E3 under term breakdown, 100% at hatch 1
+    2027-02-01 12:00 to 2027-02-02 07:00 counted 19h of 19h, total 1d
+    The allowance has run out.
+    2027-02-02 07:00 to 2027-02-02 12:00 counted 5h of 5h, total 1d5h
+    2027-02-02 12:00 to 2027-02-03 00:00 partly 9h of 12h, total 1d14h
+      less 3h: E4 under term breakdown, 100% at hatch 2
+    2027-02-03 00:00 to 2027-02-03 06:00 counted 6h of 6h, total 1d20h
+    Nothing is deducted for E5.
+    Counted 1d20h of 1d allowed: 20h late at USD 24,000.00 a day.
+  OK Late charge USD 20,000.00, which the charterer pays.
+  """
+
+// Starts a sheet with that diary, and returns its key.
+fn start_mahaweli() -> Text {
+  key = start_sheet("agent")
+  enter(mahaweli)
+  key
+}
+
+// Enters these lines, expects the late charge, and returns the sheet.
+fn charged_after(lines: Str, charge: Str) -> Text {
+  enter(lines)
+  sheet = send("agent", "SHEET")
+  expect sheet.ends_with("\nOK Late charge USD {charge}, which the charterer pays.")
+  sheet
+}
+
+test "a breakdown is still deducted once the allowance has run out, and a strike isn't" {
+  with_server(() => {
+    _ = start_mahaweli()
+    expect send("agent", "SHEET") == mahaweli_sheet
+    _ = charged_after("TERM excuses end", "23,000.00")
+    _ = charged_after("TERM excuses continue", "18,000.00")
+  })
+}
+
+test "a late breakdown takes off just what its own term allows" {
+  with_server(() => {
+    _ = start_mahaweli()
+    expect deductions_in(charged_after("TERM breakdown excused 50%", "22,000.00")) == [
+      "30m: E3 under term breakdown, 50% at hatch 1",
+      "1h30m: E4 under term breakdown, 50% at hatch 2",
+    ]
+    expect deductions_in(charged_after("TERM breakdown counts", "24,000.00")) == []
+  })
+}
+
+test "a breakdown in which the allowance runs out is deducted on both sides of that line" {
+  with_server(() => {
+    _ = start_mahaweli()
+    sheet = charged_after("STOP breakdown 3,4 2027-02-02 06:00 10:00", "18,000.00")
+    expect sheet.lines()[4..9] == [
+      "  2027-02-02 06:00 to 2027-02-02 08:00 partly 1h of 2h, total 1d",
+      "    less 1h: E7 under term breakdown, 100% at hatch 3,4",
+      "  The allowance has run out.",
+      "  2027-02-02 08:00 to 2027-02-02 10:00 partly 1h of 2h, total 1d1h",
+      "    less 1h: E7 under term breakdown, 100% at hatch 3,4",
+    ]
+    expect sheet.count("The allowance has run out.") == 1
+  })
+}
+
+test "a late breakdown's share grows as other hatches close" {
+  with_server(() => {
+    _ = start_mahaweli()
+    sheet =
+      charged_after("LOADED 1 900t 2027-02-02 18:00\nLOADED 3 900t 2027-02-02 18:00", "18,500.00")
+    expect sheet.lines()[6..10] == [
+      "  2027-02-02 12:00 to 2027-02-02 18:00 partly 4h30m of 6h, total 1d9h30m",
+      "    less 1h30m: E4 under term breakdown, 100% at hatch 2",
+      "  2027-02-02 18:00 to 2027-02-03 00:00 partly 3h of 6h, total 1d12h30m",
+      "    less 3h: E4 under term breakdown, 100% at hatch 2, with 2 of 4 hatches open",
+    ]
+  })
+}
+
+test "the comparison shows a dispute about a late breakdown" {
+  with_server(() => {
+    _ = start_mahaweli()
+    enter("DISPUTE\nREMOVE E4\nSTOP breakdown 2 2027-02-02 12:00 16:00")
+    expect send("agent", "COMPARE") == """
+        They leave out E4 STOP breakdown 2 2027-02-02 12:00 2027-02-03 00:00
+        They add E7 STOP breakdown 2 2027-02-02 12:00 2027-02-02 16:00
+        2027-02-02 16:00 to 2027-02-03 00:00 we count 6h, they count 8h
+          ours: E4 under term breakdown, 100% at hatch 2
+          ours: the allowance has run out
+          theirs: the allowance has run out
+        Ours: Counted 1d20h of 1d allowed: 20h late at USD 24,000.00 a day.
+          Late charge USD 20,000.00, which the charterer pays.
+        Theirs: Counted 1d22h of 1d allowed: 22h late at USD 24,000.00 a day.
+          Late charge USD 22,000.00, which the charterer pays.
+      OK Their version is USD 2,000.00 better for the owner.
+      """
+  })
+}
+
+test "a ship that completes in time has every excuse, however they end" {
+  with_server(() => {
+    _ = start_mahaweli()
+    enter("TERM allowance 3d")
+    sheet = send("agent", "SHEET")
+    expect deductions_in(sheet) == [
+      "1h: E3 under term breakdown, 100% at hatch 1",
+      "3h: E4 under term breakdown, 100% at hatch 2",
+      "2h: E5 under term strike, 100% at hatch 1,2,3,4",
+    ]
+    expect sheet.ends_with("\nOK Early bonus USD 15,000.00, which the owner pays.")
+
+    enter("TERM excuses {each("end", "continue")}")
+    expect send("agent", "SHEET") == sheet
+  })
+}
+
+test "the exception for a breakdown is saved, until the terms are selected afresh" {
+  with_server(() => {
+    key = start_mahaweli()
+    kill()
+    start([])
+    reopen("later", key)
+    expect send("later", "TERMS").contains("\n  excuses end except breakdown\n")
+    expect send("later", "SHEET") == mahaweli_sheet
+
+    expect send("later", "TERMS working 4 1d 24000").contains("\n  excuses end\n")
+    expect send("later", "TERMS").contains("\n  excuses end\n")
+  })
+}
+
+test "any other exception is refused, and changes nothing" {
+  with_server(() => {
+    _ = start_mahaweli()
+    before = send("agent", "TERMS")
+    for value in ["end except", "end except strike", "continue except breakdown"] {
+      expect send("agent", "TERM excuses {value}").starts_with("ERR syntax ")
+    }
+
+    expect send("agent", "TERMS") == before
+  })
+}
