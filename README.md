@@ -114,10 +114,14 @@ The form `running` excuses breakdowns, `weather` rain too, and `working` holiday
 | `notice` | How long after a hatch is ready its time begins to count | `6h` |
 | `rain`, `holiday`, `breakdown`, `strike` | `counts`, `excused`, or as in `excused 50%` | By the form |
 | `early-work`, `holiday-work` | Whether work before the notice has run, or on a holiday, `counts` or is `excused` | `counts` |
-| `excuses` | Whether they `end` or `continue` once the allowance runs out | `end` |
+| `excuses` | Whether they `end`, `continue` or `end except breakdown` once the allowance runs out | `end` |
 
 A day's rate is digits, and then perhaps a point and one or two digits, as in `24000` or `24000.50`.
 Anything else is refused, including `24,000` and `24.000`.
+
+`TERM excuses end except breakdown` is like `end`, but a `STOP breakdown` is still deducted once the
+allowance has run out. It takes off what the term `breakdown` allows, at open hatches. So if it
+overlaps work there, `SHEET` waits for your answer. No other cause may follow `except`.
 
 Time before a hatch is ready is always excused, under the term `readiness`, unless it's early work
 that counts.

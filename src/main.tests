@@ -1218,3 +1218,10 @@ test "any other exception is refused, and changes nothing" {
     expect send("agent", "TERMS") == before
   })
 }
+
+test "HELP covers each value of the term excuses" {
+  with_server(() => {
+    connect("agent")
+    expect send("agent", "HELP").contains("excuses end|continue|end except breakdown")
+  })
+}

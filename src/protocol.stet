@@ -50,7 +50,7 @@ const help_notes = """
     demurrage 12000, despatch 6000|half (each for a day)
     rain|holiday|breakdown|strike counts|excused|excused 50%
     early-work|holiday-work counts|excused
-    excuses end|continue (once the allowance runs out)
+    excuses end|continue|end except breakdown (once the allowance runs out)
   """
 
 pub fn help() -> List<Text> {
