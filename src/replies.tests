@@ -3,7 +3,7 @@
 import ./calls { call_with, type_in }
 import ./diary { Load, Verdict }
 import ./notes { Note, Small, is_open }
-import ./terms { AllowanceTerm, Terms }
+import ./terms { AllowanceTerm, ExcusesTerm, Terms }
 import ./cargo
 
 // ## Two generated versions of a stay
@@ -339,6 +339,18 @@ test "the comparison reads as the model's does, from either side" (story: Story,
   for index, item in story.items {
     expect reply.contains("They leave out E{index + 6} ") == (item.holder is :only_us)
     expect reply.contains("They add E{index + 6} ") == (item.holder is :only_them)
+  }
+}
+
+fn Story.under(self, excuses: ExcusesTerm) -> PortCall {
+  Story { ..self, drawn: Terms { ..@drawn, excuses } }.entered()
+}
+
+test "a ship that's in time has one sheet, word for word, however excuses end" (story: Story) {
+  if story.ticks(:ours).any(tick => tick.is_late) { return }
+  sheet = to_query(story.entered(), :ours, :sheet)
+  for excuses in ExcusesTerm.all {
+    expect to_query(story.under(excuses), :ours, :sheet) == sheet
   }
 }
 
