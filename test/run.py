@@ -95,6 +95,27 @@ def most_contradictions():
     agent.timed("SHEET", "OK In their version: Late charge USD 9,939.00")
     agent.timed("COMPARE", "OK Their version is USD 495.00 better for the owner.")
 
+    # That last minute comes after the allowance has run out.
+    agent.ask("OURS")
+    agent.ask("TERM excuses end except breakdown")
+    agent.ask("DISPUTE")
+    agent.timed("SHEET", "OK In their version: Late charge USD 9,940.00")
+
+
+def most_late_breakdowns():
+    """Both sides fill their room with breakdowns that begin after the allowance has run out."""
+    agent = Agent()
+    agent.start_sheet(end=20_000)
+    agent.ask("TERM excuses end except breakdown")
+    for i in range(997):
+        if i == 497:
+            agent.ask("DISPUTE")
+        agent.ask(f"STOP breakdown {i % 16 + 1} {at(60 + 10 * i)} {at(60 + 10 * i + 144)}")
+
+    # Each entry excuses a sixteenth of 144 minutes, which is 9.
+    agent.timed("SHEET", f"OK In their version: Late charge USD {19_940 - 997 * 9:,}.00")
+    agent.timed("COMPARE", "OK Their version is USD 4,500.00 better for the charterer.")
+
 
 def most_cargo():
     """The heaviest ship at the slowest rate, whose hatches finish in turn amid the stoppages."""
@@ -160,6 +181,7 @@ server = start_server()
 try:
     key = longest_sheet()
     most_contradictions()
+    most_late_breakdowns()
     most_cargo()
     most_clashing_cargo()
     with ThreadPoolExecutor(50) as pool:
@@ -179,7 +201,7 @@ try:
     agent.ask("DIARY", "ERR order")
     Agent().ask("NEW MV Serendib", "ERR full")
     Agent("127.0.0.2").ask("NEW MV Serendib")
-    full_server(sheets_so_far=4 + 100 + 200 + 1)
+    full_server(sheets_so_far=5 + 100 + 200 + 1)
 
     server.terminate()
     assert server.wait(timeout=10) == 0
