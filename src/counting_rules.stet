@@ -227,23 +227,38 @@ pub proof fn late_stays_late(stay: Stay, from: Int, to: Int) {
 
   decreases to - from
 
-  if from < to { late_stays_late(stay, from, to - 1) }
+  if from < to {
+    late_stays_late(stay, from, to - 1)
+    if stay.excuses_term is :end { unexcused_in_full(when_late(stay), stay.hatches, to - 1) }
+  }
 }
 
-// While the same deductions are due, time counts at one pace, until excuses end.
+proof fn unexcused_in_full(stay: Stay, hatch: Int, minute: Int) {
+  require stay.excuses.is_empty(), 0 <= hatch <= stay.hatches
+  claim unexcused(stay, hatch, minute) == 100 * open_among(stay, hatch, minute)
+
+  if hatch > 0 { unexcused_in_full(stay, hatch - 1, minute) }
+}
+
+// While the same deductions are due, time counts at one pace, until the allowance runs out. So it
+// does afterwards, with the excuses that last.
 pub proof fn steady_pace(stay: Stay, deductions: [Deduction?], open: Int, from: Int, to: Int) {
+  spec standing = as_it_stands(stay, is_late_at(stay, from))
+
   require stay.from <= from <= to
-  require every minute in from..to { are_due(stay, deductions, open, minute) }
-  require stay.excuses_term is not :end
+  require every minute in from..to { are_due(standing, deductions, open, minute) }
+  require is_late_at(stay, from)
     or counted_before(stay, from) + (to - 1 - from) * left_by(deductions, open)
       < stay.allowed_shares
     or to == from
+
   claim counted_before(stay, to)
     == counted_before(stay, from) + (to - from) * left_by(deductions, open)
+
   decreases to - from
 
   if from < to {
-    a_minute_adds_up(stay, deductions, open, to - 1)
+    a_minute_adds_up(standing, deductions, open, to - 1)
     steady_pace(stay, deductions, open, from, to - 1)
   }
 }

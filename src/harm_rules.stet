@@ -1,13 +1,15 @@
 // What a stoppage in the diary can and can't do to the sheet.
 import ./allowance_rules { equal_cargoes_add_up_alike }
 import ./counting_rules {
-  counted_before, is_in_force, is_late_at, is_open, is_within, largest, late_stays_late, unexcused,
+  as_it_stands, is_backed, is_true, outlasts, when_late, counted_before, is_in_force, is_late_at,
+  is_open, is_within, largest, late_stays_late, unexcused,
 }
 import ./diary { Diary, Entry, Spell }
 import ./reading_rules { equal_loads_close_alike, is_read_from }
 import ./sheet { settle }
-import ./soundness_rules { has_doubt_at, is_coherent, is_sound }
+import ./soundness_rules { ends_with_allowance, has_doubt_at, is_coherent, is_sound }
 import ./stay { Deduction, Excuse, Stay, stay_of }
+import ./stretches { Stretch }
 import ./terms { Terms }
 
 // A stoppage that was worked through is never deducted where it overlaps work, whatever else is in
@@ -23,7 +25,28 @@ pub proof fn worked_through_is_never_deducted(agreed: Terms, diary: Diary) {
     }
   }
 
-  if stay_of(agreed, diary) is some(stay) { worked_through_is_never_due(stay, agreed, diary) }
+  if stay_of(agreed, diary) is some(stay) {
+    worked_through_is_never_due(stay, agreed, diary)
+    prove every stretch: Stretch {
+      if is_true(stay, stretch) { is_all_backed(stay, stretch) }
+    } by {
+      true_is_backed(stay, stretch)
+    }
+  }
+}
+
+// Each deduction is that of an excuse that's in force.
+spec fn is_all_backed(stay: Stay, stretch: Stretch) -> Bool {
+  every index, place in stretch.deductions {
+    every minute in stretch.from..stretch.to {
+      if place is some(made) { is_backed(stay, made, index + 1, minute) }
+    }
+  }
+}
+
+proof fn true_is_backed(stay: Stay, stretch: Stretch) {
+  require is_true(stay, stretch)
+  claim is_all_backed(stay, stretch)
 }
 
 proof fn worked_through_is_never_due(stay: Stay, agreed: Terms, diary: Diary) {
@@ -69,10 +92,10 @@ pub spec fn is_addition(it: Addition) -> Bool {
     and is_read_from(it.wet_stay, it.agreed, it.wet)
 }
 
-// When excuses end with the allowance, a stoppage that begins after it has run out changes nothing.
+// If a stoppage's excuse ends with the allowance, and it begins after that, it changes nothing.
 pub proof fn later_rain_changes_nothing(it: Addition, rain: Spell) {
   require is_addition(it), it.added.event is :stoppage(_, spell) and spell == rain
-  require it.agreed.excuses is :end, is_late_at(it.dry_stay, rain.from)
+  require ends_with_allowance(it.added, it.agreed.excuses), is_late_at(it.dry_stay, rain.from)
   claim every minute: Int {
     counted_before(it.wet_stay, minute) == counted_before(it.dry_stay, minute)
   }
@@ -91,9 +114,9 @@ pub proof fn later_rain_changes_nothing(it: Addition, rain: Spell) {
   }
 
   prove every minute: Int { counted_before(wet, minute) == counted_before(dry, minute) } by {
-    if minute > rain.from {
-      late_stays_late(dry, rain.from, minute)
-      late_stays_late(wet, rain.from, minute)
+    if minute > max(dry.from, rain.from) {
+      keeps_what_lasts(it, minute)
+      late_counts_alike(dry, wet, max(dry.from, rain.from), minute)
     }
   }
 }
@@ -105,7 +128,7 @@ pub proof fn later_rain_keeps_the_sheet(it: Addition, rain: Spell) {
     it.wet.answer_for(entry.id) == it.dry.answer_for(entry.id)
   }
 
-  require it.agreed.excuses is :end, is_late_at(it.dry_stay, rain.from)
+  require ends_with_allowance(it.added, it.agreed.excuses), is_late_at(it.dry_stay, rain.from)
   require stay_of(it.agreed, it.dry) == it.dry_stay, stay_of(it.agreed, it.wet) == it.wet_stay
 
   // `settle` claims to refuse no sound diary.
@@ -125,7 +148,7 @@ proof fn later_rain_is_sound(it: Addition, rain: Spell) {
     it.wet.answer_for(entry.id) == it.dry.answer_for(entry.id)
   }
 
-  require it.agreed.excuses is :end,
+  require ends_with_allowance(it.added, it.agreed.excuses),
     is_late_at(it.dry_stay, rain.from),
     is_sound(it.dry, it.dry_stay)
   claim is_sound(it.wet, it.wet_stay)
@@ -178,7 +201,15 @@ spec fn are_alike(one: Stay, other: Stay) -> Bool {
     and one.hatches == other.hatches
     and one.closings == other.closings
     and one.allowed_shares == other.allowed_shares
-    and one.excuses_term == other.excuses_term
+}
+
+// Whatever outlasts the allowance in `one` does so in `other` too.
+spec fn lasts_no_less(one: Stay, other: Stay) -> Bool {
+  every excuse in one.excuses {
+    if outlasts(excuse.deduction.term, one.excuses_term) {
+      outlasts(excuse.deduction.term, other.excuses_term)
+    }
+  }
 }
 
 // Each excuse of `one` that's in force from the arrival up to `end` is in force in `other` too.
@@ -253,6 +284,41 @@ proof fn keeps_the_stay(it: Addition) {
   }
 }
 
+// The added stoppage doesn't last, and can't affect a breakdown, even if it's upheld against work.
+proof fn keeps_what_lasts(it: Addition, end: Int) {
+  require is_addition(it), ends_with_allowance(it.added, it.agreed.excuses)
+  claim keeps_excuses(when_late(it.dry_stay), when_late(it.wet_stay), end)
+  claim keeps_excuses(when_late(it.wet_stay), when_late(it.dry_stay), end)
+
+  spec dry = it.dry_stay
+  spec wet = it.wet_stay
+  keeps_the_loads(it)
+  prove every excuse in dry.excuses { wet.excuses.has(excuse) }
+  prove every spell in dry.work { wet.work.has(spell) }
+  prove every spell in wet.work { dry.work.has(spell) }
+  prove every excuse in wet.excuses {
+    if outlasts(excuse.deduction.term, it.agreed.excuses) {
+      dry.excuses.has(excuse) and excuse.lapses is not :in_real_work
+    }
+  }
+}
+
+proof fn late_counts_alike(one: Stay, other: Stay, from: Int, to: Int) {
+  require are_alike(one, other), one.from <= from <= to, is_late_at(one, from)
+  require counted_before(one, from) == counted_before(other, from)
+  require keeps_excuses(when_late(one), when_late(other), to)
+  require keeps_excuses(when_late(other), when_late(one), to)
+  claim counted_before(one, to) == counted_before(other, to)
+  decreases to - from
+
+  if from < to {
+    late_counts_alike(one, other, from, to - 1)
+    late_stays_late(one, from, to - 1)
+    excuses_no_less(when_late(one), when_late(other), one.hatches, to - 1, to)
+    excuses_no_less(when_late(other), when_late(one), one.hatches, to - 1, to)
+  }
+}
+
 proof fn excuses_no_less(one: Stay, other: Stay, hatch: Int, minute: Int, end: Int) {
   require are_alike(one, other), keeps_excuses(one, other, end), one.from <= minute < end
   require 0 <= hatch <= one.hatches
@@ -263,12 +329,15 @@ proof fn excuses_no_less(one: Stay, other: Stay, hatch: Int, minute: Int, end: I
 }
 
 proof fn counts_no_more(one: Stay, other: Stay, end: Int) {
-  require are_alike(one, other), keeps_excuses(one, other, end)
+  require are_alike(one, other), keeps_excuses(one, other, end), lasts_no_less(one, other)
   claim counted_before(other, end) <= counted_before(one, end)
   decreases max(end - one.from, 0)
 
   if end > one.from {
     counts_no_more(one, other, end - 1)
-    excuses_no_less(one, other, one.hatches, end - 1, end)
+    spec fewer = as_it_stands(one, is_late_at(one, end - 1))
+    spec more = as_it_stands(other, is_late_at(other, end - 1))
+    prove keeps_excuses(fewer, more, end)
+    excuses_no_less(fewer, more, one.hatches, end - 1, end)
   }
 }

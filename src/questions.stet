@@ -42,7 +42,9 @@ pub fn open_questions(agreed: Terms, diary: Diary) -> List<Question> {
 pub spec fn is_raised(diary: Diary, entry: Entry, open: [Question]) -> Bool {
   is_settled(diary, entry, none) or any question in open {
     question is :clash(_, _)
-      or (question is :overlap(_, _, from) and is_settled(diary, entry, from))
+      or (question is :overlap(named, _, from)
+        and named == entry
+        and is_settled(diary, entry, from))
   }
 }
 

@@ -1,6 +1,7 @@
 // Works out the figures on each line of a time sheet. sheet_text.stet puts them into words.
 import ./counting_rules {
-  a_minute_adds_up, counted_before, counted_in, is_true, left_by, one_percent, percent_in,
+  a_minute_adds_up, as_it_stands, counted_before, counted_in, is_true, left_by, one_percent,
+  percent_in,
 }
 import ./shares { shares_per_minute, shares_per_percent }
 import ./stay { Deduction, Stay }
@@ -58,9 +59,7 @@ pub proof fn each_minute_adds_up(stay: Stay, stretch: Stretch, minute: Int) {
     length * counted + groups.sum(less => less.shares) == length * shares_per_minute
   }
 
-  if not (stretch.is_late and stay.excuses_term is :end) {
-    a_minute_adds_up(stay, stretch.deductions, stretch.open, minute)
-  }
+  a_minute_adds_up(as_it_stands(stay, stretch.is_late), stretch.deductions, stretch.open, minute)
 }
 
 // A stretch's different deductions.

@@ -5,7 +5,7 @@ import ./diary { Diary }
 import ./price
 import ./questions { Question, open_questions }
 import ./reading_rules { is_settled }
-import ./soundness_rules { has_doubt_at, is_coherent, is_sound, is_warranted }
+import ./soundness_rules { ends_with_allowance, has_doubt_at, is_coherent, is_sound, is_warranted }
 import ./stay { Stay, Term, stay_of }
 import ./stretches { Stretch, divide }
 import ./terms { ExcusesTerm, Money, Terms }
@@ -46,7 +46,7 @@ pub fn settle(agreed: Terms, diary: Diary) -> Sheet fails Unsettled {
       is_settled(
         diary,
         entry,
-        if agreed.excuses is :end { late_from(result.stretches) } else { none },
+        if ends_with_allowance(entry, agreed.excuses) { late_from(result.stretches) } else { none },
       )
     }
   }
@@ -67,6 +67,10 @@ pub fn settle(agreed: Terms, diary: Diary) -> Sheet fails Unsettled {
   }
 
   ran_out = late_from(stretches)
+  prove if is_sound(diary, stay) {
+    every question in open { is_moot(question, agreed.excuses, ran_out) }
+  }
+
   if not open.all(question => is_moot(question, agreed.excuses, ran_out)) {
     fail Unsettled { questions: open }
   }

@@ -1,18 +1,28 @@
 // Which diaries deserve a sheet, and what may be asked about the others. Only claims use this.
 import ./allowance_rules { has_allowance }
-import ./counting_rules { is_late_at, names }
+import ./counting_rules { is_late_at, names, outlasts }
 import ./diary { Diary, Entry, EntryId, Event, Load }
 import ./questions { Question }
 import ./reading_rules { conflict, is_in_doubt, is_settled }
 import ./stay { Stay }
-import ./terms { Hatch, Terms }
+import ./terms { ExcusesTerm, Hatch, Terms }
 
-// It's coherent, and any minute that's still in doubt comes after excuses have ended.
+// It's coherent, and any minute that's still in doubt comes after the allowance has run out, in a
+// stoppage whose excuse has then ended.
 pub spec fn is_sound(diary: Diary, stay: Stay) -> Bool {
   opaque
-  is_coherent(diary, stay.hatches) and every minute: Int {
-    if has_doubt_at(diary, minute) { stay.excuses_term is :end and is_late_at(stay, minute) }
-  }
+  is_coherent(diary, stay.hatches)
+    and (every minute: Int {
+      if has_doubt_at(diary, minute) { is_late_at(stay, minute) }
+    })
+    and every entry in diary.entries {
+      ends_with_allowance(entry, stay.excuses_term) or is_settled(diary, entry, none)
+    }
+}
+
+// It's a stoppage that excuses nothing once the allowance has run out.
+pub spec fn ends_with_allowance(entry: Entry, excuses: ExcusesTerm) -> Bool {
+  entry.event is :stoppage(cause, _) and not outlasts(:stoppage(cause), excuses)
 }
 
 pub spec fn has_doubt_at(diary: Diary, minute: Int) -> Bool {

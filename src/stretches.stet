@@ -79,6 +79,7 @@ fn stretch_from(stay: Stay, late_stay: Stay, from: Minute, used: Int) -> Stretch
   is_late = left <= 0
   open = stay.open_at(from)
 
+  // No excuse is left, so there's no need to look at each edge.
   if is_late and stay.excuses_term is :end {
     deductions: List<Deduction?> = List.filled(stay.hatches, none)
     proof late_stays_late(stay, from, stay.to)
