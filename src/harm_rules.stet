@@ -195,7 +195,7 @@ pub proof fn a_stoppage_never_adds_time(it: Addition) {
   counts_no_more(it.dry_stay, it.wet_stay, it.dry_stay.to)
 }
 
-spec fn are_alike(one: Stay, other: Stay) -> Bool {
+pub spec fn are_alike(one: Stay, other: Stay) -> Bool {
   one.from == other.from
     and one.to == other.to
     and one.hatches == other.hatches
@@ -213,7 +213,7 @@ spec fn lasts_no_less(one: Stay, other: Stay) -> Bool {
 }
 
 // Each excuse of `one` that's in force from the arrival up to `end` is in force in `other` too.
-spec fn keeps_excuses(one: Stay, other: Stay, end: Int) -> Bool {
+pub spec fn keeps_excuses(one: Stay, other: Stay, end: Int) -> Bool {
   every excuse in one.excuses {
     every hatch: Int {
       every minute: Int {
@@ -319,7 +319,7 @@ proof fn late_counts_alike(one: Stay, other: Stay, from: Int, to: Int) {
   }
 }
 
-proof fn excuses_no_less(one: Stay, other: Stay, hatch: Int, minute: Int, end: Int) {
+pub proof fn excuses_no_less(one: Stay, other: Stay, hatch: Int, minute: Int, end: Int) {
   require are_alike(one, other), keeps_excuses(one, other, end), one.from <= minute < end
   require 0 <= hatch <= one.hatches
   claim unexcused(other, hatch, minute) <= unexcused(one, hatch, minute)
@@ -328,7 +328,7 @@ proof fn excuses_no_less(one: Stay, other: Stay, hatch: Int, minute: Int, end: I
   if hatch > 0 { excuses_no_less(one, other, hatch - 1, minute, end) }
 }
 
-proof fn counts_no_more(one: Stay, other: Stay, end: Int) {
+pub proof fn counts_no_more(one: Stay, other: Stay, end: Int) {
   require are_alike(one, other), keeps_excuses(one, other, end), lasts_no_less(one, other)
   claim counted_before(other, end) <= counted_before(one, end)
   decreases max(end - one.from, 0)
