@@ -1,5 +1,5 @@
 // What the choice of a value for the term `excuses` can and can't do to the sheet.
-import ./counting_rules { are_due, counted_before, is_late_at, is_true, late_stays_late, when_late }
+import ./counting_rules { counted_before, is_late_at, is_true }
 import ./diary { Diary }
 import ./harm_rules { are_alike, counts_no_more, excuses_no_less, keeps_excuses }
 import ./reading_rules { is_read_from }
@@ -20,8 +20,6 @@ pub proof fn only_what_lasts_is_deducted(stay: Stay, stretch: Stretch) {
         and if stay.excuses_term is :end_except_breakdown { made.term == :stoppage(:breakdown) }
     }
   }
-
-  prove are_due(when_late(stay), stretch.deductions, stretch.open, stretch.from)
 }
 
 // `end except breakdown` never counts more time than `end` does, or less than `continue` does.
@@ -100,8 +98,6 @@ pub proof fn a_ship_in_time_is_unaffected(agreed: Terms, excuses: ExcusesTerm, d
 proof fn was_in_time(stay: Stay, minute: Int) {
   require minute < stay.to, not is_late_at(stay, stay.to - 1)
   claim not is_late_at(stay, minute)
-
-  if is_late_at(stay, minute) { late_stays_late(stay, max(minute, stay.from), stay.to - 1) }
 }
 
 proof fn have_the_same_excuses(
@@ -115,7 +111,6 @@ proof fn have_the_same_excuses(
   claim are_alike(one, other)
   claim keeps_excuses(one, other, one.to) and keeps_excuses(other, one, one.to)
 
-  prove every index in 0..one.hatches { one.closings[index] == other.closings[index] }
   prove every excuse in one.excuses { other.excuses.has(excuse) }
   prove every excuse in other.excuses { one.excuses.has(excuse) }
   prove every spell in one.work { other.work.has(spell) }
@@ -133,6 +128,8 @@ proof fn early_counts_alike(one: Stay, other: Stay, end: Int) {
   if end > one.from {
     early_counts_alike(one, other, end - 1)
     was_in_time(one, end - 1)
+
+    // Each has all of the other's excuses, so neither counts more of this minute.
     excuses_no_less(one, other, one.hatches, end - 1, one.to)
     excuses_no_less(other, one, one.hatches, end - 1, one.to)
   }

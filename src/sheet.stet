@@ -66,6 +66,16 @@ pub fn settle(agreed: Terms, diary: Diary) -> Sheet fails Unsettled {
     }
   }
 
+  // A sound diary is asked only about late overlaps, of stoppages whose excuses have ended.
+  prove if is_sound(diary, stay) {
+    every question in open {
+      question is :overlap(stoppage, _, from)
+        and ends_with_allowance(stoppage, agreed.excuses)
+        and stay.from <= from < stay.to
+        and is_late_at(stay, from)
+    }
+  }
+
   ran_out = late_from(stretches)
   prove if is_sound(diary, stay) {
     every question in open { is_moot(question, agreed.excuses, ran_out) }
