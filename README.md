@@ -193,13 +193,18 @@ get the same allowance, whatever else they say.
 - Nothing is deducted at a closed hatch, and entering a stoppage that lies wholly at closed hatches
   doesn't change the counted time or the money.
 - At each open hatch and minute, only the largest excuse in force is deducted, and of equal ones,
-  the one entered first. None is missed, and none is deducted after excuses have ended.
+  the one entered first. None is missed. Once the allowance has run out, none is in force under
+  `end`, and only a breakdown's under `end except breakdown`.
 - Each deduction names an entry that's in the diary, and is just what the term it names allows.
 - A stoppage that was answered `worked` is never deducted at a hatch and minute that has a `WORK`
   entry, whatever else is in the diary.
 - When excuses end with the allowance, entering a stoppage that begins after it has run out doesn't
-  change the counted time or the money, or take the sheet away, even if it contradicts the work. No
-  added stoppage ever increases the counted time.
+  change the counted time or the money, or take the sheet away, even if it contradicts the work.
+  Under `end except breakdown`, that's so of any stoppage but a breakdown.
+- No added stoppage ever increases the counted time.
+- `end except breakdown` never counts more time than `end` does, or less than `continue` does.
+- A ship that completes before its allowance runs out gets a sheet under all three values or under
+  none, with the same counted time and money. That the lines are the same too is only tested.
 - The charge or bonus is the rate times the time over or under the allowance, to the nearest cent.
 
 **Which diaries get a sheet.** One does if all of these are true, and not otherwise:
@@ -207,7 +212,8 @@ get the same allowance, whatever else they say.
 - All readiness, work and `LOADED` entries lie between the arrival and the completion.
 - No hatch has two `LOADED` entries that differ, or work that ends after its `LOADED`.
 - With a loading rate, every hatch has a `LOADED`.
-- Wherever work overlaps a stoppage other than a holiday, there's an answer, or excuses have ended.
+- Wherever work overlaps a stoppage other than a holiday, there's an answer, or that stoppage's
+  excuse has ended with the allowance. A breakdown's doesn't under `end except breakdown`.
 
 **The questions.** A diary that gets no sheet gets at least one. What a question says is missing
 really is, and two entries that it says clash are in the diary and can't both be true. A question
@@ -250,7 +256,7 @@ rate, every one that has no `LOADED`.
   with no deduction, and finding where the versions differ. The text of `SHEET` and `COMPARE` is
   checked against a plain model on generated diaries.
 - Which questions an entry's reply asks, and the order of questions.
-- That a sheet saved before loading rates opens with the same terms and entries.
+- That a sheet saved by an earlier release opens with the same terms and entries.
 - That each sheet gets its own key, nothing else opens it, and it's never saved or logged.
 - That the replies as they're sent don't depend on another sheet.
 - That confirmed changes survive a power failure, and confirmed entries a failing disk too.
