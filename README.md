@@ -203,8 +203,8 @@ get the same allowance, whatever else they say.
   Under `end except breakdown`, that's so of any stoppage but a breakdown.
 - No added stoppage ever increases the counted time.
 - `end except breakdown` never counts more time than `end` does, or less than `continue` does.
-- A ship that completes before its allowance runs out gets a sheet under all three values or under
-  none, with the same counted time and money. That the lines are the same too is only tested.
+- A ship whose sheet has it complete before its allowance runs out gets one under the other two
+  values too, with the same counted time and money. That its lines are the same is only tested.
 - The charge or bonus is the rate times the time over or under the allowance, to the nearest cent.
 
 **Which diaries get a sheet.** One does if all of these are true, and not otherwise:
