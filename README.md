@@ -169,16 +169,20 @@ calls them 1, 2 and 3.
 NOTES.md has the finer rules and the limits.
 
 ## What's proved
-Except for a day's rate and a hatch's tonnes, the proofs begin with a parsed request. They end with
-a reply's figures. They cover calls that return, so they don't rule out a panic, and they take the
-store's word that it keeps what it's given.
+These limits apply to every rule below:
+- Reading a typed line is only tested, except for a day's rate and a hatch's tonnes.
+- A version's time and money are proved as they're worked out. Printing them is only tested, and so
+  is comparing the two versions, including the amount between them and whom it favors.
+- The proofs don't rule out a crash, and they trust the store to keep what it's given.
+- They leave out a failing disk and full memory. Either can refuse a change, with `ERR down`, and
+  other people's sheets can fill the memory long before there are 100,000.
 
 **Rates.** A word is read as a day's rate just if it has the form above and is at most
 1,000,000,000. `TERMS`, `TERM demurrage` and `TERM despatch` take it at just the amount that's
-written. Splitting a line into its words is only tested.
+written.
 
 **Tonnes.** A word is read as a hatch's cargo just if it has the form and range above, and at just
-the amount that's written. Reading the rest of a `LOADED`, and a loading rate, is only tested.
+the amount that's written. That doesn't cover a loading rate, such as `6000t` a day.
 
 **The allowance** is the length, or the whole or the largest hatch's cargo divided by the loading
 rate and rounded up, with each hatch counted once. Two versions that agree on what each hatch holds
@@ -226,13 +230,20 @@ rate, every one that has no `LOADED`.
   time that it takes off. Those and the counted time add up to the whole stretch. If it has any
   deduction, its number of open hatches is right for each of its minutes.
 - Each running total is the time counted since the arrival. A stretch is `counted` just if all of it
-  counts, and `excused` just if none does. The allowance is marked as run out at the first late one.
-- The closing words have the charterer pay a charge and the owner a bonus, and say that a lower
-  balance is better for the charterer.
+  counts, and `excused` just if none does.
+- The allowance is marked as run out once, at the first stretch that begins with none of it left.
+- The closing words have the charterer pay a charge, and the owner a bonus.
 
 **The commands that change a sheet:**
-- Each is accepted just when src/command_rules.stet allows it. It then does what it says, and leaves
-  the other entries, answers and terms alone. One that's refused changes nothing.
+- Each does what it says, and leaves the other entries, answers and terms alone. One that's refused
+  changes nothing.
+- On an open sheet that isn't paused, a well-written command is refused just if:
+  - it needs terms, and none have been selected;
+  - it would leave an entry at a hatch that the ship doesn't have, or a side with over 500 entries;
+  - it changes the terms from their version;
+  - it removes an entry that this version doesn't have;
+  - it restores from our version, or anything but an entry of ours that they've left out; or
+  - it answers about a holiday, or about anything but a stoppage that overlaps work.
 - `TERM` changes just the term that it names. An entry's number is higher than any before it.
 - An answer covers just the work that overlapped its stoppage, in that version, when it was given.
 - Their version has our entries, without those they leave out and with those they add. It has their
@@ -243,7 +254,8 @@ rate, every one that has no `LOADED`.
   the connection last started, or opened by its key. A change goes to the version that it last
   turned to, which is ours after `NEW` or `OPEN`.
 - A connection reaches a sheet that it has paused only by `RESUME`, or by giving its key.
-- The store takes a new sheet just if it has fewer than 100,000.
+- The server has room for a new sheet just if it has fewer than 100,000. An address's own limit on
+  new sheets is only tested.
 - A change to one sheet leaves all the others as they were, and is confirmed only after it has been
   made and the store has said that it's saved.
 - What a request gets from the store, even a refusal, doesn't depend on any other sheet, except that
@@ -253,8 +265,8 @@ rate, every one that has no `LOADED`.
 - The rest of parsing, what each form excuses, and the loop that reads a connection's lines, pauses
   the sheet after a refusal, and closes the connection.
 - Choosing the version to show, the rounding, wording and layout of replies, the list of stoppages
-  with no deduction, and finding where the versions differ. The text of `SHEET` and `COMPARE` is
-  checked against a plain model on generated diaries.
+  with no deduction, and finding where the versions differ and by how much. The text of `SHEET` and
+  `COMPARE` is checked against a plain model on generated diaries.
 - Which questions an entry's reply asks, and the order of questions.
 - That a sheet saved by an earlier release opens with the same terms and entries.
 - That each sheet gets its own key, nothing else opens it, and it's never saved or logged.
