@@ -1225,3 +1225,61 @@ test "HELP covers each value of the term excuses" {
     expect send("agent", "HELP").contains("excuses end|continue|end except breakdown")
   })
 }
+
+// ## A stoppage that runs outside the stay
+
+test "the sheet points out a rain whose month was mistyped" {
+  with_server(() => {
+    _ = start_mahaweli()
+    enter("STOP rain all 2027-02-01 22:00 2027-03-02 02:00")
+    expect send("agent", "QUESTIONS") == "OK 0 questions."
+    sheet = send("agent", "SHEET")
+    expect sheet.contains("\n  Check E7: it ends 26d20h after the completion.\n  Counted ")
+    expect sheet.ends_with("\nOK Early bonus USD 4,500.00, which the owner pays.")
+    expect not send("agent", "COMPARE").contains("Check")
+
+    corrected = "REMOVE E7\nSTOP rain all 2027-02-01 22:00 2027-02-02 02:00"
+    expect not charged_after(corrected, "16,000.00").contains("Check")
+  })
+}
+
+test "a stoppage is pointed out only if it's deducted, and goes past an end of the stay" {
+  with_server(() => {
+    _ = start_mahaweli()
+    enter("""
+      STOP rain all 2027-01-01 05:00 2027-02-01 07:00
+      STOP rain all 2027-02-03 05:00 2027-03-03 07:00
+      STOP breakdown 3 2027-02-03 05:00 06:00
+      STOP breakdown 4 2027-02-03 05:00 06:01
+      """)
+    expect send("agent", "SHEET").ends_with("""
+        Nothing is deducted for E5, E8.
+        Check E7: it begins 31d1h before the arrival.
+        Check E10: it ends 1m after the completion.
+        Counted 1d18h30m of 1d allowed: 18h30m late at USD 24,000.00 a day.
+      OK Late charge USD 18,500.00, which the charterer pays.
+      """)
+  })
+}
+
+test "each version checks a stoppage against its own stay" {
+  with_server(() => {
+    _ = start_mahaweli()
+    enter("""
+      DISPUTE
+      REMOVE E1
+      REMOVE E2
+      REMOVE E6
+      ARRIVED 2027-02-01 09:00
+      READY all 2027-02-01 09:00
+      COMPLETED 2027-02-01 11:30
+      """)
+    expect send("agent", "SHEET").lines().last_items(4)[..2] == [
+      "  Check E3: it begins 1h before the arrival.",
+      "  Check E3: it ends 30m after the completion.",
+    ]
+
+    enter("OURS")
+    expect send("agent", "SHEET") == mahaweli_sheet
+  })
+}
