@@ -5,10 +5,23 @@ import ./terms { Cause }
 
 pub type Small = Int where 0 <= it <= 30
 
-pub data Note { cause: Cause?, hatches: [Bool; 3], start: Small, length: Small, verdict: Verdict }
+pub data Note {
+  cause: Cause?,
+  hatches: [Bool; 3],
+  start: Small,
+  length: Small,
+  verdict: Verdict,
+  earlier: Small?,
+  later: Small?,
+}
 
-pub fn Note.from(self) -> Int { 2 * @start }
-pub fn Note.to(self) -> Int { min(@from() + @length + 1, 61) }
+pub fn Note.from(self) -> Int { 2 * @start - @overrun(@earlier) }
+pub fn Note.to(self) -> Int { min(2 * @start + @length + 1, 61) + @overrun(@later) }
+
+// A stoppage may run outside the stay, but work that did would be a clash.
+fn Note.overrun(self, minutes: Small?) -> Int {
+  if @cause is none { 0 } else { minutes else 0 }
+}
 
 pub fn Note.holds(self, index: Int, minute: Int) -> Bool {
   (@hatches[index] or not @hatches.has(true)) and @from() <= minute < @to()

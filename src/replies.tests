@@ -286,11 +286,26 @@ fn Story.sheet(self, side: Side) -> List<Text> {
     }
   }
 
-  unused = @notes_of(side)
-    .filter(((_, note)) => note.cause is not none)
-    .filter(((id, _)) => ticks.all(tick => tick.reasons.all(reason => reason?.entry != id)))
-    .map(((id, _)) => "E{id}")
+  var unused = List<Text>(), checks = List<Text>()
+  for (id, note) in @notes_of(side) {
+    if note.cause is none { continue }
+    if ticks.all(tick => tick.reasons.all(reason => reason?.entry != id)) {
+      unused.push("E{id}")
+      continue
+    }
+
+    for (minutes, verb, place) in [
+      (-note.from(), "begins", "before the arrival"),
+      (note.to() - 61, "ends", "after the completion"),
+    ] {
+      if minutes > 0 {
+        checks.push("  Check E{id}: it {verb} {time_words(600 * minutes)} {place}.")
+      }
+    }
+  }
+
   if not unused.is_empty() { lines.push("  Nothing is deducted for {unused.join(", ")}.") }
+  lines.append(checks)
 
   ending = @ending(side)
   whose = if side is :theirs { "In their version: " } else { "" }

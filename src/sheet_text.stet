@@ -8,8 +8,14 @@ import ./shares { shares_per_minute }
 import ./sheet { Sheet }
 import ./stretches { Stretch }
 import ./terms { Money, Terms }
+import ./warning_rules { is_deducted, points_out_overrun }
 
 pub fn sheet_lines(agreed: Terms, diary: Diary, sheet: Sheet) -> List<Text> {
+  // No sheet deducts for a stoppage that runs outside the stay without saying so.
+  claim every entry in diary.entries {
+    if is_deducted(sheet, entry.id) { points_out_overrun(result, diary, entry) }
+  }
+
   var lines = List<Text>()
   if calculation(agreed, diary) is some(text) {
     lines.push("Allowance {shares_text(sheet.allowed)}: {text}")

@@ -1,0 +1,24 @@
+// What the agent has to be told, since it may change the money. Only claims use this.
+import ./clock { length_text }
+import ./diary { Diary, Entry, EntryId }
+import ./sheet { Sheet }
+
+pub spec fn is_deducted(sheet: Sheet, id: EntryId) -> Bool {
+  any stretch in sheet.stretches {
+    any place in stretch.deductions { place is some(made) and made.entry == id }
+  }
+}
+
+// If it's a stoppage that goes past either end of the stay, a line says so, and by how much.
+pub spec fn points_out_overrun(lines: [Text], diary: Diary, entry: Entry) -> Bool {
+  if entry.event is :stoppage(_, spell) {
+    (if diary.arrival() is some(arrival) and spell.from < arrival {
+      lines.has(
+        "Check E{entry.id}: it begins {length_text(arrival - spell.from)} before the arrival."
+      )
+    })
+      and if diary.completion() is some(end) and end < spell.to {
+        lines.has("Check E{entry.id}: it ends {length_text(spell.to - end)} after the completion.")
+      }
+  }
+}
