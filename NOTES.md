@@ -24,11 +24,14 @@ None.
 14. `excuses end except breakdown` never counts more time than `end` does, or less than `continue`.
 15. A ship that completes before its allowance runs out gets the same sheet under all three values
     of `excuses`.
+16. No sheet deducts for a stoppage that runs outside the stay without saying so.
 
 ## Other rules
 - Times are on the port's own clock, in whole minutes, with no clock changes. 24:00 ends a day.
 - An entry includes its first minute and not its last, so entries that only touch don't overlap.
-- The stay runs from ARRIVED to COMPLETED. Any part of a stoppage outside it is ignored.
+- The stay runs from ARRIVED to COMPLETED. Any part of a stoppage outside it isn't counted or
+  deducted. SHEET's `Check` lines go by that version's own stay, in the order of the entries, with a
+  beginning before an end.
 - Notice runs by the clock, even through rain or a holiday.
 - Work before readiness, or on a holiday, isn't a contradiction. It counts only at the hatches worked.
 - Sundays and Poya days aren't excused by themselves. The agent enters them as holidays.

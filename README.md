@@ -134,6 +134,18 @@ tell how hard it rained in a gap in the work. So if you worked through a drizzle
 a wait for cargo, that gap is deducted as rain. To have it count, enter the work across the wait and
 answer `stopped` about the wait, or enter the rain in parts that leave the wait out.
 
+## Warnings
+Some slips change the money though the diary is sound. The server takes them, and warns you.
+
+**A stoppage that runs outside the stay** is priced as it was entered, and isn't asked about. But if
+`SHEET` deducts anything for it, it says so just before the `Counted` line. `COMPARE` doesn't.
+
+```
+  Check E7: it ends 26d20h after the completion.
+```
+
+A wrong date within the stay isn't noticed.
+
 ## Cargo, and hatches that finish
 `LOADED 2 2500t 2027-01-05 06:00` says that hatch 2 finished then, holding 2,500 tonnes. Tonnes are
 digits, perhaps a point and one to three digits, and then `t`, above 0 and up to `100000t`. Commas
@@ -233,6 +245,11 @@ rate, every one that has no `LOADED`.
   counts, and `excused` just if none does.
 - The allowance is marked as run out once, at the first stretch that begins with none of it left.
 - The closing words have the charterer pay a charge, and the owner a bonus.
+
+**The warnings:**
+- For each stoppage that a sheet deducts anything for, its lines say by how much it begins before the
+  arrival, or ends after the completion. The wording of that length, the order of those lines, and
+  that there are no others, are only tested.
 
 **The commands that change a sheet:**
 - Each does what it says, and leaves the other entries, answers and terms alone. One that's refused

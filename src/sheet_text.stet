@@ -2,7 +2,7 @@
 import ./allowance { tally }
 import ./cargo { tonnes_text }
 import ./clock { fine_length_text, length_text, time_text }
-import ./diary { Diary, EntryId }
+import ./diary { Diary, Entry, EntryId }
 import ./rows { Less, Row, grouped, rows_of }
 import ./shares { shares_per_minute }
 import ./sheet { Sheet }
@@ -22,8 +22,13 @@ pub fn sheet_lines(agreed: Terms, diary: Diary, sheet: Sheet) -> List<Text> {
   }
 
   lines.append(rows_of(sheet.stretches).flat_map(row => row_lines(row)))
-  unused = undeducted(diary, sheet).map(id => "E{id}")
+  deducted = deducted_entries(sheet)
+  unused = undeducted(diary, deducted).map(id => "E{id}")
   if not unused.is_empty() { lines.push("Nothing is deducted for {unused.join(", ")}.") }
+  for entry in diary.entries {
+    if deducted.has(entry.id) { lines.append(overrun_lines(diary, entry)) }
+  }
+
   lines.push(time_summary(agreed, sheet))
   lines
 }
@@ -66,16 +71,41 @@ pub fn deduction_text(stretch: Stretch, less: Less) -> Text {
   }
 }
 
-// Listing these shows up a stoppage whose date was mistyped.
-fn undeducted(diary: Diary, sheet: Sheet) -> List<EntryId> {
+fn deducted_entries(sheet: Sheet) -> Set<EntryId> {
+  claim every id: EntryId { result.has(id) == is_deducted(sheet, id) }
+
   var deducted = Set<EntryId>()
   for stretch in sheet.stretches {
     deducted.extend(stretch.deductions.filter_map(deduction => deduction?.entry))
   }
 
+  deducted
+}
+
+// Listing these shows up a stoppage whose date was mistyped.
+fn undeducted(diary: Diary, deducted: Set<EntryId>) -> List<EntryId> {
   diary.entries
     .filter(entry => entry.event is :stoppage(_, _) and not deducted.has(entry.id))
     .map(entry => entry.id)
+}
+
+// A stoppage may really run outside the stay, but a mistyped date looks just the same.
+fn overrun_lines(diary: Diary, entry: Entry) -> List<Text> {
+  claim points_out_overrun(result, diary, entry)
+
+  :stoppage(_, spell) = entry.event else return []
+  var lines = List<Text>()
+  if diary.arrival() is some(arrival) and spell.from < arrival {
+    lines.push(
+      "Check E{entry.id}: it begins {length_text(arrival - spell.from)} before the arrival."
+    )
+  }
+
+  if diary.completion() is some(end) and end < spell.to {
+    lines.push("Check E{entry.id}: it ends {length_text(spell.to - end)} after the completion.")
+  }
+
+  lines
 }
 
 pub fn time_summary(agreed: Terms, sheet: Sheet) -> Text {
