@@ -1283,3 +1283,78 @@ test "each version checks a stoppage against its own stay" {
     expect send("agent", "SHEET") == mahaweli_sheet
   })
 }
+
+// ## Answers that are reversed
+
+const unsettled_theirs = "ERR unsettled Settle these in their version first."
+
+// Starts a sheet on which we say that the rain in E7 stopped the work in E8. Only their version has
+// the work in E9, and so a question. It leaves the agent in that version.
+fn start_with_their_question() -> Text {
+  key = start_mahaweli()
+  _ = send(
+    "agent",
+    """
+      STOP rain all 2027-02-01 14:00 18:00
+      WORK all 2027-02-01 13:00 16:00
+      ANSWER E7 stopped
+      DISPUTE
+      WORK all 2027-02-01 16:00 18:00
+      """,
+  )
+  key
+}
+
+test "COMPARE says how to reach the version that it asks about" {
+  with_server(() => {
+    _ = start_with_their_question()
+    expect send("agent", "COMPARE").ends_with("\n{unsettled_theirs}")
+    enter("OURS")
+    expect send("agent", "COMPARE").ends_with("\n{unsettled_theirs} Enter DISPUTE.")
+
+    enter("REMOVE E6")
+    unsettled_ours = "ERR unsettled Settle these in our version first."
+    expect send("agent", "COMPARE").ends_with("\n{unsettled_ours}")
+    enter("DISPUTE")
+    expect send("agent", "COMPARE").ends_with("\n{unsettled_ours} Enter OURS.")
+  })
+}
+
+test "ANSWER says that it reverses an answer, even one that was taken from ours" {
+  with_server(() => {
+    _ = start_with_their_question()
+    enter("OURS")
+    stands = "The work stands where it overlaps E7."
+    expect send("agent", "ANSWER E7 worked")
+      == "  This replaces ANSWER E7 stopped, and covers the work in E8.\nOK {stands}"
+    expect send("agent", "ANSWER E7 worked") == "OK {stands}"
+    _ = charged_after("OURS", "18,000.00")
+
+    enter("ANSWER E7 stopped\nDISPUTE")
+    expect send("agent", "ANSWER E7 worked") == """
+        This replaces ANSWER E7 stopped, and covers the work in E8, E9.
+      OK In their version: {stands}
+      """
+    expect send("agent", "COMPARE").ends_with("""
+        Ours: Counted 1d16h of 1d allowed: 16h late at USD 24,000.00 a day.
+          Late charge USD 16,000.00, which the charterer pays.
+        Theirs: Counted 1d20h of 1d allowed: 20h late at USD 24,000.00 a day.
+          Late charge USD 20,000.00, which the charterer pays.
+      OK Their version is USD 4,000.00 better for the owner.
+      """)
+  })
+}
+
+test "of clerks who answer at once, just the one who overrules the others is told" {
+  with_server(() => {
+    key = start_with_their_question()
+    for i in 0..3 { reopen("clerk-{i}", key) }
+    replies = simulate(only: [], () => {
+      tasks.map_index(3, i => send("clerk-{i}", "ANSWER E7 worked"))
+    })
+
+    stands = "OK The work stands where it overlaps E7."
+    expect replies.sorted()
+      == ["  This replaces ANSWER E7 stopped, and covers the work in E8.\n{stands}", stands, stands]
+  })
+}
