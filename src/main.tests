@@ -4,6 +4,8 @@ import server/scenarios {
   DiskFault, checkpoint, count_writes_containing, kill, power_loss, send_sigterm, set_disk_fault,
   start, wait, write_bytes,
 }
+import ./diary { Verdict }
+import ./port_call { Side }
 
 with scenarios
 
@@ -1356,5 +1358,86 @@ test "of clerks who answer at once, just the one who overrules the others is tol
     stands = "OK The work stands where it overlaps E7."
     expect replies.sorted()
       == ["  This replaces ANSWER E7 stopped, and covers the work in E8.\n{stands}", stands, stands]
+  })
+}
+
+// Two spells that don't overlap each other, before the allowance runs out.
+table Shift | spell: Str {
+  day       | "all 2027-02-01 14:00 2027-02-01 16:00"
+  night     | "all 2027-02-01 20:00 2027-02-01 22:00"
+}
+
+// The entries that `after_steps` begins with, and the next two.
+type Recent = Int where 7 <= it <= 12
+
+type Step = work(Shift) | rain(Shift) | remove(Recent) | restore(Recent) | answer(Recent, Verdict)
+
+fn Step.line(self) -> Text {
+  match self {
+    :work(shift) => "WORK {shift.spell}"
+    :rain(shift) => "STOP rain {shift.spell}"
+    :remove(id) => "REMOVE E{id}"
+    :restore(id) => "RESTORE E{id}"
+    :answer(id, verdict) => "ANSWER E{id} {verdict.name}"
+  }
+}
+
+fn turn_to(side: Side) {
+  enter(if side is :ours { "OURS" } else { "DISPUTE" })
+}
+
+// Starts a sheet with answered rain in both shifts, and takes these steps, which may be refused.
+fn after_steps(steps: [(Side, Step)]) {
+  _ = start_mahaweli()
+  for shift in Shift.all {
+    _ = send("agent", "STOP rain {shift.spell}\nWORK {shift.spell}")
+  }
+
+  enter("ANSWER E7 worked\nANSWER E9 stopped")
+  for (side, step) in steps {
+    turn_to(side)
+    _ = send("agent", step.line())
+  }
+}
+
+// The work in a listing of the diary that's in the same shift as this stoppage.
+fn work_during(listing: Str, stoppage: Int) -> Text {
+  shift = Shift.all.first_where(it => listing.contains("  E{stoppage} STOP rain {it.spell}\n"))
+    else panic("it's a stoppage")
+  listing.lines().filter_map(line => line.trim().strip_suffix(" WORK {shift.spell}")).join(", ")
+}
+
+test "ANSWER warns just when the diary's answer turns into the other one" (
+  steps: [(Side, Step); 6],
+  side: Side,
+  verdict: Verdict,
+) {
+  with_server(() => {
+    after_steps(steps)
+    turn_to(side)
+    for id in 7..=12 {
+      before = send("agent", "DIARY").lines().map(line => "{line.trim()}")
+      reply = send("agent", "ANSWER E{id} {verdict.name}")
+      after = send("agent", "DIARY")
+      expected = before
+        .filter(line => not after.contains(line))
+        .map(lost => "  This replaces {lost}, and covers the work in {work_during(after, id)}.")
+      expect reply.lines().filter(line => line.starts_with(" ")).join("\n") == expected.join("\n")
+    }
+  })
+}
+
+test "an agent who does as COMPARE says is in the version that has its questions" (
+  steps: [(Side, Step); 6],
+  side: Side,
+) {
+  with_server(() => {
+    after_steps(steps)
+    turn_to(side)
+    reply = send("agent", "COMPARE")
+    (asked, some(last)) = reply.cut_text("ERR unsettled ") else return
+    if last.cut_text(" Enter ").1 is some(move) { enter(move.trim_suffix(".")) }
+    expect send("agent", "QUESTIONS").starts_with("{asked}OK ")
+    expect last.contains(" Enter ") != last.contains(" {side.possessive()} version ")
   })
 }
