@@ -25,6 +25,7 @@ None.
 15. A ship that completes before its allowance runs out gets the same sheet under all three values
     of `excuses`.
 16. No sheet deducts for a stoppage that runs outside the stay without saying so.
+17. ANSWER never reverses an answer without saying so.
 
 ## Other rules
 - Times are on the port's own clock, in whole minutes, with no clock changes. 24:00 ends a day.
@@ -54,6 +55,7 @@ None.
 - The sheet shows time to a hundredth of a minute, but prices it unrounded.
 - An answer covers all the work that overlaps that stoppage, and only where they overlap. To answer
   differently for two parts, enter the stoppage in two parts. More work raises the question again.
+- A first answer gets no warning, and nor does a repeated one, even if it now covers more work.
 - Where a stoppage is upheld, a holiday isn't used and there was no early work. So a holiday, the
   notice and the wait for readiness are still excused there.
 - An arrival, readiness, LOADED or completion is asked about with one clashing entry at a time. So a

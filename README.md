@@ -146,6 +146,14 @@ Some slips change the money though the diary is sound. The server takes them, an
 
 A wrong date within the stay isn't noticed.
 
+**An `ANSWER` goes to the version that you're in.** So when `COMPARE` asks about the other one, its
+last line adds `Enter DISPUTE.` or `Enter OURS.` An `ANSWER` that reverses this version's answer,
+even one that it took from ours, says so, and lists all the work that it now covers:
+
+```
+  This replaces ANSWER E7 stopped, and covers the work in E8, E9.
+```
+
 ## Cargo, and hatches that finish
 `LOADED 2 2500t 2027-01-05 06:00` says that hatch 2 finished then, holding 2,500 tonnes. Tonnes are
 digits, perhaps a point and one to three digits, and then `t`, above 0 and up to `100000t`. Commas
@@ -250,6 +258,8 @@ rate, every one that has no `LOADED`.
 - For each stoppage that a sheet deducts anything for, its lines say by how much it begins before the
   arrival, or ends after the completion. The wording of that length, the order of those lines, and
   that there are no others, are only tested.
+- An `ANSWER` gets a warning just if it reverses an answer, in either version. What the warning says
+  is only tested, and so is handing that check the sheet as it was just before the command.
 
 **The commands that change a sheet:**
 - Each does what it says, and leaves the other entries, answers and terms alone. One that's refused
@@ -284,7 +294,8 @@ rate, every one that has no `LOADED`.
 - Choosing the version to show, the rounding, wording and layout of replies, the list of stoppages
   with no deduction, and finding where the versions differ and by how much. The text of `SHEET` and
   `COMPARE` is checked against a plain model on generated diaries.
-- Which questions an entry's reply asks, and the order of questions.
+- Which questions an entry's reply asks, the order of questions, and which version `COMPARE` says
+  to turn to.
 - That a sheet saved by an earlier release opens with the same terms and entries.
 - That each sheet gets its own key, nothing else opens it, and it's never saved or logged.
 - That the replies as they're sent don't depend on another sheet.

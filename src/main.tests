@@ -218,7 +218,10 @@ test "the server asks about a contradiction as soon as it's entered" {
       .starts_with("  ASK Did the work in E1")
     expect send("agent", "QUESTIONS").ends_with("OK 4 questions.")
     expect send("agent", "ANSWER E2 worked") == "OK The work stands where it overlaps E2."
-    expect send("agent", "ANSWER E2 stopped") == "OK E2 stands where it overlaps work."
+    expect send("agent", "ANSWER E2 stopped") == """
+        This replaces ANSWER E2 worked, and covers the work in E1.
+      OK E2 stands where it overlaps work.
+      """
     expect send("agent", "DIARY").ends_with("10:00\n  ANSWER E2 stopped\nOK 2 entries.")
     expect send("agent", "QUESTIONS") == """
         ASK When did the ship arrive? Enter ARRIVED date time.

@@ -1,4 +1,5 @@
 // Words the replies. Each is any number of indented lines, and then one that begins with OK or ERR.
+import ./command_rules { is_obeyed, is_well_kept }
 import ./comparison { comparison_lines, dispute_lines, gap_text }
 import ./diary { Entry }
 import ./port_call { Command, PortCall, Side }
@@ -6,6 +7,7 @@ import ./protocol { Query }
 import ./questions { Question, contradictions, open_questions }
 import ./sheet { Unsettled, settle }
 import ./sheet_text { balance_text, sheet_lines }
+import ./warning_rules { reverses_an_answer }
 
 pub fn ok(summary: Str, lines: [Text] = []) -> Text { indented(lines) + "OK {summary}\n" }
 
@@ -16,8 +18,12 @@ fn ok_in(side: Side, summary: Str, lines: [Text] = []) -> Text {
   if side is :theirs { ok("In their version: {summary}", lines) } else { ok(summary, lines) }
 }
 
+pub fn to_command(before: PortCall, after: PortCall, side: Side, command: Command) -> Text {
+  indented(warnings(before, after, side, command)) + confirmation(after, side, command)
+}
+
 // `call` is as the command left it.
-pub fn to_command(call: PortCall, side: Side, command: Command) -> Text {
+fn confirmation(call: PortCall, side: Side, command: Command) -> Text {
   match command {
     :select(chosen) =>
       ok("Terms selected. Amend one with TERM, or begin the diary with ARRIVED.", chosen.lines())
@@ -31,6 +37,25 @@ pub fn to_command(call: PortCall, side: Side, command: Command) -> Text {
     :restore(id) => ok_in(side, "Restored E{id}.")
     :answer(stoppage, :worked) => ok_in(side, "The work stands where it overlaps E{stoppage}.")
     :answer(stoppage, :stopped) => ok_in(side, "E{stoppage} stands where it overlaps work.")
+  }
+}
+
+// What the command has undone, that the agent may not have known was there.
+fn warnings(before: PortCall, after: PortCall, side: Side, command: Command) -> List<Text> {
+  // There's a warning just if an answer has been reversed, in either version.
+  claim if is_well_kept(before) and is_obeyed(before, after, side, command, true) {
+    result.is_empty() != reverses_an_answer(before, after)
+  }
+
+  match command {
+    :answer(stoppage, _) => {
+      earlier = before.version(side).answer_for(stoppage) else return []
+      answer = after.version(side).answer_for(stoppage) else panic("it was just answered")
+      if answer.verdict == earlier.verdict { return [] }
+      work = answer.work.map(id => "E{id}").join(", ")
+      ["This replaces {earlier.text()}, and covers the work in {work}."]
+    }
+    :select(_) | :amend(_) | :enter(_, _) | :remove(_) | :restore(_) => []
   }
 }
 
@@ -48,12 +73,12 @@ pub fn to_query(call: PortCall, side: Side, query: Query) -> Text {
       ok_in(side, "{open.size.with_noun("question", "questions")}.", ask(open))
     }
     :sheet => {
-      sheet = settle(agreed, diary) catch e { return unsettled(side, e) }
+      sheet = settle(agreed, diary) catch e { return unsettled(e, side, side) }
       ok_in(side, balance_text(agreed, sheet.balance), sheet_lines(agreed, diary, sheet))
     }
     :comparison => {
-      ours = settle(agreed, call.ours) catch e { return unsettled(:ours, e) }
-      theirs = settle(agreed, call.version(:theirs)) catch e { return unsettled(:theirs, e) }
+      ours = settle(agreed, call.ours) catch e { return unsettled(e, :ours, side) }
+      theirs = settle(agreed, call.version(:theirs)) catch e { return unsettled(e, :theirs, side) }
       lines = dispute_lines(call.ours, call.dispute) + comparison_lines(agreed, ours, theirs)
       ok(gap_text(agreed, ours.balance, theirs.balance), lines)
     }
@@ -62,7 +87,15 @@ pub fn to_query(call: PortCall, side: Side, query: Query) -> Text {
 
 fn ask(open: [Question]) -> List<Text> { open.map(question => "ASK {question.text()}") }
 
-fn unsettled(side: Side, failure: Unsettled) -> Text {
+// An ANSWER or a REMOVE goes to the version that's open, which may not be the one that's asked
+// about.
+fn unsettled(failure: Unsettled, asked: Side, open: Side) -> Text {
+  advice = match (asked, open) {
+    (:ours, :theirs) => " Enter OURS."
+    (:theirs, :ours) => " Enter DISPUTE."
+    else => ""
+  }
+
   indented(ask(failure.questions))
-    + "ERR unsettled Settle these in {side.possessive()} version first.\n"
+    + "ERR unsettled Settle these in {asked.possessive()} version first.{advice}\n"
 }

@@ -404,9 +404,10 @@ test "an entry's reply asks just the questions that it's part of" {
     ("COMPLETED 5th 01:00", "Which is wrong, (E5 COMPLETED 2027-01-05 00:00) or (E6 "),
   )
   side = each(Side.all)
+  before = call
   type_in(edit call, line, side)
   entry = call.version(side).entry(6) else panic("it was just entered")
-  reply = to_command(call, side, :enter(entry.event, ""))
+  reply = to_command(before, call, side, :enter(entry.event, ""))
   expect reply.lines() is [question, last]
     and question.starts_with("  ASK {asked}")
     and last.ends_with(entry.text())

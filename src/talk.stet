@@ -142,8 +142,13 @@ fn Session.respond(edit self, request: Request) -> Text {
     }
     :change(command) => {
       id = @open_id()
-      call = database.change(rules.no_caller(), (saved, _) => saved.apply(id, @side, command))
-      replies.to_command(call, @side, command)
+
+      // Both are read in one change, so that another clerk's can't come between them.
+      (before, after) = database.change(rules.no_caller(), (saved, _) => {
+        (saved.call(id), saved.apply(id, @side, command))
+      })
+
+      replies.to_command(before, after, @side, command)
     }
     :show(query) => {
       call = database.state().call(@open_id())

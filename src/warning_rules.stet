@@ -1,6 +1,8 @@
 // What the agent has to be told, since it may change the money. Only claims use this.
 import ./clock { length_text }
+import ./command_rules { answer_in }
 import ./diary { Diary, Entry, EntryId }
+import ./port_call { PortCall, Side }
 import ./sheet { Sheet }
 
 pub spec fn is_deducted(sheet: Sheet, id: EntryId) -> Bool {
@@ -21,4 +23,17 @@ pub spec fn points_out_overrun(lines: [Text], diary: Diary, entry: Entry) -> Boo
         lines.has("Check E{entry.id}: it ends {length_text(spell.to - end)} after the completion.")
       }
   }
+}
+
+// Some stoppage had one answer in one of the versions, and now has the other there.
+pub spec fn reverses_an_answer(before: PortCall, after: PortCall) -> Bool {
+  any id: EntryId {
+    is_reversed(before, after, :ours, id) or is_reversed(before, after, :theirs, id)
+  }
+}
+
+spec fn is_reversed(before: PortCall, after: PortCall, side: Side, stoppage: EntryId) -> Bool {
+  answer_in(before, side, stoppage) is some(earlier)
+    and answer_in(after, side, stoppage) is some(later)
+    and later.verdict != earlier.verdict
 }
