@@ -1444,3 +1444,43 @@ test "an agent who does as COMPARE says is in the version that has its questions
     expect last.contains(" Enter ") != last.contains(" {side.possessive()} version ")
   })
 }
+
+// ## Correcting an entry that they dispute
+
+fn disputed_removal(id: Int) -> Text {
+  "  They disputed E{id}. Their version will take whatever you enter in its place.\nOK Removed E{id}."
+}
+
+test "REMOVE says that they had left the entry out, and their objection can be entered again" {
+  with_server(() => {
+    _ = start_mahaweli()
+    enter("DISPUTE\nREMOVE E4\nSTOP breakdown 2 2027-02-02 12:00 16:00\nOURS")
+    expect send("agent", "REMOVE E4") == disputed_removal(4)
+
+    enter("STOP breakdown 2 2027-02-02 12:00 24:00 # crane 2")
+    expect send("agent", "COMPARE").ends_with("\nOK Both versions come to the same.")
+    enter("DISPUTE\nREMOVE E8")
+    expect send("agent", "COMPARE")
+      .ends_with("\nOK Their version is USD 2,000.00 better for the owner.")
+
+    enter("OURS")
+    expect send("agent", "REMOVE E3") == "OK Removed E3."
+  })
+}
+
+test "REMOVE says that they had their own answer about the entry, even if it's the same as ours" {
+  with_server(() => {
+    _ = start_with_their_question()
+    enter("ANSWER E7 {each("worked", "stopped")}\nOURS")
+    expect send("agent", "REMOVE E8") == "OK Removed E8."
+    expect send("agent", "REMOVE E7") == disputed_removal(7)
+  })
+}
+
+test "REMOVE has no warning if they only follow our answer, or have restored the entry" {
+  with_server(() => {
+    _ = start_with_their_question()
+    enter("{each("DISPUTE", "REMOVE E7\nRESTORE E7")}\nOURS")
+    expect send("agent", "REMOVE E7") == "OK Removed E7."
+  })
+}
