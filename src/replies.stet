@@ -7,7 +7,7 @@ import ./protocol { Query }
 import ./questions { Question, contradictions, open_questions }
 import ./sheet { Unsettled, settle }
 import ./sheet_text { balance_text, sheet_lines }
-import ./warning_rules { reverses_an_answer }
+import ./warning_rules { drops_an_objection, reverses_an_answer }
 
 pub fn ok(summary: Str, lines: [Text] = []) -> Text { indented(lines) + "OK {summary}\n" }
 
@@ -42,9 +42,10 @@ fn confirmation(call: PortCall, side: Side, command: Command) -> Text {
 
 // What the command has undone, that the agent may not have known was there.
 fn warnings(before: PortCall, after: PortCall, side: Side, command: Command) -> List<Text> {
-  // There's a warning just if an answer has been reversed, in either version.
+  // There's a warning just if either version's answer has been reversed, or we've lost an entry
+  // that they disputed.
   claim if is_well_kept(before) and is_obeyed(before, after, side, command, true) {
-    result.is_empty() != reverses_an_answer(before, after)
+    result.is_empty() != (reverses_an_answer(before, after) or drops_an_objection(before, after))
   }
 
   match command {

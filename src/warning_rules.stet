@@ -1,6 +1,6 @@
 // What the agent has to be told, since it may change the money. Only claims use this.
 import ./clock { length_text }
-import ./command_rules { answer_in }
+import ./command_rules { answer_in, has_entry }
 import ./diary { Diary, Entry, EntryId }
 import ./port_call { PortCall, Side }
 import ./sheet { Sheet }
@@ -36,4 +36,13 @@ spec fn is_reversed(before: PortCall, after: PortCall, side: Side, stoppage: Ent
   answer_in(before, side, stoppage) is some(earlier)
     and answer_in(after, side, stoppage) is some(later)
     and later.verdict != earlier.verdict
+}
+
+// An entry has gone from our version, that they had left out or had their own answer about.
+pub spec fn drops_an_objection(before: PortCall, after: PortCall) -> Bool {
+  any entry in before.ours.entries {
+    not after.ours.entries.has(entry)
+      and (not has_entry(before, :theirs, entry)
+        or before.dispute.added.answer_for(entry.id) is not none)
+  }
 }
