@@ -68,6 +68,8 @@ None.
   removing one. Repeating an arrival, readiness, LOADED or completion exactly is harmless.
 - The other party disputes events, and not terms.
 - Their version follows our later entries, removals and answers, except where they've differed.
+- An answer that's given in their version is their own, even if it's the same as ours. It doesn't
+  follow our later answers, and REMOVE in our version says that they disputed its stoppage.
 - Entry numbers are shared by both versions, and never used again.
 - A connection begins in our version, and NEW and OPEN return to it.
 - A pause belongs to one connection. A refused entry doesn't cause one, so the lines after it are

@@ -154,6 +154,17 @@ even one that it took from ours, says so, and lists all the work that it now cov
   This replaces ANSWER E7 stopped, and covers the work in E8, E9.
 ```
 
+**Their version takes every new entry of ours,** since nobody can tell that it replaces an old one.
+So if you correct an entry that they had left out, or given their own answer about, their objection
+goes with the old entry. `REMOVE` in our version then says:
+
+```
+  They disputed E4. Their version will take whatever you enter in its place.
+```
+
+To keep their objection, enter the correction and then `DISPUTE`. There, `REMOVE` the new entry, or
+give their `ANSWER` about it again.
+
 ## Cargo, and hatches that finish
 `LOADED 2 2500t 2027-01-05 06:00` says that hatch 2 finished then, holding 2,500 tonnes. Tonnes are
 digits, perhaps a point and one to three digits, and then `t`, above 0 and up to `100000t`. Commas
@@ -258,8 +269,9 @@ rate, every one that has no `LOADED`.
 - For each stoppage that a sheet deducts anything for, its lines say by how much it begins before the
   arrival, or ends after the completion. The wording of that length, the order of those lines, and
   that there are no others, are only tested.
-- An `ANSWER` gets a warning just if it reverses an answer, in either version. What the warning says
-  is only tested, and so is handing that check the sheet as it was just before the command.
+- A command gets a warning just if it reverses an answer in either version, or takes out an entry of
+  ours that they had left out or given their own answer about. What the warning says is only tested.
+  So is reading the sheet as it was just before the command, and putting the warning in the reply.
 
 **The commands that change a sheet:**
 - Each does what it says, and leaves the other entries, answers and terms alone. One that's refused

@@ -47,6 +47,11 @@ pub fn Dispute.applied_to(self, ours: Diary) -> Diary {
   theirs
 }
 
+// Whether they've left out this entry of ours, or given their own answer about it.
+pub fn Dispute.is_about(self, id: EntryId) -> Bool {
+  @denied.has(id) or @added.answer_for(id) is not none
+}
+
 // Takes out an entry that their version has.
 pub fn Dispute.remove(edit self, id: EntryId) {
   if not @added.has(id) { @denied.push(id) }

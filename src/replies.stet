@@ -56,6 +56,11 @@ fn warnings(before: PortCall, after: PortCall, side: Side, command: Command) -> 
       work = answer.work.map(id => "E{id}").join(", ")
       ["This replaces {earlier.text()}, and covers the work in {work}."]
     }
+    // Nobody can tell that a later entry replaces this one, so their objection can't be kept for
+    // it.
+    :remove(id) if side is :ours and before.dispute.is_about(id) => [
+      "They disputed E{id}. Their version will take whatever you enter in its place.",
+    ]
     :select(_) | :amend(_) | :enter(_, _) | :remove(_) | :restore(_) => []
   }
 }
