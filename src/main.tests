@@ -1484,3 +1484,75 @@ test "REMOVE has no warning if they only follow our answer, or have restored the
     expect send("agent", "REMOVE E7") == "OK Removed E7."
   })
 }
+
+// ## Restoring an entry that they had answered about
+
+// Starts a sheet on which we say that the work in E7 went on during the rain in E8, and they say
+// that it stopped. It leaves the agent in their version.
+fn start_with_their_answer() -> Text {
+  key = start_mahaweli()
+  _ = send(
+    "agent",
+    """
+      WORK all 2027-02-01 13:00 20:00
+      STOP rain all 2027-02-01 14:00 18:00
+      ANSWER E8 worked
+      DISPUTE
+      ANSWER E8 stopped
+      """,
+  )
+  key
+}
+
+test "their answer is hidden while its entry is left out, and comes back with it after a restart" {
+  with_server(() => {
+    key = start_with_their_answer()
+    before = send("agent", "DIARY\nCOMPARE")
+    expect before.ends_with("\nOK Their version is USD 4,000.00 better for the charterer.")
+
+    expect send("agent", "REMOVE E8") == "OK In their version: Removed E8."
+    expect not send("agent", "DIARY").contains("ANSWER")
+    compared = send("agent", "COMPARE")
+    expect not compared.contains("They say")
+    expect compared.ends_with("\nOK Both versions come to the same.")
+
+    power_loss()
+    start([])
+    reopen("later", key)
+    expect send("later", "DISPUTE\nRESTORE E8").ends_with("\nOK In their version: Restored E8.")
+    expect send("later", "DIARY\nCOMPARE") == before
+    _ = send("later", "OURS")
+    expect send("later", "REMOVE E8") == disputed_removal(8)
+  })
+}
+
+test "a restored answer doesn't cover work that was entered while it was left out" {
+  with_server(() => {
+    _ = start_with_their_answer()
+    enter("REMOVE E8\nWORK 1 2027-02-01 15:00 16:00\nRESTORE E8")
+    expect send("agent", "SHEET").lines() == [
+      "  ASK Did the work in E7, E9 go on during "
+        + "(E8 STOP rain all 2027-02-01 14:00 2027-02-01 18:00)? ANSWER E8 worked or stopped.",
+      unsettled_theirs,
+    ]
+    expect send("agent", "ANSWER E8 stopped")
+      == "OK In their version: E8 stands where it overlaps work."
+    expect send("agent", "SHEET").ends_with("Late charge USD 16,000.00, which the charterer pays.")
+  })
+}
+
+test "a restored entry that they had no answer of their own about has our latest" {
+  with_server(() => {
+    _ = start_with_their_question()
+    enter("REMOVE E7\nOURS\nANSWER E7 worked\nDISPUTE\nRESTORE E7")
+    expect send("agent", "DIARY").contains("\n  ANSWER E7 worked\nOK ")
+  })
+}
+
+test "they agree with us again by answering as we did" {
+  with_server(() => {
+    _ = start_with_their_answer()
+    enter("ANSWER E8 worked")
+    expect send("agent", "COMPARE").ends_with("\nOK Both versions come to the same.")
+  })
+}
