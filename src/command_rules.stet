@@ -123,6 +123,7 @@ pub spec fn is_carried_out(
     and changes_entries(before, after, :theirs, command)
     and keeps_other_answers(before, after, side, command)
     and keeps_other_answers(before, after, :theirs, command)
+    and keeps_their_own_answers(before, after, side, command)
     and sets_answer(before, after, side, command)
 }
 
@@ -156,6 +157,22 @@ spec fn keeps_other_answers(
   every id: EntryId {
     answer_in(after, side, id) == answer_in(before, side, id)
       or (command is :remove(named) | :restore(named) | :answer(named, _) and named == id)
+  }
+}
+
+// An answer of their own lasts until they give another, or its stoppage is gone from both versions.
+spec fn keeps_their_own_answers(
+  before: PortCall,
+  after: PortCall,
+  side: Side,
+  command: Command,
+) -> Bool {
+  every id: EntryId {
+    after.dispute.added.answer_for(id) == before.dispute.added.answer_for(id) or match command {
+      :answer(named, _) => named == id and side is :theirs
+      :remove(named) => named == id and every entry in after.ours.entries { entry.id != id }
+      else => false
+    }
   }
 }
 

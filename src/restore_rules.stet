@@ -1,0 +1,13 @@
+// Proves that RESTORE undoes REMOVE. Nothing calls this code.
+import ./command_rules { is_well_kept }
+import ./diary { EntryId }
+import ./port_call { PortCall }
+
+// Removing and then restoring an entry leaves their version as it was, answers included.
+pub fn restoring_undoes_removing(edit call: PortCall, id: EntryId) {
+  spec is_shared = (old call).ours.has(id) and not (old call).dispute.denied.has(id)
+  claim if is_well_kept(old call) and is_shared { succeeds and call == old call }
+
+  call.apply(:theirs, :remove(id))
+  call.apply(:theirs, :restore(id))
+}
