@@ -26,6 +26,7 @@ None.
     of `excuses`.
 16. No sheet deducts for a stoppage that runs outside the stay without saying so.
 17. ANSWER never reverses an answer without saying so.
+18. Removing and then restoring an entry leaves their version as it was, answers included.
 
 ## Other rules
 - Times are on the port's own clock, in whole minutes, with no clock changes. 24:00 ends a day.
@@ -70,6 +71,8 @@ None.
 - Their version follows our later entries, removals and answers, except where they've differed.
 - An answer that's given in their version is their own, even if it's the same as ours. It doesn't
   follow our later answers, and REMOVE in our version says that they disputed its stoppage.
+- Only an entry of ours can be restored. One that they added is gone once it's removed, and so is
+  their answer about it.
 - Entry numbers are shared by both versions, and never used again.
 - A connection begins in our version, and NEW and OPEN return to it.
 - A pause belongs to one connection. A refused entry doesn't cause one, so the lines after it are

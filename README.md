@@ -95,7 +95,7 @@ changes nothing that's saved, but after `ERR down` or no reply, look before you 
 | `QUESTIONS`, `ANSWER entry worked\|stopped` | List the gaps and contradictions, and say whether work went on during a stoppage |
 | `SHEET` | Counts the time and says who pays, or else asks what's unsettled |
 | `DISPUTE`, `OURS` | Turn the diary's commands and `SHEET` to the other party's version, and back |
-| `RESTORE entry` | Puts back an entry of ours that was removed from their version |
+| `RESTORE entry` | Puts back an entry of ours that was removed from their version, with their own answer about it |
 | `COMPARE` | Prices both versions, and shows where they differ |
 | `RESUME` | Carries on after a pause |
 | `HELP`, `QUIT` | |
@@ -125,6 +125,10 @@ overlaps work there, `SHEET` waits for your answer. No other cause may follow `e
 
 Time before a hatch is ready is always excused, under the term `readiness`, unless it's early work
 that counts.
+
+Their version follows our answer about a stoppage until they give their own. To agree with us again,
+they answer as we did. While they leave the stoppage out, their answer is kept, but neither `DIARY`
+nor `COMPARE` shows it. `RESTORE` brings it back, for just the work that it covered before.
 
 A stoppage that you answer `worked` excuses nothing at a hatch and minute that has a `WORK` entry.
 Another stoppage that you answer `stopped` there is deducted under its own term, if it has one.
@@ -286,7 +290,10 @@ rate, every one that has no `LOADED`.
 - `TERM` changes just the term that it names. An entry's number is higher than any before it.
 - An answer covers just the work that overlapped its stoppage, in that version, when it was given.
 - Their version has our entries, without those they leave out and with those they add. It has their
-  answer about a stoppage, or else ours. A command applied to it never changes ours, or the terms.
+  answer about a stoppage, or else ours, and none about one that they leave out. A command applied to
+  it never changes ours, or the terms.
+- An answer of their own is kept until they give another, or its stoppage is gone from both versions.
+  Removing an entry of ours from their version, and then restoring it, leaves all as it was.
 
 **Sheets and keys:**
 - A request reaches only the sheet whose key it gives, or the one that's open. That's the one that

@@ -29,9 +29,7 @@ pub spec fn is_well_kept(call: PortCall) -> Bool {
       every other in added.entries { one.id != other.id }
     })
     and (every id in call.dispute.denied {
-      call.dispute.denied.count_of(id) == 1
-        and added.answer_for(id) is none
-        and any entry in call.ours.entries { entry.id == id }
+      call.dispute.denied.count_of(id) == 1 and any entry in call.ours.entries { entry.id == id }
     })
     and (every id: EntryId {
       call.ours.answer_for(id) is none or any entry in call.ours.entries { entry.id == id }
@@ -179,7 +177,10 @@ spec fn keeps_their_own_answers(
 spec fn sets_answer(before: PortCall, after: PortCall, side: Side, command: Command) -> Bool {
   match command {
     :remove(id) => answer_in(after, side, id) is none and answer_in(after, :theirs, id) is none
-    :restore(id) => answer_in(after, :theirs, id) == answer_in(before, :ours, id)
+    :restore(id) => answer_in(after, :theirs, id) == match before.dispute.added.answer_for(id) {
+      some(own) => own
+      none => answer_in(before, :ours, id)
+    }
     :answer(id, verdict) => answer_in(after, side, id) is some(answer)
       and answer.verdict == verdict
       and covers_overlap(before, side, answer)

@@ -44,9 +44,10 @@ fn Difference.counted(self, stretch: Stretch?) -> Int { (@to - @from) * (stretch
 // What the other party says differently.
 pub fn dispute_lines(ours: Diary, dispute: Dispute) -> List<Text> {
   denied = ours.entries.filter(entry => dispute.denied.has(entry.id))
+  answers = dispute.added.answers.filter(answer => not dispute.denied.has(answer.stoppage))
   denied.map(entry => "They leave out {entry.text()}")
     + dispute.added.entries.map(entry => "They add {entry.text()}")
-    + dispute.added.answers.map(answer => "They say {answer.text()}")
+    + answers.map(answer => "They say {answer.text()}")
 }
 
 // Where that makes the count differ, and what each side comes to.

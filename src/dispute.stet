@@ -19,10 +19,25 @@ pub fn Dispute.applied_to(self, ours: Diary) -> Diary {
   }
 
   var theirs = ours
+  for done, answer in @added.answers {
+    invariant if answers_each_once(@added) {
+      every given in @added.answers[..done] { theirs.answer_for(given.stoppage) == given }
+    }
+
+    invariant every id: EntryId {
+      theirs.answer_for(id) == ours.answer_for(id)
+        or any given in @added.answers[..done] { given.stoppage == id }
+    }
+
+    theirs.record(answer)
+  }
+
+  // An entry that they leave out takes its answer with it, whoever gave that.
+  spec answered = theirs
   for done, id in @denied {
     invariant every other: EntryId {
       theirs.answer_for(other)
-        == if @denied[..done].has(other) { none } else { ours.answer_for(other) }
+        == if @denied[..done].has(other) { none } else { answered.answer_for(other) }
     }
 
     theirs.remove(id)
@@ -30,20 +45,6 @@ pub fn Dispute.applied_to(self, ours: Diary) -> Diary {
 
   theirs.entries.extend(@added.entries)
   theirs.entries.sort_by(entry => entry.id)
-  spec merged = theirs
-  for done, answer in @added.answers {
-    invariant if answers_each_once(@added) {
-      every given in @added.answers[..done] { theirs.answer_for(given.stoppage) == given }
-    }
-
-    invariant every id: EntryId {
-      theirs.answer_for(id) == merged.answer_for(id)
-        or any given in @added.answers[..done] { given.stoppage == id }
-    }
-
-    theirs.record(answer)
-  }
-
   theirs
 }
 
@@ -52,10 +53,9 @@ pub fn Dispute.is_about(self, id: EntryId) -> Bool {
   @denied.has(id) or @added.answer_for(id) is not none
 }
 
-// Takes out an entry that their version has.
+// Takes out an entry that their version has. Their answer about one of ours is kept for RESTORE.
 pub fn Dispute.remove(edit self, id: EntryId) {
-  if not @added.has(id) { @denied.push(id) }
-  @added.remove(id)
+  if @added.has(id) { @added.remove(id) } else { @denied.push(id) }
 }
 
 // Drops all mention of an entry that has been removed from our version.

@@ -33,7 +33,7 @@ test "a hatch that either side has loaded can't be taken off the ship" {
 }
 
 test "an entry that we remove is no longer in dispute" {
-  var call = disputed(each("REMOVE E2", "ANSWER E2 stopped"))
+  var call = disputed(each("REMOVE E2", "ANSWER E2 stopped", "ANSWER E2 stopped\nREMOVE E2"))
   type_in(edit call, "REMOVE E2")
   expect call.dispute == Dispute {}
 }
