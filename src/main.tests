@@ -1,4 +1,5 @@
 // These tests run the real main on a simulated network, disk and clock.
+import net
 import tasks
 import server/scenarios {
   DiskFault, checkpoint, count_writes_containing, kill, power_loss, send_sigterm, set_disk_fault,
@@ -1554,5 +1555,38 @@ test "they agree with us again by answering as we did" {
     _ = start_with_their_answer()
     enter("ANSWER E8 worked")
     expect send("agent", "COMPARE").ends_with("\nOK Both versions come to the same.")
+  })
+}
+
+// ## A last line with no line ending
+
+// Sends these bytes on a new connection and closes the sending side, as when a file is piped in.
+// Returns all that comes back after the greeting.
+fn pipe_in(file: [u8]) -> List<Text> {
+  socket = net.connect("127.0.0.1", scenarios.port)
+  socket.add(file)
+  Net.shutdown(socket)
+  var received = List<u8>()
+  while socket.next() is some(bytes) { received.append(bytes) }
+  received.utf8_lossy().lines()[1..].map(line => "{line}")
+}
+
+const unended = "ERR syntax The last line had no line ending, so it wasn't run."
+
+test "a file's last line is refused if it has no line ending" {
+  with_server(() => {
+    key = start_mahaweli()
+    replies = pipe_in("OPEN {key}\nSTOP rain all 2027-02-01 14:00 18:00")
+    expect replies[1..] == [unended]
+    expect send("agent", "DIARY").ends_with("\nOK 6 entries.")
+  })
+}
+
+test "a file's last line is run if it has a line ending, even with spaces after that" {
+  with_server(() => {
+    key = start_mahaweli()
+    replies = pipe_in("OPEN {key}\nSTOP rain all 2027-02-01 14:00 18:00\n{each("", "   ")}")
+    expect replies[1..] == ["OK E7 STOP rain all 2027-02-01 14:00 2027-02-01 18:00"]
+    _ = charged_after("OURS", "16,000.00")
   })
 }
