@@ -1590,3 +1590,31 @@ test "a file's last line is run if it has a line ending, even with spaces after 
     _ = charged_after("OURS", "16,000.00")
   })
 }
+
+test "wherever a file is cut short, each line of it that isn't blank gets one reply" {
+  with_server(() => {
+    key = start_mahaweli()
+    ending = each("\n", "\r\n")
+    lines = [
+      "OPEN {key}",
+      " \t",
+      " TERM notice 0m # café",
+      "",
+      "REMOVE E7",
+      "HALP",
+      "RESUME",
+      "QUIT",
+    ]
+    file = "{lines.join(ending)}\n".into_bytes()
+    for cut in 0..=file.size {
+      sent = file[..cut]
+      replies = pipe_in(sent)
+      expect replies.size == sent.split('\n').filter(line => not line.trim().is_empty()).size
+
+      // The part that has no line ending isn't run, even if it would make a whole command.
+      whole = sent.find_last('\n').map(at => at + 1) else 0
+      refused: List<Text> = if sent[whole..].trim().is_empty() { [] } else { [unended] }
+      expect replies == pipe_in(sent[..whole]) + refused
+    }
+  })
+}
