@@ -79,6 +79,8 @@ None.
   still entered, each with a number one lower than it would have had.
 - A wrong key closes the connection. So does an unknown command before a sheet is open, a line over
   1,024 bytes, a failed save, or 30 minutes of silence.
+- A line with no ending gets its `ERR` only when the sender closes its side, and not after silence
+  or at a shutdown. One that's well over 1,024 bytes is refused as too long instead.
 - A ship has up to 16 hatches, each side up to 500 entries, and a name or remark up to 120 bytes. A
   day's rate is at most 1,000,000,000.
 - The server is for an office's own network, which strangers can't reach. So anyone may start a

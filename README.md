@@ -81,6 +81,9 @@ A request is one line, in either case. A reply is any number of indented lines, 
 begins with `OK`, or with `ERR` and a code. A question's line begins with `ASK`. A refused request
 changes nothing that's saved, but after `ERR down` or no reply, look before you send it again.
 
+End a file's last line too. One with no line ending may have been cut short, so it isn't run. Unless
+it's blank, it gets `ERR syntax` once you close the sending side.
+
 | Request | What it does |
 |-|-|
 | `NEW vessel`, `OPEN key`, `DELETE key` | Starts a sheet and gives its key, returns to one, or deletes one |
@@ -309,7 +312,7 @@ rate, every one that has no `LOADED`.
 
 ## What's only tested
 - The rest of parsing, what each form excuses, and the loop that reads a connection's lines, pauses
-  the sheet after a refusal, and closes the connection.
+  the sheet after a refusal, refuses a last line with no ending, and closes the connection.
 - Choosing the version to show, the rounding, wording and layout of replies, the list of stoppages
   with no deduction, and finding where the versions differ and by how much. The text of `SHEET` and
   `COMPARE` is checked against a plain model on generated diaries.

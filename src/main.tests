@@ -1618,3 +1618,7 @@ test "wherever a file is cut short, each line of it that isn't blank gets one re
     }
   })
 }
+
+test "a web page's request is still closed with no reply" {
+  with_server(() => { expect pipe_in("POST / HTTP/1.1\r\n\r\nNEW MV Lanka") == [] })
+}

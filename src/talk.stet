@@ -42,7 +42,15 @@ pub fn handle_connection(edit connection: listener.Connection) {
   connection.send("OK Port Delay Time Sheet. Begin with NEW vessel, OPEN key or HELP.\n")
   loop {
     connection.mark_idle()  // A shutdown doesn't wait for a connection that is between requests.
-    line = connection.read_line(max_line_size)
+    line = connection.read_line(max_line_size) catch :closed {
+      // What's left may have been cut short, so it isn't run.
+      if not connection.buffered().trim().is_empty() {
+        connection.send("ERR syntax The last line had no line ending, so it wasn't run.\n")
+      }
+
+      return
+    }
+
     if line.trim().is_empty() { continue }
 
     {
