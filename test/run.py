@@ -28,9 +28,11 @@ class Agent:
         self.lines.readline()
 
     def ask(self, request, expected="OK"):
-        """Returns the reply's last line."""
+        """Returns the reply's last line, and keeps the others in `shown`."""
         self.socket.sendall(request.encode() + b"\n")
-        line = next(line for line in self.lines if not line.startswith(" "))
+        self.shown = []
+        while (line := next(self.lines)).startswith(" "):
+            self.shown.append(line.strip())
         assert line.startswith(expected), f"{request[:80]} gave {line}"
         return line.rstrip()
 
@@ -95,11 +97,50 @@ def most_contradictions():
     agent.timed("SHEET", "OK In their version: Late charge USD 9,939.00")
     agent.timed("COMPARE", "OK Their version is USD 495.00 better for the owner.")
 
+    # Their answer about the first stoppage covers all the work, and outlasts being left out.
+    agent.timed("REMOVE E4")
+    agent.timed("RESTORE E4")
+    agent.timed("ANSWER E4 worked")
+    assert agent.shown == ["This replaces ANSWER E4 stopped, and covers the work in "
+                           + ", ".join(f"E{i + 4}" for i in range(1, 997, 2)) + "."]
+    agent.ask("ANSWER E4 stopped")
+
     # That last minute comes after the allowance has run out.
     agent.ask("OURS")
     agent.ask("TERM excuses end except breakdown")
     agent.ask("DISPUTE")
     agent.timed("SHEET", "OK In their version: Late charge USD 9,940.00")
+
+    agent.ask("OURS")
+    agent.timed("REMOVE E4")
+    assert agent.shown[0].startswith("They disputed E4.")
+
+
+def most_overruns():
+    """Both sides fill their room with rain from the calendar's first minute. Each ends later."""
+    agent = Agent()
+    agent.start_sheet(end=20_000)
+    for i in range(997):
+        if i == 497:
+            agent.ask("DISPUTE")
+        end = at(i + 1) if i < 996 else "9999-12-31 23:59"
+        agent.ask(f"STOP rain all 0000-01-01 00:00 {end}")
+    agent.timed("SHEET", "OK In their version: Early bonus USD 30.00")
+    assert agent.shown[-999:-1] == [
+        *(f"Check E{i + 4}: it begins 740350d before the arrival." for i in range(997)),
+        "Check E1000: it ends 2912061d2h39m after the completion.",
+    ]
+
+
+def unended_file():
+    """A long file is piped in, and its last line has no line ending."""
+    agent = Agent()
+    agent.start_sheet(end=20_000)
+    agent.socket.sendall("\n".join(f"WORK 1 {at(i)} {at(i + 1)}" for i in range(497)).encode())
+    agent.socket.shutdown(socket.SHUT_WR)
+    *entered, last = agent.lines
+    assert [line.split()[:2] for line in entered] == [["OK", f"E{i + 4}"] for i in range(496)]
+    assert last == "ERR syntax The last line had no line ending, so it wasn't run.\n"
 
 
 def most_late_breakdowns():
@@ -181,6 +222,8 @@ server = start_server()
 try:
     key = longest_sheet()
     most_contradictions()
+    most_overruns()
+    unended_file()
     most_late_breakdowns()
     most_cargo()
     most_clashing_cargo()
@@ -201,7 +244,7 @@ try:
     agent.ask("DIARY", "ERR order")
     Agent().ask("NEW MV Serendib", "ERR full")
     Agent("127.0.0.2").ask("NEW MV Serendib")
-    full_server(sheets_so_far=5 + 100 + 200 + 1)
+    full_server(sheets_so_far=7 + 100 + 200 + 1)
 
     server.terminate()
     assert server.wait(timeout=10) == 0
