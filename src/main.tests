@@ -32,6 +32,29 @@ fn reopen(connection: Str, key: Str) {
   expect send(connection, "OPEN {key}").starts_with("OK Opened the sheet for MV Serendib.")
 }
 
+// Starts the agent on a sheet with these lines, of which none may be refused, and returns its key.
+fn start_with(lines: Str) -> Text {
+  key = start_sheet("agent")
+  expect not send("agent", lines).contains("ERR")
+  key
+}
+
+// Sends the agent's lines, and expects each to be taken with no question.
+fn enter(lines: Str) {
+  reply = send("agent", lines)
+  expect not reply.contains("ERR") and not reply.contains("ASK")
+}
+
+fn deductions_in(sheet: Str) -> List<Str> {
+  sheet.lines().filter_map(line => line.strip_prefix("    less "))
+}
+
+// The late charge in dollars, if that's how this reply to SHEET in our version ends.
+fn charge_in(sheet: Str) -> Str? {
+  rest = try (try sheet.lines().last()).strip_prefix("OK Late charge USD ")
+  rest.strip_suffix(", which the charterer pays.")
+}
+
 test "a sheet is found by its key after a power failure, until it's deleted" {
   with_server(() => {
     key = start_sheet("before")
@@ -208,6 +231,13 @@ test "each kind of confirmed change survives a power failure straight after it" 
     start([])
     connect("reader")
     expect send("reader", everything) == after
+  })
+}
+
+test "a diary with no contradiction is entered with no question" {
+  with_server(() => {
+    _ = start_sheet("agent")
+    enter(each(kelani, mahaweli))
   })
 }
 
@@ -706,19 +736,13 @@ const drizzle = """
   ANSWER E5 stopped
   """
 
-// Starts a sheet with these lines, and expects its deductions and its late charge.
-fn expect_sheet(lines: Str, deductions: [Str], charge: Str) {
-  _ = start_sheet("agent")
-  expect not send("agent", lines).contains("ERR")
-  sheet = send("agent", "SHEET")
-  expect deductions_in(sheet) == deductions
-  expect sheet.ends_with("\nOK Late charge USD {charge}, which the charterer pays.")
-}
-
 test "rain that was worked through doesn't excuse a wait for cargo within it" {
   with_server(() => {
-    expect_sheet(drizzle, [], "4,000.00")
-    expect send("agent", "SHEET").contains("Nothing is deducted for E4, E5.\n  Counted 10h of 6h")
+    _ = start_with(drizzle)
+    sheet = send("agent", "SHEET")
+    expect deductions_in(sheet) == []
+    expect charge_in(sheet) == "4,000.00"
+    expect sheet.contains("Nothing is deducted for E4, E5.\n  Counted 10h of 6h")
   })
 }
 
@@ -728,7 +752,12 @@ test "a stoppage within rain that was worked through is deducted under its own t
     ("rain", "2h: E5 under term rain, 100% at hatch 1", "2,000.00"),
   )
   lines = "{drizzle.replace("other", cause)}\nTERM breakdown excused 50%"
-  with_server(() => expect_sheet(lines, [deduction], charge))
+  with_server(() => {
+    _ = start_with(lines)
+    sheet = send("agent", "SHEET")
+    expect deductions_in(sheet) == [deduction]
+    expect charge_in(sheet) == charge
+  })
 }
 
 test "rain that was worked through still excuses a hatch that has no work" {
@@ -736,7 +765,12 @@ test "rain that was worked through still excuses a hatch that has no work" {
     .replace("weather 1", "weather 2")
     .replace("WORK all", "WORK 1")
     .replace("rain all 2027-01-04 08:00 18:00", "rain all 2027-01-04 08:00 12:00")
-  with_server(() => expect_sheet(lines, ["2h: E4 under term rain, 100% at hatch 2"], "2,000.00"))
+  with_server(() => {
+    _ = start_with(lines)
+    sheet = send("agent", "SHEET")
+    expect deductions_in(sheet) == ["2h: E4 under term rain, 100% at hatch 2"]
+    expect charge_in(sheet) == "2,000.00"
+  })
 }
 
 test "rain that was worked through still excuses a gap in the work" {
@@ -744,7 +778,12 @@ test "rain that was worked through still excuses a gap in the work" {
     .replace("WORK all 2027-01-04 08:00 18:00", "WORK all 2027-01-04 08:00 10:00")
     .replace("COMPLETED", "WORK all 2027-01-04 12:00 18:00\nCOMPLETED")
     .replace("\nANSWER E5 stopped", "")
-  with_server(() => expect_sheet(lines, ["2h: E4 under term rain, 100% at hatch 1"], "2,000.00"))
+  with_server(() => {
+    _ = start_with(lines)
+    sheet = send("agent", "SHEET")
+    expect deductions_in(sheet) == ["2h: E4 under term rain, 100% at hatch 1"]
+    expect charge_in(sheet) == "2,000.00"
+  })
 }
 
 test "a holiday that was worked is still excused where a stoppage is upheld" {
@@ -752,7 +791,12 @@ test "a holiday that was worked is still excused where a stoppage is upheld" {
     .replace("weather", "working")
     .replace("STOP rain", "STOP holiday")
     .replace("\nANSWER E4 worked", "")
-  with_server(() => expect_sheet(lines, ["2h: E4 under term holiday, 100% at hatch 1"], "2,000.00"))
+  with_server(() => {
+    _ = start_with(lines)
+    sheet = send("agent", "SHEET")
+    expect deductions_in(sheet) == ["2h: E4 under term holiday, 100% at hatch 1"]
+    expect charge_in(sheet) == "2,000.00"
+  })
 }
 
 test "each version goes by its own answer about the rain" {
@@ -823,22 +867,9 @@ const kelani = """
   COMPLETED 2027-01-06 16:00
   """
 
-// Sends the agent's lines, and expects each to be taken with no question.
-fn enter(lines: Str) {
-  reply = send("agent", lines)
-  expect not reply.contains("ERR") and not reply.contains("ASK")
-}
-
-// Starts a sheet with that diary, and returns its key.
-fn start_kelani() -> Text {
-  key = start_sheet("agent")
-  enter(kelani)
-  key
-}
-
 test "a hatch's cargo is saved, and can be disputed and restored" {
   with_server(() => {
-    key = start_kelani()
+    key = start_with(kelani)
     enter("DISPUTE\nREMOVE E5\nREMOVE E6\nRESTORE E5\nLOADED 4 7.500t 2027-01-06 14:00 # Survey")
     power_loss()
     start([])
@@ -852,7 +883,7 @@ test "a hatch's cargo is saved, and can be disputed and restored" {
 
 test "LOADED takes plainly written tonnes, at one hatch that the ship has" {
   with_server(() => {
-    _ = start_kelani()
+    _ = start_with(kelani)
     before = send("agent", "DIARY")
     for tonnes in ["1500", "0t", "1,500t", ".5t", "1.2345t", "100000.001t"] {
       expect send("agent", "LOADED 1 {tonnes} 2027-01-05 06:00")
@@ -872,7 +903,7 @@ test "LOADED takes plainly written tonnes, at one hatch that the ship has" {
 
 test "a repeated LOADED is harmless, and there's no figure while one clashes" {
   with_server(() => {
-    _ = start_kelani()
+    _ = start_with(kelani)
     sheet = send("agent", "SHEET")
     expect send("agent", "LOADED 1 1500.000t 2027-01-04 18:00")
       == "OK E11 LOADED 1 1500t 2027-01-04 18:00"
@@ -895,10 +926,6 @@ test "a repeated LOADED is harmless, and there's no figure while one clashes" {
   })
 }
 
-fn deductions_in(sheet: Str) -> List<Str> {
-  sheet.lines().filter_map(line => line.strip_prefix("    less "))
-}
-
 const kelani_deductions: List<Text> = [
   "30m: E7 under term breakdown, 100% at hatch 1",
   "33.33m: E8 under term breakdown, 100% at hatch 2, with 3 of 4 hatches open",
@@ -907,7 +934,7 @@ const kelani_deductions: List<Text> = [
 
 test "each minute is shared among the hatches that are still open" {
   with_server(() => {
-    key = start_kelani()
+    key = start_with(kelani)
     sheet = send("agent", "SHEET")
     expect sheet == """
         Allowance 2d: 12000t at 6000t a day.
@@ -936,11 +963,11 @@ test "each minute is shared among the hatches that are still open" {
 
 test "a stoppage is deducted only at the hatches that are open" {
   with_server(() => {
-    _ = start_kelani()
+    _ = start_with(kelani)
     enter("STOP strike 1,2,3 2027-01-05 06:00 24:00")
     closed = send("agent", "SHEET")
     expect closed.contains("\n  Nothing is deducted for E11.\n")
-    expect closed.ends_with("\nOK Late charge USD 4,944.44, which the charterer pays.")
+    expect charge_in(closed) == "4,944.44"
 
     enter("STOP rain all 2027-01-05 00:00 08:00")
     wet = send("agent", "SHEET")
@@ -954,7 +981,7 @@ test "a stoppage is deducted only at the hatches that are open" {
 
 test "the comparison shows a dispute about when a hatch finished" {
   with_server(() => {
-    _ = start_kelani()
+    _ = start_with(kelani)
     enter("DISPUTE\nREMOVE E5\nLOADED 3 3000t 2027-01-05 12:00")
     expect send("agent", "COMPARE") == """
         They leave out E5 LOADED 3 3000t 2027-01-05 06:00
@@ -973,7 +1000,7 @@ test "the comparison shows a dispute about when a hatch finished" {
 
 test "a rate per workable hatch goes by the largest hatch's cargo" {
   with_server(() => {
-    _ = start_kelani()
+    _ = start_with(kelani)
     expect send("agent", "TERMS").contains("\n  allowance 6000t\n")
     enter("TERM allowance 2000t/workable")
     expect send("agent", "TERMS").contains("\n  allowance 2000t/workable\n")
@@ -987,10 +1014,10 @@ test "a rate per workable hatch goes by the largest hatch's cargo" {
 
 test "each version's own cargo gives its allowance, and decides when its excuses end" {
   with_server(() => {
-    _ = start_kelani()
+    _ = start_with(kelani)
     enter("STOP rain all 2027-01-06 12:00 15:00")
     ours = send("agent", "SHEET")
-    expect ours.ends_with("\nOK Late charge USD 4,944.44, which the charterer pays.")
+    expect charge_in(ours) == "4,944.44"
 
     enter("DISPUTE\nREMOVE E6\nLOADED 4 6250.125t 2027-01-06 14:00")
     theirs = send("agent", "SHEET")
@@ -1012,7 +1039,7 @@ test "each version's own cargo gives its allowance, and decides when its excuses
 
 test "a loading rate needs every hatch's cargo, and a length doesn't" {
   with_server(() => {
-    _ = start_kelani()
+    _ = start_with(kelani)
     enter("REMOVE E4")
     question = "  ASK What was loaded at hatch 2? Enter LOADED hatch tonnes date time for each.\n"
     expect send("agent", "QUESTIONS") == "{question}OK 1 question."
@@ -1024,13 +1051,13 @@ test "a loading rate needs every hatch's cargo, and a length doesn't" {
     expect not sheet.contains("Allowance")
     expect deductions_in(sheet).last()
       == "2h: E9 under term breakdown, 100% at hatch 4, with 2 of 4 hatches open"
-    expect sheet.ends_with("\nOK Late charge USD 6,944.44, which the charterer pays.")
+    expect charge_in(sheet) == "6,944.44"
   })
 }
 
 test "their version can't borrow the cargo that it leaves out" {
   with_server(() => {
-    _ = start_kelani()
+    _ = start_with(kelani)
     enter("DISPUTE\nREMOVE E5\nREMOVE E4")
     expect send("agent", each("SHEET", "COMPARE")) == """
         ASK What was loaded at hatch 2,3? Enter LOADED hatch tonnes date time for each.
@@ -1041,7 +1068,7 @@ test "their version can't borrow the cargo that it leaves out" {
 
 test "a loading rate that's malformed or out of range is refused, and changes nothing" {
   with_server(() => {
-    _ = start_kelani()
+    _ = start_with(kelani)
     before = send("agent", "TERMS")
     for rate in ["0t", "6.000t", "1000001t", "2000t/hatch"] {
       for request in ["TERM allowance {rate}", "TERMS working 4 {rate} 1"] {
@@ -1098,45 +1125,40 @@ const mahaweli_sheet = """
   OK Late charge USD 20,000.00, which the charterer pays.
   """
 
-// Starts a sheet with that diary, and returns its key.
-fn start_mahaweli() -> Text {
-  key = start_sheet("agent")
-  enter(mahaweli)
-  key
-}
-
-// Enters these lines, expects the late charge, and returns the sheet.
-fn charged_after(lines: Str, charge: Str) -> Text {
-  enter(lines)
-  sheet = send("agent", "SHEET")
-  expect sheet.ends_with("\nOK Late charge USD {charge}, which the charterer pays.")
-  sheet
-}
-
 test "a breakdown is still deducted once the allowance has run out, and a strike isn't" {
   with_server(() => {
-    _ = start_mahaweli()
+    _ = start_with(mahaweli)
     expect send("agent", "SHEET") == mahaweli_sheet
-    _ = charged_after("TERM excuses end", "23,000.00")
-    _ = charged_after("TERM excuses continue", "18,000.00")
+    enter("TERM excuses end")
+    expect charge_in(send("agent", "SHEET")) == "23,000.00"
+    enter("TERM excuses continue")
+    expect charge_in(send("agent", "SHEET")) == "18,000.00"
   })
 }
 
 test "a late breakdown takes off just what its own term allows" {
   with_server(() => {
-    _ = start_mahaweli()
-    expect deductions_in(charged_after("TERM breakdown excused 50%", "22,000.00")) == [
+    _ = start_with(mahaweli)
+    enter("TERM breakdown excused 50%")
+    halved = send("agent", "SHEET")
+    expect charge_in(halved) == "22,000.00"
+    expect deductions_in(halved) == [
       "30m: E3 under term breakdown, 50% at hatch 1",
       "1h30m: E4 under term breakdown, 50% at hatch 2",
     ]
-    expect deductions_in(charged_after("TERM breakdown counts", "24,000.00")) == []
+
+    enter("TERM breakdown counts")
+    unexcused = send("agent", "SHEET")
+    expect charge_in(unexcused) == "24,000.00" and deductions_in(unexcused) == []
   })
 }
 
 test "a breakdown in which the allowance runs out is deducted on both sides of that line" {
   with_server(() => {
-    _ = start_mahaweli()
-    sheet = charged_after("STOP breakdown 3,4 2027-02-02 06:00 10:00", "18,000.00")
+    _ = start_with(mahaweli)
+    enter("STOP breakdown 3,4 2027-02-02 06:00 10:00")
+    sheet = send("agent", "SHEET")
+    expect charge_in(sheet) == "18,000.00"
     expect sheet.lines()[4..9] == [
       "  2027-02-02 06:00 to 2027-02-02 08:00 partly 1h of 2h, total 1d",
       "    less 1h: E7 under term breakdown, 100% at hatch 3,4",
@@ -1150,9 +1172,10 @@ test "a breakdown in which the allowance runs out is deducted on both sides of t
 
 test "a late breakdown's share grows as other hatches close" {
   with_server(() => {
-    _ = start_mahaweli()
-    sheet =
-      charged_after("LOADED 1 900t 2027-02-02 18:00\nLOADED 3 900t 2027-02-02 18:00", "18,500.00")
+    _ = start_with(mahaweli)
+    enter("LOADED 1 900t 2027-02-02 18:00\nLOADED 3 900t 2027-02-02 18:00")
+    sheet = send("agent", "SHEET")
+    expect charge_in(sheet) == "18,500.00"
     expect sheet.lines()[6..10] == [
       "  2027-02-02 12:00 to 2027-02-02 18:00 partly 4h30m of 6h, total 1d9h30m",
       "    less 1h30m: E4 under term breakdown, 100% at hatch 2",
@@ -1164,7 +1187,7 @@ test "a late breakdown's share grows as other hatches close" {
 
 test "the comparison shows a dispute about a late breakdown" {
   with_server(() => {
-    _ = start_mahaweli()
+    _ = start_with(mahaweli)
     enter("DISPUTE\nREMOVE E4\nSTOP breakdown 2 2027-02-02 12:00 16:00")
     expect send("agent", "COMPARE") == """
         They leave out E4 STOP breakdown 2 2027-02-02 12:00 2027-02-03 00:00
@@ -1184,7 +1207,7 @@ test "the comparison shows a dispute about a late breakdown" {
 
 test "a ship that completes in time has every excuse, however they end" {
   with_server(() => {
-    _ = start_mahaweli()
+    _ = start_with(mahaweli)
     enter("TERM allowance 3d")
     sheet = send("agent", "SHEET")
     expect deductions_in(sheet) == [
@@ -1201,7 +1224,7 @@ test "a ship that completes in time has every excuse, however they end" {
 
 test "the exception for a breakdown is saved, until the terms are selected afresh" {
   with_server(() => {
-    key = start_mahaweli()
+    key = start_with(mahaweli)
     kill()
     start([])
     reopen("later", key)
@@ -1215,7 +1238,7 @@ test "the exception for a breakdown is saved, until the terms are selected afres
 
 test "any other exception is refused, and changes nothing" {
   with_server(() => {
-    _ = start_mahaweli()
+    _ = start_with(mahaweli)
     before = send("agent", "TERMS")
     for value in ["end except", "end except strike", "continue except breakdown"] {
       expect send("agent", "TERM excuses {value}").starts_with("ERR syntax ")
@@ -1236,7 +1259,7 @@ test "HELP covers each value of the term excuses" {
 
 test "the sheet points out a rain whose month was mistyped" {
   with_server(() => {
-    _ = start_mahaweli()
+    _ = start_with(mahaweli)
     enter("STOP rain all 2027-02-01 22:00 2027-03-02 02:00")
     expect send("agent", "QUESTIONS") == "OK 0 questions."
     sheet = send("agent", "SHEET")
@@ -1244,14 +1267,15 @@ test "the sheet points out a rain whose month was mistyped" {
     expect sheet.ends_with("\nOK Early bonus USD 4,500.00, which the owner pays.")
     expect not send("agent", "COMPARE").contains("Check")
 
-    corrected = "REMOVE E7\nSTOP rain all 2027-02-01 22:00 2027-02-02 02:00"
-    expect not charged_after(corrected, "16,000.00").contains("Check")
+    enter("REMOVE E7\nSTOP rain all 2027-02-01 22:00 2027-02-02 02:00")
+    corrected = send("agent", "SHEET")
+    expect charge_in(corrected) == "16,000.00" and not corrected.contains("Check")
   })
 }
 
 test "a stoppage is pointed out only if it's deducted, and goes past an end of the stay" {
   with_server(() => {
-    _ = start_mahaweli()
+    _ = start_with(mahaweli)
     enter("""
       STOP rain all 2027-01-01 05:00 2027-02-01 07:00
       STOP rain all 2027-02-03 05:00 2027-03-03 07:00
@@ -1270,7 +1294,7 @@ test "a stoppage is pointed out only if it's deducted, and goes past an end of t
 
 test "each version checks a stoppage against its own stay" {
   with_server(() => {
-    _ = start_mahaweli()
+    _ = start_with(mahaweli)
     enter("""
       DISPUTE
       REMOVE E1
@@ -1294,26 +1318,20 @@ test "each version checks a stoppage against its own stay" {
 
 const unsettled_theirs = "ERR unsettled Settle these in their version first."
 
-// Starts a sheet on which we say that the rain in E7 stopped the work in E8. Only their version has
-// the work in E9, and so a question. It leaves the agent in that version.
-fn start_with_their_question() -> Text {
-  key = start_mahaweli()
-  _ = send(
-    "agent",
-    """
-      STOP rain all 2027-02-01 14:00 18:00
-      WORK all 2027-02-01 13:00 16:00
-      ANSWER E7 stopped
-      DISPUTE
-      WORK all 2027-02-01 16:00 18:00
-      """,
-  )
-  key
-}
+// We say that the rain in E7 stopped the work in E8. Only their version has the work in E9, and so
+// a question. It leaves the agent in that version.
+const their_question: Text = """
+  {mahaweli}
+  STOP rain all 2027-02-01 14:00 18:00
+  WORK all 2027-02-01 13:00 16:00
+  ANSWER E7 stopped
+  DISPUTE
+  WORK all 2027-02-01 16:00 18:00
+  """
 
 test "COMPARE says how to reach the version that it asks about" {
   with_server(() => {
-    _ = start_with_their_question()
+    _ = start_with(their_question)
     expect send("agent", "COMPARE").ends_with("\n{unsettled_theirs}")
     enter("OURS")
     expect send("agent", "COMPARE").ends_with("\n{unsettled_theirs} Enter DISPUTE.")
@@ -1328,13 +1346,13 @@ test "COMPARE says how to reach the version that it asks about" {
 
 test "ANSWER says that it reverses an answer, even one that was taken from ours" {
   with_server(() => {
-    _ = start_with_their_question()
+    _ = start_with(their_question)
     enter("OURS")
     stands = "The work stands where it overlaps E7."
     expect send("agent", "ANSWER E7 worked")
       == "  This replaces ANSWER E7 stopped, and covers the work in E8.\nOK {stands}"
     expect send("agent", "ANSWER E7 worked") == "OK {stands}"
-    _ = charged_after("OURS", "18,000.00")
+    expect charge_in(send("agent", "SHEET")) == "18,000.00"
 
     enter("ANSWER E7 stopped\nDISPUTE")
     expect send("agent", "ANSWER E7 worked") == """
@@ -1353,7 +1371,7 @@ test "ANSWER says that it reverses an answer, even one that was taken from ours"
 
 test "of clerks who answer at once, just the one who overrules the others is told" {
   with_server(() => {
-    key = start_with_their_question()
+    key = start_with(their_question)
     for i in 0..3 { reopen("clerk-{i}", key) }
     replies = simulate(only: [], () => {
       tasks.map_index(3, i => send("clerk-{i}", "ANSWER E7 worked"))
@@ -1392,7 +1410,7 @@ fn turn_to(side: Side) {
 
 // Starts a sheet with answered rain in both shifts, and takes these steps, which may be refused.
 fn after_steps(steps: [(Side, Step)]) {
-  _ = start_mahaweli()
+  _ = start_with(mahaweli)
   for shift in Shift.all {
     _ = send("agent", "STOP rain {shift.spell}\nWORK {shift.spell}")
   }
@@ -1454,7 +1472,7 @@ fn disputed_removal(id: Int) -> Text {
 
 test "REMOVE says that they had left the entry out, and their objection can be entered again" {
   with_server(() => {
-    _ = start_mahaweli()
+    _ = start_with(mahaweli)
     enter("DISPUTE\nREMOVE E4\nSTOP breakdown 2 2027-02-02 12:00 16:00\nOURS")
     expect send("agent", "REMOVE E4") == disputed_removal(4)
 
@@ -1471,7 +1489,7 @@ test "REMOVE says that they had left the entry out, and their objection can be e
 
 test "REMOVE says that they had their own answer about the entry, even if it's the same as ours" {
   with_server(() => {
-    _ = start_with_their_question()
+    _ = start_with(their_question)
     enter("ANSWER E7 {each("worked", "stopped")}\nOURS")
     expect send("agent", "REMOVE E8") == "OK Removed E8."
     expect send("agent", "REMOVE E7") == disputed_removal(7)
@@ -1480,7 +1498,7 @@ test "REMOVE says that they had their own answer about the entry, even if it's t
 
 test "REMOVE has no warning if they only follow our answer, or have restored the entry" {
   with_server(() => {
-    _ = start_with_their_question()
+    _ = start_with(their_question)
     enter("{each("DISPUTE", "REMOVE E7\nRESTORE E7")}\nOURS")
     expect send("agent", "REMOVE E7") == "OK Removed E7."
   })
@@ -1488,26 +1506,20 @@ test "REMOVE has no warning if they only follow our answer, or have restored the
 
 // ## Restoring an entry that they had answered about
 
-// Starts a sheet on which we say that the work in E7 went on during the rain in E8, and they say
-// that it stopped. It leaves the agent in their version.
-fn start_with_their_answer() -> Text {
-  key = start_mahaweli()
-  _ = send(
-    "agent",
-    """
-      WORK all 2027-02-01 13:00 20:00
-      STOP rain all 2027-02-01 14:00 18:00
-      ANSWER E8 worked
-      DISPUTE
-      ANSWER E8 stopped
-      """,
-  )
-  key
-}
+// We say that the work in E7 went on during the rain in E8, and they say that it stopped. It leaves
+// the agent in their version.
+const their_answer: Text = """
+  {mahaweli}
+  WORK all 2027-02-01 13:00 20:00
+  STOP rain all 2027-02-01 14:00 18:00
+  ANSWER E8 worked
+  DISPUTE
+  ANSWER E8 stopped
+  """
 
 test "their answer is hidden while its entry is left out, and comes back with it after a restart" {
   with_server(() => {
-    key = start_with_their_answer()
+    key = start_with(their_answer)
     before = send("agent", "DIARY\nCOMPARE")
     expect before.ends_with("\nOK Their version is USD 4,000.00 better for the charterer.")
 
@@ -1529,7 +1541,7 @@ test "their answer is hidden while its entry is left out, and comes back with it
 
 test "a restored answer doesn't cover work that was entered while it was left out" {
   with_server(() => {
-    _ = start_with_their_answer()
+    _ = start_with(their_answer)
     enter("REMOVE E8\nWORK 1 2027-02-01 15:00 16:00\nRESTORE E8")
     expect send("agent", "SHEET").lines() == [
       "  ASK Did the work in E7, E9 go on during "
@@ -1544,7 +1556,7 @@ test "a restored answer doesn't cover work that was entered while it was left ou
 
 test "a restored entry that they had no answer of their own about has our latest" {
   with_server(() => {
-    _ = start_with_their_question()
+    _ = start_with(their_question)
     enter("REMOVE E7\nOURS\nANSWER E7 worked\nDISPUTE\nRESTORE E7")
     expect send("agent", "DIARY").contains("\n  ANSWER E7 worked\nOK ")
   })
@@ -1552,7 +1564,7 @@ test "a restored entry that they had no answer of their own about has our latest
 
 test "they agree with us again by answering as we did" {
   with_server(() => {
-    _ = start_with_their_answer()
+    _ = start_with(their_answer)
     enter("ANSWER E8 worked")
     expect send("agent", "COMPARE").ends_with("\nOK Both versions come to the same.")
   })
@@ -1575,7 +1587,7 @@ const unended = "ERR syntax The last line had no line ending, so it wasn't run."
 
 test "a file's last line is refused if it has no line ending" {
   with_server(() => {
-    key = start_mahaweli()
+    key = start_with(mahaweli)
     replies = pipe_in("OPEN {key}\nSTOP rain all 2027-02-01 14:00 18:00")
     expect replies[1..] == [unended]
     expect send("agent", "DIARY").ends_with("\nOK 6 entries.")
@@ -1584,16 +1596,16 @@ test "a file's last line is refused if it has no line ending" {
 
 test "a file's last line is run if it has a line ending, even with spaces after that" {
   with_server(() => {
-    key = start_mahaweli()
+    key = start_with(mahaweli)
     replies = pipe_in("OPEN {key}\nSTOP rain all 2027-02-01 14:00 18:00\n{each("", "   ")}")
     expect replies[1..] == ["OK E7 STOP rain all 2027-02-01 14:00 2027-02-01 18:00"]
-    _ = charged_after("OURS", "16,000.00")
+    expect charge_in(send("agent", "SHEET")) == "16,000.00"
   })
 }
 
 test "wherever a file is cut short, each line of it that isn't blank gets one reply" {
   with_server(() => {
-    key = start_mahaweli()
+    key = start_with(mahaweli)
     ending = each("\n", "\r\n")
     lines = [
       "OPEN {key}",
