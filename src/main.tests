@@ -7,53 +7,16 @@ import server/scenarios {
 }
 import ./diary { Verdict }
 import ./port_call { Side }
+import ./state
+import ./scenes/helpers {
+  charge_in, connect, deductions_in, enter, reopen, send, start_diary, start_sheet, start_with,
+  with_server,
+}
+import ./scenes/ships {
+  drizzle, kelani, mahaweli, mahaweli_sheet, serendib, their_answer, their_question,
+}
 
 with scenarios
-
-fn with_server(scenario: fn()) {
-  scenarios.run(main, settings: ["--listen", "127.0.0.1:8090"], scenario)
-}
-
-// Sends lines on the named connection, which stays open, and returns what comes back.
-fn send(connection: Str, lines: Str) -> Text {
-  write_bytes(connection, "{lines}\n", 10s).bytes().utf8_lossy().trim_end()
-}
-
-fn connect(connection: Str) { expect send(connection, "").starts_with("OK Port Delay") }
-
-// Connects and starts a sheet, and returns its key.
-fn start_sheet(connection: Str) -> Text {
-  connect(connection)
-  send(connection, "NEW MV Serendib").words().get(1) else panic("NEW gives a key")
-}
-
-fn reopen(connection: Str, key: Str) {
-  connect(connection)
-  expect send(connection, "OPEN {key}").starts_with("OK Opened the sheet for MV Serendib.")
-}
-
-// Starts the agent on a sheet with these lines, of which none may be refused, and returns its key.
-fn start_with(lines: Str) -> Text {
-  key = start_sheet("agent")
-  expect not send("agent", lines).contains("ERR")
-  key
-}
-
-// Sends the agent's lines, and expects each to be taken with no question.
-fn enter(lines: Str) {
-  reply = send("agent", lines)
-  expect not reply.contains("ERR") and not reply.contains("ASK")
-}
-
-fn deductions_in(sheet: Str) -> List<Str> {
-  sheet.lines().filter_map(line => line.strip_prefix("    less "))
-}
-
-// The late charge in dollars, if that's how this reply to SHEET in our version ends.
-fn charge_in(sheet: Str) -> Str? {
-  rest = try (try sheet.lines().last()).strip_prefix("OK Late charge USD ")
-  rest.strip_suffix(", which the charterer pays.")
-}
 
 test "a sheet is found by its key after a power failure, until it's deleted" {
   with_server(() => {
@@ -132,13 +95,6 @@ test "terms are selected for a sheet, and then amended" {
       OK The terms for MV Serendib.
       """
   })
-}
-
-// Starts a sheet for a ship with two hatches, and returns its key.
-fn start_diary(connection: Str) -> Text {
-  key = start_sheet(connection)
-  expect send(connection, "TERMS working 2 24h 24000").contains("OK Terms selected.")
-  key
 }
 
 test "the diary comes after the terms, and names only the ship's own hatches" {
@@ -282,22 +238,6 @@ test "there's no figure while entries clash or a hatch has no readiness" {
     expect send("agent", "SHEET").ends_with("\n  Counted 1d of 1d allowed.\nOK Nobody pays.")
   })
 }
-
-// This is the example in README.md. Its figures were worked out by hand.
-const serendib = """
-  TERM breakdown excused 50%
-  ARRIVED 2027-01-04 06:00
-  READY all 2027-01-04 08:00
-  WORK all 2027-01-04 14:00 24:00
-  STOP holiday all 2027-01-05 00:00 12:00 # port closed
-  STOP rain all 2027-01-05 10:00 14:00
-  STOP breakdown 2 2027-01-05 13:00 18:00 # crane 2
-  WORK 1 2027-01-05 13:30 18:00
-  WORK all 2027-01-05 18:00 2027-01-06 09:00
-  STOP rain all 2027-01-06 09:00 11:00
-  WORK all 2027-01-06 11:00 15:00
-  COMPLETED 2027-01-06 15:00
-  """
 
 test "a diary becomes a time sheet once its contradiction is settled" {
   with_server(() => {
@@ -722,20 +662,6 @@ test "an agent may be silent for up to 30 minutes" {
 
 // ## Rain that was worked through
 
-// E4 is a day's drizzle, and E5 is a wait for cargo within it.
-const drizzle = """
-  TERMS weather 1 6h 24000
-  TERM notice 0m
-  ARRIVED 2027-01-04 08:00
-  READY all 2027-01-04 08:00
-  WORK all 2027-01-04 08:00 18:00
-  STOP rain all 2027-01-04 08:00 18:00
-  STOP other all 2027-01-04 10:00 12:00
-  COMPLETED 2027-01-04 18:00
-  ANSWER E4 worked
-  ANSWER E5 stopped
-  """
-
 test "rain that was worked through doesn't excuse a wait for cargo within it" {
   with_server(() => {
     _ = start_with(drizzle)
@@ -850,22 +776,6 @@ test "a rate with up to two places is taken as it's written" {
 }
 
 // ## Cargo, and hatches that finish
-
-// The entries are E1 to E10.
-const kelani = """
-  TERMS working 4 6000t 24000
-  TERM notice 0m
-  ARRIVED 2027-01-04 06:00
-  READY all 2027-01-04 06:00
-  LOADED 1 1500t 2027-01-04 18:00
-  LOADED 2 2500t 2027-01-05 06:00
-  LOADED 3 3000t 2027-01-05 06:00
-  LOADED 4 5000t 2027-01-06 14:00
-  STOP breakdown 1 2027-01-04 16:00 20:00
-  STOP breakdown 2 2027-01-04 20:00 21:40
-  STOP breakdown 4 2027-01-05 10:00 14:00
-  COMPLETED 2027-01-06 16:00
-  """
 
 test "a hatch's cargo is saved, and can be disputed and restored" {
   with_server(() => {
@@ -1097,34 +1007,6 @@ test "HELP covers cargo, open hatches and loading rates" {
 
 // ## A breakdown after the allowance has run out
 
-// The entries are E1 to E6.
-const mahaweli = """
-  TERMS working 4 1d 24000
-  TERM notice 0m
-  TERM excuses end except breakdown
-  ARRIVED 2027-02-01 06:00
-  READY all 2027-02-01 06:00
-  STOP breakdown 1 2027-02-01 08:00 12:00
-  STOP breakdown 2 2027-02-02 12:00 24:00
-  STOP strike all 2027-02-03 02:00 04:00
-  COMPLETED 2027-02-03 06:00
-  """
-
-const mahaweli_sheet = """
-    2027-02-01 06:00 to 2027-02-01 08:00 counted 2h of 2h, total 2h
-    2027-02-01 08:00 to 2027-02-01 12:00 partly 3h of 4h, total 5h
-      less 1h: E3 under term breakdown, 100% at hatch 1
-    2027-02-01 12:00 to 2027-02-02 07:00 counted 19h of 19h, total 1d
-    The allowance has run out.
-    2027-02-02 07:00 to 2027-02-02 12:00 counted 5h of 5h, total 1d5h
-    2027-02-02 12:00 to 2027-02-03 00:00 partly 9h of 12h, total 1d14h
-      less 3h: E4 under term breakdown, 100% at hatch 2
-    2027-02-03 00:00 to 2027-02-03 06:00 counted 6h of 6h, total 1d20h
-    Nothing is deducted for E5.
-    Counted 1d20h of 1d allowed: 20h late at USD 24,000.00 a day.
-  OK Late charge USD 20,000.00, which the charterer pays.
-  """
-
 test "a breakdown is still deducted once the allowance has run out, and a strike isn't" {
   with_server(() => {
     _ = start_with(mahaweli)
@@ -1318,17 +1200,6 @@ test "each version checks a stoppage against its own stay" {
 
 const unsettled_theirs = "ERR unsettled Settle these in their version first."
 
-// We say that the rain in E7 stopped the work in E8. Only their version has the work in E9, and so
-// a question. It leaves the agent in that version.
-const their_question: Text = """
-  {mahaweli}
-  STOP rain all 2027-02-01 14:00 18:00
-  WORK all 2027-02-01 13:00 16:00
-  ANSWER E7 stopped
-  DISPUTE
-  WORK all 2027-02-01 16:00 18:00
-  """
-
 test "COMPARE says how to reach the version that it asks about" {
   with_server(() => {
     _ = start_with(their_question)
@@ -1505,17 +1376,6 @@ test "REMOVE has no warning if they only follow our answer, or have restored the
 }
 
 // ## Restoring an entry that they had answered about
-
-// We say that the work in E7 went on during the rain in E8, and they say that it stopped. It leaves
-// the agent in their version.
-const their_answer: Text = """
-  {mahaweli}
-  WORK all 2027-02-01 13:00 20:00
-  STOP rain all 2027-02-01 14:00 18:00
-  ANSWER E8 worked
-  DISPUTE
-  ANSWER E8 stopped
-  """
 
 test "their answer is hidden while its entry is left out, and comes back with it after a restart" {
   with_server(() => {
