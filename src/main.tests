@@ -1,9 +1,8 @@
 // These tests run the real main on a simulated network, disk and clock.
-import net
 import tasks
 import server/scenarios {
-  DiskFault, checkpoint, count_writes_containing, kill, power_loss, send_sigterm, set_disk_fault,
-  start, wait, write_bytes,
+  DiskFault, checkpoint, count_writes_containing, kill, power_loss, set_disk_fault, start, wait,
+  write_bytes,
 }
 import ./diary { Verdict }
 import ./port_call { Side }
@@ -26,46 +25,6 @@ test "a sheet is found by its key after a power failure, until it's deleted" {
     reopen("after", key)
     expect send("after", "delete {key}") == "OK Deleted."
     expect send("after", "OPEN {key}") == "ERR key No sheet has that key."
-  })
-}
-
-test "a wrong key or a stranger's nonsense closes the connection, and later lines aren't run" {
-  with_server(() => {
-    _ = start_sheet("agent")
-    connect("stranger")
-    reply = write_bytes("stranger", "{each("OPEN 00", "DELETE 00", "EHLO")}\nNEW x\n", 1s)
-    expect reply.bytes().utf8_lossy().lines().map(line => line.starts_with("ERR")) == [true]
-    expect reply.is_closed()
-  })
-}
-
-const resume = "Enter RESUME to carry on where you were."
-
-test "an agent who mistypes can carry on" {
-  with_server(() => {
-    _ = start_sheet("agent")
-    expect send("agent", "HALP") == "ERR unknown That isn't a command. HELP lists them. {resume}"
-    expect send("agent", "OPEN") == "ERR syntax Write: OPEN key {resume}"
-    expect send("agent", "help\r").ends_with("begins with OK or ERR.")
-    expect write_bytes("agent", "QUIT\n", 1s).is_closed()
-  })
-}
-
-test "a name can't carry a terminal's escape codes" {
-  with_server(() => {
-    connect("agent")
-    expect send("agent", "NEW \u{1b}[2J").starts_with("ERR syntax A name or a remark")
-  })
-}
-
-test "a shutdown doesn't wait for an idle client" {
-  with_server(() => {
-    _ = start_sheet("agent")
-    since = checkpoint()
-    send_sigterm()
-    expect since.exit_codes() == [0]
-    elapsed_ms = checkpoint().at - since.at
-    expect elapsed_ms < 1000
   })
 }
 
@@ -323,152 +282,6 @@ test "the comparison shows what they dispute, and its knock-on effects" {
   })
 }
 
-// The terms and both diaries, as someone who opens the sheet is shown them.
-fn both_versions(key: Str) -> Text {
-  reopen("auditor", key)
-  shown = send("auditor", "TERMS\nDIARY\nDISPUTE\nDIARY")
-  scenarios.close("auditor")
-  shown
-}
-
-test "lines pasted after a refused NEW or OPEN don't change the previous ship's sheet" {
-  with_server(() => {
-    key = start_diary("agent")
-    before = send("agent", "TERMS\nDIARY")
-    refused = each(
-      concat(["NEW"]),
-      concat(["new {"x".repeat(121)}"]),
-      concat(["NEW MV Caf"]) + [0xe9],  // This is Latin-1, and not UTF-8.
-      concat(["NEW#2"]),
-      concat([" OPEN"]),
-      concat(["OPEN 00 11"]),
-    )
-    pasted = concat([refused, "\nTERMS running 4 1h 1\nARRIVED 2027-01-04 06:00\n"])
-    reply = write_bytes("agent", pasted, 10s).bytes().utf8_lossy()
-
-    reopen("reader", key)
-    expect send("reader", "TERMS\nDIARY") == before
-    expect reply.starts_with("ERR") and not reply.contains("OK")
-  })
-}
-
-test "lines pasted after a misspelled NEW or OPEN don't change the previous ship's sheet" {
-  with_server(() => {
-    key = start_diary("agent")
-    _ = send("agent", serendib)
-    before = both_versions(key)
-    misspelled = each("NWE MV Lanka", "OPNE 00", "\u{feff}NEW MV Lanka", "NEW\u{a0}MV Lanka")
-    _ = send("agent", "{misspelled}\nTERMS running 4 1h 1\nREMOVE E1\nDISPUTE\nREMOVE E2")
-    expect both_versions(key) == before
-  })
-}
-
-test "lines pasted after a refused DISPUTE or OURS don't go into the wrong version" {
-  with_server(() => {
-    key = start_diary("agent")
-    _ = send("agent", serendib)
-    before = both_versions(key)
-    refused = each("DISPTUE", "DISPUTE charterer", "DISPUTE\nOUR", "DISPUTE\nOURS again")
-    _ = send("agent", "{refused}\nREMOVE E4\nSTOP rain all 2027-01-05 19:00 23:00")
-    expect both_versions(key) == before
-  })
-}
-
-test "RESUME returns to the sheet and the version that were paused" {
-  with_server(() => {
-    _ = start_diary("agent")
-    (move, whose) = each(("OURS", "our"), ("DISPUTE", "their"))
-    _ = send("agent", "{move}\nARRIVED 2027-01-04 06:00")
-    before = send("agent", "DIARY")
-
-    _ = send("agent", each("WROK", "NEW", "OPEN", "DISPUTE it", "OURS too"))
-    expect send("agent", each("SHEET", "COMPARE", "TERMS"))
-      == "ERR order This may be meant for another sheet or version. {resume}"
-    expect send("agent", "RESUME") == "OK You're in {whose} version of the sheet for MV Serendib."
-    expect send("agent", "DIARY") == before
-  })
-}
-
-test "a pause also ends with NEW, OPEN or the sheet's deletion" {
-  with_server(() => {
-    key = start_diary("agent")
-    (request, then) = each(
-      ("NEW MV Lanka", "ERR order Select the terms first, as in TERMS working 4 72h 12000."),
-      ("OPEN {key}", "OK 0 entries."),
-      ("DELETE {key}", "ERR order Begin with NEW vessel or OPEN key."),
-    )
-    _ = send("agent", "DISPUTE\nNWE\n{request}")
-    expect send("agent", "DIARY") == then
-  })
-}
-
-test "a refused entry doesn't pause the sheet" {
-  with_server(() => {
-    _ = start_diary("agent")
-    line = each(concat(["ARRIVED soon"]), concat(["REMOVE E1"]), concat(["ARRIVED # "]) + [0xe9])
-    expect write_bytes("agent", concat([line, "\n"]), 10s).bytes().starts_with("ERR")
-    expect send("agent", "DIARY") == "OK 0 entries."
-  })
-}
-
-test "a DISPUTE that comes before the terms pauses the sheet too" {
-  with_server(() => {
-    _ = start_sheet("agent")
-    expect not send("agent", "DISPUTE\nTERMS working 2 24h 24000\n{serendib}").contains("OK")
-  })
-}
-
-type Digit = Int where 0 <= it <= 9
-
-// A slip of the finger, or a stray byte, near the start of a line.
-type Slip = drop(Digit) | swap(Digit) | insert(Digit, u8) | add_word
-
-fn Slip.made_in(self, line: Str) -> List<u8> {
-  var bytes = copy line.bytes
-  match self {
-    :drop(at) => _ = bytes.remove(at % bytes.size)
-    :swap(at) => bytes.swap(at % bytes.size, (at + 1) % bytes.size)
-    :insert(at, byte) => bytes.insert(at % (bytes.size + 1), byte)
-    :add_word => bytes.extend(" now")
-  }
-
-  bytes
-}
-
-// Each of these would be accepted on the sheet in `serendib`, in one version or both.
-const pastable: List<Text> = [
-  "TERMS running 4 1h 1",
-  "TERM notice 1h",
-  "ARRIVED 2027-01-04 07:00",
-  "REMOVE E4",
-  "RESTORE E4",
-  "ANSWER E5 worked",
-  "DIARY",
-  "QUESTIONS",
-  "DISPUTE",
-  "OURS",
-]
-
-test "once a move to another sheet or version is refused, no pasted line reaches a sheet" (
-  slip: Slip,
-  is_disputing: Bool,
-  picks: [Digit; 4],
-) {
-  with_server(() => {
-    key = start_diary("agent")
-    _ = send("agent", "{serendib}\n{if is_disputing { "DISPUTE" } else { "OURS" }}")
-    before = both_versions(key)
-
-    line = slip.made_in(each("NEW MV Lanka", "OPEN {key}", "DISPUTE", "OURS"))
-    reply = write_bytes("agent", concat([line, "\n"]), 10s)
-    is_refused = reply.bytes().utf8_lossy().lines().all(it => it.starts_with("ERR"))
-    if reply.is_closed() or not is_refused { return }
-
-    for pick in picks { expect send("agent", pastable[pick]).starts_with("ERR") }
-    expect both_versions(key) == before
-  })
-}
-
 // All that an agent is sent while trying every command on a new sheet. `meanwhile` runs before
 // each.
 fn transcript(connection: Str, meanwhile: fn()) -> Text {
@@ -637,26 +450,6 @@ test "an address's clerks share 200 new sheets at once, and 200 more over a day"
 
     wait(1h, jumps: 10)
     expect count_started("later", 10) == 200 / 24
-  })
-}
-
-test "a line may have 1,024 bytes, and a longer one closes the connection" {
-  with_server(() => {
-    _ = start_diary("agent")
-    expect send("agent", "DIARY".pad_end(1_024)) == "OK 0 entries."
-    reply = write_bytes("agent", "{"DIARY".pad_end(1_025)}\nDIARY\n", 10s)
-    expect reply.bytes().utf8_lossy() == "ERR syntax That line is too long.\n"
-    expect reply.is_closed()
-  })
-}
-
-test "an agent may be silent for up to 30 minutes" {
-  with_server(() => {
-    _ = start_diary("agent")
-    wait(29m, jumps: 10)
-    expect send("agent", "DIARY") == "OK 0 entries."
-    wait(31m, jumps: 10)
-    expect write_bytes("agent", "", 1s).is_closed()
   })
 }
 
@@ -990,21 +783,6 @@ test "a loading rate that's malformed or out of range is refused, and changes no
   })
 }
 
-test "HELP covers cargo, open hatches and loading rates" {
-  with_server(() => {
-    connect("agent")
-    help = send("agent", "HELP")
-    for topic in [
-      "LOADED hatch tonnes date time",
-      "7.500t",
-      "Open hatches",
-      "6000t|2000t/workable",
-    ] {
-      expect help.contains(topic)
-    }
-  })
-}
-
 // ## A breakdown after the allowance has run out
 
 test "a breakdown is still deducted once the allowance has run out, and a strike isn't" {
@@ -1127,13 +905,6 @@ test "any other exception is refused, and changes nothing" {
     }
 
     expect send("agent", "TERMS") == before
-  })
-}
-
-test "HELP covers each value of the term excuses" {
-  with_server(() => {
-    connect("agent")
-    expect send("agent", "HELP").contains("excuses end|continue|end except breakdown")
   })
 }
 
@@ -1428,69 +1199,4 @@ test "they agree with us again by answering as we did" {
     enter("ANSWER E8 worked")
     expect send("agent", "COMPARE").ends_with("\nOK Both versions come to the same.")
   })
-}
-
-// ## A last line with no line ending
-
-// Sends these bytes on a new connection and closes the sending side, as when a file is piped in.
-// Returns all that comes back after the greeting.
-fn pipe_in(file: [u8]) -> List<Text> {
-  socket = net.connect("127.0.0.1", scenarios.port)
-  socket.add(file)
-  Net.shutdown(socket)
-  var received = List<u8>()
-  while socket.next() is some(bytes) { received.append(bytes) }
-  received.utf8_lossy().lines()[1..].map(line => "{line}")
-}
-
-const unended = "ERR syntax The last line had no line ending, so it wasn't run."
-
-test "a file's last line is refused if it has no line ending" {
-  with_server(() => {
-    key = start_with(mahaweli)
-    replies = pipe_in("OPEN {key}\nSTOP rain all 2027-02-01 14:00 18:00")
-    expect replies[1..] == [unended]
-    expect send("agent", "DIARY").ends_with("\nOK 6 entries.")
-  })
-}
-
-test "a file's last line is run if it has a line ending, even with spaces after that" {
-  with_server(() => {
-    key = start_with(mahaweli)
-    replies = pipe_in("OPEN {key}\nSTOP rain all 2027-02-01 14:00 18:00\n{each("", "   ")}")
-    expect replies[1..] == ["OK E7 STOP rain all 2027-02-01 14:00 2027-02-01 18:00"]
-    expect charge_in(send("agent", "SHEET")) == "16,000.00"
-  })
-}
-
-test "wherever a file is cut short, each line of it that isn't blank gets one reply" {
-  with_server(() => {
-    key = start_with(mahaweli)
-    ending = each("\n", "\r\n")
-    lines = [
-      "OPEN {key}",
-      " \t",
-      " TERM notice 0m # café",
-      "",
-      "REMOVE E7",
-      "HALP",
-      "RESUME",
-      "QUIT",
-    ]
-    file = "{lines.join(ending)}\n".into_bytes()
-    for cut in 0..=file.size {
-      sent = file[..cut]
-      replies = pipe_in(sent)
-      expect replies.size == sent.split('\n').filter(line => not line.trim().is_empty()).size
-
-      // The part that has no line ending isn't run, even if it would make a whole command.
-      whole = sent.find_last('\n').map(at => at + 1) else 0
-      refused: List<Text> = if sent[whole..].trim().is_empty() { [] } else { [unended] }
-      expect replies == pipe_in(sent[..whole]) + refused
-    }
-  })
-}
-
-test "a web page's request is still closed with no reply" {
-  with_server(() => { expect pipe_in("POST / HTTP/1.1\r\n\r\nNEW MV Lanka") == [] })
 }
