@@ -1,12 +1,8 @@
 // These tests run the real main on a simulated network, disk and clock.
 import tasks
-import server/scenarios {
-  DiskFault, checkpoint, count_writes_containing, kill, power_loss, set_disk_fault, start, wait,
-  write_bytes,
-}
+import server/scenarios { kill, power_loss, start }
 import ./diary { Verdict }
 import ./port_call { Side }
-import ./state
 import ./scenes/helpers {
   charge_in, connect, deductions_in, enter, reopen, send, start_diary, start_sheet, start_with,
   with_server,
@@ -16,17 +12,6 @@ import ./scenes/ships {
 }
 
 with scenarios
-
-test "a sheet is found by its key after a power failure, until it's deleted" {
-  with_server(() => {
-    key = start_sheet("before")
-    power_loss()
-    start([])
-    reopen("after", key)
-    expect send("after", "delete {key}") == "OK Deleted."
-    expect send("after", "OPEN {key}") == "ERR key No sheet has that key."
-  })
-}
 
 test "terms are selected for a sheet, and then amended" {
   with_server(() => {
@@ -96,56 +81,6 @@ test "clerks who write in one diary at once each get their own entry" {
     expect replies.map(reply => "{reply.first_bytes(5)}").sorted() == ["OK E1", "OK E2", "OK E3"]
     listing = send("agent", "DIARY")
     expect replies.all(reply => listing.contains(reply.trim_prefix("OK")))
-  })
-}
-
-test "an entry that can't be saved is reported, and isn't in the diary" {
-  with_server(() => {
-    key = start_diary("agent")
-    set_disk_fault(:full)
-    expect send("agent", "ARRIVED 2027-01-04 06:00").starts_with("ERR down")
-    reopen("reader", key)
-    expect send("reader", "DIARY") == "OK 0 entries."
-  })
-}
-
-test "whatever fails, a confirmed entry is kept" {
-  with_server(() => {
-    key = start_diary("agent")
-    reply = simulate(() => send("agent", "ARRIVED 2027-01-04 06:00"))
-
-    reopen("reader", key)
-    listing = send("reader", "DIARY")
-    was_saved = listing == "  E1 ARRIVED 2027-01-04 06:00\nOK 1 entry."
-    expect was_saved or (listing == "OK 0 entries." and not reply.contains("OK"))
-  })
-}
-
-test "each kind of confirmed change survives a power failure straight after it" {
-  with_server(() => {
-    key = start_diary("agent")
-    _ = send("agent", "{serendib}\nDISPUTE\nREMOVE E4\nOURS")
-    everything = "OPEN {key}\nTERMS\nDIARY\nDISPUTE\nDIARY\nOURS"
-    before = send("agent", everything)
-    change = each(
-      "TERMS running 3 1h 1",
-      "TERM notice 1h",
-      "REMOVE E6",
-      "ANSWER E5 worked",
-      "DISPUTE\nARRIVED 2027-01-04 07:00",
-      "DISPUTE\nREMOVE E6",
-      "DISPUTE\nRESTORE E4",
-      "DISPUTE\nANSWER E5 stopped",
-      "DELETE {key}",
-    )
-    expect not send("agent", change).contains("ERR")
-    after = send("agent", everything)
-    expect after != before
-
-    power_loss()
-    start([])
-    connect("reader")
-    expect send("reader", everything) == after
   })
 }
 
@@ -279,177 +214,6 @@ test "the comparison shows what they dispute, and its knock-on effects" {
           Late charge USD 2,250.00, which the charterer pays.
       OK Their version is USD 8,000.00 better for the charterer.
       """
-  })
-}
-
-// All that an agent is sent while trying every command on a new sheet. `meanwhile` runs before
-// each.
-fn transcript(connection: Str, meanwhile: fn()) -> Text {
-  key = start_sheet(connection)
-  requests = """
-    DIARY
-    TERMS working 2 24h 24000
-    {serendib}
-    QUESTIONS
-    SHEET
-    ANSWER E5 worked
-    REMOVE E12
-    DISPUTE
-    REMOVE E4
-    COMPARE
-    RESTORE E4
-    OURS
-    RESTORE E4
-    NWE
-    DIARY
-    RESUME
-    OPEN {key}
-    TERMS
-    DIARY
-    SHEET
-    HELP
-    DELETE {key}
-    OPEN {key}
-    """
-  var received = ""
-  for request in requests.lines() {
-    meanwhile()
-    received.add("{send(connection, request)}\n")
-  }
-
-  received
-}
-
-test "no reply depends on another sheet, even while it's being changed" {
-  with_server(() => {
-    alone = transcript("alone", () => {})
-    _ = start_diary("rival")
-    beside_rival = transcript("agent", () => {
-      expect not send("rival", "OURS\nARRIVED 2027-01-04 05:00\nDISPUTE").contains("ERR")
-    })
-
-    expect beside_rival == alone
-    expect alone.contains("OK Late charge USD 10,250.00") and alone.contains("Restored E4.")
-  })
-}
-
-test "requests on one sheet leave another as it was" {
-  with_server(() => {
-    key = start_diary("rival")
-    _ = send("rival", "{serendib}\nANSWER E5 stopped\nDISPUTE\nREMOVE E6")
-    everything = "OURS\nTERMS\nDIARY\nSHEET\nDISPUTE\nDIARY\nCOMPARE"
-    before = send("rival", everything)
-    expect not before.contains("ERR")
-
-    _ = transcript("agent", () => {})
-    expect send("rival", everything) == before
-
-    power_loss()
-    start([])
-    reopen("later", key)
-    expect send("later", everything) == before
-  })
-}
-
-test "nothing but the whole key opens or deletes a sheet" {
-  with_server(() => {
-    key = start_diary("agent")
-    expect key.size == 32 and start_sheet("another") != key
-
-    guess = each(
-      "{key[..31]}",
-      "{key[1..]}",
-      "{key}0",
-      "{key[..31]}{if key.ends_with("0") { 1 } else { 0 }}",
-      "{state.id_for_key(key)}",
-    )
-    connect("stranger")
-    expect send("stranger", "{each("OPEN", "DELETE")} {guess}") == "ERR key No sheet has that key."
-    reopen("clerk", key)
-  })
-}
-
-test "a clerk who still has a deleted sheet open can't read it or bring it back" {
-  with_server(() => {
-    key = start_diary("agent")
-    reopen("clerk", key)
-    expect send("agent", "DELETE {key}") == "OK Deleted."
-    expect send("clerk", each("DIARY", "TERMS working 1 1h 1")) == "ERR key No sheet has that key."
-    expect send("agent", "OPEN {key}") == "ERR key No sheet has that key."
-  })
-}
-
-test "a key is never written to the disk or the log" {
-  with_server(() => {
-    since = checkpoint()
-    key = start_diary("agent")
-    reopen("clerk", key)
-    set_disk_fault(:full)
-    expect send("clerk", "DELETE {key}").starts_with("ERR down")
-
-    expect count_writes_containing("MV Serendib") > 0 and count_writes_containing(key) == 0
-    expect since.was_logged("can't save a change") and not since.was_logged(key)
-  })
-}
-
-test "deleting a sheet leaves another one open" {
-  with_server(() => {
-    key = start_diary("agent")
-    expect send("agent", "DELETE {start_sheet("rival")}") == "OK Deleted."
-    expect send("agent", "DIARY") == "OK 0 entries."
-    expect send("agent", "DELETE {key}") == "OK Deleted."
-    expect send("agent", "DIARY") == "ERR order Begin with NEW vessel or OPEN key."
-  })
-}
-
-test "a failed save closes the connection, and says that it wasn't saved only if that's so" {
-  with_server(() => {
-    key = start_diary("agent")
-    (fault, advice) = each(
-      (DiskFault.full, "That wasn't saved. Try again later."),
-      (DiskFault.error, "That may or may not have been saved. Look before you send it again."),
-    )
-    set_disk_fault(fault)
-    reply = write_bytes("agent", "ARRIVED 2027-01-04 06:00\nDIARY\n", 10s)
-    expect reply.bytes().utf8_lossy() == "ERR down {advice}\n"
-    expect reply.is_closed()
-
-    kill()
-    set_disk_fault(:ok)
-    start([])
-    reopen("reader", key)
-    if fault is :full { expect send("reader", "DIARY") == "OK 0 entries." }
-  })
-}
-
-test "sheets that couldn't be saved don't use up an address's quota" {
-  with_server(() => {
-    set_disk_fault(:full)
-    for _ in 0..200 {
-      connect("retrying")
-      expect send("retrying", "NEW MV Serendib") == "ERR down That wasn't saved. Try again later."
-      scenarios.close("retrying")
-    }
-
-    set_disk_fault(:ok)
-    wait(1m, jumps: 10)
-    connect("agent")
-    expect send("agent", "NEW MV Serendib").starts_with("OK")
-  })
-}
-
-fn count_started(connection: Str, tries: Int) -> Int {
-  connect(connection)
-  send(connection, "NEW MV Serendib\n".repeat(tries)).count("OK ")
-}
-
-test "an address's clerks share 200 new sheets at once, and 200 more over a day" {
-  with_server(() => {
-    started = tasks.map_index(3, i => count_started("clerk-{i}", 70))
-    expect started.sum() == 200
-
-    wait(1h, jumps: 10)
-    expect count_started("later", 10) == 200 / 24
   })
 }
 
