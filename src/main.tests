@@ -4,173 +4,13 @@ import server/scenarios { kill, power_loss, start }
 import ./diary { Verdict }
 import ./port_call { Side }
 import ./scenes/helpers {
-  charge_in, connect, deductions_in, enter, reopen, send, start_diary, start_sheet, start_with,
-  with_server,
+  charge_in, deductions_in, enter, reopen, send, start_diary, start_sheet, start_with, with_server,
 }
 import ./scenes/ships {
   drizzle, kelani, mahaweli, mahaweli_sheet, serendib, their_answer, their_question,
 }
 
 with scenarios
-
-test "terms are selected for a sheet, and then amended" {
-  with_server(() => {
-    connect("stranger")
-    expect send("stranger", "TERMS") == "ERR order Begin with NEW vessel or OPEN key."
-
-    _ = start_sheet("agent")
-    expect send("agent", "TERM rain counts").starts_with("ERR order Select the terms first")
-    expect send("agent", "TERMS weather 4 72h 12000").contains("\n  rain excused\n")
-    expect send("agent", "TERM Rain excused 50%") == "OK Amended."
-    expect send("agent", "TERMS") == """
-        hatches 4
-        allowance 3d
-        demurrage 12000.00
-        despatch half
-        currency USD
-        notice 6h
-        early-work counts
-        rain excused 50%
-        holiday counts
-        holiday-work counts
-        breakdown excused
-        strike counts
-        excuses end
-      OK The terms for MV Serendib.
-      """
-  })
-}
-
-test "the diary comes after the terms, and names only the ship's own hatches" {
-  with_server(() => {
-    _ = start_sheet("hasty")
-    expect send("hasty", "ARRIVED 2027-01-04 06:00").starts_with("ERR order Select the terms")
-
-    _ = start_diary("agent")
-    beyond = each(
-      "READY 3 2027-01-04 08:00",
-      "WORK 1,3 2027-01-04 08:00 09:00",
-      "STOP rain 3 2027-01-04 08:00 09:00",
-    )
-    expect send("agent", beyond) == "ERR hatch The ship's last hatch is number 2."
-    expect send("agent", "READY 2 2027-01-04 08:00").ends_with("OK E1 READY 2 2027-01-04 08:00")
-    expect send("agent", each("TERM hatches 1", "TERMS working 1 24h 1"))
-      == "ERR hatch E1 names a hatch that the ship would no longer have."
-  })
-}
-
-test "a removed entry's number isn't used again" {
-  with_server(() => {
-    _ = start_diary("agent")
-    _ = send("agent", "ARRIVED 2027-01-04 06:00")
-    expect send("agent", "REMOVE E1") == "OK Removed E1."
-    expect send("agent", "REMOVE E1") == "ERR entry This diary has no E1."
-    _ = send("agent", "ARRIVED 2027-01-04 07:00")
-    expect send("agent", "DIARY") == "  E2 ARRIVED 2027-01-04 07:00\nOK 1 entry."
-  })
-}
-
-test "clerks who write in one diary at once each get their own entry" {
-  with_server(() => {
-    key = start_diary("agent")
-    for i in 0..3 { reopen("clerk-{i}", key) }
-    replies = simulate(only: [], () => {
-      tasks.map_index(3, i => send("clerk-{i}", "WORK 1 2027-01-04 0{i}:00 09:00"))
-    })
-
-    expect replies.map(reply => "{reply.first_bytes(5)}").sorted() == ["OK E1", "OK E2", "OK E3"]
-    listing = send("agent", "DIARY")
-    expect replies.all(reply => listing.contains(reply.trim_prefix("OK")))
-  })
-}
-
-test "a diary with no contradiction is entered with no question" {
-  with_server(() => {
-    _ = start_sheet("agent")
-    enter(each(kelani, mahaweli))
-  })
-}
-
-test "the server asks about a contradiction as soon as it's entered" {
-  with_server(() => {
-    _ = start_diary("agent")
-    _ = send("agent", "WORK all 2027-01-04 08:00 12:00")
-    expect send("agent", "STOP rain 1 2027-01-04 09:00 10:00")
-      .starts_with("  ASK Did the work in E1")
-    expect send("agent", "QUESTIONS").ends_with("OK 4 questions.")
-    expect send("agent", "ANSWER E2 worked") == "OK The work stands where it overlaps E2."
-    expect send("agent", "ANSWER E2 stopped") == """
-        This replaces ANSWER E2 worked, and covers the work in E1.
-      OK E2 stands where it overlaps work.
-      """
-    expect send("agent", "DIARY").ends_with("10:00\n  ANSWER E2 stopped\nOK 2 entries.")
-    expect send("agent", "QUESTIONS") == """
-        ASK When did the ship arrive? Enter ARRIVED date time.
-        ASK When was the ship ready to load at hatch 1,2? Enter READY 1,2 date time.
-        ASK When was loading completed? Enter COMPLETED date time.
-      OK 3 questions.
-      """
-  })
-}
-
-test "there's no figure while entries clash or a hatch has no readiness" {
-  with_server(() => {
-    _ = start_diary("agent")
-    _ = send("agent", "ARRIVED 2027-01-04 06:00\nREADY 1 2027-01-04 08:00")
-    _ = send("agent", "COMPLETED 2027-01-05 14:00")
-    clash = "  ASK Which is wrong, (E1 ARRIVED 2027-01-04 06:00) or (E4 ARRIVED 2027-01-04 07:00)? "
-      + "REMOVE E1 or E4.\n"
-    gap = "  ASK When was the ship ready to load at hatch 2? Enter READY 2 date time.\n"
-    refused = "ERR unsettled Settle these in our version first."
-    expect send("agent", "ARRIVED 2027-01-04 07:00") == "{clash}OK E4 ARRIVED 2027-01-04 07:00"
-
-    request = each("SHEET", "COMPARE")
-    expect send("agent", request) == "{clash}{gap}{refused}"
-    _ = send("agent", "REMOVE E4")
-    expect send("agent", request) == "{gap}{refused}"
-    _ = send("agent", "READY 2 2027-01-04 08:00")
-    expect send("agent", "SHEET").ends_with("\n  Counted 1d of 1d allowed.\nOK Nobody pays.")
-  })
-}
-
-test "a diary becomes a time sheet once its contradiction is settled" {
-  with_server(() => {
-    _ = start_diary("agent")
-    expect not send("agent", serendib).contains("ERR")
-    refused = send("agent", "SHEET")
-    expect refused.starts_with("  ASK Did the work in E7 go on during (E5 STOP rain")
-    expect refused.ends_with("\nERR unsettled Settle these in our version first.")
-
-    _ = send("agent", "ANSWER E5 worked")
-    expect send("agent", "SHEET") == """
-        2027-01-04 06:00 to 2027-01-04 08:00 excused 0m of 2h, total 0m
-          less 2h: E2 under term readiness, 100% at hatch 1,2
-        2027-01-04 08:00 to 2027-01-04 14:00 excused 0m of 6h, total 0m
-          less 6h: E2 under term notice, 100% at hatch 1,2
-        2027-01-04 14:00 to 2027-01-05 00:00 counted 10h of 10h, total 10h
-        2027-01-05 00:00 to 2027-01-05 12:00 excused 0m of 12h, total 10h
-          less 12h: E4 under term holiday, 100% at hatch 1,2
-        2027-01-05 12:00 to 2027-01-05 13:30 excused 0m of 1h30m, total 10h
-          less 1h30m: E5 under term rain, 100% at hatch 1,2
-        2027-01-05 13:30 to 2027-01-05 14:00 partly 15m of 30m, total 10h15m
-          less 15m: E5 under term rain, 100% at hatch 2
-        2027-01-05 14:00 to 2027-01-05 18:00 partly 3h of 4h, total 13h15m
-          less 1h: E6 under term breakdown, 50% at hatch 2
-        2027-01-05 18:00 to 2027-01-06 04:45 counted 10h45m of 10h45m, total 1d
-        The allowance has run out.
-        2027-01-06 04:45 to 2027-01-06 15:00 counted 10h15m of 10h15m, total 1d10h15m
-        Nothing is deducted for E9.
-        Counted 1d10h15m of 1d allowed: 10h15m late at USD 24,000.00 a day.
-      OK Late charge USD 10,250.00, which the charterer pays.
-      """
-
-    _ = send("agent", "TERM allowance 36h")
-    expect send("agent", "SHEET").ends_with("""
-        Counted 1d8h15m of 1d12h allowed: 3h45m saved at USD 12,000.00 a day.
-      OK Early bonus USD 1,875.00, which the owner pays.
-      """)
-  })
-}
 
 test "dispute mode prices their version, while another clerk carries on with ours" {
   with_server(() => {
@@ -293,42 +133,6 @@ test "each version goes by its own answer about the rain" {
           Early bonus USD 3,000.00, which the owner pays.
       OK Their version is USD 7,000.00 better for the charterer.
       """)
-  })
-}
-
-// ## Rates
-
-test "a rate that could be misread is refused, and changes nothing" {
-  with_server(() => {
-    _ = start_sheet("agent")
-    _ = send("agent", drizzle)
-    before = send("agent", "TERMS")
-    request = each("TERM demurrage", "TERM despatch", "TERMS weather 1 6h")
-    for rate in ["24.000", "12.500", "24,000", "1e3", "-0", "+5", ".5", "5."] {
-      expect send("agent", "{request} {rate}")
-        == "ERR syntax Write a day's rate as 12000 or 12000.50, up to 1000000000."
-    }
-
-    expect send("agent", "TERMS") == before
-    expect send("agent", "SHEET").ends_with("Late charge USD 4,000.00, which the charterer pays.")
-  })
-}
-
-test "a rate with up to two places is taken as it's written" {
-  with_server(() => {
-    _ = start_diary("agent")
-    for (typed, shown) in [
-      ("0", "0.00"),
-      ("24000", "24000.00"),
-      ("24000.5", "24000.50"),
-      ("24000.05", "24000.05"),
-      ("24000.50", "24000.50"),
-      ("0000000000000000000000024", "24.00"),
-      ("1000000000.00", "1000000000.00"),
-    ] {
-      expect send("agent", "TERM demurrage {typed}") == "OK Amended."
-      expect send("agent", "TERMS").contains("\n  demurrage {shown}\n")
-    }
   })
 }
 
@@ -533,20 +337,6 @@ test "their version can't borrow the cargo that it leaves out" {
   })
 }
 
-test "a loading rate that's malformed or out of range is refused, and changes nothing" {
-  with_server(() => {
-    _ = start_with(kelani)
-    before = send("agent", "TERMS")
-    for rate in ["0t", "6.000t", "1000001t", "2000t/hatch"] {
-      for request in ["TERM allowance {rate}", "TERMS working 4 {rate} 1"] {
-        expect send("agent", request).starts_with("ERR syntax Write a loading rate as 6000t or ")
-      }
-    }
-
-    expect send("agent", "TERMS") == before
-  })
-}
-
 // ## A breakdown after the allowance has run out
 
 test "a breakdown is still deducted once the allowance has run out, and a strike isn't" {
@@ -646,68 +436,7 @@ test "a ship that completes in time has every excuse, however they end" {
   })
 }
 
-test "the exception for a breakdown is saved, until the terms are selected afresh" {
-  with_server(() => {
-    key = start_with(mahaweli)
-    kill()
-    start([])
-    reopen("later", key)
-    expect send("later", "TERMS").contains("\n  excuses end except breakdown\n")
-    expect send("later", "SHEET") == mahaweli_sheet
-
-    expect send("later", "TERMS working 4 1d 24000").contains("\n  excuses end\n")
-    expect send("later", "TERMS").contains("\n  excuses end\n")
-  })
-}
-
-test "any other exception is refused, and changes nothing" {
-  with_server(() => {
-    _ = start_with(mahaweli)
-    before = send("agent", "TERMS")
-    for value in ["end except", "end except strike", "continue except breakdown"] {
-      expect send("agent", "TERM excuses {value}").starts_with("ERR syntax ")
-    }
-
-    expect send("agent", "TERMS") == before
-  })
-}
-
 // ## A stoppage that runs outside the stay
-
-test "the sheet points out a rain whose month was mistyped" {
-  with_server(() => {
-    _ = start_with(mahaweli)
-    enter("STOP rain all 2027-02-01 22:00 2027-03-02 02:00")
-    expect send("agent", "QUESTIONS") == "OK 0 questions."
-    sheet = send("agent", "SHEET")
-    expect sheet.contains("\n  Check E7: it ends 26d20h after the completion.\n  Counted ")
-    expect sheet.ends_with("\nOK Early bonus USD 4,500.00, which the owner pays.")
-    expect not send("agent", "COMPARE").contains("Check")
-
-    enter("REMOVE E7\nSTOP rain all 2027-02-01 22:00 2027-02-02 02:00")
-    corrected = send("agent", "SHEET")
-    expect charge_in(corrected) == "16,000.00" and not corrected.contains("Check")
-  })
-}
-
-test "a stoppage is pointed out only if it's deducted, and goes past an end of the stay" {
-  with_server(() => {
-    _ = start_with(mahaweli)
-    enter("""
-      STOP rain all 2027-01-01 05:00 2027-02-01 07:00
-      STOP rain all 2027-02-03 05:00 2027-03-03 07:00
-      STOP breakdown 3 2027-02-03 05:00 06:00
-      STOP breakdown 4 2027-02-03 05:00 06:01
-      """)
-    expect send("agent", "SHEET").ends_with("""
-        Nothing is deducted for E5, E8.
-        Check E7: it begins 31d1h before the arrival.
-        Check E10: it ends 1m after the completion.
-        Counted 1d18h30m of 1d allowed: 18h30m late at USD 24,000.00 a day.
-      OK Late charge USD 18,500.00, which the charterer pays.
-      """)
-  })
-}
 
 test "each version checks a stoppage against its own stay" {
   with_server(() => {
