@@ -50,6 +50,8 @@ pub fn reopen(connection: Str, key: Str) {
 
 // ## Reading a reply to SHEET
 
+pub const unsettled_theirs = "ERR unsettled Settle these in their version first."
+
 pub fn deductions_in(sheet: Str) -> List<Str> {
   sheet.lines().filter_map(line => line.strip_prefix("    less "))
 }
