@@ -1,6 +1,8 @@
 // Cargo, loading rates, and hatches that finish.
 import server/scenarios { kill, power_loss, start }
-import ./helpers { charge_in, deductions_in, enter, reopen, send, start_with, with_server }
+import ./helpers {
+  charge_in, deductions_in, enter, reopen, send, start_with, unsettled_ours, with_server,
+}
 import ./ships { kelani }
 
 with scenarios
@@ -47,17 +49,16 @@ test "a repeated LOADED is harmless, and there's no figure while one clashes" {
       == "OK E11 LOADED 1 1500t 2027-01-04 18:00"
     expect send("agent", "SHEET") == sheet
 
-    refused = "ERR unsettled Settle these in our version first."
     heavier = "E12 LOADED 2 2600t 2027-01-05 06:00"
     clash =
       "  ASK Which is wrong, (E4 LOADED 2 2500t 2027-01-05 06:00) or ({heavier})? REMOVE E4 or E12."
     expect send("agent", "LOADED 2 2600t 2027-01-05 06:00") == "{clash}\nOK {heavier}"
-    expect send("agent", "SHEET") == "{clash}\n{refused}"
+    expect send("agent", "SHEET") == "{clash}\n{unsettled_ours}"
 
     enter("REMOVE E12")
     expect send("agent", "WORK all 2027-01-04 18:00 19:00")
       .starts_with("  ASK Which is wrong, (E3 LOADED 1 1500t 2027-01-04 18:00) or (E13 WORK all ")
-    expect send("agent", "SHEET").ends_with(refused)
+    expect send("agent", "SHEET").ends_with(unsettled_ours)
 
     enter("REMOVE E13\nWORK 3 2027-01-05 00:00 06:00")
     expect send("agent", "SHEET") == sheet
@@ -141,8 +142,7 @@ test "a loading rate needs every hatch's cargo, and a length doesn't" {
     enter("REMOVE E4")
     question = "  ASK What was loaded at hatch 2? Enter LOADED hatch tonnes date time for each.\n"
     expect send("agent", "QUESTIONS") == "{question}OK 1 question."
-    expect send("agent", each("SHEET", "COMPARE"))
-      == "{question}ERR unsettled Settle these in our version first."
+    expect send("agent", each("SHEET", "COMPARE")) == "{question}{unsettled_ours}"
 
     enter("TERM allowance 2d")
     sheet = send("agent", "SHEET")

@@ -1,7 +1,9 @@
 // COMPARE, which sets the two versions side by side.
 import server/scenarios
 import ../port_call { Side }
-import ./helpers { enter, send, start_diary, start_with, unsettled_theirs, with_server }
+import ./helpers {
+  enter, send, start_diary, start_with, unsettled_ours, unsettled_theirs, with_server,
+}
 import ./ships { kelani, mahaweli, serendib, their_question }
 import ./steps { Step, after_steps, turn_to }
 
@@ -14,7 +16,7 @@ test "the comparison shows what they dispute, and its knock-on effects" {
     expect send("agent", "COMPARE").ends_with("\nOK Both versions come to the same.")
 
     _ = send("agent", "DISPUTE\nSTOP rain all 2027-01-05 19:00 2027-01-06 01:00")
-    expect send("agent", "COMPARE").ends_with("ERR unsettled Settle these in their version first.")
+    expect send("agent", "COMPARE").ends_with(unsettled_theirs)
 
     _ = send("agent", "ANSWER E12 stopped")
     expect send("agent", "COMPARE") == """
@@ -83,7 +85,6 @@ test "COMPARE says how to reach the version that it asks about" {
     expect send("agent", "COMPARE").ends_with("\n{unsettled_theirs} Enter DISPUTE.")
 
     enter("REMOVE E6")
-    unsettled_ours = "ERR unsettled Settle these in our version first."
     expect send("agent", "COMPARE").ends_with("\n{unsettled_ours}")
     enter("DISPUTE")
     expect send("agent", "COMPARE").ends_with("\n{unsettled_ours} Enter OURS.")

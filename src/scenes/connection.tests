@@ -1,7 +1,9 @@
 // How a connection reads lines, and when it closes.
 import net
 import server/scenarios { checkpoint, send_sigterm, wait, write_bytes }
-import ./helpers { charge_in, connect, send, start_diary, start_sheet, start_with, with_server }
+import ./helpers {
+  charge_in, connect, reopen, send, start_diary, start_sheet, start_with, with_server,
+}
 import ./ships { mahaweli }
 
 with scenarios
@@ -84,6 +86,16 @@ test "a file's last line is run if it has a line ending, even with spaces after 
     replies = pipe_in("OPEN {key}\nSTOP rain all 2027-02-01 14:00 18:00\n{each("", "   ")}")
     expect replies[1..] == ["OK E7 STOP rain all 2027-02-01 14:00 2027-02-01 18:00"]
     expect charge_in(send("agent", "SHEET")) == "16,000.00"
+  })
+}
+
+test "a last line with no ending that's far too long is refused as too long" {
+  with_server(() => {
+    key = start_with(mahaweli)
+    replies = pipe_in("OPEN {key}\n{"STOP rain all 2027-02-01 14:00 18:00".pad_end(2_000)}")
+    expect replies[1..] == ["ERR syntax That line is too long."]
+    reopen("reader", key)
+    expect send("reader", "DIARY").ends_with("\nOK 6 entries.")
   })
 }
 

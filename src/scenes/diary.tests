@@ -1,7 +1,9 @@
 // Entering the diary, and the questions about its gaps and contradictions.
 import tasks
-import server/scenarios
-import ./helpers { enter, reopen, send, start_diary, start_sheet, with_server }
+import server/scenarios { kill, start }
+import ./helpers {
+  charge_in, enter, reopen, send, start_diary, start_sheet, start_with, unsettled_ours, with_server,
+}
 import ./ships { kelani, mahaweli }
 
 with scenarios
@@ -32,6 +34,22 @@ test "a removed entry's number isn't used again" {
     expect send("agent", "REMOVE E1") == "ERR entry This diary has no E1."
     _ = send("agent", "ARRIVED 2027-01-04 07:00")
     expect send("agent", "DIARY") == "  E2 ARRIVED 2027-01-04 07:00\nOK 1 entry."
+  })
+}
+
+test "a remark's limit is in bytes, and one that fits is kept whole" {
+  with_server(() => {
+    key = start_with(mahaweli)
+    rain = "STOP rain all 2027-02-01 14:00 2027-02-01 18:00"
+    letter = "ක"  // This is three bytes.
+    expect send("agent", "{rain} # {letter.repeat(41)}")
+      == "ERR syntax A name or a remark is up to 120 bytes of plain text."
+    expect send("agent", "{rain} # {letter.repeat(40)}") == "OK E7 {rain} # {letter.repeat(40)}"
+
+    kill()
+    start([])
+    reopen("later", key)
+    expect send("later", "DIARY").ends_with("\n  E7 {rain} # {letter.repeat(40)}\nOK 7 entries.")
   })
 }
 
@@ -88,14 +106,31 @@ test "there's no figure while entries clash or a hatch has no readiness" {
     clash = "  ASK Which is wrong, (E1 ARRIVED 2027-01-04 06:00) or (E4 ARRIVED 2027-01-04 07:00)? "
       + "REMOVE E1 or E4.\n"
     gap = "  ASK When was the ship ready to load at hatch 2? Enter READY 2 date time.\n"
-    refused = "ERR unsettled Settle these in our version first."
     expect send("agent", "ARRIVED 2027-01-04 07:00") == "{clash}OK E4 ARRIVED 2027-01-04 07:00"
 
     request = each("SHEET", "COMPARE")
-    expect send("agent", request) == "{clash}{gap}{refused}"
+    expect send("agent", request) == "{clash}{gap}{unsettled_ours}"
     _ = send("agent", "REMOVE E4")
-    expect send("agent", request) == "{gap}{refused}"
+    expect send("agent", request) == "{gap}{unsettled_ours}"
     _ = send("agent", "READY 2 2027-01-04 08:00")
     expect send("agent", "SHEET").ends_with("\n  Counted 1d of 1d allowed.\nOK Nobody pays.")
+  })
+}
+
+test "an arrival is asked about with one clashing entry at a time" {
+  with_server(() => {
+    _ = start_with(mahaweli)
+    which = "  ASK Which is wrong, (E1 ARRIVED 2027-02-01 06:00) or"
+    first = "E7 WORK 1 2027-02-01 05:00 2027-02-01 07:00"
+    second = "E8 WORK 2 2027-02-01 05:30 2027-02-01 07:00"
+    question = "{which} ({first})? REMOVE E1 or E7."
+    expect send("agent", "WORK 1 2027-02-01 05:00 07:00") == "{question}\nOK {first}"
+    expect send("agent", "WORK 2 2027-02-01 05:30 07:00") == "OK {second}"
+    expect send("agent", "QUESTIONS") == "{question}\nOK 1 question."
+
+    enter("REMOVE E7")
+    expect send("agent", "SHEET") == "{which} ({second})? REMOVE E1 or E8.\n{unsettled_ours}"
+    enter("REMOVE E8")
+    expect charge_in(send("agent", "SHEET")) == "20,000.00"
   })
 }

@@ -50,6 +50,7 @@ pub fn reopen(connection: Str, key: Str) {
 
 // ## Reading a reply to SHEET
 
+pub const unsettled_ours = "ERR unsettled Settle these in our version first."
 pub const unsettled_theirs = "ERR unsettled Settle these in their version first."
 
 pub fn deductions_in(sheet: Str) -> List<Str> {

@@ -1,7 +1,9 @@
 // A slip pauses the sheet, so that the lines pasted after it don't reach the wrong diary.
 import server/scenarios { write_bytes }
-import ./helpers { reopen, send, start_diary, start_sheet, with_server }
-import ./ships { serendib }
+import ./helpers {
+  charge_in, enter, reopen, send, start_diary, start_sheet, start_with, with_server,
+}
+import ./ships { mahaweli, serendib }
 
 with scenarios
 
@@ -102,6 +104,19 @@ test "a refused entry doesn't pause the sheet" {
     line = each(concat(["ARRIVED soon"]), concat(["REMOVE E1"]), concat(["ARRIVED # "]) + [0xe9])
     expect write_bytes("agent", concat([line, "\n"]), 10s).bytes().starts_with("ERR")
     expect send("agent", "DIARY") == "OK 0 entries."
+  })
+}
+
+test "a refused entry takes no number, and a remark by itself pauses the sheet" {
+  with_server(() => {
+    _ = start_with(mahaweli)
+    expect send("agent", "STOP rain all 2027-02-01 9:00 10:00").starts_with("ERR syntax ")
+    expect send("agent", "STOP rain all 2027-02-01 13:00 14:00").starts_with("OK E7 ")
+
+    expect send("agent", "# crane 2").starts_with("ERR unknown ")
+    expect send("agent", "SHEET").starts_with("ERR order ")
+    enter("RESUME")
+    expect charge_in(send("agent", "SHEET")) == "19,000.00"
   })
 }
 

@@ -1,6 +1,6 @@
 // Selecting and amending the terms.
 import server/scenarios { kill, start }
-import ./helpers { connect, reopen, send, start_diary, start_sheet, start_with, with_server }
+import ./helpers { connect, enter, reopen, send, start_diary, start_sheet, start_with, with_server }
 import ./ships { drizzle, kelani, mahaweli, mahaweli_sheet }
 
 with scenarios
@@ -66,6 +66,19 @@ test "a rate with up to two places is taken as it's written" {
       expect send("agent", "TERM demurrage {typed}") == "OK Amended."
       expect send("agent", "TERMS").contains("\n  demurrage {shown}\n")
     }
+  })
+}
+
+test "half of demurrage is rounded down to a cent a day, and a bonus to the nearest cent" {
+  with_server(() => {
+    _ = start_with(mahaweli)
+    enter("TERM allowance 3d\nTERM demurrage 24000.01\nTERM currency lkr")
+    expect send("agent", "SHEET").ends_with(
+      " 1d6h saved at LKR 12,000.00 a day.\nOK Early bonus LKR 15,000.00, which the owner pays."
+    )
+
+    enter("TERM despatch 9000.5")
+    expect send("agent", "SHEET").ends_with("\nOK Early bonus LKR 11,250.63, which the owner pays.")
   })
 }
 

@@ -26,6 +26,19 @@ test "dispute mode prices their version, while another clerk carries on with our
   })
 }
 
+test "RESTORE is only for an entry of ours, and only in their version" {
+  with_server(() => {
+    _ = start_with(mahaweli)
+    enter("DISPUTE\nSTOP rain all 2027-02-01 14:00 18:00\nREMOVE E7")
+    expect send("agent", "RESTORE E7") == "ERR entry They haven't left out an E7 of ours."
+
+    enter("REMOVE E4\nOURS")
+    expect send("agent", "RESTORE E4") == "ERR order RESTORE is for their version, after DISPUTE."
+    expect send("agent", "COMPARE")
+      .ends_with("\nOK Their version is USD 3,000.00 better for the owner.")
+  })
+}
+
 test "each version goes by its own answer about the rain" {
   with_server(() => {
     _ = start_sheet("agent")
@@ -145,6 +158,30 @@ test "they agree with us again by answering as we did" {
     _ = start_with(their_answer)
     enter("ANSWER E8 worked")
     expect send("agent", "COMPARE").ends_with("\nOK Both versions come to the same.")
+  })
+}
+
+test "an answer that they gave doesn't follow ours, even if it was the same" {
+  with_server(() => {
+    _ = start_with("""
+      {mahaweli}
+      WORK all 2027-02-01 13:00 20:00
+      STOP rain all 2027-02-01 14:00 18:00
+      ANSWER E8 worked
+      DISPUTE
+      ANSWER E8 worked
+      OURS
+      ANSWER E8 stopped
+      """)
+    compared = send("agent", "COMPARE")
+    expect compared.starts_with("  They say ANSWER E8 worked\n")
+    expect compared.ends_with("""
+        Ours: Counted 1d16h of 1d allowed: 16h late at USD 24,000.00 a day.
+          Late charge USD 16,000.00, which the charterer pays.
+        Theirs: Counted 1d20h of 1d allowed: 20h late at USD 24,000.00 a day.
+          Late charge USD 20,000.00, which the charterer pays.
+      OK Their version is USD 4,000.00 better for the owner.
+      """)
   })
 }
 
