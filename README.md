@@ -1,19 +1,23 @@
 # Port Delay Time Sheet
 
-A TCP server that turns a ship's port diary into counted loading time (laytime). An agent selects
-the contract's terms and enters the diary. The server asks about contradictions, divides the stay
-into counted, partly counted and excused stretches, and gives the late charge (demurrage) or the
-early bonus (despatch). Dispute mode prices the other party's version of events.
+This is a TCP server for a ship's agent, who has to work out who pays when loading takes more or
+less time than the contract allows. The agent selects the contract's terms and enters the port
+diary. The server asks about contradictions, and divides the stay into counted, partly counted and
+excused stretches. It then gives the late charge (demurrage) or the early bonus (despatch), and can
+price the other party's version of events too.
+
+## Running it
+Build the server and start it:
 
     stet build
     tmp/main --listen 127.0.0.1:7400 --data data
 
-Connect with any line client, such as `nc 127.0.0.1 7400`. Sheets are saved in the data folder, and
-anyone who has a sheet's key can read, change or delete it.
+Then connect from another terminal with any line client, such as `nc 127.0.0.1 7400`. Sheets are
+saved in the data folder, and anyone who has a sheet's key can read, change or delete it.
 
 **The server must not face the internet.** It's for an office's own network, which strangers can't
-reach. It has no password, and the connection isn't encrypted. Sheets never expire and are all kept
-in memory, so anyone who can connect can fill it.
+reach. It has no password, and the connection isn't encrypted. It holds up to 100,000 sheets, which
+never expire and are all kept in memory, so anyone who can connect can fill it.
 
 ## An example
 Type or paste this. The ship has two hatches and 24 hours to load, and a day late costs 24,000.
@@ -39,7 +43,7 @@ E5, so answer, and ask for the sheet:
     ANSWER E5 worked
     SHEET
 
-It ends like this:
+The sheet ends like this:
 
 ```
   2027-01-05 13:30 to 2027-01-05 14:00 partly 15m of 30m, total 10h15m
@@ -61,7 +65,8 @@ The other party says that it also rained for six hours that night:
     ANSWER E12 stopped
     COMPARE
 
-That costs eight hours, since the next morning's rain then falls within the allowance too:
+That costs eight hours, since the next morning's rain then falls within the allowance too. The
+comparison ends like this:
 
 ```
   2027-01-05 19:00 to 2027-01-06 01:00 we count 6h, they count 0m
@@ -98,16 +103,20 @@ it's blank, it gets `ERR syntax` once you close the sending side.
 | `QUESTIONS`, `ANSWER entry worked\|stopped` | List the gaps and contradictions, and say whether work went on during a stoppage |
 | `SHEET` | Counts the time and says who pays, or else asks what's unsettled |
 | `DISPUTE`, `OURS` | Turn the diary's commands and `SHEET` to the other party's version, and back |
-| `RESTORE entry` | Puts back an entry of ours that was removed from their version, with their own answer about it |
+| `RESTORE entry` | Puts back an entry of ours that their version leaves out |
 | `COMPARE` | Prices both versions, and shows where they differ |
 | `RESUME` | Carries on after a pause |
-| `HELP`, `QUIT` | |
+| `HELP`, `QUIT` | List the commands, and end the dialogue |
 
 An unknown command pauses the open sheet, and so does a refused `NEW`, `OPEN`, `DISPUTE` or `OURS`,
 since the lines pasted after it may be meant for another sheet or version. Requests about that sheet
 are then refused until you enter `RESUME`, or `OPEN` it again.
 
-The form `running` excuses breakdowns, `weather` rain too, and `working` holidays and strikes too.
+NOTES.md has the finer rules and the limits.
+
+## The terms
+`TERMS` begins from a form. The form `running` excuses breakdowns, `weather` rain too, and `working`
+holidays and strikes too. `TERM` then amends any of these:
 
 | Term | Values | At first |
 |-|-|-|
@@ -119,19 +128,58 @@ The form `running` excuses breakdowns, `weather` rain too, and `working` holiday
 | `early-work`, `holiday-work` | Whether work before the notice has run, or on a holiday, `counts` or is `excused` | `counts` |
 | `excuses` | Whether they `end`, `continue` or `end except breakdown` once the allowance runs out | `end` |
 
-A day's rate is digits, and then perhaps a point and one or two digits, as in `24000` or `24000.50`.
-Anything else is refused, including `24,000` and `24.000`.
+**A day's rate** is digits, and then perhaps a point and one or two digits, as in `24000` or
+`24000.50`, up to `1000000000`. Anything else is refused, including `24,000` and `24.000`.
 
-`TERM excuses end except breakdown` is like `end`, but a `STOP breakdown` is still deducted once the
-allowance has run out. It takes off what the term `breakdown` allows, at open hatches. So if it
-overlaps work there, `SHEET` waits for your answer. No other cause may follow `except`.
+**`excuses end except breakdown`** is like `end`, but a `STOP breakdown` is still deducted once the
+allowance has run out. It takes off what the term `breakdown` allows. No other cause may follow
+`except`.
 
-Time before a hatch is ready is always excused, under the term `readiness`, unless it's early work
-that counts.
+**Time before a hatch is ready** is always excused, under the term `readiness`, unless it's early
+work that counts.
 
-Their version follows our answer about a stoppage until they give their own. To agree with us again,
-they answer as we did. While they leave the stoppage out, their answer is kept, but neither `DIARY`
-nor `COMPARE` shows it. `RESTORE` brings it back, for just the work that it covered before.
+**Where excuses overlap** at a hatch, only the largest is deducted, so two half excuses excuse half.
+Of equal ones, the sheet names the one that was entered first.
+
+## Cargo, and hatches that finish
+`LOADED 2 2500t 2027-01-05 06:00` says that hatch 2 finished then, holding 2,500 tonnes. Tonnes are
+digits, perhaps a point and one to three digits, and then `t`, above 0 and up to `100000t`. Commas
+are refused. **A point is always a decimal point, so `7.500t` is seven and a half tonnes.**
+
+A hatch is open from the arrival until it finishes, which is at its `LOADED`, or at `COMPLETED` if
+it has none. The hatch or hatches that finish last stay open until `COMPLETED`. Each minute is shared
+equally among the open hatches, and nothing is deducted at a closed one. So a breakdown at a full
+hatch takes off nothing, and one at the only open hatch takes off all of its time:
+
+```
+    less 4h: E9 under term breakdown, 100% at hatch 4, with 1 of 4 hatches open
+```
+
+In `TERMS` or `TERM allowance`, the allowance may be a loading rate, in whole tonnes a day from 1 to
+1000000. The time is rounded up to a whole minute, and `SHEET` begins by showing the calculation.
+
+| Rate | What's divided by it | The sheet begins |
+|-|-|-|
+| `6000t` | The whole cargo | `Allowance 2d: 12000t at 6000t a day.` |
+| `2000t/workable` | The largest hatch's cargo ("per workable hatch") | `Allowance 2d12h: 5000t in the largest hatch at 2000t a day.` |
+
+**Leave a hatch that takes no cargo out of `hatches`,** since `0t` is refused. The loaded hatches are
+then numbered from 1. So a ship that loads only its hatches 2, 3 and 5 has `hatches 3`, and the diary
+calls them 1, 2 and 3.
+
+## Questions and answers
+A diary gets a sheet if all of these are true. Otherwise `SHEET` asks about what's unsettled.
+- It has an arrival, a later completion, and a readiness for every hatch, with one time for each.
+- All readiness, work and `LOADED` entries lie between the arrival and the completion.
+- No hatch has two `LOADED` entries that differ, or work that ends after its `LOADED`.
+- With a loading rate, every hatch has a `LOADED`.
+- Wherever work overlaps a stoppage other than a holiday, there's an answer, or that stoppage's
+  excuse has ended with the allowance. A breakdown's doesn't under `end except breakdown`.
+
+Where two entries can't both be true, `REMOVE` one. Where a stoppage overlaps work, `ANSWER` says
+which stands. An answer covers all the work that overlaps the stoppage when it's given, and only
+where they overlap, so more work raises the question again. To answer differently for two parts of a
+stoppage, enter it in two parts.
 
 A stoppage that you answer `worked` excuses nothing at a hatch and minute that has a `WORK` entry.
 Another stoppage that you answer `stopped` there is deducted under its own term, if it has one.
@@ -141,29 +189,37 @@ tell how hard it rained in a gap in the work. So if you worked through a drizzle
 a wait for cargo, that gap is deducted as rain. To have it count, enter the work across the wait and
 answer `stopped` about the wait, or enter the rain in parts that leave the wait out.
 
-## Warnings
-Some slips change the money though the diary is sound. The server takes them, and warns you.
-
-**A stoppage that runs outside the stay** is priced as it was entered, and isn't asked about. But if
-`SHEET` deducts anything for it, it says so just before the `Counted` line. `COMPARE` doesn't.
-
-```
-  Check E7: it ends 26d20h after the completion.
-```
-
-A wrong date within the stay isn't noticed.
-
-**An `ANSWER` goes to the version that you're in.** So when `COMPARE` asks about the other one, its
-last line adds `Enter DISPUTE.` or `Enter OURS.` An `ANSWER` that reverses this version's answer,
-even one that it took from ours, says so, and lists all the work that it now covers:
+An `ANSWER` that reverses an earlier one warns you, and lists all the work that it now covers:
 
 ```
   This replaces ANSWER E7 stopped, and covers the work in E8, E9.
 ```
 
-**Their version takes every new entry of ours,** since nobody can tell that it replaces an old one.
-So if you correct an entry that they had left out, or given their own answer about, their objection
-goes with the old entry. `REMOVE` in our version then says:
+**A stoppage that runs outside the stay** isn't asked about, and is priced as it was entered. But if
+`SHEET` deducts anything for it, it warns you just before the `Counted` line. `COMPARE` doesn't, and
+a wrong date within the stay isn't noticed.
+
+```
+  Check E7: it ends 26d20h after the completion.
+```
+
+## Their version
+The other party disputes events, and not terms. `DISPUTE` turns to their version, and `OURS`, `NEW`
+or `OPEN` returns to ours. Their version has our entries, even those that we enter later, except the
+ones that you `REMOVE` there. It also has those that you enter there, and each side may have up to
+500 of its own. With a loading rate, each version gets its allowance from its own cargo.
+
+**They follow our answer** about a stoppage until they give their own, which gets the warning above
+if it reverses ours. To agree with us again, they answer as we did. While they leave the stoppage
+out, their answer is kept, but neither `DIARY` nor `COMPARE` shows it. `RESTORE` brings it back, for
+just the work that it covered before.
+
+**An `ANSWER` goes to the version that you're in.** So when `COMPARE` asks about the other one, its
+last line adds `Enter DISPUTE.` or `Enter OURS.`
+
+**They take every new entry of ours,** since nobody can tell that it replaces an old one. So if you
+correct an entry that they had left out, or given their own answer about, their objection goes with
+the old entry. `REMOVE` in our version then warns you:
 
 ```
   They disputed E4. Their version will take whatever you enter in its place.
@@ -171,40 +227,6 @@ goes with the old entry. `REMOVE` in our version then says:
 
 To keep their objection, enter the correction and then `DISPUTE`. There, `REMOVE` the new entry, or
 give their `ANSWER` about it again.
-
-## Cargo, and hatches that finish
-`LOADED 2 2500t 2027-01-05 06:00` says that hatch 2 finished then, holding 2,500 tonnes. Tonnes are
-digits, perhaps a point and one to three digits, and then `t`, above 0 and up to `100000t`. Commas
-are refused. **A point is always a decimal point, so `7.500t` is seven and a half tonnes.**
-
-A `LOADED` clashes with a later arrival, an earlier completion, work at its hatch that ends after
-it, and a `LOADED` for its hatch with another time or tonnage. An exact repeat counts once.
-
-A hatch is open from the arrival until its `LOADED`, or until `COMPLETED` if it has none. The hatch
-or hatches that finish last stay open until `COMPLETED`. Each minute is shared equally among the
-open hatches, and nothing is deducted at a closed one. So a breakdown at a full hatch takes off
-nothing, and one at the only open hatch takes off all of its time:
-
-```
-    less 4h: E9 under term breakdown, 100% at hatch 4, with 1 of 4 hatches open
-```
-
-In `TERMS` or `TERM allowance`, the allowance may be a loading rate, in whole tonnes a day from 1 to
-1000000. It's rounded up to a whole minute, and `SHEET` begins by showing the calculation.
-
-| Rate | What's divided by it | The sheet begins |
-|-|-|-|
-| `6000t` | The whole cargo | `Allowance 2d: 12000t at 6000t a day.` |
-| `2000t/workable` | The largest hatch's cargo ("per workable hatch") | `Allowance 2d12h: 5000t in the largest hatch at 2000t a day.` |
-
-There's then no figure until every hatch has a `LOADED`. Each version gets its own allowance from
-its own entries, and `COMPARE` prices each against its own.
-
-**Leave a hatch that takes no cargo out of `hatches`,** since `0t` is refused. The loaded hatches are
-then numbered from 1. So a ship that loads only its hatches 2, 3 and 5 has `hatches 3`, and the diary
-calls them 1, 2 and 3.
-
-NOTES.md has the finer rules and the limits.
 
 ## What's proved
 These limits apply to every rule below:
