@@ -1,9 +1,9 @@
 // Works out how long one version of events is allowed for loading.
-import ./allowance_rules { allowance_for, has_allowance, largest_cargo, whole_cargo }
 import ./cargo { Tonnes }
 import ./clock { minutes_per_day }
+import ./definitions/allowances { allowance_for, has_allowance, largest_cargo, whole_cargo }
+import ./definitions/soundness { has_load }
 import ./diary { Diary }
-import ./soundness_rules { has_load }
 import ./terms { Allowance, Hatch, LoadingRate, Terms }
 
 pub data Tally { whole: Tonnes, largest: Tonnes }

@@ -1,5 +1,5 @@
 // Weights of cargo, to the kilogram.
-import ./tonnes_rules { cargo_in }
+import ./definitions/numbers { cargo_in }
 
 pub type Tonnes = Decimal(3)
 

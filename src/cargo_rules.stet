@@ -1,11 +1,11 @@
 // What the LOADED entries can and can't do to the sheet.
-import ./allowance_rules { equal_cargoes_add_up_alike }
+import ./definitions/allowances { equal_cargoes_add_up_alike }
 import ./cargo { Cargo }
-import ./counting_rules { is_open, is_within }
+import ./definitions/counting { is_open, is_within }
 import ./diary { Diary }
-import ./reading_rules { is_read_from }
+import ./definitions/reading { is_read_from }
 import ./sheet { settle }
-import ./soundness_rules { is_coherent }
+import ./definitions/soundness { is_coherent }
 import ./stay { Stay, stay_of }
 import ./terms { Terms }
 

@@ -1,10 +1,10 @@
 // One version of what happened in port.
 import ./cargo { Cargo, tonnes_text }
 import ./clock { Minute, time_text }
-import ./counting_rules { names }
+import ./definitions/counting { names }
+import ./definitions/reading { conflict, conflict_at }
+import ./definitions/soundness { has_load, has_readiness }
 import ./label { Label }
-import ./reading_rules { conflict, conflict_at }
-import ./soundness_rules { has_load, has_readiness }
 import ./terms { Cause, Hatch }
 
 pub type Hatches = all | listed(List<Hatch>)

@@ -1,7 +1,7 @@
 // The other party's version of events. It's kept as its differences from ours, so a correction to
 // an entry that both accept is made once.
+import ./definitions/versions { answers_each_once, is_their_entry, their_answer }
 import ./diary { Diary, Entry, EntryId }
-import ./version_rules { answers_each_once, is_their_entry, their_answer }
 
 pub data Dispute {
   denied: List<EntryId> = [],  // Entries of ours that they don't accept.

@@ -1,10 +1,10 @@
 // What the choice of a value for the term `excuses` can and can't do to the sheet.
-import ./counting_rules { counted_before, is_late_at, is_true }
+import ./definitions/counting { counted_before, is_late_at, is_true }
 import ./diary { Diary }
 import ./harm_rules { are_alike, counts_no_more, excuses_no_less, keeps_excuses }
-import ./reading_rules { is_read_from }
+import ./definitions/reading { is_read_from }
 import ./sheet { settle }
-import ./soundness_rules { has_doubt_at, is_coherent, is_sound }
+import ./definitions/soundness { has_doubt_at, is_coherent, is_sound }
 import ./stay { Stay, stay_of }
 import ./stretches { Stretch }
 import ./terms { ExcusesTerm, Terms }

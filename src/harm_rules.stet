@@ -1,13 +1,13 @@
 // What a stoppage in the diary can and can't do to the sheet.
-import ./allowance_rules { equal_cargoes_add_up_alike }
-import ./counting_rules {
+import ./definitions/allowances { equal_cargoes_add_up_alike }
+import ./definitions/counting {
   as_it_stands, is_backed, is_true, outlasts, when_late, counted_before, is_in_force, is_late_at,
   is_open, is_within, largest, late_stays_late, unexcused,
 }
 import ./diary { Diary, Entry, Spell }
-import ./reading_rules { equal_loads_close_alike, is_read_from }
+import ./definitions/reading { equal_loads_close_alike, is_read_from }
 import ./sheet { settle }
-import ./soundness_rules { ends_with_allowance, has_doubt_at, is_coherent, is_sound }
+import ./definitions/soundness { ends_with_allowance, has_doubt_at, is_coherent, is_sound }
 import ./stay { Deduction, Excuse, Stay, stay_of }
 import ./stretches { Stretch }
 import ./terms { Terms }

@@ -1,11 +1,11 @@
 // All that is saved about one ship's call at the port.
-import ./command_rules {
+import ./definitions/commands {
   answer_in, covers_overlap, fits_ship, has_entry, is_asked_about, is_obeyed, is_well_kept,
 }
+import ./definitions/reading { conflict }
 import ./diary { Answer, Diary, Entry, EntryId, Event, Verdict }
 import ./dispute { Dispute }
 import ./label { Label }
-import ./reading_rules { conflict }
 import ./refusal { refusal }
 import ./terms { Amendment, Terms }
 

@@ -1,5 +1,6 @@
 // Turns counted time into money.
 import ./clock { minutes_per_day }
+import ./definitions/figures { is_nearest }
 import ./shares { shares_per_minute }
 import ./terms { DailyRate, Money, Terms }
 
@@ -25,9 +26,4 @@ fn worth(rate: DailyRate, shares: Int) -> Money {
   cents = rate.units.mul_div(shares, minutes_per_day * shares_per_minute, :half_up)
     else panic("the highest rate for the whole calendar fits in an Int")
   Money.units(cents)
-}
-
-// `cents` is the whole number that's nearest to the fraction, and the higher one in a tie.
-spec fn is_nearest(cents: Int, numerator: Int, denominator: Int) -> Bool {
-  -denominator < 2 * (cents * denominator - numerator) <= denominator
 }

@@ -1,12 +1,12 @@
 // Finds what a diary leaves out, and where it contradicts itself.
-import ./allowance_rules { has_allowance }
 import ./clock { Minute }
-import ./diary { Diary, Entry, EntryId, Event, Spell }
-import ./reading_rules { conflict_at, is_in_doubt, is_settled }
-import ./soundness_rules {
+import ./definitions/allowances { has_allowance }
+import ./definitions/reading { conflict_at, is_in_doubt, is_settled }
+import ./definitions/soundness {
   are_at_odds, asks_for_cargo, asks_for_readiness, has_doubt_at, has_load, has_readiness,
-  is_coherent, is_warranted, lists_overlapping_work, lists_unloaded, lists_unready,
+  is_coherent, is_raised, is_warranted, lists_overlapping_work, lists_unloaded, lists_unready,
 }
+import ./diary { Diary, Entry, EntryId, Event, Hatches }
 import ./terms { Hatch, Terms }
 
 pub type Question =
@@ -36,16 +36,6 @@ pub fn open_questions(agreed: Terms, diary: Diary) -> List<Question> {
   claim asks_for_cargo(agreed, diary, result)
 
   contradictions(diary) + omissions(agreed, diary)
-}
-
-// Any doubt about this entry is covered by one of the questions.
-pub spec fn is_raised(diary: Diary, entry: Entry, open: [Question]) -> Bool {
-  is_settled(diary, entry, none) or any question in open {
-    question is :clash(_, _)
-      or (question is :overlap(named, _, from)
-        and named == entry
-        and is_settled(diary, entry, from))
-  }
 }
 
 fn omissions(agreed: Terms, diary: Diary) -> List<Question> {
@@ -174,11 +164,11 @@ pub fn Question.text(self) -> Text {
   match self {
     :no_arrival => "When did the ship arrive? Enter ARRIVED date time."
     :no_readiness(numbers) => {
-      hatches = diary.Hatches.listed(numbers).text()
+      hatches = Hatches.listed(numbers).text()
       "When was the ship ready to load at hatch {hatches}? Enter READY {hatches} date time."
     }
     :no_cargo(numbers) => {
-      hatches = diary.Hatches.listed(numbers).text()
+      hatches = Hatches.listed(numbers).text()
       "What was loaded at hatch {hatches}? Enter LOADED hatch tonnes date time for each."
     }
     :no_completion => "When was loading completed? Enter COMPLETED date time."

@@ -1,5 +1,5 @@
 // Words the replies. Each is any number of indented lines, and then one that begins with OK or ERR.
-import ./command_rules { is_obeyed, is_well_kept }
+import ./definitions/commands { is_obeyed, is_well_kept }
 import ./comparison { comparison_lines, dispute_lines, gap_text }
 import ./diary { Entry }
 import ./port_call { Command, PortCall, Side }
@@ -7,7 +7,7 @@ import ./protocol { Query }
 import ./questions { Question, contradictions, open_questions }
 import ./sheet { Unsettled, settle }
 import ./sheet_text { balance_text, sheet_lines }
-import ./warning_rules { drops_an_objection, reverses_an_answer }
+import ./definitions/warnings as warning_rules { drops_an_objection, reverses_an_answer }
 
 pub fn ok(summary: Str, lines: [Text] = []) -> Text { indented(lines) + "OK {summary}\n" }
 

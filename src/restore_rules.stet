@@ -1,5 +1,5 @@
 // Proves that RESTORE undoes REMOVE. Nothing calls this code.
-import ./command_rules { is_well_kept }
+import ./definitions/commands { is_well_kept }
 import ./diary { EntryId }
 import ./port_call { PortCall }
 

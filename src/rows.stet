@@ -1,8 +1,9 @@
 // Works out the figures on each line of a time sheet. sheet_text.stet puts them into words.
-import ./counting_rules {
+import ./definitions/counting {
   a_minute_adds_up, as_it_stands, counted_before, counted_in, is_true, left_by, one_percent,
   percent_in,
 }
+import ./definitions/figures { are_groups_of, is_row_for }
 import ./shares { shares_per_minute, shares_per_percent }
 import ./stay { Deduction, Stay }
 import ./stretches { Stretch, divide }
@@ -31,13 +32,6 @@ pub fn rows_of(stretches: [Stretch]) -> List<Row> {
   }
 
   rows
-}
-
-spec fn is_row_for(stretches: [Stretch], index: Int, row: Row) -> Bool {
-  stretches.get(index) == row.stretch
-    and row.total == counted_in(stretches[..index + 1])
-    and row.is_first_late
-      == (row.stretch.is_late and every earlier in stretches[..index] { not earlier.is_late })
 }
 
 // Each running total is what counting minute by minute from the arrival comes to.
@@ -89,30 +83,4 @@ pub fn grouped(stretch: Stretch) -> List<Less> {
   }
 
   groups
-}
-
-// Each deduction that's made is listed once, and no other is.
-spec fn are_groups_of(deductions: [Deduction?], per_percent: Int, groups: [Less]) -> Bool {
-  (every place in deductions {
-    place is none or any less in groups { place == less.deduction }
-  })
-    and (every later in 0..groups.size {
-      every earlier in 0..later { groups[earlier].deduction != groups[later].deduction }
-    })
-    and every less in groups { is_group_of(deductions, per_percent, less) }
-}
-
-// It names just the hatches where its deduction is made, once each, and takes off their time.
-spec fn is_group_of(deductions: [Deduction?], per_percent: Int, less: Less) -> Bool {
-  (every hatch in less.hatches {
-    1 <= hatch <= deductions.size and deductions[hatch - 1] == less.deduction
-  })
-    and (every index, place in deductions {
-      if place == less.deduction {
-        any hatch in less.hatches { hatch == index + 1 }
-      }
-    })
-    and less.hatches.size > 0
-    and less.hatches.size == deductions.count_of(less.deduction)
-    and less.shares == per_percent * less.deduction.percent * less.hatches.size
 }

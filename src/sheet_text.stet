@@ -2,13 +2,13 @@
 import ./allowance { tally }
 import ./cargo { tonnes_text }
 import ./clock { fine_length_text, length_text, time_text }
+import ./definitions/warnings { is_deducted, points_out_overrun }
 import ./diary { Diary, Entry, EntryId }
 import ./rows { Less, Row, grouped, rows_of }
 import ./shares { shares_per_minute }
 import ./sheet { Sheet }
 import ./stretches { Stretch }
-import ./terms { Money, Terms }
-import ./warning_rules { is_deducted, points_out_overrun }
+import ./terms { Allowance, Money, Terms }
 
 pub fn sheet_lines(agreed: Terms, diary: Diary, sheet: Sheet) -> List<Text> {
   // No sheet deducts for a stoppage that runs outside the stay without saying so.

@@ -3,7 +3,7 @@ import codec
 import sha256
 import server/saved_state
 import server/store
-import ./command_rules { is_obeyed, is_well_kept }
+import ./definitions/commands { is_obeyed, is_well_kept }
 import ./port_call { Command, PortCall, Side }
 import ./refusal { Refusal, refusal }
 

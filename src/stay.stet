@@ -1,10 +1,10 @@
 // A diary read under the terms: what may be excused, and what is deducted at any one minute.
 import ./allowance { allowed_length }
-import ./allowance_rules { has_allowance }
 import ./clock { Minute }
-import ./counting_rules { is_due, is_quiet, open_among, outlasts, when_late }
+import ./definitions/allowances { has_allowance }
+import ./definitions/counting { is_due, is_quiet, open_among, outlasts, when_late }
+import ./definitions/reading { are_closings, gives, is_read_from }
 import ./diary { Diary, Entry, EntryId, Spell }
-import ./reading_rules { are_closings, gives, is_read_from }
 import ./shares { shares_per_minute }
 import ./terms { Cause, ExcusesTerm, Hatch, Percent, Terms }
 

@@ -1,6 +1,6 @@
 // Divides a stay into stretches, in each of which time counts at one pace.
 import ./clock { Minute }
-import ./counting_rules {
+import ./definitions/counting {
   are_due, are_in_order, counted_before, counted_in, is_late_at, is_true, late_stays_late, left_by,
   open_among, steady_pace, when_late,
 }

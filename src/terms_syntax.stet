@@ -1,6 +1,6 @@
 // Parses the arguments of TERMS and TERM.
 import ./clock { Length }
-import ./rate_rules { rate_in }
+import ./definitions/numbers { rate_in }
 import ./refusal { Refusal, refusal }
 import ./terms {
   Allowance, AllowanceTerm, Amendment, Currency, DailyRate, Form, Hatch, LoadingRate, Money,

@@ -1,10 +1,10 @@
 // What counting a stay means, one minute at a time. Only claims use this.
-import ./clock { Minute }
-import ./diary { Hatches, Spell }
-import ./shares { shares_per_minute }
-import ./stay { Deduction, Excuse, Stay, Term }
-import ./stretches { Stretch }
-import ./terms { ExcusesTerm }
+import ../clock { Minute }
+import ../diary { Hatches, Spell }
+import ../shares { shares_per_minute }
+import ../stay { Deduction, Excuse, Stay, Term }
+import ../stretches { Stretch }
+import ../terms { ExcusesTerm }
 
 pub spec fn names(hatches: Hatches, hatch: Int) -> Bool {
   match hatches {

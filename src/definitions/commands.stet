@@ -1,9 +1,9 @@
 // What each command does to a port call, and when it's allowed. Only claims use this.
-import ./diary { Answer, Entry, EntryId, Event, Hatches }
-import ./port_call { Command, PortCall, Side }
-import ./reading_rules { conflict }
-import ./terms { Terms }
-import ./version_rules { answers_each_once, is_their_entry, their_answer }
+import ../diary { Answer, Entry, EntryId, Event, Hatches }
+import ../port_call { Command, PortCall, Side }
+import ../terms { Terms }
+import ./reading { conflict }
+import ./versions { answers_each_once, is_their_entry, their_answer }
 
 // A command is accepted just if it's allowed, and then it's carried out.
 pub spec fn is_obeyed(

@@ -1,9 +1,9 @@
 // What the agent has to be told, since it may change the money. Only claims use this.
-import ./clock { length_text }
-import ./command_rules { answer_in, has_entry }
-import ./diary { Diary, Entry, EntryId }
-import ./port_call { PortCall, Side }
-import ./sheet { Sheet }
+import ../clock { length_text }
+import ../diary { Diary, Entry, EntryId }
+import ../port_call { PortCall, Side }
+import ../sheet { Sheet }
+import ./commands { answer_in, has_entry }
 
 pub spec fn is_deducted(sheet: Sheet, id: EntryId) -> Bool {
   any stretch in sheet.stretches {

@@ -1,7 +1,7 @@
 // What a version's cargo allows under the terms. Only claims use this.
-import ./diary { Diary }
-import ./soundness_rules { has_load }
-import ./terms { Terms }
+import ../diary { Diary }
+import ../terms { Terms }
+import ./soundness { has_load }
 
 pub spec fn has_allowance(agreed: Terms, diary: Diary) -> Bool {
   agreed.allowance is :length(_) or every hatch in 1..=agreed.hatches { has_load(diary, hatch) }

@@ -1,11 +1,11 @@
 // What a diary's entries allow under the terms. Only claims use this.
-import ./allowance_rules { allowance_for }
-import ./clock { Minute }
-import ./counting_rules { is_within }
-import ./diary { Diary, Entry, Spell }
-import ./shares { shares_per_minute }
-import ./stay { Excuse, Stay }
-import ./terms { Cause, Terms }
+import ../clock { Minute }
+import ../diary { Diary, Entry, Hatches, Spell }
+import ../shares { shares_per_minute }
+import ../stay { Excuse, Stay }
+import ../terms { Cause, Terms }
+import ./allowances { allowance_for }
+import ./counting { is_within }
 
 pub spec fn term_for(agreed: Terms, cause: Cause) -> Int {
   match cause {
@@ -43,7 +43,7 @@ pub spec fn gives(
   }
 }
 
-spec fn is_wait(agreed: Terms, excuse: Excuse, hatches: diary.Hatches, from: Int, to: Int) -> Bool {
+spec fn is_wait(agreed: Terms, excuse: Excuse, hatches: Hatches, from: Int, to: Int) -> Bool {
   excuse.deduction.percent == 100
     and excuse.spell.hatches == hatches
     and excuse.spell.from == from

@@ -1,6 +1,6 @@
 // What the other party's version holds. Only claims use this.
-import ./diary { Answer, Diary, Entry, EntryId }
-import ./dispute { Dispute }
+import ../diary { Answer, Diary, Entry, EntryId }
+import ../dispute { Dispute }
 
 // It's one that they added, or one of ours that they haven't left out.
 pub spec fn is_their_entry(dispute: Dispute, ours: Diary, entry: Entry) -> Bool {

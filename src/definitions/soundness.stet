@@ -1,11 +1,11 @@
 // Which diaries deserve a sheet, and what may be asked about the others. Only claims use this.
-import ./allowance_rules { has_allowance }
-import ./counting_rules { is_late_at, names, outlasts }
-import ./diary { Diary, Entry, EntryId, Event, Load }
-import ./questions { Question }
-import ./reading_rules { conflict, is_in_doubt, is_settled }
-import ./stay { Stay }
-import ./terms { ExcusesTerm, Hatch, Terms }
+import ../diary { Diary, Entry, EntryId, Event, Load }
+import ../questions { Question }
+import ../stay { Stay }
+import ../terms { ExcusesTerm, Hatch, Terms }
+import ./allowances { has_allowance }
+import ./counting { is_late_at, names, outlasts }
+import ./reading { conflict, is_in_doubt, is_settled }
 
 // It's coherent, and any minute that's still in doubt comes after the allowance has run out, in a
 // stoppage whose excuse has then ended.
@@ -144,5 +144,15 @@ pub spec fn are_at_odds(one: Event, other: Event) -> Bool {
 pub spec fn lists_overlapping_work(work: [EntryId], stoppage: Entry, entries: [Entry]) -> Bool {
   every id: EntryId {
     work.has(id) == any entry in entries { entry.id == id and conflict(stoppage, entry) }
+  }
+}
+
+// Any doubt about this entry is covered by one of the questions.
+pub spec fn is_raised(diary: Diary, entry: Entry, open: [Question]) -> Bool {
+  is_settled(diary, entry, none) or any question in open {
+    question is :clash(_, _)
+      or (question is :overlap(named, _, from)
+        and named == entry
+        and is_settled(diary, entry, from))
   }
 }
