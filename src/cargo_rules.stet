@@ -1,12 +1,12 @@
 // What the LOADED entries can and can't do to the sheet.
-import ./definitions/allowances { equal_cargoes_add_up_alike }
 import ./cargo { Cargo }
 import ./definitions/counting { is_open, is_within }
-import ./diary { Diary }
 import ./definitions/reading { is_read_from }
-import ./sheet { settle }
 import ./definitions/soundness { is_coherent }
-import ./stay { Stay, stay_of }
+import ./diary { Diary }
+import ./lemmas/two_diaries { equal_cargoes_add_up_alike }
+import ./sheet { settle }
+import ./stay { Stay }
 import ./terms { Terms }
 
 // Two versions that agree on what each hatch holds get the same allowance, however often they say

@@ -1,10 +1,11 @@
 // What the choice of a value for the term `excuses` can and can't do to the sheet.
 import ./definitions/counting { counted_before, is_late_at, is_true }
-import ./diary { Diary }
-import ./harm_rules { are_alike, counts_no_more, excuses_no_less, keeps_excuses }
 import ./definitions/reading { is_read_from }
-import ./sheet { settle }
 import ./definitions/soundness { has_doubt_at, is_coherent, is_sound }
+import ./diary { Diary }
+import ./lemmas/one_stay { was_in_time }
+import ./lemmas/two_stays { are_alike, counts_no_more, early_counts_alike, keeps_excuses }
+import ./sheet { settle }
 import ./stay { Stay, stay_of }
 import ./stretches { Stretch }
 import ./terms { ExcusesTerm, Terms }
@@ -95,11 +96,6 @@ pub proof fn a_ship_in_time_is_unaffected(agreed: Terms, excuses: ExcusesTerm, d
   }
 }
 
-proof fn was_in_time(stay: Stay, minute: Int) {
-  require minute < stay.to, not is_late_at(stay, stay.to - 1)
-  claim not is_late_at(stay, minute)
-}
-
 proof fn have_the_same_excuses(
   agreed: Terms,
   excuses: ExcusesTerm,
@@ -117,20 +113,4 @@ proof fn have_the_same_excuses(
   prove every spell in other.work { one.work.has(spell) }
   prove every spell in one.halts { other.halts.has(spell) }
   prove every spell in other.halts { one.halts.has(spell) }
-}
-
-proof fn early_counts_alike(one: Stay, other: Stay, end: Int) {
-  require are_alike(one, other), end <= one.to, not is_late_at(one, one.to - 1)
-  require keeps_excuses(one, other, one.to), keeps_excuses(other, one, one.to)
-  claim counted_before(one, end) == counted_before(other, end)
-  decreases max(end - one.from, 0)
-
-  if end > one.from {
-    early_counts_alike(one, other, end - 1)
-    was_in_time(one, end - 1)
-
-    // Each has all of the other's excuses, so neither counts more of this minute.
-    excuses_no_less(one, other, one.hatches, end - 1, one.to)
-    excuses_no_less(other, one, one.hatches, end - 1, one.to)
-  }
 }

@@ -1,14 +1,17 @@
 // What a stoppage in the diary can and can't do to the sheet.
-import ./definitions/allowances { equal_cargoes_add_up_alike }
 import ./definitions/counting {
-  as_it_stands, is_backed, is_true, outlasts, when_late, counted_before, is_in_force, is_late_at,
-  is_open, is_within, largest, late_stays_late, unexcused,
+  counted_before, is_in_force, is_late_at, is_open, is_true, is_within, outlasts, when_late,
 }
-import ./diary { Diary, Entry, Spell }
-import ./definitions/reading { equal_loads_close_alike, is_read_from }
-import ./sheet { settle }
+import ./definitions/reading { is_read_from }
 import ./definitions/soundness { ends_with_allowance, has_doubt_at, is_coherent, is_sound }
-import ./stay { Deduction, Excuse, Stay, stay_of }
+import ./diary { Diary, Entry, Spell }
+import ./lemmas/one_stay { is_all_backed, late_stays_late, true_is_backed }
+import ./lemmas/two_diaries { equal_cargoes_add_up_alike, equal_loads_close_alike }
+import ./lemmas/two_stays {
+  are_alike, counts_no_more, differ_only_within, keeps_excuses, late_counts_alike,
+}
+import ./sheet { settle }
+import ./stay { Deduction, Stay, stay_of }
 import ./stretches { Stretch }
 import ./terms { Terms }
 
@@ -33,20 +36,6 @@ pub proof fn worked_through_is_never_deducted(agreed: Terms, diary: Diary) {
       true_is_backed(stay, stretch)
     }
   }
-}
-
-// Each deduction is that of an excuse that's in force.
-spec fn is_all_backed(stay: Stay, stretch: Stretch) -> Bool {
-  every index, place in stretch.deductions {
-    every minute in stretch.from..stretch.to {
-      if place is some(made) { is_backed(stay, made, index + 1, minute) }
-    }
-  }
-}
-
-proof fn true_is_backed(stay: Stay, stretch: Stretch) {
-  require is_true(stay, stretch)
-  claim is_all_backed(stay, stretch)
 }
 
 proof fn worked_through_is_never_due(stay: Stay, agreed: Terms, diary: Diary) {
@@ -195,49 +184,6 @@ pub proof fn a_stoppage_never_adds_time(it: Addition) {
   counts_no_more(it.dry_stay, it.wet_stay, it.dry_stay.to)
 }
 
-pub spec fn are_alike(one: Stay, other: Stay) -> Bool {
-  one.from == other.from
-    and one.to == other.to
-    and one.hatches == other.hatches
-    and one.closings == other.closings
-    and one.allowed_shares == other.allowed_shares
-}
-
-// Whatever outlasts the allowance in `one` does so in `other` too.
-spec fn lasts_no_less(one: Stay, other: Stay) -> Bool {
-  every excuse in one.excuses {
-    if outlasts(excuse.deduction.term, one.excuses_term) {
-      outlasts(excuse.deduction.term, other.excuses_term)
-    }
-  }
-}
-
-// Each excuse of `one` that's in force from the arrival up to `end` is in force in `other` too.
-pub spec fn keeps_excuses(one: Stay, other: Stay, end: Int) -> Bool {
-  every excuse in one.excuses {
-    every hatch: Int {
-      every minute: Int {
-        if one.from <= minute < end and is_in_force(one, excuse, hatch, minute) {
-          other.excuses.has(excuse) and is_in_force(other, excuse, hatch, minute)
-        }
-      }
-    }
-  }
-}
-
-// Outside that spell, each excuse that's in force in `wet` is in force in `dry` too.
-spec fn differ_only_within(dry: Stay, wet: Stay, spell: Spell) -> Bool {
-  every excuse in wet.excuses {
-    every hatch: Int {
-      every minute: Int {
-        if is_in_force(wet, excuse, hatch, minute) and not is_within(spell, hatch, minute) {
-          dry.excuses.has(excuse) and is_in_force(dry, excuse, hatch, minute)
-        }
-      }
-    }
-  }
-}
-
 proof fn keeps_the_loads(it: Addition) {
   require is_addition(it)
   claim are_alike(it.dry_stay, it.wet_stay)
@@ -300,44 +246,5 @@ proof fn keeps_what_lasts(it: Addition, end: Int) {
     if outlasts(excuse.deduction.term, it.agreed.excuses) {
       dry.excuses.has(excuse) and excuse.lapses is not :in_real_work
     }
-  }
-}
-
-proof fn late_counts_alike(one: Stay, other: Stay, from: Int, to: Int) {
-  require are_alike(one, other), one.from <= from <= to, is_late_at(one, from)
-  require counted_before(one, from) == counted_before(other, from)
-  require keeps_excuses(when_late(one), when_late(other), to)
-  require keeps_excuses(when_late(other), when_late(one), to)
-  claim counted_before(one, to) == counted_before(other, to)
-  decreases to - from
-
-  if from < to {
-    late_counts_alike(one, other, from, to - 1)
-    late_stays_late(one, from, to - 1)
-    excuses_no_less(when_late(one), when_late(other), one.hatches, to - 1, to)
-    excuses_no_less(when_late(other), when_late(one), one.hatches, to - 1, to)
-  }
-}
-
-pub proof fn excuses_no_less(one: Stay, other: Stay, hatch: Int, minute: Int, end: Int) {
-  require are_alike(one, other), keeps_excuses(one, other, end), one.from <= minute < end
-  require 0 <= hatch <= one.hatches
-  claim unexcused(other, hatch, minute) <= unexcused(one, hatch, minute)
-  decreases max(hatch, 0)
-
-  if hatch > 0 { excuses_no_less(one, other, hatch - 1, minute, end) }
-}
-
-pub proof fn counts_no_more(one: Stay, other: Stay, end: Int) {
-  require are_alike(one, other), keeps_excuses(one, other, end), lasts_no_less(one, other)
-  claim counted_before(other, end) <= counted_before(one, end)
-  decreases max(end - one.from, 0)
-
-  if end > one.from {
-    counts_no_more(one, other, end - 1)
-    spec fewer = as_it_stands(one, is_late_at(one, end - 1))
-    spec more = as_it_stands(other, is_late_at(other, end - 1))
-    prove keeps_excuses(fewer, more, end)
-    excuses_no_less(fewer, more, one.hatches, end - 1, end)
   }
 }

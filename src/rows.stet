@@ -1,9 +1,9 @@
 // Works out the figures on each line of a time sheet. sheet_text.stet puts them into words.
 import ./definitions/counting {
-  a_minute_adds_up, as_it_stands, counted_before, counted_in, is_true, left_by, one_percent,
-  percent_in,
+  as_it_stands, counted_before, counted_in, is_true, left_by, one_percent, percent_in,
 }
 import ./definitions/figures { are_groups_of, is_row_for }
+import ./lemmas/one_stay { a_minute_adds_up }
 import ./shares { shares_per_minute, shares_per_percent }
 import ./stay { Deduction, Stay }
 import ./stretches { Stretch, divide }

@@ -1,11 +1,12 @@
 // The finished time sheet for one version of events.
 import ./clock { Minute }
-import ./definitions/counting { are_in_order, counted_before, is_late_at, is_true, late_stays_late }
+import ./definitions/counting { are_in_order, counted_before, is_late_at, is_true }
 import ./definitions/reading { is_settled }
 import ./definitions/soundness {
   ends_with_allowance, has_doubt_at, is_coherent, is_sound, is_warranted,
 }
 import ./diary { Diary }
+import ./lemmas/one_stay { late_stays_late }
 import ./price
 import ./questions { Question, open_questions }
 import ./stay { Stay, Term, stay_of }

@@ -1,9 +1,10 @@
 // Divides a stay into stretches, in each of which time counts at one pace.
 import ./clock { Minute }
 import ./definitions/counting {
-  are_due, are_in_order, counted_before, counted_in, is_late_at, is_true, late_stays_late, left_by,
-  open_among, steady_pace, when_late,
+  are_due, are_in_order, counted_before, counted_in, is_late_at, is_true, left_by, open_among,
+  when_late,
 }
+import ./lemmas/one_stay { late_stays_late, steady_pace }
 import ./shares { shares_per_minute, shares_per_percent }
 import ./stay { Deduction, Stay, percent_of }
 import ./terms { Hatch }

@@ -16,7 +16,7 @@ pub spec fn allowance_for(agreed: Terms, diary: Diary) -> Int {
   }
 }
 
-spec fn kilograms_in(diary: Diary, hatch: Int) -> Int {
+pub spec fn kilograms_in(diary: Diary, hatch: Int) -> Int {
   if diary.load(hatch) is some(load) { load.cargo.units } else { 0 }
 }
 
@@ -31,13 +31,4 @@ pub spec fn largest_cargo(diary: Diary, hatch: Int) -> Int {
   } else {
     max(largest_cargo(diary, hatch - 1), kilograms_in(diary, hatch))
   }
-}
-
-pub proof fn equal_cargoes_add_up_alike(one: Diary, other: Diary, last: Int) {
-  require every hatch in 1..=last { kilograms_in(one, hatch) == kilograms_in(other, hatch) }
-  claim whole_cargo(one, last) == whole_cargo(other, last)
-  claim largest_cargo(one, last) == largest_cargo(other, last)
-  decreases max(last, 0)
-
-  if last > 0 { equal_cargoes_add_up_alike(one, other, last - 1) }
 }

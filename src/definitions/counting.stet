@@ -192,73 +192,3 @@ pub spec fn left_by(deductions: [Deduction?], open: Int) -> Int {
 pub spec fn counted_in(stretches: [Stretch]) -> Int {
   stretches.sum(stretch => (stretch.to - stretch.from) * left_by(stretch.deductions, stretch.open))
 }
-
-proof fn due_leaves_unexcused(
-  stay: Stay,
-  deductions: [Deduction?],
-  open: Int,
-  minute: Int,
-  hatch: Int,
-) {
-  require are_due(stay, deductions, open, minute), 0 <= hatch <= deductions.size
-  claim percent_in(deductions[..hatch]) + unexcused(stay, hatch, minute)
-    == 100 * open_among(stay, hatch, minute)
-
-  if hatch > 0 {
-    due_leaves_unexcused(stay, deductions, open, minute, hatch - 1)
-  }
-}
-
-// However many hatches are open, what counts at them and what's deducted add up to one minute.
-pub proof fn a_minute_adds_up(stay: Stay, deductions: [Deduction?], open: Int, minute: Int) {
-  require are_due(stay, deductions, open, minute)
-  claim counted_at(stay, minute) + percent_in(deductions) * one_percent(open) == shares_per_minute
-
-  due_leaves_unexcused(stay, deductions, open, minute, deductions.size)
-}
-
-// Once the allowance has run out, it stays so, and if excuses end then every minute counts in full.
-pub proof fn late_stays_late(stay: Stay, from: Int, to: Int) {
-  require stay.from <= from <= to, is_late_at(stay, from)
-  claim is_late_at(stay, to)
-  claim if stay.excuses_term is :end {
-    counted_before(stay, to) == counted_before(stay, from) + (to - from) * shares_per_minute
-  }
-
-  decreases to - from
-
-  if from < to {
-    late_stays_late(stay, from, to - 1)
-    if stay.excuses_term is :end { unexcused_in_full(when_late(stay), stay.hatches, to - 1) }
-  }
-}
-
-proof fn unexcused_in_full(stay: Stay, hatch: Int, minute: Int) {
-  require stay.excuses.is_empty(), 0 <= hatch <= stay.hatches
-  claim unexcused(stay, hatch, minute) == 100 * open_among(stay, hatch, minute)
-
-  if hatch > 0 { unexcused_in_full(stay, hatch - 1, minute) }
-}
-
-// While the same deductions are due, time counts at one pace, until the allowance runs out. So it
-// does afterwards, with the excuses that last.
-pub proof fn steady_pace(stay: Stay, deductions: [Deduction?], open: Int, from: Int, to: Int) {
-  spec standing = as_it_stands(stay, is_late_at(stay, from))
-
-  require stay.from <= from <= to
-  require every minute in from..to { are_due(standing, deductions, open, minute) }
-  require is_late_at(stay, from)
-    or counted_before(stay, from) + (to - 1 - from) * left_by(deductions, open)
-      < stay.allowed_shares
-    or to == from
-
-  claim counted_before(stay, to)
-    == counted_before(stay, from) + (to - from) * left_by(deductions, open)
-
-  decreases to - from
-
-  if from < to {
-    a_minute_adds_up(standing, deductions, open, to - 1)
-    steady_pace(stay, deductions, open, from, to - 1)
-  }
-}

@@ -77,21 +77,10 @@ pub spec fn are_closings(closings: [Minute?], diary: Diary, completion: Minute) 
   }
 }
 
-spec fn closing_of(diary: Diary, hatches: Int, hatch: Int, completion: Minute) -> Minute? {
+pub spec fn closing_of(diary: Diary, hatches: Int, hatch: Int, completion: Minute) -> Minute? {
   finish = finish_of(diary, hatch, completion)
   is_last = every other in 0..hatches { finish_of(diary, other + 1, completion) <= finish }
   if is_last { none } else { finish }
-}
-
-pub proof fn equal_loads_close_alike(
-  one: Diary,
-  other: Diary,
-  hatches: Int,
-  hatch: Int,
-  completion: Minute,
-) {
-  require every loaded: Int { one.load(loaded) == other.load(loaded) }
-  claim closing_of(one, hatches, hatch, completion) == closing_of(other, hatches, hatch, completion)
 }
 
 // The stay has all that the diary gives it, and nothing else.
