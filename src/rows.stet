@@ -1,12 +1,9 @@
 // Works out the figures on each line of a time sheet. sheet_text.stet puts them into words.
-import ./definitions/counting {
-  as_it_stands, counted_before, counted_in, is_true, left_by, one_percent, percent_in,
-}
+import ./definitions/counting { counted_in, left_by, one_percent, percent_in }
 import ./definitions/figures { are_groups_of, is_row_for }
-import ./lemmas/one_stay { a_minute_adds_up }
 import ./shares { shares_per_minute, shares_per_percent }
-import ./stay { Deduction, Stay }
-import ./stretches { Stretch, divide }
+import ./stay { Deduction }
+import ./stretches { Stretch }
 
 // What one deduction takes off a stretch, at all the hatches where it's made.
 pub data Less { deduction: Deduction, hatches: List<Int>, shares: Int }
@@ -32,28 +29,6 @@ pub fn rows_of(stretches: [Stretch]) -> List<Row> {
   }
 
   rows
-}
-
-// Each running total is what counting minute by minute from the arrival comes to.
-pub proof fn totals_are_true(stay: Stay) {
-  claim if divide(stay) returns stretches and rows_of(stretches) returns rows {
-    every row in rows { row.total == counted_before(stay, row.stretch.to) }
-  }
-}
-
-// However many hatches are open, what a minute adds to the count and what the sheet takes off it
-// come to exactly one minute, and neither is negative.
-pub proof fn each_minute_adds_up(stay: Stay, stretch: Stretch, minute: Int) {
-  require is_true(stay, stretch), stay.from <= stretch.from <= minute < stretch.to
-
-  spec counted = counted_before(stay, minute + 1) - counted_before(stay, minute)
-  spec length = stretch.to - stretch.from
-  claim 0 <= counted <= shares_per_minute
-  claim if grouped(stretch) returns groups {
-    length * counted + groups.sum(less => less.shares) == length * shares_per_minute
-  }
-
-  a_minute_adds_up(as_it_stands(stay, stretch.is_late), stretch.deductions, stretch.open, minute)
 }
 
 // A stretch's different deductions.

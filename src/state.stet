@@ -7,7 +7,7 @@ import ./definitions/commands { is_obeyed, is_well_kept }
 import ./port_call { Command, PortCall, Side }
 import ./refusal { Refusal, refusal }
 
-part privacy
+part proved_runs/privacy
 
 const max_calls = 100_000
 

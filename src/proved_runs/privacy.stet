@@ -1,5 +1,5 @@
-// Proves that what a request learns from the store doesn't depend on any other sheet. Nothing calls
-// this code.
+// Proves that what a request learns from the store doesn't depend on any other sheet. A claim can't
+// call a method that edits, so this is written as ordinary code, though nothing calls it.
 part of state
 
 // The ways in which a request reaches the store. Add a case for each new method of State.

@@ -1,14 +1,14 @@
 // What the choice of a value for the term `excuses` can and can't do to the sheet.
-import ./definitions/counting { counted_before, is_late_at, is_true }
-import ./definitions/reading { is_read_from }
-import ./definitions/soundness { has_doubt_at, is_coherent, is_sound }
-import ./diary { Diary }
-import ./lemmas/one_stay { was_in_time }
-import ./lemmas/two_stays { are_alike, counts_no_more, early_counts_alike, keeps_excuses }
-import ./sheet { settle }
-import ./stay { Stay, stay_of }
-import ./stretches { Stretch }
-import ./terms { ExcusesTerm, Terms }
+import ../definitions/counting { counted_before, is_late_at, is_true }
+import ../definitions/reading { is_read_from }
+import ../definitions/soundness { has_doubt_at, is_coherent, is_sound }
+import ../diary { Diary }
+import ../lemmas/one_stay { was_in_time }
+import ../lemmas/two_stays { are_alike, counts_no_more, early_counts_alike, keeps_excuses }
+import ../sheet { settle }
+import ../stay { Stay, stay_of }
+import ../stretches { Stretch }
+import ../terms { ExcusesTerm, Terms }
 
 spec fn under(agreed: Terms, excuses: ExcusesTerm) -> Terms { Terms { ..agreed, excuses } }
 

@@ -1,19 +1,19 @@
 // What a stoppage in the diary can and can't do to the sheet.
-import ./definitions/counting {
+import ../definitions/counting {
   counted_before, is_in_force, is_late_at, is_open, is_true, is_within, outlasts, when_late,
 }
-import ./definitions/reading { is_read_from }
-import ./definitions/soundness { ends_with_allowance, has_doubt_at, is_coherent, is_sound }
-import ./diary { Diary, Entry, Spell }
-import ./lemmas/one_stay { is_all_backed, late_stays_late, true_is_backed }
-import ./lemmas/two_diaries { equal_cargoes_add_up_alike, equal_loads_close_alike }
-import ./lemmas/two_stays {
+import ../definitions/reading { is_read_from }
+import ../definitions/soundness { ends_with_allowance, has_doubt_at, is_coherent, is_sound }
+import ../diary { Diary, Entry, Spell }
+import ../lemmas/one_stay { is_all_backed, late_stays_late, true_is_backed }
+import ../lemmas/two_diaries { equal_cargoes_add_up_alike, equal_loads_close_alike }
+import ../lemmas/two_stays {
   are_alike, counts_no_more, differ_only_within, keeps_excuses, late_counts_alike,
 }
-import ./sheet { settle }
-import ./stay { Deduction, Stay, stay_of }
-import ./stretches { Stretch }
-import ./terms { Terms }
+import ../sheet { settle }
+import ../stay { Deduction, Stay, stay_of }
+import ../stretches { Stretch }
+import ../terms { Terms }
 
 // A stoppage that was worked through is never deducted where it overlaps work, whatever else is in
 // the diary.

@@ -1,13 +1,13 @@
 // What the LOADED entries can and can't do to the sheet.
-import ./cargo { Cargo }
-import ./definitions/counting { is_open, is_within }
-import ./definitions/reading { is_read_from }
-import ./definitions/soundness { is_coherent }
-import ./diary { Diary }
-import ./lemmas/two_diaries { equal_cargoes_add_up_alike }
-import ./sheet { settle }
-import ./stay { Stay }
-import ./terms { Terms }
+import ../cargo { Cargo }
+import ../definitions/counting { is_open, is_within }
+import ../definitions/reading { is_read_from }
+import ../definitions/soundness { is_coherent }
+import ../diary { Diary }
+import ../lemmas/two_diaries { equal_cargoes_add_up_alike }
+import ../sheet { settle }
+import ../stay { Stay }
+import ../terms { Terms }
 
 // Two versions that agree on what each hatch holds get the same allowance, however often they say
 // it, in whatever order, and whatever else they say.

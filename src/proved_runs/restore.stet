@@ -1,7 +1,8 @@
-// Proves that RESTORE undoes REMOVE. Nothing calls this code.
-import ./definitions/commands { is_well_kept }
-import ./diary { EntryId }
-import ./port_call { PortCall }
+// Proves that RESTORE undoes REMOVE. A claim can't call a method that edits, so this is written as
+// ordinary code, though nothing calls it.
+import ../definitions/commands { is_well_kept }
+import ../diary { EntryId }
+import ../port_call { PortCall }
 
 // Removing and then restoring an entry leaves their version as it was, answers included.
 pub fn restoring_undoes_removing(edit call: PortCall, id: EntryId) {
