@@ -1,6 +1,6 @@
 // The finished time sheet for one version of events.
 import ./clock { Minute }
-import ./definitions/counting { are_in_order, counted_before, is_late_at, is_true }
+import ./definitions/counting { are_in_order, counted_before, counted_in, is_late_at, is_true }
 import ./definitions/reading { is_settled }
 import ./definitions/soundness {
   ends_with_allowance, has_doubt_at, is_coherent, is_sound, is_warranted,
@@ -12,6 +12,8 @@ import ./questions { Question, open_questions }
 import ./stay { Stay, Term, stay_of }
 import ./stretches { Stretch, divide }
 import ./terms { ExcusesTerm, Money, Terms }
+
+part lemmas/settling
 
 pub type Sheet {
   pub readonly stretches: List<Stretch>,
@@ -31,6 +33,7 @@ pub fn settle(agreed: Terms, diary: Diary) -> Sheet fails Unsettled {
     not asked.is_empty() and every question in asked { is_warranted(diary, question) }
   }
 
+  // Its time is what counting minute by minute comes to, and its money is the price of that.
   claim if succeeds {
     stay_of(agreed, diary) is some(read_stay)
       and result.stretches == divide(read_stay)
@@ -40,7 +43,8 @@ pub fn settle(agreed: Terms, diary: Diary) -> Sheet fails Unsettled {
   }
 
   // There's no figure while entries clash, or the arrival, a readiness or the completion is
-  // missing.
+  // missing. `is_sound` says so too, but of the stay that the code has read. This goes by just the
+  // diary and the terms, so it would outlast a slip in `stay_of`, or a looser `is_sound`.
   claim if succeeds { is_coherent(diary, agreed.hatches) }
 
   // There's no figure while a minute that could affect it is in doubt.
@@ -54,43 +58,25 @@ pub fn settle(agreed: Terms, diary: Diary) -> Sheet fails Unsettled {
     }
   }
 
-  open = open_questions(agreed, diary)
-  stay = stay_of(agreed, diary) else fail Unsettled { questions: open }
+  questions = open_questions(agreed, diary)
+  stay = stay_of(agreed, diary) else fail Unsettled { questions }
   stretches = divide(stay)
-  prove every minute in stay.from..stay.to {
-    is_late_at(stay, minute) == (late_from(stretches) is some(end) and end <= minute)
-  } by {
-    late_from_is_exact(stay, stretches, minute)
-  }
-
-  prove if is_coherent(diary, agreed.hatches) {
-    every minute: Int {
-      if has_doubt_at(diary, minute) { stay.from <= minute < stay.to }
-    }
-  }
-
-  // A sound diary is asked only about late overlaps, of stoppages whose excuses have ended.
-  prove if is_sound(diary, stay) {
-    every question in open {
-      question is :overlap(stoppage, _, from)
-        and ends_with_allowance(stoppage, agreed.excuses)
-        and stay.from <= from < stay.to
-        and is_late_at(stay, from)
-    }
-  }
-
   ran_out = late_from(stretches)
-  prove if is_sound(diary, stay) {
-    every question in open { is_moot(question, agreed.excuses, ran_out) }
+  proof late_from_is_exact(stay, stretches, ran_out)
+  proof sound_just_if_all_are_moot(agreed, diary, stay, questions, ran_out)
+  if not questions.all(question => is_moot(question, agreed.excuses, ran_out)) {
+    fail Unsettled { questions }
   }
 
-  if not open.all(question => is_moot(question, agreed.excuses, ran_out)) {
-    fail Unsettled { questions: open }
-  }
-
-  counted = stretches.sum(stretch => stretch.counted())
   allowed = stay.allowed_shares
+  counted = total_counted(stretches)
   Sheet { stretches, allowed, counted, balance: price.balance(agreed, allowed, counted) }
+}
+
+fn total_counted(stretches: [Stretch]) -> Int {
+  claim result == counted_in(stretches)
+
+  stretches.sum(stretch => stretch.counted())
 }
 
 // When the allowance ran out, if that was before loading was completed.
@@ -100,17 +86,6 @@ fn late_from(stretches: [Stretch]) -> Minute? {
   }
 
   stretches.first_where(stretch => stretch.is_late)?.from
-}
-
-proof fn late_from_is_exact(stay: Stay, stretches: List<Stretch>, minute: Int) {
-  require are_in_order(stretches), every stretch in stretches { is_true(stay, stretch) }
-  require stretches.count(it => it.from <= minute < it.to) == 1, stay.allowed_shares > 0
-  claim is_late_at(stay, minute)
-    == (stretches.first_where(stretch => stretch.is_late) is some(first) and first.from <= minute)
-
-  if stretches.first_where(stretch => stretch.is_late) is some(first) and first.from <= minute {
-    late_stays_late(stay, first.from, minute)
-  }
 }
 
 // Once its excuse has ended, a stoppage changes nothing. So it doesn't hold up the sheet either,

@@ -55,7 +55,10 @@ pub data Stay {
 // Returns none unless the diary has an arrival, a completion after it, and any cargo that the
 // allowance needs.
 pub fn stay_of(agreed: Terms, diary: Diary) -> Stay? {
-  claim if result is some(stay) { is_read_from(stay, agreed, diary) }
+  claim if result is some(stay) {
+    is_read_from(stay, agreed, diary) and stay.allowed_shares > 0
+  }
+
   claim (result is not none)
     == (diary.arrival() is some(first)
       and diary.completion() is some(last)
