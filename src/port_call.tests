@@ -2,6 +2,10 @@ import bytes
 import codec
 import ./calls { call_with, type_in }
 
+fn read_hex(hex: Str) -> PortCall? {
+  bytes.read_row<PortCall>(codec.from_hex(hex.replace("\n", "")) else panic("that's hex"))
+}
+
 // A row that was written by the release before loading rates, from the lines in the test below.
 const old_row = """
   85143b40c356d22fde09e506826c28abeda103f889d68b19904103c0ac9d04a503de10af2ed85d40c120fd1b2885c901
@@ -32,8 +36,7 @@ test "a sheet that was saved before loading rates opens with all its terms and e
     ANSWER E4 stopped
     """)
   type_in(edit call, "REMOVE E5\nCOMPLETED 5th 09:00", :theirs)
-  row = codec.from_hex(old_row.replace("\n", "")) else panic("that's hex")
-  expect bytes.read_row<PortCall>(row) == call
+  expect read_hex(old_row) == call
 }
 
 // Rows that were written by the release before `end except breakdown`, from the lines below.
@@ -64,6 +67,26 @@ test "a sheet that was saved when excuses could only end or continue opens with 
     TERM strike excused 40%
     LOADED 2 900t 5th 06:00
     """)
-  row = codec.from_hex(hex.replace("\n", "")) else panic("that's hex")
-  expect bytes.read_row<PortCall>(row) == call
+  expect read_hex(hex) == call
+}
+
+// A row that was written by the first release to keep a hidden answer, from the lines below.
+const row_with_their_answers = """
+  85143b40c356d22fde09e503826c28abeda103f889d68b19904101c0afee02a203de10af2ed85d40c1f88983610ab815
+  99271b9086c9011ba085c901c123c141010140c21990c0703c83610ab81599271b4487c9011b5486c901c0e158028e00
+  00992722358a36703cd13dba4dc45b276a2d7af389fb8ad4aa55d9030201011864196801e0435553441864c1c5b519a0
+  05186418641a009f24c0749082c35d62d1826c28abeda203f889d68b19904101c0ac9d024101c0afee03a103de10af2e
+  d85d40c21990c0fb8a83610ab81599271b1886c9011bdc85c901c123c141010341024b4d5620536572656e646962
+  """
+
+test "a sheet that was saved with their own answers opens with them, even one that's hidden" {
+  var call = call_with("""
+    TERM excuses end except breakdown
+    WORK 1 4th 08:00 12:00
+    STOP rain all 4th 11:00 15:00
+    ANSWER E2 worked
+    """)
+  theirs = "ANSWER E2 stopped\nREMOVE E2\nSTOP strike 1 4th 09:00 10:00\nANSWER E3 worked"
+  type_in(edit call, theirs, :theirs)
+  expect read_hex(row_with_their_answers) == call
 }
