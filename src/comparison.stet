@@ -43,10 +43,10 @@ fn Difference.counted(self, stretch: Stretch?) -> Int { (@to - @from) * (stretch
 
 // What the other party says differently.
 pub fn dispute_lines(ours: Diary, dispute: Dispute) -> List<Text> {
-  denied = ours.entries.filter(entry => dispute.denied.has(entry.id))
-  answers = dispute.added.answers.filter(answer => not dispute.denied.has(answer.stoppage))
-  denied.map(entry => "They leave out {entry.text()}")
-    + dispute.added.entries.map(entry => "They add {entry.text()}")
+  left_out = ours.entries.filter(entry => dispute.left_out.has(entry.id))
+  answers = dispute.own.answers.filter(answer => not dispute.left_out.has(answer.stoppage))
+  left_out.map(entry => "They leave out {entry.text()}")
+    + dispute.own.entries.map(entry => "They add {entry.text()}")
     + answers.map(answer => "They say {answer.text()}")
 }
 

@@ -72,7 +72,7 @@ fn PortCall.set_terms(edit self, side: Side, chosen: Terms) {
     fail refusal(:order, "Both sides share the terms. Go back with OURS first.")
   }
 
-  entries = @ours.entries + @dispute.added.entries
+  entries = @ours.entries + @dispute.own.entries
   if entries.first_where(entry => not is_aboard(entry.event, chosen)) is some(entry) {
     fail refusal(:hatch, "E{entry.id} names a hatch that the ship would no longer have.")
   }
@@ -88,7 +88,7 @@ fn PortCall.enter(edit self, side: Side, event: Event, remark: Label) {
     fail refusal(:hatch, "The ship's last hatch is number {agreed.hatches}.")
   }
 
-  edit written = if side is :ours { @ours } else { @dispute.added }
+  edit written = if side is :ours { @ours } else { @dispute.own }
   if written.entries.size >= max_entries {
     fail refusal(:full, "Each side has room for {max_entries} entries.")
   }
@@ -117,8 +117,9 @@ fn PortCall.restore(edit self, side: Side, id: EntryId) {
     fail refusal(:order, "RESTORE is for their version, after DISPUTE.")
   }
 
-  at = @dispute.denied.find(id) else fail refusal(:entry, "They haven't left out an E{id} of ours.")
-  _ = @dispute.denied.remove(at)
+  at = @dispute.left_out.find(id)
+    else fail refusal(:entry, "They haven't left out an E{id} of ours.")
+  _ = @dispute.left_out.remove(at)
 }
 
 fn PortCall.answer(edit self, side: Side, stoppage: EntryId, verdict: Verdict) {
@@ -128,7 +129,7 @@ fn PortCall.answer(edit self, side: Side, stoppage: EntryId, verdict: Verdict) {
     else fail refusal(:entry, "E{stoppage} isn't a stoppage that contradicts any work.")
   match side {
     :ours => @ours.record(answer)
-    :theirs => @dispute.added.record(answer)
+    :theirs => @dispute.own.record(answer)
   }
 }
 

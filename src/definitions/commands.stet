@@ -22,21 +22,21 @@ pub spec fn is_obeyed(
 
 // This is true of a new port call, and every command keeps it true.
 pub spec fn is_well_kept(call: PortCall) -> Bool {
-  added = call.dispute.added
+  own = call.dispute.own
   are_numbered(call.ours.entries, call.last_entry)
-    and are_numbered(added.entries, call.last_entry)
+    and are_numbered(own.entries, call.last_entry)
     and (every one in call.ours.entries {
-      every other in added.entries { one.id != other.id }
+      every other in own.entries { one.id != other.id }
     })
-    and (every id in call.dispute.denied {
-      call.dispute.denied.count_of(id) == 1 and any entry in call.ours.entries { entry.id == id }
+    and (every id in call.dispute.left_out {
+      call.dispute.left_out.count_of(id) == 1 and any entry in call.ours.entries { entry.id == id }
     })
     and (every id: EntryId {
       call.ours.answer_for(id) is none or any entry in call.ours.entries { entry.id == id }
     })
-    and answers_each_once(added)
+    and answers_each_once(own)
     and match call.terms {
-      none => call.ours.entries.is_empty() and added.entries.is_empty()
+      none => call.ours.entries.is_empty() and own.entries.is_empty()
       some(agreed) => has_named_hatches(call, agreed)
     }
 }
@@ -52,7 +52,7 @@ spec fn are_numbered(entries: [Entry], last: EntryId) -> Bool {
 // Under these terms, the ship has every hatch that either side has named.
 spec fn has_named_hatches(call: PortCall, agreed: Terms) -> Bool {
   (every entry in call.ours.entries { fits_ship(entry.event, agreed) })
-    and every entry in call.dispute.added.entries { fits_ship(entry.event, agreed) }
+    and every entry in call.dispute.own.entries { fits_ship(entry.event, agreed) }
 }
 
 pub spec fn fits_ship(event: Event, agreed: Terms) -> Bool {
@@ -85,7 +85,7 @@ pub spec fn answer_in(call: PortCall, side: Side, stoppage: EntryId) -> Answer? 
 }
 
 pub spec fn is_allowed(call: PortCall, side: Side, command: Command) -> Bool {
-  written = if side is :ours { call.ours } else { call.dispute.added }
+  written = if side is :ours { call.ours } else { call.dispute.own }
   match command {
     :select(chosen) => side is :ours and has_named_hatches(call, chosen)
     :amend(amendment) => side is :ours
@@ -94,7 +94,7 @@ pub spec fn is_allowed(call: PortCall, side: Side, command: Command) -> Bool {
     :enter(event, _) =>
       call.terms is some(agreed) and fits_ship(event, agreed) and written.entries.size < 500
     :remove(id) => any entry: Entry { has_entry(call, side, entry) and entry.id == id }
-    :restore(id) => side is :theirs and call.dispute.denied.has(id)
+    :restore(id) => side is :theirs and call.dispute.left_out.has(id)
     :answer(id, _) => any work: Entry { is_asked_about(call, side, id, work) }
   }
 }
@@ -166,7 +166,7 @@ spec fn keeps_their_own_answers(
   command: Command,
 ) -> Bool {
   every id: EntryId {
-    after.dispute.added.answer_for(id) == before.dispute.added.answer_for(id) or match command {
+    after.dispute.own.answer_for(id) == before.dispute.own.answer_for(id) or match command {
       :answer(named, _) => named == id and side is :theirs
       :remove(named) => named == id and every entry in after.ours.entries { entry.id != id }
       else => false
@@ -177,7 +177,7 @@ spec fn keeps_their_own_answers(
 spec fn sets_answer(before: PortCall, after: PortCall, side: Side, command: Command) -> Bool {
   match command {
     :remove(id) => answer_in(after, side, id) is none and answer_in(after, :theirs, id) is none
-    :restore(id) => answer_in(after, :theirs, id) == match before.dispute.added.answer_for(id) {
+    :restore(id) => answer_in(after, :theirs, id) == match before.dispute.own.answer_for(id) {
       some(own) => own
       none => answer_in(before, :ours, id)
     }

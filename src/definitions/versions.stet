@@ -4,13 +4,13 @@ import ../dispute { Dispute }
 
 // It's one that they added, or one of ours that they haven't left out.
 pub spec fn is_their_entry(dispute: Dispute, ours: Diary, entry: Entry) -> Bool {
-  dispute.added.entries.has(entry) or (ours.entries.has(entry) and not dispute.denied.has(entry.id))
+  dispute.own.entries.has(entry) or (ours.entries.has(entry) and not dispute.left_out.has(entry.id))
 }
 
 // Their own answer about a stoppage, or else ours. There's none while they leave the stoppage out.
 pub spec fn their_answer(dispute: Dispute, ours: Diary, stoppage: EntryId) -> Answer? {
-  if dispute.denied.has(stoppage) { return none }
-  if dispute.added.answer_for(stoppage) is some(own) { own } else { ours.answer_for(stoppage) }
+  if dispute.left_out.has(stoppage) { return none }
+  if dispute.own.answer_for(stoppage) is some(own) { own } else { ours.answer_for(stoppage) }
 }
 
 pub spec fn answers_each_once(diary: Diary) -> Bool {

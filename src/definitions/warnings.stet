@@ -43,6 +43,6 @@ pub spec fn drops_an_objection(before: PortCall, after: PortCall) -> Bool {
   any entry in before.ours.entries {
     not after.ours.entries.has(entry)
       and (not has_entry(before, :theirs, entry)
-        or before.dispute.added.answer_for(entry.id) is not none)
+        or before.dispute.own.answer_for(entry.id) is not none)
   }
 }
