@@ -44,10 +44,9 @@ fn Difference.counted(self, stretch: Stretch?) -> Int { (@to - @from) * (stretch
 // What the other party says differently.
 pub fn dispute_lines(ours: Diary, dispute: Dispute) -> List<Text> {
   left_out = ours.entries.filter(entry => dispute.left_out.has(entry.id))
-  answers = dispute.own.answers.filter(answer => not dispute.left_out.has(answer.stoppage))
   left_out.map(entry => "They leave out {entry.text()}")
     + dispute.own.entries.map(entry => "They add {entry.text()}")
-    + answers.map(answer => "They say {answer.text()}")
+    + dispute.shown_answers().map(answer => "They say {answer.text()}")
 }
 
 // Where that makes the count differ, and what each side comes to.

@@ -2,21 +2,24 @@
 // an entry that both accept is made once.
 import server/store
 import ./definitions/versions { answers_each_once, is_their_entry, their_answer }
-import ./diary { Diary, Entry, EntryId }
+import ./diary { Answer, Diary, Entry, EntryId }
 
-pub data Dispute {
+pub type Dispute {
   // Entries of ours that they don't accept.
-  left_out: List<EntryId> = [],
+  pub readonly left_out: List<EntryId> = [],
 
   // The entries that they've added, and every answer that they've given, even about a stoppage of
   // ours. Such an answer is kept, but hidden, while they leave its stoppage out.
-  own: Diary = Diary {},
+  pub readonly own: Diary = Diary {},
 }
 
 pub Dispute is store.Row {
   left_out as "denied"
   own as "added"
 }
+
+// They agree with all that we say.
+pub fn Dispute.new() -> Dispute { Dispute {} }
 
 pub fn Dispute.applied_to(self, ours: Diary) -> Diary {
   claim every entry: Entry {
@@ -29,28 +32,29 @@ pub fn Dispute.applied_to(self, ours: Diary) -> Diary {
   }
 
   var theirs = ours
-  for done, answer in @own.answers {
-    invariant if answers_each_once(@own) {
-      every given in @own.answers[..done] { theirs.answer_for(given.stoppage) == given }
-    }
-
-    invariant every id: EntryId {
-      theirs.answer_for(id) == ours.answer_for(id)
-        or any given in @own.answers[..done] { given.stoppage == id }
-    }
-
-    theirs.record(answer)
-  }
-
-  // An entry that they leave out takes its answer with it, whoever gave that.
-  spec answered = theirs
   for done, id in @left_out {
     invariant every other: EntryId {
       theirs.answer_for(other)
-        == if @left_out[..done].has(other) { none } else { answered.answer_for(other) }
+        == if @left_out[..done].has(other) { none } else { ours.answer_for(other) }
     }
 
     theirs.remove(id)
+  }
+
+  spec accepted = theirs
+  answers = @shown_answers()
+  spec shown = answers
+  for done, answer in take answers {
+    invariant if answers_each_once(@own) {
+      every given in shown[..done] { theirs.answer_for(given.stoppage) == given }
+    }
+
+    invariant every id: EntryId {
+      theirs.answer_for(id) == accepted.answer_for(id)
+        or any given in shown[..done] { given.stoppage == id }
+    }
+
+    theirs.record(answer)
   }
 
   theirs.entries.extend(@own.entries)
@@ -58,14 +62,30 @@ pub fn Dispute.applied_to(self, ours: Diary) -> Diary {
   theirs
 }
 
+// Their own answers, without those that are hidden.
+pub fn Dispute.shown_answers(self) -> List<Answer> {
+  @own.answers.filter(answer => not @left_out.has(answer.stoppage))
+}
+
 // Whether they've left out this entry of ours, or given their own answer about it.
 pub fn Dispute.is_about(self, id: EntryId) -> Bool {
   @left_out.has(id) or @own.answer_for(id) is not none
 }
 
+pub fn Dispute.enter(edit self, take entry: Entry) { @own.entries.push(entry) }
+
+pub fn Dispute.record(edit self, take answer: Answer) { @own.record(answer) }
+
 // Takes out an entry that their version has. Their answer about one of ours is kept for RESTORE.
 pub fn Dispute.remove(edit self, id: EntryId) {
   if @own.has(id) { @own.remove(id) } else { @left_out.push(id) }
+}
+
+// Puts back an entry of ours. Returns false if they hadn't left it out.
+pub fn Dispute.restore(edit self, id: EntryId) -> Bool {
+  at = @left_out.find(id) else return false
+  _ = @left_out.remove(at)
+  true
 }
 
 // Drops all mention of an entry that has been removed from our version.

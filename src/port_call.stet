@@ -15,7 +15,7 @@ pub data PortCall {
   vessel: Label,
   terms: Terms? = none,
   ours: Diary = Diary {},
-  dispute: Dispute = Dispute {},
+  dispute: Dispute = Dispute(),
   last_entry: EntryId = 0,
 }
 
@@ -88,13 +88,17 @@ fn PortCall.enter(edit self, side: Side, event: Event, remark: Label) {
     fail refusal(:hatch, "The ship's last hatch is number {agreed.hatches}.")
   }
 
-  edit written = if side is :ours { @ours } else { @dispute.own }
+  written = if side is :ours { @ours } else { @dispute.own }
   if written.entries.size >= max_entries {
     fail refusal(:full, "Each side has room for {max_entries} entries.")
   }
 
   @last_entry += 1
-  written.entries.push(Entry { id: @last_entry, event, remark })
+  entry = Entry { id: @last_entry, event, remark }
+  match side {
+    :ours => @ours.entries.push(entry)
+    :theirs => @dispute.enter(entry)
+  }
 }
 
 fn PortCall.remove(edit self, side: Side, id: EntryId) {
@@ -117,9 +121,9 @@ fn PortCall.restore(edit self, side: Side, id: EntryId) {
     fail refusal(:order, "RESTORE is for their version, after DISPUTE.")
   }
 
-  at = @dispute.left_out.find(id)
-    else fail refusal(:entry, "They haven't left out an E{id} of ours.")
-  _ = @dispute.left_out.remove(at)
+  if not @dispute.restore(id) {
+    fail refusal(:entry, "They haven't left out an E{id} of ours.")
+  }
 }
 
 fn PortCall.answer(edit self, side: Side, stoppage: EntryId, verdict: Verdict) {
@@ -129,7 +133,7 @@ fn PortCall.answer(edit self, side: Side, stoppage: EntryId, verdict: Verdict) {
     else fail refusal(:entry, "E{stoppage} isn't a stoppage that contradicts any work.")
   match side {
     :ours => @ours.record(answer)
-    :theirs => @dispute.own.record(answer)
+    :theirs => @dispute.record(answer)
   }
 }
 
