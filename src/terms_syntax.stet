@@ -1,5 +1,6 @@
 // Parses the arguments of TERMS and TERM.
 import ./clock { Length }
+import ./decimals { read_units }
 import ./definitions/numbers { rate_in }
 import ./refusal { Refusal, refusal }
 import ./terms {
@@ -93,19 +94,7 @@ fn parse_rate(word: Str) -> DailyRate {
     else fail refusal(:syntax, "Write a day's rate as 12000 or 12000.50, up to 1000000000.")
 }
 
-// Money.read accepts too much. It takes 24.000 as 24, where a contract may mean 24,000.
-fn read_rate(word: Str) -> DailyRate? {
-  (whole, fraction) = word.cut('.')
-  cents = match fraction {
-    none => 0
-    some(digits) if digits.size == 1 => 10 * try digits.parse_digits(10)
-    some(digits) if digits.size == 2 => try digits.parse_digits(10)
-    else => return none
-  }
-
-  whole_cents = try (try whole.parse_digits(10)).checked_mul(100)
-  DailyRate.of(Money.units(try whole_cents.checked_add(cents)))
-}
+fn read_rate(word: Str) -> DailyRate? { DailyRate.of(Money.units(try read_units(word, 2))) }
 
 fn parse_currency(word: Str) -> Currency {
   Currency.of(word.upper_ascii()) else fail refusal(:syntax, "A currency is three letters.")
