@@ -37,9 +37,12 @@ pub fn Hatches.meets(self, others: Hatches) -> Bool {
 pub fn Hatches.text(self) -> Text {
   match self {
     :all => "all"
-    :listed(numbers) => numbers.map(number => "{number}").join(",")
+    :listed(numbers) => hatches_text(numbers)
   }
 }
+
+// As they would be typed, as in 1,3,4.
+pub fn hatches_text(numbers: [Int]) -> Text { numbers.map(number => "{number}").join(",") }
 
 // Some hatches, from the start of the minute `from` up to the start of the minute `to`.
 pub data Spell { hatches: Hatches, from: Minute, to: Minute } where from < to
@@ -93,6 +96,9 @@ pub fn Event.halt(self) -> Spell? {
 
 // Entries are numbered from 1, and a number is never used again.
 pub type EntryId = Int
+
+// As in E3, E7.
+pub fn entries_text(ids: [EntryId]) -> Text { ids.map(id => "E{id}").join(", ") }
 
 pub data Entry { id: EntryId, event: Event, remark: Label = "" }
 

@@ -6,7 +6,7 @@ import ./definitions/soundness {
   are_at_odds, asks_for_cargo, asks_for_readiness, has_doubt_at, has_load, has_readiness,
   is_coherent, is_raised, is_warranted, lists_overlapping_work, lists_unloaded, lists_unready,
 }
-import ./diary { Diary, Entry, EntryId, Event, Hatches }
+import ./diary { Diary, Entry, EntryId, Event, entries_text, hatches_text }
 import ./terms { Hatch, Terms }
 
 pub type Question =
@@ -164,18 +164,18 @@ pub fn Question.text(self) -> Text {
   match self {
     :no_arrival => "When did the ship arrive? Enter ARRIVED date time."
     :no_readiness(numbers) => {
-      hatches = Hatches.listed(numbers).text()
+      hatches = hatches_text(numbers)
       "When was the ship ready to load at hatch {hatches}? Enter READY {hatches} date time."
     }
     :no_cargo(numbers) => {
-      hatches = Hatches.listed(numbers).text()
+      hatches = hatches_text(numbers)
       "What was loaded at hatch {hatches}? Enter LOADED hatch tonnes date time for each."
     }
     :no_completion => "When was loading completed? Enter COMPLETED date time."
     :clash(first, second) =>
       "Which is wrong, ({first.text()}) or ({second.text()})? REMOVE E{first.id} or E{second.id}."
     :overlap(stoppage, work, _) => {
-      entries = work.map(id => "E{id}").join(", ")
+      entries = entries_text(work)
       choices = "ANSWER E{stoppage.id} worked or stopped."
       "Did the work in {entries} go on during ({stoppage.text()})? {choices}"
     }

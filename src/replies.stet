@@ -1,7 +1,7 @@
 // Words the replies. Each is any number of indented lines, and then one that begins with OK or ERR.
 import ./definitions/commands { is_obeyed, is_well_kept }
 import ./comparison { comparison_lines, dispute_lines, gap_text }
-import ./diary { Entry }
+import ./diary { Entry, entries_text }
 import ./port_call { Command, PortCall, Side }
 import ./protocol { Query }
 import ./questions { Question, contradictions, open_questions }
@@ -53,8 +53,7 @@ fn warnings(before: PortCall, after: PortCall, side: Side, command: Command) -> 
       earlier = before.version(side).answer_for(stoppage) else return []
       answer = after.version(side).answer_for(stoppage) else panic("it was just answered")
       if answer.verdict == earlier.verdict { return [] }
-      work = answer.work.map(id => "E{id}").join(", ")
-      ["This replaces {earlier.text()}, and covers the work in {work}."]
+      ["This replaces {earlier.text()}, and covers the work in {entries_text(answer.work)}."]
     }
     // Nobody can tell that a later entry replaces this one, so their objection can't be kept for
     // it.

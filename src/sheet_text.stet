@@ -3,7 +3,7 @@ import ./allowance { tally }
 import ./cargo { tonnes_text }
 import ./clock { fine_length_text, length_text, time_text }
 import ./definitions/warnings { is_deducted, points_out_overrun }
-import ./diary { Diary, Entry, EntryId }
+import ./diary { Diary, Entry, EntryId, entries_text, hatches_text }
 import ./rows { Less, Row, grouped, rows_of }
 import ./shares { shares_per_minute }
 import ./sheet { Sheet }
@@ -23,8 +23,11 @@ pub fn sheet_lines(agreed: Terms, diary: Diary, sheet: Sheet) -> List<Text> {
 
   lines.append(rows_of(sheet.stretches).flat_map(row => row_lines(row)))
   deducted = deducted_entries(sheet)
-  unused = undeducted(diary, deducted).map(id => "E{id}")
-  if not unused.is_empty() { lines.push("Nothing is deducted for {unused.join(", ")}.") }
+  unused = undeducted(diary, deducted)
+  if not unused.is_empty() {
+    lines.push("Nothing is deducted for {entries_text(unused)}.")
+  }
+
   for entry in diary.entries {
     if deducted.has(entry.id) { lines.append(overrun_lines(diary, entry)) }
   }
@@ -60,9 +63,8 @@ fn row_lines(row: Row) -> List<Text> {
 
 pub fn deduction_text(stretch: Stretch, less: Less) -> Text {
   deduction = less.deduction
-  numbers = less.hatches.map(hatch => "{hatch}").join(",")
   reason = "E{deduction.entry} under term {deduction.term.text()}"
-  text = "{reason}, {deduction.percent}% at hatch {numbers}"
+  text = "{reason}, {deduction.percent}% at hatch {hatches_text(less.hatches)}"
   hatches = stretch.deductions.size
   if stretch.open < hatches {
     "{text}, with {stretch.open} of {hatches} hatches open"
