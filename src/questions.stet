@@ -19,7 +19,7 @@ pub type Question =
   // A hatch was both stopped and worked, and from `from` the agent hasn't said which stands.
   | overlap(stoppage: Entry, work: List<EntryId>, from: Minute)
 
-pub fn open_questions(agreed: Terms, diary: Diary) -> List<Question> {
+pub fn questions_about(agreed: Terms, diary: Diary) -> List<Question> {
   claim every entry in diary.entries { is_raised(diary, entry, result) }
 
   // It asks about a gap or a clash just if the diary has one.

@@ -5,7 +5,7 @@ fn asked(lines: Str) -> List<Text> { contradictions(call_with(lines).ours).map(i
 
 test "an unfinished diary is asked for what it lacks" {
   call = call_with("TERM hatches 3\nREADY 1 4th 08:00")
-  expect open_questions(call.agreed_terms(), call.ours)
+  expect questions_about(call.agreed_terms(), call.ours)
     == [:no_arrival, :no_readiness([2, 3]), :no_completion]
 }
 
@@ -13,7 +13,7 @@ test "a loading rate asks once for all the missing cargo, after any readiness" {
   call = call_with(
     "TERMS working 3 {each("1t", "1t/workable")} 1\nREADY 1 4th 08:00\nLOADED 2 1t 4th 09:00"
   )
-  expect open_questions(call.agreed_terms(), call.ours)
+  expect questions_about(call.agreed_terms(), call.ours)
     == [:no_arrival, :no_readiness([2, 3]), :no_cargo([1, 3]), :no_completion]
 }
 

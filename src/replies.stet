@@ -4,7 +4,7 @@ import ./comparison { comparison_lines, dispute_lines, gap_text }
 import ./diary { Entry, entries_text }
 import ./port_call { Command, PortCall, Side }
 import ./protocol { Query }
-import ./questions { Question, contradictions, open_questions }
+import ./questions { Question, contradictions, questions_about }
 import ./sheet { Unsettled, settle }
 import ./sheet_text { balance_text, sheet_lines }
 import ./definitions/warnings as warning_rules { drops_an_objection, reverses_an_answer }
@@ -13,7 +13,7 @@ pub fn ok(summary: Str, lines: [Text] = []) -> Text { indented(lines) + "OK {sum
 
 fn indented(lines: [Text]) -> Text { lines.map(line => "  {line}\n").join("") }
 
-// A reply about their version says so, since it's easy to forget which one is open.
+// A reply about their version says so, since it's easy to forget which is the current one.
 fn ok_in(side: Side, summary: Str, lines: [Text] = []) -> Text {
   if side is :theirs { ok("In their version: {summary}", lines) } else { ok(summary, lines) }
 }
@@ -74,8 +74,8 @@ pub fn to_query(call: PortCall, side: Side, query: Query) -> Text {
       ok_in(side, "{diary.entries.size.with_noun("entry", "entries")}.", lines)
     }
     :questions => {
-      open = open_questions(agreed, diary)
-      ok_in(side, "{open.size.with_noun("question", "questions")}.", ask(open))
+      questions = questions_about(agreed, diary)
+      ok_in(side, "{questions.size.with_noun("question", "questions")}.", ask(questions))
     }
     :sheet => {
       sheet = settle(agreed, diary) catch e { return unsettled(e, side, side) }
@@ -90,12 +90,11 @@ pub fn to_query(call: PortCall, side: Side, query: Query) -> Text {
   }
 }
 
-fn ask(open: [Question]) -> List<Text> { open.map(question => "ASK {question.text()}") }
+fn ask(questions: [Question]) -> List<Text> { questions.map(question => "ASK {question.text()}") }
 
-// An ANSWER or a REMOVE goes to the version that's open, which may not be the one that's asked
-// about.
-fn unsettled(failure: Unsettled, asked: Side, open: Side) -> Text {
-  advice = match (asked, open) {
+// An ANSWER or a REMOVE goes to the current version, which may not be the one that's asked about.
+fn unsettled(failure: Unsettled, asked: Side, current: Side) -> Text {
+  advice = match (asked, current) {
     (:ours, :theirs) => " Enter OURS."
     (:theirs, :ours) => " Enter DISPUTE."
     else => ""

@@ -119,13 +119,13 @@ fn Story.entered(self) -> PortCall {
 
 // ## The model
 
-data Reason { entry: Int, term: Text, percent: Int, open: Int }
+data Reason { entry: Int, term: Text, percent: Int, open_hatches: Int }
 
 // One minute, with the reason for each hatch's deduction.
 data Tick { is_late: Bool, reasons: List<Reason?> }
 
 // There are 600 shares to a minute.
-fn Reason.shares(self) -> Int { @percent * 6 / @open }
+fn Reason.shares(self) -> Int { @percent * 6 / @open_hatches }
 
 fn Tick.shares(self) -> Int { 600 - @reasons.sum(reason => reason?.shares() else 0) }
 
@@ -134,7 +134,7 @@ fn Story.reason(self, side: Side, index: Int, minute: Int, is_late: Bool) -> Rea
   only_breakdowns = is_late and @drawn.excuses is :end_except_breakdown
   finishes = @finishes(side)
   if not is_open(finishes, index, minute) { return none }
-  open = [0, 1, 2].count(other => is_open(finishes, other, minute))
+  open_hatches = [0, 1, 2].count(other => is_open(finishes, other, minute))
   agreed = @agreed()
   here = @notes_of(side).filter(((_, note)) => note.holds(index, minute))
   has_work = here.any(((_, note)) => note.cause is none)
@@ -143,7 +143,7 @@ fn Story.reason(self, side: Side, index: Int, minute: Int, is_late: Bool) -> Rea
   is_waiting = minute < @ready[index] + agreed.notice and not only_breakdowns
   if is_waiting and not (is_worked and agreed.early_work_counts) {
     term = if minute < @ready[index] { "readiness" } else { "notice" }
-    return Reason { entry: index + 3, term, percent: 100, open }
+    return Reason { entry: index + 3, term, percent: 100, open_hatches }
   }
 
   var best: Reason? = none
@@ -158,7 +158,7 @@ fn Story.reason(self, side: Side, index: Int, minute: Int, is_late: Bool) -> Rea
       else => continue
     }
 
-    if percent > (best?.percent else 0) { best = Reason { entry, term, percent, open } }
+    if percent > (best?.percent else 0) { best = Reason { entry, term, percent, open_hatches } }
   }
 
   best
@@ -224,7 +224,12 @@ fn Tick.explained(self) -> List<(Text, Int)> {
     hatches = [1, 2, 3].filter(hatch => @reasons[hatch - 1] == reason).map(hatch => "{hatch}")
     words =
       "E{reason.entry} under term {reason.term}, {reason.percent}% at hatch {hatches.join(",")}"
-    ending = if reason.open == 3 { "" } else { ", with {reason.open} of 3 hatches open" }
+    ending = if reason.open_hatches == 3 {
+      ""
+    } else {
+      ", with {reason.open_hatches} of 3 hatches open"
+    }
+
     found.push_unique((words + ending, reason.shares() * hatches.size))
   }
 

@@ -34,13 +34,13 @@ pub fn rows_of(stretches: [Stretch]) -> List<Row> {
 // A stretch's different deductions.
 pub fn grouped(stretch: Stretch) -> List<Less> {
   spec length = stretch.to - stretch.from
-  claim are_groups_of(stretch.deductions, length * one_percent(stretch.open), result)
+  claim are_groups_of(stretch.deductions, length * one_percent(stretch.open_hatches), result)
 
   // What's counted and what's taken off add up to the whole stretch, so nothing is taken off twice.
-  claim length * left_by(stretch.deductions, stretch.open) + result.sum(less => less.shares)
+  claim length * left_by(stretch.deductions, stretch.open_hatches) + result.sum(less => less.shares)
     == length * shares_per_minute
 
-  per_percent = (stretch.to - stretch.from) * shares_per_percent(stretch.open)
+  per_percent = (stretch.to - stretch.from) * shares_per_percent(stretch.open_hatches)
   var groups = List<Less>()
   for index, place in stretch.deductions {
     invariant are_groups_of(stretch.deductions[..index], per_percent, groups)

@@ -5,8 +5,8 @@ import ./terms { Hatch }
 pub const shares_per_minute = 100 * 720_720
 
 // One percent of one hatch's part of a minute, when that many hatches are open.
-pub fn shares_per_percent(open: Hatch) -> Int {
-  claim 100 * open * result == shares_per_minute
+pub fn shares_per_percent(open_hatches: Hatch) -> Int {
+  claim 100 * open_hatches * result == shares_per_minute
 
-  shares_per_minute / 100 / open
+  shares_per_minute / 100 / open_hatches
 }

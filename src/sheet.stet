@@ -8,7 +8,7 @@ import ./definitions/soundness {
 import ./diary { Diary }
 import ./lemmas/one_stay { late_stays_late }
 import ./price
-import ./questions { Question, open_questions }
+import ./questions { Question, questions_about }
 import ./stay { Stay, Term, stay_of }
 import ./stretches { Stretch, divide }
 import ./terms { ExcusesTerm, Money, Terms }
@@ -58,7 +58,7 @@ pub fn settle(agreed: Terms, diary: Diary) -> Sheet fails Unsettled {
     }
   }
 
-  questions = open_questions(agreed, diary)
+  questions = questions_about(agreed, diary)
   stay = stay_of(agreed, diary) else fail Unsettled { questions }
   stretches = divide(stay)
   ran_out = late_from(stretches)

@@ -93,11 +93,11 @@ test "each form excuses just the stoppages that README.md says it does" {
 }
 
 test "a minute is shared exactly, however many hatches are open" {
-  open = each(1..=16)
+  open_hatches = each(1..=16)
   var lines = "TERMS working 16 1h 1000000000\nTERM notice 0h\nTERM excuses continue\n"
-  for hatch in open + 1..=16 { lines.add("LOADED {hatch} 1t 4th 00:00\n") }
+  for hatch in open_hatches + 1..=16 { lines.add("LOADED {hatch} 1t 4th 00:00\n") }
   sheet = sheet_for(
-    "{lines}STOP rain 1 4th 00:00 0{open / 4}:{(open % 4 * 15).zero_pad(2)}\nCOMPLETED 5th 01:15"
+    "{lines}STOP rain 1 4th 00:00 0{open_hatches / 4}:{(open_hatches % 4 * 15).zero_pad(2)}\nCOMPLETED 5th 01:15"
   )
 
   // The rain lasts a quarter of an hour for each open hatch.

@@ -66,8 +66,8 @@ pub fn deduction_text(stretch: Stretch, less: Less) -> Text {
   reason = "E{deduction.entry} under term {deduction.term.text()}"
   text = "{reason}, {deduction.percent}% at hatch {hatches_text(less.hatches)}"
   hatches = stretch.deductions.size
-  if stretch.open < hatches {
-    "{text}, with {stretch.open} of {hatches} hatches open"
+  if stretch.open_hatches < hatches {
+    "{text}, with {stretch.open_hatches} of {hatches} hatches open"
   } else {
     text
   }

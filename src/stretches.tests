@@ -111,11 +111,11 @@ test "each minute counts as it does in the model" (
   var used = 0  // There are 600 to a minute.
   for minute in 0..61 {
     [stretch] = stretches.filter(it => it.from <= minute < it.to) else panic("not exactly one")
-    open = [0, 1, 2].filter(index => is_open(finishes, index, minute))
+    open_indexes = [0, 1, 2].filter(index => is_open(finishes, index, minute))
     is_late = used >= 600 * (allowance + 1)
     expect stretch.is_late == is_late
     for index in 0..3 {
-      if not open.has(index) {
+      if not open_indexes.has(index) {
         expect stretch.deductions[index] is none
         continue
       }
@@ -127,7 +127,7 @@ test "each minute counts as it does in the model" (
       }
 
       expect 100 - percent_of(stretch.deductions[index]) == percent
-      used += percent * 6 / open.size
+      used += percent * 6 / open_indexes.size
     }
   }
 

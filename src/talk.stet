@@ -26,12 +26,12 @@ pub const options: listener.Options = listener.Options {
 
 // The sheet that a connection is in. While it's paused, the agent may believe that they're in
 // another sheet or version, so it takes no requests until they say to RESUME.
-type Place = nowhere | open(CallId) | paused(CallId)
+type Place = nowhere | active(CallId) | paused(CallId)
 
 fn Place.call_id(self) -> CallId? {
   match self {
     :nowhere => none
-    :open(id) | :paused(id) => id
+    :active(id) | :paused(id) => id
   }
 }
 
@@ -73,7 +73,7 @@ pub fn handle_connection(edit connection: listener.Connection) {
 }
 
 fn Session.pause(edit self) {
-  if @place is :open(id) { @place = :paused(id) }
+  if @place is :active(id) { @place = :paused(id) }
 }
 
 fn Session.report_refusal(self, refused: Refusal) -> Text {
@@ -97,13 +97,13 @@ fn report_failure(failure: error.Error) -> Text {
 }
 
 fn Session.respond(edit self, request: Request) -> Text {
-  // A request reaches only the sheet whose key it gives, or the one that's already open. Only
+  // A request reaches only the sheet whose key it gives, or the connection's active one. Only
   // RESUME reaches one that's paused.
   claim before State.call(_, read_id) {
     match request {
       :open(key) | :delete(key) => read_id == state.id_for_key(key)
       :resume => (old @place).call_id() == read_id
-      else => old @place == :open(read_id)
+      else => old @place == :active(read_id)
     }
   }
 
@@ -113,7 +113,7 @@ fn Session.respond(edit self, request: Request) -> Text {
 
   claim before State.add(_, _, _) { request is :new(_) }
   claim before State.apply(_, changed, side, applied) {
-    old @place == :open(changed) and side == old @side and request == :change(applied)
+    old @place == :active(changed) and side == old @side and request == :change(applied)
   }
 
   // A change is confirmed only after it has been made, and the store has said that it's saved.
@@ -125,9 +125,9 @@ fn Session.respond(edit self, request: Request) -> Text {
 
   // The connection moves to the sheet that it's told it's in, and otherwise stays where it was.
   claim match request {
-    :open(key) if succeeds => @place == :open(state.id_for_key(key))
-    :new(_) if succeeds => any State.add(_, added, _) returned _ { @place == :open(added) }
-    :resume if succeeds => @place is :open(resumed) and (old @place).call_id() == resumed
+    :open(key) if succeeds => @place == :active(state.id_for_key(key))
+    :new(_) if succeeds => any State.add(_, added, _) returned _ { @place == :active(added) }
+    :resume if succeeds => @place is :active(resumed) and (old @place).call_id() == resumed
     :delete(key) if succeeds and (old @place).call_id() == state.id_for_key(key) =>
       @place is :nowhere
     else => @place == old @place
@@ -149,7 +149,7 @@ fn Session.respond(edit self, request: Request) -> Text {
       ok("Opened the sheet for {call.vessel}. You're in our version.")
     }
     :change(command) => {
-      id = @open_id()
+      id = @active_id()
 
       // Both are read in one change, so that another clerk's can't come between them.
       (before, after) = database.change(rules.no_caller(), (saved, _) => {
@@ -159,13 +159,13 @@ fn Session.respond(edit self, request: Request) -> Text {
       replies.to_command(before, after, @side, command)
     }
     :show(query) => {
-      call = database.state().call(@open_id())
+      call = database.state().call(@active_id())
 
       // A long diary takes a moment to count, and other agents needn't wait for it.
       cores.compute(() => replies.to_query(call, @side, query)) else fail listener.EndReason.full
     }
     :turn_to(side) => {
-      _ = database.state().call(@open_id()).agreed_terms()
+      _ = database.state().call(@active_id()).agreed_terms()
       @side = side
       match side {
         :ours => ok("You're in our version.")
@@ -175,7 +175,7 @@ fn Session.respond(edit self, request: Request) -> Text {
     :resume => {
       id = @place.call_id() else fail no_sheet()
       call = database.state().call(id)
-      @place = :open(id)
+      @place = :active(id)
       ok("You're in {@side.possessive()} version of the sheet for {call.vessel}.")
     }
     :delete(key) => {
@@ -190,13 +190,13 @@ fn Session.respond(edit self, request: Request) -> Text {
 }
 
 fn Session.begin(edit self, id: CallId) {
-  @place = :open(id)
+  @place = :active(id)
   @side = :ours
 }
 
-fn Session.open_id(self) -> CallId {
+fn Session.active_id(self) -> CallId {
   match @place {
-    :open(id) => id
+    :active(id) => id
     :paused(_) => fail refusal(:order, "This may be meant for another sheet or version.")
     :nowhere => fail no_sheet()
   }

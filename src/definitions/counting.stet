@@ -33,11 +33,13 @@ pub spec fn open_among(stay: Stay, hatch: Int, minute: Int) -> Int {
 }
 
 // The shares in one percent of a hatch's part of a minute, which that many hatches share equally.
-pub spec fn one_percent(open: Int) -> Int {
+pub spec fn one_percent(open_hatches: Int) -> Int {
   claim result >= 0
-  claim if 1 <= open <= 16 { result > 0 and 100 * open * result == shares_per_minute }
+  claim if 1 <= open_hatches <= 16 {
+    result > 0 and 100 * open_hatches * result == shares_per_minute
+  }
 
-  if open >= 1 { shares_per_minute / 100 / open } else { 0 }
+  if open_hatches >= 1 { shares_per_minute / 100 / open_hatches } else { 0 }
 }
 
 spec fn has_work_at(stay: Stay, hatch: Int, minute: Int) -> Bool {
@@ -88,10 +90,10 @@ pub spec fn is_quiet(stay: Stay, from: Int, to: Int) -> Bool {
     and (every closing in stay.closings { not (closing is some(at) and from < at < to) })
 }
 
-// `open` is the number of open hatches, which matters only if something is deducted.
-pub spec fn are_due(stay: Stay, deductions: [Deduction?], open: Int, minute: Int) -> Bool {
+// The number of open hatches matters only if something is deducted.
+pub spec fn are_due(stay: Stay, deductions: [Deduction?], open_hatches: Int, minute: Int) -> Bool {
   deductions.size == stay.hatches
-    and (open == open_among(stay, stay.hatches, minute) or are_none(deductions))
+    and (open_hatches == open_among(stay, stay.hatches, minute) or are_none(deductions))
     and every index in 0..deductions.size { is_due(stay, deductions[index], index + 1, minute) }
 }
 
@@ -170,7 +172,7 @@ pub spec fn is_true(stay: Stay, stretch: Stretch) -> Bool {
   stretch.deductions.size == stay.hatches
     and (every minute in stretch.from..stretch.to { stretch.is_late == is_late_at(stay, minute) })
     and every minute in stretch.from..stretch.to {
-      are_due(as_it_stands(stay, stretch.is_late), stretch.deductions, stretch.open, minute)
+      are_due(as_it_stands(stay, stretch.is_late), stretch.deductions, stretch.open_hatches, minute)
     }
 }
 
@@ -185,10 +187,12 @@ pub spec fn percent_in(deductions: [Deduction?]) -> Int {
 }
 
 // The shares of a minute that are left after these deductions.
-pub spec fn left_by(deductions: [Deduction?], open: Int) -> Int {
-  shares_per_minute - percent_in(deductions) * one_percent(open)
+pub spec fn left_by(deductions: [Deduction?], open_hatches: Int) -> Int {
+  shares_per_minute - percent_in(deductions) * one_percent(open_hatches)
 }
 
 pub spec fn counted_in(stretches: [Stretch]) -> Int {
-  stretches.sum(stretch => (stretch.to - stretch.from) * left_by(stretch.deductions, stretch.open))
+  stretches.sum(
+    stretch => (stretch.to - stretch.from) * left_by(stretch.deductions, stretch.open_hatches)
+  )
 }

@@ -101,8 +101,8 @@ pub spec fn is_warranted(diary: Diary, question: Question) -> Bool {
 }
 
 // If any hatch has no readiness, a question lists just those that have none.
-pub spec fn asks_for_readiness(diary: Diary, hatches: Int, open: [Question]) -> Bool {
-  (every hatch in 1..=hatches { has_readiness(diary, hatch) }) or any question in open {
+pub spec fn asks_for_readiness(diary: Diary, hatches: Int, questions: [Question]) -> Bool {
+  (every hatch in 1..=hatches { has_readiness(diary, hatch) }) or any question in questions {
     question is :no_readiness(listed) and lists_unready(listed, diary, hatches)
   }
 }
@@ -115,11 +115,11 @@ pub spec fn lists_unready(listed: [Hatch], diary: Diary, hatches: Int) -> Bool {
 
 // If a loading rate lacks any hatch's cargo, a question lists just those that have no LOADED. With
 // a length, cargo is never asked for.
-pub spec fn asks_for_cargo(agreed: Terms, diary: Diary, open: [Question]) -> Bool {
+pub spec fn asks_for_cargo(agreed: Terms, diary: Diary, questions: [Question]) -> Bool {
   if has_allowance(agreed, diary) {
-    every question in open { question is not :no_cargo(_) }
+    every question in questions { question is not :no_cargo(_) }
   } else {
-    any question in open {
+    any question in questions {
       question is :no_cargo(listed) and lists_unloaded(listed, diary, agreed.hatches)
     }
   }
@@ -148,8 +148,8 @@ pub spec fn lists_overlapping_work(work: [EntryId], stoppage: Entry, entries: [E
 }
 
 // Any doubt about this entry is covered by one of the questions.
-pub spec fn is_raised(diary: Diary, entry: Entry, open: [Question]) -> Bool {
-  is_settled(diary, entry, none) or any question in open {
+pub spec fn is_raised(diary: Diary, entry: Entry, questions: [Question]) -> Bool {
+  is_settled(diary, entry, none) or any question in questions {
     question is :clash(_, _)
       or (question is :overlap(named, _, from)
         and named == entry

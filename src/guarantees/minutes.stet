@@ -25,5 +25,10 @@ pub proof fn each_minute_adds_up(stay: Stay, stretch: Stretch, minute: Int) {
     length * counted + groups.sum(less => less.shares) == length * shares_per_minute
   }
 
-  a_minute_adds_up(as_it_stands(stay, stretch.is_late), stretch.deductions, stretch.open, minute)
+  a_minute_adds_up(
+    as_it_stands(stay, stretch.is_late),
+    stretch.deductions,
+    stretch.open_hatches,
+    minute,
+  )
 }

@@ -10,25 +10,31 @@ import ../stretches { Stretch }
 proof fn due_leaves_unexcused(
   stay: Stay,
   deductions: [Deduction?],
-  open: Int,
+  open_hatches: Int,
   minute: Int,
   hatch: Int,
 ) {
-  require are_due(stay, deductions, open, minute), 0 <= hatch <= deductions.size
+  require are_due(stay, deductions, open_hatches, minute), 0 <= hatch <= deductions.size
   claim percent_in(deductions[..hatch]) + unexcused(stay, hatch, minute)
     == 100 * open_among(stay, hatch, minute)
 
   if hatch > 0 {
-    due_leaves_unexcused(stay, deductions, open, minute, hatch - 1)
+    due_leaves_unexcused(stay, deductions, open_hatches, minute, hatch - 1)
   }
 }
 
 // However many hatches are open, what counts at them and what's deducted add up to one minute.
-pub proof fn a_minute_adds_up(stay: Stay, deductions: [Deduction?], open: Int, minute: Int) {
-  require are_due(stay, deductions, open, minute)
-  claim counted_at(stay, minute) + percent_in(deductions) * one_percent(open) == shares_per_minute
+pub proof fn a_minute_adds_up(
+  stay: Stay,
+  deductions: [Deduction?],
+  open_hatches: Int,
+  minute: Int,
+) {
+  require are_due(stay, deductions, open_hatches, minute)
+  claim counted_at(stay, minute) + percent_in(deductions) * one_percent(open_hatches)
+    == shares_per_minute
 
-  due_leaves_unexcused(stay, deductions, open, minute, deductions.size)
+  due_leaves_unexcused(stay, deductions, open_hatches, minute, deductions.size)
 }
 
 // Once the allowance has run out, it stays so, and if excuses end then every minute counts in full.
@@ -56,24 +62,30 @@ proof fn unexcused_in_full(stay: Stay, hatch: Int, minute: Int) {
 
 // While the same deductions are due, time counts at one pace, until the allowance runs out. So it
 // does afterwards, with the excuses that last.
-pub proof fn steady_pace(stay: Stay, deductions: [Deduction?], open: Int, from: Int, to: Int) {
+pub proof fn steady_pace(
+  stay: Stay,
+  deductions: [Deduction?],
+  open_hatches: Int,
+  from: Int,
+  to: Int,
+) {
   spec standing = as_it_stands(stay, is_late_at(stay, from))
 
   require stay.from <= from <= to
-  require every minute in from..to { are_due(standing, deductions, open, minute) }
+  require every minute in from..to { are_due(standing, deductions, open_hatches, minute) }
   require is_late_at(stay, from)
-    or counted_before(stay, from) + (to - 1 - from) * left_by(deductions, open)
+    or counted_before(stay, from) + (to - 1 - from) * left_by(deductions, open_hatches)
       < stay.allowed_shares
     or to == from
 
   claim counted_before(stay, to)
-    == counted_before(stay, from) + (to - from) * left_by(deductions, open)
+    == counted_before(stay, from) + (to - from) * left_by(deductions, open_hatches)
 
   decreases to - from
 
   if from < to {
-    a_minute_adds_up(standing, deductions, open, to - 1)
-    steady_pace(stay, deductions, open, from, to - 1)
+    a_minute_adds_up(standing, deductions, open_hatches, to - 1)
+    steady_pace(stay, deductions, open_hatches, from, to - 1)
   }
 }
 

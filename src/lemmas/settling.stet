@@ -39,7 +39,7 @@ proof fn sound_just_if_all_are_moot(
   questions: List<Question>,
   ran_out: Minute?,
 ) {
-  require questions == open_questions(agreed, diary), stay_of(agreed, diary) == stay
+  require questions == questions_about(agreed, diary), stay_of(agreed, diary) == stay
   require runs_out_at(stay, ran_out)
   claim is_sound(diary, stay)
     == every question in questions { is_moot(question, agreed.excuses, ran_out) }
