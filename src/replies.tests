@@ -130,8 +130,8 @@ fn Reason.shares(self) -> Int { @percent * 6 / @open_hatches }
 fn Tick.shares(self) -> Int { 600 - @reasons.sum(reason => reason?.shares() else 0) }
 
 fn Story.reason(self, side: Side, index: Int, minute: Int, is_late: Bool) -> Reason? {
-  if is_late and @drawn.excuses is :end { return none }
-  only_breakdowns = is_late and @drawn.excuses is :end_except_breakdown
+  if is_late and @drawn.excuses_term is :end { return none }
+  only_breakdowns = is_late and @drawn.excuses_term is :end_except_breakdown
   finishes = @finishes(side)
   if not is_open(finishes, index, minute) { return none }
   open_hatches = [0, 1, 2].count(other => is_open(finishes, other, minute))
@@ -362,15 +362,15 @@ test "the comparison reads as the model's does, from either side" (story: Story,
   }
 }
 
-fn Story.under(self, excuses: ExcusesTerm) -> PortCall {
-  Story { ..self, drawn: Terms { ..@drawn, excuses } }.entered()
+fn Story.under(self, excuses_term: ExcusesTerm) -> PortCall {
+  Story { ..self, drawn: Terms { ..@drawn, excuses_term } }.entered()
 }
 
 test "a ship that's in time has one sheet, word for word, however excuses end" (story: Story) {
   if story.ticks(:ours).any(tick => tick.is_late) { return }
   sheet = to_query(story.entered(), :ours, :sheet)
-  for excuses in ExcusesTerm.all {
-    expect to_query(story.under(excuses), :ours, :sheet) == sheet
+  for excuses_term in ExcusesTerm.all {
+    expect to_query(story.under(excuses_term), :ours, :sheet) == sheet
   }
 }
 

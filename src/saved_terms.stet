@@ -3,6 +3,7 @@ part of terms
 
 pub Terms is store.Row {
   version = 3
+  excuses_term as "excuses"
 
   fn upgrade(take old: TermsV2) -> Terms {
     Terms {
@@ -14,7 +15,7 @@ pub Terms is store.Row {
       notice: old.notice,
       early_work_counts: old.early_work_counts,
       holiday_work_counts: old.holiday_work_counts,
-      excuses: if old.excuses_end { :end } else { :go_on },
+      excuses_term: if old.excuses_end { :end } else { :go_on },
       rain: old.rain,
       holiday: old.holiday,
       breakdown: old.breakdown,

@@ -53,7 +53,11 @@ pub fn settle(agreed: Terms, diary: Diary) -> Sheet fails Unsettled {
       is_settled(
         diary,
         entry,
-        if ends_with_allowance(entry, agreed.excuses) { late_from(result.stretches) } else { none },
+        if ends_with_allowance(entry, agreed.excuses_term) {
+          late_from(result.stretches)
+        } else {
+          none
+        },
       )
     }
   }
@@ -64,7 +68,7 @@ pub fn settle(agreed: Terms, diary: Diary) -> Sheet fails Unsettled {
   ran_out = late_from(stretches)
   proof late_from_is_exact(stay, stretches, ran_out)
   proof sound_just_if_all_are_moot(agreed, diary, stay, questions, ran_out)
-  if not questions.all(question => is_moot(question, agreed.excuses, ran_out)) {
+  if not questions.all(question => is_moot(question, agreed.excuses_term, ran_out)) {
     fail Unsettled { questions }
   }
 
@@ -90,10 +94,10 @@ fn late_from(stretches: [Stretch]) -> Minute? {
 
 // Once its excuse has ended, a stoppage changes nothing. So it doesn't hold up the sheet either,
 // even if it contradicts the work.
-fn is_moot(question: Question, excuses: ExcusesTerm, ran_out: Minute?) -> Bool {
+fn is_moot(question: Question, excuses_term: ExcusesTerm, ran_out: Minute?) -> Bool {
   question is :overlap(stoppage, _, from)
     and stoppage.event is :stoppage(cause, _)
-    and not Term.stoppage(cause).lasts(excuses)
+    and not Term.stoppage(cause).lasts(excuses_term)
     and ran_out is some(end)
     and end <= from
 }

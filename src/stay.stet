@@ -20,10 +20,10 @@ pub fn Term.text(self) -> Text {
 }
 
 // Whether this term still excuses once the allowance has run out.
-pub fn Term.lasts(self, excuses: ExcusesTerm) -> Bool {
-  claim result == outlasts(self, excuses)
+pub fn Term.lasts(self, excuses_term: ExcusesTerm) -> Bool {
+  claim result == outlasts(self, excuses_term)
 
-  match excuses {
+  match excuses_term {
     :end => false
     :end_except_breakdown => self is :stoppage(:breakdown)
     :go_on => true
@@ -86,7 +86,7 @@ pub fn stay_of(agreed: Terms, diary: Diary) -> Stay? {
     hatches: agreed.hatches,
     closings: closings_of(diary, agreed.hatches, to),
     allowed_shares: allowed * shares_per_minute,
-    excuses_term: agreed.excuses,
+    excuses_term: agreed.excuses_term,
     excuses,
     work: diary.entries.filter_map(entry => if entry.event is :work(spell) { spell } else { none }),
     halts: diary.entries.filter_map(entry => upheld_halt(diary, entry)),

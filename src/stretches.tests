@@ -120,7 +120,7 @@ test "each minute counts as it does in the model" (
         continue
       }
 
-      percent = match agreed.excuses {
+      percent = match agreed.excuses_term {
         :end if is_late => 100
         :end_except_breakdown if is_late => breakdown_percent(agreed, notes, index, minute)
         else => model_percent(agreed, ready[index], notes, index, minute)

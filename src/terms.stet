@@ -56,7 +56,7 @@ pub data Terms {
   notice: Length = 360,  // How long after a hatch is ready its time begins to count.
   early_work_counts: Bool = true,
   holiday_work_counts: Bool = true,
-  excuses: ExcusesTerm = :end,
+  excuses_term: ExcusesTerm = :end,
   rain: Percent,
   holiday: Percent,
   breakdown: Percent,
@@ -97,7 +97,7 @@ pub type Amendment =
   | notice(Length)
   | early_work_counts(Bool)
   | holiday_work_counts(Bool)
-  | excuses(ExcusesTerm)
+  | excuses_term(ExcusesTerm)
   | rain(Percent)
   | holiday(Percent)
   | breakdown(Percent)
@@ -115,7 +115,7 @@ pub fn Terms.amended(self, amendment: Amendment) -> Terms {
     == if amendment is :early_work_counts(given) { given } else { @early_work_counts }
   claim result.holiday_work_counts
     == if amendment is :holiday_work_counts(given) { given } else { @holiday_work_counts }
-  claim result.excuses == if amendment is :excuses(given) { given } else { @excuses }
+  claim result.excuses_term == if amendment is :excuses_term(given) { given } else { @excuses_term }
   claim result.rain == if amendment is :rain(given) { given } else { @rain }
   claim result.holiday == if amendment is :holiday(given) { given } else { @holiday }
   claim result.breakdown == if amendment is :breakdown(given) { given } else { @breakdown }
@@ -130,7 +130,7 @@ pub fn Terms.amended(self, amendment: Amendment) -> Terms {
     :notice(notice) => Terms { ..self, notice }
     :early_work_counts(early_work_counts) => Terms { ..self, early_work_counts }
     :holiday_work_counts(holiday_work_counts) => Terms { ..self, holiday_work_counts }
-    :excuses(excuses) => Terms { ..self, excuses }
+    :excuses_term(excuses_term) => Terms { ..self, excuses_term }
     :rain(rain) => Terms { ..self, rain }
     :holiday(holiday) => Terms { ..self, holiday }
     :breakdown(breakdown) => Terms { ..self, breakdown }
@@ -154,7 +154,7 @@ pub fn Terms.lines(self) -> List<Text> {
     "holiday-work {if @holiday_work_counts { "counts" } else { "excused" }}",
     "breakdown {excused_text(@breakdown)}",
     "strike {excused_text(@strike)}",
-    "excuses {@excuses.text()}",
+    "excuses {@excuses_term.text()}",
   ]
 }
 

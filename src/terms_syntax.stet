@@ -42,9 +42,9 @@ pub fn parse_amendment(words: [Str]) -> Amendment {
     ["notice", length] => :notice(parse_length(length))
     ["early-work", "counts" | "excused"] => :early_work_counts(words[1] == "counts")
     ["holiday-work", "counts" | "excused"] => :holiday_work_counts(words[1] == "counts")
-    ["excuses", "end"] => :excuses(:end)
-    ["excuses", "end", "except", "breakdown"] => :excuses(:end_except_breakdown)
-    ["excuses", "continue"] => :excuses(:go_on)
+    ["excuses", "end"] => :excuses_term(:end)
+    ["excuses", "end", "except", "breakdown"] => :excuses_term(:end_except_breakdown)
+    ["excuses", "continue"] => :excuses_term(:go_on)
     ["rain", ..] => :rain(parse_excused(words[1..]))
     ["holiday", ..] => :holiday(parse_excused(words[1..]))
     ["breakdown", ..] => :breakdown(parse_excused(words[1..]))

@@ -136,8 +136,9 @@ pub spec fn counted_at(stay: Stay, minute: Int) -> Int {
 }
 
 // Whether what's excused under this term outlasts the allowance.
-pub spec fn outlasts(term: Term, excuses: ExcusesTerm) -> Bool {
-  excuses is :go_on or (excuses is :end_except_breakdown and term == :stoppage(:breakdown))
+pub spec fn outlasts(term: Term, excuses_term: ExcusesTerm) -> Bool {
+  excuses_term is :go_on
+    or (excuses_term is :end_except_breakdown and term == :stoppage(:breakdown))
 }
 
 // The stay without the excuses that end with the allowance.

@@ -90,7 +90,7 @@ pub spec fn is_read_from(stay: Stay, agreed: Terms, diary: Diary) -> Bool {
     and stay.hatches == agreed.hatches
     and are_closings(stay.closings, diary, stay.to)
     and stay.allowed_shares == allowance_for(agreed, diary) * shares_per_minute
-    and stay.excuses_term == agreed.excuses
+    and stay.excuses_term == agreed.excuses_term
     and (every excuse: Excuse {
       stay.excuses.has(excuse)
         == any entry in diary.entries { gives(agreed, diary, entry, stay.from, stay.to, excuse) }

@@ -21,8 +21,8 @@ pub spec fn is_sound(diary: Diary, stay: Stay) -> Bool {
 }
 
 // It's a stoppage that excuses nothing once the allowance has run out.
-pub spec fn ends_with_allowance(entry: Entry, excuses: ExcusesTerm) -> Bool {
-  entry.event is :stoppage(cause, _) and not outlasts(:stoppage(cause), excuses)
+pub spec fn ends_with_allowance(entry: Entry, excuses_term: ExcusesTerm) -> Bool {
+  entry.event is :stoppage(cause, _) and not outlasts(:stoppage(cause), excuses_term)
 }
 
 pub spec fn has_doubt_at(diary: Diary, minute: Int) -> Bool {

@@ -10,7 +10,9 @@ import ../stay { Stay, stay_of }
 import ../stretches { Stretch }
 import ../terms { ExcusesTerm, Terms }
 
-spec fn under(agreed: Terms, excuses: ExcusesTerm) -> Terms { Terms { ..agreed, excuses } }
+spec fn under(agreed: Terms, excuses_term: ExcusesTerm) -> Terms {
+  Terms { ..agreed, excuses_term }
+}
 
 // Once the allowance has run out, `end` deducts nothing, and its exception only a breakdown.
 pub proof fn only_what_lasts_is_deducted(stay: Stay, stretch: Stretch) {
@@ -25,7 +27,7 @@ pub proof fn only_what_lasts_is_deducted(stay: Stay, stretch: Stretch) {
 
 // `end except breakdown` never counts more time than `end` does, or less than `continue` does.
 pub proof fn the_exception_lies_between(agreed: Terms, diary: Diary) {
-  require agreed.excuses is :end_except_breakdown
+  require agreed.excuses_term is :end_except_breakdown
   claim if settle(agreed, diary) returns sheet and settle(under(agreed, :end), diary) returns most {
     sheet.counted <= most.counted
   }
@@ -49,8 +51,8 @@ pub proof fn the_exception_lies_between(agreed: Terms, diary: Diary) {
 
 // If a ship completes before its allowance runs out, and has a sheet, then it has one under any
 // other value too, which comes to the same time and money.
-pub proof fn a_ship_in_time_is_unaffected(agreed: Terms, excuses: ExcusesTerm, diary: Diary) {
-  spec other = under(agreed, excuses)
+pub proof fn a_ship_in_time_is_unaffected(agreed: Terms, excuses_term: ExcusesTerm, diary: Diary) {
+  spec other = under(agreed, excuses_term)
 
   require stay_of(agreed, diary) is some(stay) and not is_late_at(stay, stay.to - 1)
 
@@ -76,7 +78,7 @@ pub proof fn a_ship_in_time_is_unaffected(agreed: Terms, excuses: ExcusesTerm, d
 
   one = stay_of(agreed, diary) else return
   two = stay_of(other, diary) else return
-  have_the_same_excuses(agreed, excuses, diary, one, two)
+  have_the_same_excuses(agreed, excuses_term, diary, one, two)
   prove every minute: Int {
     if minute <= one.to { counted_before(one, minute) == counted_before(two, minute) }
   } by {
@@ -98,12 +100,12 @@ pub proof fn a_ship_in_time_is_unaffected(agreed: Terms, excuses: ExcusesTerm, d
 
 proof fn have_the_same_excuses(
   agreed: Terms,
-  excuses: ExcusesTerm,
+  excuses_term: ExcusesTerm,
   diary: Diary,
   one: Stay,
   other: Stay,
 ) {
-  require is_read_from(one, agreed, diary), is_read_from(other, under(agreed, excuses), diary)
+  require is_read_from(one, agreed, diary), is_read_from(other, under(agreed, excuses_term), diary)
   claim are_alike(one, other)
   claim keeps_excuses(one, other, one.to) and keeps_excuses(other, one, one.to)
 

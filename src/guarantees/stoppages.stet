@@ -63,7 +63,7 @@ spec fn was_worked_through(diary: Diary, made: Deduction, hatch: Int, minute: In
 // If a stoppage's excuse ends with the allowance, and it begins after that, it changes nothing.
 pub proof fn late_stoppage_changes_nothing(it: Addition, stopped: Spell) {
   require is_addition(it), it.added.event is :stoppage(_, spell) and spell == stopped
-  require ends_with_allowance(it.added, it.agreed.excuses),
+  require ends_with_allowance(it.added, it.agreed.excuses_term),
     is_late_at(it.original_stay, stopped.from)
   claim every minute: Int {
     counted_before(it.extended_stay, minute) == counted_before(it.original_stay, minute)
@@ -101,7 +101,7 @@ pub proof fn late_stoppage_keeps_the_sheet(it: Addition, stopped: Spell) {
     it.extended.answer_for(entry.id) == it.original.answer_for(entry.id)
   }
 
-  require ends_with_allowance(it.added, it.agreed.excuses),
+  require ends_with_allowance(it.added, it.agreed.excuses_term),
     is_late_at(it.original_stay, stopped.from)
   require stay_of(it.agreed, it.original) == it.original_stay,
     stay_of(it.agreed, it.extended) == it.extended_stay
@@ -124,7 +124,7 @@ proof fn late_stoppage_is_sound(it: Addition, stopped: Spell) {
     it.extended.answer_for(entry.id) == it.original.answer_for(entry.id)
   }
 
-  require ends_with_allowance(it.added, it.agreed.excuses),
+  require ends_with_allowance(it.added, it.agreed.excuses_term),
     is_late_at(it.original_stay, stopped.from),
     is_sound(it.original, it.original_stay)
   claim is_sound(it.extended, it.extended_stay)

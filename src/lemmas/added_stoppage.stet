@@ -60,7 +60,7 @@ pub proof fn keeps_the_stay(it: Addition) {
 
 // The added stoppage doesn't last, and can't affect a breakdown, even if it's upheld against work.
 pub proof fn keeps_what_lasts(it: Addition, end: Int) {
-  require is_addition(it), ends_with_allowance(it.added, it.agreed.excuses)
+  require is_addition(it), ends_with_allowance(it.added, it.agreed.excuses_term)
   claim keeps_excuses(when_late(it.original_stay), when_late(it.extended_stay), end)
   claim keeps_excuses(when_late(it.extended_stay), when_late(it.original_stay), end)
 
@@ -71,7 +71,7 @@ pub proof fn keeps_what_lasts(it: Addition, end: Int) {
   prove every spell in original.work { extended.work.has(spell) }
   prove every spell in extended.work { original.work.has(spell) }
   prove every excuse in extended.excuses {
-    if outlasts(excuse.deduction.term, it.agreed.excuses) {
+    if outlasts(excuse.deduction.term, it.agreed.excuses_term) {
       original.excuses.has(excuse) and excuse.lapses is not :in_real_work
     }
   }

@@ -42,7 +42,7 @@ proof fn sound_just_if_all_are_moot(
   require questions == questions_about(agreed, diary), stay_of(agreed, diary) == stay
   require runs_out_at(stay, ran_out)
   claim is_sound(diary, stay)
-    == every question in questions { is_moot(question, agreed.excuses, ran_out) }
+    == every question in questions { is_moot(question, agreed.excuses_term, ran_out) }
 
   prove if is_coherent(diary, agreed.hatches) {
     every minute: Int {
@@ -54,7 +54,7 @@ proof fn sound_just_if_all_are_moot(
   prove if is_sound(diary, stay) {
     every question in questions {
       question is :overlap(stoppage, _, from)
-        and ends_with_allowance(stoppage, agreed.excuses)
+        and ends_with_allowance(stoppage, agreed.excuses_term)
         and stay.from <= from < stay.to
         and is_late_at(stay, from)
     }
