@@ -2,7 +2,7 @@
 // and does its own arithmetic and wording.
 import ./calls { call_with, type_in }
 import ./diary { Load, Verdict }
-import ./notes { Note, Small, is_open }
+import ./drawn_diary { Episode, Small, is_open }
 import ./terms { AllowanceTerm, ExcusesTerm, Terms }
 import ./cargo
 
@@ -10,7 +10,7 @@ import ./cargo
 
 type Holder = both | only_us | only_them
 
-data Item { note: Note, holder: Holder, their_verdict: Verdict }
+data Item { episode: Episode, holder: Holder, their_verdict: Verdict }
 
 type Basis = length | whole | workable
 
@@ -42,14 +42,14 @@ fn Story.agreed(self) -> Terms {
 // This is about a tonne a minute, so that the allowance often runs out within the stay.
 fn Story.loading_rate(self) -> Int { 720 + 90 * @allowance }
 
-// The notes in one side's version, each with its entry's number.
-fn Story.notes_of(self, side: Side) -> List<(Int, Note)> {
-  var found = List<(Int, Note)>()
+// The episodes in one side's version, each with its entry's number.
+fn Story.episodes_of(self, side: Side) -> List<(Int, Episode)> {
+  var found = List<(Int, Episode)>()
   for index, item in @items {
     match (side, item.holder) {
-      (:ours, :both | :only_us) => found.push((index + 6, item.note))
+      (:ours, :both | :only_us) => found.push((index + 6, item.episode))
       (:theirs, :both | :only_them) =>
-        found.push((index + 6, Note { ..item.note, verdict: item.their_verdict }))
+        found.push((index + 6, Episode { ..item.episode, verdict: item.their_verdict }))
       else => {}
     }
   }
@@ -67,10 +67,12 @@ fn Story.holds(self, side: Side) -> List<Hold?> {
 // A hatch's finish is put off until its work has ended, so that they don't clash.
 fn Story.finishes(self, side: Side) -> List<Int?> {
   var finishes = @holds(side).map(hold => hold.map(it => 2 * it.finish))
-  for (_, note) in @notes_of(side) {
+  for (_, episode) in @episodes_of(side) {
     for index in 0..3 {
-      if note.cause is none and note.holds(index, note.from()) and finishes[index] is some(at) {
-        finishes[index] = max(at, note.to())
+      if episode.cause is none
+          and episode.holds(index, episode.from())
+          and finishes[index] is some(at) {
+        finishes[index] = max(at, episode.to())
       }
     }
   }
@@ -89,15 +91,15 @@ fn Story.entered(self) -> PortCall {
   for index, item in @items {
     call.apply(
       if item.holder is :only_them { :theirs } else { :ours },
-      :enter(item.note.event(), ""),
+      :enter(item.episode.event(), ""),
     )
     if item.holder is :only_us { call.apply(:theirs, :remove(index + 6)) }
   }
 
   for side in Side.all {
-    for (id, note) in @notes_of(side) {
-      if call.version(side).new_answer(id, note.verdict) is not none {
-        call.apply(side, :answer(id, note.verdict))
+    for (id, episode) in @episodes_of(side) {
+      if call.version(side).new_answer(id, episode.verdict) is not none {
+        call.apply(side, :answer(id, episode.verdict))
       }
     }
   }
@@ -136,10 +138,12 @@ fn Story.reason(self, side: Side, index: Int, minute: Int, is_late: Bool) -> Rea
   if not is_open(finishes, index, minute) { return none }
   open_hatches = [0, 1, 2].count(other => is_open(finishes, other, minute))
   agreed = @agreed()
-  here = @notes_of(side).filter(((_, note)) => note.holds(index, minute))
-  has_work = here.any(((_, note)) => note.cause is none)
+  here = @episodes_of(side).filter(((_, episode)) => episode.holds(index, minute))
+  has_work = here.any(((_, episode)) => episode.cause is none)
   is_worked = has_work
-    and here.all(((_, note)) => note.cause is none | some(:holiday) or note.verdict is :worked)
+    and here.all(
+      ((_, episode)) => episode.cause is none | some(:holiday) or episode.verdict is :worked
+    )
   is_waiting = minute < @ready[index] + agreed.notice and not only_breakdowns
   if is_waiting and not (is_worked and agreed.early_work_counts) {
     term = if minute < @ready[index] { "readiness" } else { "notice" }
@@ -147,10 +151,10 @@ fn Story.reason(self, side: Side, index: Int, minute: Int, is_late: Bool) -> Rea
   }
 
   var best: Reason? = none
-  for (entry, note) in here {
-    if only_breakdowns and note.cause != :breakdown { continue }
-    is_worked_through = has_work and note.verdict is :worked
-    (term, percent) = match note.cause else continue {
+  for (entry, episode) in here {
+    if only_breakdowns and episode.cause != :breakdown { continue }
+    is_worked_through = has_work and episode.verdict is :worked
+    (term, percent) = match episode.cause else continue {
       :rain if not is_worked_through => ("rain", agreed.rain)
       :breakdown if not is_worked_through => ("breakdown", agreed.breakdown)
       :strike if not is_worked_through => ("strike", agreed.strike)
@@ -292,16 +296,16 @@ fn Story.sheet(self, side: Side) -> List<Text> {
   }
 
   var unused = List<Text>(), checks = List<Text>()
-  for (id, note) in @notes_of(side) {
-    if note.cause is none { continue }
+  for (id, episode) in @episodes_of(side) {
+    if episode.cause is none { continue }
     if ticks.all(tick => tick.reasons.all(reason => reason?.entry != id)) {
       unused.push("E{id}")
       continue
     }
 
     for (minutes, verb, place) in [
-      (-note.from(), "begins", "before the arrival"),
-      (note.to() - 61, "ends", "after the completion"),
+      (-episode.from(), "begins", "before the arrival"),
+      (episode.to() - 61, "ends", "after the completion"),
     ] {
       if minutes > 0 {
         checks.push("  Check E{id}: it {verb} {time_words(600 * minutes)} {place}.")

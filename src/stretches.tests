@@ -1,7 +1,7 @@
 import ./calls { call_with }
 import ./clock { time_text }
 import ./diary { Load }
-import ./notes { Note, Small, is_open }
+import ./drawn_diary { Episode, Small, is_open }
 import ./port_call { PortCall }
 import ./stay { stay_of }
 import ./terms { Terms }
@@ -45,17 +45,19 @@ test "the allowance can run out partway through a minute of a partly counted str
 // ## A plain model, which looks at every minute of a stay of one hour
 
 // The percentage of a hatch's minute that counts, while all excuses last.
-fn model_percent(agreed: Terms, ready: Int, notes: [Note], index: Int, minute: Int) -> Int {
-  here = notes.filter(note => note.holds(index, minute))
-  has_work = here.any(note => note.cause is none)
+fn model_percent(agreed: Terms, ready: Int, episodes: [Episode], index: Int, minute: Int) -> Int {
+  here = episodes.filter(episode => episode.holds(index, minute))
+  has_work = here.any(episode => episode.cause is none)
   is_worked = has_work
-    and here.all(note => note.cause is none or note.cause == :holiday or note.verdict is :worked)
+    and here.all(
+      episode => episode.cause is none or episode.cause == :holiday or episode.verdict is :worked
+    )
   if minute < ready + agreed.notice and not (is_worked and agreed.early_work_counts) { return 0 }
 
   var counts = 100
-  for note in here {
-    is_worked_through = has_work and note.verdict is :worked
-    excused = match note.cause else continue {
+  for episode in here {
+    is_worked_through = has_work and episode.verdict is :worked
+    excused = match episode.cause else continue {
       :rain if not is_worked_through => agreed.rain
       :breakdown if not is_worked_through => agreed.breakdown
       :strike if not is_worked_through => agreed.strike
@@ -70,11 +72,12 @@ fn model_percent(agreed: Terms, ready: Int, notes: [Note], index: Int, minute: I
 }
 
 // The same, once only a breakdown excuses. Work hides one unless it's upheld.
-fn breakdown_percent(agreed: Terms, notes: [Note], index: Int, minute: Int) -> Int {
-  here = notes.filter(note => note.holds(index, minute))
-  has_work = here.any(note => note.cause is none)
-  is_down =
-    here.any(note => note.cause == :breakdown and (note.verdict is :stopped or not has_work))
+fn breakdown_percent(agreed: Terms, episodes: [Episode], index: Int, minute: Int) -> Int {
+  here = episodes.filter(episode => episode.holds(index, minute))
+  has_work = here.any(episode => episode.cause is none)
+  is_down = here.any(
+    episode => episode.cause == :breakdown and (episode.verdict is :stopped or not has_work)
+  )
   if is_down { 100 - agreed.breakdown } else { 100 }
 }
 
@@ -83,7 +86,7 @@ test "each minute counts as it does in the model" (
   allowance: Small,
   notice: Small,
   ready: [Small; 3],
-  notes: List<Note>,
+  episodes: List<Episode>,
   loaded: [Small?; 3],
 ) {
   agreed = Terms { ..drawn, hatches: 3, allowance: :length(allowance + 1), notice: notice / 2 }
@@ -94,10 +97,10 @@ test "each minute counts as it does in the model" (
     call.apply(:ours, :enter(:ready(:listed([index + 1]), at), ""))
   }
 
-  for note in notes { call.apply(:ours, :enter(note.event(), "")) }
-  for index, note in notes {
-    if call.ours.new_answer(index + 6, note.verdict) is not none {
-      call.apply(:ours, :answer(index + 6, note.verdict))
+  for episode in episodes { call.apply(:ours, :enter(episode.event(), "")) }
+  for index, episode in episodes {
+    if call.ours.new_answer(index + 6, episode.verdict) is not none {
+      call.apply(:ours, :answer(index + 6, episode.verdict))
     }
   }
 
@@ -122,8 +125,8 @@ test "each minute counts as it does in the model" (
 
       percent = match agreed.excuses_term {
         :end if is_late => 100
-        :end_except_breakdown if is_late => breakdown_percent(agreed, notes, index, minute)
-        else => model_percent(agreed, ready[index], notes, index, minute)
+        :end_except_breakdown if is_late => breakdown_percent(agreed, episodes, index, minute)
+        else => model_percent(agreed, ready[index], episodes, index, minute)
       }
 
       expect 100 - percent_of(stretch.deductions[index]) == percent

@@ -5,7 +5,8 @@ import ./terms { Cause }
 
 pub type Small = Int where 0 <= it <= 30
 
-pub data Note {
+// A stoppage, or if it has no cause, a spell of work.
+pub data Episode {
   cause: Cause?,
   hatches: [Bool; 3],
   start: Small,
@@ -15,19 +16,19 @@ pub data Note {
   later: Small?,
 }
 
-pub fn Note.from(self) -> Int { 2 * @start - @overrun(@earlier) }
-pub fn Note.to(self) -> Int { min(2 * @start + @length + 1, 61) + @overrun(@later) }
+pub fn Episode.from(self) -> Int { 2 * @start - @overrun(@earlier) }
+pub fn Episode.to(self) -> Int { min(2 * @start + @length + 1, 61) + @overrun(@later) }
 
 // A stoppage may run outside the stay, but work that did would be a clash.
-fn Note.overrun(self, minutes: Small?) -> Int {
+fn Episode.overrun(self, minutes: Small?) -> Int {
   if @cause is none { 0 } else { minutes else 0 }
 }
 
-pub fn Note.holds(self, index: Int, minute: Int) -> Bool {
+pub fn Episode.holds(self, index: Int, minute: Int) -> Bool {
   (@hatches[index] or not @hatches.has(true)) and @from() <= minute < @to()
 }
 
-pub fn Note.event(self) -> Event {
+pub fn Episode.event(self) -> Event {
   var numbers = List<terms.Hatch>()
   for index, is_named in @hatches {
     if is_named { numbers.push(index + 1) }
