@@ -1,23 +1,18 @@
 // Checks the whole text of SHEET and COMPARE against a plain model, which counts minute by minute
 // and does its own arithmetic and wording.
 import ./calls { call_with, type_in }
-import ./diary { Load, Verdict }
-import ./drawn_diary { Episode, Small, is_open }
+import ./cargo { Tonnes }
+import ./diary { Load }
+import ./drawn_diary { Item, Small, enter_drawn, episodes_of, is_open }
 import ./terms { AllowanceTerm, ExcusesTerm, Terms }
-import ./cargo
 
 // ## Two generated versions of a stay
-
-type Holder = both | only_us | only_them
-
-data Item { episode: Episode, holder: Holder, their_verdict: Verdict }
 
 type Basis = length | whole | workable
 
 data Hold { finish: Small, cargo: Small }
 
-// E1 is the arrival, E2 the completion, E3 to E5 each hatch's readiness, and the items follow.
-// Each side then has its own LOADED entries.
+// A drawn diary, with its terms and each side's cargo.
 data Story {
   drawn: Terms,
   basis: Basis,
@@ -42,21 +37,6 @@ fn Story.agreed(self) -> Terms {
 // This is about a tonne a minute, so that the allowance often runs out within the stay.
 fn Story.loading_rate(self) -> Int { 720 + 90 * @allowance }
 
-// The episodes in one side's version, each with its entry's number.
-fn Story.episodes_of(self, side: Side) -> List<(Int, Episode)> {
-  var found = List<(Int, Episode)>()
-  for index, item in @items {
-    match (side, item.holder) {
-      (:ours, :both | :only_us) => found.push((index + 6, item.episode))
-      (:theirs, :both | :only_them) =>
-        found.push((index + 6, Episode { ..item.episode, verdict: item.their_verdict }))
-      else => {}
-    }
-  }
-
-  found
-}
-
 // A loading rate needs a LOADED for every hatch.
 fn Story.holds(self, side: Side) -> List<Hold?> {
   drawn = if side is :ours { @our_holds } else { @their_holds }
@@ -67,7 +47,7 @@ fn Story.holds(self, side: Side) -> List<Hold?> {
 // A hatch's finish is put off until its work has ended, so that they don't clash.
 fn Story.finishes(self, side: Side) -> List<Int?> {
   var finishes = @holds(side).map(hold => hold.map(it => 2 * it.finish))
-  for (_, episode) in @episodes_of(side) {
+  for (_, episode) in episodes_of(@items, side) {
     for index in 0..3 {
       if episode.cause is none
           and episode.holds(index, episode.from())
@@ -80,43 +60,19 @@ fn Story.finishes(self, side: Side) -> List<Int?> {
   finishes
 }
 
+fn Story.loads(self, side: Side) -> List<Load> {
+  var loads = List<Load>()
+  for index, finish in @finishes(side) {
+    hold = @holds(side)[index] else continue
+    at = finish else panic("it has a hold")
+    loads.push(Load { hatch: index + 1, cargo: Tonnes(hold.cargo + 1), at })
+  }
+
+  loads
+}
+
 fn Story.entered(self) -> PortCall {
-  var call = PortCall { vessel: "", terms: @agreed() }
-  call.apply(:ours, :enter(:arrived(0), ""))
-  call.apply(:ours, :enter(:completed(61), ""))
-  for index, at in @ready {
-    call.apply(:ours, :enter(:ready(:listed([index + 1]), at), ""))
-  }
-
-  for index, item in @items {
-    call.apply(
-      if item.holder is :only_them { :theirs } else { :ours },
-      :enter(item.episode.event(), ""),
-    )
-    if item.holder is :only_us { call.apply(:theirs, :remove(index + 6)) }
-  }
-
-  for side in Side.all {
-    for (id, episode) in @episodes_of(side) {
-      if call.version(side).new_answer(id, episode.verdict) is not none {
-        call.apply(side, :answer(id, episode.verdict))
-      }
-    }
-  }
-
-  for side in Side.all {
-    for index, finish in @finishes(side) {
-      hold = @holds(side)[index] else continue
-      at = finish else panic("it has a hold")
-      call.apply(
-        side,
-        :enter(:loaded(Load { hatch: index + 1, cargo: cargo.Tonnes(hold.cargo + 1), at }), ""),
-      )
-      if side is :ours { call.apply(:theirs, :remove(call.last_entry)) }
-    }
-  }
-
-  call
+  enter_drawn(@agreed(), @ready, @items, @loads(:ours), @loads(:theirs))
 }
 
 // ## The model
@@ -138,7 +94,7 @@ fn Story.reason(self, side: Side, index: Int, minute: Int, is_late: Bool) -> Rea
   if not is_open(finishes, index, minute) { return none }
   open_hatches = [0, 1, 2].count(other => is_open(finishes, other, minute))
   agreed = @agreed()
-  here = @episodes_of(side).filter(((_, episode)) => episode.holds(index, minute))
+  here = episodes_of(@items, side).filter(((_, episode)) => episode.holds(index, minute))
   has_work = here.any(((_, episode)) => episode.cause is none)
   is_worked = has_work
     and here.all(
@@ -296,7 +252,7 @@ fn Story.sheet(self, side: Side) -> List<Text> {
   }
 
   var unused = List<Text>(), checks = List<Text>()
-  for (id, episode) in @episodes_of(side) {
+  for (id, episode) in episodes_of(@items, side) {
     if episode.cause is none { continue }
     if ticks.all(tick => tick.reasons.all(reason => reason?.entry != id)) {
       unused.push("E{id}")

@@ -1,7 +1,7 @@
 import ./calls { call_with }
 import ./clock { time_text }
 import ./diary { Load }
-import ./drawn_diary { Episode, Small, is_open }
+import ./drawn_diary { Episode, Item, Small, enter_drawn, is_open }
 import ./port_call { PortCall }
 import ./stay { stay_of }
 import ./terms { Terms }
@@ -90,27 +90,14 @@ test "each minute counts as it does in the model" (
   loaded: [Small?; 3],
 ) {
   agreed = Terms { ..drawn, hatches: 3, allowance: :length(allowance + 1), notice: notice / 2 }
-  var call = PortCall { vessel: "", terms: agreed }
-  call.apply(:ours, :enter(:arrived(0), ""))
-  call.apply(:ours, :enter(:completed(61), ""))
-  for index, at in ready {
-    call.apply(:ours, :enter(:ready(:listed([index + 1]), at), ""))
-  }
-
-  for episode in episodes { call.apply(:ours, :enter(episode.event(), "")) }
-  for index, episode in episodes {
-    if call.ours.new_answer(index + 6, episode.verdict) is not none {
-      call.apply(:ours, :answer(index + 6, episode.verdict))
-    }
-  }
-
+  items = episodes.map(episode => Item { episode, holder: :both, their_verdict: episode.verdict })
   finishes = loaded.map(half => half.map(it => 2 * it))
+  var loads = List<Load>()
   for index, finish in finishes {
-    load = Load { hatch: index + 1, cargo: 1, at: finish else continue }
-    call.apply(:ours, :enter(:loaded(load), ""))
+    loads.push(Load { hatch: index + 1, cargo: 1, at: finish else continue })
   }
 
-  stretches = stretches_of(call)
+  stretches = stretches_of(enter_drawn(agreed, ready, items, loads))
   var used = 0  // There are 600 to a minute.
   for minute in 0..61 {
     [stretch] = stretches.filter(it => it.from <= minute < it.to) else panic("not exactly one")
