@@ -13,6 +13,13 @@ from datetime import datetime, timedelta
 PORT = int(os.environ["PORT"])
 NO_ROOM = "ERR full The server has no room"
 
+SIDE_ROOM = 500  # The entries that each side may have.
+STAY_ENTRIES = 3  # Every sheet begins with an arrival, a readiness and a completion.
+OUR_ROOM = SIDE_ROOM - STAY_ENTRIES
+BOTH_ROOM = OUR_ROOM + SIDE_ROOM
+
+keys_given = []  # One for each sheet that any agent has started.
+
 
 def start_server():
     command = [os.environ["PROGRAM"], "--listen", f"127.0.0.1:{PORT}", "--data", "data"]
@@ -34,6 +41,8 @@ class Agent:
         while (line := next(self.lines)).startswith(" "):
             self.shown.append(line.strip())
         assert line.startswith(expected), f"{request[:80]} gave {line}"
+        if request.startswith("NEW ") and line.startswith("OK"):
+            keys_given.append(line.split()[1])
         return line.rstrip()
 
     def start_sheet(self, end):
@@ -44,6 +53,19 @@ class Agent:
         for line in [f"ARRIVED {at(0)}", f"READY all {at(0)}", f"COMPLETED {at(end)}"]:
             self.ask(line)
         return key
+
+    def fill_both_sides(self, entry, our_room=OUR_ROOM):
+        """Enters entry(0), entry(1) and so on, until our side is full and then theirs is.
+
+        Returns how many that took, and leaves the agent in their version.
+        """
+        count = our_room + SIDE_ROOM
+        for side, indexes in [("OURS", range(our_room)), ("DISPUTE", range(our_room, count))]:
+            self.ask(side)
+            for i in indexes:
+                self.ask(entry(i))
+            self.ask(f"STOP rain 1 {at(0)} {at(1)}", "ERR full")
+        return count
 
     def timed(self, request, expected="OK"):
         began = time.monotonic()
@@ -56,19 +78,20 @@ def at(minute):
     return (datetime(2027, 1, 4) + timedelta(minutes=minute)).strftime("%Y-%m-%d %H:%M")
 
 
+def entry_id(i):
+    """The number of the entry at that index, among those that follow the stay's own."""
+    return f"E{STAY_ENTRIES + 1 + i}"
+
+
 def longest_sheet():
     """Both sides fill their room, and every stretch has another deduction at each hatch."""
     agent = Agent()
     key = agent.start_sheet(end=20_000)
-    for i in range(997):
-        if i == 497:
-            agent.ask(f"STOP rain 1 {at(0)} {at(1)}", "ERR full")
-            agent.ask("DISPUTE")
-        agent.ask(f"STOP rain {i % 16 + 1} {at(10 * i)} {at(10 * i + 144)} # {'x' * 120}")
-    agent.ask(f"STOP rain 1 {at(0)} {at(1)}", "ERR full")
+    agent.fill_both_sides(
+        lambda i: f"STOP rain {i % 16 + 1} {at(10 * i)} {at(10 * i + 144)} # {'x' * 120}")
 
     # Each entry excuses a sixteenth of 144 minutes, which is 9.
-    agent.timed("SHEET", f"OK In their version: Late charge USD {19_940 - 997 * 9:,}.00")
+    agent.timed("SHEET", f"OK In their version: Late charge USD {19_940 - BOTH_ROOM * 9:,}.00")
     agent.timed("COMPARE", "OK Their version is USD 4,500.00 better for the charterer.")
     return key
 
@@ -78,22 +101,20 @@ def most_contradictions():
     agent = Agent()
     agent.start_sheet(end=20_000)
     hatches = ",".join(str(hatch) for hatch in range(1, 17))
-    for i in range(997):
-        if i == 497:
-            agent.ask("DISPUTE")
-        agent.ask(f"{'WORK' if i % 2 else 'STOP rain'} {hatches} {at(i)} {at(10_000 + i)}")
+    agent.fill_both_sides(
+        lambda i: f"{'WORK' if i % 2 else 'STOP rain'} {hatches} {at(i)} {at(10_000 + i)}")
     agent.timed("QUESTIONS", "OK In their version: 499 questions.")
-    for side, count in [("OURS", 497), ("DISPUTE", 997)]:
+    for side, count in [("OURS", OUR_ROOM), ("DISPUTE", BOTH_ROOM)]:
         agent.ask(side)
         for i in range(0, count, 2):
-            agent.ask(f"ANSWER E{i + 4} stopped")
+            agent.ask(f"ANSWER {entry_id(i)} stopped")
     agent.timed("DIARY", "OK In their version: 1,000 entries.")
     agent.timed("SHEET", "OK In their version: Late charge USD 8,944.00")
     agent.timed("COMPARE", "OK Their version is USD 500.00 better for the charterer.")
 
     # The first stoppage then excuses 10,000 minutes, and the last just the one after all the work.
-    for i in range(2, 997, 2):
-        agent.ask(f"ANSWER E{i + 4} worked")
+    for i in range(2, BOTH_ROOM, 2):
+        agent.ask(f"ANSWER {entry_id(i)} worked")
     agent.timed("SHEET", "OK In their version: Late charge USD 9,939.00")
     agent.timed("COMPARE", "OK Their version is USD 495.00 better for the owner.")
 
@@ -102,7 +123,7 @@ def most_contradictions():
     agent.timed("RESTORE E4")
     agent.timed("ANSWER E4 worked")
     assert agent.shown == ["This replaces ANSWER E4 stopped, and covers the work in "
-                           + ", ".join(f"E{i + 4}" for i in range(1, 997, 2)) + "."]
+                           + ", ".join(entry_id(i) for i in range(1, BOTH_ROOM, 2)) + "."]
     agent.ask("ANSWER E4 stopped")
 
     # That last minute comes after the allowance has run out.
@@ -120,14 +141,11 @@ def most_overruns():
     """Both sides fill their room with rain from the calendar's first minute. Each ends later."""
     agent = Agent()
     agent.start_sheet(end=20_000)
-    for i in range(997):
-        if i == 497:
-            agent.ask("DISPUTE")
-        end = at(i + 1) if i < 996 else "9999-12-31 23:59"
-        agent.ask(f"STOP rain all 0000-01-01 00:00 {end}")
+    ends = [at(minute) for minute in range(1, BOTH_ROOM)] + ["9999-12-31 23:59"]
+    agent.fill_both_sides(lambda i: f"STOP rain all 0000-01-01 00:00 {ends[i]}")
     agent.timed("SHEET", "OK In their version: Early bonus USD 30.00")
-    assert agent.shown[-999:-1] == [
-        *(f"Check E{i + 4}: it begins 740350d before the arrival." for i in range(997)),
+    assert agent.shown[-BOTH_ROOM - 2:-1] == [
+        *(f"Check {entry_id(i)}: it begins 740350d before the arrival." for i in range(BOTH_ROOM)),
         "Check E1000: it ends 2912061d2h39m after the completion.",
     ]
 
@@ -136,10 +154,12 @@ def unended_file():
     """A long file is piped in, and its last line has no line ending."""
     agent = Agent()
     agent.start_sheet(end=20_000)
-    agent.socket.sendall("\n".join(f"WORK 1 {at(i)} {at(i + 1)}" for i in range(497)).encode())
+    lines = [f"WORK 1 {at(i)} {at(i + 1)}" for i in range(OUR_ROOM)]
+    agent.socket.sendall("\n".join(lines).encode())
     agent.socket.shutdown(socket.SHUT_WR)
     *entered, last = agent.lines
-    assert [line.split()[:2] for line in entered] == [["OK", f"E{i + 4}"] for i in range(496)]
+    confirmations = [["OK", entry_id(i)] for i in range(OUR_ROOM - 1)]
+    assert [line.split()[:2] for line in entered] == confirmations
     assert last == "ERR syntax The last line had no line ending, so it wasn't run.\n"
 
 
@@ -148,13 +168,11 @@ def most_late_breakdowns():
     agent = Agent()
     agent.start_sheet(end=20_000)
     agent.ask("TERM excuses end except breakdown")
-    for i in range(997):
-        if i == 497:
-            agent.ask("DISPUTE")
-        agent.ask(f"STOP breakdown {i % 16 + 1} {at(60 + 10 * i)} {at(60 + 10 * i + 144)}")
+    agent.fill_both_sides(
+        lambda i: f"STOP breakdown {i % 16 + 1} {at(60 + 10 * i)} {at(60 + 10 * i + 144)}")
 
     # Each entry excuses a sixteenth of 144 minutes, which is 9.
-    agent.timed("SHEET", f"OK In their version: Late charge USD {19_940 - 997 * 9:,}.00")
+    agent.timed("SHEET", f"OK In their version: Late charge USD {19_940 - BOTH_ROOM * 9:,}.00")
     agent.timed("COMPARE", "OK Their version is USD 4,500.00 better for the charterer.")
 
 
@@ -168,13 +186,13 @@ def most_cargo():
     for hatch in range(1, 17):
         agent.ask(f"LOADED {hatch} 100000t {at(1_000 * hatch)}")
 
-    # Each lasts a minute for each open hatch, so it excuses one minute. They fill both sides' room.
-    for i in range(981):
-        if i == 481:
-            agent.ask("DISPUTE")
+    def rain(i):
+        """It lasts a minute for each open hatch, so it excuses one minute."""
         closed, start = i % 16, i % 16 * 1_000 + i // 16 * 16
-        agent.ask(f"STOP rain 16 {at(start)} {at(start + 16 - closed)}")
-    saved = 1_600_000 * 1_440 - 20_000 + 981
+        return f"STOP rain 16 {at(start)} {at(start + 16 - closed)}"
+
+    excused = agent.fill_both_sides(rain, our_room=OUR_ROOM - 16)  # Each hatch has its LOADED.
+    saved = 1_600_000 * 1_440 - 20_000 + excused
     agent.timed("SHEET", f"OK In their version: Early bonus USD {saved:,}.00")
     agent.timed("COMPARE", "OK Their version is USD 500.00 better for the charterer.")
 
@@ -183,11 +201,8 @@ def most_clashing_cargo():
     """Every LOADED but the last clashes with a later one."""
     agent = Agent()
     agent.start_sheet(end=20_000)
-    for i in range(997):
-        if i == 497:
-            agent.ask("DISPUTE")
-        agent.ask(f"LOADED 16 100000t {at(i)} # {'x' * 120}")
-    agent.timed("QUESTIONS", "OK In their version: 996 questions.")
+    agent.fill_both_sides(lambda i: f"LOADED 16 100000t {at(i)} # {'x' * 120}")
+    agent.timed("QUESTIONS", f"OK In their version: {BOTH_ROOM - 1} questions.")
     agent.timed("SHEET", "ERR unsettled")
 
 
@@ -198,22 +213,22 @@ def small_sheet(minutes_late):
 
 
 def start_sheets(office):
-    """Returns the keys of as many sheets as one address is given."""
+    """Starts as many sheets as one address is given, or the server has room for."""
     agent = Agent(f"127.0.{1 + office // 250}.{1 + office % 250}")
-    replies = [agent.ask("NEW MV Serendib", ("OK", NO_ROOM)) for _ in range(200)]
-    return [reply.split()[1] for reply in replies if reply.startswith("OK")]
+    for _ in range(200):
+        agent.ask("NEW MV Serendib", ("OK", NO_ROOM))
 
 
-def full_server(sheets_so_far):
+def full_server():
     """Many offices race for the last places, and one that was turned away gets the next."""
     with ThreadPoolExecutor(50) as pool:
-        keys = [key for given in pool.map(start_sheets, range(501)) for key in given]
-    assert len(set(keys)) == len(keys) == 100_000 - sheets_so_far
+        list(pool.map(start_sheets, range(501)))
+    assert len(set(keys_given)) == len(keys_given) == 100_000
 
     agent = Agent("127.0.0.3")
     for _ in range(200):
         agent.ask("NEW MV Serendib", NO_ROOM)
-    agent.ask(f"DELETE {keys[0]}")
+    agent.ask(f"DELETE {keys_given[-1]}")
     agent.ask("NEW MV Serendib")
     agent.ask("NEW MV Serendib", NO_ROOM)
 
@@ -244,7 +259,7 @@ try:
     agent.ask("DIARY", "ERR order")
     Agent().ask("NEW MV Serendib", "ERR full")
     Agent("127.0.0.2").ask("NEW MV Serendib")
-    full_server(sheets_so_far=7 + 100 + 200 + 1)
+    full_server()
 
     server.terminate()
     assert server.wait(timeout=10) == 0
