@@ -1,9 +1,8 @@
 // The finished time sheet for one version of events.
 import ./clock { Minute }
 import ./definitions/counting { are_in_order, counted_before, counted_in, is_late_at, is_true }
-import ./definitions/reading { is_settled }
 import ./definitions/soundness {
-  ends_with_allowance, has_doubt_at, is_coherent, is_sound, is_warranted,
+  ends_with_allowance, has_doubt_at, is_coherent, is_settled_enough, is_sound, is_warranted,
 }
 import ./diary { Diary }
 import ./lemmas/one_stay { late_stays_late }
@@ -49,17 +48,7 @@ pub fn settle(agreed: Terms, diary: Diary) -> Sheet fails Unsettled {
 
   // There's no figure while a minute that could affect it is in doubt.
   claim if succeeds {
-    every entry in diary.entries {
-      is_settled(
-        diary,
-        entry,
-        if ends_with_allowance(entry, agreed.excuses_term) {
-          late_from(result.stretches)
-        } else {
-          none
-        },
-      )
-    }
+    is_settled_enough(diary, agreed.excuses_term, late_from(result.stretches))
   }
 
   questions = questions_about(agreed, diary)

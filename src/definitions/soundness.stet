@@ -1,4 +1,5 @@
 // Which diaries deserve a sheet, and what may be asked about the others. Only claims use this.
+import ../clock { Minute }
 import ../diary { Diary, Entry, EntryId, Event, Load }
 import ../questions { Question }
 import ../stay { Stay }
@@ -18,6 +19,13 @@ pub spec fn is_sound(diary: Diary, stay: Stay) -> Bool {
     and every entry in diary.entries {
       ends_with_allowance(entry, stay.excuses_term) or is_settled(diary, entry, none)
     }
+}
+
+// No stoppage leaves any work in doubt, except from `ran_out` on, if its excuse has then ended.
+pub spec fn is_settled_enough(diary: Diary, excuses_term: ExcusesTerm, ran_out: Minute?) -> Bool {
+  every entry in diary.entries {
+    is_settled(diary, entry, if ends_with_allowance(entry, excuses_term) { ran_out } else { none })
+  }
 }
 
 // It's a stoppage that excuses nothing once the allowance has run out.
@@ -85,6 +93,16 @@ spec fn differ_on_readiness(one: Event, other: Event) -> Bool {
     and any hatch: Int { names(these, hatch) and names(those, hatch) }
 }
 
+// Any doubt about this entry is covered by one of the questions.
+pub spec fn is_raised(diary: Diary, entry: Entry, questions: [Question]) -> Bool {
+  is_settled(diary, entry, none) or any question in questions {
+    question is :clash(_, _)
+      or (question is :overlap(named, _, from)
+        and named == entry
+        and is_settled(diary, entry, from))
+  }
+}
+
 // What the question names really is missing from the diary, or in it and contradicted.
 pub spec fn is_warranted(diary: Diary, question: Question) -> Bool {
   match question {
@@ -144,15 +162,5 @@ pub spec fn are_at_odds(one: Event, other: Event) -> Bool {
 pub spec fn lists_overlapping_work(work: [EntryId], stoppage: Entry, entries: [Entry]) -> Bool {
   every id: EntryId {
     work.has(id) == any entry in entries { entry.id == id and conflict(stoppage, entry) }
-  }
-}
-
-// Any doubt about this entry is covered by one of the questions.
-pub spec fn is_raised(diary: Diary, entry: Entry, questions: [Question]) -> Bool {
-  is_settled(diary, entry, none) or any question in questions {
-    question is :clash(_, _)
-      or (question is :overlap(named, _, from)
-        and named == entry
-        and is_settled(diary, entry, from))
   }
 }
