@@ -4,6 +4,8 @@
 None.
 
 ## Rules that must always hold
+README.md says how and where each is checked, under the same number.
+
 1. Every minute of the stay is classified exactly once. However many hatches are open, its counted
    and deducted parts add up to exactly one minute.
 2. Overlapping excuses are never deducted twice.

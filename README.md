@@ -17,7 +17,8 @@ saved in the data folder, and anyone who has a sheet's key can read, change or d
 
 **The server must not face the internet.** It's for an office's own network, which strangers can't
 reach. It has no password, and the connection isn't encrypted. It holds up to 100,000 sheets, which
-never expire and are all kept in memory, so anyone who can connect can fill it.
+never expire and are all kept in memory, so anyone who can connect can fill it. The memory may run
+out long before there are that many.
 
 ## An example
 Type or paste this. The ship has two hatches and 24 hours to load, and a day late costs 24,000.
@@ -147,9 +148,9 @@ digits, perhaps a point and one to three digits, and then `t`, above 0 and up to
 are refused. **A point is always a decimal point, so `7.500t` is seven and a half tonnes.**
 
 A hatch is open from the arrival until it finishes, which is at its `LOADED`, or at `COMPLETED` if
-it has none. The hatch or hatches that finish last stay open until `COMPLETED`. Each minute is shared
-equally among the open hatches, and nothing is deducted at a closed one. So a breakdown at a full
-hatch takes off nothing, and one at the only open hatch takes off all of its time:
+it has none. The hatch or hatches that finish last stay open until `COMPLETED`. Each minute is
+shared equally among the open hatches, and nothing is deducted at a closed one. So a breakdown at a
+full hatch takes off nothing, and one at the only open hatch takes off all of its time:
 
 ```
     less 4h: E9 under term breakdown, 100% at hatch 4, with 1 of 4 hatches open
@@ -163,9 +164,9 @@ In `TERMS` or `TERM allowance`, the allowance may be a loading rate, in whole to
 | `6000t` | The whole cargo | `Allowance 2d: 12000t at 6000t a day.` |
 | `2000t/workable` | The largest hatch's cargo ("per workable hatch") | `Allowance 2d12h: 5000t in the largest hatch at 2000t a day.` |
 
-**Leave a hatch that takes no cargo out of `hatches`,** since `0t` is refused. The loaded hatches are
-then numbered from 1. So a ship that loads only its hatches 2, 3 and 5 has `hatches 3`, and the diary
-calls them 1, 2 and 3.
+**Leave a hatch that takes no cargo out of `hatches`,** since `0t` is refused. The loaded hatches
+are then numbered from 1. So a ship that loads only its hatches 2, 3 and 5 has `hatches 3`, and the
+diary calls them 1, 2 and 3.
 
 ## Questions and answers
 A diary gets a sheet if all of these are true. Otherwise `SHEET` asks about what's unsettled.
@@ -229,122 +230,83 @@ To keep their objection, enter the correction and then `DISPUTE`. There, `REMOVE
 give their `ANSWER` about it again.
 
 ## What's proved
-These limits apply to every rule below:
-- Reading a typed line is only tested, except for a day's rate and a hatch's tonnes.
-- A version's time and money are proved as they're worked out. Printing them is only tested, and so
-  is comparing the two versions, including the amount between them and whom it favors.
-- The proofs don't rule out a crash, and they trust the store to keep what it's given.
-- They leave out a failing disk and full memory. Either can refuse a change, with `ERR down`, and
-  other people's sheets can fill the memory long before there are 100,000.
+The proofs are about the time and money as they're worked out, and not as they're typed or printed.
+They don't rule out a crash, and they trust the store to keep what it's given. They leave out a
+failing disk and full memory, either of which can refuse a change with `ERR down`.
 
-**Rates.** A word is read as a day's rate just if it has the form above and is at most
-1,000,000,000. `TERMS`, `TERM demurrage` and `TERM despatch` take it at just the amount that's
-written.
+This much is proved of each rule in NOTES.md. In src/, its claims are marked with its number.
 
-**Tonnes.** A word is read as a hatch's cargo just if it has the form and range above, and at just
-the amount that's written. That doesn't cover a loading rate, such as `6000t` a day.
+1. Every minute of the stay is in exactly one stretch, in order, and the counted time is the same as
+   counting minute by minute. The open hatches share each minute equally, and its counted and
+   deducted parts add up to one minute (stretches.stet, guarantees/minutes.stet).
+2. At each open hatch and minute, just the largest excuse in force is deducted, or the first of
+   equals (stay.stet, rows.stet).
+3. Once the allowance has run out, `end` deducts nothing, and `end except breakdown` only a
+   breakdown. A stoppage that begins after its excuse has ended doesn't take the sheet away, or
+   change the time or the money. The exception counts no more than `end` and no less than
+   `continue`. A ship that has a sheet and is in time has one under all three, with the same time
+   and money (guarantees/excuses.stet, guarantees/stoppages.stet).
+4. Each deduction names an entry in the diary, and is just what its term allows (stay.stet).
+5. A diary gets a sheet just if it meets the conditions under "Questions and answers" (sheet.stet).
+6. A command applied to their version never changes ours, or the terms (port_call.stet).
+7. A change is confirmed only after the store has said that it's saved. A request reaches only the
+   sheet whose key it gives, or the connection's own, and a paused one only by `RESUME` or its key.
+   What it gets from the store doesn't depend on another sheet, except that `NEW` tells whether the
+   server is full (talk.stet, main.stet, proved_runs/privacy.stet).
+8. A stoppage that was answered `worked` is never deducted over work (guarantees/stoppages.stet).
+9. No added stoppage increases the counted time (guarantees/stoppages.stet).
+10. A word is read as a day's rate just if it has the form and range above, and the terms take it at
+    just that amount (terms_syntax.stet).
+11. Adding a stoppage that lies wholly at closed hatches changes neither the counted time nor the
+    money (guarantees/stoppages.stet).
+12. The allowance is worked out as described above, with each hatch counted once, so two versions
+    that agree on the cargo get the same one (allowance.stet, guarantees/loads.stet).
+13. A sheet has a `Check` line for each end of a deducted stoppage that lies outside the stay
+    (sheet_text.stet).
+14. A warning is made just if a command reverses an answer, or removes an entry of ours that they
+    disputed (replies.stet).
+15. Removing an entry of ours from their version, and then restoring it, leaves all as it was
+    (proved_runs/restore.stet).
 
-**The allowance** is the length, or the whole or the largest hatch's cargo divided by the loading
-rate and rounded up, with each hatch counted once. Two versions that agree on what each hatch holds
-get the same allowance, whatever else they say.
-
-**The count,** for any diary and terms that get a sheet:
-- Every minute of the stay is in exactly one stretch, the stretches are in order, and the counted
-  time is the same as counting minute by minute.
-- Hatches close just as described above. One is always open, and none is closed while it's worked.
-- The open hatches share each minute equally, and its counted and deducted parts add up to exactly
-  one minute.
-- Nothing is deducted at a closed hatch, and entering a stoppage that lies wholly at closed hatches
-  doesn't change the counted time or the money.
-- At each open hatch and minute, only the largest excuse in force is deducted, and of equal ones,
-  the one entered first. None is missed. Once the allowance has run out, none is in force under
-  `end`, and only a breakdown's under `end except breakdown`.
-- Each deduction names an entry that's in the diary, and is just what the term it names allows.
-- A stoppage that was answered `worked` is never deducted at a hatch and minute that has a `WORK`
-  entry, whatever else is in the diary.
-- When excuses end with the allowance, entering a stoppage that begins after it has run out doesn't
-  change the counted time or the money, or take the sheet away, even if it contradicts the work.
-  Under `end except breakdown`, that's so of any stoppage but a breakdown.
-- No added stoppage ever increases the counted time.
-- `end except breakdown` never counts more time than `end` does, or less than `continue` does.
-- A ship whose sheet has it complete before its allowance runs out gets one under the other two
-  values too, with the same counted time and money. That its lines are the same is only tested.
+These are proved too:
 - The charge or bonus is the rate times the time over or under the allowance, to the nearest cent.
-
-**Which diaries get a sheet.** One does if all of these are true, and not otherwise:
-- It has an arrival, a later completion, and a readiness for every hatch, with one time for each.
-- All readiness, work and `LOADED` entries lie between the arrival and the completion.
-- No hatch has two `LOADED` entries that differ, or work that ends after its `LOADED`.
-- With a loading rate, every hatch has a `LOADED`.
-- Wherever work overlaps a stoppage other than a holiday, there's an answer, or that stoppage's
-  excuse has ended with the allowance. A breakdown's doesn't under `end except breakdown`.
-
-**The questions.** A diary that gets no sheet gets at least one. What a question says is missing
-really is, and two entries that it says clash are in the diary and can't both be true. A question
-about a stoppage lists just the work that overlaps it, and is asked only while some has no answer.
-The list that's made for `QUESTIONS` names every hatch that has no readiness, and with a loading
-rate, every one that has no `LOADED`.
-
-**The figures on the sheet's lines,** before they're rounded and worded:
-- A stretch has one "less" for each of its deductions, with just the hatches where it's made and the
-  time that it takes off. Those and the counted time add up to the whole stretch. If it has any
-  deduction, its number of open hatches is right for each of its minutes.
-- Each running total is the time counted since the arrival. A stretch is `counted` just if all of it
-  counts, and `excused` just if none does.
-- The allowance is marked as run out once, at the first stretch that begins with none of it left.
-- The closing words have the charterer pay a charge, and the owner a bonus.
-
-**The warnings:**
-- For each stoppage that a sheet deducts anything for, its lines say by how much it begins before the
-  arrival, or ends after the completion. The wording of that length, the order of those lines, and
-  that there are no others, are only tested.
-- A command gets a warning just if it reverses an answer in either version, or takes out an entry of
-  ours that they had left out or given their own answer about. What the warning says is only tested.
-  So is reading the sheet as it was just before the command, and putting the warning in the reply.
-
-**The commands that change a sheet:**
-- Each does what it says, and leaves the other entries, answers and terms alone. One that's refused
-  changes nothing.
-- On an open sheet that isn't paused, a well-written command is refused just if:
-  - it needs terms, and none have been selected;
-  - it would leave an entry at a hatch that the ship doesn't have, or a side with over 500 entries;
-  - it changes the terms from their version;
-  - it removes an entry that this version doesn't have;
-  - it restores from our version, or anything but an entry of ours that they've left out; or
-  - it answers about a holiday, or about anything but a stoppage that overlaps work.
-- `TERM` changes just the term that it names. An entry's number is higher than any before it.
-- An answer covers just the work that overlapped its stoppage, in that version, when it was given.
-- Their version has our entries, without those they leave out and with those they add. It has their
-  answer about a stoppage, or else ours, and none about one that they leave out. A command applied to
-  it never changes ours, or the terms.
-- An answer of their own is kept until they give another, or its stoppage is gone from both versions.
-  Removing an entry of ours from their version, and then restoring it, leaves all as it was.
-
-**Sheets and keys:**
-- A request reaches only the sheet whose key it gives, or the one that's open. That's the one that
-  the connection last started, or opened by its key. A change goes to the version that it last
-  turned to, which is ours after `NEW` or `OPEN`.
-- A connection reaches a sheet that it has paused only by `RESUME`, or by giving its key.
-- The server has room for a new sheet just if it has fewer than 100,000. An address's own limit on
-  new sheets is only tested.
-- A change to one sheet leaves all the others as they were, and is confirmed only after it has been
-  made and the store has said that it's saved.
-- What a request gets from the store, even a refusal, doesn't depend on any other sheet, except that
-  `NEW` tells whether the server is full. This says nothing of how long a reply takes.
+  The closing words have the charterer pay a charge, and the owner a bonus.
+- Before they're rounded, the figures on a sheet's lines are right: each "less" and its hatches, the
+  number that are open, each running total, each stretch's kind, and where the allowance runs out.
+- Tonnes in a `LOADED` are read just as described, and hatches close just as described. One is
+  always open, and none is closed while it's worked.
+- A diary with no sheet gets a question, and each question is about a real gap or contradiction. The
+  questions name every hatch that lacks a readiness, or cargo that a loading rate needs.
+- A command that changes a sheet does what it says, in the connection's current version, and leaves
+  the other entries, answers, terms and sheets alone. A refused one changes nothing.
+- On a sheet that isn't paused, a well-written command is refused just if it needs terms that aren't
+  there, changes them from their version, would leave an entry at a hatch that the ship lacks, would
+  give a side over 500 entries, or names an entry that it can't remove, restore or answer about.
+- Their version has just the entries and answers described above. An answer of their own lasts until
+  they give another, or its stoppage is gone from both versions.
+- The server has room for a new sheet just if it has fewer than 100,000, memory permitting.
 
 ## What's only tested
-- The rest of parsing, what each form excuses, and the loop that reads a connection's lines, pauses
-  the sheet after a refusal, refuses a last line with no ending, and closes the connection.
-- Choosing the version to show, the rounding, wording and layout of replies, the list of stoppages
-  with no deduction, and finding where the versions differ and by how much. The text of `SHEET` and
-  `COMPARE` is checked against a plain model on generated diaries.
-- Which questions an entry's reply asks, the order of questions, and which version `COMPARE` says
-  to turn to.
-- That a sheet saved by an earlier release opens with the same terms and entries.
-- That each sheet gets its own key, nothing else opens it, and it's never saved or logged.
-- That the replies as they're sent don't depend on another sheet.
-- That confirmed changes survive a power failure, and confirmed entries a failing disk too.
-- Size and load: test/run.py runs the largest diaries through the built server, uses up an
+Tests, and no proofs, cover these:
+- **Reading what's typed,** apart from a day's rate and a `LOADED`'s tonnes, and what each form
+  excuses. The ranges of times, rates, hatches and names are checked as each is read.
+- **A connection's loop,** which reads its lines, pauses the sheet after a refusal, refuses a last
+  line with no ending, and closes it.
+- **The replies:** their rounding, wording, order and layout, which version they show, and which
+  questions an entry's reply asks.
+- **The sheet's text,** which is checked against a plain model on generated diaries. That covers the
+  stoppages with no deduction, the length in a `Check` line, that there are no other such lines, and
+  that a ship that's in time has the same lines however excuses end.
+- **The comparison,** by the same model: where the versions differ, the amount between them and whom
+  it favors. Other tests cover which version it says to turn to.
+- **The warnings:** what they say, that they go by the sheet as it was just before the command, and
+  that they reach the reply.
+- **Keys:** that each sheet gets its own, that nothing else opens it, and that it's never saved or
+  logged. The replies as they're sent don't depend on another sheet, though their timing may.
+- **Saving:** that confirmed changes survive a power failure, that confirmed entries survive a
+  failing disk, and that a sheet saved by an earlier release opens as it was.
+- **Size and load.** test/run.py runs the largest diaries through the built server, uses up an
   address's 200 new sheets, and fills the server with 100,000 empty ones.
 
-The ranges of times, rates, hatches and names are checked at run time, as each is read.
+To check all of this, run `stet prove --thorough` and then `stet test --thorough --scripts`.
+AGENTS.md is a guide to the source.

@@ -28,6 +28,7 @@ pub fn tally(diary: Diary, hatches: Hatch) -> Tally? {
 
 // Returns none if a loading rate needs cargo that hasn't been entered.
 pub fn allowed_length(agreed: Terms, diary: Diary) -> Allowance? {
+  // Rule 12: It comes from this diary's cargo alone, with each hatch counted once.
   claim (result is not none) == has_allowance(agreed, diary)
   claim if result is some(length) { length == allowance_for(agreed, diary) }
 

@@ -10,7 +10,7 @@ import server/saved_state
 import ./state { State, database }
 import ./talk
 
-// There's no other way to a sheet than by `respond`, whose claims say which one it reaches.
+// Rule 7: There's no other way to a sheet than by `respond`, whose claims say which one it reaches.
 claim never uses State.call except [talk.Session.respond]
 claim never uses State.add except [talk.Session.respond]
 claim never uses State.apply except [talk.Session.respond]

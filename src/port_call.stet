@@ -51,7 +51,7 @@ pub fn PortCall.version(self, side: Side) -> Diary {
 }
 
 pub fn PortCall.apply(edit self, side: Side, command: Command) {
-  // Entering the other party's version never changes ours, or the terms.
+  // Rule 6: Entering the other party's version never changes ours, or the terms.
   claim if side is :theirs { @ours == old @ours and @terms == old @terms }
 
   claim if fails { self == old self }

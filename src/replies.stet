@@ -42,8 +42,8 @@ fn confirmation(call: PortCall, side: Side, command: Command) -> Text {
 
 // What the command has undone, that the agent may not have known was there.
 fn warnings(before: PortCall, after: PortCall, side: Side, command: Command) -> List<Text> {
-  // There's a warning just if either version's answer has been reversed, or we've lost an entry
-  // that they disputed.
+  // Rule 14: There's a warning just if either version's answer has been reversed, or we've lost an
+  // entry that they disputed.
   claim if is_well_kept(before) and is_obeyed(before, after, side, command, true) {
     result.is_empty() != (reverses_an_answer(before, after) or drops_an_objection(before, after))
   }

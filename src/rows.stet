@@ -36,7 +36,8 @@ pub fn grouped(stretch: Stretch) -> List<Less> {
   spec length = stretch.to - stretch.from
   claim are_groups_of(stretch.deductions, length * one_percent(stretch.open_hatches), result)
 
-  // What's counted and what's taken off add up to the whole stretch, so nothing is taken off twice.
+  // Rule 2: What's counted and what's taken off add up to the whole stretch, so nothing is taken
+  // off twice.
   claim length * left_by(stretch.deductions, stretch.open_hatches) + result.sum(less => less.shares)
     == length * shares_per_minute
 

@@ -24,7 +24,7 @@ pub type Sheet {
 pub data Unsettled { questions: List<Question> }
 
 pub fn settle(agreed: Terms, diary: Diary) -> Sheet fails Unsettled {
-  // Every sound diary gets a sheet, and no other does.
+  // Rule 5: Every sound diary gets a sheet, and no other does.
   claim succeeds == (stay_of(agreed, diary) is some(read_stay) and is_sound(diary, read_stay))
 
   // A refusal always gives the agent something to settle, and nothing that's not amiss.
@@ -41,12 +41,12 @@ pub fn settle(agreed: Terms, diary: Diary) -> Sheet fails Unsettled {
       and result.balance == price.balance(agreed, result.allowed, result.counted)
   }
 
-  // There's no figure while entries clash, or the arrival, a readiness or the completion is
+  // Rule 5: There's no figure while entries clash, or the arrival, a readiness or the completion is
   // missing. `is_sound` says so too, but of the stay that the code has read. This goes by just the
   // diary and the terms, so it would outlast a slip in `stay_of`, or a looser `is_sound`.
   claim if succeeds { is_coherent(diary, agreed.hatches) }
 
-  // There's no figure while a minute that could affect it is in doubt.
+  // Rule 5: There's no figure while a minute that could affect it is in doubt.
   claim if succeeds {
     is_settled_enough(diary, agreed.excuses_term, late_from(result.stretches))
   }

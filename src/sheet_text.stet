@@ -11,7 +11,7 @@ import ./stretches { Stretch }
 import ./terms { Allowance, Money, Terms }
 
 pub fn sheet_lines(agreed: Terms, diary: Diary, sheet: Sheet) -> List<Text> {
-  // No sheet deducts for a stoppage that runs outside the stay without saying so.
+  // Rule 13: No sheet deducts for a stoppage that runs outside the stay without saying so.
   claim every entry in diary.entries {
     if is_deducted(sheet, entry.id) { points_out_overrun(result, diary, entry) }
   }

@@ -55,6 +55,7 @@ pub data Stay {
 // Returns none unless the diary has an arrival, a completion after it, and any cargo that the
 // allowance needs.
 pub fn stay_of(agreed: Terms, diary: Diary) -> Stay? {
+  // Rule 4: Each excuse comes from an entry, and is just what its term allows.
   claim if result is some(stay) {
     is_read_from(stay, agreed, diary) and stay.allowed_shares > 0
   }
@@ -186,6 +187,8 @@ fn has_passed(closing: Minute?, minute: Int) -> Bool { closing is some(at) and a
 // that was entered first.
 pub fn Stay.deduction_at(self, hatch: Int, minute: Int) -> Deduction? {
   require 1 <= hatch <= @hatches
+
+  // Rule 2: Only one excuse is deducted. Rule 4: It's one that's in force there.
   claim is_due(self, result, hatch, minute)
 
   if has_passed(@closings[hatch - 1], minute) { return none }

@@ -40,7 +40,7 @@ fn pace_of(deductions: [Deduction?], open_hatches: Hatch) -> Int {
 }
 
 pub fn divide(stay: Stay) -> List<Stretch> {
-  // Every minute of the stay is in exactly one stretch, and no other minute is in any.
+  // Rule 1: Every minute of the stay is in exactly one stretch, and no other minute is in any.
   claim every minute: Int {
     result.count(it => it.from <= minute < it.to)
       == if stay.from <= minute < stay.to { 1 } else { 0 }

@@ -97,8 +97,8 @@ fn report_failure(failure: error.Error) -> Text {
 }
 
 fn Session.respond(edit self, request: Request) -> Text {
-  // A request reaches only the sheet whose key it gives, or the connection's active one. Only
-  // RESUME reaches one that's paused.
+  // Rule 7: A request reaches only the sheet whose key it gives, or the connection's active one.
+  // Only RESUME reaches one that's paused.
   claim before State.call(_, read_id) {
     match request {
       :open(key) | :delete(key) => read_id == state.id_for_key(key)
@@ -116,7 +116,8 @@ fn Session.respond(edit self, request: Request) -> Text {
     old @place == :active(changed) and side == old @side and request == :change(applied)
   }
 
-  // A change is confirmed only after it has been made, and the store has said that it's saved.
+  // Rule 7: A change is confirmed only after it has been made, and the store has said that it's
+  // saved.
   claim if succeeds and request is :change(_) { State.apply returned _ }
   claim if succeeds and request is :delete(_) { State.delete returned _ }
   claim if succeeds and request is :new(_) | :change(_) | :delete(_) {

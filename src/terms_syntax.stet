@@ -88,6 +88,7 @@ fn bad_loading_rate() -> Refusal {
 }
 
 fn parse_rate(word: Str) -> DailyRate {
+  // Rule 10: A rate is refused, or else is plainly written and taken at that amount.
   claim if rate_in(word) is some(cents) { succeeds and result.units == cents } else { fails }
 
   read_rate(word)

@@ -14,7 +14,8 @@ spec fn under(agreed: Terms, excuses_term: ExcusesTerm) -> Terms {
   Terms { ..agreed, excuses_term }
 }
 
-// Once the allowance has run out, `end` deducts nothing, and its exception only a breakdown.
+// Rule 3: Once the allowance has run out, `end` deducts nothing, and its exception only a
+// breakdown.
 pub proof fn only_what_lasts_is_deducted(stay: Stay, stretch: Stretch) {
   require is_true(stay, stretch), stretch.is_late
   claim every place in stretch.deductions {
@@ -25,7 +26,8 @@ pub proof fn only_what_lasts_is_deducted(stay: Stay, stretch: Stretch) {
   }
 }
 
-// `end except breakdown` never counts more time than `end` does, or less than `continue` does.
+// Rule 3: `end except breakdown` never counts more time than `end` does, or less than `continue`
+// does.
 pub proof fn the_exception_lies_between(agreed: Terms, diary: Diary) {
   require agreed.excuses_term is :end_except_breakdown
   claim if settle(agreed, diary) returns sheet and settle(under(agreed, :end), diary) returns most {
@@ -49,8 +51,8 @@ pub proof fn the_exception_lies_between(agreed: Terms, diary: Diary) {
   }
 }
 
-// If a ship completes before its allowance runs out, and has a sheet, then it has one under any
-// other value too, which comes to the same time and money.
+// Rule 3: If a ship completes before its allowance runs out, and has a sheet, then it has one under
+// any other value too, which comes to the same time and money.
 pub proof fn a_ship_in_time_is_unaffected(agreed: Terms, excuses_term: ExcusesTerm, diary: Diary) {
   spec other = under(agreed, excuses_term)
 

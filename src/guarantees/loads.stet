@@ -9,8 +9,8 @@ import ../sheet { settle }
 import ../stay { Stay }
 import ../terms { Terms }
 
-// Two versions that agree on what each hatch holds get the same allowance, however often they say
-// it, in whatever order, and whatever else they say.
+// Rule 12: Two versions that agree on what each hatch holds get the same allowance, however often
+// they say it, in whatever order, and whatever else they say.
 pub proof fn only_cargo_sets_the_allowance(agreed: Terms, one: Diary, other: Diary) {
   require have_same_cargo(one, other)
   claim if settle(agreed, one) returns first and settle(agreed, other) returns second {

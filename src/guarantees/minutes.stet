@@ -13,8 +13,8 @@ pub proof fn totals_are_true(stay: Stay) {
   }
 }
 
-// However many hatches are open, what a minute adds to the count and what the sheet takes off it
-// come to exactly one minute, and neither is negative.
+// Rule 1: However many hatches are open, what a minute adds to the count and what the sheet takes
+// off it come to exactly one minute, and neither is negative.
 pub proof fn each_minute_adds_up(stay: Stay, stretch: Stretch, minute: Int) {
   require is_true(stay, stretch), stay.from <= stretch.from <= minute < stretch.to
 

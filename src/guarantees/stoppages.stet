@@ -14,8 +14,8 @@ import ../stay { Deduction, Stay, stay_of }
 import ../stretches { Stretch }
 import ../terms { Terms }
 
-// A stoppage that was worked through is never deducted where it overlaps work, whatever else is in
-// the diary.
+// Rule 8: A stoppage that was worked through is never deducted where it overlaps work, whatever
+// else is in the diary.
 pub proof fn worked_through_is_never_deducted(agreed: Terms, diary: Diary) {
   claim if settle(agreed, diary) returns sheet {
     every stretch in sheet.stretches {
@@ -60,7 +60,8 @@ spec fn was_worked_through(diary: Diary, made: Deduction, hatch: Int, minute: In
     }
 }
 
-// If a stoppage's excuse ends with the allowance, and it begins after that, it changes nothing.
+// Rule 3: If a stoppage's excuse ends with the allowance, and it begins after that, it changes
+// nothing.
 pub proof fn late_stoppage_changes_nothing(it: Addition, stopped: Spell) {
   require is_addition(it), it.added.event is :stoppage(_, spell) and spell == stopped
   require ends_with_allowance(it.added, it.agreed.excuses_term),
@@ -94,7 +95,7 @@ pub proof fn late_stoppage_changes_nothing(it: Addition, stopped: Spell) {
   }
 }
 
-// Nor does it take the sheet away or change who pays what, even if it contradicts the work.
+// Rule 3: Nor does it take the sheet away or change who pays what, even if it contradicts the work.
 pub proof fn late_stoppage_keeps_the_sheet(it: Addition, stopped: Spell) {
   require is_addition(it), it.added.event is :stoppage(_, spell) and spell == stopped
   require every entry in it.original.entries {
@@ -145,7 +146,8 @@ proof fn late_stoppage_is_sound(it: Addition, stopped: Spell) {
   }
 }
 
-// A stoppage that lies wholly at closed hatches changes neither the counted time nor the money.
+// Rule 11: A stoppage that lies wholly at closed hatches changes neither the counted time nor the
+// money.
 pub proof fn closed_hatches_change_nothing(it: Addition, stopped: Spell) {
   require is_addition(it), it.added.event is :stoppage(_, spell) and spell == stopped
   require stay_of(it.agreed, it.original) == it.original_stay,
@@ -166,7 +168,7 @@ pub proof fn closed_hatches_change_nothing(it: Addition, stopped: Spell) {
   counts_no_more(it.extended_stay, it.original_stay, it.original_stay.to)
 }
 
-// Recording a stoppage never adds to the time that's counted against the charterer.
+// Rule 9: Recording a stoppage never adds to the time that's counted against the charterer.
 pub proof fn a_stoppage_never_adds_time(it: Addition) {
   require is_addition(it)
   claim counted_before(it.extended_stay, it.extended_stay.to)

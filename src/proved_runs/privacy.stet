@@ -23,7 +23,7 @@ fn outcome_of(take state: State, id: CallId, access: Access) -> Outcome {
   :done
 }
 
-// Starting, changing or deleting another sheet makes no difference, even to a refusal.
+// Rule 7: Starting, changing or deleting another sheet makes no difference, even to a refusal.
 pub fn other_sheet_changes_no_outcome(
   edit state: State,
   id: CallId,

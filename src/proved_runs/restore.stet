@@ -4,7 +4,7 @@ import ../definitions/commands { is_well_kept }
 import ../diary { EntryId }
 import ../port_call { PortCall }
 
-// Removing and then restoring an entry leaves their version as it was, answers included.
+// Rule 15: Removing and then restoring an entry leaves their version as it was, answers included.
 pub fn restoring_undoes_removing(edit call: PortCall, id: EntryId) {
   spec is_shared = (old call).ours.has(id) and not (old call).dispute.left_out.has(id)
   claim if is_well_kept(old call) and is_shared { succeeds and call == old call }
