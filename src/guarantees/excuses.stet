@@ -4,7 +4,9 @@ import ../definitions/reading { is_read_from }
 import ../definitions/soundness { has_doubt_at, is_coherent, is_sound }
 import ../diary { Diary }
 import ../lemmas/one_stay { was_in_time }
-import ../lemmas/two_stays { are_alike, counts_no_more, early_counts_alike, keeps_excuses }
+import ../lemmas/two_stays {
+  are_alike, counts_no_more, early_counts_alike, early_stretch_is_shared, keeps_excuses,
+}
 import ../sheet { settle }
 import ../stay { Stay, stay_of }
 import ../stretches { Stretch }
@@ -91,6 +93,14 @@ pub proof fn a_ship_in_time_is_unaffected(agreed: Terms, excuses_term: ExcusesTe
     if minute < one.to { not is_late_at(one, minute) }
   } by {
     was_in_time(one, minute)
+  }
+
+  prove every stretch: Stretch {
+    if one.from <= stretch.from and stretch.to <= one.to and is_true(two, stretch) {
+      is_true(one, stretch)
+    }
+  } by {
+    early_stretch_is_shared(one, two, stretch)
   }
 
   prove if is_coherent(diary, agreed.hatches) {
