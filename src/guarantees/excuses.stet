@@ -3,7 +3,6 @@ import ../definitions/counting { counted_before, is_late_at, is_true }
 import ../definitions/reading { is_read_from }
 import ../definitions/soundness { has_doubt_at, is_coherent, is_sound }
 import ../diary { Diary }
-import ../lemmas/one_stay { was_in_time }
 import ../lemmas/two_stays {
   are_alike, counts_no_more, early_counts_alike, early_stretch_is_shared, keeps_excuses,
 }
@@ -91,8 +90,6 @@ pub proof fn a_ship_in_time_is_unaffected(agreed: Terms, excuses_term: ExcusesTe
 
   prove every minute: Int {
     if minute < one.to { not is_late_at(one, minute) }
-  } by {
-    was_in_time(one, minute)
   }
 
   prove every stretch: Stretch {

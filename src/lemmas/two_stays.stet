@@ -1,10 +1,10 @@
 // Facts about how the counts of two stays compare, which other proofs build on.
 import ../definitions/counting {
-  are_due, as_it_stands, counted_before, is_in_force, is_late_at, is_true, is_within, outlasts,
-  unexcused, when_late,
+  as_it_stands, counted_before, is_in_force, is_late_at, is_true, is_within, outlasts, unexcused,
+  when_late,
 }
 import ../diary { Spell }
-import ../stay { Deduction, Stay }
+import ../stay { Stay }
 import ../stretches { Stretch }
 import ./one_stay { late_stays_late, was_in_time }
 
@@ -104,26 +104,6 @@ pub proof fn early_stretch_is_shared(one: Stay, other: Stay, stretch: Stretch) {
 
   require is_true(other, stretch)
   claim is_true(one, stretch)
-
-  prove stretch.is_late == is_late_at(other, stretch.from)
-  prove every minute in stretch.from..stretch.to {
-    are_due(one, stretch.deductions, stretch.open_hatches, minute)
-  } by {
-    same_are_due(one, other, stretch.deductions, stretch.open_hatches, minute)
-  }
-}
-
-proof fn same_are_due(
-  one: Stay,
-  other: Stay,
-  deductions: [Deduction?],
-  open_hatches: Int,
-  minute: Int,
-) {
-  require are_alike(one, other), one.from <= minute < one.to
-  require keeps_excuses(one, other, one.to), keeps_excuses(other, one, one.to)
-  require are_due(other, deductions, open_hatches, minute)
-  claim are_due(one, deductions, open_hatches, minute)
 }
 
 // Stays that are level once the allowance has run out remain so, if the same excuses last in both.
