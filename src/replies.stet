@@ -7,7 +7,7 @@ import ./protocol { Query }
 import ./questions { Question, contradictions, questions_about }
 import ./sheet { Unsettled, settle }
 import ./sheet_text { balance_text, sheet_lines }
-import ./definitions/warnings as warning_rules { drops_an_objection, reverses_an_answer }
+import ./definitions/warnings { drops_an_objection, reverses_an_answer }
 
 pub fn ok(summary: Str, lines: [Text] = []) -> Text { indented(lines) + "OK {summary}\n" }
 
@@ -19,7 +19,7 @@ fn ok_in(side: Side, summary: Str, lines: [Text] = []) -> Text {
 }
 
 pub fn to_command(before: PortCall, after: PortCall, side: Side, command: Command) -> Text {
-  indented(warnings(before, after, side, command)) + confirmation(after, side, command)
+  indented(warning_lines(before, after, side, command)) + confirmation(after, side, command)
 }
 
 // `call` is as the command left it.
@@ -41,7 +41,7 @@ fn confirmation(call: PortCall, side: Side, command: Command) -> Text {
 }
 
 // What the command has undone, that the agent may not have known was there.
-fn warnings(before: PortCall, after: PortCall, side: Side, command: Command) -> List<Text> {
+fn warning_lines(before: PortCall, after: PortCall, side: Side, command: Command) -> List<Text> {
   // Rule 14: There's a warning just if either version's answer has been reversed, or we've lost an
   // entry that they disputed.
   claim if is_well_kept(before) and is_obeyed(before, after, side, command, true) {
