@@ -276,7 +276,8 @@ These are proved too:
 - Tonnes in a `LOADED` are read just as described, and hatches close just as described. One is
   always open, and none is closed while it's worked.
 - A diary with no sheet gets a question, and each question is about a real gap or contradiction. The
-  questions name every hatch that lacks a readiness, or cargo that a loading rate needs.
+  list that's made for `QUESTIONS` names every hatch that lacks a readiness, or cargo that a loading
+  rate needs.
 - A command that changes a sheet does what it says, in the connection's current version, and leaves
   the other entries, answers, terms and sheets alone. A refused one changes nothing.
 - On a sheet that isn't paused, a well-written command is refused just if it needs terms that aren't
@@ -288,8 +289,9 @@ These are proved too:
 
 ## What's only tested
 Tests, and no proofs, cover these:
-- **Reading what's typed,** apart from a day's rate and a `LOADED`'s tonnes, and what each form
-  excuses. The ranges of times, rates, hatches and names are checked as each is read.
+- **Reading what's typed,** apart from a day's rate and a `LOADED`'s tonnes. The ranges of times,
+  rates, hatches and names are checked as each is read.
+- **The forms,** and which stoppages each of them excuses.
 - **A connection's loop,** which reads its lines, pauses the sheet after a refusal, refuses a last
   line with no ending, and closes it.
 - **The replies:** their rounding, wording, order and layout, which version they show, and which
